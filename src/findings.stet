@@ -1,0 +1,89 @@
+// What the two runs through a script found, and the verdict on it.
+import ./wording { Action, Wording }
+
+// Why a line is on the way to a warning.
+pub type Reason =
+  | decided(Bool)
+  | undecided(Bool)
+  | loops
+  | catches
+  | calls(Text)
+  | schedules(Text)  // the function may be called then or at any later time
+
+pub data Waypoint { line: Size, reason: Reason }
+pub type Route = List<Waypoint>
+
+// There's one of these for each chain of calls that reaches the line.
+pub data Change { line: Size, call: Text, action: Action, files: List<Wording>, route: Route }
+
+// A call, or something else that may run code, whose effect on files isn't known.
+pub data Unrecognized { line: Size, what: Text, route: Route }
+
+pub data Run {
+  changes: List<Change> = [],
+  unrecognized: List<Unrecognized> = [],
+  messages: List<Wording> = [],
+}
+
+fn fits(message: Wording, change: Change) -> Bool {
+  message.announces(change.action) and change.files.all(file => message.mentions(file))
+}
+
+// A file may have several names, such as one from each arm of an `if`, and each needs a message.
+fn is_announced(change: Change, messages: [Wording]) -> Bool {
+  // It takes one message that names both the action and all of the files.
+  claim if result {
+    any message in messages {
+      message.announces(change.action) and every file in change.files { message.mentions(file) }
+    }
+  }
+
+  fitting = messages.filter(message => fits(message, change))
+  not fitting.is_empty() and change.files.all(file => file.is_covered_by(fitting))
+}
+
+pub table Verdict  | summary: Str {
+  changes_files    | "NOT HARMLESS. The preview can reach a file change."
+  unknown          | "CAN'T TELL. The preview can reach a call that isn't recognized."
+  incomplete       | "INCOMPLETE. The preview is harmless, but doesn't announce every real change."
+  maybe_incomplete | "MAYBE INCOMPLETE. The preview is harmless, but the real run makes a call that isn't recognized."
+  clean            | "CLEAN. The preview is harmless, and announces every real change."
+}
+
+pub data Findings { preview: Run, real: Run }
+
+pub fn Findings.unannounced(self) -> List<Change> {
+  // **No change is lost.** Each has a matching message or is on the list, and none has both.
+  claim every change in @real.changes {
+    is_announced(change, @preview.messages) or result.has(change)
+  }
+
+  claim every change in result { not is_announced(change, @preview.messages) }
+
+  @real.changes.filter(change => not is_announced(change, @preview.messages))
+}
+
+pub fn Findings.verdict(self) -> Verdict {
+  // **A preview that can change a file is never called harmless,**
+  claim (result is :changes_files) == (@preview.changes.size > 0)
+
+  // **and nor is one that can reach an unrecognized call.**
+  claim if @preview.unrecognized.size > 0 { result is :changes_files | :unknown }
+
+  // A script is clean just when there's nothing to warn about.
+  claim (result is :clean)
+    == (@preview.changes.size + @preview.unrecognized.size + @real.unrecognized.size == 0
+      and every change in @real.changes { is_announced(change, @preview.messages) })
+
+  if not @preview.changes.is_empty() { return :changes_files }
+  if not @preview.unrecognized.is_empty() { return :unknown }
+  if not @real.changes.all(change => is_announced(change, @preview.messages)) { return :incomplete }
+  if not @real.unrecognized.is_empty() { return :maybe_incomplete }
+  :clean
+}
+
+// A preview that prints nothing isn't clean if the real run changes anything.
+pub proof fn silence_announces_nothing(findings: Findings) {
+  require findings.preview.messages.size == 0 and findings.real.changes.size > 0
+  claim findings.verdict() is not :clean
+}

@@ -1,0 +1,39 @@
+fn rename(from: Str, to: Str) -> Change {
+  files: List<Wording> = [Wording.literal(from), Wording.literal(to)]
+  Change { line: 1, call: "os.rename", action: :rename, files, route: [] }
+}
+
+fn mystery() -> Unrecognized { Unrecognized { line: 2, what: "mystery()", route: [] } }
+
+fn renaming_after(messages: [Str]) -> Findings {
+  Findings {
+    preview: Run { messages: messages.map(message => Wording.literal(message)) },
+    real: Run { changes: [rename("a", "b")] },
+  }
+}
+
+test "a change is announced by a message with its action and all its files" {
+  findings = renaming_after(["hello", "would rename a to b"])
+  expect findings.verdict() == :clean and findings.unannounced().is_empty()
+}
+
+test "a message that leaves something out announces nothing" {
+  findings = renaming_after([each("a to b", "rename a", "rename b", "delete a and b")])
+  expect findings.verdict() == :incomplete and findings.unannounced() == [rename("a", "b")]
+}
+
+test "two messages about other renames don't add up to one" {
+  expect renaming_after(["rename a to x", "rename y to b"]).verdict() == :incomplete
+}
+
+test "the worst finding decides the verdict" {
+  var findings = renaming_after(["rename a to b"])
+  findings.real.unrecognized.push(mystery())
+  expect findings.verdict() == :maybe_incomplete
+  findings.real.changes.push(rename("c", "d"))
+  expect findings.verdict() == :incomplete
+  findings.preview.unrecognized.push(mystery())
+  expect findings.verdict() == :unknown
+  findings.preview.changes.push(rename("a", "b"))
+  expect findings.verdict() == :changes_files
+}
