@@ -1,0 +1,190 @@
+// What the checker knows about Python's libraries. Anything that isn't listed here is unrecognized.
+//
+// A wrong entry can make a harmful script look clean. Before you add one, check that it changes no
+// file, that it calls none of its arguments unless it's listed as `consults`, and that no harmless
+// method below can change a file through its result.
+import ./wording { Action }
+
+// A method's receiver counts as its first argument.
+pub type Behavior =
+  | data       // not a call, but ordinary data
+  | same_data  // an attribute that names the same file as its owner
+  | computes   // returns new ordinary data
+  | consults   // the same, but it may call its arguments, or their methods
+  | tests      // returns True or False
+  | same_name  // returns another spelling of its first argument
+  | last_name  // returns a path that ends with its last argument
+  | operates   // acts like an operator, so it may return what a class's own method does
+  | handle     // returns an object whose methods are listed under "NAME()"
+  | replaces   // renames a path, but only makes a new text or date
+  | exits
+  | prints
+  | writes_text
+  | logs(needs_level: Bool)
+  | configures_logs
+  | sets_log_level
+  | opens(mode_position: Size)
+  | changes(Action, file_parameters: Text)  // _ stands for a parameter that isn't a file
+
+// Each row has a behavior, a prefix, and the names that follow the prefix. A row with the prefix
+// "." lists methods and attributes of ordinary data.
+const changing: List<(Behavior, Text, Text)> = [
+  (:changes(:rename, "src dst"), "", "os.rename os.replace shutil.move"),
+  (:changes(:rename, "old new"), "", "os.renames"),
+  (:changes(:rename, "self target"), ".", "rename move move_into"),
+  (:replaces, ".", "replace"),
+  (:changes(:duplicate, "src dst"), "shutil.", "copy copy2 copyfile copytree"),
+  (:changes(:duplicate, "self target_dir"), ".", "copy_into"),
+  (:changes(:delete, "path"), "", "os.remove os.unlink os.rmdir shutil.rmtree"),
+  (:changes(:delete, "name"), "", "os.removedirs"),
+  (:changes(:delete, "paths"), "", "send2trash.send2trash"),
+  (:changes(:delete, "self"), ".", "unlink rmdir"),
+  (:changes(:make_folder, "path"), "", "os.mkdir"),
+  (:changes(:make_folder, "name"), "", "os.makedirs"),
+  (:changes(:make_folder, "self"), ".", "mkdir"),
+  (:changes(:make_folder, ""), "tempfile.", "mkdtemp TemporaryDirectory"),
+  (:changes(:write, ""), "tempfile.", "mkstemp TemporaryFile NamedTemporaryFile"),
+  (:changes(:write, "path"), "os.", "truncate mkfifo mknod"),
+  (:changes(:write, "base_name"), "shutil.", "make_archive"),
+  (:changes(:write, "_ extract_dir"), "shutil.", "unpack_archive"),
+  (:changes(:write, "filename"), "logging.", "FileHandler handlers.RotatingFileHandler"),
+  (:changes(:write, "_ image"), "piexif.", "insert transplant"),
+  (:changes(:write, "src"), "piexif.", "remove"),
+  (:changes(:write, "self"), ".", "write_text write_bytes touch"),
+  (:changes(:write, "_ fp"), ".", "save"),
+  (:changes(:link, "src dst"), "os.", "link symlink"),
+  (:changes(:link, "self target"), ".", "symlink_to hardlink_to link_to"),
+  (:changes(:restamp, "path"), "", "os.utime os.chmod os.chown os.lchown shutil.chown"),
+  (:changes(:restamp, "_ dst"), "shutil.", "copystat copymode"),
+  (:changes(:restamp, "self"), ".", "chmod lchmod"),
+  (:opens(1), "", "builtins.open io.open codecs.open .open"),
+]
+
+const talking: List<(Behavior, Text, Text)> = [
+  (:prints, "", "builtins.print"),
+  (:writes_text, "", "sys.stdout.write sys.stderr.write tqdm.tqdm.write"),
+  (:computes, "", "sys.stdout.flush sys.stderr.flush sys.stdout.isatty builtins.input"),
+  (:logs(true), "", "logging.info logging.getLogger().info"),
+  (:logs(false), "", "logging.warning logging.getLogger().warning"),
+  (:computes, "logging.", "debug error exception critical"),
+  (:computes, "logging.getLogger().", "debug error exception critical isEnabledFor"),
+  (:configures_logs, "", "logging.basicConfig"),
+  (:sets_log_level, "", "logging.getLogger().setLevel"),
+  (:handle, "", "logging.getLogger"),
+  (:consults, "logging.", "StreamHandler Formatter getLogger().addHandler"),
+  (:consults, ".", "setFormatter setLevel"),
+  (:exits, "", "sys.exit os._exit builtins.exit builtins.quit"),
+]
+
+const harmless: List<(Behavior, Text, Text)> = [
+  (:same_name, "builtins.", "str repr format"),
+  (:computes, "builtins.", "len int float range chr ord hex hash id bytes object"),
+  (:computes, "builtins.", "Exception ValueError TypeError KeyError RuntimeError SystemExit"),
+  (:computes, "builtins.", "OSError IOError FileNotFoundError FileExistsError PermissionError"),
+  (:computes, "builtins.", "NotADirectoryError NotImplementedError KeyboardInterrupt"),
+  (:tests, "builtins.", "any all isinstance hasattr callable"),
+  (:operates, "builtins.", "abs round divmod pow"),
+  (:data, "os.", "environ sep linesep name curdir path.sep"),
+  (:data, "sys.", "stdin platform version version_info maxsize"),
+  (:data, "string.", "ascii_letters ascii_lowercase ascii_uppercase digits punctuation whitespace"),
+  (:computes, "os.", "listdir scandir stat lstat getcwd chdir getpid cpu_count readlink"),
+  (:consults, "os.", "walk getenv"),
+  (:tests, "os.", "access path.exists path.lexists path.isfile path.isdir path.islink"),
+  (:tests, "os.path.", "isabs samefile"),
+  (:computes, "os.path.", "dirname split splitext getmtime getctime getatime getsize commonpath"),
+  (:same_name, "os.path.", "abspath realpath normpath normcase relpath basename expanduser"),
+  (:same_name, "", "os.fspath shlex.quote"),
+  (:last_name, "", "os.path.join pathlib.Path pathlib.PurePath"),
+  (:computes, "", "pathlib.Path.home pathlib.Path.cwd glob.glob glob.iglob glob.escape"),
+  (:computes, "", "fnmatch.filter shutil.which shutil.disk_usage shutil.get_terminal_size"),
+  (:tests, "", "fnmatch.fnmatch fnmatch.fnmatchcase filecmp.cmp"),
+  (:computes, "re.", "compile match fullmatch search findall finditer split escape"),
+  (:consults, "", "re.sub re.subn .sub .subn"),
+  (:computes, "datetime.", "datetime date time timedelta timezone date.today date.fromtimestamp"),
+  (:computes, "datetime.datetime.", "now today utcnow strptime fromtimestamp utcfromtimestamp"),
+  (:computes, "datetime.datetime.", "fromisoformat strftime"),
+  (:data, "datetime.", "timezone.utc datetime.min datetime.max"),
+  (
+    :computes,
+    "time.",
+    "time monotonic perf_counter sleep strftime strptime localtime gmtime mktime",
+  ),
+  (:computes, "", "hashlib.md5 hashlib.sha1 hashlib.sha256 hashlib.blake2b uuid.uuid4"),
+  (:computes, "", "unicodedata.normalize unicodedata.combining mimetypes.guess_type struct.unpack"),
+  (:computes, "", "math.log10 random.randint textwrap.dedent platform.system itertools.count"),
+  (:computes, "", "colorama.init traceback.format_exc"),
+  (:consults, "", "json.load json.loads json.dump json.dumps"),
+  (:consults, "csv.", "reader writer DictReader DictWriter"),
+  (:consults, "", "PIL.Image.open exifread.process_file piexif.load"),
+]
+
+// A file that's open for writing came from a call that was reported, so `write` adds nothing new.
+const ordinary_members: List<(Behavior, Text, Text)> = [
+  (:same_data, ".", "name path"),
+  (:data, ".", "stem suffix suffixes parent parents parts size width height mode info printable"),
+  (:data, ".", "st_mtime st_ctime st_atime st_birthtime st_size st_mode st_ino st_mtime_ns"),
+  (:data, ".", "year month day hour minute second microsecond days seconds"),
+  (:same_name, ".", "resolve absolute expanduser relative_to as_posix ljust rjust center"),
+  (:last_name, ".", "joinpath with_name"),
+  (:computes, ".", "with_suffix with_stem stat lstat iterdir glob rglob read_text read_bytes"),
+  (:consults, ".", "walk"),
+  (:tests, ".", "exists is_file is_dir is_symlink is_absolute is_relative_to samefile"),
+  (:tests, ".", "startswith endswith isdigit isalpha isalnum isupper islower isspace"),
+  (:computes, ".", "lower upper casefold title capitalize strip lstrip rstrip zfill encode decode"),
+  (:computes, ".", "split rsplit splitlines partition rpartition removeprefix removesuffix"),
+  (:computes, ".", "find rfind index count translate"),
+  (:computes, ".", "match fullmatch search findall finditer group groups groupdict start end span"),
+  (:computes, ".", "strftime strptime isoformat timestamp date time astimezone total_seconds"),
+  (:computes, ".", "read readline readlines seek tell close flush digest hexdigest"),
+  (:computes, ".", "write writelines writerow writerows writeheader"),
+  (:computes, ".", "getexif _getexif get_ifd verify"),
+]
+
+fn index_rows(rows: [(Behavior, Text, Text)]) -> Map<Text, Behavior> {
+  var by_name = Map<Text, Behavior>()
+  for (behavior, prefix, names) in rows {
+    for name in names.words() {
+      if by_name.put(prefix + name, behavior) is not none { panic("{name} is listed twice") }
+    }
+  }
+
+  by_name
+}
+
+const behaviors: Map<Text, Behavior> = index_rows(changing + talking + harmless + ordinary_members)
+
+// Importing any other module runs code that the checker hasn't seen.
+const modules = """
+  __future__ abc argparse atexit base64 bisect builtins calendar codecs collections collections.abc
+  concurrent concurrent.futures configparser contextlib copy csv dataclasses datetime difflib enum
+  errno filecmp fnmatch functools getopt glob hashlib heapq imghdr io itertools json locale logging
+  logging.handlers math mimetypes multiprocessing operator optparse os os.path pathlib pickle platform
+  pprint queue random re shlex shutil signal sqlite3 stat string struct subprocess sys tarfile
+  tempfile textwrap threading time traceback typing unicodedata uuid warnings zipfile zlib
+  PIL PIL.ExifTags PIL.Image colorama exifread piexif send2trash tqdm
+  """
+
+pub fn is_known_module(name: Str) -> Bool { modules.words().has(name) }
+
+pub fn library_behavior(dotted_name: Str) -> Behavior? {
+  if behaviors.get(dotted_name) is some(behavior) { return behavior }
+
+  // By convention, a name such as re.IGNORECASE is a constant.
+  last = dotted_name.cut_last('.').1 else ""
+  is_constant = last != last.lower_ascii() and last == last.upper_ascii()
+  if is_constant and is_known_module(dotted_name.cut('.').0) { :data } else { none }
+}
+
+pub fn member_behavior(name: Str) -> Behavior? { behaviors.get(".{name}") }
+
+// Returns the method's name for one that's reached through its class, as in Path.unlink(photo).
+pub fn unbound_method(dotted_name: Str) -> Str? {
+  dotted_name.strip_prefix("pathlib.Path.") else dotted_name.strip_prefix("builtins.str.")
+}
+
+// Whether it's harmless to set this attribute of a library's object to plain data.
+pub fn is_setting(attribute: Str) -> Bool {
+  attribute is "MAX_IMAGE_PIXELS" | "LOAD_TRUNCATED_IMAGES" | "propagate" | "required"
+}
+
+pub fn is_read_only_mode(mode: Str) -> Bool { mode.bytes.all(letter => letter is 'r' | 'b' | 't') }
