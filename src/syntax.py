@@ -253,6 +253,8 @@ class Reader:
         return self.add(Form.operation("f", self.values(node.values)))
 
     def FormattedValue(self, node):
+        if node.format_spec is None or not has_effects(node.format_spec):
+            return self.value(node.value)
         value, again = self.kept(self.value(node.value))
         return self.add(Form.last_of([value, self.value(node.format_spec), again]))
 

@@ -67,6 +67,11 @@ pub fn Value.ordinary(take wording: Wording) -> Value { Value([:ordinary], wordi
 pub fn Value.undecided() -> Value { Value([:bool(true), :bool(false)]) }
 pub fn Value.literal(text: Str) -> Value { Value([:text(text)], Wording.literal(text)) }
 
+// Another value that goes by the same name.
+pub fn Value.with_atom(self, take atom: Atom) -> Value {
+  Value { atoms: Frozen.of<List<Atom>>([atom]), wording: @wording }
+}
+
 pub fn Value.only(self) -> read Atom? {
   if @atoms.size == 1 { @atoms.first() } else { none }
 }

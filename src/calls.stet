@@ -1,0 +1,59 @@
+// Calls, of the script's own functions and of anything else.
+part of walk
+
+fn Walker.evaluate_arguments(edit self, passed: [Argument]) -> Arguments {
+  var arguments = Arguments {}
+  for argument in passed {
+    value = @evaluate(argument.value)
+    match argument.passing {
+      :by_position => arguments.push(value)
+      :by_keyword(name) => arguments.keywords[name] = value
+      :spread => arguments.push_many(Value.of(:unknown))
+      :spread_keywords => arguments.push_many_keywords(Value.of(:unknown))
+    }
+  }
+
+  arguments
+}
+
+// Follows each thing that the callee may be, from the same state.
+fn Walker.call(edit self, callee: Value, arguments: Arguments, site: ExpressionId) -> Value {
+  if not @state.is_reachable or callee.atoms.is_empty() { return Value.impossible() }
+  if callee.only() is some(atom) { return @call_atom(atom, callee, arguments, site) }
+
+  before = @leave()
+  var result = Value.impossible(), after = State.unreachable()
+  for atom in callee.atoms.value {
+    @state = before
+    result.include(@call_atom(atom, callee, arguments, site))
+    after.include(@state)
+  }
+
+  @state = after
+  result
+}
+
+fn Walker.call_atom(
+  edit self,
+  atom: Atom,
+  callee: Value,
+  arguments: Arguments,
+  site: ExpressionId,
+) -> Value {
+  match atom {
+    :unset | :nothing | :bool(_) | :whole(_) | :text(_) | :container(_) => Value.impossible()
+    :library(name) => @call_library(name, arguments, site)
+    :member(name, _) => @call_member(name, arguments.after(callee.with_atom(:ordinary)), site)
+    else => @call_unrecognized("a call of something that couldn't be traced", arguments, site)
+  }
+}
+
+fn Walker.call_unrecognized(
+  edit self,
+  what: Str,
+  _arguments: Arguments,
+  site: ExpressionId,
+) -> Value {
+  @note_unrecognized(site, what)
+  Value([:unknown], Wording.of("expression {site}"))
+}

@@ -1,0 +1,91 @@
+// Expressions, and the operators on their values.
+part of walk
+
+fn Walker.evaluate(edit self, site: ExpressionId) -> Value {
+  if not @state.is_reachable { return Value.impossible() }
+  match @script.expression(site).form {
+    :nothing => Value.of(:nothing)
+    :bool(truth) =>
+      Value.of(:bool(if @switch.control == :constant(site) { @is_switch_set } else { truth }))
+    :whole(number) => Value([:whole(number)], Wording.of("{number}"))
+    :text(text) => Value.literal(text)
+    :plain => Value.of(:ordinary)
+    :opaque => Value.of(:unknown)
+    :variable(name) => @load_variable(name)
+    :named(name, inner) => {
+      value = @evaluate(inner)
+      @store_variable(name, value)
+      value
+    }
+    :imported(module) => {
+      if not catalog.is_known_module(module) { @note_unrecognized(site, "importing {module}") }
+      Value.of(:library(module))
+    }
+    :attribute(owner, name) => {
+      value = @evaluate(owner)
+      @attribute(value, name, site)
+    }
+    :call(callee, passed) => {
+      function = @evaluate(callee)
+      arguments = @evaluate_arguments(passed)
+      @call(function, arguments, site)
+    }
+    :negation(inner) => @evaluate(inner).negated()
+    :both(first, second) => @short_circuit(first, second, goes_on_if: true)
+    :either(first, second) => @short_circuit(first, second, goes_on_if: false)
+    :choice(test, yes, no) => @choose(test, yes, no)
+    :comparison(comparison, left, right) => {
+      operands = @evaluate_all([left, right])
+      @compare(comparison, operands[0], operands[1])
+    }
+    :last_of(parts) => @evaluate_all(parts).last() else Value.impossible()
+    :unsupported(what) => {
+      @note_unrecognized(site, what)
+      Value.of(:unknown)
+    }
+    else => panic("this expression isn't followed yet")
+  }
+}
+
+fn Walker.evaluate_all(edit self, sites: [ExpressionId]) -> List<Value> {
+  sites.map(site => @evaluate(site))
+}
+
+fn Walker.short_circuit(
+  edit self,
+  first: ExpressionId,
+  second: ExpressionId,
+  goes_on_if: Bool,
+) -> Value {
+  route = copy @state.route
+  left = @evaluate(first)
+  stopped = @split_on(if goes_on_if { left } else { left.negated() })
+  @pass_through(@line(first), reason_for(goes_on_if, not stopped.is_reachable))
+  right = @evaluate(second)
+  @state.include(stopped)
+  @state.route = route
+  left.filter(atom => atom.truth() != goes_on_if).or_else(right)
+}
+
+fn Walker.choose(edit self, test: ExpressionId, yes: ExpressionId, no: ExpressionId) -> Value {
+  route = copy @state.route
+  otherwise = @decide(test)
+  value = @evaluate(yes)
+  after_yes = replace(edit @state, otherwise)
+  other_value = @evaluate(no)
+  @state.include(after_yes)
+  @state.route = route
+  value.or_else(other_value)
+}
+
+// Whether the option is on the command line. It's kept as a variable, since a script may edit
+// sys.argv.
+fn switch_slot() -> Slot { Slot { owner: top_frame, name: ".switch" } }
+
+fn Walker.compare(edit self, comparison: Comparison, left: Value, right: Value) -> Value {
+  asks_for_switch = comparison is :inside
+    and @switch.control is :flag
+    and left.exact_text() == @switch.name
+    and right.only() is some(:command_line)
+  if asks_for_switch { @read(switch_slot()) } else { values.compare(comparison, left, right) }
+}

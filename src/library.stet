@@ -1,0 +1,110 @@
+// What the calls in the catalog do.
+part of walk
+
+// A call of something in the catalog. A method's name starts with a dot, and its receiver is its
+// first argument.
+data Invocation { name: Text, arguments: Arguments, site: ExpressionId }
+
+fn Invocation.title(self) -> Text { "{@name.trim_prefix("builtins.")}()" }
+
+fn Walker.call_library(edit self, name: Str, arguments: Arguments, site: ExpressionId) -> Value {
+  invocation = Invocation { name, arguments, site }
+  if catalog.library_behavior(name) is some(behavior) { return @perform(behavior, invocation) }
+  if catalog.unbound_method(name) is some(method) { return @call_member(method, arguments, site) }
+  @reject(invocation)
+}
+
+fn Walker.call_member(edit self, name: Str, arguments: Arguments, site: ExpressionId) -> Value {
+  invocation = Invocation { name: ".{name}", arguments, site }
+  behavior = catalog.member_behavior(name) else return @reject(invocation)
+  @perform(behavior, invocation)
+}
+
+fn Walker.reject(edit self, call: Invocation) -> Value {
+  @call_unrecognized(call.title(), call.arguments, call.site)
+}
+
+fn Walker.perform(edit self, behavior: Behavior, call: Invocation) -> Value {
+  arguments = call.arguments
+  match behavior {
+    :data | :same_data => @reject(call)
+    :computes | :prints | :writes_text | :logs(_) => @computed(call)
+    :consults | :sets_log_level => {
+      @hand_over(arguments.all(), call)
+      @computed(call)
+    }
+    :tests => Value.undecided()
+    :same_name => Value.ordinary(@wording_of(arguments.at(0)))
+    :last_name => {
+      last = arguments.from(0).last() else return @computed(call)
+      Value.ordinary(@wording_of(last))
+    }
+    :handle => Value.of(:library("{call.name}()"))
+    // Path.replace takes one argument, str.replace takes two, and a date's takes its fields.
+    :replaces => {
+      is_harmless = arguments.positional.size > 2
+        or (arguments.is_exact()
+          and arguments.positional.size == 1
+          and not arguments.keywords.has("target"))
+      if is_harmless { @computed(call) } else { @change(call, :rename, "self target") }
+    }
+    :exits => {
+      _ = @leave()
+      Value.impossible()
+    }
+    :configures_logs => {
+      @hand_over(arguments.all(), call)
+      file = arguments.keyword("filename")
+      if file.atoms.any(atom => atom is not :nothing) {
+        @note_change(call.site, call.title(), :write, [@wording_of(file)])
+      }
+
+      Value.of(:nothing)
+    }
+    :opens(mode_position) => @open(call, mode_position)
+    :changes(action, file_parameters) => @change(call, action, file_parameters)
+    else => @reject(call)
+  }
+}
+
+// A new piece of ordinary data, which is named after the call and its arguments.
+fn Walker.computed(self, call: Invocation) -> Value {
+  var wording = Wording.blank()
+  for index, argument in call.arguments.all() {
+    if index == 0 { wording = @wording_of(argument) } else { wording.mix(@wording_of(argument)) }
+  }
+
+  Value.ordinary(wording.derived(call.name))
+}
+
+fn Walker.wording_of(self, value: Value) -> Wording { value.wording.value }
+
+fn Walker.open(edit self, call: Invocation, mode_position: Size) -> Value {
+  // An opener can open the file in any way, whatever the mode says.
+  has_opener = call.arguments.find(7, "opener", Value.of(:nothing)).only() is not some(:nothing)
+  mode = call.arguments.find(mode_position, "mode", Value.literal("r"))
+  only_reads = mode.atoms.all(atom => atom is :text(text) and catalog.is_read_only_mode(text))
+  if has_opener or not only_reads { @change(call, :write, "file") } else { @computed(call) }
+}
+
+fn Walker.change(edit self, call: Invocation, action: Action, file_parameters: Str) -> Value {
+  var files = List<Wording>()
+  for position, name in file_parameters.words().list() {
+    if name == "_" { continue }
+    files.push(@wording_of(call.arguments.find(position, name, Value.impossible())))
+  }
+
+  @note_change(call.site, call.title(), action, files)
+  @hand_over(call.arguments.keywords.values(), call)
+  Value.ordinary(files.last() else Wording.of(call.name))
+}
+
+// The library may call these values, or their methods.
+fn Walker.hand_over(edit self, given: [Value], call: Invocation) {
+  for value in given {
+    for atom in value.atoms.value {
+      if atom.is_plain() or atom is :library("sys.stdout" | "sys.stderr") { continue }
+      @note_unrecognized(call.site, "what {call.title()} does with its argument")
+    }
+  }
+}

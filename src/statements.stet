@@ -1,0 +1,74 @@
+// Statements, and the ways that control can leave them.
+part of walk
+
+fn Walker.execute_block(edit self, block: [StatementId]) {
+  for id in block {
+    if not @state.is_reachable { return }
+    @execute(id)
+  }
+}
+
+fn Walker.execute(edit self, id: StatementId) {
+  match @script.statements[id].step {
+    :evaluate(expression) => _ = @evaluate(expression)
+    :assign(targets, expression) => {
+      value = @evaluate(expression)
+      for target in targets { @assign(target, value) }
+    }
+    :branch(test, yes, no) => {
+      otherwise = @decide(test)
+      @execute_block(yes)
+      after_yes = replace(edit @state, otherwise)
+      @execute_block(no)
+      @state.include(after_yes)
+    }
+    else => panic("this statement isn't followed yet")
+  }
+}
+
+// Leaves the walker where the condition is true, and returns the state where it's false. Either may
+// be unreachable.
+fn Walker.decide(edit self, test: ExpressionId) -> State {
+  route = copy @state.route
+  var otherwise = @split(test)
+  is_decided = not (@state.is_reachable and otherwise.is_reachable)
+  line = @line(test)
+  @state.route = route + [Waypoint { line, reason: reason_for(true, is_decided) }]
+  otherwise.route = route + [Waypoint { line, reason: reason_for(false, is_decided) }]
+  otherwise
+}
+
+fn reason_for(truth: Bool, is_decided: Bool) -> Reason {
+  if is_decided { :decided(truth) } else { :undecided(truth) }
+}
+
+// Taking `and`, `or` and `not` apart decides `files and not dry_run` whatever `files` is.
+fn Walker.split(edit self, test: ExpressionId) -> State {
+  match @script.expression(test).form {
+    :negation(inner) => {
+      otherwise = @split(inner)
+      replace(edit @state, otherwise)
+    }
+    :both(first, second) => {
+      var otherwise = @split(first)
+      otherwise.include(@split(second))
+      otherwise
+    }
+    :either(first, second) => {
+      first_fails = @split(first)
+      first_holds = replace(edit @state, first_fails)
+      otherwise = @split(second)
+      @state.include(first_holds)
+      otherwise
+    }
+    else => {
+      value = @evaluate(test)
+      @split_on(value)
+    }
+  }
+}
+
+fn Walker.split_on(edit self, value: Value) -> State {
+  if not value.may_be(true) { return @leave() }
+  if value.may_be(false) { @state } else { State.unreachable() }
+}

@@ -1,0 +1,94 @@
+// Reading and setting variables and attributes.
+part of walk
+
+fn Walker.read(edit self, slot: Slot) -> Value { @state.slots.get(slot) else Value.of(:unset) }
+
+fn Walker.write(edit self, slot: Slot, value: Value) {
+  if not @state.is_reachable { return }
+  @state.set(slot, value)
+}
+
+fn is_set(atom: Atom) -> Bool { atom is not :unset }
+
+fn Walker.load_variable(edit self, name: Str) -> Value {
+  value = @read(Slot { owner: top_frame, name })
+  if value.atoms.all(is_set) { return value }
+
+  // A name that the script never sets may come from an `import *`.
+  is_own = @script.scopes.any(scope => scope.locals.has(name) or scope.globals.has(name))
+  if is_own and not @script.builtins.has(name) { return value.filter(is_set) }
+  value.filter(is_set).or_else(Value.of(:library("builtins.{name}")))
+}
+
+fn Walker.store_variable(edit self, name: Str, value: Value) {
+  @write(Slot { owner: top_frame, name }, value)
+}
+
+fn Walker.assign(edit self, target: ExpressionId, value: Value) {
+  match @script.expression(target).form {
+    :variable(name) => @store_variable(name, value)
+    :attribute(owner, name) => {
+      object = @evaluate(owner)
+      @set_attribute(object, name, value, target)
+    }
+    else => panic("this target isn't followed yet")
+  }
+}
+
+fn Walker.set_attribute(edit self, owner: Value, name: Str, value: Value, site: ExpressionId) {
+  is_plain = value.atoms.all(atom => atom.is_plain())
+  for atom in owner.atoms.value {
+    match atom {
+      :nothing => {}
+      :library(_) | :ordinary if is_plain and catalog.is_setting(name) => {}
+      else => @note_unrecognized(site, "setting .{name}")
+    }
+  }
+}
+
+fn Walker.attribute(edit self, owner: Value, name: Str, site: ExpressionId) -> Value {
+  var result = Value.impossible()
+  if owner.atoms.any(atom => atom.is_plain()) { result = ordinary_attribute(owner, name) }
+  for atom in owner.atoms.value {
+    match atom {
+      :unset | :nothing | :bool(_) | :whole(_) | :text(_) | :ordinary => {}
+      :library(dotted_name) => result.include(library_attribute(dotted_name, name))
+      :command_line => {
+        if name is not "index" | "count" { @forget_switch() }
+        result.include(ordinary_attribute(owner, name))
+      }
+      else => result.include(unknown_attribute(owner, name))
+    }
+  }
+
+  result
+}
+
+fn Walker.forget_switch(edit self) { @write(switch_slot(), Value.undecided()) }
+
+fn ordinary_attribute(owner: Value, name: Str) -> Value {
+  match catalog.member_behavior(name) {
+    some(:same_data) => owner.with_atom(:ordinary)
+    some(:data) => Value.ordinary(owner.wording.derived(name))
+    else => owner.with_atom(:member(name, none))
+  }
+}
+
+// Whatever the owner is, its `rename` or `unlink` is worth listing as a change.
+fn unknown_attribute(owner: Value, name: Str) -> Value {
+  var value = owner.with_atom(:unknown)
+  if catalog.member_behavior(name) is some(:changes(_, _) | :replaces) {
+    value.include(owner.with_atom(:member(name, none)))
+  }
+
+  value
+}
+
+fn library_attribute(dotted_name: Str, name: Str) -> Value {
+  whole = "{dotted_name}.{name}"
+  if whole == "sys.argv" { return Value([:command_line], Wording.of(whole)) }
+  if catalog.library_behavior(whole) is some(:data) { return Value.of(:ordinary) }
+
+  // A loop can go on taking attributes, and no name in the catalog is this long.
+  if whole.count(".") > 4 { Value.of(:unknown) } else { Value.of(:library(whole)) }
+}

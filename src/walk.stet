@@ -1,0 +1,81 @@
+// Follows every way through a script, with the preview on or off, and notes what it reaches.
+//
+// It works like an interpreter whose values are sets of possibilities. Whatever it can't follow is
+// reported as unrecognized, and is never assumed to be harmless.
+part statements, expressions, variables, calls, library
+
+import ./arguments { Arguments }
+import ./catalog { Behavior }
+import ./findings { Change, Findings, Reason, Run, Unrecognized, Waypoint }
+import ./state { Slot, State }
+import ./switch { Mode, Switch }
+import ./syntax { Argument, Comparison, ExpressionId, Script, StatementId }
+import ./values { Atom, ObjectId, Value }
+import ./wording { Action, Piece, Wording }
+
+// The script's top level, whose attributes are the globals.
+const top_frame = 0
+
+// An expression, as reached by one chain of calls.
+data Spot { frame: ObjectId, site: ExpressionId }
+
+// What one pass through the script has found.
+data Notes {
+  changes: Map<(Spot, Text), Change> = Map(),
+  unrecognized: Map<(Spot, Text), Unrecognized> = Map(),
+}
+
+type Walker {
+  script: read Script,
+  switch: Switch,
+  is_switch_set: Bool,
+  state: State = State {},
+  frame: ObjectId = top_frame,
+  notes: Notes = Notes {},
+}
+
+pub fn examine(script: Script, switch: Switch) -> Findings {
+  Findings { preview: walk(script, switch, :preview), real: walk(script, switch, :real) }
+}
+
+fn walk(script: Script, switch: Switch, mode: Mode) -> Run {
+  var walker = Walker { script, switch, is_switch_set: switch.is_set(mode) }
+  walker.make_pass()
+  walker.notes.run()
+}
+
+fn Walker.make_pass(edit self) {
+  @state.objects[top_frame] = :one
+  @store_variable("__name__", Value.literal("__main__"))
+  for name in ["__file__", "__doc__"] { @store_variable(name, Value.ordinary(Wording.of(name))) }
+  @write(switch_slot(), Value.of(:bool(@is_switch_set)))
+  @execute_block(@script.scopes[@script.top].body)
+}
+
+fn Notes.run(self) -> Run {
+  Run { changes: @changes.values(), unrecognized: @unrecognized.values() }
+}
+
+fn Walker.spot(self, site: ExpressionId) -> Spot { Spot { frame: @frame, site } }
+
+fn Walker.line(self, site: ExpressionId) -> Size { @script.expression(site).line }
+
+fn Walker.pass_through(edit self, line: Size, take reason: Reason) {
+  @state.route.push(Waypoint { line, reason })
+}
+
+// Ends this way through the script, and returns the state that it had.
+fn Walker.leave(edit self) -> State { replace(edit @state, State.unreachable()) }
+
+fn Walker.note_unrecognized(edit self, site: ExpressionId, what: Str) {
+  if not @state.is_reachable { return }
+  found = Unrecognized { line: @line(site), what, route: @state.route }
+  _ = @notes.unrecognized.get_or_insert((@spot(site), what), found)
+}
+
+fn Walker.note_change(edit self, site: ExpressionId, call: Str, action: Action, files: [Wording]) {
+  if not @state.is_reachable { return }
+  found = Change { line: @line(site), call, action, files, route: @state.route }
+  edit change = @notes.changes.get_or_insert((@spot(site), call), found)
+  for index, file in files { change.files[index].include(file) }
+}
