@@ -112,6 +112,8 @@ const harmless: List<(Behavior, Text, Text)> = [
   (:computes, "", "hashlib.md5 hashlib.sha1 hashlib.sha256 hashlib.blake2b uuid.uuid4"),
   (:computes, "", "unicodedata.normalize unicodedata.combining mimetypes.guess_type struct.unpack"),
   (:computes, "", "math.log10 random.randint textwrap.dedent platform.system itertools.count"),
+  (:handle, "", "contextlib.suppress"),
+  (:computes, "contextlib.suppress().", "__enter__ __exit__"),
   (:computes, "", "colorama.init traceback.format_exc"),
   (:consults, "", "json.load json.loads json.dump json.dumps"),
   (:consults, "csv.", "reader writer DictReader DictWriter"),

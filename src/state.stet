@@ -23,11 +23,11 @@ pub fn State.is_single(self, object: ObjectId) -> Bool { @objects.get(object) ==
 
 // Setting an attribute of one object among many leaves the others as they were.
 pub fn State.set(edit self, slot: Slot, value: Value) {
-  if @is_single(slot.owner) {
-    @slots[slot] = value
-  } else {
-    @slots.get_or_insert(slot, Value.of(:unset)).include(value)
-  }
+  if @is_single(slot.owner) { @slots[slot] = value } else { @may_set(slot, value) }
+}
+
+pub fn State.may_set(edit self, slot: Slot, value: Value) {
+  @slots.get_or_insert(slot, Value.of(:unset)).include(value)
 }
 
 // Adds another way of getting here, and returns whether that added any possibility.

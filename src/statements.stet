@@ -1,4 +1,4 @@
-// Statements, and the ways that control can leave them.
+// Statements and conditions.
 part of walk
 
 fn Walker.execute_block(edit self, block: [StatementId]) {
@@ -22,6 +22,20 @@ fn Walker.execute(edit self, id: StatementId) {
       @execute_block(no)
       @state.include(after_yes)
     }
+    :repeat(test, body, otherwise) => @repeat(id, :while_true(test), body, otherwise)
+    :for_each(target, source, body, otherwise) => {
+      items = @evaluate(source)
+      @repeat(id, :over(items, target), body, otherwise)
+    }
+    :attempt(body, handlers, otherwise) => @attempt(body, handlers, otherwise)
+    :protect(body, cleanup) => @protect(@script.statements[id].line, body, :finally(cleanup))
+    :manage(manager, target, body) => @manage(manager, target, body)
+    :raises(expression) => {
+      _ = @evaluate(expression)
+      _ = @leave()
+    }
+    :breaks => @jumps.breaks.include(@leave())
+    :continues => @jumps.continues.include(@leave())
     else => panic("this statement isn't followed yet")
   }
 }

@@ -6,6 +6,7 @@ fn Walker.read(edit self, slot: Slot) -> Value { @state.slots.get(slot) else Val
 fn Walker.write(edit self, slot: Slot, value: Value) {
   if not @state.is_reachable { return }
   @state.set(slot, value)
+  for edit watch in @watches { watch.state.may_set(slot, value) }
 }
 
 fn is_set(atom: Atom) -> Bool { atom is not :unset }

@@ -2,14 +2,14 @@
 //
 // It works like an interpreter whose values are sets of possibilities. Whatever it can't follow is
 // reported as unrecognized, and is never assumed to be harmless.
-part statements, expressions, variables, calls, library
+part statements, jumps, expressions, variables, containers, calls, library
 
 import ./arguments { Arguments }
 import ./catalog { Behavior }
 import ./findings { Change, Findings, Reason, Run, Unrecognized, Waypoint }
 import ./state { Slot, State }
 import ./switch { Mode, Switch }
-import ./syntax { Argument, Comparison, ExpressionId, Script, StatementId }
+import ./syntax { Argument, Comparison, ExpressionId, Handler, Script, StatementId }
 import ./values { Atom, ObjectId, Value }
 import ./wording { Action, Piece, Wording }
 
@@ -23,6 +23,7 @@ data Spot { frame: ObjectId, site: ExpressionId }
 data Notes {
   changes: Map<(Spot, Text), Change> = Map(),
   unrecognized: Map<(Spot, Text), Unrecognized> = Map(),
+  loop_starts: Map<(ObjectId, StatementId), State> = Map(),
 }
 
 type Walker {
@@ -31,7 +32,10 @@ type Walker {
   is_switch_set: Bool,
   state: State = State {},
   frame: ObjectId = top_frame,
+  jumps: Jumps = Jumps {},
+  watches: List<Watch> = [],  // one for each `try` that the walker is inside
   notes: Notes = Notes {},
+  learned: Int = 0,  // goes up whenever something is learned that's kept outside the state
 }
 
 pub fn examine(script: Script, switch: Switch) -> Findings {
