@@ -8,8 +8,8 @@ fn Walker.evaluate_arguments(edit self, passed: [Argument]) -> Arguments {
     match argument.passing {
       :by_position => arguments.push(value)
       :by_keyword(name) => arguments.keywords[name] = value
-      :spread => arguments.push_many(Value.of(:unknown))
-      :spread_keywords => arguments.push_many_keywords(Value.of(:unknown))
+      :spread => @spread(edit arguments, value)
+      :spread_keywords => @spread_keywords(edit arguments, value)
     }
   }
 

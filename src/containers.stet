@@ -1,5 +1,135 @@
 // Lists, tuples, sets and dicts.
+//
+// A container is named by where it's made, and holds everything that was ever put in it. That's
+// kept outside the state, so it only grows.
 part of walk
+
+data Container {
+  is_mapping: Bool = false,
+  length: Size? = none,                // known only for a tuple
+  entries: Map<Atom, Value> = Map(),   // by constant key or position
+  certain: Set<Atom> = Set(),          // the keys that are surely there
+  others: Value = Value.impossible(),  // under any key or position
+  keys: Value = Value.impossible(),
+}
+
+fn Container.tuple(items: [Value]) -> Container {
+  var tuple = Container { length: items.size }
+  for index, item in items { tuple.entries[:whole(index)] = item }
+  tuple
+}
+
+// True and 1 are the same key.
+fn constant_key(key: Atom) -> Atom? {
+  match key {
+    :bool(truth) => :whole(if truth { 1 } else { 0 })
+    :whole(_) | :text(_) => key
+    else => none
+  }
+}
+
+fn exact_key(key: Value) -> Atom? { constant_key(try key.only()) }
+
+// A dict that holds just this. Merging it into another adds the entry.
+fn Container.entry(key: Value, value: Value) -> Container {
+  var mapping = Container { is_mapping: true, keys: key }
+  if exact_key(key) is some(constant) {
+    mapping.entries[constant] = value
+  } else {
+    mapping.others = value
+  }
+
+  mapping
+}
+
+fn Container.contents(self) -> Value {
+  var all = @others
+  for _, value in @entries { all.include(value) }
+  all
+}
+
+fn Container.lookup(self, key: Value) -> Value {
+  constant = exact_key(key) else return @contents()
+  (@entries.get(constant) else Value.impossible()).or_else(@others)
+}
+
+// Adds what the other holds, and returns whether any of it is new.
+fn Container.add(edit self, other: Container) -> ignorable Bool {
+  var has_grown = @others.include(other.others)
+  if @keys.include(other.keys) { has_grown = true }
+  for key, value in other.entries {
+    if @entries.get_or_insert(key, Value.impossible()).include(value) { has_grown = true }
+  }
+
+  has_grown
+}
+
+// One expression may make several containers, which `role` tells apart.
+fn Walker.make_container(edit self, site: ExpressionId, role: Str, made: Container) -> Value {
+  id = @object_id(:container(@spot(site), role, made.is_mapping))
+  if edit @containers.get(id) is some(known) {
+    var has_grown = known.add(made) or not made.certain.has_all(known.certain)
+    known.certain.retain_all(made.certain)
+    if known.length is not none and known.length != made.length {
+      known.length = none
+      has_grown = true
+    }
+
+    if has_grown { @learned += 1 }
+  } else {
+    @containers[id] = made
+  }
+
+  Value.of(:container(id))
+}
+
+fn Walker.make_sequence(edit self, site: ExpressionId, role: Str, items: Value) -> Value {
+  @make_container(site, role, Container { others: items })
+}
+
+// Puts something in each container that `target` may be.
+fn Walker.put(edit self, target: Value, added: Container, site: ExpressionId) {
+  if not @state.is_reachable { return }
+  for atom in target.atoms.value {
+    match atom {
+      :unset | :nothing | :bool(_) | :whole(_) | :text(_) => {}
+      :container(id) => {
+        edit known = @containers[id]
+
+        // The items of a list can move, so their positions aren't kept.
+        has_grown = if known.is_mapping {
+          known.add(added)
+        } else {
+          known.others.include(added.contents())
+        }
+
+        if has_grown { @learned += 1 }
+      }
+      :ordinary => @stray(added.contents().or_else(added.keys))
+      :command_line => {
+        @forget_switch()
+        @stray(added.contents())
+      }
+      else => @note_unrecognized(site, "changing something that couldn't be traced")
+    }
+  }
+}
+
+// Lists and dicts that come from libraries aren't told apart. So if the script puts something in
+// one that isn't plain data, it may come out of any of them.
+fn Walker.stray(edit self, value: Value) {
+  if @strays.include(Value(value.atoms.filter(atom => not atom.is_plain()))) { @learned += 1 }
+}
+
+fn Walker.shrink(edit self, target: Value, site: ExpressionId) {
+  @put(target, Container {}, site)
+  for atom in target.atoms.value {
+    if atom is :container(id) and not @containers[id].certain.is_empty() {
+      @containers[id].certain.clear()
+      @learned += 1
+    }
+  }
+}
 
 // What a `for` over the value may give. An item has the same name as the list that it's from.
 fn Walker.items_of(self, source: Value) -> Value {
@@ -7,10 +137,164 @@ fn Walker.items_of(self, source: Value) -> Value {
   for atom in source.atoms.value {
     match atom {
       :unset | :nothing | :bool(_) | :whole(_) => {}
-      :text(_) | :ordinary | :command_line => items.include(source.with_atom(:ordinary))
+      :text(_) => items.include(source.with_atom(:ordinary))
+      :ordinary | :command_line => items.include(source.with_atom(:ordinary).or_else(@strays))
+      :container(id) => {
+        known = @containers[id]
+        items.include(if known.is_mapping { known.keys } else { known.contents() })
+      }
       else => items.include(source.with_atom(:unknown))
     }
   }
 
   items
+}
+
+fn Walker.subscript(self, source: Value, key: Value) -> Value {
+  var found = Value.impossible()
+  for atom in source.atoms.value {
+    if atom is :container(id) { found.include(@containers[id].lookup(key)) }
+  }
+
+  rest = source.filter(atom => atom is not :container(_))
+  if rest.atoms.is_empty() { return found }
+  found.or_else(Value(@items_of(rest).atoms.value, @named_after("[]", [rest, key])))
+}
+
+fn Walker.slice(edit self, source: Value, bounds: [Value], site: ExpressionId) -> Value {
+  is_tail = bounds.map(bound => bound.only()) == [some(:whole(1)), some(:nothing), some(:nothing)]
+  if is_tail and source.only() is some(:command_line) { return source }
+  var result = Value.impossible()
+  wording = @named_after("[:]", [source] + bounds)
+  for atom in source.atoms.value {
+    match atom {
+      :container(_) => result.include(@make_sequence(site, "", @items_of(Value.of(atom))))
+      else => result.include(Value([if is_data(atom) { :ordinary } else { :unknown }], wording))
+    }
+  }
+
+  result
+}
+
+fn is_data(atom: Atom) -> Bool { atom.is_plain() or atom is :command_line }
+
+// The items of a tuple whose length is known.
+fn Walker.tuple_items(self, value: Value) -> List<Value>? {
+  :container(id) = try value.only() else return none
+  tuple = @containers[id]
+  List.filled_by(try tuple.length, index => tuple.lookup(whole(index)))
+}
+
+fn whole(number: Int) -> Value { Value([:whole(number)], Wording.of("{number}")) }
+
+// The part of `source` that goes to one of the targets in `a, b = source`.
+fn Walker.unpacked(self, source: Value, position: Size) -> Value {
+  is_mapping = source.filter(atom => atom is :container(id) and @containers[id].is_mapping)
+  rest = source.filter(atom => not is_mapping.atoms.has(atom))
+  @subscript(rest, whole(position)).or_else(@items_of(is_mapping))
+}
+
+fn Walker.unpack(edit self, targets: [ExpressionId], source: Value) {
+  var is_after_star = false
+  for position, target in targets {
+    if @script.expression(target).form is :starred(inner) {
+      is_after_star = true
+      @assign(inner, @make_sequence(target, "", @items_of(source)))
+    } else {
+      @assign(target, if is_after_star { @items_of(source) } else { @unpacked(source, position) })
+    }
+  }
+}
+
+// What dict(source) holds, whether the source is a dict or a list of pairs.
+fn Walker.as_mapping(self, source: Value) -> Container {
+  var mapping = Container { is_mapping: true }
+  for atom in source.atoms.value {
+    if atom is :container(id) and @containers[id].is_mapping {
+      mapping.add(@containers[id])
+    } else if atom is :container(_) {
+      pair = @items_of(Value.of(atom))
+      mapping.add(Container.entry(@unpacked(pair, 0), @unpacked(pair, 1)))
+    } else {
+      // It may be a dict or a list of pairs, so look one and two levels down.
+      item = @items_of(source.with_atom(atom))
+      mapping.add(Container.entry(item.or_else(@items_of(item)), item.or_else(@items_of(item))))
+    }
+  }
+
+  if source.only() is some(:container(id)) { mapping.certain = @containers[id].certain }
+  mapping
+}
+
+fn Walker.evaluate_items(
+  edit self,
+  parts: [ExpressionId],
+  is_tuple: Bool,
+  site: ExpressionId,
+) -> Value {
+  items = @evaluate_all(parts)
+  has_star = parts.any(part => @script.expression(part).form is :starred(_))
+  if is_tuple and not has_star { return @make_container(site, "", Container.tuple(items)) }
+  @make_sequence(site, "", Value.any_of(items))
+}
+
+fn Walker.evaluate_mapping(edit self, entries: [Entry], site: ExpressionId) -> Value {
+  var mapping = Container { is_mapping: true }
+  for entry in entries {
+    if entry.key is some(key_site) {
+      key = @evaluate(key_site)
+      mapping.add(Container.entry(key, @evaluate(entry.value)))
+      if exact_key(key) is some(constant) { mapping.certain.add(constant) }
+    } else {
+      source = @evaluate(entry.value)
+      mapping.add(@as_mapping(source))
+    }
+  }
+
+  @make_container(site, "", mapping)
+}
+
+fn Walker.spread(self, edit arguments: Arguments, source: Value) {
+  items = @tuple_items(source) else return arguments.push_many(@items_of(source))
+  for item in items { arguments.push(item) }
+}
+
+fn Walker.spread_keywords(self, edit arguments: Arguments, source: Value) {
+  mapping = @as_mapping(source)
+  if not mapping.others.atoms.is_empty() { arguments.push_many_keywords(mapping.others) }
+  for key, value in mapping.entries {
+    if key is :text(name) and mapping.certain.has(key) {
+      arguments.keywords[name] = value
+    } else {
+      arguments.push_many_keywords(value)
+    }
+  }
+}
+
+// The dict that a function's **kwargs would be.
+fn keywords_as_mapping(arguments: Arguments) -> Container {
+  var mapping = Container { is_mapping: true }
+  for name, value in arguments.keywords {
+    mapping.add(Container.entry(Value.literal(name), value))
+    mapping.certain.put(:text(name))
+  }
+
+  if arguments.more_keywords is some(more) {
+    mapping.add(Container.entry(Value.of(:ordinary), more))
+  }
+
+  mapping
+}
+
+// The value, and everything that's in it at any depth.
+fn Walker.with_contents(self, value: Value) -> Value {
+  var all = value, next = 0
+  while all.atoms.get(next) is some(atom) {
+    next += 1
+    if atom is :container(id) {
+      all.include(@containers[id].contents().or_else(@containers[id].keys))
+    }
+  }
+
+  all
 }

@@ -7,7 +7,7 @@ fn Walker.evaluate(edit self, site: ExpressionId) -> Value {
     :nothing => Value.of(:nothing)
     :bool(truth) =>
       Value.of(:bool(if @switch.control == :constant(site) { @is_switch_set } else { truth }))
-    :whole(number) => Value([:whole(number)], Wording.of("{number}"))
+    :whole(number) => whole(number)
     :text(text) => Value.literal(text)
     :plain => Value.of(:ordinary)
     :opaque => Value.of(:unknown)
@@ -25,6 +25,18 @@ fn Walker.evaluate(edit self, site: ExpressionId) -> Value {
       value = @evaluate(owner)
       @attribute(value, name, site)
     }
+    :subscript(source, key) => {
+      operands = @evaluate_all([source, key])
+      @subscript(operands[0], operands[1])
+    }
+    :sliced(source, bounds) => {
+      value = @evaluate(source)
+      @slice(value, @evaluate_all(bounds), site)
+    }
+    :tuple(parts) => @evaluate_items(parts, true, site)
+    :sequence(parts) => @evaluate_items(parts, false, site)
+    :mapping(entries) => @evaluate_mapping(entries, site)
+    :starred(source) | :item_of(source) => @items_of(@evaluate(source))
     :call(callee, passed) => {
       function = @evaluate(callee)
       arguments = @evaluate_arguments(passed)

@@ -67,17 +67,23 @@ fn Walker.perform(edit self, behavior: Behavior, call: Invocation) -> Value {
   }
 }
 
-// A new piece of ordinary data, which is named after the call and its arguments.
 fn Walker.computed(self, call: Invocation) -> Value {
-  var wording = Wording.blank()
-  for index, argument in call.arguments.all() {
-    if index == 0 { wording = @wording_of(argument) } else { wording.mix(@wording_of(argument)) }
-  }
-
-  Value.ordinary(wording.derived(call.name))
+  Value.ordinary(@named_after(call.name, call.arguments.all()))
 }
 
-fn Walker.wording_of(self, value: Value) -> Wording { value.wording.value }
+// New data is named after the operation that made it, and what that was given.
+fn Walker.named_after(self, operation: Str, inputs: [Value]) -> Wording {
+  // An early pass may not know an input yet, and mustn't leave a name behind that lacks it.
+  if inputs.any(input => input.atoms.is_empty()) { return Wording.blank() }
+  var wording = Wording.blank()
+  for index, input in inputs {
+    if index == 0 { wording = @wording_of(input) } else { wording.mix(@wording_of(input)) }
+  }
+
+  wording.derived(operation)
+}
+
+fn Walker.wording_of(self, value: Value) -> Wording { @with_contents(value).wording.value }
 
 fn Walker.open(edit self, call: Invocation, mode_position: Size) -> Value {
   // An opener can open the file in any way, whatever the mode says.
@@ -102,8 +108,8 @@ fn Walker.change(edit self, call: Invocation, action: Action, file_parameters: S
 // The library may call these values, or their methods.
 fn Walker.hand_over(edit self, given: [Value], call: Invocation) {
   for value in given {
-    for atom in value.atoms.value {
-      if atom.is_plain() or atom is :library("sys.stdout" | "sys.stderr") { continue }
+    for atom in @with_contents(value).atoms.value {
+      if is_data(atom) or atom is :container(_) | :library("sys.stdout" | "sys.stderr") { continue }
       @note_unrecognized(call.site, "what {call.title()} does with its argument")
     }
   }

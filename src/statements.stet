@@ -15,6 +15,7 @@ fn Walker.execute(edit self, id: StatementId) {
       value = @evaluate(expression)
       for target in targets { @assign(target, value) }
     }
+    :delete(target) => @delete(target)
     :branch(test, yes, no) => {
       otherwise = @decide(test)
       @execute_block(yes)

@@ -110,6 +110,12 @@ pub fn Value.or_else(take self, other: Value) -> Value {
   self
 }
 
+pub fn Value.any_of(values: [Value]) -> Value {
+  var all = Value.impossible()
+  for value in values { all.include(value) }
+  all
+}
+
 // These two are from Python's rules for truth.
 spec fn is_surely_false(atom: Atom) -> Bool {
   atom is :nothing | :bool(false) | :whole(0) or (atom is :text(text) and text.size == 0)

@@ -32,7 +32,31 @@ fn Walker.assign(edit self, target: ExpressionId, value: Value) {
       object = @evaluate(owner)
       @set_attribute(object, name, value, target)
     }
-    else => panic("this target isn't followed yet")
+    :tuple(targets) => @unpack(targets, value)
+    :subscript(source, key) => {
+      operands = @evaluate_all([source, key])
+      @put(operands[0], Container.entry(operands[1], value), target)
+    }
+    :sliced(source, bounds) => {
+      list = @evaluate(source)
+      _ = @evaluate_all(bounds)
+      @put(list, Container { others: @items_of(value) }, target)
+    }
+    else => panic("Python can't assign to this")
+  }
+}
+
+fn Walker.delete(edit self, target: ExpressionId) {
+  match @script.expression(target).form {
+    :variable(name) => @store_variable(name, Value.of(:unset))
+    :tuple(targets) => for inner in targets { @delete(inner) }
+    :subscript(source, key) => @shrink(@evaluate_all([source, key])[0], target)
+    :sliced(source, bounds) => @shrink(@evaluate_all([source] + bounds)[0], target)
+    :attribute(owner, name) => {
+      _ = @evaluate(owner)
+      @note_unrecognized(target, "deleting .{name}")
+    }
+    else => panic("Python can't delete this")
   }
 }
 

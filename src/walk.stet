@@ -9,7 +9,7 @@ import ./catalog { Behavior }
 import ./findings { Change, Findings, Reason, Run, Unrecognized, Waypoint }
 import ./state { Slot, State }
 import ./switch { Mode, Switch }
-import ./syntax { Argument, Comparison, ExpressionId, Handler, Script, StatementId }
+import ./syntax { Argument, Comparison, Entry, ExpressionId, Handler, Script, StatementId }
 import ./values { Atom, ObjectId, Value }
 import ./wording { Action, Piece, Wording }
 
@@ -18,6 +18,9 @@ const top_frame = 0
 
 // An expression, as reached by one chain of calls.
 data Spot { frame: ObjectId, site: ExpressionId }
+
+// Where an object comes from. Its id is the position of this in the walker's list.
+type Origin = top | container(Spot, role: Text, is_mapping: Bool)
 
 // What one pass through the script has found.
 data Notes {
@@ -35,6 +38,9 @@ type Walker {
   jumps: Jumps = Jumps {},
   watches: List<Watch> = [],  // one for each `try` that the walker is inside
   notes: Notes = Notes {},
+  origins: Set<Origin> = Set.of([Origin.top]),
+  containers: Map<ObjectId, Container> = Map(),
+  strays: Value = Value.impossible(),
   learned: Int = 0,  // goes up whenever something is learned that's kept outside the state
 }
 
@@ -61,6 +67,11 @@ fn Notes.run(self) -> Run {
 }
 
 fn Walker.spot(self, site: ExpressionId) -> Spot { Spot { frame: @frame, site } }
+
+fn Walker.object_id(edit self, origin: Origin) -> ObjectId {
+  @origins.add(origin)
+  @origins.position(origin) else panic("it was just added")
+}
 
 fn Walker.line(self, site: ExpressionId) -> Size { @script.expression(site).line }
 

@@ -1,0 +1,56 @@
+import ./marks { mismarked }
+
+test "the option is carried through tuples and dicts" {
+  source = """
+    photo, show = (p, dry)
+    if not show: photo.unlink()  # real
+    settings = dict_of = \{'dry': dry, 'loud': False}
+    if not settings['dry']: p.unlink()  # real
+    dict_of[input()] = False
+    if not settings['dry']: p.unlink()  # both
+    """
+  expect mismarked(source) == []
+}
+
+test "a function in a container is only followed where it's called" {
+  source = """
+    actions = \{'move': shutil.move, 'show': print}
+    actions['show'](p, q)
+    actions['show' if dry else 'move'](p, q)  # real
+    actions[input()](p, q)  # both
+    \{True: print, False: os.remove}[dry](p)  # real
+    first, *rest = print, os.remove
+    rest[0](p)  # both
+    """
+  expect mismarked(source) == []
+}
+
+test "a module that's hidden in a library's list is still found" {
+  source = """
+    parts = p.name.split()
+    parts[0] = os
+    parts[0].rmdir(p)  # both
+    """
+  expect mismarked(source) == []
+}
+
+test "spread arguments reach their parameters" {
+  source = """
+    open(*(p, 'r'))
+    open(*(p, 'w'))  # both
+    open(p, **\{'mode': 'a'})  # both
+    open(*p.name.split())  # both
+    """
+  expect mismarked(source) == []
+}
+
+test "the option is carried through a slice of the command line" {
+  source = """
+    words = sys.argv[1:]
+    if '--dry-run' not in words: p.unlink()  # real
+    if '--dry-run' not in sys.argv[2:]: p.unlink()  # both
+    del words[0]
+    if '--dry-run' not in words: p.unlink()  # both
+    """
+  expect mismarked(source) == []
+}
