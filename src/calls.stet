@@ -43,7 +43,11 @@ fn Walker.call_atom(
   match atom {
     :unset | :nothing | :bool(_) | :whole(_) | :text(_) | :container(_) => Value.impossible()
     :library(name) => @call_library(name, arguments, site)
-    :member(name, _) => @call_member(name, arguments.after(callee.with_atom(:ordinary)), site)
+    :member(name, container) => {
+      receiver = callee.with_atom(if container is some(id) { :container(id) } else { :ordinary })
+      @call_member(name, arguments.after(receiver), site)
+    }
+    :formatter(text) => Value.ordinary(@filled_in(templates.brace_parts(text), arguments))
     else => @call_unrecognized("a call of something that couldn't be traced", arguments, site)
   }
 }

@@ -17,6 +17,7 @@ pub type Behavior =
   | operates   // acts like an operator, so it may return what a class's own method does
   | handle     // returns an object whose methods are listed under "NAME()"
   | replaces   // renames a path, but only makes a new text or date
+  | method(Method)
   | exits
   | prints
   | writes_text
@@ -25,6 +26,21 @@ pub type Behavior =
   | sets_log_level
   | opens(mode_position: Size)
   | changes(Action, file_parameters: Text)  // _ stands for a parameter that isn't a file
+
+// A method of lists, sets, dicts or texts.
+pub type Method =
+  | append
+  | insert
+  | extend
+  | remove
+  | get
+  | pop
+  | set_default
+  | keys
+  | values
+  | items
+  | duplicate
+  | join
 
 // Each row has a behavior, a prefix, and the names that follow the prefix. A row with the prefix
 // "." lists methods and attributes of ordinary data.
@@ -134,7 +150,20 @@ const ordinary_members: List<(Behavior, Text, Text)> = [
   (:tests, ".", "startswith endswith isdigit isalpha isalnum isupper islower isspace"),
   (:computes, ".", "lower upper casefold title capitalize strip lstrip rstrip zfill encode decode"),
   (:computes, ".", "split rsplit splitlines partition rpartition removeprefix removesuffix"),
-  (:computes, ".", "find rfind index count translate"),
+  (:computes, ".", "find rfind index count translate format reverse"),
+  (:operates, ".", "union intersection difference"),
+  (:method(:append), ".", "append appendleft add"),
+  (:method(:insert), ".", "insert"),
+  (:method(:extend), ".", "extend update"),
+  (:method(:remove), ".", "remove discard clear"),
+  (:method(:get), ".", "get"),
+  (:method(:pop), ".", "pop popleft"),
+  (:method(:set_default), ".", "setdefault"),
+  (:method(:keys), ".", "keys"),
+  (:method(:values), ".", "values"),
+  (:method(:items), ".", "items most_common"),
+  (:method(:duplicate), ".", "copy"),
+  (:method(:join), ".", "join"),
   (:computes, ".", "match fullmatch search findall finditer group groups groupdict start end span"),
   (:computes, ".", "strftime strptime isoformat timestamp date time astimezone total_seconds"),
   (:computes, ".", "read readline readlines seek tell close flush digest hexdigest"),

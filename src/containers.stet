@@ -83,6 +83,10 @@ fn Walker.make_container(edit self, site: ExpressionId, role: Str, made: Contain
   Value.of(:container(id))
 }
 
+fn Walker.is_mapping(self, atom: Atom) -> Bool {
+  atom is :container(id) and @containers[id].is_mapping
+}
+
 fn Walker.make_sequence(edit self, site: ExpressionId, role: Str, items: Value) -> Value {
   @make_container(site, role, Container { others: items })
 }
@@ -189,9 +193,8 @@ fn whole(number: Int) -> Value { Value([:whole(number)], Wording.of("{number}"))
 
 // The part of `source` that goes to one of the targets in `a, b = source`.
 fn Walker.unpacked(self, source: Value, position: Size) -> Value {
-  is_mapping = source.filter(atom => atom is :container(id) and @containers[id].is_mapping)
-  rest = source.filter(atom => not is_mapping.atoms.has(atom))
-  @subscript(rest, whole(position)).or_else(@items_of(is_mapping))
+  keys = @items_of(source.filter(atom => @is_mapping(atom)))
+  @subscript(source.filter(atom => not @is_mapping(atom)), whole(position)).or_else(keys)
 }
 
 fn Walker.unpack(edit self, targets: [ExpressionId], source: Value) {

@@ -33,6 +33,7 @@ fn Walker.evaluate(edit self, site: ExpressionId) -> Value {
       value = @evaluate(source)
       @slice(value, @evaluate_all(bounds), site)
     }
+    :operation(symbol, operands) => @operate(symbol, @evaluate_all(operands), site)
     :tuple(parts) => @evaluate_items(parts, true, site)
     :sequence(parts) => @evaluate_items(parts, false, site)
     :mapping(entries) => @evaluate_mapping(entries, site)

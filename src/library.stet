@@ -39,6 +39,8 @@ fn Walker.perform(edit self, behavior: Behavior, call: Invocation) -> Value {
       last = arguments.from(0).last() else return @computed(call)
       Value.ordinary(@wording_of(last))
     }
+    :operates => @operate(call.name, arguments.all(), call.site)
+    :method(method) => @use_method(method, call)
     :handle => Value.of(:library("{call.name}()"))
     // Path.replace takes one argument, str.replace takes two, and a date's takes its fields.
     :replaces => {
@@ -63,7 +65,6 @@ fn Walker.perform(edit self, behavior: Behavior, call: Invocation) -> Value {
     }
     :opens(mode_position) => @open(call, mode_position)
     :changes(action, file_parameters) => @change(call, action, file_parameters)
-    else => @reject(call)
   }
 }
 

@@ -18,6 +18,7 @@ pub type Atom =
   | unknown  // anything at all
   | library(Text)  // by its dotted name, as in os.path.join
   | member(name: Text, container: ObjectId?)  // a method of ordinary data or of a container
+  | formatter(template: Text)  // the format method of a literal
   | container(ObjectId)
   | function(Closure)
   | method(Closure, receiver: Receiver)

@@ -72,12 +72,14 @@ fn Walker.set_attribute(edit self, owner: Value, name: Str, value: Value, site: 
 }
 
 fn Walker.attribute(edit self, owner: Value, name: Str, site: ExpressionId) -> Value {
+  if name == "format" and owner.exact_text() is some(text) { return Value.of(:formatter(text)) }
   var result = Value.impossible()
   if owner.atoms.any(atom => atom.is_plain()) { result = ordinary_attribute(owner, name) }
   for atom in owner.atoms.value {
     match atom {
       :unset | :nothing | :bool(_) | :whole(_) | :text(_) | :ordinary => {}
       :library(dotted_name) => result.include(library_attribute(dotted_name, name))
+      :container(id) => result.include(container_attribute(owner, id, name))
       :command_line => {
         if name is not "index" | "count" { @forget_switch() }
         result.include(ordinary_attribute(owner, name))
@@ -97,6 +99,11 @@ fn ordinary_attribute(owner: Value, name: Str) -> Value {
     some(:data) => Value.ordinary(owner.wording.derived(name))
     else => owner.with_atom(:member(name, none))
   }
+}
+
+fn container_attribute(owner: Value, id: ObjectId, name: Str) -> Value {
+  is_missing = catalog.member_behavior(name) is some(:data | :same_data)
+  if is_missing { Value.impossible() } else { owner.with_atom(:member(name, id)) }
 }
 
 // Whatever the owner is, its `rename` or `unlink` is worth listing as a change.

@@ -2,14 +2,15 @@
 //
 // It works like an interpreter whose values are sets of possibilities. Whatever it can't follow is
 // reported as unrecognized, and is never assumed to be harmless.
-part statements, jumps, expressions, variables, containers, calls, library
+part statements, jumps, expressions, operators, variables, containers, calls, library
 
 import ./arguments { Arguments }
-import ./catalog { Behavior }
+import ./catalog { Behavior, Method }
 import ./findings { Change, Findings, Reason, Run, Unrecognized, Waypoint }
 import ./state { Slot, State }
 import ./switch { Mode, Switch }
 import ./syntax { Argument, Comparison, Entry, ExpressionId, Handler, Script, StatementId }
+import ./templates
 import ./values { Atom, ObjectId, Value }
 import ./wording { Action, Piece, Wording }
 

@@ -1,0 +1,149 @@
+// Operators, and the ways of building a text.
+part of walk
+
+// The symbol of `a += b` is "+=".
+fn Walker.operate(edit self, symbol: Str, operands: [Value], site: ExpressionId) -> Value {
+  if symbol == "f" {
+    return Value.ordinary(Wording.spliced(operands.map(part => @piece(part))))
+  }
+
+  if operands.any(operand => operand.atoms.is_empty()) { return Value.impossible() }
+  if symbol.trim_suffix("=") == "%" and operands[0].atoms.all(is_data) {
+    return @percent_format(operands[0], operands[1])
+  }
+
+  var result = Value.impossible()
+  all = Value.any_of(operands)
+  if operands.all(operand => operand.atoms.any(atom => atom is not :container(_))) {
+    result = Value.ordinary(@operator_wording(symbol, operands))
+  }
+
+  if all.atoms.any(atom => not is_data(atom) and atom is not :container(_)) {
+    result.include(Value.of(:unknown))  // A class's own operator can return anything.
+  }
+
+  if all.atoms.any(atom => atom is :container(_)) { result.include(@combine(all, site)) }
+  if symbol.ends_with("=") {
+    changed = operands[0].filter(atom => atom is :container(_) | :ordinary | :command_line)
+    @extend(changed, operands[1], site)
+    result.include(changed.filter(atom => atom is not :ordinary))
+  }
+
+  result
+}
+
+// The list, set or dict that an operator makes from others.
+fn Walker.combine(edit self, operands: Value, site: ExpressionId) -> Value {
+  var result = Value.impossible()
+  if not operands.atoms.all(atom => @is_mapping(atom)) {
+    result = @make_sequence(site, "operator", @items_of(operands))
+  }
+
+  if operands.atoms.any(atom => @is_mapping(atom)) {
+    result.include(@make_container(site, "operator", @as_mapping(operands)))
+  }
+
+  result
+}
+
+fn Walker.operator_wording(self, symbol: Str, operands: [Value]) -> Wording {
+  match symbol.trim_suffix("=") {
+    "+" => Wording.spliced(operands.map(part => @piece(part)))
+    "/" => @wording_of(operands[1])
+    else => @named_after(symbol, operands)
+  }
+}
+
+fn Walker.piece(self, value: Value) -> Piece {
+  if value.exact_text() is some(text) { :literal(text) } else { :field(@wording_of(value)) }
+}
+
+fn Walker.percent_format(self, template: Value, filling: Value) -> Value {
+  text = template.exact_text() else return Value.ordinary(@named_after("%", [template, filling]))
+  var arguments = Arguments.of(@tuple_items(filling) else [filling])
+  if text.contains("%(") { @spread_keywords(edit arguments, filling) }
+  Value.ordinary(@filled_in(templates.percent_parts(text), arguments))
+}
+
+fn Walker.filled_in(self, parts: [templates.Part], arguments: Arguments) -> Wording {
+  Wording.spliced(parts.map(part => match part {
+    :literal(text) => Piece.literal(text)
+    :position(index) => @piece(arguments.at(index))
+    :keyword(name) => @piece(arguments.keyword(name))
+  }))
+}
+
+// What a method of containers or texts does. Its receiver is the first argument.
+fn Walker.use_method(edit self, method: Method, call: Invocation) -> Value {
+  arguments = call.arguments
+  receiver = arguments.at(0)
+  site = call.site
+  match method {
+    :append => @put(receiver, Container { others: Value.any_of(arguments.from(1)) }, site)
+    :insert => @put(receiver, Container { others: arguments.at(2) }, site)
+    :extend => {
+      for source in arguments.from(1) { @extend(receiver, source, site) }
+      @put(receiver, keywords_as_mapping(arguments), site)
+    }
+    :remove => @shrink(receiver, site)
+    :get => return @get(receiver, arguments)
+    :pop => {
+      value = if arguments.from(1).is_empty() {
+        @items_of(receiver)
+      } else {
+        @get(receiver, arguments)
+      }
+
+      @shrink(receiver, site)
+      return value
+    }
+    :set_default => {
+      @put(receiver, Container.entry(arguments.at(1), default_of(arguments)), site)
+      return @subscript(receiver, arguments.at(1))
+    }
+    :keys => return @make_sequence(site, "keys", @items_of(receiver))
+    :values => return @make_sequence(site, "values", @values_of(receiver))
+    :items => {
+      pair = Container.tuple([@items_of(receiver), @values_of(receiver)])
+      return @make_sequence(site, "items", @make_container(site, "pair", pair))
+    }
+    :duplicate => return @duplicate(call)
+    :join => {
+      var wording = @named_after("join", arguments.all())
+      wording.quote(@wording_of(arguments.at(1)))
+      return Value.ordinary(wording)
+    }
+  }
+
+  Value.of(:nothing)
+}
+
+fn Walker.extend(edit self, target: Value, source: Value, site: ExpressionId) {
+  for atom in target.atoms.value {
+    is_sequence = atom is :container(id) and not @containers[id].is_mapping
+    var added = if is_sequence { Container {} } else { @as_mapping(source) }
+    if atom is not :container(_) or is_sequence { added.others.include(@items_of(source)) }
+    @put(Value.of(atom), added, site)
+  }
+}
+
+fn Walker.values_of(self, mapping: Value) -> Value { @subscript(mapping, Value.of(:ordinary)) }
+
+fn default_of(arguments: Arguments) -> Value { arguments.find(2, "default", Value.of(:nothing)) }
+
+fn Walker.get(self, receiver: Value, arguments: Arguments) -> Value {
+  key = arguments.find(1, "key", Value.impossible())
+  is_certain = receiver.only() is some(:container(id))
+    and exact_key(key) is some(constant)
+    and @containers[id].certain.has(constant)
+  found = @subscript(receiver, key)
+  if is_certain { found } else { found.or_else(default_of(arguments)) }
+}
+
+// A list's copy takes no argument. Since Python 3.14, a path has one that does.
+fn Walker.duplicate(edit self, call: Invocation) -> Value {
+  if call.arguments.all().size > 1 { return @change(call, :duplicate, "self target") }
+  receiver = call.arguments.at(0)
+  some(:container(id)) = receiver.only() else return receiver
+  @make_container(call.site, "copy", copy @containers[id])
+}

@@ -1,0 +1,80 @@
+// Splits the templates of Python's % operator and str.format into their texts and their fields.
+
+pub type Part = literal(Text) | position(Size) | keyword(Text)
+
+const percent_options = ascii_set("#0123456789-+ .*hlL")
+const field_name_ends = ascii_set(".[!:")
+
+pub fn percent_parts(template: Str) -> List<Part> {
+  var parts = List<Part>(), rest = template, position: Size = 0
+  while rest.cut('%') is (before, some(after)) {
+    parts.push(:literal(before))
+    rest = after
+    if after.strip_prefix("%") is some(later) {
+      parts.push(:literal("%"))
+      rest = later
+      continue
+    }
+
+    if after.strip_prefix("(")?.cut(')') is some((name, some(later))) {
+      parts.push(:keyword(name))
+      rest = later
+    } else {
+      parts.push(:position(position))
+      position += 1
+    }
+
+    rest = rest[rest.skip(0, percent_options)..]
+    if rest.get(0) is some(conversion) and conversion.is_letter() { rest = rest[1..] }
+  }
+
+  parts + [:literal(rest)]
+}
+
+pub fn brace_parts(template: Str) -> List<Part> {
+  var parts = List<Part>(), position: Size = 0
+  unescaped = template.replace("\{\{", " ")
+  var rest = unescaped[..]
+  while rest.cut('{') is (before, some(after)) and after.cut('}') is (field, some(later)) {
+    parts.push(:literal(before))
+    name = field[..field.find_in(field_name_ends) else field.size]
+    if name.is_empty() {
+      parts.push(:position(position))
+      position += 1
+    } else if name.to_int() is some(number) and Size.of(number) is some(index) {
+      parts.push(:position(index))
+    } else {
+      parts.push(:keyword(name))
+    }
+
+    rest = later
+  }
+
+  parts + [:literal(rest)]
+}
+
+expect percent_parts("%-9s 5%% %(new)r%d!") == [
+  :literal(""),
+  :position(0),
+  :literal(" 5"),
+  :literal("%"),
+  :literal(" "),
+  :keyword("new"),
+  :literal(""),
+  :position(1),
+  :literal("!"),
+]
+
+expect brace_parts("\{} to \{1:>9}\{new!r}.") == [
+  :literal(""),
+  :position(0),
+  :literal(" to "),
+  :position(1),
+  :literal(""),
+  :keyword("new"),
+  :literal("."),
+]
+
+test "any template is split without a panic" (template: Text) {
+  expect percent_parts(template).size > 0 and brace_parts(template).size > 0
+}
