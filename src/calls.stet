@@ -47,6 +47,7 @@ fn Walker.call_atom(
       receiver = callee.with_atom(if container is some(id) { :container(id) } else { :ordinary })
       @call_member(name, arguments.after(receiver), site)
     }
+    :function(closure) => @call_function(closure, arguments, site)
     :formatter(text) => Value.ordinary(@filled_in(templates.brace_parts(text), arguments))
     else => @call_unrecognized("a call of something that couldn't be traced", arguments, site)
   }
@@ -55,9 +56,22 @@ fn Walker.call_atom(
 fn Walker.call_unrecognized(
   edit self,
   what: Str,
-  _arguments: Arguments,
+  arguments: Arguments,
   site: ExpressionId,
 ) -> Value {
   @note_unrecognized(site, what)
+
+  // It may call what it's given, and any change that this leads to should be listed too.
+  given = @with_contents(Value.any_of(arguments.all())).filter(is_code)
+  _ = @call_later(given, Arguments.any_of(Value.of(:unknown)), site)
   Value([:unknown], Wording.of("expression {site}"))
+}
+
+// Whether calling it may lead to a change that can be listed.
+fn is_code(atom: Atom) -> Bool {
+  match atom {
+    :function(_) | :method(_, _) | :class(_) => true
+    :library(name) => catalog.library_behavior(name) is some(:changes(_, _))
+    else => false
+  }
 }

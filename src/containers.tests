@@ -4,10 +4,11 @@ test "the option is carried through tuples and dicts" {
   source = """
     photo, show = (p, dry)
     if not show: photo.unlink()  # real
-    settings = dict_of = \{'dry': dry, 'loud': False}
+    settings = \{'dry': dry, 'loud': False}
     if not settings['dry']: p.unlink()  # real
-    dict_of[input()] = False
-    if not settings['dry']: p.unlink()  # both
+    edited = alias = \{'dry': dry}
+    alias[input()] = False
+    if not edited['dry']: p.unlink()  # both
     """
   expect mismarked(source) == []
 }

@@ -51,6 +51,12 @@ fn Walker.evaluate(edit self, site: ExpressionId) -> Value {
       operands = @evaluate_all([left, right])
       @compare(comparison, operands[0], operands[1])
     }
+    :function(scope) => @define_function(scope)
+    :yields(item) => {
+      added = Container { others: @evaluate(item) }
+      @put(@yielded_by(@frame), added, site)
+      Value.of(:unknown)
+    }
     :last_of(parts) => @evaluate_all(parts).last() else Value.impossible()
     :unsupported(what) => {
       @note_unrecognized(site, what)

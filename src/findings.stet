@@ -2,13 +2,7 @@
 import ./wording { Action, Wording }
 
 // Why a line is on the way to a warning.
-pub type Reason =
-  | decided(Bool)
-  | undecided(Bool)
-  | loops
-  | catches
-  | calls(Text)
-  | schedules(Text)  // the function may be called then or at any later time
+pub type Reason = decided(Bool) | undecided(Bool) | loops | catches | calls(Text)
 
 pub data Waypoint { line: Size, reason: Reason }
 pub type Route = List<Waypoint>

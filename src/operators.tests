@@ -24,8 +24,9 @@ test "a dict's get only adds its default if the key may be missing" {
     unsure = \{'dry': dry}
     unsure.pop('dry')
     if not unsure.get('dry', False): p.unlink()  # both
-    sure.update(dry=False)
-    if not sure['dry']: p.unlink()  # both
+    edited = \{'dry': dry}
+    edited.update(dry=False)
+    if not edited['dry']: p.unlink()  # both
     """
   expect mismarked(source) == []
 }

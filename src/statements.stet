@@ -37,7 +37,7 @@ fn Walker.execute(edit self, id: StatementId) {
     }
     :breaks => @jumps.breaks.include(@leave())
     :continues => @jumps.continues.include(@leave())
-    else => panic("this statement isn't followed yet")
+    :returns(expression) => @give_back(@evaluate(expression))
   }
 }
 

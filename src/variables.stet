@@ -1,28 +1,79 @@
 // Reading and setting variables and attributes.
 part of walk
 
-fn Walker.read(edit self, slot: Slot) -> Value { @state.slots.get(slot) else Value.of(:unset) }
+fn Walker.read(edit self, slot: Slot) -> Value {
+  var value = @state.slots.get(slot) else Value.of(:unset)
+  if @set_by_deferred.get(slot) is some(other) { value.include(other) }
+  if @is_deferring {
+    @notes.read_by_deferred.add(slot)
+    if @set_after_deferring.get(slot) is some(later) { value.include(later) }
+  }
+
+  value
+}
 
 fn Walker.write(edit self, slot: Slot, value: Value) {
   if not @state.is_reachable { return }
   @state.set(slot, value)
   for edit watch in @watches { watch.state.may_set(slot, value) }
+  if @is_deferring {
+    if @set_by_deferred.get_or_insert(slot, Value.impossible()).include(value) { @learned += 1 }
+  } else if @notes.read_by_deferred.has(slot) {
+    if @set_after_deferring.get_or_insert(slot, Value.impossible()).include(value) { @learned += 1 }
+  }
 }
 
 fn is_set(atom: Atom) -> Bool { atom is not :unset }
 
+// Returns the call that a variable belongs to, or none if it's a local that only this call can see.
+fn Walker.owner_of(self, name: Str) -> ObjectId? {
+  if name.starts_with(".") { return none }  // syntax.py's own temporaries
+  var id = @frame
+  while id != top_frame {
+    frame = @frame_of(id)
+    scope = @script.scopes[frame.scope]
+    is_class = scope.kind is :class_body
+
+    // A method doesn't see its class's variables.
+    if id == @frame or not is_class {
+      if scope.globals.has(name) { break }
+      if scope.locals.has(name) {
+        return if is_class or scope.captured.has(name) { id } else { none }
+      }
+    }
+
+    id = frame.outer
+  }
+
+  top_frame
+}
+
 fn Walker.load_variable(edit self, name: Str) -> Value {
+  owner =
+    @owner_of(name) else return (@state.locals.get(name) else Value.impossible()).filter(is_set)
+  if owner == top_frame { return @load_global(name) }
+  @read(Slot { owner, name }).filter(is_set)
+}
+
+fn Walker.load_global(edit self, name: Str) -> Value {
   value = @read(Slot { owner: top_frame, name })
   if value.atoms.all(is_set) { return value }
 
   // A name that the script never sets may come from an `import *`.
-  is_own = @script.scopes.any(scope => scope.locals.has(name) or scope.globals.has(name))
+  is_own = @script.scopes[@script.top].locals.has(name)
+    or @script.scopes.any(scope => scope.globals.has(name))
   if is_own and not @script.builtins.has(name) { return value.filter(is_set) }
   value.filter(is_set).or_else(Value.of(:library("builtins.{name}")))
 }
 
 fn Walker.store_variable(edit self, name: Str, value: Value) {
-  @write(Slot { owner: top_frame, name }, value)
+  if not @state.is_reachable { return }
+  if @owner_of(name) is some(owner) { return @write(Slot { owner, name }, value) }
+  @state.locals[name] = value
+  for edit watch in @watches {
+    if watch.frame != @frame { continue }
+    watch.state.locals.get_or_insert(name, Value.impossible()).include(value)
+  }
 }
 
 fn Walker.assign(edit self, target: ExpressionId, value: Value) {

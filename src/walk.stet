@@ -2,16 +2,16 @@
 //
 // It works like an interpreter whose values are sets of possibilities. Whatever it can't follow is
 // reported as unrecognized, and is never assumed to be harmless.
-part statements, jumps, expressions, operators, variables, containers, calls, library
+part statements, jumps, expressions, operators, variables, containers, calls, functions, library
 
 import ./arguments { Arguments }
 import ./catalog { Behavior, Method }
 import ./findings { Change, Findings, Reason, Run, Unrecognized, Waypoint }
-import ./state { Slot, State }
+import ./state { Count, Slot, State }
 import ./switch { Mode, Switch }
-import ./syntax { Argument, Comparison, Entry, ExpressionId, Handler, Script, StatementId }
+import ./syntax { Argument, Comparison, Entry, ExpressionId, Handler, ScopeId, Script, StatementId }
 import ./templates
-import ./values { Atom, ObjectId, Value }
+import ./values { Atom, Closure, ObjectId, Value }
 import ./wording { Action, Piece, Wording }
 
 // The script's top level, whose attributes are the globals.
@@ -21,13 +21,14 @@ const top_frame = 0
 data Spot { frame: ObjectId, site: ExpressionId }
 
 // Where an object comes from. Its id is the position of this in the walker's list.
-type Origin = top | container(Spot, role: Text, is_mapping: Bool)
+type Origin = top | frame(Frame) | container(Spot, role: Text, is_mapping: Bool)
 
 // What one pass through the script has found.
 data Notes {
   changes: Map<(Spot, Text), Change> = Map(),
   unrecognized: Map<(Spot, Text), Unrecognized> = Map(),
   loop_starts: Map<(ObjectId, StatementId), State> = Map(),
+  read_by_deferred: Set<Slot> = Set(),
 }
 
 type Walker {
@@ -39,10 +40,16 @@ type Walker {
   jumps: Jumps = Jumps {},
   watches: List<Watch> = [],  // one for each `try` that the walker is inside
   notes: Notes = Notes {},
+  is_deferring: Bool = false,
+
+  // The rest is kept from one pass to the next, and only grows.
   origins: Set<Origin> = Set.of([Origin.top]),
   containers: Map<ObjectId, Container> = Map(),
   strays: Value = Value.impossible(),
-  learned: Int = 0,  // goes up whenever something is learned that's kept outside the state
+  recursions: Map<ObjectId, Recursion> = Map(),
+  set_by_deferred: Map<Slot, Value> = Map(),
+  set_after_deferring: Map<Slot, Value> = Map(),
+  learned: Int = 0,  // goes up whenever one of those grows
 }
 
 pub fn examine(script: Script, switch: Switch) -> Findings {
@@ -51,12 +58,19 @@ pub fn examine(script: Script, switch: Switch) -> Findings {
 
 fn walk(script: Script, switch: Switch, mode: Mode) -> Run {
   var walker = Walker { script, switch, is_switch_set: switch.is_set(mode) }
-  walker.make_pass()
-  walker.notes.run()
+
+  // What's learned late in a pass may matter to code that was followed earlier.
+  loop {
+    learned = walker.learned
+    walker.make_pass()
+    if walker.learned == learned { return walker.notes.run() }
+  }
 }
 
 fn Walker.make_pass(edit self) {
-  @state.objects[top_frame] = :one
+  @state = State {}
+  @notes = Notes {}
+  @create(top_frame)
   @store_variable("__name__", Value.literal("__main__"))
   for name in ["__file__", "__doc__"] { @store_variable(name, Value.ordinary(Wording.of(name))) }
   @write(switch_slot(), Value.of(:bool(@is_switch_set)))
