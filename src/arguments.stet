@@ -19,7 +19,9 @@ pub fn Arguments.push(edit self, value: Value) {
   if edit @more is some(more) { more.include(value) } else { @positional.push(value) }
 }
 
-pub fn Arguments.push_many(edit self, value: Value) { @more = value.or_else(@more else value) }
+pub fn Arguments.push_many(edit self, value: Value) {
+  if not value.atoms.is_empty() { @more = value.or_else(@more else value) }
+}
 
 pub fn Arguments.push_many_keywords(edit self, value: Value) {
   @more_keywords = value.or_else(@more_keywords else value)
@@ -28,6 +30,12 @@ pub fn Arguments.push_many_keywords(edit self, value: Value) {
 pub fn Arguments.after(self, receiver: Value) -> Arguments {
   var arguments = copy self
   arguments.positional.insert(0, receiver)
+  arguments
+}
+
+pub fn Arguments.after_first(self) -> Arguments {
+  var arguments = copy self
+  if not @positional.is_empty() { _ = arguments.positional.remove(0) }
   arguments
 }
 

@@ -18,6 +18,9 @@ pub type Behavior =
   | handle     // returns an object whose methods are listed under "NAME()"
   | replaces   // renames a path, but only makes a new text or date
   | method(Method)
+  | collects(Collector)
+  | schedules  // calls its first argument later with the others, and returns a list of the result
+  | wraps      // returns its argument
   | exits
   | prints
   | writes_text
@@ -41,6 +44,22 @@ pub type Method =
   | items
   | duplicate
   | join
+
+pub type Collector =
+  | listing
+  | iterate
+  | sort_in_place
+  | chain
+  | enumerate
+  | zip
+  | map
+  | filter
+  | pick
+  | next
+  | sum
+  | dict
+  | default_dict
+  | counter
 
 // Each row has a behavior, a prefix, and the names that follow the prefix. A row with the prefix
 // "." lists methods and attributes of ordinary data.
@@ -136,6 +155,29 @@ const harmless: List<(Behavior, Text, Text)> = [
   (:consults, "", "PIL.Image.open exifread.process_file piexif.load"),
 ]
 
+const collecting: List<(Behavior, Text, Text)> = [
+  (:collects(:listing), "builtins.", "list tuple set frozenset sorted reversed"),
+  (:collects(:listing), "", "collections.deque itertools.islice tqdm.tqdm"),
+  (:collects(:listing), "concurrent.futures.", "as_completed"),
+  (:collects(:iterate), "builtins.", "iter"),
+  (:collects(:sort_in_place), ".", "sort"),
+  (:collects(:chain), "itertools.", "chain"),
+  (:collects(:enumerate), "builtins.", "enumerate"),
+  (:collects(:zip), "builtins.", "zip"),
+  (:collects(:map), "", "builtins.map concurrent.futures.ThreadPoolExecutor().map"),
+  (:collects(:filter), "builtins.", "filter"),
+  (:collects(:pick), "builtins.", "min max"),
+  (:collects(:next), "builtins.", "next"),
+  (:collects(:sum), "builtins.", "sum"),
+  (:collects(:dict), "", "builtins.dict collections.OrderedDict"),
+  (:collects(:default_dict), "collections.", "defaultdict"),
+  (:collects(:counter), "collections.", "Counter"),
+  (:handle, "", "concurrent.futures.ThreadPoolExecutor functools.wraps"),
+  (:schedules, "", "atexit.register concurrent.futures.ThreadPoolExecutor().submit"),
+  (:collects(:next), ".", "result"),
+  (:wraps, "", "functools.wraps()"),
+]
+
 // A file that's open for writing came from a call that was reported, so `write` adds nothing new.
 const ordinary_members: List<(Behavior, Text, Text)> = [
   (:same_data, ".", "name path"),
@@ -167,7 +209,7 @@ const ordinary_members: List<(Behavior, Text, Text)> = [
   (:computes, ".", "match fullmatch search findall finditer group groups groupdict start end span"),
   (:computes, ".", "strftime strptime isoformat timestamp date time astimezone total_seconds"),
   (:computes, ".", "read readline readlines seek tell close flush digest hexdigest"),
-  (:computes, ".", "write writelines writerow writerows writeheader"),
+  (:computes, ".", "set_description set_postfix write writelines writerow writerows writeheader"),
   (:computes, ".", "getexif _getexif get_ifd verify"),
 ]
 
@@ -182,7 +224,8 @@ fn index_rows(rows: [(Behavior, Text, Text)]) -> Map<Text, Behavior> {
   by_name
 }
 
-const behaviors: Map<Text, Behavior> = index_rows(changing + talking + harmless + ordinary_members)
+const behaviors: Map<Text, Behavior> =
+  index_rows(changing + talking + harmless + collecting + ordinary_members)
 
 // Importing any other module runs code that the checker hasn't seen.
 const modules = """

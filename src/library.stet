@@ -41,7 +41,23 @@ fn Walker.perform(edit self, behavior: Behavior, call: Invocation) -> Value {
     }
     :operates => @operate(call.name, arguments.all(), call.site)
     :method(method) => @use_method(method, call)
-    :handle => Value.of(:library("{call.name}()"))
+    :collects(collector) => @collect(collector, call)
+    :schedules => {
+      function = arguments.at(0)
+      result = @call_later(function, arguments.after_first(), call.site)
+
+      // atexit.register returns the function, which may then be called at once.
+      if call.name == "atexit.register" {
+        function
+      } else {
+        @make_sequence(call.site, call.name, result)
+      }
+    }
+    :wraps => Value.any_of(arguments.all())
+    :handle => {
+      @hand_over(arguments.keywords.values() + arguments.from(2), call)
+      Value.of(:library("{call.name}()"))
+    }
     // Path.replace takes one argument, str.replace takes two, and a date's takes its fields.
     :replaces => {
       is_harmless = arguments.positional.size > 2
@@ -108,9 +124,16 @@ fn Walker.change(edit self, call: Invocation, action: Action, file_parameters: S
 
 // The library may call these values, or their methods.
 fn Walker.hand_over(edit self, given: [Value], call: Invocation) {
-  for value in given {
-    for atom in @with_contents(value).atoms.value {
-      if is_data(atom) or atom is :container(_) | :library("sys.stdout" | "sys.stderr") { continue }
+  all = @with_contents(Value.any_of(given))
+  for atom in all.atoms.value {
+    if is_data(atom) or atom is :container(_) | :library("sys.stdout" | "sys.stderr") { continue }
+    if atom is :function(_) | :method(_, _) | :class(_) | :library(_) | :member(_, _) {
+      inputs = all.filter(other => other is :container(_)).or_else(Value.of(:ordinary))
+      @stray(@call_later(Value.of(atom), Arguments.any_of(inputs), call.site))
+    }
+
+    // Calling it isn't all that the library may do, if it has other methods.
+    if atom is not :function(_) | :method(_, _) | :library(_) | :member(_, _) {
       @note_unrecognized(call.site, "what {call.title()} does with its argument")
     }
   }

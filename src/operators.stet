@@ -88,7 +88,7 @@ fn Walker.use_method(edit self, method: Method, call: Invocation) -> Value {
     :remove => @shrink(receiver, site)
     :get => return @get(receiver, arguments)
     :pop => {
-      value = if arguments.from(1).is_empty() {
+      value = if arguments.all().size == 1 {
         @items_of(receiver)
       } else {
         @get(receiver, arguments)

@@ -2,10 +2,19 @@
 //
 // It works like an interpreter whose values are sets of possibilities. Whatever it can't follow is
 // reported as unrecognized, and is never assumed to be harmless.
-part statements, jumps, expressions, operators, variables, containers, calls, functions, library
+part statements
+part jumps
+part expressions
+part operators
+part variables
+part containers
+part collections
+part calls
+part functions
+part library
 
 import ./arguments { Arguments }
-import ./catalog { Behavior, Method }
+import ./catalog { Behavior, Collector, Method }
 import ./findings { Change, Findings, Reason, Run, Unrecognized, Waypoint }
 import ./state { Count, Slot, State }
 import ./switch { Mode, Switch }

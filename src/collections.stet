@@ -1,0 +1,99 @@
+// The library's functions that take containers apart, make them, or call a function for each item.
+part of walk
+
+fn Walker.collect(edit self, collector: Collector, call: Invocation) -> Value {
+  arguments = call.arguments
+  first = arguments.find(0, "iterable", arguments.keyword("fs"))
+  match collector {
+    :listing => @listing(call, @items_of(first))
+    // With two arguments, iter calls the first.
+    :iterate => if arguments.from(1).is_empty() {
+      @listing(call, @items_of(first))
+    } else {
+      @reject(call)
+    }
+    :sort_in_place => {
+      @use_keywords(call, @items_of(first))
+      Value.of(:nothing)
+    }
+    :chain => @listing(call, @items_of(Value.any_of(arguments.from(0))))
+    :enumerate => {
+      count = Value.ordinary(Wording.of(call.name))
+      @listing_of_tuples(call, [count, @items_of(first)])
+    }
+    :zip => {
+      parts = arguments.from(0).map(source => @items_of(source))
+      if arguments.more is none { return @listing_of_tuples(call, parts) }
+      @listing(call, @make_sequence(call.site, "row", Value.any_of(parts)))
+    }
+    :map => @listing(call, @call_with_items(first, arguments.after_first(), call.site))
+    :filter => {
+      _ = @call_with_items(first, arguments.after_first(), call.site)
+      @listing(call, @items_of(arguments.at(1)))
+    }
+    :pick => {
+      // min(photos) picks an item, but min(a, b) picks an argument.
+      var choices = Value.any_of(arguments.from(1))
+      if arguments.positional.size <= 1 { choices.include(@items_of(first)) }
+      if arguments.from(0).size > 1 or arguments.more is not none { choices.include(first) }
+      @use_keywords(call, choices)
+      choices.or_else(arguments.keyword("default"))
+    }
+    :next => @items_of(first).or_else(arguments.at(1))
+    :sum => {
+      start = arguments.find(1, "start", whole(0))
+      start.or_else(@operate(call.name, [start, @items_of(first)], call.site))
+    }
+    :dict => @make_container(call.site, call.name, @dict_of(arguments))
+    :default_dict => {
+      var mapping = @dict_of(arguments.after_first())
+      mapping.others.include(@call_later(first, Arguments {}, call.site))
+      @make_container(call.site, call.name, mapping)
+    }
+    :counter => {
+      var mapping = @dict_of(arguments)
+      keys = @items_of(first).or_else(Value.of(:ordinary))  // Its `update` takes keys, not pairs.
+      mapping.add(Container.entry(keys, Value.ordinary(Wording.of(call.name))))
+      @make_container(call.site, call.name, mapping)
+    }
+  }
+}
+
+fn Walker.listing(edit self, call: Invocation, items: Value) -> Value {
+  @use_keywords(call, items)
+  @make_sequence(call.site, call.name, items)
+}
+
+fn Walker.listing_of_tuples(edit self, call: Invocation, parts: [Value]) -> Value {
+  if parts.any(part => part.atoms.is_empty()) { return @listing(call, Value.impossible()) }
+  @listing(call, @make_container(call.site, "tuple of {call.name}", Container.tuple(parts)))
+}
+
+// Follows a `key=` function with the items, and any other function that's passed by keyword.
+fn Walker.use_keywords(edit self, call: Invocation, items: Value) {
+  _ = @call_later(call.arguments.keyword("key"), Arguments.of([items]), call.site)
+  others = call.arguments.keywords.filter((name, _) => name[..] is not "key" | "default")
+  @hand_over(others.values(), call)
+}
+
+fn Walker.call_with_items(
+  edit self,
+  function: Value,
+  sources: Arguments,
+  site: ExpressionId,
+) -> Value {
+  positional = sources.positional.map(source => @items_of(source))
+  @call_later(
+    function,
+    Arguments { positional, more: sources.more.map(more => @items_of(more)) },
+    site,
+  )
+}
+
+fn Walker.dict_of(self, arguments: Arguments) -> Container {
+  var mapping = @as_mapping(arguments.at(0))
+  keywords = keywords_as_mapping(arguments)
+  mapping.add(keywords)
+  mapping.certain.add_all(keywords.certain)
+  mapping
+}
