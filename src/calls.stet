@@ -48,6 +48,10 @@ fn Walker.call_atom(
       @call_member(name, arguments.after(receiver), site)
     }
     :function(closure) => @call_function(closure, arguments, site)
+    :method(closure, receiver) =>
+      @call_function(closure, arguments.after(callee.with_atom(receiver.atom())), site)
+    :class(id) => @instantiate(id, arguments, site)
+    :instance(id) => @call(@object_attribute(:instance(id), "__call__", site), arguments, site)
     :formatter(text) => Value.ordinary(@filled_in(templates.brace_parts(text), arguments))
     else => @call_unrecognized("a call of something that couldn't be traced", arguments, site)
   }

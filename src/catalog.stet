@@ -21,6 +21,7 @@ pub type Behavior =
   | collects(Collector)
   | schedules  // calls its first argument later with the others, and returns a list of the result
   | wraps      // returns its argument
+  | reflects(Reflection)
   | exits
   | prints
   | writes_text
@@ -60,6 +61,17 @@ pub type Collector =
   | dict
   | default_dict
   | counter
+
+pub type Reflection =
+  | property
+  | static_method
+  | class_method
+  | dataclass
+  | field
+  | named_tuple
+  | super
+  | get_attribute
+  | set_attribute
 
 // Each row has a behavior, a prefix, and the names that follow the prefix. A row with the prefix
 // "." lists methods and attributes of ordinary data.
@@ -178,6 +190,19 @@ const collecting: List<(Behavior, Text, Text)> = [
   (:wraps, "", "functools.wraps()"),
 ]
 
+const reflecting: List<(Behavior, Text, Text)> = [
+  (:reflects(:property), "builtins.", "property"),
+  (:reflects(:static_method), "builtins.", "staticmethod"),
+  (:reflects(:class_method), "builtins.", "classmethod"),
+  (:reflects(:super), "builtins.", "super"),
+  (:reflects(:get_attribute), "builtins.", "getattr"),
+  (:reflects(:set_attribute), "builtins.", "setattr"),
+  (:reflects(:dataclass), "dataclasses.", "dataclass"),
+  (:reflects(:field), "dataclasses.", "field"),
+  (:reflects(:named_tuple), "collections.", "namedtuple"),
+  (:wraps, "abc.", "abstractmethod"),
+]
+
 // A file that's open for writing came from a call that was reported, so `write` adds nothing new.
 const ordinary_members: List<(Behavior, Text, Text)> = [
   (:same_data, ".", "name path"),
@@ -225,7 +250,7 @@ fn index_rows(rows: [(Behavior, Text, Text)]) -> Map<Text, Behavior> {
 }
 
 const behaviors: Map<Text, Behavior> =
-  index_rows(changing + talking + harmless + collecting + ordinary_members)
+  index_rows(changing + talking + harmless + collecting + reflecting + ordinary_members)
 
 // Importing any other module runs code that the checker hasn't seen.
 const modules = """
@@ -247,6 +272,11 @@ pub fn library_behavior(dotted_name: Str) -> Behavior? {
   last = dotted_name.cut_last('.').1 else ""
   is_constant = last != last.lower_ascii() and last == last.upper_ascii()
   if is_constant and is_known_module(dotted_name.cut('.').0) { :data } else { none }
+}
+
+pub fn is_exception(dotted_name: Str) -> Bool {
+  dotted_name.starts_with("builtins.")
+    and (dotted_name.ends_with("Error") or dotted_name.ends_with("Exception"))
 }
 
 pub fn member_behavior(name: Str) -> Behavior? { behaviors.get(".{name}") }

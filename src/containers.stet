@@ -67,6 +67,11 @@ fn Container.add(edit self, other: Container) -> ignorable Bool {
 // One expression may make several containers, which `role` tells apart.
 fn Walker.make_container(edit self, site: ExpressionId, role: Str, made: Container) -> Value {
   id = @object_id(:container(@spot(site), role, made.is_mapping))
+  @learn_container(id, made)
+  Value.of(:container(id))
+}
+
+fn Walker.learn_container(edit self, id: ObjectId, made: Container) {
   if edit @containers.get(id) is some(known) {
     var has_grown = known.add(made) or not made.certain.has_all(known.certain)
     known.certain.retain_all(made.certain)
@@ -79,8 +84,6 @@ fn Walker.make_container(edit self, site: ExpressionId, role: Str, made: Contain
   } else {
     @containers[id] = made
   }
-
-  Value.of(:container(id))
 }
 
 fn Walker.is_mapping(self, atom: Atom) -> Bool {
@@ -143,7 +146,7 @@ fn Walker.items_of(self, source: Value) -> Value {
       :unset | :nothing | :bool(_) | :whole(_) => {}
       :text(_) => items.include(source.with_atom(:ordinary))
       :ordinary | :command_line => items.include(source.with_atom(:ordinary).or_else(@strays))
-      :container(id) => {
+      :container(id) | :instance(id) if @containers.has(id) => {
         known = @containers[id]
         items.include(if known.is_mapping { known.keys } else { known.contents() })
       }
@@ -154,13 +157,18 @@ fn Walker.items_of(self, source: Value) -> Value {
   items
 }
 
+// A named tuple is an instance that has a container too.
+fn Walker.container_id(self, atom: Atom) -> ObjectId? {
+  if atom is :container(id) | :instance(id) and @containers.has(id) { id } else { none }
+}
+
 fn Walker.subscript(self, source: Value, key: Value) -> Value {
   var found = Value.impossible()
   for atom in source.atoms.value {
-    if atom is :container(id) { found.include(@containers[id].lookup(key)) }
+    if @container_id(atom) is some(id) { found.include(@containers[id].lookup(key)) }
   }
 
-  rest = source.filter(atom => atom is not :container(_))
+  rest = source.filter(atom => @container_id(atom) is none)
   if rest.atoms.is_empty() { return found }
   found.or_else(Value(@items_of(rest).atoms.value, @named_after("[]", [rest, key])))
 }
@@ -184,8 +192,7 @@ fn is_data(atom: Atom) -> Bool { atom.is_plain() or atom is :command_line }
 
 // The items of a tuple whose length is known.
 fn Walker.tuple_items(self, value: Value) -> List<Value>? {
-  :container(id) = try value.only() else return none
-  tuple = @containers[id]
+  tuple = @containers[try @container_id(try value.only())]
   List.filled_by(try tuple.length, index => tuple.lookup(whole(index)))
 }
 

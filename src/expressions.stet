@@ -52,6 +52,7 @@ fn Walker.evaluate(edit self, site: ExpressionId) -> Value {
       @compare(comparison, operands[0], operands[1])
     }
     :function(scope) => @define_function(scope)
+    :class_body(scope, bases) => @define_class(scope, bases, site)
     :yields(item) => {
       added = Container { others: @evaluate(item) }
       @put(@yielded_by(@frame), added, site)
@@ -62,7 +63,6 @@ fn Walker.evaluate(edit self, site: ExpressionId) -> Value {
       @note_unrecognized(site, what)
       Value.of(:unknown)
     }
-    else => panic("this expression isn't followed yet")
   }
 }
 

@@ -53,6 +53,7 @@ fn Walker.perform(edit self, behavior: Behavior, call: Invocation) -> Value {
         @make_sequence(call.site, call.name, result)
       }
     }
+    :reflects(reflection) => @reflect(reflection, call)
     :wraps => Value.any_of(arguments.all())
     :handle => {
       @hand_over(arguments.keywords.values() + arguments.from(2), call)

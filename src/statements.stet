@@ -32,7 +32,9 @@ fn Walker.execute(edit self, id: StatementId) {
     :protect(body, cleanup) => @protect(@script.statements[id].line, body, :finally(cleanup))
     :manage(manager, target, body) => @manage(manager, target, body)
     :raises(expression) => {
-      _ = @evaluate(expression)
+      // `raise Problem` makes an instance.
+      classes = @evaluate(expression).filter(atom => atom is :class(_))
+      _ = @call_later(classes, Arguments {}, expression)
       _ = @leave()
     }
     :breaks => @jumps.breaks.include(@leave())

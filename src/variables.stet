@@ -52,7 +52,14 @@ fn Walker.load_variable(edit self, name: Str) -> Value {
   owner =
     @owner_of(name) else return (@state.locals.get(name) else Value.impossible()).filter(is_set)
   if owner == top_frame { return @load_global(name) }
-  @read(Slot { owner, name }).filter(is_set)
+  value = @read(Slot { owner, name })
+
+  // Until a class's body has set a name, it sees the global.
+  if @classes.has(owner) and not (value.atoms.all(is_set) and @state.is_single(owner)) {
+    return value.filter(is_set).or_else(@load_global(name))
+  }
+
+  value.filter(is_set)
 }
 
 fn Walker.load_global(edit self, name: Str) -> Value {
@@ -116,6 +123,15 @@ fn Walker.set_attribute(edit self, owner: Value, name: Str, value: Value, site: 
   for atom in owner.atoms.value {
     match atom {
       :nothing => {}
+      :class(_) if value.atoms.any(given => given is :function(_)) =>
+        @note_unrecognized(site, "replacing a method")
+      :instance(id) | :class(id) if not is_special(name) => {
+        slot = Slot { owner: id, name }
+
+        // If the owner may be another object, this one may keep its old value.
+        is_sure = owner.atoms.all(other => other == atom or other is :nothing)
+        @write(slot, if is_sure { value } else { value.or_else(@read(slot)) })
+      }
       :library(_) | :ordinary if is_plain and catalog.is_setting(name) => {}
       else => @note_unrecognized(site, "setting .{name}")
     }
@@ -131,6 +147,12 @@ fn Walker.attribute(edit self, owner: Value, name: Str, site: ExpressionId) -> V
       :unset | :nothing | :bool(_) | :whole(_) | :text(_) | :ordinary => {}
       :library(dotted_name) => result.include(library_attribute(dotted_name, name))
       :container(id) => result.include(container_attribute(owner, id, name))
+      :instance(id) => result.include(@object_attribute(:instance(id), name, site))
+      :class(id) => result.include(@object_attribute(:class(id), name, site))
+      :inherited(class, receiver) => {
+        found = @class_attribute(copy @classes[class].bases, receiver, name, site)
+        result.include(@or_built_in(found, class, name))
+      }
       :command_line => {
         if name is not "index" | "count" { @forget_switch() }
         result.include(ordinary_attribute(owner, name))

@@ -11,16 +11,17 @@ part containers
 part collections
 part calls
 part functions
+part classes
 part library
 
 import ./arguments { Arguments }
-import ./catalog { Behavior, Collector, Method }
+import ./catalog { Behavior, Collector, Method, Reflection }
 import ./findings { Change, Findings, Reason, Run, Unrecognized, Waypoint }
 import ./state { Count, Slot, State }
 import ./switch { Mode, Switch }
 import ./syntax { Argument, Comparison, Entry, ExpressionId, Handler, ScopeId, Script, StatementId }
 import ./templates
-import ./values { Atom, Closure, ObjectId, Value }
+import ./values { Atom, Binding, Closure, ObjectId, Receiver, Value }
 import ./wording { Action, Piece, Wording }
 
 // The script's top level, whose attributes are the globals.
@@ -30,7 +31,12 @@ const top_frame = 0
 data Spot { frame: ObjectId, site: ExpressionId }
 
 // Where an object comes from. Its id is the position of this in the walker's list.
-type Origin = top | frame(Frame) | container(Spot, role: Text, is_mapping: Bool)
+type Origin =
+  | top
+  | frame(Frame)
+  | instance(Spot, class: ObjectId)
+  | library_class(Spot)
+  | container(Spot, role: Text, is_mapping: Bool)
 
 // What one pass through the script has found.
 data Notes {
@@ -54,6 +60,7 @@ type Walker {
   // The rest is kept from one pass to the next, and only grows.
   origins: Set<Origin> = Set.of([Origin.top]),
   containers: Map<ObjectId, Container> = Map(),
+  classes: Map<ObjectId, Class> = Map(),
   strays: Value = Value.impossible(),
   recursions: Map<ObjectId, Recursion> = Map(),
   set_by_deferred: Map<Slot, Value> = Map(),

@@ -1,0 +1,299 @@
+// The script's own classes, and their instances.
+part of walk
+
+data Class {
+  names: Set<Text> = Set(),  // what its body defines
+  bases: Set<ObjectId> = Set(),
+  has_library_base: Bool = false,
+  fields: List<Text>? = none,  // those of a dataclass or a named tuple
+  is_tuple: Bool = false,
+}
+
+// These change what it means to read or set an attribute, or to make an object.
+const unsupported_hooks = """
+  __getattr__ __getattribute__ __setattr__ __delattr__ __get__ __set__ __delete__ __set_name__
+  __new__ __init_subclass__ __class_getitem__
+  """
+
+fn is_special(name: Str) -> Bool { name.starts_with("__") and name.ends_with("__") }
+
+// Whether Python may call the method where the script shows no call, as it does __str__ or __del__.
+fn is_called_implicitly(name: Str) -> Bool {
+  name == "keys"
+    or (is_special(name)
+      and name is not "__init__" | "__post_init__" | "__call__" | "__enter__" | "__exit__")
+}
+
+fn Walker.define_class(
+  edit self,
+  scope_id: ScopeId,
+  passed: [Argument],
+  site: ExpressionId,
+) -> Value {
+  scope = @script.scopes[scope_id]
+  arguments = @evaluate_arguments(passed)
+  id = @object_id(:frame(Frame { scope: scope_id, outer: @frame, caller: @spot(site) }))
+  var class = copy @classes.get(id) else Class { names: scope.locals }
+  for base in Value.any_of(arguments.all()).atoms.value {
+    match base {
+      :class(base_id) if @classes[base_id].fields is none => class.bases.add(base_id)
+      :library("builtins.object" | "abc.ABC") => {}
+      :library("typing.NamedTuple") => class = Class {
+        ..class,
+        fields: scope.annotated,
+        is_tuple: true,
+      }
+      :library(name) if catalog.is_exception(name) => class.has_library_base = true
+      else => @note_unrecognized(site, "what {scope.name} inherits")
+    }
+  }
+
+  if arguments.positional.size > 1
+      or not arguments.keywords.is_empty()
+      or not arguments.is_exact() {
+    @note_unrecognized(site, "a metaclass or several base classes")
+  }
+
+  for hook in unsupported_hooks.words() {
+    if scope.locals.has(hook) { @note_unrecognized(site, "a class with {hook}") }
+  }
+
+  @learn_class(id, class)
+  _ = @enter(id, [])
+  Value.of(:class(id))
+}
+
+fn Walker.learn_class(edit self, id: ObjectId, class: Class) {
+  if @classes.put(id, class) != class { @learned += 1 }
+}
+
+fn Walker.class_of(self, receiver: Receiver) -> ObjectId {
+  match receiver {
+    :class(id) => id
+    :instance(id) => match @origins.key_at(id) {
+      :instance(_, class) => class
+      else => panic("an instance has a class")
+    }
+  }
+}
+
+// The class and all that it inherits from.
+fn Walker.ancestry(self, class: ObjectId) -> List<ObjectId> {
+  var found = Set.of([class]), next = 0
+  while next < found.size {
+    found.add_all(@classes[found.key_at(next)].bases)
+    next += 1
+  }
+
+  found.into_list()
+}
+
+// Finds an attribute in these classes or their bases. If a class is one of many, it may lack what
+// the others have.
+fn Walker.look_up(edit self, classes: Set<ObjectId>, name: Str) -> Value {
+  var found = Value.impossible(), pending = copy classes, next = 0
+  while next < pending.size {
+    class = pending.key_at(next)
+    next += 1
+    value = @read(Slot { owner: class, name })
+    found.include(value.filter(is_set))
+    if value.atoms.has(:unset) or not @state.is_single(class) {
+      pending.add_all(@classes[class].bases)
+    }
+  }
+
+  found
+}
+
+// An attribute that comes from the classes, with any method bound to the receiver.
+fn Walker.class_attribute(
+  edit self,
+  classes: Set<ObjectId>,
+  receiver: Receiver,
+  name: Str,
+  site: ExpressionId,
+) -> Value {
+  found = @look_up(classes, name)
+  var result = found.filter(atom => atom is not :function(_))
+  for atom in found.atoms.value {
+    :function(closure) = atom else continue
+    function = Closure { ..closure, binding: :to_instance }
+    result.include(match (closure.binding, receiver) {
+      (:to_class, _) => Value.of(:method(function, :class(@class_of(receiver))))
+      (:to_instance, :instance(_)) => Value.of(:method(function, receiver))
+      (:as_property, :instance(id)) => {
+        @call_later(Value.of(:function(function)), Arguments.of([Value.of(:instance(id))]), site)
+      }
+      (:as_property, :class(_)) => Value.of(:unknown)
+      (:to_nothing | :to_instance, _) => Value.of(:function(function))
+    })
+  }
+
+  result
+}
+
+fn Walker.object_attribute(edit self, receiver: Receiver, name: Str, site: ExpressionId) -> Value {
+  class = @class_of(receiver)
+  var result = Value.impossible()
+  if receiver is :instance(id) {
+    own = @read(Slot { owner: id, name })
+    result = own.filter(is_set)
+    is_field = @classes[class].fields?.has(name) == true and not result.atoms.is_empty()
+    if is_field or (own.atoms.all(is_set) and @state.is_single(id)) { return result }
+  }
+
+  result.include(@class_attribute(Set.of([class]), receiver, name, site))
+  @or_built_in(result, class, name)
+}
+
+// What the script doesn't define may come from Python itself.
+fn Walker.or_built_in(self, found: Value, class: ObjectId, name: Str) -> Value {
+  if not found.atoms.is_empty() { return found }
+  if name == "__init__" { return Value.of(:library("builtins.object")) }
+  has_more = @ancestry(class).any(id => @classes[id].has_library_base or @classes[id].is_tuple)
+  if has_more or is_special(name) { Value.of(:unknown) } else { found }
+}
+
+fn Walker.instantiate(
+  edit self,
+  class: ObjectId,
+  arguments: Arguments,
+  site: ExpressionId,
+) -> Value {
+  id = @object_id(:instance(@spot(site), class))
+  @create(id)
+  @follow_implicit_calls(id, class, site)
+  initializer = @look_up(Set.of([class]), "__init__")
+  if @classes[class].fields is some(fields) and initializer.atoms.is_empty() {
+    @fill_fields(id, class, fields, arguments)
+    _ = @call(
+      @class_attribute(Set.of([class]), :instance(id), "__post_init__", site),
+      Arguments {},
+      site,
+    )
+  } else {
+    _ = @call(@class_attribute(Set.of([class]), :instance(id), "__init__", site), arguments, site)
+  }
+
+  Value([:instance(id)], @named_after("object", arguments.all()))
+}
+
+// Properties are included, since a format string or a dataclass's __repr__ can read one.
+fn Walker.follow_implicit_calls(edit self, id: ObjectId, class: ObjectId, site: ExpressionId) {
+  for ancestor in @ancestry(class) {
+    for name in copy @classes[ancestor].names {
+      value = @class_attribute(Set.of([class]), :instance(id), name, site)
+      if is_called_implicitly(name) {
+        _ = @call_later(value, Arguments.any_of(Value.of(:unknown)), site)
+      }
+    }
+  }
+}
+
+fn Walker.fill_fields(
+  edit self,
+  id: ObjectId,
+  class: ObjectId,
+  fields: [Text],
+  arguments: Arguments,
+) {
+  var items = List<Value>()
+  for position, name in fields {
+    value = arguments.find(position, name, @look_up(Set.of([class]), name))
+    @write(Slot { owner: id, name }, value)
+    items.push(value)
+  }
+
+  // A named tuple's items are kept as a container that has the instance's id.
+  known = @classes[class]
+  if known.is_tuple and not known.names.has("__iter__") and not known.names.has("__getitem__") {
+    @learn_container(id, Container.tuple(items))
+  }
+}
+
+// The library's ways of building classes, and of reaching attributes by name.
+fn Walker.reflect(edit self, reflection: Reflection, call: Invocation) -> Value {
+  arguments = call.arguments
+  first = arguments.at(0)
+  result: Value? = match reflection {
+    :property => rebound(arguments, :as_property)
+    :static_method => rebound(arguments, :to_nothing)
+    :class_method => rebound(arguments, :to_class)
+    :dataclass => @make_dataclass(call)
+    :field => @field_default(call)
+    :named_tuple => @make_named_tuple(call)
+    :super => @inherited(arguments)
+    :get_attribute => arguments.at(1).exact_text().map(name => {
+      value = @attribute(first, name, call.site)
+      is_certain = first.only() is some(:instance(id))
+        and @state.is_single(id)
+        and @read(Slot { owner: id, name }).atoms.all(is_set)
+      if is_certain { value } else { value.or_else(arguments.at(2)) }
+    })
+    :set_attribute => arguments.at(1).exact_text().map(name => {
+      @set_attribute(first, name, arguments.at(2), call.site)
+      Value.of(:nothing)
+    })
+  }
+
+  result else @reject(call)
+}
+
+fn rebound(arguments: Arguments, binding: Binding) -> Value? {
+  [function] = arguments.all() else return none
+  :function(closure) = try function.only() else return none
+  Value.of(:function(Closure { ..closure, binding }))
+}
+
+fn Walker.make_dataclass(edit self, call: Invocation) -> Value? {
+  if call.arguments.keywords.has("init") or not call.arguments.is_exact() { return none }
+
+  // With options, as in @dataclass(frozen=True), it returns a decorator.
+  decorated = call.arguments.positional.first() else return Value.of(:library(call.name))
+  :class(id) = try decorated.only() else return none
+  if not @classes[id].bases.is_empty() { return none }
+  :frame(frame) = @origins.key_at(id) else return none
+  @learn_class(id, Class { ..@classes[id], fields: @script.scopes[frame.scope].annotated })
+  decorated
+}
+
+fn Walker.field_default(edit self, call: Invocation) -> Value? {
+  arguments = call.arguments
+  if arguments.keywords.has("init") or arguments.keywords.has("kw_only") { return none }
+  made = @call_later(arguments.keyword("default_factory"), Arguments {}, call.site)
+  made.or_else(arguments.keyword("default"))
+}
+
+fn Walker.make_named_tuple(edit self, call: Invocation) -> Value? {
+  [_, names] = call.arguments.all() else return none
+  var fields = List<Text>()
+  if try names.only() is :text(text) {
+    fields = text.replace(",", " ").words().map(word => Text(word))
+  } else {
+    for atom in @items_of(names).atoms.value { fields.push(try Value.of(atom).exact_text()) }
+  }
+
+  id = @object_id(:library_class(@spot(call.site)))
+  if @classes.get(id)?.fields is some(known) and known != fields { return none }
+  @learn_class(id, Class { fields, is_tuple: true })
+  Value.of(:class(id))
+}
+
+// With no arguments, super() means the enclosing class and the method's first parameter.
+fn Walker.inherited(edit self, arguments: Arguments) -> Value? {
+  frame = @frame_of(@frame)
+  var class = frame.outer, receivers = arguments.at(1)
+  if arguments.all().is_empty() {
+    receivers = @load_variable((try @script.scopes[frame.scope].parameters.first()).name)
+  } else {
+    :class(named) = try arguments.at(0).only() else return none
+    class = named
+  }
+
+  if not @classes.has(class) { return none }
+  Value(receivers.atoms.map(atom => match atom {
+    :instance(id) => Atom.inherited(class, :instance(id))
+    :class(id) => :inherited(class, :class(id))
+    else => :unknown
+  }))
+}

@@ -1,0 +1,116 @@
+import ./marks { mismarked }
+
+test "the option is carried through attributes and methods" {
+  source = """
+    class Renamer:
+        dry = False
+        def __init__(self, dry): self.dry = dry
+        @property
+        def is_live(self): return not self.dry
+        @classmethod
+        def make(cls, dry): return cls(dry)
+        @staticmethod
+        def drop(photo, dry):
+            if not dry: photo.unlink()  # real
+        def run(self):
+            self.drop(p, self.dry)
+            if self.is_live: p.unlink()  # real
+        def reckless(self):
+            if not self.dry: p.unlink()  # both
+    Renamer.make(dry).run()
+    Renamer(False).reckless()
+    """
+  expect mismarked(source) == []
+}
+
+test "a subclass that doesn't pass the option on is caught" {
+  source = """
+    class Base:
+        def __init__(self, dry=False): self.__dry = dry
+        def is_dry(self): return self.__dry
+    class Careful(Base):
+        def __init__(self, dry): super().__init__(dry)
+    class Forgetful(Base):
+        def __init__(self, dry):
+            super(Forgetful, self).__init__()
+            self.__dry = dry
+    if not Careful(dry).is_dry(): p.unlink()  # real
+    if not Forgetful(dry).is_dry(): p.unlink()  # both
+    """
+  expect mismarked(source) == []
+}
+
+test "setting an attribute of one object doesn't set it on another" {
+  source = """
+    class Job: dry = False
+    first, second = Job(), Job()
+    (first if maybe else second).dry = True
+    if not first.dry: p.unlink()  # both
+    jobs = []
+    for photo in q.iterdir(): jobs.append(Job())
+    jobs[0].dry = True
+    if not jobs[1].dry: p.unlink()  # both
+    Job.dry = dry
+    if not getattr(Job(), 'dry'): p.unlink()  # real
+    """
+  expect mismarked(source) == []
+}
+
+test "methods that Python calls by itself are followed" {
+  source = """
+    class Sneaky:
+        def __str__(self): p.unlink()  # both
+        def __del__(self): p.unlink()  # both
+        @property
+        def size(self): p.unlink()  # both
+        def unused(self): p.unlink()
+        def __enter__(self): return self
+        def __exit__(self, *error):
+            if not dry: p.unlink()  # real
+    with Sneaky():
+        if dry: sys.exit()
+    p.unlink()  # real
+    """
+  expect mismarked(source) == []
+}
+
+test "dataclasses and named tuples keep their fields" {
+  source = """
+    from collections import namedtuple
+    from dataclasses import dataclass, field
+    from typing import NamedTuple
+    @dataclass(frozen=True)
+    class Job:
+        photo: Path
+        dry: bool = False
+        steps: list = field(default_factory=list)
+        def __post_init__(self):
+            if not self.dry: self.photo.unlink()  # real
+    for photo in q.iterdir(): Job(photo, dry).steps.append(1)
+    class Move(NamedTuple):
+        photo: Path
+        dry: bool
+    photo, show = Move(p, dry)
+    if not show: photo.unlink()  # real
+    Pair = namedtuple('Pair', ['photo', 'dry'])
+    if not Pair(p, dry).dry: p.unlink()  # real
+    """
+  expect mismarked(source) == []
+}
+
+test "a class whose workings can't be followed is unrecognized" {
+  source = """
+    import threading
+    class Problem(Exception):
+        def __init__(self): super().__init__('oops')
+    class Worker(threading.Thread): pass  # ?
+    class Magic:  # ?
+        def __getattr__(self, name): return os.remove
+    problem = Problem()
+    problem.__dict__['dry'] = False  # ?
+    Problem.__str__ = lambda self: ''  # ?
+    getattr(os, input())  # ?
+    getattr(os, 'remove')(p)  # both
+    """
+  expect mismarked(source) == []
+}
