@@ -52,6 +52,10 @@ fn Walker.call_atom(
       @call_function(closure, arguments.after(callee.with_atom(receiver.atom())), site)
     :class(id) => @instantiate(id, arguments, site)
     :instance(id) => @call(@object_attribute(:instance(id), "__call__", site), arguments, site)
+    :parser_method(name, id) => {
+      invocation = Invocation { name: ".{name}", arguments, site }
+      @use_parser(id, invocation) else @reject(invocation)
+    }
     :formatter(text) => Value.ordinary(@filled_in(templates.brace_parts(text), arguments))
     else => @call_unrecognized("a call of something that couldn't be traced", arguments, site)
   }

@@ -22,6 +22,7 @@ pub type Behavior =
   | schedules  // calls its first argument later with the others, and returns a list of the result
   | wraps      // returns its argument
   | reflects(Reflection)
+  | makes_parser
   | exits
   | prints
   | writes_text
@@ -70,6 +71,7 @@ pub type Reflection =
   | field
   | named_tuple
   | super
+  | vars
   | get_attribute
   | set_attribute
 
@@ -129,7 +131,7 @@ const harmless: List<(Behavior, Text, Text)> = [
   (:computes, "builtins.", "Exception ValueError TypeError KeyError RuntimeError SystemExit"),
   (:computes, "builtins.", "OSError IOError FileNotFoundError FileExistsError PermissionError"),
   (:computes, "builtins.", "NotADirectoryError NotImplementedError KeyboardInterrupt"),
-  (:tests, "builtins.", "any all isinstance hasattr callable"),
+  (:tests, "builtins.", "bool any all isinstance hasattr callable"),
   (:operates, "builtins.", "abs round divmod pow"),
   (:data, "os.", "environ sep linesep name curdir path.sep"),
   (:data, "sys.", "stdin platform version version_info maxsize"),
@@ -200,6 +202,15 @@ const reflecting: List<(Behavior, Text, Text)> = [
   (:reflects(:dataclass), "dataclasses.", "dataclass"),
   (:reflects(:field), "dataclasses.", "field"),
   (:reflects(:named_tuple), "collections.", "namedtuple"),
+  (:reflects(:vars), "builtins.", "vars"),
+  (:makes_parser, "argparse.", "ArgumentParser"),
+  (:opens(0), "argparse.", "FileType"),
+  (:computes, "argparse.", "ArgumentTypeError"),
+  (
+    :data,
+    "argparse.",
+    "RawTextHelpFormatter RawDescriptionHelpFormatter ArgumentDefaultsHelpFormatter",
+  ),
   (:wraps, "abc.", "abstractmethod"),
 ]
 

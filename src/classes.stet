@@ -222,6 +222,7 @@ fn Walker.reflect(edit self, reflection: Reflection, call: Invocation) -> Value 
     :dataclass => @make_dataclass(call)
     :field => @field_default(call)
     :named_tuple => @make_named_tuple(call)
+    :vars => @attributes_as_mapping(call)
     :super => @inherited(arguments)
     :get_attribute => arguments.at(1).exact_text().map(name => {
       value = @attribute(first, name, call.site)

@@ -100,7 +100,7 @@ fn Walker.put(edit self, target: Value, added: Container, site: ExpressionId) {
   for atom in target.atoms.value {
     match atom {
       :unset | :nothing | :bool(_) | :whole(_) | :text(_) => {}
-      :container(id) => {
+      :container(id) if not @notes.viewed.has(id) => {
         edit known = @containers[id]
 
         // The items of a list can move, so their positions aren't kept.

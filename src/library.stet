@@ -54,6 +54,7 @@ fn Walker.perform(edit self, behavior: Behavior, call: Invocation) -> Value {
       }
     }
     :reflects(reflection) => @reflect(reflection, call)
+    :makes_parser => @make_parser(call).map(id => Value.of(:parser(id))) else @reject(call)
     :wraps => Value.any_of(arguments.all())
     :handle => {
       @hand_over(arguments.keywords.values() + arguments.from(2), call)

@@ -125,14 +125,14 @@ fn Walker.set_attribute(edit self, owner: Value, name: Str, value: Value, site: 
       :nothing => {}
       :class(_) if value.atoms.any(given => given is :function(_)) =>
         @note_unrecognized(site, "replacing a method")
-      :instance(id) | :class(id) if not is_special(name) => {
+      :instance(id) | :class(id) if not is_special(name) and not @notes.viewed.has(id) => {
         slot = Slot { owner: id, name }
 
         // If the owner may be another object, this one may keep its old value.
         is_sure = owner.atoms.all(other => other == atom or other is :nothing)
         @write(slot, if is_sure { value } else { value.or_else(@read(slot)) })
       }
-      :library(_) | :ordinary if is_plain and catalog.is_setting(name) => {}
+      :library(_) | :ordinary | :parser(_) if is_plain and catalog.is_setting(name) => {}
       else => @note_unrecognized(site, "setting .{name}")
     }
   }
@@ -153,6 +153,7 @@ fn Walker.attribute(edit self, owner: Value, name: Str, site: ExpressionId) -> V
         found = @class_attribute(copy @classes[class].bases, receiver, name, site)
         result.include(@or_built_in(found, class, name))
       }
+      :parser(id) => result.include(Value.of(:parser_method(name, id)))
       :command_line => {
         if name is not "index" | "count" { @forget_switch() }
         result.include(ordinary_attribute(owner, name))

@@ -13,6 +13,7 @@ part calls
 part functions
 part classes
 part library
+part argparse
 
 import ./arguments { Arguments }
 import ./catalog { Behavior, Collector, Method, Reflection }
@@ -36,6 +37,7 @@ type Origin =
   | frame(Frame)
   | instance(Spot, class: ObjectId)
   | library_class(Spot)
+  | parser(Spot)
   | container(Spot, role: Text, is_mapping: Bool)
 
 // What one pass through the script has found.
@@ -43,6 +45,8 @@ data Notes {
   changes: Map<(Spot, Text), Change> = Map(),
   unrecognized: Map<(Spot, Text), Unrecognized> = Map(),
   loop_starts: Map<(ObjectId, StatementId), State> = Map(),
+  parsers: Map<ObjectId, Parser> = Map(),
+  viewed: Set<ObjectId> = Set(),  // the arguments and the results of vars()
   read_by_deferred: Set<Slot> = Set(),
 }
 

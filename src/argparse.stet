@@ -1,0 +1,243 @@
+// Python's argparse, which is how most scripts get the option.
+part of walk
+
+// What one add_argument declares.
+data Option { flags: List<Text>, destination: Text, given: Value, absent: Value }
+
+data Parser {
+  options: Map<Spot, Option> = Map(),
+  defaults: Map<Text, Value> = Map(),
+  commands: Set<ObjectId> = Set(),  // the parsers of its subcommands
+  command_destination: Text? = none,
+  names: Value = Value.impossible(),  // what it's called, if it's a subcommand's
+}
+
+// The others, such as argument_default and prefix_chars, change how arguments are read.
+const parser_keywords = """
+  prog usage description epilog parents formatter_class add_help allow_abbrev exit_on_error name help aliases
+  """
+
+fn Walker.make_parser(edit self, call: Invocation) -> ObjectId? {
+  arguments = call.arguments
+  is_usual = arguments.keywords.all((name, _) => parser_keywords.words().has(name))
+  if not is_usual or not arguments.is_exact() or arguments.positional.size > 4 { return none }
+  @hand_over([arguments.keyword("formatter_class")], call)
+
+  id = @object_id(:parser(@spot(call.site)))
+  var parser = @notes.parsers.swap_remove(id) else Parser {}
+  for atom in @items_of(arguments.keyword("parents")).atoms.value {
+    :parser(parent_id) = atom else return none
+    parent = try @notes.parsers.get(parent_id)
+    for spot, option in parent.options { parser.options[spot] = option }
+    for name, value in parent.defaults { include_field(edit parser.defaults, name, value) }
+    parser.commands.add_all(parent.commands)
+  }
+
+  @notes.parsers[id] = parser
+  id
+}
+
+fn include_field(edit fields: Map<Text, Value>, name: Str, value: Value) {
+  fields.get_or_insert(name, Value.impossible()).include(value)
+}
+
+// Returns none for a call that can't be followed.
+fn Walker.use_parser(edit self, id: ObjectId, call: Invocation) -> Value? {
+  arguments = call.arguments
+  if not arguments.is_exact() or not @notes.parsers.has(id) { return none }
+  match call.name[..] {
+    ".add_argument" => try @add_option(id, call)
+    ".add_argument_group" | ".add_mutually_exclusive_group" => return Value.of(:parser(id))
+    ".add_subparsers" => {
+      if arguments.keywords.has("action") or arguments.keywords.has("parser_class") { return none }
+      if arguments.keywords.get("dest") is some(destination) {
+        @notes.parsers[id].command_destination = try destination.exact_text()
+      }
+
+      return Value.of(:parser(id))
+    }
+    ".add_parser" => {
+      command = try @make_parser(call)
+      names = arguments.find(0, "name", Value.impossible())
+        .or_else(@items_of(arguments.keyword("aliases")))
+      @notes.parsers[command].names.include(names)
+      @notes.parsers[id].commands.add(command)
+      return Value.of(:parser(command))
+    }
+    ".set_defaults" => for name, value in arguments.keywords {
+      include_field(edit @notes.parsers[id].defaults, name, value)
+    }
+    ".parse_args" | ".parse_intermixed_args" => return @parse(id, call, is_strict: true)
+    ".parse_known_args" => {
+      pair = [try @parse(id, call, is_strict: false), Value.ordinary(Wording.of(call.name))]
+      return @make_container(call.site, call.name, Container.tuple(pair))
+    }
+    ".error" | ".exit" => _ = @leave()
+    ".print_help" | ".print_usage" | ".format_help" => @hand_over(arguments.all(), call)
+    else => return none
+  }
+
+  Value.of(:ordinary)
+}
+
+// The attribute that argparse would name after these flags.
+fn destination_of(flags: [Text]) -> Text? {
+  name = flags.first_where(flag => flag.starts_with("--")) else try flags.first()
+  if not name.starts_with("-") { return name }
+  name[name.skip(0, "-")..].replace("-", "_")
+}
+
+fn Walker.add_option(edit self, id: ObjectId, call: Invocation) -> ()? {
+  arguments = call.arguments
+  var flags = List<Text>()
+  for flag in arguments.positional { flags.push(try flag.exact_text()) }
+  destination = try if arguments.keywords.get("dest") is some(name) {
+    name.exact_text()
+  } else {
+    destination_of(flags)
+  }
+
+  nothing = Value.of(:nothing)
+  typed = Value.ordinary(Wording.of("option {destination}"))
+  var absent = arguments.find(none, "default", nothing)
+  given = match try arguments.find(none, "action", Value.literal("store")).only() {
+    :text("store_true") => {
+      absent = arguments.find(none, "default", Value.of(:bool(false)))
+      Value.of(:bool(true))
+    }
+    :text("store_false") => {
+      absent = arguments.find(none, "default", Value.of(:bool(true)))
+      Value.of(:bool(false))
+    }
+    :library("argparse.BooleanOptionalAction") => {
+      absent.include(Value.of(:bool(false)))
+      Value.of(:bool(true))
+    }
+    :text("store_const") => arguments.find(none, "const", nothing)
+    :text("store" | "append" | "append_const" | "extend" | "count" | "help" | "version") => {
+      converter = arguments.keyword("type").filter(atom => not atom.is_plain())
+      var made = @call_later(converter, Arguments.of([typed]), call.site)
+      made.include(arguments.keyword("const"))
+      @stray(made)  // They may be put in a list.
+      if not converter.atoms.is_empty() and absent.atoms.any(atom => atom is :text(_)) {
+        absent = typed
+      }
+
+      typed.or_else(made.filter(atom => not atom.is_plain()))
+    }
+    else => return none
+  }
+
+  @notes.parsers[id].options[@spot(call.site)] = Option { flags, destination, given, absent }
+  some(())
+}
+
+fn Walker.is_switch(self, option: Option) -> Bool { option.flags.has(@switch.name) }
+
+// What one parser sets, if the switch is or isn't among its own arguments. Any other option may or
+// may not be given, except that none is taken to undo a switch that is.
+fn Walker.parsed_fields(self, parser: Parser, has_switch: Bool) -> Map<Text, Value> {
+  var fields = copy parser.defaults, declared = Set<Text>()
+  for _, option in parser.options {
+    // If options share a destination, the first one's default counts.
+    if declared.add(option.destination) {
+      include_field(edit fields, option.destination, option.absent)
+    }
+
+    if not @is_switch(option) { include_field(edit fields, option.destination, option.given) }
+  }
+
+  for _, option in parser.options {
+    if has_switch and @is_switch(option) { fields[option.destination] = option.given }
+  }
+
+  fields
+}
+
+// Every list of parsers that a command line can go through, from this one down to a subcommand's.
+fn Walker.parser_chains(self, root: ObjectId) -> List<List<ObjectId>> {
+  var chains: List<List<ObjectId>> = [[root]], next = 0
+  while next < chains.size {
+    chain = copy chains[next]
+    next += 1
+    for command in @notes.parsers[chain[chain.size - 1]].commands {
+      if not chain.has(command) { chains.push(chain + [command]) }
+    }
+  }
+
+  chains
+}
+
+// A subcommand's values replace its parent's. So if both declare the switch and it's given to the
+// parent, the subcommand's default turns it off again.
+fn Walker.chain_fields(self, chain: [ObjectId], switch_at: ObjectId?) -> Map<Text, Value> {
+  var fields = Map<Text, Value>()
+  for index, id in chain {
+    parser = @notes.parsers[id]
+    for name, value in @parsed_fields(parser, switch_at == id) { fields[name] = value }
+    destination = parser.command_destination else continue
+    if chain.get(index + 1) is some(command) {
+      fields[destination] = @notes.parsers[command].names
+    } else {
+      include_field(edit fields, destination, Value.of(:nothing))
+    }
+  }
+
+  fields
+}
+
+fn Walker.parse(edit self, root: ObjectId, call: Invocation, is_strict: Bool) -> Value? {
+  if call.arguments.positional.size > 1 or call.arguments.keywords.has("namespace") { return none }
+  words = call.arguments.find(0, "args", Value.of(:nothing))
+  is_command_line = words.atoms.all(atom => atom is :nothing | :command_line)
+  is_given = if is_command_line { @read(switch_slot()) } else { Value.undecided() }
+
+  chains = @parser_chains(root)
+  takers = Set.of(
+    chains.flat_map(
+      chain => chain.filter(id => @notes.parsers[id].options.any((_, option) => @is_switch(option)))
+    )
+  )
+  var outcomes = List<Map<Text, Value>>()
+  for chain in chains {
+    // parse_args exits if it's given the switch and the subcommand doesn't take it.
+    ignores_switch = takers.is_empty() or (not is_strict and not chain.any(id => takers.has(id)))
+    if is_given.may_be(false) or ignores_switch { outcomes.push(@chain_fields(chain, none)) }
+    for id in chain {
+      if is_given.may_be(true) and takers.has(id) { outcomes.push(@chain_fields(chain, id)) }
+    }
+  }
+
+  @make_namespace(outcomes, call.site)
+}
+
+fn Walker.make_namespace(edit self, outcomes: [Map<Text, Value>], site: ExpressionId) -> Value {
+  class = @object_id(:library_class(@spot(site)))
+  @learn_class(class, Class {})
+  id = @object_id(:instance(@spot(site), class))
+  @create(id)
+  for name in Set.of(outcomes.flat_map(fields => fields.keys())) {
+    values = outcomes.map(fields => fields.get(name) else Value.of(:unset))
+    @write(Slot { owner: id, name }, Value.any_of(values))
+  }
+
+  Value.of(:instance(id))
+}
+
+// vars(arguments) is followed as a copy, so any later change to either side is unrecognized.
+fn Walker.attributes_as_mapping(edit self, call: Invocation) -> Value? {
+  :instance(id) = try call.arguments.at(0).only() else return none
+  if not @state.is_single(id) { return none }
+  var mapping = Container { is_mapping: true }
+  for slot in @state.slots.keys() + @set_by_deferred.keys() {
+    if slot.owner != id { continue }
+    value = @read(slot)
+    mapping.add(Container.entry(Value.literal(slot.name), value.filter(is_set)))
+    if value.atoms.all(is_set) { mapping.certain.put(:text(slot.name)) }
+  }
+
+  view = @make_container(call.site, call.name, mapping)
+  @notes.viewed.add(id)
+  if view.only() is some(:container(view_id)) { @notes.viewed.add(view_id) }
+  view
+}

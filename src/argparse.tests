@@ -1,0 +1,103 @@
+import ./marks { mismarked }
+
+fn with_parser(source: Str) -> Text {
+  "import argparse; parser = argparse.ArgumentParser()\n{source}"
+}
+
+test "the option is found under its destination, whichever way it's stored" {
+  declaration = each(
+    "action='store_true'); on = lambda args: args.dry_run",
+    "'-n', dest='show', action='store_true'); on = lambda args: args.show",
+    "dest='apply', action='store_false'); on = lambda args: not args.apply",
+    "dest='mode', action='store_const', const='show'); on = lambda args: args.mode == 'show'",
+    "action=argparse.BooleanOptionalAction, default=True); on = lambda args: args.dry_run",
+  )
+  source = "parser.add_argument('--dry-run', {declaration}\nif not on(parser.parse_args()): p.unlink()  # real"
+  expect mismarked(with_parser(source)) == []
+}
+
+test "an option that's stored the wrong way round is caught" {
+  source = """
+    parser.add_argument('--dry-run', action='store_false')
+    if not parser.parse_args().dry_run: p.unlink()  # preview
+    """
+  expect mismarked(with_parser(source)) == []
+}
+
+test "other options may or may not be given" {
+  source = """
+    group = parser.add_mutually_exclusive_group()
+    group.add_argument('--dry-run', action='store_true', default=True)
+    group.add_argument('--no-dry-run', dest='dry_run', action='store_false')
+    parser.add_argument('--force', action='store_true')
+    parser.add_argument('folder', type=Path, default='.')
+    args = parser.parse_args(sys.argv[1:])
+    if not args.dry_run: args.folder.rmdir()  # real
+    if args.force or not args.dry_run: p.unlink()  # both
+    if args.force: args.dry_run = False
+    if not args.dry_run: p.unlink()  # both
+    """
+  expect mismarked(with_parser(source)) == []
+}
+
+test "a list of the script's own may not have the option" {
+  source = """
+    parser.add_argument('--dry-run', action='store_true')
+    if not parser.parse_args([]).dry_run: p.unlink()  # both
+    """
+  expect mismarked(with_parser(source)) == []
+}
+
+test "a subcommand that refuses the option isn't part of the preview" {
+  source = """
+    def tidy(args):
+        if not args.dry_run: p.unlink()  # real
+    def undo(args): q.unlink()  # real
+    commands = parser.add_subparsers(dest='command')
+    tidy_parser = commands.add_parser('tidy')
+    tidy_parser.add_argument('--dry-run', action='store_true')
+    tidy_parser.set_defaults(run=tidy)
+    commands.add_parser('undo').set_defaults(run=undo)
+    args = parser.parse_args()
+    args.run(args)
+    if args.command == 'undo': q.unlink()  # real
+    args, rest = parser.parse_known_args()
+    if args.command == 'undo': q.unlink()  # both
+    """
+  expect mismarked(with_parser(source)) == []
+}
+
+test "a subcommand's default can turn its parent's option off" {
+  source = """
+    parser.add_argument('--dry-run', action='store_true')
+    main = argparse.ArgumentParser(parents=[parser], add_help=False)
+    main.add_subparsers().add_parser('tidy', parents=[parser], add_help=False)
+    if not main.parse_args().dry_run: p.unlink()  # both
+    """
+  expect mismarked(with_parser(source)) == []
+}
+
+test "what argparse calls is followed" {
+  source = """
+    def folder(name):
+        os.makedirs(name)  # both
+    parser.add_argument('--out', type=folder)
+    parser.add_argument('--log', type=argparse.FileType('w'))  # both
+    parser.add_argument('--list', type=argparse.FileType('r'))
+    parser.add_argument('--odd', action=folder)  # ?
+    """
+  expect mismarked(with_parser(source)) == []
+}
+
+test "the option is carried through vars" {
+  source = """
+    def main(dry_run=False):
+        if not dry_run: p.unlink()  # real
+    parser.add_argument('--dry-run', action='store_true')
+    args = parser.parse_args()
+    main(**vars(args))
+    vars(args)['dry_run'] = False  # ?
+    args.dry_run = False  # ?
+    """
+  expect mismarked(with_parser(source)) == []
+}
