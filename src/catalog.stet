@@ -12,6 +12,7 @@ pub type Behavior =
   | computes   // returns new ordinary data
   | consults   // the same, but it may call its arguments, or their methods
   | tests      // returns True or False
+  | converts_to_bool
   | same_name  // returns another spelling of its first argument
   | last_name  // returns a path that ends with its last argument
   | operates   // acts like an operator, so it may return what a class's own method does
@@ -25,7 +26,6 @@ pub type Behavior =
   | makes_parser
   | exits
   | prints
-  | writes_text
   | logs(needs_level: Bool)
   | configures_logs
   | sets_log_level
@@ -110,8 +110,7 @@ const changing: List<(Behavior, Text, Text)> = [
 ]
 
 const talking: List<(Behavior, Text, Text)> = [
-  (:prints, "", "builtins.print"),
-  (:writes_text, "", "sys.stdout.write sys.stderr.write tqdm.tqdm.write"),
+  (:prints, "", "builtins.print sys.stdout.write sys.stderr.write tqdm.tqdm.write"),
   (:computes, "", "sys.stdout.flush sys.stderr.flush sys.stdout.isatty builtins.input"),
   (:logs(true), "", "logging.info logging.getLogger().info"),
   (:logs(false), "", "logging.warning logging.getLogger().warning"),
@@ -131,7 +130,8 @@ const harmless: List<(Behavior, Text, Text)> = [
   (:computes, "builtins.", "Exception ValueError TypeError KeyError RuntimeError SystemExit"),
   (:computes, "builtins.", "OSError IOError FileNotFoundError FileExistsError PermissionError"),
   (:computes, "builtins.", "NotADirectoryError NotImplementedError KeyboardInterrupt"),
-  (:tests, "builtins.", "bool any all isinstance hasattr callable"),
+  (:tests, "builtins.", "any all isinstance hasattr callable"),
+  (:converts_to_bool, "builtins.", "bool"),
   (:operates, "builtins.", "abs round divmod pow"),
   (:data, "os.", "environ sep linesep name curdir path.sep"),
   (:data, "sys.", "stdin platform version version_info maxsize"),

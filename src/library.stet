@@ -28,11 +28,12 @@ fn Walker.perform(edit self, behavior: Behavior, call: Invocation) -> Value {
   arguments = call.arguments
   match behavior {
     :data | :same_data => @reject(call)
-    :computes | :prints | :writes_text | :logs(_) => @computed(call)
-    :consults | :sets_log_level => {
+    :computes => @computed(call)
+    :consults => {
       @hand_over(arguments.all(), call)
       @computed(call)
     }
+    :converts_to_bool => arguments.at(0).negated().negated()
     :tests => Value.undecided()
     :same_name => Value.ordinary(@wording_of(arguments.at(0)))
     :last_name => {
@@ -72,13 +73,20 @@ fn Walker.perform(edit self, behavior: Behavior, call: Invocation) -> Value {
       _ = @leave()
       Value.impossible()
     }
+    :prints => {
+      @print(call)
+      Value.of(:ordinary)
+    }
+    :logs(needs_level) => {
+      @log(call, needs_level)
+      Value.of(:nothing)
+    }
     :configures_logs => {
-      @hand_over(arguments.all(), call)
-      file = arguments.keyword("filename")
-      if file.atoms.any(atom => atom is not :nothing) {
-        @note_change(call.site, call.title(), :write, [@wording_of(file)])
-      }
-
+      @configure_logs(call)
+      Value.of(:nothing)
+    }
+    :sets_log_level => {
+      @notes.has_log_level = true
       Value.of(:nothing)
     }
     :opens(mode_position) => @open(call, mode_position)
@@ -128,7 +136,7 @@ fn Walker.change(edit self, call: Invocation, action: Action, file_parameters: S
 fn Walker.hand_over(edit self, given: [Value], call: Invocation) {
   all = @with_contents(Value.any_of(given))
   for atom in all.atoms.value {
-    if is_data(atom) or atom is :container(_) | :library("sys.stdout" | "sys.stderr") { continue }
+    if is_data(atom) or is_terminal(atom) or atom is :container(_) { continue }
     if atom is :function(_) | :method(_, _) | :class(_) | :library(_) | :member(_, _) {
       inputs = all.filter(other => other is :container(_)).or_else(Value.of(:ordinary))
       @stray(@call_later(Value.of(atom), Arguments.any_of(inputs), call.site))

@@ -4,7 +4,7 @@ test "the option is carried through negations and comparisons" {
   source = """
     if not dry: os.remove(p)  # real
     if dry: os.remove(p)  # preview
-    apply = not dry
+    apply = not bool(dry)
     if apply is True: os.remove(p)  # real
     if dry == False: os.remove(p)  # real
     mode = 'show' if dry else 'go'

@@ -13,6 +13,7 @@ part calls
 part functions
 part classes
 part library
+part messages
 part argparse
 
 import ./arguments { Arguments }
@@ -44,6 +45,9 @@ type Origin =
 data Notes {
   changes: Map<(Spot, Text), Change> = Map(),
   unrecognized: Map<(Spot, Text), Unrecognized> = Map(),
+  printed: Map<Spot, Wording> = Map(),
+  logged_as_info: Map<Spot, Wording> = Map(),
+  has_log_level: Bool = false,
   loop_starts: Map<(ObjectId, StatementId), State> = Map(),
   parsers: Map<ObjectId, Parser> = Map(),
   viewed: Set<ObjectId> = Set(),  // the arguments and the results of vars()
@@ -98,7 +102,7 @@ fn Walker.make_pass(edit self) {
 }
 
 fn Notes.run(self) -> Run {
-  Run { changes: @changes.values(), unrecognized: @unrecognized.values() }
+  Run { changes: @changes.values(), unrecognized: @unrecognized.values(), messages: @messages() }
 }
 
 fn Walker.spot(self, site: ExpressionId) -> Spot { Spot { frame: @frame, site } }

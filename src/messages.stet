@@ -1,0 +1,47 @@
+// What a script prints or logs.
+part of walk
+
+// What's printed while handling an error doesn't announce anything.
+fn Walker.is_announcing(self) -> Bool {
+  @state.is_reachable and not @state.route.any(waypoint => waypoint.reason is :catches)
+}
+
+fn is_terminal(stream: Atom) -> Bool { stream is :nothing | :library("sys.stdout" | "sys.stderr") }
+
+fn Walker.print(edit self, call: Invocation) {
+  stream = call.arguments.find(none, "file", Value.of(:nothing))
+  @hand_over([stream], call)
+  if not stream.atoms.all(is_terminal) or not @is_announcing() { return }
+  pieces = call.arguments.from(0).flat_map(value => [@piece(value), :literal(" ")])
+  @notes.printed.get_or_insert(@spot(call.site), Wording.blank()).quote(Wording.spliced(pieces))
+}
+
+fn Walker.log(edit self, call: Invocation, needs_level: Bool) {
+  if not @is_announcing() { return }
+  template = call.arguments.at(0)
+  fillings = call.arguments.after_first()
+  var wording = @wording_of(template)
+  if template.exact_text() is some(text) and fillings.is_exact() {
+    wording = @filled_in(templates.percent_parts(text), fillings)
+  } else {
+    for filling in fillings.from(0) { wording.quote(@wording_of(filling)) }
+  }
+
+  spot = @spot(call.site)
+  edit messages = if needs_level { @notes.logged_as_info } else { @notes.printed }
+  messages.get_or_insert(spot, Wording.blank()).quote(wording)
+}
+
+// By default, Python's logging hides anything below a warning.
+fn Notes.messages(self) -> List<Wording> {
+  if @has_log_level { @printed.values() + @logged_as_info.values() } else { @printed.values() }
+}
+
+fn Walker.configure_logs(edit self, call: Invocation) {
+  @hand_over(call.arguments.all(), call)
+  if call.arguments.keywords.has("level") { @notes.has_log_level = true }
+  file = call.arguments.keyword("filename")
+  if file.atoms.any(atom => atom is not :nothing) {
+    @note_change(call.site, call.title(), :write, [@wording_of(file)])
+  }
+}
