@@ -18,7 +18,10 @@ fn Walker.evaluate_arguments(edit self, passed: [Argument]) -> Arguments {
 
 // Follows each thing that the callee may be, from the same state.
 fn Walker.call(edit self, callee: Value, arguments: Arguments, site: ExpressionId) -> Value {
+  max_depth 1000  // Python's own limit
+
   if not @state.is_reachable or callee.atoms.is_empty() { return Value.impossible() }
+  @spend_effort()
   if callee.only() is some(atom) { return @call_atom(atom, callee, arguments, site) }
 
   before = @leave()

@@ -2,6 +2,8 @@
 part of walk
 
 fn Walker.evaluate(edit self, site: ExpressionId) -> Value {
+  max_depth 4096
+
   if not @state.is_reachable { return Value.impossible() }
   match @script.expression(site).form {
     :nothing => Value.of(:nothing)

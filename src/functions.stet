@@ -141,7 +141,7 @@ fn Walker.enter(edit self, id: ObjectId, parameters: [Value]) -> Value {
   jumps = replace(edit @jumps, Jumps {})
   @pass_through(@line(frame.caller.site), :calls(scope.name))
   @frame = id
-  @create(id)
+  if scope.kind is :class_body or not scope.captured.is_empty() { @create(id) }
   for index, parameter in scope.parameters { @store_variable(parameter.name, parameters[index]) }
   @execute_block(scope.body)
   @give_back(Value.of(:nothing))

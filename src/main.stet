@@ -50,7 +50,10 @@ fn check(options: Options) -> Bool {
 
   script = read_script(options.script)
   chosen = choose_switch(script, options)
-  findings = walk.examine(script, chosen)
+  findings = walk.examine(script, chosen) catch _ {
+    fail Failure { message: "{options.script}: it has too many chains of calls to follow them all" }
+  }
+
   text = report.render("{options.script}", script.lines, chosen, findings)
   io.write_stdout(text) catch e {
     fail Failure { message: "the report is incomplete: {e.text()}" }

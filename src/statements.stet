@@ -9,6 +9,9 @@ fn Walker.execute_block(edit self, block: [StatementId]) {
 }
 
 fn Walker.execute(edit self, id: StatementId) {
+  max_depth 3000
+
+  @spend_effort()
   match @script.statements[id].step {
     :evaluate(expression) => _ = @evaluate(expression)
     :assign(targets, expression) => {
@@ -61,6 +64,8 @@ fn reason_for(truth: Bool, is_decided: Bool) -> Reason {
 
 // Taking `and`, `or` and `not` apart decides `files and not dry_run` whatever `files` is.
 fn Walker.split(edit self, test: ExpressionId) -> State {
+  max_depth 4096
+
   match @script.expression(test).form {
     :negation(inner) => {
       otherwise = @split(inner)

@@ -95,6 +95,7 @@ pub fn Value.include(edit self, other: Value) -> ignorable Bool {
   claim every atom in (old self).atoms.value { @atoms.has(atom) }
   claim every atom in other.atoms.value { @atoms.has(atom) }
 
+  if self == other { return false }
   added = other.atoms.filter(atom => not @atoms.has(atom))
   if not added.is_empty() { @atoms.edit_value(atoms => atoms.extend(added)) }
   if @wording == other.wording { return not added.is_empty() }

@@ -58,6 +58,7 @@ type Walker {
   script: read Script,
   switch: Switch,
   is_switch_set: Bool,
+  effort_left: Int,
   state: State = State {},
   frame: ObjectId = top_frame,
   jumps: Jumps = Jumps {},
@@ -76,12 +77,26 @@ type Walker {
   learned: Int = 0,  // goes up whenever one of those grows
 }
 
-pub fn examine(script: Script, switch: Switch) -> Findings {
-  Findings { preview: walk(script, switch, :preview), real: walk(script, switch, :real) }
+// The chains of calls in even a short script can be too many to follow in a lifetime. This much
+// effort takes roughly twenty seconds.
+const usual_effort = 1_000_000_000
+
+pub data TooInvolved {}
+
+// Fails rather than give findings that leave out some of the ways through the script.
+pub fn examine(script: Script, switch: Switch, effort: Int = usual_effort) -> Findings {
+  {
+    Findings {
+      preview: walk(script, switch, :preview, effort),
+      real: walk(script, switch, :real, effort),
+    }
+  } catch TooDeep(_) {
+    fail TooInvolved {}
+  }
 }
 
-fn walk(script: Script, switch: Switch, mode: Mode) -> Run {
-  var walker = Walker { script, switch, is_switch_set: switch.is_set(mode) }
+fn walk(script: Script, switch: Switch, mode: Mode, effort: Int) -> Run {
+  var walker = Walker { script, switch, is_switch_set: switch.is_set(mode), effort_left: effort }
 
   // What's learned late in a pass may matter to code that was followed earlier.
   loop {
@@ -103,6 +118,12 @@ fn Walker.make_pass(edit self) {
 
 fn Notes.run(self) -> Run {
   Run { changes: @changes.values(), unrecognized: @unrecognized.values(), messages: @messages() }
+}
+
+// The time that a step takes depends mostly on the size of the state, which it may copy or merge.
+fn Walker.spend_effort(edit self) {
+  @effort_left -= 30 + @state.slots.size + @state.objects.size + @state.locals.size
+  if @effort_left < 0 { fail TooInvolved {} }
 }
 
 fn Walker.spot(self, site: ExpressionId) -> Spot { Spot { frame: @frame, site } }
