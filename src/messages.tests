@@ -48,6 +48,11 @@ test "a sidecar needs its own message" {
   expect is_announced(`print('delete', p.with_suffix('.xmp'))`, "p.with_suffix('.xmp').unlink()")
 }
 
+test "a literal name may have spaces in it" {
+  expect is_announced("print('delete', 'my trip.jpg')", "os.remove('my trip.jpg')")
+  expect not is_announced("print('delete', 'my trip.jpg')", "os.remove('our trip.jpg')")
+}
+
 test "a message that only the real run prints announces nothing" {
   expect not is_announced("pass", `print('delete', p); p.unlink()`)
 }

@@ -173,7 +173,14 @@ pub fn Wording.spliced(pieces: [Piece]) -> Wording {
   var splicer = Splicer {}
   for piece in pieces {
     match piece {
-      :literal(text) => splicer.add_literal(text)
+      :literal(text) => {
+        splicer.add_literal(text)
+
+        // It may be the name of a file that has spaces in it.
+        var alone = Splicer {}
+        alone.add_literal(text)
+        if alone.whole.cues.has(:spaces) { splicer.whole.quote(alone.whole) }
+      }
       :field(field) => {
         // A phrase, such as a message's prefix, isn't part of the word beside it.
         is_phrase = field.cues.has(:spaces)
