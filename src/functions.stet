@@ -69,19 +69,18 @@ fn Walker.bind(
 // What's known of a call that leads back to itself.
 data Recursion { parameters: List<Value>, result: Value = Value.impossible() }
 
-// The call that's already under way from the same place, if there is one.
-fn Walker.enclosing_call(self, closure: Closure, site: ExpressionId) -> ObjectId? {
-  var id = @frame
+// The first recursive call in a chain is followed like any other, so that a warning's lines show
+// it. After that, this returns the call of the same function that's already under way, if there is
+// one.
+fn Walker.enclosing_call(self, closure: Closure) -> ObjectId? {
+  var nearest = Map<(ScopeId, ObjectId), ObjectId>(), has_recurred = false, id = @frame
   while id != top_frame {
     frame = @frame_of(id)
-    if frame.scope == closure.scope and frame.outer == closure.outer and frame.caller.site == site {
-      return id
-    }
-
+    if nearest.get_or_insert((frame.scope, frame.outer), id) != id { has_recurred = true }
     id = frame.caller.frame
   }
 
-  none
+  if has_recurred { nearest.get((closure.scope, closure.outer)) } else { none }
 }
 
 fn Walker.call_function(
@@ -91,7 +90,7 @@ fn Walker.call_function(
   site: ExpressionId,
 ) -> Value {
   parameters = @bind(closure, arguments, site)
-  if @enclosing_call(closure, site) is some(id) { return @recur(id, parameters) }
+  if @enclosing_call(closure) is some(id) { return @recur(id, parameters) }
 
   id = @object_id(:frame(Frame { scope: closure.scope, outer: closure.outer, caller: @spot(site) }))
   is_generator = @script.scopes[closure.scope].kind is :generator

@@ -31,3 +31,10 @@ test "an expression that's too deep to follow is refused" {
 test "calls that are deeper than Python allows are refused" {
   expect examine_with(layered(1100, 1), usual_effort) fails TooInvolved {}
 }
+
+test "a menu that calls itself from many places is followed" {
+  menu =
+    "def menu():\n" + "  if input(): menu()\n".repeat(15) + "  if not DRY_RUN: os.remove('a')\n"
+  findings = examine_with(Syntax.parse("import os\nDRY_RUN = True\n{menu}menu()"), 1_000_000)
+  expect findings.preview.changes.is_empty() and not findings.real.changes.is_empty()
+}
