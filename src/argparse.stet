@@ -47,7 +47,9 @@ fn Walker.use_parser(edit self, id: ObjectId, call: Invocation) -> Value? {
   if not arguments.is_exact() or not @notes.parsers.has(id) { return none }
   match call.name[..] {
     ".add_argument" => try @add_option(id, call)
-    ".add_argument_group" | ".add_mutually_exclusive_group" => return Value.of(:parser(id))
+    ".add_argument_group" | ".add_mutually_exclusive_group" => {
+      return if arguments.keywords.has("argument_default") { none } else { Value.of(:parser(id)) }
+    }
     ".add_subparsers" => {
       if arguments.keywords.has("action") or arguments.keywords.has("parser_class") { return none }
       if arguments.keywords.get("dest") is some(destination) {

@@ -85,6 +85,7 @@ test "what argparse calls is followed" {
     parser.add_argument('--log', type=argparse.FileType('w'))  # both
     parser.add_argument('--list', type=argparse.FileType('r'))
     parser.add_argument('--odd', action=folder)  # ?
+    parser.add_argument_group(argument_default=True)  # ?
     """
   expect mismarked(with_parser(source)) == []
 }

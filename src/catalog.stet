@@ -160,11 +160,11 @@ const harmless: List<(Behavior, Text, Text)> = [
   ),
   (:computes, "", "hashlib.md5 hashlib.sha1 hashlib.sha256 hashlib.blake2b uuid.uuid4"),
   (:computes, "", "unicodedata.normalize unicodedata.combining mimetypes.guess_type struct.unpack"),
-  (:computes, "", "math.log10 random.randint textwrap.dedent platform.system itertools.count"),
+  (:computes, "", "math.log10 random.randint textwrap.dedent platform.system"),
   (:handle, "", "contextlib.suppress"),
   (:computes, "contextlib.suppress().", "__enter__ __exit__"),
   (:computes, "", "colorama.init traceback.format_exc"),
-  (:consults, "", "json.load json.loads json.dump json.dumps"),
+  (:consults, "", "itertools.count json.load json.loads json.dump json.dumps"),
   (:consults, "csv.", "reader writer DictReader DictWriter"),
   (:consults, "", "PIL.Image.open exifread.process_file piexif.load"),
 ]

@@ -51,6 +51,7 @@ test "a function that's handed to a library is followed" {
     re.sub('a', lambda found: p.unlink(), 'a')  # both
     os.walk(q, onerror=os.system)  # ?
     json.dump([], os)  # ?
+    json.loads('\{}', object_hook=lambda _: os).remove(p)  # both
     show = dry
     atexit.register(lambda: show or p.unlink())  # both
     show = False

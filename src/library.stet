@@ -29,10 +29,8 @@ fn Walker.perform(edit self, behavior: Behavior, call: Invocation) -> Value {
   match behavior {
     :data | :same_data => @reject(call)
     :computes => @computed(call)
-    :consults => {
-      @hand_over(arguments.all(), call)
-      @computed(call)
-    }
+    // What a callback returns may become the result, as with json's object_hook.
+    :consults => @computed(call).or_else(@hand_over(arguments.all(), call))
     :converts_to_bool => arguments.at(0).negated().negated()
     :tests => Value.undecided()
     :same_name => Value.ordinary(@wording_of(arguments.at(0)))
@@ -132,14 +130,16 @@ fn Walker.change(edit self, call: Invocation, action: Action, file_parameters: S
   Value.ordinary(files.last() else Wording.of(call.name))
 }
 
-// The library may call these values, or their methods.
-fn Walker.hand_over(edit self, given: [Value], call: Invocation) {
+// The library may call these values, or their methods. Returns what it may get from them, other
+// than plain data.
+fn Walker.hand_over(edit self, given: [Value], call: Invocation) -> ignorable Value {
+  var results = Value.impossible()
   all = @with_contents(Value.any_of(given))
   for atom in all.atoms.value {
     if is_data(atom) or is_terminal(atom) or atom is :container(_) { continue }
     if atom is :function(_) | :method(_, _) | :class(_) | :library(_) | :member(_, _) {
       inputs = all.filter(other => other is :container(_)).or_else(Value.of(:ordinary))
-      @stray(@call_later(Value.of(atom), Arguments.any_of(inputs), call.site))
+      results.include(@call_later(Value.of(atom), Arguments.any_of(inputs), call.site))
     }
 
     // Calling it isn't all that the library may do, if it has other methods.
@@ -147,4 +147,7 @@ fn Walker.hand_over(edit self, given: [Value], call: Invocation) {
       @note_unrecognized(call.site, "what {call.title()} does with its argument")
     }
   }
+
+  @stray(results)
+  results.filter(atom => not atom.is_plain())
 }
