@@ -11,6 +11,7 @@ pub type Behavior =
   | same_data  // an attribute that names the same file as its owner
   | computes   // returns new ordinary data
   | consults   // the same, but it may call its arguments, or their methods
+  | inspects   // changes nothing, but may return anything
   | tests      // returns True or False
   | converts_to_bool
   | same_name  // returns another spelling of its first argument
@@ -187,6 +188,8 @@ const collecting: List<(Behavior, Text, Text)> = [
   (:collects(:default_dict), "collections.", "defaultdict"),
   (:collects(:counter), "collections.", "Counter"),
   (:handle, "", "concurrent.futures.ThreadPoolExecutor functools.wraps"),
+  (:handle, "operator.", "itemgetter attrgetter"),
+  (:inspects, "", "operator.itemgetter() operator.attrgetter() builtins.type"),
   (:schedules, "", "atexit.register concurrent.futures.ThreadPoolExecutor().submit"),
   (:collects(:next), ".", "result"),
   (:wraps, "", "functools.wraps()"),
@@ -303,3 +306,8 @@ pub fn is_setting(attribute: Str) -> Bool {
 }
 
 pub fn is_read_only_mode(mode: Str) -> Bool { mode.bytes.all(letter => letter is 'r' | 'b' | 't') }
+
+// "rename".upper() still says rename, but the files in a folder named "backup" don't say backup.
+pub fn keeps_words(operation: Str) -> Bool {
+  operation is ".upper" | ".lower" | ".title" | ".capitalize" | ".strip" | ".format" | "join" | "%"
+}

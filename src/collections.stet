@@ -6,11 +6,14 @@ fn Walker.collect(edit self, collector: Collector, call: Invocation) -> Value {
   first = arguments.find(0, "iterable", arguments.keyword("fs"))
   match collector {
     :listing => @listing(call, @items_of(first))
-    // With two arguments, iter calls the first.
-    :iterate => if arguments.from(1).is_empty() {
-      @listing(call, @items_of(first))
-    } else {
-      @reject(call)
+    :iterate => {
+      // With two arguments, iter calls the first until it returns the second.
+      var items = if arguments.positional.size < 2 { @items_of(first) } else { Value.impossible() }
+      if not arguments.from(1).is_empty() {
+        items.include(@call_later(first, Arguments {}, call.site))
+      }
+
+      @listing(call, items)
     }
     :sort_in_place => {
       @use_keywords(call, @items_of(first))

@@ -24,6 +24,7 @@ test "a function that a builtin calls is followed" {
     [p].sort(key=Path.unlink)  # both
     list(map(os.remove, [p]))  # both
     list(filter(None, [p]))
+    list(iter(p.unlink, 1))  # both
     min([p], key=os.system)  # ?
     """
   expect mismarked(source) == []
@@ -70,6 +71,22 @@ test "a loop is only skipped if its list is surely empty" {
     counts = Counter()
     counts.update([1])
     for number in counts: p.unlink()  # both
+    """
+  expect mismarked(source) == []
+}
+
+test "an unrecognized result doesn't cast doubt on every list" {
+  source = """
+    p.name.split().append(mystery())  # ?
+    for photo in q.iterdir(): photo.exists()
+    """
+  expect mismarked(source) == []
+}
+
+test "a module that couldn't be traced may come out of any list" {
+  source = """
+    p.name.split().append(sys.modules['os'])
+    for item in q.iterdir(): item.remove(p)  # ?
     """
   expect mismarked(source) == []
 }

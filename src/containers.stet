@@ -125,7 +125,10 @@ fn Walker.put(edit self, target: Value, added: Container, site: ExpressionId) {
 // Lists and dicts that come from libraries aren't told apart. So if the script puts something in
 // one that isn't plain data, it may come out of any of them.
 fn Walker.stray(edit self, value: Value) {
-  if @strays.include(Value(value.atoms.filter(atom => not atom.is_plain()))) { @learned += 1 }
+  // Once something is unrecognized, spreading its result would only bury that warning under others.
+  is_clear = @notes.unrecognized.is_empty()
+  atoms = value.atoms.filter(atom => not atom.is_plain() and (is_clear or atom is not :unknown))
+  if @strays.include(Value(atoms)) { @learned += 1 }
 }
 
 fn Walker.shrink(edit self, target: Value, site: ExpressionId) {

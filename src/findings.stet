@@ -37,7 +37,7 @@ fn is_announced(change: Change, messages: [Wording]) -> Bool {
 }
 
 pub table Verdict  | summary: Str {
-  changes_files    | "NOT HARMLESS. The preview can reach a file change."
+  changes_files    | "NOT CLEAN. The preview can reach a file change."
   unknown          | "CAN'T TELL. The preview can reach a call that isn't recognized."
   incomplete       | "INCOMPLETE. The preview is harmless, but doesn't announce every real change."
   maybe_incomplete | "MAYBE INCOMPLETE. The preview is harmless, but the real run makes a call that isn't recognized."

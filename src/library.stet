@@ -32,6 +32,7 @@ fn Walker.perform(edit self, behavior: Behavior, call: Invocation) -> Value {
     // What a callback returns may become the result, as with json's object_hook.
     :consults => @computed(call).or_else(@hand_over(arguments.all(), call))
     :converts_to_bool => arguments.at(0).negated().negated()
+    :inspects => Value.of(:unknown)
     :tests => Value.undecided()
     :same_name => Value.ordinary(@wording_of(arguments.at(0)))
     :last_name => {
@@ -105,7 +106,7 @@ fn Walker.named_after(self, operation: Str, inputs: [Value]) -> Wording {
     if index == 0 { wording = @wording_of(input) } else { wording.mix(@wording_of(input)) }
   }
 
-  wording.derived(operation)
+  wording.derived(operation, keeps_cues: catalog.keeps_words(operation))
 }
 
 fn Walker.wording_of(self, value: Value) -> Wording { @with_contents(value).wording.value }

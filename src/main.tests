@@ -49,7 +49,7 @@ test "a warning lists the lines that lead to it" with scenarios {
   expect result.exit_code == 1
   expect result.stdout.contains("File changes reachable in the preview: 1\n{warning}\n")
   expect result.stdout.contains("no matching preview message: 1\n{warning}\n")
-  expect result.stdout.ends_with("NOT HARMLESS. The preview can reach a file change.\n")
+  expect result.stdout.ends_with("NOT CLEAN. The preview can reach a file change.\n")
 }
 
 test "an unrecognized call has its lines too, and is never clean" with scenarios {

@@ -48,6 +48,12 @@ test "a sidecar needs its own message" {
   expect is_announced(`print('delete', p.with_suffix('.xmp'))`, "p.with_suffix('.xmp').unlink()")
 }
 
+test "a verb may be restyled, but a folder's name isn't a verb" {
+  expect is_announced("print('delete'.upper(), p)", "p.unlink()")
+  source = "for name in os.listdir('remove'):\n  print(name)\n  dry or os.remove(name)"
+  expect findings_in(source).verdict() == :incomplete
+}
+
 test "a literal name may have spaces in it" {
   expect is_announced("print('delete', 'my trip.jpg')", "os.remove('my trip.jpg')")
   expect not is_announced("print('delete', 'my trip.jpg')", "os.remove('our trip.jpg')")

@@ -141,7 +141,12 @@ fn Walker.set_attribute(edit self, owner: Value, name: Str, value: Value, site: 
 fn Walker.attribute(edit self, owner: Value, name: Str, site: ExpressionId) -> Value {
   if name == "format" and owner.exact_text() is some(text) { return Value.of(:formatter(text)) }
   var result = Value.impossible()
-  if owner.atoms.any(atom => atom.is_plain()) { result = ordinary_attribute(owner, name) }
+
+  // None has only special attributes, and Python raises for any other.
+  if owner.atoms.any(atom => atom.is_plain() and (atom is not :nothing or is_special(name))) {
+    result = ordinary_attribute(owner, name)
+  }
+
   for atom in owner.atoms.value {
     match atom {
       :unset | :nothing | :bool(_) | :whole(_) | :text(_) | :ordinary => {}

@@ -109,10 +109,10 @@ pub fn Wording.mix(edit self, other: Wording) {
 }
 
 // The result of an operation that makes something new, such as `.stem` or `.upper()`.
-pub fn Wording.derived(self, operation: Str) -> Wording {
+pub fn Wording.derived(self, operation: Str, keeps_cues: Bool = false) -> Wording {
   var result = Wording.of(operation)
   result.mix(self)
-  result.cues = @cues
+  if keeps_cues { result.cues = @cues }
   result
 }
 

@@ -36,5 +36,5 @@ grep -q '^CLEAN' out
 for script in elifs sums ors calls; do
   code=0
   "$PROGRAM" $script.py > out || code=$?
-  [ "$code" = 1 ] && grep -q '^NOT HARMLESS' out || { echo "$script.py: exit code $code"; exit 1; }
+  [ "$code" = 1 ] && grep -q '^NOT CLEAN' out || { echo "$script.py: exit code $code"; exit 1; }
 done
