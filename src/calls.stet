@@ -16,6 +16,20 @@ fn Walker.evaluate_arguments(edit self, passed: [Argument]) -> Arguments {
   arguments
 }
 
+// A callee that seems impossible should mean that Python raises. In case it means that the walker
+// has missed something, the call is unrecognized, unless another turn of a loop finds what it
+// calls.
+fn Walker.note_callee(edit self, site: ExpressionId, callee: Value) {
+  if not @state.is_reachable { return }
+  spot = @spot(site)
+  if not callee.atoms.is_empty() {
+    @notes.missing_callees[spot] = none
+  } else if not @notes.missing_callees.has(spot) {
+    what = "a call of something that doesn't seem to exist"
+    @notes.missing_callees[spot] = Unrecognized { line: @line(site), what, route: @state.route }
+  }
+}
+
 // Follows each thing that the callee may be, from the same state.
 fn Walker.call(edit self, callee: Value, arguments: Arguments, site: ExpressionId) -> Value {
   max_depth 1000  // Python's own limit

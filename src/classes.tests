@@ -114,3 +114,16 @@ test "a class whose workings can't be followed is unrecognized" {
     """
   expect mismarked(source) == []
 }
+
+test "an attribute that seems to be missing hides nothing" {
+  source = """
+    class Job: pass
+    for base in Job.mro():  # ?
+        p.unlink()  # both
+    previous = None
+    for photo in q.iterdir():
+        if maybe: previous.exists()
+        previous = photo
+    """
+  expect mismarked(source) == []
+}

@@ -43,6 +43,7 @@ fn Walker.evaluate(edit self, site: ExpressionId) -> Value {
     :call(callee, passed) => {
       function = @evaluate(callee)
       arguments = @evaluate_arguments(passed)
+      @note_callee(site, function)
       @call(function, arguments, site)
     }
     :negation(inner) => @evaluate(inner).negated()

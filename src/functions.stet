@@ -135,7 +135,7 @@ fn Walker.yielded_by(edit self, frame: ObjectId) -> Value {
 fn Walker.enter(edit self, id: ObjectId, parameters: [Value]) -> Value {
   frame = @frame_of(id)
   scope = @script.scopes[frame.scope]
-  route = copy @state.route
+  route_size = @state.route.size
   locals = replace(edit @state.locals, Map())
   jumps = replace(edit @jumps, Jumps {})
   @pass_through(@line(frame.caller.site), :calls(scope.name))
@@ -149,7 +149,7 @@ fn Walker.enter(edit self, id: ObjectId, parameters: [Value]) -> Value {
   @frame = frame.caller.frame
   @state = finished.returns
   @state.locals = locals
-  @state.route = route
+  @state.route.truncate(route_size)
   finished.result
 }
 

@@ -52,7 +52,7 @@ fn Walker.begin_turn(edit self, repetition: Repetition) -> State {
     :while_true(test) => @decide(test)
     :over(source, target) => {
       item = @items_of(source)
-      if item.atoms.is_empty() { return @leave() }
+      if item.atoms.is_empty() and not source.atoms.is_empty() { return @leave() }
       finished = copy @state
       @pass_through(@line(target), :loops)
       @assign(target, item)

@@ -5,7 +5,7 @@ test "a function is followed through the methods of a list" {
     steps = []
     if not dry: steps.append(os.remove)
     for step in steps.copy(): step(p)  # real
-    steps.pop()(p)  # real
+    steps.pop()(p)  # real ?
     steps.remove(print)
     (['a'] + steps)[1](p)  # real
     more = [print]

@@ -45,6 +45,7 @@ type Origin =
 data Notes {
   changes: Map<(Spot, Text), Change> = Map(),
   unrecognized: Map<(Spot, Text), Unrecognized> = Map(),
+  missing_callees: Map<Spot, Unrecognized?> = Map(),
   printed: Map<Spot, Wording> = Map(),
   logged_as_info: Map<Spot, Wording> = Map(),
   has_log_level: Bool = false,
@@ -117,7 +118,11 @@ fn Walker.make_pass(edit self) {
 }
 
 fn Notes.run(self) -> Run {
-  Run { changes: @changes.values(), unrecognized: @unrecognized.values(), messages: @messages() }
+  Run {
+    changes: @changes.values(),
+    unrecognized: @unrecognized.values() + @missing_callees.filter_map((_, found) => found),
+    messages: @messages(),
+  }
 }
 
 // The time that a step takes depends mostly on the size of the state, which it may copy or merge.
