@@ -63,6 +63,9 @@ fn check(options: Options) -> Bool {
 }
 
 fn main() -> u8 {
+  // Asking for help exits with 0 too.
+  claim if result == 0 { check returned true or cli.report called }
+
   options = cli.read<Options>("harmless") catch e { return cli.report(e) }
   is_clean = check(options) catch failure {
     return io.report(2, "harmless: {system.unquoted_line(failure.message)}")
