@@ -31,5 +31,6 @@
   default in a dict can't be decided.
 - A warning shows the first chain of calls that was found, and says how many others there are. Its lines
   are those that every way along that chain passes through.
-- A script with too many chains of calls to follow in about twenty seconds, or whose calls nest deeper
-  than Python allows, gets an error and no verdict. The limit counts steps, so it's the same everywhere.
+- A script with too many chains of calls to follow, or whose calls nest deeper than Python allows,
+  gets an error and no verdict. The limit counts steps, so it's the same on every machine. Reaching it
+  usually takes about half a minute, but can take longer.

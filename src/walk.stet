@@ -79,7 +79,7 @@ type Walker {
 }
 
 // The chains of calls in even a short script can be too many to follow in a lifetime. This much
-// effort takes roughly twenty seconds.
+// effort usually takes about half a minute.
 const usual_effort = 1_000_000_000
 
 pub data TooInvolved {}
