@@ -98,3 +98,115 @@ test "a script that can't be checked gets no verdict" with scenarios {
     expect run_command("x.py") == refusal("x.py: no such file or folder")
   })
 }
+
+const imports_and_option = """
+  import argparse, os, shutil, time
+  from pathlib import Path
+  parser = argparse.ArgumentParser()
+  parser.add_argument("--dry-run", action="store_true")
+  args = parser.parse_args()
+
+  """
+
+// Checks a script whose own lines start at 6. `listed` is how the report's list of unannounced
+// changes begins, or none if the script is clean.
+fn expect_unannounced(source: Str, listed: Str?) {
+  result = run_on(imports_and_option + source)
+  expect result.stdout.contains("no matching preview message: {listed else "none"}")
+  expect result.stdout.contains(if listed is none { "\nCLEAN. " } else { "\nINCOMPLETE. " })
+  expect result.exit_code == if listed is none { 0 } else { 1 }
+}
+
+test "deleting a reject doesn't announce deleting its backup" with scenarios {
+  source = """
+    for name in os.listdir("rejects"):
+        print("Would delete", os.path.join("rejects", name))
+        if not args.dry_run:
+            os.remove(os.path.join("rejects", name))
+            os.remove(os.path.join("backup", name))
+    """
+  expect_unannounced(source, "1\n  line 10: os.remove()")
+}
+
+test "deleting from the card doesn't announce deleting from the library" with scenarios {
+  source = """
+    card, library = Path("card"), Path("library")
+    for photo in card.glob("*.jpg"):
+        kept = library / photo.name
+        print(f"Would delete \{photo}")
+        if not args.dry_run:
+            kept.unlink()
+    """
+  expect_unannounced(source, "1\n  line 11: .unlink()")
+}
+
+test "a move to the library doesn't announce one to a folder inside it" with scenarios {
+  source = """
+    library = Path("library")
+    for photo in Path("card").glob("*.jpg"):
+        year = time.strftime("%Y", time.localtime(photo.stat().st_mtime))
+        if args.dry_run:
+            print(f"\{photo} -> \{library / photo.name}")
+        else:
+            shutil.move(photo, library / year / photo.name)
+    """
+  expect_unannounced(source, "1\n  line 12: shutil.move()")
+}
+
+test "a destination's folder may be shown by itself" with scenarios {
+  source = """
+    keepers = Path("library") / "keepers"
+    for photo in Path("card").glob("*.jpg"):
+        print(f"Would move \{photo} to \{keepers}")
+        if not args.dry_run:
+            shutil.move(photo, keepers / photo.name)
+    """
+  expect_unannounced(source, none)
+}
+
+test "a message may leave out leading folders" with scenarios {
+  source = """
+    card, library = Path("card"), Path("library")
+    for photo in card.rglob("*.jpg"):
+        year = time.strftime("%Y", time.localtime(photo.stat().st_mtime))
+        print(f"\{photo.relative_to(card)} -> \{year}/\{photo.name}")
+        if not args.dry_run:
+            shutil.move(photo, library / year / photo.name)
+    """
+  expect_unannounced(source, none)
+}
+
+test "a message may spell a path in another way" with scenarios {
+  source = """
+    for folder, _, names in os.walk("rejects"):
+        for name in names:
+            print(f"Would delete \{folder}/\{name}")
+            print("Would delete", Path("backup", name).resolve())
+            if not args.dry_run:
+                os.remove(os.path.join(folder, name))
+                os.remove("backup/" + name)
+    """
+  expect_unannounced(source, none)
+}
+
+test "two bare names are enough when the name changes" with scenarios {
+  source = """
+    for photo in Path("card").glob("*.JPG"):
+        target = Path("library") / photo.name.lower()
+        print(f"\{photo.name} -> \{target.name}")
+        if not args.dry_run:
+            shutil.move(photo, target)
+    """
+  expect_unannounced(source, none)
+}
+
+test "a move to keepers doesn't announce one to the trash" with scenarios {
+  source = """
+    keepers, trash = Path("keepers"), Path("trash")
+    for photo in Path("card").glob("*.jpg"):
+        print(f"Would move \{photo.name} to \{keepers}")
+        if not args.dry_run:
+            shutil.move(photo, trash / photo.name)
+    """
+  expect_unannounced(source, "1\n  line 10: shutil.move()")
+}
