@@ -103,3 +103,94 @@ test "printing to an object of the script's own is unrecognized" {
   source = "class Log:\n  def write(self, text): p.unlink()\nprint('x', file=Log())"
   expect findings_in(source).verdict() == :unknown
 }
+
+// The tests below draw paths as lists of folders, write them as Python in many ways, and work out
+// from the lists alone whether the message is honest.
+table Folder | python: Str {
+  library    | "'library'"
+  spaced     | "'My Photos'"
+  year       | "year"
+}
+
+type Folders = List<Folder> where it.size <= 3
+
+type Spelling =
+  | os_join
+  | operator
+  | constructor
+  | f_string
+  | added
+  | percent
+  | braces
+  | os_sep
+  | slash_join
+  | sibling
+  | relative
+  | split
+  | absolute
+
+data Drawn { folders: Folders, spelling: Spelling }
+
+// The path of `name` in the folders, or else that of the last folder.
+fn Drawn.python(self, name: Str? = "name") -> Text {
+  var parts = @folders.map(folder => Text(folder.python))
+  if name is some(last) { parts.push(last) }
+  listed = parts.join(", ")
+  match @spelling {
+    :os_join => "os.path.join({listed})"
+    :operator => "Path() / " + parts.join(" / ")
+    :constructor => "str(Path({listed}))"
+    :f_string => "f\"" + parts.map(part => "\{{part}}").join("/") + "\""
+    :added => parts.join(" + '/' + ")
+    :percent => "'{parts.map(_ => Text("%s")).join("/")}' % ({listed},)"
+    :braces => "'{parts.map(_ => Text("\{}")).join("/")}'.format({listed})"
+    :os_sep => parts.join(" + os.sep + ")
+    :slash_join => "'/'.join([{listed}])"
+    :sibling => "Path({listed}, 'other').parent"
+    :relative => "Path(q, 'above', {listed}).relative_to(q / 'above')"
+    :split => "os.path.split(Path({listed}, 'other'))[0]"
+    :absolute => "os.path.abspath(Path({listed}))"
+  }
+}
+
+// An absolute path leaves out no folder.
+fn Drawn.shows(self, folders: [Folder]) -> Bool {
+  if @spelling is :absolute { @folders == folders } else { folders.ends_with(@folders) }
+}
+
+fn is_announced_for_each_name(preview: Str, real: Str) -> Bool {
+  source = """
+    import time
+    year = time.strftime('%Y')
+    for name in os.listdir('card'):
+      if dry: {preview}
+      else: {real}
+    """
+  verdict = findings_in(source).verdict()
+  expect verdict is :clean | :incomplete
+  verdict is :clean
+}
+
+test "a path stands for a file just if it shows its own folders" (shown: Drawn, real: Drawn) {
+  // Two drawn lists are seldom related, so try the real one's last parts too.
+  folders = each(shown.folders, real.folders, copy real.folders.last_items(1))
+  path = Drawn { ..shown, folders }
+  expect is_announced_for_each_name(
+    "print('Would delete', {path.python()})",
+    "os.remove({real.python()})",
+  ) == path.shows(real.folders)
+}
+
+test "a move that keeps the name is announced just if its folder is shown" (
+  shown: Drawn,
+  real: Drawn,
+) {
+  folders = each(shown.folders, real.folders, copy real.folders.last_items(1))
+  path = Drawn { ..shown, folders }
+  is_by_itself = each(false, true) and not folders.is_empty()
+  is_very_path = folders == real.folders
+  expect is_announced_for_each_name(
+    "print('Would move', 'card/' + name, 'to', {path.python(if is_by_itself { none } else { "name" })})",
+    "shutil.move('card/' + name, {real.python()})",
+  ) == (is_very_path or (path.shows(real.folders) and not folders.is_empty()))
+}
