@@ -1,0 +1,155 @@
+// A path, as far as it's known without running the script.
+//
+// A name isn't known until then, so it's identified by its ingredients: the literal words and the
+// library calls that it was made from.
+import fnv
+
+// Their hashes, sorted. Since each counts once, a loop that keeps extending a name settles.
+pub type Ingredients = List<u64>
+
+pub fn ingredient(word: Str) -> Ingredients { [fnv.hash_64(word)] }
+
+pub fn mixed(first: [u64], second: [u64]) -> Ingredients {
+  var all = (first + second).sorted()
+  all.dedup()
+  all
+}
+
+// What stands between two slashes.
+pub type Part =
+  | empty  // as before the slash that begins an absolute path
+  | here   // .
+  | up     // ..
+  | start  // the folder that the script was started in, as an absolute path
+  | name(Ingredients)
+  | folders(Ingredients)  // any number of them, perhaps none
+  // These two are the end of a path whose parts aren't known, and which has the ingredients `of`.
+  | last_folder(of: Ingredients)
+  | last_folders(of: Ingredients, below: Ingredients)  // perhaps none
+
+fn Part.ingredients(self) -> Ingredients {
+  match self {
+    :empty | :here | :start => []
+    :up => ingredient("..")
+    :name(all) | :folders(all) => all
+    :last_folder(of) => mixed(of, ingredient("last folder"))
+    :last_folders(of, below) => mixed(mixed(of, below), ingredient("last folders"))
+  }
+}
+
+fn ingredients_of(parts: [Part]) -> Ingredients {
+  mixed(parts.flat_map(part => part.ingredients()), [])
+}
+
+fn Part.is_one_name(self) -> Bool { self is :name(_) | :last_folder(_) }
+
+// Two parts with no slash between them. A dot beside anything else is only punctuation.
+fn glued(left: Part, right: Part) -> Part {
+  if left is :empty { return right }
+  if right is :empty | :here | :up { return left }
+  if left is :here | :up { return right }
+  all = mixed(left.ingredients(), right.ingredients())
+  if left.is_one_name() and right.is_one_name() { :name(all) } else { :folders(all) }
+}
+
+// One with no parts is what's left of a bare name without the name.
+pub data FilePath { parts: List<Part> }
+
+pub fn FilePath.of(part: Part) -> FilePath { FilePath { parts: [part] } }
+pub fn FilePath.named(word: Str) -> FilePath { FilePath.of(:name(ingredient(word))) }
+pub fn FilePath.slash() -> FilePath { FilePath { parts: [:empty, :empty] } }
+pub fn FilePath.home() -> FilePath { FilePath { parts: [:empty, :folders(ingredient("~"))] } }
+
+// A text from outside the script, which may be a bare name or have folders.
+pub fn FilePath.typed(source: Str) -> FilePath {
+  FilePath { parts: [:folders(ingredient(source)), :name(ingredient(source))] }
+}
+
+// Adds two texts together.
+pub fn FilePath.followed_by(self, other: FilePath) -> FilePath {
+  left = @parts.last() else Part.here
+  right = other.parts.first() else Part.here
+  var parts = copy @parts[..max(@parts.size - 1, 0)]
+  parts.push(glued(left, right))
+  for index, part in other.parts {
+    // If there turn out to be no folders, the left touches what comes after them.
+    if index == 1 and right is :folders(_) {
+      parts.push(glued(left, part))
+    } else if index > 0 {
+      parts.push(part)
+    }
+  }
+
+  FilePath { parts }
+}
+
+// The same path without needless slashes and dots. The functions below return tidy paths.
+pub fn FilePath.tidied(self) -> FilePath {
+  var parts = List<Part>()
+  for index, part in @parts {
+    match part {
+      :empty => if index == 0 and @parts.size > 1 { parts.push(part) }
+      :here => if index == 0 { parts.push(part) }
+      :up if parts.last()?.is_one_name() == true => _ = parts.pop()
+      :name(all) if index == 0 and all == ingredient("~") => parts = FilePath.home().parts
+      else => parts.push(part)
+    }
+  }
+
+  if parts == [Part.empty] { FilePath.slash() } else { FilePath { parts } }
+}
+
+fn FilePath.is_absolute(self) -> Bool { @parts.first() is some(:empty | :start) }
+
+pub fn FilePath.joined(self, other: FilePath) -> FilePath {
+  inner = other.tidied()
+  if inner.is_absolute() {
+    inner
+  } else {
+    FilePath { parts: @tidied().parts + inner.parts }.tidied()
+  }
+}
+
+pub fn FilePath.absolute(self) -> FilePath { FilePath.of(:start).joined(self) }
+
+pub fn FilePath.parent(self) -> FilePath { @joined(FilePath.of(:up)) }
+
+pub fn FilePath.name(self) -> FilePath {
+  parts = @tidied().parts
+  if parts.last() is some(last) and last.is_one_name() { return FilePath.of(last) }
+  FilePath.of(:last_folder(ingredients_of(parts)))
+}
+
+// Returns none unless the script settles that the path is inside the base.
+pub fn FilePath.below(self, base: FilePath) -> FilePath? {
+  whole = @absolute()
+  FilePath { parts: copy try whole.parts.strip_prefix(base.absolute().parts) }
+}
+
+// If it isn't known where the base is, all that's known is that leading folders are left out.
+pub fn FilePath.relative_to(self, base: FilePath) -> FilePath {
+  if @below(base) is some(rest) { return rest }
+  var folders = @tidied().parts, name = List<Part>()
+  if folders.last()?.is_one_name() == true { name = folders.split_off(folders.size - 1) }
+  rest = Part.last_folders(ingredients_of(folders), ingredients_of(base.parts))
+  FilePath { parts: [rest] + name }
+}
+
+// Whether a message that shows this tidy path may be taken to mean the file, which is absolute.
+pub fn FilePath.stands_for(self, file: FilePath) -> Bool {
+  // **Only the file's own folders.** All that follows the first part is the end of the file's path.
+  claim if result and @parts[0] is not :here | :up { file.parts.ends_with(@parts[1..]) }
+
+  // Among plain names, a path may leave out leading folders and nothing else.
+  claim if @parts.first() is some(:name(_)) { result == file.parts.ends_with(@parts) }
+
+  match @parts.first() else return false {
+    :here | :up => @absolute() == file
+    :empty | :start => self == file
+    :name(_) | :folders(_) => file.parts.ends_with(@parts)
+    :last_folder(of) | :last_folders(of, _) => {
+      before = file.parts.strip_suffix(@parts[1..]) else return false
+      before.ends_with(@parts[..1]) or ingredients_of(before) == of
+    }
+  }
+}
