@@ -153,3 +153,50 @@ pub fn FilePath.stands_for(self, file: FilePath) -> Bool {
     }
   }
 }
+
+fn FilePath.has_folders(self) -> Bool {
+  @parts.size > 1 or @parts.any(part => part is :folders(_) | :last_folders(_, _) | :start)
+}
+
+fn FilePath.name_ingredients(self) -> Ingredients {
+  if @tidied().parts.all(part => part is :empty | :here) { [] } else { @name().parts[0].ingredients() }
+}
+
+// What an operation on texts makes from the two. It may change any folders that they have, but its
+// name is taken to come from their names.
+pub fn FilePath.mixed_with(self, other: FilePath) -> FilePath {
+  name = Part.name(mixed(@name_ingredients(), other.name_ingredients()))
+  if not @has_folders() and not other.has_folders() { return FilePath.of(name) }
+  FilePath { parts: [:folders(ingredients_of(@parts + other.parts)), name] }
+}
+
+// Whether it looks as if a loop keeps adding to it.
+pub fn FilePath.is_repetitive(self) -> Bool {
+  @parts.any(part => part is not :empty and @parts.count(other => other == part) > 2)
+}
+
+// One path to stand for several. It keeps the last folders that they share.
+pub fn FilePath.merged(paths: [FilePath]) -> FilePath {
+  require not paths.is_empty()
+
+  if paths.size == 1 { return paths[0] }
+  var lists = paths.map(path => path.parts)
+  var lasts = List<Part>()
+  for edit parts in lists { lasts.push(parts.pop() else Part.here) }
+  last: Part = if lasts.all(part => part == lasts[0]) { lasts[0] } else { :name(ingredients_of(lasts)) }
+  if lists.all(parts => parts == lists[0]) { return FilePath { parts: lists[0] + [last] } }
+
+  var shared = lists[0][..]
+  for parts in lists { shared = shared.common_suffix(parts) }
+
+  // Otherwise a loop that adds folders at the front would never settle.
+  if shared.find_last_where(part => part is :folders(_)) is some(at) { shared = shared[at + 1..] }
+  leading = lists.flat_map(parts => copy parts[..parts.size - shared.size])
+  FilePath { parts: [Part.folders(ingredients_of(leading))] + shared + [last] }
+}
+
+// The same file, with its folders no longer told apart.
+pub fn FilePath.shortened(self) -> FilePath {
+  last = @parts.last() else return self
+  FilePath { parts: [:folders(ingredients_of(@parts[..@parts.size - 1])), last] }
+}
