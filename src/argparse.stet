@@ -71,7 +71,7 @@ fn Walker.use_parser(edit self, id: ObjectId, call: Invocation) -> Value? {
     }
     ".parse_args" | ".parse_intermixed_args" => return @parse(id, call, is_strict: true)
     ".parse_known_args" => {
-      pair = [try @parse(id, call, is_strict: false), Value.ordinary(Wording.of(call.name))]
+      pair = [try @parse(id, call, is_strict: false), Value.ordinary(Wording.typed(call.name))]
       return @make_container(call.site, call.name, Container.tuple(pair))
     }
     ".error" | ".exit" => _ = @leave()
@@ -100,7 +100,7 @@ fn Walker.add_option(edit self, id: ObjectId, call: Invocation) -> ()? {
   }
 
   nothing = Value.of(:nothing)
-  typed = Value.ordinary(Wording.of("option {destination}"))
+  typed = Value.ordinary(Wording.typed("option {destination}"))
   var absent = arguments.find(none, "default", nothing)
   given = match try arguments.find(none, "action", Value.literal("store")).only() {
     :text("store_true") => {

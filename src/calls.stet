@@ -89,7 +89,7 @@ fn Walker.call_unrecognized(
   // It may call what it's given, and any change that this leads to should be listed too.
   given = @with_contents(Value.any_of(arguments.all())).filter(is_code)
   _ = @call_later(given, Arguments.any_of(Value.of(:unknown)), site)
-  Value([:unknown], Wording.of("expression {site}"))
+  Value([:unknown], Wording.typed("expression {site}"))
 }
 
 // Whether calling it may lead to a change that can be listed.

@@ -7,18 +7,17 @@ import ./wording { Action }
 
 // A method's receiver counts as its first argument.
 pub type Behavior =
-  | data       // not a call, but ordinary data
-  | same_data  // an attribute that names the same file as its owner
-  | computes   // returns new ordinary data
-  | consults   // the same, but it may call its arguments, or their methods
-  | inspects   // changes nothing, but may return anything
-  | tests      // returns True or False
+  | data      // not a call, but ordinary data
+  | computes  // returns new ordinary data
+  | consults  // the same, but it may call its arguments, or their methods
+  | inspects  // changes nothing, but may return anything
+  | tests     // returns True or False
   | converts_to_bool
   | same_name  // returns another spelling of its first argument
-  | last_name  // returns a path that ends with its last argument
-  | operates   // acts like an operator, so it may return what a class's own method does
-  | handle     // returns an object whose methods are listed under "NAME()"
-  | replaces   // renames a path, but only makes a new text or date
+  | locates(Locator)
+  | operates  // acts like an operator, so it may return what a class's own method does
+  | handle    // returns an object whose methods are listed under "NAME()"
+  | replaces  // renames a path, but only makes a new text or date
   | method(Method)
   | collects(Collector)
   | schedules  // calls its first argument later with the others, and returns a list of the result
@@ -32,6 +31,18 @@ pub type Behavior =
   | sets_log_level
   | opens(mode_position: Size)
   | changes(Action, file_parameters: Text)  // _ stands for a parameter that isn't a file
+
+// An operation on paths. It changes nothing, and returns ordinary data.
+pub type Locator =
+  | join
+  | name
+  | parent
+  | absolute
+  | relative
+  | with_name
+  | restyled  // another name in the same folder, which is made from the old one
+  | working_folder
+  | home
 
 // A method of lists, sets, dicts or texts.
 pub type Method =
@@ -137,15 +148,14 @@ const harmless: List<(Behavior, Text, Text)> = [
   (:data, "os.", "environ sep linesep name curdir path.sep"),
   (:data, "sys.", "stdin platform version version_info maxsize"),
   (:data, "string.", "ascii_letters ascii_lowercase ascii_uppercase digits punctuation whitespace"),
-  (:computes, "os.", "listdir scandir stat lstat getcwd chdir getpid cpu_count readlink"),
+  (:computes, "os.", "listdir scandir stat lstat chdir getpid cpu_count readlink"),
   (:consults, "os.", "walk getenv"),
   (:tests, "os.", "access path.exists path.lexists path.isfile path.isdir path.islink"),
   (:tests, "os.path.", "isabs samefile"),
-  (:computes, "os.path.", "dirname split splitext getmtime getctime getatime getsize commonpath"),
-  (:same_name, "os.path.", "abspath realpath normpath normcase relpath basename expanduser"),
+  (:computes, "os.path.", "split splitext getmtime getctime getatime getsize commonpath"),
+  (:same_name, "os.path.", "normpath normcase expanduser"),
   (:same_name, "", "os.fspath shlex.quote"),
-  (:last_name, "", "os.path.join pathlib.Path pathlib.PurePath"),
-  (:computes, "", "pathlib.Path.home pathlib.Path.cwd glob.glob glob.iglob glob.escape"),
+  (:computes, "", "glob.glob glob.iglob glob.escape"),
   (:computes, "", "fnmatch.filter shutil.which shutil.disk_usage shutil.get_terminal_size"),
   (:tests, "", "fnmatch.fnmatch fnmatch.fnmatchcase filecmp.cmp"),
   (:computes, "re.", "compile match fullmatch search findall finditer split escape"),
@@ -168,6 +178,18 @@ const harmless: List<(Behavior, Text, Text)> = [
   (:consults, "", "itertools.count json.load json.loads json.dump json.dumps"),
   (:consults, "csv.", "reader writer DictReader DictWriter"),
   (:consults, "", "PIL.Image.open exifread.process_file piexif.load"),
+]
+
+const locating: List<(Behavior, Text, Text)> = [
+  (:locates(:join), "", "os.path.join pathlib.Path pathlib.PurePath .joinpath"),
+  (:locates(:name), "", "os.path.basename"),
+  (:locates(:parent), "", "os.path.dirname"),
+  (:locates(:absolute), "", "os.path.abspath os.path.realpath .resolve .absolute"),
+  (:locates(:relative), "", "os.path.relpath .relative_to"),
+  (:locates(:with_name), ".", "with_name"),
+  (:locates(:restyled), ".", "with_suffix with_stem"),
+  (:locates(:working_folder), "", "os.getcwd pathlib.Path.cwd"),
+  (:locates(:home), "", "pathlib.Path.home"),
 ]
 
 const collecting: List<(Behavior, Text, Text)> = [
@@ -219,13 +241,12 @@ const reflecting: List<(Behavior, Text, Text)> = [
 
 // A file that's open for writing came from a call that was reported, so `write` adds nothing new.
 const ordinary_members: List<(Behavior, Text, Text)> = [
-  (:same_data, ".", "name path"),
+  (:data, ".", "name path"),
   (:data, ".", "stem suffix suffixes parent parents parts size width height mode info printable"),
   (:data, ".", "st_mtime st_ctime st_atime st_birthtime st_size st_mode st_ino st_mtime_ns"),
   (:data, ".", "year month day hour minute second microsecond days seconds"),
-  (:same_name, ".", "resolve absolute expanduser relative_to as_posix ljust rjust center"),
-  (:last_name, ".", "joinpath with_name"),
-  (:computes, ".", "with_suffix with_stem stat lstat iterdir glob rglob read_text read_bytes"),
+  (:same_name, ".", "expanduser as_posix ljust rjust center"),
+  (:computes, ".", "stat lstat iterdir glob rglob read_text read_bytes"),
   (:consults, ".", "walk"),
   (:tests, ".", "exists is_file is_dir is_symlink is_absolute is_relative_to samefile"),
   (:tests, ".", "startswith endswith isdigit isalpha isalnum isupper islower isspace"),
@@ -264,7 +285,7 @@ fn index_rows(rows: [(Behavior, Text, Text)]) -> Map<Text, Behavior> {
 }
 
 const behaviors: Map<Text, Behavior> =
-  index_rows(changing + talking + harmless + collecting + reflecting + ordinary_members)
+  index_rows(changing + talking + harmless + locating + collecting + reflecting + ordinary_members)
 
 // Importing any other module runs code that the checker hasn't seen.
 const modules = """

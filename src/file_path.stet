@@ -159,7 +159,11 @@ fn FilePath.has_folders(self) -> Bool {
 }
 
 fn FilePath.name_ingredients(self) -> Ingredients {
-  if @tidied().parts.all(part => part is :empty | :here) { [] } else { @name().parts[0].ingredients() }
+  if @tidied().parts.all(part => part is :empty | :here) {
+    []
+  } else {
+    @name().parts[0].ingredients()
+  }
 }
 
 // What an operation on texts makes from the two. It may change any folders that they have, but its
@@ -183,7 +187,12 @@ pub fn FilePath.merged(paths: [FilePath]) -> FilePath {
   var lists = paths.map(path => path.parts)
   var lasts = List<Part>()
   for edit parts in lists { lasts.push(parts.pop() else Part.here) }
-  last: Part = if lasts.all(part => part == lasts[0]) { lasts[0] } else { :name(ingredients_of(lasts)) }
+  last: Part = if lasts.all(part => part == lasts[0]) {
+    lasts[0]
+  } else {
+    :name(ingredients_of(lasts))
+  }
+
   if lists.all(parts => parts == lists[0]) { return FilePath { parts: lists[0] + [last] } }
 
   var shared = lists[0][..]

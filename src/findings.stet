@@ -1,5 +1,7 @@
 // What the two runs through a script found, and the verdict on it.
-import ./wording { Action, Wording }
+import ./mentions { Files, Message }
+import ./path_set { PathSet }
+import ./wording { Action }
 
 // Why a line is on the way to a warning.
 pub type Reason = decided(Bool) | undecided(Bool) | loops | catches | calls(Text)
@@ -8,7 +10,7 @@ pub data Waypoint { line: Size, reason: Reason }
 pub type Route = List<Waypoint>
 
 // There's one of these for each chain of calls that reaches the line.
-pub data Change { line: Size, call: Text, action: Action, files: List<Wording>, route: Route }
+pub data Change { line: Size, call: Text, action: Action, files: List<PathSet>, route: Route }
 
 // A call, or something else that may run code, whose effect on files isn't known.
 pub data Unrecognized { line: Size, what: Text, route: Route }
@@ -16,24 +18,32 @@ pub data Unrecognized { line: Size, what: Text, route: Route }
 pub data Run {
   changes: List<Change> = [],
   unrecognized: List<Unrecognized> = [],
-  messages: List<Wording> = [],
+  messages: List<Message> = [],
 }
 
-fn fits(message: Wording, change: Change) -> Bool {
-  message.announces(change.action) and change.files.all(file => message.mentions(file))
+fn fits(message: Message, action: Action, files: Files) -> Bool {
+  message.announces(action) and message.shown(files).all(paths => not paths.is_empty())
 }
 
-// A file may have several names, such as one from each arm of an `if`, and each needs a message.
-fn is_announced(change: Change, messages: [Wording]) -> Bool {
+// A file may have several paths, such as one from each arm of an `if`, and each needs a message.
+fn is_announced(change: Change, messages: [Message]) -> Bool {
   // It takes one message that names both the action and all of the files.
   claim if result {
     any message in messages {
-      message.announces(change.action) and every file in change.files { message.mentions(file) }
+      message.announces(change.action)
+        and every paths in message.shown(Files(change.files)) { paths.size > 0 }
     }
   }
 
-  fitting = messages.filter(message => fits(message, change))
-  not fitting.is_empty() and change.files.all(file => file.is_covered_by(fitting))
+  files = Files(change.files)
+  if not messages.any(message => fits(message, change.action, files)) { return false }
+  var unshown = files.each.map(paths => Set.of(paths))
+  for message in messages {
+    if not fits(message, change.action, files) { continue }
+    for index, paths in message.shown(files) { unshown[index].remove_all(Set.of(paths)) }
+  }
+
+  unshown.all(paths => paths.is_empty())
 }
 
 pub table Verdict  | summary: Str {

@@ -1,5 +1,7 @@
+import ./wording { Wording }
+
 fn rename(from: Str, to: Str) -> Change {
-  files: List<Wording> = [Wording.literal(from), Wording.literal(to)]
+  files: List<PathSet> = [Wording.literal(from).paths, Wording.literal(to).paths]
   Change { line: 1, call: "os.rename", action: :rename, files, route: [] }
 }
 
@@ -7,7 +9,7 @@ fn mystery() -> Unrecognized { Unrecognized { line: 2, what: "mystery()", route:
 
 fn renaming_after(messages: [Str]) -> Findings {
   Findings {
-    preview: Run { messages: messages.map(message => Wording.literal(message)) },
+    preview: Run { messages: messages.map(message => Message(Wording.literal(message))) },
     real: Run { changes: [rename("a", "b")] },
   }
 }

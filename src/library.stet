@@ -27,7 +27,7 @@ fn Walker.reject(edit self, call: Invocation) -> Value {
 fn Walker.perform(edit self, behavior: Behavior, call: Invocation) -> Value {
   arguments = call.arguments
   match behavior {
-    :data | :same_data => @reject(call)
+    :data => @reject(call)
     :computes => @computed(call)
     // What a callback returns may become the result, as with json's object_hook.
     :consults => @computed(call).or_else(@hand_over(arguments.all(), call))
@@ -35,10 +35,7 @@ fn Walker.perform(edit self, behavior: Behavior, call: Invocation) -> Value {
     :inspects => Value.of(:unknown)
     :tests => Value.undecided()
     :same_name => Value.ordinary(@wording_of(arguments.at(0)))
-    :last_name => {
-      last = arguments.from(0).last() else return @computed(call)
-      Value.ordinary(@wording_of(last))
-    }
+    :locates(locator) => @locate(locator, call)
     :operates => @operate(call.name, arguments.all(), call.site)
     :method(method) => @use_method(method, call)
     :collects(collector) => @collect(collector, call)
@@ -101,12 +98,9 @@ fn Walker.computed(self, call: Invocation) -> Value {
 fn Walker.named_after(self, operation: Str, inputs: [Value]) -> Wording {
   // An early pass may not know an input yet, and mustn't leave a name behind that lacks it.
   if inputs.any(input => input.atoms.is_empty()) { return Wording.blank() }
-  var wording = Wording.blank()
-  for index, input in inputs {
-    if index == 0 { wording = @wording_of(input) } else { wording.mix(@wording_of(input)) }
-  }
-
-  wording.derived(operation, keeps_cues: catalog.keeps_words(operation))
+  var others = inputs.map(input => @wording_of(input))
+  first = if others.is_empty() { Wording.blank() } else { others.remove(0) }
+  first.derived(operation, others, keeps_cues: catalog.keeps_words(operation))
 }
 
 fn Walker.wording_of(self, value: Value) -> Wording { @with_contents(value).wording.value }
@@ -126,7 +120,7 @@ fn Walker.change(edit self, call: Invocation, action: Action, file_parameters: S
     files.push(@wording_of(call.arguments.find(position, name, Value.impossible())))
   }
 
-  @note_change(call.site, call.title(), action, files)
+  @note_change(call.site, call.title(), action, files.map(file => file.paths))
   @hand_over(call.arguments.keywords.values(), call)
   Value.ordinary(files.last() else Wording.of(call.name))
 }

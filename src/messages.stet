@@ -42,6 +42,6 @@ fn Walker.configure_logs(edit self, call: Invocation) {
   if call.arguments.keywords.has("level") { @notes.has_log_level = true }
   file = call.arguments.keyword("filename")
   if file.atoms.any(atom => atom is not :nothing) {
-    @note_change(call.site, call.title(), :write, [@wording_of(file)])
+    @note_change(call.site, call.title(), :write, [@wording_of(file).paths])
   }
 }

@@ -49,7 +49,7 @@ fn Walker.combine(edit self, operands: Value, site: ExpressionId) -> Value {
 fn Walker.operator_wording(self, symbol: Str, operands: [Value]) -> Wording {
   match symbol.trim_suffix("=") {
     "+" => Wording.spliced(operands.map(part => @piece(part)))
-    "/" => @wording_of(operands[1])
+    "/" => @joined(Arguments.of(operands))
     else => @named_after(symbol, operands)
   }
 }

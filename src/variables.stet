@@ -173,21 +173,21 @@ fn Walker.attribute(edit self, owner: Value, name: Str, site: ExpressionId) -> V
 fn Walker.forget_switch(edit self) { @write(switch_slot(), Value.undecided()) }
 
 fn ordinary_attribute(owner: Value, name: Str) -> Value {
-  match catalog.member_behavior(name) {
-    some(:same_data) => owner.with_atom(:ordinary)
-    some(:data) => Value.ordinary(owner.wording.derived(name))
-    else => owner.with_atom(:member(name, none))
+  if catalog.member_behavior(name) is not some(:data) {
+    return owner.with_atom(:member(name, none))
   }
+
+  Value.ordinary(attribute_wording(owner.wording.value, name))
 }
 
 fn container_attribute(owner: Value, id: ObjectId, name: Str) -> Value {
-  is_missing = catalog.member_behavior(name) is some(:data | :same_data)
+  is_missing = catalog.member_behavior(name) is some(:data)
   if is_missing { Value.impossible() } else { owner.with_atom(:member(name, id)) }
 }
 
 // Whatever the owner is, its `rename` or `unlink` is worth listing as a change.
 fn unknown_attribute(owner: Value, name: Str) -> Value {
-  var value = owner.with_atom(:unknown)
+  var value = ordinary_attribute(owner, name).with_atom(:unknown)
   if catalog.member_behavior(name) is some(:changes(_, _) | :replaces) {
     value.include(owner.with_atom(:member(name, none)))
   }
@@ -197,7 +197,7 @@ fn unknown_attribute(owner: Value, name: Str) -> Value {
 
 fn library_attribute(dotted_name: Str, name: Str) -> Value {
   whole = "{dotted_name}.{name}"
-  if whole == "sys.argv" { return Value([:command_line], Wording.of(whole)) }
+  if whole == "sys.argv" { return Value([:command_line], Wording.typed(whole)) }
   if catalog.library_behavior(whole) is some(:data) { return Value.of(:ordinary) }
 
   // A loop can go on taking attributes, and no name in the catalog is this long.

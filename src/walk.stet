@@ -13,12 +13,16 @@ part calls
 part functions
 part classes
 part library
+part locations
 part messages
 part argparse
 
 import ./arguments { Arguments }
-import ./catalog { Behavior, Collector, Method, Reflection }
+import ./catalog { Behavior, Collector, Locator, Method, Reflection }
+import ./file_path { FilePath }
 import ./findings { Change, Findings, Reason, Run, Unrecognized, Waypoint }
+import ./mentions { Message }
+import ./path_set { PathSet }
 import ./state { Count, Slot, State }
 import ./switch { Mode, Switch }
 import ./syntax { Argument, Comparison, Entry, ExpressionId, Handler, ScopeId, Script, StatementId }
@@ -112,7 +116,7 @@ fn Walker.make_pass(edit self) {
   @notes = Notes {}
   @create(top_frame)
   @store_variable("__name__", Value.literal("__main__"))
-  for name in ["__file__", "__doc__"] { @store_variable(name, Value.ordinary(Wording.of(name))) }
+  for name in ["__file__", "__doc__"] { @store_variable(name, Value.ordinary(Wording.typed(name))) }
   @write(switch_slot(), Value.of(:bool(@is_switch_set)))
   @execute_block(@script.scopes[@script.top].body)
 }
@@ -121,7 +125,7 @@ fn Notes.run(self) -> Run {
   Run {
     changes: @changes.values(),
     unrecognized: @unrecognized.values() + @missing_callees.filter_map((_, found) => found),
-    messages: @messages(),
+    messages: @messages().map(wording => Message(wording)),
   }
 }
 
@@ -153,7 +157,7 @@ fn Walker.note_unrecognized(edit self, site: ExpressionId, what: Str) {
   _ = @notes.unrecognized.get_or_insert((@spot(site), what), found)
 }
 
-fn Walker.note_change(edit self, site: ExpressionId, call: Str, action: Action, files: [Wording]) {
+fn Walker.note_change(edit self, site: ExpressionId, call: Str, action: Action, files: [PathSet]) {
   if not @state.is_reachable { return }
   found = Change { line: @line(site), call, action, files, route: @state.route }
   edit change = @notes.changes.get_or_insert((@spot(site), call), found)

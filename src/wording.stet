@@ -1,8 +1,6 @@
 // What a value would say if it were printed, which is how a message is matched with a change.
-//
-// A file's name isn't known until the script runs, so it's identified by its ingredients: the
-// literal words and the library calls that it was made from. Its folder is left out.
-import fnv
+import ./file_path { FilePath }
+import ./path_set { PathSet }
 
 pub table Action | title: Str                              | words: Str {
   rename         | "renames or moves a file"               | "rename renames renamed renaming move moves moved moving mv"
@@ -35,85 +33,79 @@ fn cues_by_word() -> Map<Text, List<Cue>> {
 const word_cues: Map<Text, List<Cue>> = cues_by_word()
 const separators = ascii_set(" \t\r\n/\\'\"`,:;()[]<>=|")
 
-// The hashes of a name's ingredients, sorted. Since each counts once, a loop that keeps extending a
-// name settles.
-type Name = List<u64>
+// What stands between two spaces or other separators, apart from slashes. A phrase is a whole text
+// that has separators, and which may or may not be a path.
+pub data Word { paths: PathSet, is_phrase: Bool = false }
 
-// Every `if` can double the names that a value may have. Past this many they're merged into one.
-const max_names = 32
+// A text that's longer isn't taken apart again when it's put into another, so doubling it is cheap.
+const max_words = 64
 
 pub type Wording {
-  names: Set<Name> = Set(),  // one for each way that the value may have been made
-  is_merged: Bool = false,
-  quoted: Set<Name> = Set(),  // the names that stand by themselves inside the text
+  pub readonly paths: PathSet = PathSet.blank(),  // the whole text, read as a path
+  words: List<Word> = [],  // if it has several, and they're the same every way
+  quoted: Set<List<Word>> = Set(),  // other runs of words that it may have
   pub readonly cues: Set<Cue> = Set(),
 }
 
 pub type Piece = literal(Text) | field(Wording)
 
 pub fn Wording.blank() -> Wording { Wording {} }
+pub fn Wording.from(take paths: PathSet) -> Wording { Wording { paths } }
+pub fn Wording.path(take path: FilePath) -> Wording { Wording { paths: PathSet.of(path) } }
+pub fn Wording.of(ingredient: Str) -> Wording { Wording.path(FilePath.named(ingredient)) }
+pub fn Wording.typed(source: Str) -> Wording { Wording.path(FilePath.typed(source)) }
 
-pub fn Wording.of(ingredient: Str) -> Wording {
-  var wording = Wording {}
-  wording.names.put([fnv.hash_64(ingredient)])
-  wording
-}
-
-pub fn Wording.literal(text: Str) -> Wording { Wording.spliced([:literal(text)]) }
-
-fn mixed(first: [u64], second: [u64]) -> Name {
-  var name = (first + second).sorted()
-  name.dedup()
-  name
-}
-
-fn Wording.limit_names(edit self) {
-  if @names.size > max_names { @is_merged = true }
-  if not @is_merged or @names.size <= 1 { return }
-  var all = Name()
-  for name in @names { all = mixed(all, name) }
-  @names = Set.of([all])
+// A path that was made from this text.
+pub fn Wording.with_paths(self, take paths: PathSet) -> Wording {
+  Wording { paths, cues: @cues.filter(cue => cue is not :spaces) }
 }
 
 // Adds another way that the value may have been made.
 pub fn Wording.include(edit self, other: Wording) {
-  @names.add_all(other.names)
-  @is_merged = @is_merged or other.is_merged
-  @limit_names()
-  @quote_inside(other)
-}
+  if @paths.is_blank() {
+    @words = other.words
+  } else if not other.paths.is_blank() and @words != other.words {
+    @quote_words(replace(edit @words, []))
+    @quote_words(other.words)
+  }
 
-fn Wording.quote_inside(edit self, other: Wording) {
+  @paths.include(other.paths)
   @quoted.add_all(other.quoted)
   @cues.add_all(other.cues)
 }
 
+fn Wording.quote_words(edit self, words: [Word]) {
+  if not words.is_empty() { @quoted.add(words) }
+}
+
+fn Wording.as_word(self) -> Word {
+  Word { paths: @paths, is_phrase: not @words.is_empty() or not @quoted.is_empty() }
+}
+
+// Every run of words that the text may show.
+pub fn Wording.runs(self) -> Set<List<Word>> {
+  var runs = copy @quoted
+  if not @words.is_empty() { runs.add(@words) }
+  if not @paths.is_blank() { runs.put([@as_word()]) }
+  runs
+}
+
 // Notes that the text shows `other` by itself.
 pub fn Wording.quote(edit self, other: Wording) {
-  @quoted.add_all(other.names)
-  @quote_inside(other)
+  @quoted.add_all(other.runs())
+  @cues.add_all(other.cues)
 }
 
-// Adds the ingredients of `other` to the name.
-pub fn Wording.mix(edit self, other: Wording) {
-  if other.names.is_empty() { return }
-  if @names.is_empty() { @names.put([]) }
-  var names = Set<Name>()
-  for mine in @names {
-    for theirs in other.names { names.put(mixed(mine, theirs)) }
-  }
-
-  @names = names
-  @is_merged = @is_merged or other.is_merged
-  @limit_names()
-}
-
-// The result of an operation that makes something new, such as `.stem` or `.upper()`.
-pub fn Wording.derived(self, operation: Str, keeps_cues: Bool = false) -> Wording {
-  var result = Wording.of(operation)
-  result.mix(self)
-  if keeps_cues { result.cues = @cues }
-  result
+// The result of an operation that makes something new from this and the others, such as `.upper()`.
+pub fn Wording.derived(
+  self,
+  operation: Str,
+  others: [Wording] = [],
+  keeps_cues: Bool = false,
+) -> Wording {
+  var paths = PathSet.of(FilePath.named(operation)).mixed_with(@paths)
+  for other in others { paths = paths.mixed_with(other.paths) }
+  Wording { paths, cues: if keeps_cues { @cues } else { Set() } }
 }
 
 fn without_colors(text: Str) -> Text {
@@ -125,85 +117,130 @@ fn without_colors(text: Str) -> Text {
   plain
 }
 
-// Reads a text from left to right.
-type Splicer { whole: Wording = Wording {}, word: Wording = Wording {}, after_slash: Bool = false }
-
-fn Splicer.end_word(edit self) { @whole.quote(replace(edit @word, Wording {})) }
-
-fn Splicer.add(edit self, part: Wording) {
-  if part.names.is_empty() { return }
-  if replace(edit @after_slash, false) {
-    @whole.names.clear()
-    @whole.is_merged = false
-  }
-
-  @whole.mix(part)
-  @word.mix(part)
-}
-
-fn Splicer.add_literal(edit self, literal: Str) {
-  text = without_colors(literal).replace("→", " -> ").replace("…", "...")
-  if text.contains("->") or text.contains("=>") { @whole.cues.put(:arrow) }
-  var rest = text[..]
-  loop {
-    end = rest.find_in(separators) else rest.size
-    word = without_punctuation(rest[..end])
-    if not word.is_empty() { @add(Wording.of(word)) }
-    if word_cues.get(word.lower_ascii()) is some(cues) { @whole.cues.extend(cues) }
-    separator = rest.get(end) else return
-    if rest[end..].starts_with("'t") and word.lower_ascii()[..] is "can" | "couldn" | "won" {
-      @whole.cues.put(:refusal)
-    }
-
-    @end_word()
-    if separator is '/' | '\\' { @after_slash = true }
-    if separator.is_space() { @whole.cues.put(:spaces) }
-    rest = rest[end + 1..]
-  }
-}
-
 fn without_punctuation(word: Str) -> Str {
   var end = word.size
   while end > 0 and word[end - 1] is '.' | '!' | '?' | '-' { end -= 1 }
   word[..end]
 }
 
-// The wording of an f-string, or of texts that are added together.
-pub fn Wording.spliced(pieces: [Piece]) -> Wording {
-  var splicer = Splicer {}
-  for piece in pieces {
-    match piece {
-      :literal(text) => {
-        splicer.add_literal(text)
+fn no_text() -> PathSet { PathSet.of(FilePath.of(:empty)) }
 
-        // It may be the name of a file that has spaces in it.
-        var alone = Splicer {}
-        alone.add_literal(text)
-        if alone.whole.cues.has(:spaces) { splicer.whole.quote(alone.whole) }
-      }
-      :field(field) => {
-        // A phrase, such as a message's prefix, isn't part of the word beside it.
-        is_phrase = field.cues.has(:spaces)
-        if is_phrase { splicer.end_word() }
-        splicer.add(field)
-        splicer.whole.quote_inside(field)
-        if is_phrase { splicer.end_word() }
-      }
-    }
-  }
+// In a path, any separator other than a slash is part of a name.
+pub fn gap() -> PathSet { PathSet.of(FilePath.named(" ")) }
 
-  splicer.end_word()
-  splicer.whole
+// Reads a text from left to right.
+type Splicer {
+  whole: Wording = Wording { paths: no_text() },
+  word: Word = Word { paths: no_text() },
 }
 
-fn Wording.shows(self, name: Name) -> Bool { @quoted.has(name) or @names.has(name) }
+fn Splicer.end_word(edit self) {
+  @whole.words.push(replace(edit @word, Word { paths: no_text() }))
+}
 
-// Whether the message shows at least one of the names that the file may have.
-pub fn Wording.mentions(self, file: Wording) -> Bool { file.names.any(name => @shows(name)) }
+fn Splicer.extend_word(edit self, more: Word) {
+  @word = Word {
+    paths: @word.paths.followed_by(more.paths),
+    is_phrase: @word.is_phrase or more.is_phrase,
+  }
+}
 
-// Whether each name that the file may have is shown by one of the messages.
-pub fn Wording.is_covered_by(self, messages: [Wording]) -> Bool {
-  @names.all(name => messages.any(message => message.shows(name)))
+fn Splicer.extend_whole(edit self, paths: PathSet) {
+  @whole.paths = @whole.paths.followed_by(paths)
+}
+
+fn Splicer.add_path(edit self, take path: FilePath) {
+  paths = PathSet.of(path)
+  @extend_whole(paths)
+  @extend_word(Word { paths })
+}
+
+fn Splicer.finish(take self) -> Wording {
+  if not @whole.words.is_empty() { @end_word() }
+  if @whole.words.size > max_words { @whole.quoted.put(replace(edit @whole.words, [])) }
+  take @whole
+}
+
+pub fn Wording.literal(literal: Str) -> Wording {
+  var splicer = Splicer {}
+  text = without_colors(literal).replace("→", " -> ").replace("…", "...")
+  if text.contains("->") or text.contains("=>") { splicer.whole.cues.put(:arrow) }
+  var rest = text[..], is_after_mark = false
+  loop {
+    end = rest.find_in(separators) else rest.size
+    word = without_punctuation(rest[..end])
+    match rest[..end] {
+      "." if not is_after_mark => splicer.add_path(FilePath.of(:here))
+      ".." => splicer.add_path(FilePath.of(:up))
+      else => if not word.is_empty() { splicer.add_path(FilePath.named(word)) }
+    }
+
+    if word_cues.get(word.lower_ascii()) is some(cues) { splicer.whole.cues.extend(cues) }
+    separator = rest.get(end) else return splicer.finish()
+    if rest[end..].starts_with("'t") and word.lower_ascii()[..] is "can" | "couldn" | "won" {
+      splicer.whole.cues.put(:refusal)
+    }
+
+    if separator is '/' | '\\' {
+      splicer.add_path(FilePath.slash())
+    } else {
+      splicer.end_word()
+      splicer.extend_whole(gap())
+    }
+
+    if separator.is_space() { splicer.whole.cues.put(:spaces) }
+    rest = rest[end + 1..]
+    is_after_mark = separator is '\'' | '"' | '`' | ')' | ']' and not rest.starts_with("./")
+  }
+}
+
+fn Wording.is_slash(self) -> Bool { @paths.all == [FilePath.slash()] }
+
+fn Wording.ends_with_slash(self) -> Bool {
+  @paths.all.any(path => path.parts.size > 1 and path.parts.last() == :empty)
+}
+
+// A field that starts with a slash is an absolute path, which doesn't continue another.
+fn Piece.continues_path(self) -> Bool {
+  match self {
+    :literal(text) => text.starts_with("/") or text.starts_with("\\")
+    :field(field) => field.is_slash()
+  }
+}
+
+// The wording of an f-string, or of texts that are added together.
+pub fn Wording.spliced(all_pieces: [Piece]) -> Wording {
+  pieces = all_pieces.filter(piece => piece is not :literal(""))
+  var splicer = Splicer {}
+  for index, piece in pieces {
+    part = match piece {
+      :literal(text) => Wording.literal(text)
+      :field(field) => field
+    }
+
+    has_slash_before = splicer.whole.ends_with_slash()
+    has_slash_after = part.ends_with_slash() or pieces.get(index + 1)?.continues_path() == true
+
+    // A phrase, such as a message's prefix, isn't part of the word beside it.
+    stands_apart = piece is :field(_) and part.cues.has(:spaces)
+    if stands_apart and not has_slash_before { splicer.end_word() }
+    splicer.extend_whole(part.paths)
+    if part.words.is_empty() { splicer.extend_word(part.as_word()) }
+    for position, word in part.words {
+      if position > 0 { splicer.end_word() }
+      splicer.extend_word(word)
+    }
+
+    if stands_apart and not has_slash_after { splicer.end_word() }
+    splicer.whole.cues.add_all(part.cues)
+
+    // A piece of a longer path isn't shown by itself. Any other may be a name with spaces in it.
+    if has_slash_before or has_slash_after { continue }
+    splicer.whole.quoted.add_all(part.quoted)
+    if not part.words.is_empty() { splicer.whole.quoted.put([part.as_word()]) }
+  }
+
+  splicer.finish()
 }
 
 // An arrow by itself stands for a rename, a copy or a link, but not beside a word that says which.

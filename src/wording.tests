@@ -1,3 +1,15 @@
+import ./mentions { Files, Message }
+
+// Whether the message shows at least one of the paths that the file may have.
+fn Wording.mentions(self, file: Wording) -> Bool {
+  not Message(self).shown(Files([file.paths]))[0].is_empty()
+}
+
+// Whether each path that the file may have is shown by one of the messages.
+fn Wording.is_covered_by(self, messages: [Wording]) -> Bool {
+  @paths.all.all(path => messages.any(message => message.mentions(Wording.path(path))))
+}
+
 fn photo() -> Wording { Wording.of("photo") }
 
 // The wording of a text in which each @ stands for the photo's name.
@@ -12,8 +24,10 @@ fn about_photo(text: Str) -> Wording {
 }
 
 test "a message mentions a name that stands by itself" {
-  text = each("delete @", "delete '@'...", "@->x", "in old/@, now", "\x1b[32m@\x1b[0m", "@→x")
+  text = each("delete @", "delete '@'...", "@->x", "\x1b[32m@\x1b[0m", "@→x")
   expect about_photo(text).mentions(photo())
+  expect about_photo("in old/@, now").mentions(about_photo("old/@"))
+  expect not about_photo("in old/@, now").mentions(photo())
 }
 
 test "a longer name is another file" {
@@ -48,7 +62,7 @@ test "every name that a file may have needs a message" {
 test "a value with very many names is still mentioned by a message that shows it" {
   var file = photo()
   for step in 0..40 { file.include(file.derived("step {step}")) }
-  expect file.names.size == 1
+  expect file.paths.all.size == 1
   expect file.is_covered_by([Wording.spliced([:literal("delete "), :field(file)])])
   expect not about_photo("delete @").mentions(file)
 }
@@ -60,4 +74,20 @@ test "a message announces the action that it names" {
   expect not Wording.literal("copy a -> b").announces(:rename)
   expect not Wording.literal("remove a").announces(:rename)
   expect not Wording.literal(each("Skipping rename", "Can't rename")).announces(:rename)
+}
+
+test "a folder that's written into a message may have spaces" {
+  message = about_photo("Would delete old/My Photos (2020)/@ now")
+  expect message.mentions(about_photo(each("old/My Photos (2020)/@", "x/old/My Photos (2020)/@")))
+  expect not message.mentions(
+    about_photo(each("new/My Photos (2020)/@", "old/Your Photos (2020)/@"))
+  )
+}
+
+test "a piece of a longer path isn't shown by itself" {
+  name = about_photo(each("@.xmp", "copy of @"))
+  message = Wording.spliced([:field(Wording.literal("Would delete card/")), :field(name)])
+  expect message.mentions(Wording.spliced([:literal("card/"), :field(name)]))
+  expect not message.mentions(Wording.spliced([:literal("backup/"), :field(name)]))
+  expect not message.mentions(Wording.literal("card"))
 }
