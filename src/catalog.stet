@@ -332,3 +332,10 @@ pub fn is_read_only_mode(mode: Str) -> Bool { mode.bytes.all(letter => letter is
 pub fn keeps_words(operation: Str) -> Bool {
   operation is ".upper" | ".lower" | ".title" | ".capitalize" | ".strip" | ".format" | "join" | "%"
 }
+
+// Whether the destination may be a folder, in which the file then keeps its name.
+pub fn takes_folder(call: Str) -> Bool {
+  call is "shutil.move" | "shutil.copy" | "shutil.copy2" | ".move_into" | ".copy_into"
+}
+
+pub fn has_destination_first(call: Str) -> Bool { call is ".symlink_to" | ".hardlink_to" }

@@ -120,6 +120,16 @@ pub fn FilePath.name(self) -> FilePath {
   FilePath.of(:last_folder(ingredients_of(parts)))
 }
 
+// A name is the same if it's put together again from its stem and its suffix.
+pub fn FilePath.spellings(self) -> List<FilePath> {
+  [self, @mixed_with(FilePath.named("stem")).mixed_with(FilePath.named("suffix"))]
+}
+
+// Whether there's anything to print, however few subfolders there turn out to be.
+pub fn FilePath.is_surely_shown(self) -> Bool {
+  @parts.any(part => part is not :folders(_) | :last_folders(_, _))
+}
+
 // Returns none unless the script settles that the path is inside the base.
 pub fn FilePath.below(self, base: FilePath) -> FilePath? {
   whole = @absolute()

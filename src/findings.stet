@@ -1,4 +1,5 @@
 // What the two runs through a script found, and the verdict on it.
+import ./catalog
 import ./mentions { Files, Message }
 import ./path_set { PathSet }
 import ./wording { Action }
@@ -10,7 +11,15 @@ pub data Waypoint { line: Size, reason: Reason }
 pub type Route = List<Waypoint>
 
 // There's one of these for each chain of calls that reaches the line.
-pub data Change { line: Size, call: Text, action: Action, files: List<PathSet>, route: Route }
+pub data Change {
+  line: Size,
+  call: Text,
+  action: Action,
+  files: List<PathSet>,  // a source comes before its destination
+  route: Route,
+}
+
+fn Change.affected(self) -> Files { Files(@files, catalog.takes_folder(@call.trim_suffix("()"))) }
 
 // A call, or something else that may run code, whose effect on files isn't known.
 pub data Unrecognized { line: Size, what: Text, route: Route }
@@ -31,11 +40,11 @@ fn is_announced(change: Change, messages: [Message]) -> Bool {
   claim if result {
     any message in messages {
       message.announces(change.action)
-        and every paths in message.shown(Files(change.files)) { paths.size > 0 }
+        and every paths in message.shown(change.affected()) { paths.size > 0 }
     }
   }
 
-  files = Files(change.files)
+  files = change.affected()
   if not messages.any(message => fits(message, change.action, files)) { return false }
   var unshown = files.each.map(paths => Set.of(paths))
   for message in messages {

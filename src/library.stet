@@ -120,6 +120,7 @@ fn Walker.change(edit self, call: Invocation, action: Action, file_parameters: S
     files.push(@wording_of(call.arguments.find(position, name, Value.impossible())))
   }
 
+  if catalog.has_destination_first(call.name) { files.reverse() }
   @note_change(call.site, call.title(), action, files.map(file => file.paths))
   @hand_over(call.arguments.keywords.values(), call)
   Value.ordinary(files.last() else Wording.of(call.name))

@@ -4,20 +4,50 @@ import ./path_set { PathSet }
 import ./wording { Action, Word, Wording }
 
 // The files that a change is given. Each may have several paths, such as one from each arm of an
-// `if`, and those are absolute.
-pub data Files { each: List<List<FilePath>> }
+// `if`, and those are absolute. If there are two, they're a source and its destination.
+pub type Files {
+  pub readonly each: List<List<FilePath>>,
+  takes_folder: Bool,        // whether the destination may be a folder to put the source in
+  relocated: Set<FilePath>,  // the destinations that keep the name, and may be in another folder
+}
 
-pub fn Files.new(given: [PathSet]) -> Files {
-  Files { each: given.map(file => absolute_paths(file)) }
+pub fn Files.new(given: [PathSet], takes_folder: Bool = false) -> Files {
+  each = given.map(file => absolute_paths(file))
+  Files {
+    each,
+    takes_folder,
+    relocated: if each.size == 2 { relocated(each[0], each[1]) } else { Set() },
+  }
 }
 
 // An empty text names no file.
 fn absolute_paths(file: PathSet) -> List<FilePath> {
-  Set.of(file.all.filter(path => path.parts != [Part.empty]).map(path => path.absolute()))
-    .into_list()
+  paths = file.all.filter(path => path.parts != [Part.empty])
+  Set.of(paths.map(path => path.absolute())).into_list()
 }
 
-pub type Message { wording: Wording, by_name: Map<Part, List<FilePath>> = Map() }
+fn folders_of(paths: [FilePath]) -> Set<FilePath> { Set.of(paths.map(path => path.parent())) }
+
+fn relocated(sources: [FilePath], destinations: [FilePath]) -> Set<FilePath> {
+  names = Set.of(sources.flat_map(source => source.name().spellings()))
+  kept = destinations.filter(path => names.has(path.name()))
+
+  // A rename in place may leave some names as they are.
+  folders = folders_of(sources)
+  is_in_place =
+    folders == folders_of(destinations) and (folders.size == 1 or kept.size < destinations.size)
+  if is_in_place { Set() } else { Set.of(kept) }
+}
+
+// One of the paths that a word, or a few words together, may be.
+data Mention { path: FilePath, reading: Size }
+
+pub type Message {
+  wording: Wording,
+  readings: Set<PathSet> = Set(),
+  repeated: Set<Size> = Set(),  // the readings that come more than once in a run of words
+  by_name: Map<Part, List<Mention>> = Map(),
+}
 
 // A path can only stand for one that has the same key.
 fn key_of(path: FilePath) -> Part {
@@ -42,28 +72,85 @@ pub fn Message.new(take wording: Wording) -> Message {
   runs = wording.runs()
   var message = Message { wording }
   for run in runs {
+    var seen = Set<Size>()
     for position in 0..run.size {
-      for reading in readings(run[..position + 1]) { message.add(reading) }
+      for reading in readings(run[..position + 1]) {
+        id = message.add(reading)
+        if not seen.add(id) { message.repeated.add(id) }
+      }
     }
   }
 
   message
 }
 
-fn Message.add(edit self, reading: PathSet) {
+fn Message.add(edit self, reading: PathSet) -> Size {
+  if @readings.position(reading) is some(id) { return id }
+  id = @readings.size
+  @readings.add(reading)
   for written in reading.all {
     path = written.tidied()
-    @by_name.get_or_insert(key_of(path), []).push(path)
+    @by_name.get_or_insert(key_of(path), []).push(Mention { path, reading: id })
   }
+
+  id
 }
 
 pub fn Message.announces(self, action: Action) -> Bool { @wording.announces(action) }
 
-fn Message.shows(self, file: FilePath) -> Bool {
-  @by_name.get(key_of(file))?.any(path => path.stands_for(file)) == true
+fn Message.mentions_of(self, file: FilePath) -> List<Mention> {
+  @by_name.get(key_of(file))?.filter(mention => mention.path.stands_for(file)) else []
+}
+
+// One message, as it bears on one change.
+type Comparison { message: read Message, files: read Files }
+
+fn Comparison.shows(self, file: FilePath) -> Bool { not @message.mentions_of(file).is_empty() }
+
+// Whether a path that stands for the folder tells anything about it.
+fn tells_of(shown: FilePath, folder: FilePath) -> Bool {
+  shown.is_surely_shown() or shown.absolute() == folder
+}
+
+// The old path may end in the same folders, and can't count for both.
+fn Comparison.shows_new_path(self, destination: FilePath, old_paths: Set<Size>) -> Bool {
+  @message.mentions_of(destination).any(new => {
+    tells_of(new.path.parent(), destination.parent())
+      and (@message.repeated.has(new.reading) or old_paths.any(reading => reading != new.reading))
+  })
+}
+
+// The subfolders that a deep listing found may be left to a relative path, as in "copy 2020/a.jpg
+// to backup".
+fn Comparison.shows_folder_of(self, destination: FilePath) -> Bool {
+  var folders = [destination.parent()].list()
+  for mention in @message.mentions_of(destination) {
+    rest = destination.parts.strip_suffix(mention.path.parts) else continue
+    if not mention.path.parent().is_surely_shown() { folders.push_unique(FilePath { parts: rest }) }
+  }
+
+  folders.any(folder => @message.mentions_of(folder).any(mention => tells_of(mention.path, folder)))
+}
+
+fn Comparison.shows_destination(self, path: FilePath, old_paths: Set<Size>) -> Bool {
+  if @files.relocated.has(path) {
+    return @shows_new_path(path, old_paths) or @shows_folder_of(path)
+  }
+
+  @shows(path)
+    or (@files.takes_folder
+      and @files.each[0].any(source => @shows_new_path(path.joined(source.name()), old_paths)))
 }
 
 // For each of the files, those of its paths that the message shows.
 pub fn Message.shown(self, files: Files) -> List<List<FilePath>> {
-  files.each.map(paths => paths.filter(path => @shows(path)))
+  comparison = Comparison { message: self, files }
+  [sources, destinations] =
+    files.each else return files.each.map(paths => paths.filter(path => comparison.shows(path)))
+
+  old_paths = Set.of(sources.flat_map(path => @mentions_of(path).map(mention => mention.reading)))
+  [
+    sources.filter(path => comparison.shows(path)),
+    destinations.filter(path => comparison.shows_destination(path, old_paths)),
+  ]
 }

@@ -194,3 +194,39 @@ test "a move that keeps the name is announced just if its folder is shown" (
     "shutil.move('card/' + name, {real.python()})",
   ) == (is_very_path or (path.shows(real.folders) and not folders.is_empty()))
 }
+
+test "a copy or a link that keeps the name needs its folder too" {
+  real = each(
+    "shutil.copy2(p, q / 'album' / p.name)",
+    "shutil.copy2(p, q / 'album' / (p.stem + p.suffix))",
+    "shutil.copy2(p, q / 'album')",
+    "os.link(p, q / 'album' / p.name)",
+    "(q / 'album' / p.name).symlink_to(p)",
+  )
+  expect is_announced("print(p.name, '->', q / 'album')", real)
+  expect not is_announced(each("print(p, '->', p.name)", "print(p.name, '->', q)"), real)
+}
+
+test "a destination that's a folder may be shown with the name in it" {
+  message = "print('move', p, q / 'album' / p.name)"
+  expect is_announced(message, each("shutil.move(p, q / 'album')", "p.move_into(q / 'album')"))
+  expect not is_announced(message, each("shutil.move(p, q)", "p.rename(q / 'album')"))
+}
+
+test "the old path doesn't count as the new one" {
+  real = "shutil.copy('2020/a.jpg', 'backup/2020/a.jpg')"
+  expect not is_announced("print('Would copy 2020/a.jpg')", real)
+  expect is_announced("print('Would copy 2020/a.jpg to 2020/a.jpg')", real)
+}
+
+test "a rename in place needs no folder, even if some names stay" {
+  source = """
+    folder = q if maybe else Path('card')
+    for name in os.listdir():
+      new = name.lower() if name.isupper() else name
+      print(name, '->', new)
+      dry or os.rename(folder / name, folder / new)
+    """
+  expect findings_in(source).verdict() == :clean
+  expect findings_in(source.replace("folder / new", "q / new")).verdict() == :incomplete
+}
