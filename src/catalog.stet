@@ -32,7 +32,7 @@ pub type Behavior =
   | opens(mode_position: Size)
   | changes(Action, file_parameters: Text)  // _ stands for a parameter that isn't a file
 
-// An operation on paths. It changes nothing, and returns ordinary data.
+// An operation on paths, which returns ordinary data.
 pub type Locator =
   | join
   | name
@@ -43,6 +43,13 @@ pub type Locator =
   | restyled  // another name in the same folder, which is made from the old one
   | working_folder
   | home
+  | split
+  | split_extension
+  | list_names
+  | list_paths
+  | glob(is_method: Bool)
+  | recursive_glob
+  | walk  // it may call its arguments, like one that `consults`
 
 // A method of lists, sets, dicts or texts.
 pub type Method =
@@ -148,14 +155,13 @@ const harmless: List<(Behavior, Text, Text)> = [
   (:data, "os.", "environ sep linesep name curdir path.sep"),
   (:data, "sys.", "stdin platform version version_info maxsize"),
   (:data, "string.", "ascii_letters ascii_lowercase ascii_uppercase digits punctuation whitespace"),
-  (:computes, "os.", "listdir scandir stat lstat chdir getpid cpu_count readlink"),
-  (:consults, "os.", "walk getenv"),
+  (:computes, "os.", "stat lstat chdir getpid cpu_count readlink"),
+  (:consults, "os.", "getenv"),
   (:tests, "os.", "access path.exists path.lexists path.isfile path.isdir path.islink"),
   (:tests, "os.path.", "isabs samefile"),
-  (:computes, "os.path.", "split splitext getmtime getctime getatime getsize commonpath"),
+  (:computes, "os.path.", "getmtime getctime getatime getsize commonpath"),
   (:same_name, "os.path.", "normpath normcase expanduser"),
-  (:same_name, "", "os.fspath shlex.quote"),
-  (:computes, "", "glob.glob glob.iglob glob.escape"),
+  (:same_name, "", "os.fspath shlex.quote glob.escape"),
   (:computes, "", "fnmatch.filter shutil.which shutil.disk_usage shutil.get_terminal_size"),
   (:tests, "", "fnmatch.fnmatch fnmatch.fnmatchcase filecmp.cmp"),
   (:computes, "re.", "compile match fullmatch search findall finditer split escape"),
@@ -190,6 +196,14 @@ const locating: List<(Behavior, Text, Text)> = [
   (:locates(:restyled), ".", "with_suffix with_stem"),
   (:locates(:working_folder), "", "os.getcwd pathlib.Path.cwd"),
   (:locates(:home), "", "pathlib.Path.home"),
+  (:locates(:split), "", "os.path.split"),
+  (:locates(:split_extension), "", "os.path.splitext"),
+  (:locates(:list_names), "", "os.listdir"),
+  (:locates(:list_paths), "", "os.scandir .iterdir"),
+  (:locates(:glob(is_method: false)), "glob.", "glob iglob"),
+  (:locates(:glob(is_method: true)), ".", "glob"),
+  (:locates(:recursive_glob), ".", "rglob"),
+  (:locates(:walk), "", "os.walk .walk"),
 ]
 
 const collecting: List<(Behavior, Text, Text)> = [
@@ -246,8 +260,7 @@ const ordinary_members: List<(Behavior, Text, Text)> = [
   (:data, ".", "st_mtime st_ctime st_atime st_birthtime st_size st_mode st_ino st_mtime_ns"),
   (:data, ".", "year month day hour minute second microsecond days seconds"),
   (:same_name, ".", "expanduser as_posix ljust rjust center"),
-  (:computes, ".", "stat lstat iterdir glob rglob read_text read_bytes"),
-  (:consults, ".", "walk"),
+  (:computes, ".", "stat lstat read_text read_bytes"),
   (:tests, ".", "exists is_file is_dir is_symlink is_absolute is_relative_to samefile"),
   (:tests, ".", "startswith endswith isdigit isalpha isalnum isupper islower isspace"),
   (:computes, ".", "lower upper casefold title capitalize strip lstrip rstrip zfill encode decode"),

@@ -173,7 +173,7 @@ fn Walker.subscript(self, source: Value, key: Value) -> Value {
 
   rest = source.filter(atom => @container_id(atom) is none)
   if rest.atoms.is_empty() { return found }
-  found.or_else(Value(@items_of(rest).atoms.value, @named_after("[]", [rest, key])))
+  found.or_else(Value(@items_of(rest).atoms.value, @item_wording(rest, key)))
 }
 
 fn Walker.slice(edit self, source: Value, bounds: [Value], site: ExpressionId) -> Value {

@@ -26,6 +26,7 @@ pub type Part =
   // These two are the end of a path whose parts aren't known, and which has the ingredients `of`.
   | last_folder(of: Ingredients)
   | last_folders(of: Ingredients, below: Ingredients)  // perhaps none
+  | then(List<Part>)  // the path is the first item of a tuple, and these names are the others
 
 fn Part.ingredients(self) -> Ingredients {
   match self {
@@ -34,6 +35,7 @@ fn Part.ingredients(self) -> Ingredients {
     :name(all) | :folders(all) => all
     :last_folder(of) => mixed(of, ingredient("last folder"))
     :last_folders(of, below) => mixed(mixed(of, below), ingredient("last folders"))
+    :then(items) => ingredients_of(items)
   }
 }
 
@@ -156,7 +158,7 @@ pub fn FilePath.stands_for(self, file: FilePath) -> Bool {
   match @parts.first() else return false {
     :here | :up => @absolute() == file
     :empty | :start => self == file
-    :name(_) | :folders(_) => file.parts.ends_with(@parts)
+    :name(_) | :folders(_) | :then(_) => file.parts.ends_with(@parts)
     :last_folder(of) | :last_folders(of, _) => {
       before = file.parts.strip_suffix(@parts[1..]) else return false
       before.ends_with(@parts[..1]) or ingredients_of(before) == of
@@ -182,6 +184,33 @@ pub fn FilePath.mixed_with(self, other: FilePath) -> FilePath {
   name = Part.name(mixed(@name_ingredients(), other.name_ingredients()))
   if not @has_folders() and not other.has_folders() { return FilePath.of(name) }
   FilePath { parts: [:folders(ingredients_of(@parts + other.parts)), name] }
+}
+
+// A name that depends on the whole path, and has no folders.
+pub fn FilePath.digest(self) -> FilePath { FilePath.of(:name(ingredients_of(@parts))) }
+
+pub fn FilePath.is_made_by(self, operation: Str) -> Bool {
+  ingredients_of(@parts).has(ingredient(operation)[0])
+}
+
+// The folder of what this pattern finds.
+pub fn FilePath.searched(self) -> FilePath {
+  any_depth = Part.folders(ingredients_of(@parts))
+  parts =
+    @tidied().parts.map(part => if part == :name(ingredient("**")) { any_depth } else { part })
+  if parts.last() == any_depth { FilePath { parts } } else { FilePath { parts }.parent() }
+}
+
+// A tuple of this path and some names, as os.path.split returns.
+pub fn FilePath.tuple_with(self, names: [FilePath]) -> FilePath {
+  FilePath { parts: @parts + [Part.then(names.flat_map(name => name.name().parts))] }
+}
+
+// Returns none unless it's such a tuple. A negative index counts from the end.
+pub fn FilePath.item(self, index: Int) -> FilePath? {
+  :then(names) = try @parts.last() else return none
+  if index == 0 { return FilePath { parts: copy @parts[..@parts.size - 1] } }
+  FilePath.of(try names.get(if index < 0 { names.size + index } else { index - 1 }))
 }
 
 // Whether it looks as if a loop keeps adding to it.

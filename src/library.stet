@@ -35,6 +35,7 @@ fn Walker.perform(edit self, behavior: Behavior, call: Invocation) -> Value {
     :inspects => Value.of(:unknown)
     :tests => Value.undecided()
     :same_name => Value.ordinary(@wording_of(arguments.at(0)))
+    :locates(:walk) => @locate(:walk, call).or_else(@hand_over(arguments.all(), call))
     :locates(locator) => @locate(locator, call)
     :operates => @operate(call.name, arguments.all(), call.site)
     :method(method) => @use_method(method, call)

@@ -25,9 +25,10 @@ fn Walker.joined(self, arguments: Arguments) -> Wording {
   @wording_of(arguments.from(0).last() else Value.impossible()).with_paths(paths)
 }
 
-fn Walker.locate(edit self, locator: Locator, call: Invocation) -> Value {
+fn Walker.locate(self, locator: Locator, call: Invocation) -> Value {
   arguments = call.arguments
   subject = arguments.find(0, "path", Value.impossible())
+  pattern = arguments.find(1, "pattern", Value.impossible())
   paths = @paths_of(subject)
   wording = @wording_of(subject)
   Value.ordinary(match locator {
@@ -52,7 +53,55 @@ fn Walker.locate(edit self, locator: Locator, call: Invocation) -> Value {
     }
     :working_folder => Wording.path(FilePath.of(:start))
     :home => Wording.path(FilePath.home())
+    :split => Wording.from(paths.map(path => path.parent().tuple_with([path])))
+    :split_extension => Wording.from(paths.map(path => {
+      stem = path.name().mixed_with(FilePath.named("stem"))
+      path.parent().joined(stem).tuple_with([path.mixed_with(FilePath.named("suffix"))])
+    }))
+    :list_names => Wording.from(@names_listed(call))
+    :list_paths => @listed_in(@paths_of(arguments.find(0, "path", Value.literal("."))), call)
+    :glob(is_method: false) => @found_by([arguments.find(0, "pathname", Value.impossible())], call)
+    :glob(is_method: true) => @found_by([subject, pattern], call)
+    :recursive_glob => @found_by([subject, Value.literal("**"), pattern], call)
+    :walk => {
+      tops = @paths_of(arguments.find(0, "top", Value.impossible()))
+      Wording.from(tops.map(top => {
+        inside = top.mixed_with(FilePath.named(call.name))
+        lists = ["folders", "files"].map(kind => inside.mixed_with(FilePath.named(kind)).digest())
+        top.joined(FilePath.named("**")).searched().tuple_with(lists)
+      }))
+    }
   })
+}
+
+fn Walker.names_listed(self, call: Invocation) -> PathSet {
+  // An ingredient counts once, so without this a subfolder would seem to have its parent's names.
+  is_nested =
+    @paths_of(Value.any_of(call.arguments.all())).all.any(path => path.is_made_by(call.name))
+  operation = if is_nested { "{call.name} again" } else { call.name }
+  @named_after(operation, call.arguments.all()).paths.map(path => path.digest())
+}
+
+// Each folder is paired with every name, as it would be if the script joined them itself.
+fn Walker.listed_in(self, folders: PathSet, call: Invocation) -> Wording {
+  Wording.from(folders.pairs(@names_listed(call), (folder, name) => folder.joined(name)))
+}
+
+fn Walker.found_by(self, pattern: [Value], call: Invocation) -> Wording {
+  @listed_in(@joined(Arguments.of(pattern)).paths.map(path => path.searched()), call)
+}
+
+// An item of ordinary data, which may be a tuple that one of the operations above returned.
+fn Walker.item_wording(self, source: Value, key: Value) -> Wording {
+  other = @named_after("[]", [source, key])
+  index = match key.only() {
+    some(:whole(number)) => number
+    else => if key.wording.value == @named_after("USub", [whole(1)]) { -1 } else { return other }
+  }
+
+  tuples = source.wording.paths
+  if tuples.is_blank() or tuples.all.any(tuple => tuple.item(index) is none) { return other }
+  Wording.from(tuples.map(tuple => tuple.item(index) else panic("each has this item")))
 }
 
 fn name_of(path: Wording) -> Wording { path.with_paths(path.paths.map(each => each.name())) }

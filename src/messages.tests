@@ -230,3 +230,71 @@ test "a rename in place needs no folder, even if some names stay" {
   expect findings_in(source).verdict() == :clean
   expect findings_in(source.replace("folder / new", "q / new")).verdict() == :incomplete
 }
+
+// Whether a deletion is announced, in a loop that gives `photo` or `name`.
+fn is_deletion_announced(listing: Str, shown: Str, deleted: Str) -> Bool {
+  source = "import glob\n{listing}\n  print('Would delete', {shown})\n  dry or os.remove({deleted})"
+  verdict = findings_in(source).verdict()
+  expect verdict is :clean | :incomplete
+  verdict is :clean
+}
+
+test "a path from a listing is in the folder that was listed" {
+  listing = each(
+    "for photo in Path('card/raw').iterdir():",
+    "for photo in os.scandir('card/raw'):",
+    "for photo in sorted(Path('card').glob('raw/*.jpg')):",
+    "for photo in glob.glob(os.path.join(glob.escape('card'), 'raw', '*.[jJ]pg')):",
+    "for photo in (Path('card/raw', name) for name in os.listdir('card/raw')):",
+  )
+  for (folder, is_own) in [("card/raw", true), ("card", false), ("backup/raw", false)] {
+    other = "'{folder}/' + os.path.basename(photo)"
+    expect is_deletion_announced(listing, "photo", other) == is_own
+    expect is_deletion_announced(listing, other, "photo") == is_own
+  }
+}
+
+test "a path from a deep listing may be in any folder below" {
+  listing = each(
+    "for photo in Path('card').rglob('*.jpg'):",
+    "for photo in Path('card').glob('????/*.jpg'):",
+    "for photo in map(Path, glob.glob('card/**', recursive=True)):",
+    "for photo in (Path(top, name) for top, _, names in os.walk('card') for name in names):",
+  )
+  own = each("photo.relative_to('card')", "Path(photo.parent.name, photo.name)", "photo.name")
+  expect is_deletion_announced(listing, own, "photo")
+  expect not is_deletion_announced(listing, "'card/' + photo.name", "photo")
+  expect not is_deletion_announced(listing, "photo", "'backup' / photo.relative_to('card')")
+}
+
+test "a path keeps its folder when it's taken apart" {
+  listing = "for photo in glob.glob('card/*.jpg'):"
+  for (folder, is_own) in [("card", true), ("backup", false)] {
+    expect is_deletion_announced(listing, "'{folder}/' + os.path.split(photo)[-1]", "photo")
+      == is_own
+    expect is_deletion_announced(
+      listing,
+      "os.path.splitext(photo)[0] + '.xmp'",
+      "Path('{folder}', Path(photo).stem + '.xmp')",
+    ) == is_own
+    expect is_deletion_announced(
+      listing,
+      "Path(photo).with_suffix('.xmp')",
+      "Path('{folder}', Path(photo).name).with_suffix('.xmp')",
+    ) == is_own
+  }
+}
+
+test "a search that calls itself keeps its folders" {
+  source = """
+    def clean(folder):
+      for entry in folder.iterdir():
+        if entry.is_dir(): clean(entry)
+        elif dry: print('Would delete', entry.relative_to(q))
+        else: entry.unlink()
+    clean(q)
+    """
+  expect findings_in(source).verdict() == :clean
+  expect findings_in(source.replace("entry.unlink", "(q / entry.name).unlink")).verdict()
+    == :incomplete
+}

@@ -118,6 +118,7 @@ fn without_colors(text: Str) -> Text {
 }
 
 fn without_punctuation(word: Str) -> Str {
+  if word.ends_with("??") { return word }  // It's a pattern, such as 20??.
   var end = word.size
   while end > 0 and word[end - 1] is '.' | '!' | '?' | '-' { end -= 1 }
   word[..end]
