@@ -352,3 +352,16 @@ pub fn takes_folder(call: Str) -> Bool {
 }
 
 pub fn has_destination_first(call: Str) -> Bool { call is ".symlink_to" | ".hardlink_to" }
+
+// Most operations may give a text with folders in it just if they're given one.
+pub type Shape = like_inputs | one_name | any_path
+
+pub fn shape_of(operation: Str) -> Shape {
+  match operation {
+    "builtins.input" | "os.getenv" | "os.readlink" | ".read_text" => :any_path
+    "builtins.open" | "io.open" | "codecs.open" | ".open" => :any_path
+    "builtins.len" | "builtins.int" | ".hexdigest" => :one_name
+    "time.strftime" | "datetime.datetime.strftime" => :like_inputs
+    else => if operation.cut('.').0 is "time" | "datetime" { :one_name } else { :like_inputs }
+  }
+}

@@ -101,7 +101,12 @@ fn Walker.named_after(self, operation: Str, inputs: [Value]) -> Wording {
   if inputs.any(input => input.atoms.is_empty()) { return Wording.blank() }
   var others = inputs.map(input => @wording_of(input))
   first = if others.is_empty() { Wording.blank() } else { others.remove(0) }
-  first.derived(operation, others, keeps_cues: catalog.keeps_words(operation))
+  made = first.derived(operation, others, keeps_cues: catalog.keeps_words(operation))
+  match catalog.shape_of(operation) {
+    :like_inputs => made
+    :one_name => Wording.from(made.paths.map(path => path.digest()))
+    :any_path => made.derived(operation, [Wording.typed(operation)])
+  }
 }
 
 fn Walker.wording_of(self, value: Value) -> Wording { @with_contents(value).wording.value }

@@ -118,3 +118,13 @@ fn attribute_wording(owner: Wording, name: Str) -> Wording {
     else => owner.derived(name)
   }
 }
+
+// Most of a library's data, such as a color code, adds nothing to the text that it's put in.
+fn library_wording(dotted_name: Str) -> Wording {
+  match dotted_name {
+    "os.sep" | "os.path.sep" => Wording.literal("/")
+    "os.curdir" => Wording.literal(".")
+    "os.environ" | "sys.stdin" => Wording.typed(dotted_name)
+    else => Wording.blank()
+  }
+}

@@ -298,3 +298,28 @@ test "a search that calls itself keeps its folders" {
   expect findings_in(source.replace("entry.unlink", "(q / entry.name).unlink")).verdict()
     == :incomplete
 }
+
+test "a text from outside the script may have folders in it" {
+  listing = each(
+    "for line in sys.argv[1:]:",
+    "for line in sys.stdin:",
+    "for line in open('list.txt'):",
+    "for line in [os.environ['PHOTO'], input()]:",
+  )
+  expect is_deletion_announced(listing, each("line", "Path(line).name"), "line")
+  expect not is_deletion_announced(listing, "line", "os.path.join('backup', Path(line).name)")
+}
+
+test "a name that's made from a date has no folders" {
+  listing =
+    "import time\nfor new in [time.strftime('%Y', time.localtime(p.stat().st_mtime)) + p.name]:"
+  expect is_deletion_announced(listing, "q / (q / new).name", "q / new")
+}
+
+test "the parts of a path don't stand for it, even if their order isn't known" {
+  listing = "for parts in [['card', p.name]]:"
+  for path in ["'/'.join(parts)", "os.path.join(*parts)"] {
+    expect is_deletion_announced(listing, path, path)
+    expect not is_deletion_announced(listing, path, "Path('backup', p.name)")
+  }
+}

@@ -108,14 +108,23 @@ fn Walker.use_method(edit self, method: Method, call: Invocation) -> Value {
       return @make_sequence(site, "items", @make_container(site, "pair", pair))
     }
     :duplicate => return @duplicate(call)
-    :join => {
-      var wording = @named_after("join", arguments.all())
-      wording.quote(@wording_of(arguments.at(1)))
-      return Value.ordinary(wording)
-    }
+    :join => return Value.ordinary(@joined_texts(receiver, arguments.at(1)))
   }
 
   Value.of(:nothing)
+}
+
+// What str.join makes. If it puts a path together, the parts aren't shown by themselves.
+fn Walker.joined_texts(self, separator: Value, texts: Value) -> Wording {
+  var wording = @named_after("join", [separator, texts])
+  between = @wording_of(separator)
+  if not between.is_slash() and not @wording_of(texts).ends_with_slash() {
+    wording.quote(@wording_of(texts))
+  } else if @tuple_items(texts) is some(items) and not items.is_empty() {
+    wording = Wording.spliced(items.flat_map(item => [Piece.field(between), @piece(item)])[1..])
+  }
+
+  wording
 }
 
 fn Walker.extend(edit self, target: Value, source: Value, site: ExpressionId) {

@@ -198,7 +198,9 @@ fn unknown_attribute(owner: Value, name: Str) -> Value {
 fn library_attribute(dotted_name: Str, name: Str) -> Value {
   whole = "{dotted_name}.{name}"
   if whole == "sys.argv" { return Value([:command_line], Wording.typed(whole)) }
-  if catalog.library_behavior(whole) is some(:data) { return Value.of(:ordinary) }
+  if catalog.library_behavior(whole) is some(:data) {
+    return Value.ordinary(library_wording(whole))
+  }
 
   // A loop can go on taking attributes, and no name in the catalog is this long.
   if whole.count(".") > 4 { Value.of(:unknown) } else { Value.of(:library(whole)) }

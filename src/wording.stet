@@ -195,9 +195,9 @@ pub fn Wording.literal(literal: Str) -> Wording {
   }
 }
 
-fn Wording.is_slash(self) -> Bool { @paths.all == [FilePath.slash()] }
+pub fn Wording.is_slash(self) -> Bool { @paths.all == [FilePath.slash()] }
 
-fn Wording.ends_with_slash(self) -> Bool {
+pub fn Wording.ends_with_slash(self) -> Bool {
   @paths.all.any(path => path.parts.size > 1 and path.parts.last() == :empty)
 }
 
