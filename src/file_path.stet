@@ -132,6 +132,12 @@ pub fn FilePath.is_surely_shown(self) -> Bool {
   @parts.any(part => part is not :folders(_) | :last_folders(_, _))
 }
 
+// The same, without any subfolders at its end that may not be there.
+pub fn FilePath.without_subfolders(self) -> FilePath {
+  last = @parts.find_last_where(part => FilePath.of(part).is_surely_shown()) else return self
+  FilePath { parts: copy @parts[..last + 1] }
+}
+
 // Returns none unless the script settles that the path is inside the base.
 pub fn FilePath.below(self, base: FilePath) -> FilePath? {
   whole = @absolute()
@@ -193,9 +199,10 @@ pub fn FilePath.is_made_by(self, operation: Str) -> Bool {
   ingredients_of(@parts).has(ingredient(operation)[0])
 }
 
-// The folder of what this pattern finds.
-pub fn FilePath.searched(self) -> FilePath {
-  any_depth = Part.folders(ingredients_of(@parts))
+// The folder of what this pattern finds. Its subfolders are named after all the patterns that the
+// search may be given, so they're the same whichever it is.
+pub fn FilePath.searched(self, patterns: [FilePath]) -> FilePath {
+  any_depth = Part.folders(ingredients_of(patterns.flat_map(pattern => pattern.parts)))
   parts =
     @tidied().parts.map(part => if part == :name(ingredient("**")) { any_depth } else { part })
   if parts.last() == any_depth { FilePath { parts } } else { FilePath { parts }.parent() }

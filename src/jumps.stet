@@ -55,7 +55,13 @@ fn Walker.begin_turn(edit self, repetition: Repetition) -> State {
       if item.atoms.is_empty() and not source.atoms.is_empty() { return @leave() }
       finished = copy @state
       @pass_through(@line(target), :loops)
-      @assign(target, item)
+
+      // A loop comes to everything in a list, so the script doesn't pick among those.
+      is_list = item.wording.paths.is_choice and source.atoms.all(atom => atom is :container(_))
+      @assign(
+        target,
+        if is_list { Value(item.atoms.value, item.wording.one_by_one()) } else { item },
+      )
       finished
     }
   }

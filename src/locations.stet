@@ -38,7 +38,7 @@ fn Walker.locate(self, locator: Locator, call: Invocation) -> Value {
     :absolute => wording.with_paths(paths.map(path => path.absolute()))
     :relative => {
       base = @paths_of(arguments.find(1, "start", Value.literal(".")))
-      wording.with_paths(paths.pairs(base, (path, folder) => path.relative_to(folder)))
+      wording.with_paths(relative_paths(paths, base))
     }
     :with_name => {
       name = arguments.find(1, "name", Value.impossible())
@@ -64,11 +64,9 @@ fn Walker.locate(self, locator: Locator, call: Invocation) -> Value {
     :glob(is_method: true) => @found_by([subject, pattern], call)
     :recursive_glob => @found_by([subject, Value.literal("**"), pattern], call)
     :walk => {
-      tops = @paths_of(arguments.find(0, "top", Value.impossible()))
+      tops = @searched([arguments.find(0, "top", Value.impossible()), Value.literal("**")])
       Wording.from(tops.map(top => {
-        inside = top.mixed_with(FilePath.named(call.name))
-        lists = ["folders", "files"].map(kind => inside.mixed_with(FilePath.named(kind)).digest())
-        top.joined(FilePath.named("**")).searched().tuple_with(lists)
+        top.tuple_with(["folders", "files"].map(kind => top.joined(FilePath.named(kind)).digest()))
       }))
     }
   })
@@ -87,8 +85,13 @@ fn Walker.listed_in(self, folders: PathSet, call: Invocation) -> Wording {
   Wording.from(folders.pairs(@names_listed(call), (folder, name) => folder.joined(name)))
 }
 
+fn Walker.searched(self, pattern: [Value]) -> PathSet {
+  patterns = @joined(Arguments.of(pattern)).paths
+  patterns.map(path => path.searched(patterns.all))
+}
+
 fn Walker.found_by(self, pattern: [Value], call: Invocation) -> Wording {
-  @listed_in(@joined(Arguments.of(pattern)).paths.map(path => path.searched()), call)
+  @listed_in(@searched(pattern), call)
 }
 
 // An item of ordinary data, which may be a tuple that one of the operations above returned.
@@ -102,6 +105,22 @@ fn Walker.item_wording(self, source: Value, key: Value) -> Wording {
   tuples = source.wording.paths
   if tuples.is_blank() or tuples.all.any(tuple => tuple.item(index) is none) { return other }
   Wording.from(tuples.map(tuple => tuple.item(index) else panic("each has this item")))
+}
+
+// If each path has a base of its own, as when both come from one option with a default, they're
+// taken to go together.
+fn relative_paths(paths: PathSet, bases: PathSet) -> PathSet {
+  nearest = paths.all.map(path => nearest_base(path, bases))
+  if nearest.has(none) or bases.all.any(base => not nearest.has(base)) {
+    return paths.pairs(bases, (path, base) => path.relative_to(base))
+  }
+
+  paths.map(path => path.relative_to(nearest_base(path, bases) else panic("each has a base")))
+}
+
+fn nearest_base(path: FilePath, bases: PathSet) -> FilePath? {
+  above = bases.all.filter(base => path.below(base) is not none)
+  copy try above.max_by(base => base.absolute().parts.size)
 }
 
 fn name_of(path: Wording) -> Wording { path.with_paths(path.paths.map(each => each.name())) }

@@ -7,17 +7,23 @@ import ./wording { Action, Word, Wording }
 // `if`, and those are absolute. If there are two, they're a source and its destination.
 pub type Files {
   pub readonly each: List<List<FilePath>>,
-  takes_folder: Bool,        // whether the destination may be a folder to put the source in
-  relocated: Set<FilePath>,  // the destinations that keep the name, and may be in another folder
+  touched: List<FilePath>,           // those, and the other paths that are true of a destination
+  relocated: Set<FilePath> = Set(),  // the destinations that keep the name in another folder
+  takes_folder: Bool = false,        // whether the destination may be a folder to put the source in
+  names: Set<FilePath> = Set(),      // the source's
 }
 
 pub fn Files.new(given: [PathSet], takes_folder: Bool = false) -> Files {
   each = given.map(file => absolute_paths(file))
-  Files {
-    each,
-    takes_folder,
-    relocated: if each.size == 2 { relocated(each[0], each[1]) } else { Set() },
+  var touched = each.flatten()
+  [sources, destinations] = each else return Files { each, touched }
+  names = Set.of(sources.map(source => source.name()))
+  for path in destinations {
+    touched.append([path.parent(), path.parent().without_subfolders()])
+    if takes_folder { touched.append(names.map(name => path.joined(name))) }
   }
+
+  Files { each, touched, relocated: relocated(sources, destinations), takes_folder, names }
 }
 
 // An empty text names no file.
@@ -45,7 +51,8 @@ data Mention { path: FilePath, reading: Size }
 pub type Message {
   wording: Wording,
   readings: Set<PathSet> = Set(),
-  repeated: Set<Size> = Set(),  // the readings that come more than once in a run of words
+  repeated: Set<Size> = Set(),          // the readings that come more than once in a run of words
+  words: Map<Size, Set<Size>> = Map(),  // for each single word, the readings that end with it
   by_name: Map<Part, List<Mention>> = Map(),
 }
 
@@ -74,10 +81,12 @@ pub fn Message.new(take wording: Wording) -> Message {
   for run in runs {
     var seen = Set<Size>()
     for position in 0..run.size {
-      for reading in readings(run[..position + 1]) {
-        id = message.add(reading)
+      ids = readings(run[..position + 1]).map(reading => message.add(reading))
+      for id in ids {
         if not seen.add(id) { message.repeated.add(id) }
       }
+
+      if not run[position].is_phrase { message.words.get_or_insert(ids[0], Set()).extend(ids) }
     }
   }
 
@@ -103,18 +112,58 @@ fn Message.mentions_of(self, file: FilePath) -> List<Mention> {
 }
 
 // One message, as it bears on one change.
-type Comparison { message: read Message, files: read Files }
+type Comparison {
+  message: read Message,
+  files: read Files,
+  own: Set<FilePath>,  // the message's paths that stand for something that the change touches
+}
 
-fn Comparison.shows(self, file: FilePath) -> Bool { not @message.mentions_of(file).is_empty() }
+fn Comparison.new(message: Message, files: Files) -> Comparison {
+  own = files.touched.flat_map(file => message.mentions_of(file).map(mention => mention.path))
+  Comparison { message, files, own: Set.of(own) }
+}
+
+// Whether the message shows a file of this name in a folder that the change doesn't touch.
+fn Comparison.shows_elsewhere(self, file: FilePath) -> Bool {
+  namesakes = @message.by_name.get(key_of(file)) else return false
+  namesakes.any(stray => {
+    longer = @message.words.get(stray.reading) else return false
+    stray.path.parts.size > 1
+      and not namesakes.any(other => longer.has(other.reading) and @own.has(other.path))
+  })
+}
+
+// If the script picks among several paths here, each of those that matter has to be the change's
+// own.
+fn Comparison.is_settled(self, mention: Mention, matters: fn(FilePath) -> Bool) -> Bool {
+  reading = @message.readings.key_at(mention.reading)
+  not reading.is_choice
+    or reading.all.map(path => path.tidied()).all(path => @own.has(path) or not matters(path))
+}
+
+fn Comparison.mentions_of(self, file: FilePath) -> List<Mention> {
+  @message.mentions_of(file).filter(mention => {
+    leaves_out_folders = mention.path.parts.size == 1 and mention.path.absolute() != file
+    @is_settled(mention, path => key_of(path) == key_of(file))
+      and not (leaves_out_folders and @shows_elsewhere(file))
+  })
+}
+
+fn Comparison.shows(self, file: FilePath) -> Bool { not @mentions_of(file).is_empty() }
 
 // Whether a path that stands for the folder tells anything about it.
 fn tells_of(shown: FilePath, folder: FilePath) -> Bool {
   shown.is_surely_shown() or shown.absolute() == folder
 }
 
+fn Comparison.shows_folder(self, folder: FilePath) -> Bool {
+  @mentions_of(folder)
+    .any(mention => tells_of(mention.path, folder) and @is_settled(mention, _ => true))
+}
+
 // The old path may end in the same folders, and can't count for both.
 fn Comparison.shows_new_path(self, destination: FilePath, old_paths: Set<Size>) -> Bool {
-  @message.mentions_of(destination).any(new => {
+  @mentions_of(destination).any(new => {
     tells_of(new.path.parent(), destination.parent())
       and (@message.repeated.has(new.reading) or old_paths.any(reading => reading != new.reading))
   })
@@ -123,13 +172,11 @@ fn Comparison.shows_new_path(self, destination: FilePath, old_paths: Set<Size>) 
 // The subfolders that a deep listing found may be left to a relative path, as in "copy 2020/a.jpg
 // to backup".
 fn Comparison.shows_folder_of(self, destination: FilePath) -> Bool {
-  var folders = [destination.parent()].list()
-  for mention in @message.mentions_of(destination) {
-    rest = destination.parts.strip_suffix(mention.path.parts) else continue
-    if not mention.path.parent().is_surely_shown() { folders.push_unique(FilePath { parts: rest }) }
-  }
-
-  folders.any(folder => @message.mentions_of(folder).any(mention => tells_of(mention.path, folder)))
+  if @shows_elsewhere(destination) { return false }
+  top = destination.parent().without_subfolders()
+  @shows_folder(destination.parent())
+    or (@shows_folder(top)
+      and @mentions_of(destination).any(mention => top.joined(mention.path) == destination))
 }
 
 fn Comparison.shows_destination(self, path: FilePath, old_paths: Set<Size>) -> Bool {
@@ -137,14 +184,14 @@ fn Comparison.shows_destination(self, path: FilePath, old_paths: Set<Size>) -> B
     return @shows_new_path(path, old_paths) or @shows_folder_of(path)
   }
 
-  @shows(path)
-    or (@files.takes_folder
-      and @files.each[0].any(source => @shows_new_path(path.joined(source.name()), old_paths)))
+  if not @files.takes_folder { return @shows(path) }
+  @mentions_of(path).any(mention => @is_settled(mention, _ => true))
+    or @files.names.any(name => @shows_new_path(path.joined(name), old_paths))
 }
 
 // For each of the files, those of its paths that the message shows.
 pub fn Message.shown(self, files: Files) -> List<List<FilePath>> {
-  comparison = Comparison { message: self, files }
+  comparison = Comparison(self, files)
   [sources, destinations] =
     files.each else return files.each.map(paths => paths.filter(path => comparison.shows(path)))
 

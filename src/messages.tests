@@ -323,3 +323,57 @@ test "the parts of a path don't stand for it, even if their order isn't known" {
     expect not is_deletion_announced(listing, path, "Path('backup', p.name)")
   }
 }
+
+test "a bare name doesn't make up for a path in the wrong folder" {
+  real = "os.remove(Path('backup', p.name))"
+  expect is_announced("print('delete', p.name)", real)
+  expect not is_announced("print('delete', p.name, 'at', p)", real)
+  expect is_announced("print('delete', Path('backup', p.name), 'and keep', p)", real)
+
+  move = "os.rename(p, Path('library', 'My Photos', p.name))"
+  expect is_announced("print(f'\{p.name} -> library/My Photos/\{p.name}')", move)
+  expect not is_announced("print(p, '->', Path('library', p.name), 'in My Photos')", move)
+}
+
+test "a message doesn't match if it may show another folder instead" {
+  choice = "folder = Path('keepers' if maybe else 'trash'); "
+  message =
+    choice + each("print('move', p, 'to', folder)", "print('move', p, 'to', folder / p.name)")
+  expect is_announced(
+    message,
+    choice + each("shutil.move(p, folder)", "shutil.move(p, folder / p.name)"),
+  )
+  expect not is_announced(message, each("shutil.move(p, 'trash')", "p.rename('trash/' + p.name)"))
+  expect not is_announced("print('move', p, 'to keepers')", choice + "p.rename(folder / p.name)")
+}
+
+test "a loop over folders shows each of them" {
+  listing = "for folder in ['card', 'backup']:"
+  expect is_deletion_announced(listing, "Path(folder, 'a')", each("'card/a'", "folder + '/a'"))
+  expect not is_deletion_announced(listing, "'card/a'", "folder + '/a'")
+
+  // The names come from both folders, and only one's are deleted where they were found.
+  nested = listing + "\n for name in os.listdir(folder):"
+  expect is_deletion_announced(nested, "Path(folder, name)", "folder + '/' + name")
+  expect not is_deletion_announced(nested, "Path(folder, name)", "'card/' + name")
+}
+
+test "a folder with a default can be shown in any of the usual ways" {
+  message = each(
+    "photo, target",
+    "photo.name, target.parent",
+    "photo.relative_to(card), library",
+    "photo.parent / photo.name, target",
+    "card / photo.relative_to(card), library.resolve() / photo.relative_to(card)",
+  )
+  source = """
+    card, library = Path(input('card') or '.'), Path(input('library') or 'library')
+    for photo in card.rglob('*.jpg'):
+      target = library / photo.relative_to(card)
+      print('Would copy', {message})
+      dry or shutil.copy(photo, target)
+    """
+  expect findings_in(source).verdict() == :clean
+  expect findings_in(source.replace("(photo, target)", "(photo, q / photo.name)")).verdict()
+    == :incomplete
+}

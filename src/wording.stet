@@ -60,6 +60,8 @@ pub fn Wording.with_paths(self, take paths: PathSet) -> Wording {
   Wording { paths, cues: @cues.filter(cue => cue is not :spaces) }
 }
 
+pub fn Wording.one_by_one(self) -> Wording { Wording { ..self, paths: @paths.one_by_one() } }
+
 // Adds another way that the value may have been made.
 pub fn Wording.include(edit self, other: Wording) {
   if @paths.is_blank() {
