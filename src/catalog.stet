@@ -42,6 +42,7 @@ pub type Locator =
   | with_name
   | restyled  // another name in the same folder, which is made from the old one
   | working_folder
+  | change_folder
   | home
   | split
   | split_extension
@@ -155,7 +156,7 @@ const harmless: List<(Behavior, Text, Text)> = [
   (:data, "os.", "environ sep linesep name curdir path.sep"),
   (:data, "sys.", "stdin platform version version_info maxsize"),
   (:data, "string.", "ascii_letters ascii_lowercase ascii_uppercase digits punctuation whitespace"),
-  (:computes, "os.", "stat lstat chdir getpid cpu_count readlink"),
+  (:computes, "os.", "stat lstat getpid cpu_count readlink"),
   (:consults, "os.", "getenv"),
   (:tests, "os.", "access path.exists path.lexists path.isfile path.isdir path.islink"),
   (:tests, "os.path.", "isabs samefile"),
@@ -195,6 +196,7 @@ const locating: List<(Behavior, Text, Text)> = [
   (:locates(:with_name), ".", "with_name"),
   (:locates(:restyled), ".", "with_suffix with_stem"),
   (:locates(:working_folder), "", "os.getcwd pathlib.Path.cwd"),
+  (:locates(:change_folder), "", "os.chdir"),
   (:locates(:home), "", "pathlib.Path.home"),
   (:locates(:split), "", "os.path.split"),
   (:locates(:split_extension), "", "os.path.splitext"),
@@ -350,6 +352,8 @@ pub fn keeps_words(operation: Str) -> Bool {
 pub fn takes_folder(call: Str) -> Bool {
   call is "shutil.move" | "shutil.copy" | "shutil.copy2" | ".move_into" | ".copy_into"
 }
+
+pub fn makes_symbolic_link(call: Str) -> Bool { call is "os.symlink" | ".symlink_to" }
 
 pub fn has_destination_first(call: Str) -> Bool { call is ".symlink_to" | ".hardlink_to" }
 

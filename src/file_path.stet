@@ -153,8 +153,13 @@ pub fn FilePath.relative_to(self, base: FilePath) -> FilePath {
   FilePath { parts: [rest] + name }
 }
 
+// Whether this is all of the file's path, from one of the folders.
+pub fn FilePath.leads_to(self, file: FilePath, folders: [FilePath]) -> Bool {
+  folders.any(folder => folder.joined(self) == file)
+}
+
 // Whether a message that shows this tidy path may be taken to mean the file, which is absolute.
-pub fn FilePath.stands_for(self, file: FilePath) -> Bool {
+pub fn FilePath.stands_for(self, file: FilePath, working_folders: [FilePath]) -> Bool {
   // **Only the file's own folders.** All that follows the first part is the end of the file's path.
   claim if result and @parts[0] is not :here | :up { file.parts.ends_with(@parts[1..]) }
 
@@ -162,7 +167,7 @@ pub fn FilePath.stands_for(self, file: FilePath) -> Bool {
   claim if @parts.first() is some(:name(_)) { result == file.parts.ends_with(@parts) }
 
   match @parts.first() else return false {
-    :here | :up => @absolute() == file
+    :here | :up => @leads_to(file, working_folders)
     :empty | :start => self == file
     :name(_) | :folders(_) | :then(_) => file.parts.ends_with(@parts)
     :last_folder(of) | :last_folders(of, _) => {

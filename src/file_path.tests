@@ -15,7 +15,9 @@ fn path(text: Str) -> FilePath {
   whole
 }
 
-fn is_shown(file: Str, shown: FilePath) -> Bool { shown.tidied().stands_for(path(file).absolute()) }
+fn is_shown(file: Str, shown: FilePath) -> Bool {
+  shown.tidied().stands_for(path(file).absolute(), [FilePath.of(:start)])
+}
 
 test "a path may leave out leading folders, and nothing else" {
   file = "library/2020/a"
@@ -46,7 +48,7 @@ test "a path is its parent and its name" {
 
 test "a typed path may have folders" {
   expect is_shown("$", path("$").name())
-  expect not path("$").stands_for(path("backup").joined(path("$").name()).absolute())
+  expect not path("$").stands_for(path("backup").joined(path("$").name()).absolute(), [])
   expect is_shown("$", path("$").parent().name().joined(path("$").name()))
   expect path("old_").followed_by(path("$")).name() != path("$").name()
 }

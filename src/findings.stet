@@ -1,5 +1,5 @@
 // What the two runs through a script found, and the verdict on it.
-import ./catalog
+import ./file_path { FilePath }
 import ./mentions { Files, Message }
 import ./path_set { PathSet }
 import ./wording { Action }
@@ -16,10 +16,11 @@ pub data Change {
   call: Text,
   action: Action,
   files: List<PathSet>,  // a source comes before its destination
+  working_folder: PathSet = PathSet.of(FilePath.of(:start)),
   route: Route,
 }
 
-fn Change.affected(self) -> Files { Files(@files, catalog.takes_folder(@call.trim_suffix("()"))) }
+fn Change.affected(self) -> Files { Files(@files, @working_folder, @call.trim_suffix("()")) }
 
 // A call, or something else that may run code, whose effect on files isn't known.
 pub data Unrecognized { line: Size, what: Text, route: Route }

@@ -18,14 +18,22 @@ fn Walker.joined(self, arguments: Arguments) -> Wording {
     parts.push(each)
   }
 
-  for part in parts {
-    paths = paths.pairs(part, (folder, inner) => folder.joined(inner))
-  }
+  for part in parts { paths = paths.joined(part) }
 
   @wording_of(arguments.from(0).last() else Value.impossible()).with_paths(paths)
 }
 
-fn Walker.locate(self, locator: Locator, call: Invocation) -> Value {
+// The working folder is kept as a variable, which only os.chdir sets.
+fn working_folder_slot() -> Slot { Slot { owner: top_frame, name: ".working folder" } }
+
+fn Walker.working_folder(edit self) -> PathSet {
+  value = @read(working_folder_slot())
+  var folders = value.wording.paths
+  if value.atoms.has(:unset) { folders.include(PathSet.of(FilePath.of(:start))) }
+  folders
+}
+
+fn Walker.locate(edit self, locator: Locator, call: Invocation) -> Value {
   arguments = call.arguments
   subject = arguments.find(0, "path", Value.impossible())
   pattern = arguments.find(1, "pattern", Value.impossible())
@@ -35,7 +43,7 @@ fn Walker.locate(self, locator: Locator, call: Invocation) -> Value {
     :join => @joined(arguments)
     :name => name_of(wording)
     :parent => parent_of(wording)
-    :absolute => wording.with_paths(paths.map(path => path.absolute()))
+    :absolute => wording.with_paths(@working_folder().joined(paths))
     :relative => {
       base = @paths_of(arguments.find(1, "start", Value.literal(".")))
       wording.with_paths(relative_paths(paths, base))
@@ -51,7 +59,11 @@ fn Walker.locate(self, locator: Locator, call: Invocation) -> Value {
         paths.pairs(style.paths, (path, more) => path.parent().joined(path.mixed_with(more).name()))
       )
     }
-    :working_folder => Wording.path(FilePath.of(:start))
+    :working_folder => Wording.from(@working_folder())
+    :change_folder => {
+      @write(working_folder_slot(), Value.ordinary(Wording.from(@working_folder().joined(paths))))
+      Wording.blank()
+    }
     :home => Wording.path(FilePath.home())
     :split => Wording.from(paths.map(path => path.parent().tuple_with([path])))
     :split_extension => Wording.from(paths.map(path => {
@@ -82,7 +94,7 @@ fn Walker.names_listed(self, call: Invocation) -> PathSet {
 
 // Each folder is paired with every name, as it would be if the script joined them itself.
 fn Walker.listed_in(self, folders: PathSet, call: Invocation) -> Wording {
-  Wording.from(folders.pairs(@names_listed(call), (folder, name) => folder.joined(name)))
+  Wording.from(folders.joined(@names_listed(call)))
 }
 
 fn Walker.searched(self, pattern: [Value]) -> PathSet {

@@ -1,4 +1,5 @@
 // The paths that a message shows, and which of a change's files they stand for.
+import ./catalog
 import ./file_path { FilePath, Part }
 import ./path_set { PathSet }
 import ./wording { Action, Word, Wording }
@@ -7,29 +8,40 @@ import ./wording { Action, Word, Wording }
 // `if`, and those are absolute. If there are two, they're a source and its destination.
 pub type Files {
   pub readonly each: List<List<FilePath>>,
-  touched: List<FilePath>,           // those, and the other paths that are true of a destination
+  working_folders: List<FilePath>,
+  touched: List<FilePath>,  // the files, and the other paths that are true of a destination
   relocated: Set<FilePath> = Set(),  // the destinations that keep the name in another folder
-  takes_folder: Bool = false,        // whether the destination may be a folder to put the source in
-  names: Set<FilePath> = Set(),      // the source's
+  names: Set<FilePath> = Set(),  // the source's, if the destination may be a folder to put it in
+  link_folders: Set<FilePath> = Set(),  // the destination's, if it's a symbolic link
 }
 
-pub fn Files.new(given: [PathSet], takes_folder: Bool = false) -> Files {
-  each = given.map(file => absolute_paths(file))
-  var touched = each.flatten()
-  [sources, destinations] = each else return Files { each, touched }
-  names = Set.of(sources.map(source => source.name()))
+pub fn Files.new(given: [PathSet], working_folder: PathSet, call: Str) -> Files {
+  working_folders = working_folder.all
+  each = given.map(file => absolute_paths(file, working_folders))
+  var files = Files { each, working_folders, touched: each.flatten() }
+  [sources, destinations] = each else return files
+  files.relocated = relocated(sources, destinations)
+  if catalog.takes_folder(call) { files.names = Set.of(sources.map(source => source.name())) }
+  if catalog.makes_symbolic_link(call) { files.link_folders = folders_of(destinations) }
   for path in destinations {
-    touched.append([path.parent(), path.parent().without_subfolders()])
-    if takes_folder { touched.append(names.map(name => path.joined(name))) }
+    files.touched.append([path.parent(), path.parent().without_subfolders()])
+    files.touched.append(files.names.map(name => path.joined(name)))
   }
 
-  Files { each, touched, relocated: relocated(sources, destinations), takes_folder, names }
+  files
 }
 
 // An empty text names no file.
-fn absolute_paths(file: PathSet) -> List<FilePath> {
+fn absolute_paths(file: PathSet, folders: [FilePath]) -> List<FilePath> {
   paths = file.all.filter(path => path.parts != [Part.empty])
-  Set.of(paths.map(path => path.absolute())).into_list()
+  Set.of(paths.flat_map(path => folders.map(folder => folder.joined(path)))).into_list()
+}
+
+// The source of a symbolic link is given relative to the link.
+fn Files.is_meant(self, file: FilePath, shown: FilePath) -> Bool {
+  shown.stands_for(file, @working_folders) or @link_folders.any(folder => {
+    @each[0].has(file) and shown.relative_to(folder).leads_to(file, @working_folders)
+  })
 }
 
 fn folders_of(paths: [FilePath]) -> Set<FilePath> { Set.of(paths.map(path => path.parent())) }
@@ -56,7 +68,7 @@ pub type Message {
   by_name: Map<Part, List<Mention>> = Map(),
 }
 
-// A path can only stand for one that has the same key.
+// A path that ends with a name can only stand for a file of that name.
 fn key_of(path: FilePath) -> Part {
   if path.parts.last() is some(:name(name)) { :name(name) } else { :empty }
 }
@@ -99,6 +111,7 @@ fn Message.add(edit self, reading: PathSet) -> Size {
   @readings.add(reading)
   for written in reading.all {
     path = written.tidied()
+    if path.parts.is_empty() { continue }
     @by_name.get_or_insert(key_of(path), []).push(Mention { path, reading: id })
   }
 
@@ -107,8 +120,15 @@ fn Message.add(edit self, reading: PathSet) -> Size {
 
 pub fn Message.announces(self, action: Action) -> Bool { @wording.announces(action) }
 
-fn Message.mentions_of(self, file: FilePath) -> List<Mention> {
-  @by_name.get(key_of(file))?.filter(mention => mention.path.stands_for(file)) else []
+fn Message.mentions_of(self, file: FilePath, files: Files) -> List<Mention> {
+  var found = List<Mention>()
+  for key in [key_of(file), Part.empty] {
+    for mention in @by_name.get(key) else continue {
+      if files.is_meant(file, mention.path) { found.push(mention) }
+    }
+  }
+
+  found
 }
 
 // One message, as it bears on one change.
@@ -119,7 +139,9 @@ type Comparison {
 }
 
 fn Comparison.new(message: Message, files: Files) -> Comparison {
-  own = files.touched.flat_map(file => message.mentions_of(file).map(mention => mention.path))
+  own = files.touched.flat_map(
+    file => message.mentions_of(file, files).map(mention => mention.path)
+  )
   Comparison { message, files, own: Set.of(own) }
 }
 
@@ -142,8 +164,9 @@ fn Comparison.is_settled(self, mention: Mention, matters: fn(FilePath) -> Bool) 
 }
 
 fn Comparison.mentions_of(self, file: FilePath) -> List<Mention> {
-  @message.mentions_of(file).filter(mention => {
-    leaves_out_folders = mention.path.parts.size == 1 and mention.path.absolute() != file
+  @message.mentions_of(file, @files).filter(mention => {
+    leaves_out_folders =
+      mention.path.parts.size == 1 and not mention.path.leads_to(file, @files.working_folders)
     @is_settled(mention, path => key_of(path) == key_of(file))
       and not (leaves_out_folders and @shows_elsewhere(file))
   })
@@ -152,19 +175,19 @@ fn Comparison.mentions_of(self, file: FilePath) -> List<Mention> {
 fn Comparison.shows(self, file: FilePath) -> Bool { not @mentions_of(file).is_empty() }
 
 // Whether a path that stands for the folder tells anything about it.
-fn tells_of(shown: FilePath, folder: FilePath) -> Bool {
-  shown.is_surely_shown() or shown.absolute() == folder
+fn Comparison.tells_of(self, shown: FilePath, folder: FilePath) -> Bool {
+  shown.is_surely_shown() or shown.leads_to(folder, @files.working_folders)
 }
 
 fn Comparison.shows_folder(self, folder: FilePath) -> Bool {
   @mentions_of(folder)
-    .any(mention => tells_of(mention.path, folder) and @is_settled(mention, _ => true))
+    .any(mention => @tells_of(mention.path, folder) and @is_settled(mention, _ => true))
 }
 
 // The old path may end in the same folders, and can't count for both.
 fn Comparison.shows_new_path(self, destination: FilePath, old_paths: Set<Size>) -> Bool {
   @mentions_of(destination).any(new => {
-    tells_of(new.path.parent(), destination.parent())
+    @tells_of(new.path.parent(), destination.parent())
       and (@message.repeated.has(new.reading) or old_paths.any(reading => reading != new.reading))
   })
 }
@@ -184,7 +207,7 @@ fn Comparison.shows_destination(self, path: FilePath, old_paths: Set<Size>) -> B
     return @shows_new_path(path, old_paths) or @shows_folder_of(path)
   }
 
-  if not @files.takes_folder { return @shows(path) }
+  if @files.names.is_empty() { return @shows(path) }
   @mentions_of(path).any(mention => @is_settled(mention, _ => true))
     or @files.names.any(name => @shows_new_path(path.joined(name), old_paths))
 }
@@ -195,7 +218,8 @@ pub fn Message.shown(self, files: Files) -> List<List<FilePath>> {
   [sources, destinations] =
     files.each else return files.each.map(paths => paths.filter(path => comparison.shows(path)))
 
-  old_paths = Set.of(sources.flat_map(path => @mentions_of(path).map(mention => mention.reading)))
+  old_paths =
+    Set.of(sources.flat_map(path => @mentions_of(path, files).map(mention => mention.reading)))
   [
     sources.filter(path => comparison.shows(path)),
     destinations.filter(path => comparison.shows_destination(path, old_paths)),

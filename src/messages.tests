@@ -377,3 +377,20 @@ test "a folder with a default can be shown in any of the usual ways" {
   expect findings_in(source.replace("(photo, target)", "(photo, q / photo.name)")).verdict()
     == :incomplete
 }
+
+test "a relative path is in the working folder of the moment" {
+  listing = "os.chdir('card')\nfor photo in Path('.').glob('*'):"
+  expect is_deletion_announced(listing, each("photo", "'card' / photo", "photo.resolve()"), "photo")
+  expect not is_deletion_announced(listing, "'backup' / photo", "photo")
+  expect not is_announced(
+    "print('delete', Path('a').resolve())",
+    "os.chdir('backup'); os.remove('a')",
+  )
+  expect is_announced("print('move', p, '.')", "os.chdir('backup'); shutil.move(p, '.')")
+}
+
+test "a symbolic link may be given its source relative to itself" {
+  real = "os.symlink(os.path.relpath('card/a', 'album'), 'album/a')"
+  expect is_announced("print('link card/a album/a')", real)
+  expect not is_announced("print('link backup/a album/a')", real)
+}

@@ -68,6 +68,10 @@ pub fn PathSet.pairs(self, other: PathSet, combine: fn(FilePath, FilePath) -> Fi
   @remade(other, paths, @all.size > 1 and other.all.size > 1)
 }
 
+pub fn PathSet.joined(self, other: PathSet) -> PathSet {
+  @pairs(other, (folder, inner) => folder.joined(inner))
+}
+
 // Adds two texts together. One of which nothing is known, such as a color code, adds nothing.
 pub fn PathSet.followed_by(self, other: PathSet) -> PathSet {
   if @is_blank() { return other }

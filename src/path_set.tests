@@ -6,7 +6,7 @@ fn either(words: [Text]) -> PathSet {
   paths
 }
 
-fn join(left: PathSet, right: PathSet) -> PathSet { left.pairs(right, (a, b) => a.joined(b)) }
+fn join(left: PathSet, right: PathSet) -> PathSet { left.joined(right) }
 
 type Step = append(Bool) | prepend(Bool) | parent | own_name | extend | rewrite | twice
 
@@ -40,7 +40,7 @@ test "merged paths keep their names, and the folders that they share" {
   paths = join(join(join(folders, folders), named("raw")), either(["a", "b"]))
   expect paths.all.size == 2
   shown = join(named("raw"), named(each("a", "b"))).all[0]
-  expect paths.all.any(path => shown.stands_for(path.absolute()))
+  expect paths.all.any(path => shown.stands_for(path.absolute(), []))
 }
 
 test "a set is a choice unless a loop comes to each of its paths" {

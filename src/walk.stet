@@ -159,7 +159,9 @@ fn Walker.note_unrecognized(edit self, site: ExpressionId, what: Str) {
 
 fn Walker.note_change(edit self, site: ExpressionId, call: Str, action: Action, files: [PathSet]) {
   if not @state.is_reachable { return }
-  found = Change { line: @line(site), call, action, files, route: @state.route }
+  working_folder = @working_folder()
+  found = Change { line: @line(site), call, action, files, working_folder, route: @state.route }
   edit change = @notes.changes.get_or_insert((@spot(site), call), found)
+  change.working_folder.include(working_folder)
   for index, file in files { change.files[index].include(file) }
 }

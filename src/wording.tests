@@ -2,7 +2,9 @@ import ./mentions { Files, Message }
 
 // Whether the message shows at least one of the paths that the file may have.
 fn Wording.mentions(self, file: Wording) -> Bool {
-  not Message(self).shown(Files([file.paths]))[0].is_empty()
+  not Message(self)
+    .shown(Files([file.paths], PathSet.of(FilePath.of(:start)), "os.remove"))[0]
+    .is_empty()
 }
 
 // Whether each path that the file may have is shown by one of the messages.
