@@ -181,6 +181,17 @@ fn FilePath.has_folders(self) -> Bool {
   @parts.size > 1 or @parts.any(part => part is :folders(_) | :last_folders(_, _) | :start)
 }
 
+// Whether the other is one of its folders, or several in a row.
+pub fn FilePath.has_folder(self, other: FilePath) -> Bool {
+  wanted = other.tidied().parts.filter(part => part is not :empty | :here)
+  folders = @parent().parts
+  for at in 0..folders.size {
+    if not wanted.is_empty() and folders[at..].starts_with(wanted) { return true }
+  }
+
+  false
+}
+
 fn FilePath.name_ingredients(self) -> Ingredients {
   if @tidied().parts.all(part => part is :empty | :here) {
     []

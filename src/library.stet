@@ -34,6 +34,10 @@ fn Walker.perform(edit self, behavior: Behavior, call: Invocation) -> Value {
     :converts_to_bool => arguments.at(0).negated().negated()
     :inspects => Value.of(:unknown)
     :tests => Value.undecided()
+    :same_name
+      if call.name == "builtins.format"
+        and arguments.at(1).exact_text().map(spec => templates.is_date_format(spec)) == true =>
+          @formatted_date(arguments.all())
     :same_name => Value.ordinary(@wording_of(arguments.at(0)))
     :locates(:walk) => @locate(:walk, call).or_else(@hand_over(arguments.all(), call))
     :locates(locator) => @locate(locator, call)
@@ -64,7 +68,7 @@ fn Walker.perform(edit self, behavior: Behavior, call: Invocation) -> Value {
         or (arguments.is_exact()
           and arguments.positional.size == 1
           and not arguments.keywords.has("target"))
-      if is_harmless { @computed(call) } else { @change(call, :rename, "self target") }
+      if is_harmless { @replaced(call) } else { @change(call, :rename, "self target") }
     }
     :exits => {
       _ = @leave()

@@ -106,6 +106,19 @@ fn Walker.found_by(self, pattern: [Value], call: Invocation) -> Wording {
   @listed_in(@searched(pattern), call)
 }
 
+// Replacing one of a path's folders with another leaves its name as it was.
+fn Walker.replaced(self, call: Invocation) -> Value {
+  paths = @paths_of(call.arguments.at(0))
+  replaced = @paths_of(call.arguments.at(1))
+  if not paths.all.any(path => replaced.all.any(folder => path.has_folder(folder))) {
+    return @computed(call)
+  }
+
+  edits = @named_after(call.name, call.arguments.from(1)).paths
+  moved = paths.pairs(edits, (path, change) => path.mixed_with(change).parent().joined(path.name()))
+  Value.ordinary(Wording.from(moved))
+}
+
 // An item of ordinary data, which may be a tuple that one of the operations above returned.
 fn Walker.item_wording(self, source: Value, key: Value) -> Wording {
   other = @named_after("[]", [source, key])

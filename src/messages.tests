@@ -394,3 +394,31 @@ test "a symbolic link may be given its source relative to itself" {
   expect is_announced("print('link card/a album/a')", real)
   expect not is_announced("print('link backup/a album/a')", real)
 }
+
+test "two formats of one date are two folders" {
+  real = "os.rename(p, q / day.strftime('%Y') / p.name)"
+  folder = each("f'\{day:%Y}'", "'\{:%Y}'.format(day)", "format(day, '%Y')")
+  source = """
+    import datetime
+    day = datetime.date.today()
+    print('move', p, 'to', q / {folder})
+    dry or {real}
+    """
+  expect findings_in(source).verdict() == :clean
+  expect findings_in(source.replace("strftime('%Y')", "strftime('%m')")).verdict() == :incomplete
+}
+
+test "a template shows only the attribute that it names" {
+  real = "p.rename(q / p.name)"
+  expect is_announced("print('move \{0.name} to \{1.parent!s:>9}'.format(p, q / p.name))", real)
+  expect not is_announced("print('move \{0} to \{1.name}'.format(p, q / p.name))", real)
+}
+
+test "replacing a folder in a path keeps the name" {
+  paths = "old = 'card/' + p.name; new = old.replace('card', 'library'); "
+  real = paths + "os.rename(old, new)"
+  names = paths + "print(Path(old).name, '->', Path(new).name)"
+  expect is_announced(paths + "print(old, '->', new)", real)
+  expect not is_announced(names, real)
+  expect is_announced(names.replace("('card'", "('.jpeg'"), real.replace("('card'", "('.jpeg'"))
+}

@@ -1,12 +1,13 @@
 // Operators, and the ways of building a text.
 part of walk
 
-// The symbol of `a += b` is "+=".
+// The symbol of `a += b` is "+=", and that of a field such as {day:%Y} is "date".
 fn Walker.operate(edit self, symbol: Str, operands: [Value], site: ExpressionId) -> Value {
   if symbol == "f" {
     return Value.ordinary(Wording.spliced(operands.map(part => @piece(part))))
   }
 
+  if symbol == "date" { return @formatted_date(operands) }
   if operands.any(operand => operand.atoms.is_empty()) { return Value.impossible() }
   if symbol.trim_suffix("=") == "%" and operands[0].atoms.all(is_data) {
     return @percent_format(operands[0], operands[1])
@@ -66,11 +67,26 @@ fn Walker.percent_format(self, template: Value, filling: Value) -> Value {
 }
 
 fn Walker.filled_in(self, parts: [templates.Part], arguments: Arguments) -> Wording {
-  Wording.spliced(parts.map(part => match part {
-    :literal(text) => Piece.literal(text)
-    :position(index) => @piece(arguments.at(index))
-    :keyword(name) => @piece(arguments.keyword(name))
-  }))
+  var pieces = List<Piece>(), field = Value.impossible()
+  for part in parts {
+    if part is :attribute(_) | :date_format(_) { _ = pieces.pop() }
+    field = match part {
+      :literal(text) => Value.literal(text)
+      :position(index) => arguments.at(index)
+      :keyword(name) => arguments.keyword(name)
+      :attribute(name) => Value.ordinary(attribute_wording(@wording_of(field), name))
+      :date_format(format) => @formatted_date([field, Value.literal(format)])
+    }
+
+    pieces.push(@piece(field))
+  }
+
+  Wording.spliced(pieces)
+}
+
+// Two formats of one date may be two folders, such as its year and its month.
+fn Walker.formatted_date(self, date_and_format: [Value]) -> Value {
+  Value.ordinary(@named_after(".strftime", date_and_format))
 }
 
 // What a method of containers or texts does. Its receiver is the first argument.

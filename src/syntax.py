@@ -257,6 +257,9 @@ class Reader:
         return self.add(Form.operation("f", self.values(node.values)))
 
     def FormattedValue(self, node):
+        match node.format_spec:
+            case ast.JoinedStr([ast.Constant(spec) as constant]) if "%" in spec[:-1]:
+                return self.add(Form.operation("date", self.values([node.value, constant])))
         if node.format_spec is None or not has_effects(node.format_spec):
             return self.value(node.value)
         value, again = self.kept(self.value(node.value))

@@ -1,6 +1,14 @@
 // Splits the templates of Python's % operator and str.format into their texts and their fields.
 
-pub type Part = literal(Text) | position(Size) | keyword(Text)
+pub type Part =
+  | literal(Text)
+  | position(Size)
+  | keyword(Text)
+  // These two apply to the field before them, as in {0.parent} and {0:%Y}.
+  | attribute(Text)
+  | date_format(Text)
+
+pub fn is_date_format(spec: Str) -> Bool { spec.trim_suffix("%").has('%') }
 
 const percent_options = ascii_set("#0123456789-+ .*hlL")
 const field_name_ends = ascii_set(".[!:")
@@ -47,6 +55,9 @@ pub fn brace_parts(template: Str) -> List<Part> {
       parts.push(:keyword(name))
     }
 
+    (access, spec) = field[name.size..].cut(':')
+    for attribute in access.cut('!').0.split('.').list()[1..] { parts.push(:attribute(attribute)) }
+    if spec is some(format) and is_date_format(format) { parts.push(:date_format(format)) }
     rest = later
   }
 
