@@ -68,10 +68,10 @@ pub fn FilePath.typed(source: Str) -> FilePath {
 }
 
 // Adds two texts together.
-pub fn FilePath.followed_by(self, other: FilePath) -> FilePath {
-  left = @parts.last() else Part.here
+pub fn FilePath.followed_by(take self, other: FilePath) -> FilePath {
+  var parts = take @parts
+  left = parts.pop() else Part.here
   right = other.parts.first() else Part.here
-  var parts = copy @parts[..max(@parts.size - 1, 0)]
   parts.push(glued(left, right))
   for index, part in other.parts {
     // If there turn out to be no folders, the left touches what comes after them.

@@ -32,7 +32,9 @@ pub data Run {
 }
 
 fn fits(message: Message, action: Action, files: Files) -> Bool {
-  message.announces(action) and message.shown(files).all(paths => not paths.is_empty())
+  message.may_show(files)
+    and message.announces(action)
+    and message.shown(files).all(paths => not paths.is_empty())
 }
 
 // A file may have several paths, such as one from each arm of an `if`, and each needs a message.
@@ -46,14 +48,14 @@ fn is_announced(change: Change, messages: [Message]) -> Bool {
   }
 
   files = change.affected()
-  if not messages.any(message => fits(message, change.action, files)) { return false }
-  var unshown = files.each.map(paths => Set.of(paths))
+  var unshown = files.each.map(paths => Set.of(paths)), has_fit = false
   for message in messages {
     if not fits(message, change.action, files) { continue }
+    has_fit = true
     for index, paths in message.shown(files) { unshown[index].remove_all(Set.of(paths)) }
   }
 
-  unshown.all(paths => paths.is_empty())
+  has_fit and unshown.all(paths => paths.is_empty())
 }
 
 pub table Verdict  | summary: Str {

@@ -9,6 +9,7 @@ import ./wording { Action, Word, Wording }
 pub type Files {
   pub readonly each: List<List<FilePath>>,
   working_folders: List<FilePath>,
+  keys: List<u64>,  // those of the first file
   touched: List<FilePath>,  // the files, and the other paths that are true of a destination
   relocated: Set<FilePath> = Set(),  // the destinations that keep the name in another folder
   names: Set<FilePath> = Set(),  // the source's, if the destination may be a folder to put it in
@@ -18,7 +19,8 @@ pub type Files {
 pub fn Files.new(given: [PathSet], working_folder: PathSet, call: Str) -> Files {
   working_folders = working_folder.all
   each = given.map(file => absolute_paths(file, working_folders))
-  var files = Files { each, working_folders, touched: each.flatten() }
+  keys = each.first_items(1).flatten().map(key_of)
+  var files = Files { each, working_folders, keys, touched: each.flatten() }
   [sources, destinations] = each else return files
   files.relocated = relocated(sources, destinations)
   if catalog.takes_folder(call) { files.names = Set.of(sources.map(source => source.name())) }
@@ -65,13 +67,18 @@ pub type Message {
   readings: Set<PathSet> = Set(),
   repeated: Set<Size> = Set(),          // the readings that come more than once in a run of words
   words: Map<Size, Set<Size>> = Map(),  // for each single word, the readings that end with it
-  by_name: Map<Part, List<Mention>> = Map(),
+  by_name: Map<u64, List<Mention>> = Map(),
 }
 
 // A path that ends with a name can only stand for a file of that name.
-fn key_of(path: FilePath) -> Part {
-  if path.parts.last() is some(:name(name)) { :name(name) } else { :empty }
+fn key_of(path: FilePath) -> u64 {
+  some(:name(ingredients)) = path.parts.last() else return nameless
+  var key: u64 = 1
+  for hash in ingredients { key = key *% 31 +% hash }
+  key
 }
+
+const nameless: u64 = 0
 
 // A path that's written into the message itself may have spaces, so nearby words are read together.
 const max_words_in_path = 12
@@ -81,6 +88,7 @@ fn readings(words: [Word]) -> List<PathSet> {
   var found = List<PathSet>()
   for word in reverse words.last_items(max_words_in_path) {
     rest = found.last().map(later => wording.gap().followed_by(later)) else PathSet.blank()
+    if word.paths.all.size * rest.all.size > path_set.max_paths { break }
     found.push(word.paths.followed_by(rest))
   }
 
@@ -90,7 +98,8 @@ fn readings(words: [Word]) -> List<PathSet> {
 pub fn Message.new(take wording: Wording) -> Message {
   runs = wording.runs()
   var message = Message { wording }
-  for run in runs {
+  for frozen in runs {
+    run = frozen.value
     var seen = Set<Size>()
     for position in 0..run.size {
       ids = readings(run[..position + 1]).map(reading => message.add(reading))
@@ -120,9 +129,14 @@ fn Message.add(edit self, reading: PathSet) -> Size {
 
 pub fn Message.announces(self, action: Action) -> Bool { @wording.announces(action) }
 
+// A quick way to rule out most messages, since each is tried with every change.
+pub fn Message.may_show(self, files: Files) -> Bool {
+  files.each.is_empty() or @by_name.has(nameless) or files.keys.any(key => @by_name.has(key))
+}
+
 fn Message.mentions_of(self, file: FilePath, files: Files) -> List<Mention> {
   var found = List<Mention>()
-  for key in [key_of(file), Part.empty] {
+  for key in [key_of(file), nameless] {
     for mention in @by_name.get(key) else continue {
       if files.is_meant(file, mention.path) { found.push(mention) }
     }

@@ -4,7 +4,7 @@ import ./file_path { FilePath }
 // Every `if` can double the paths, and a loop can lengthen them for ever. Past these sizes, they're
 // merged. A merged path still matches itself, but seldom another spelling.
 const max_names = 32
-const max_paths = 256
+pub const max_paths = 128
 const max_parts = 256
 
 table Detail {
@@ -24,13 +24,17 @@ pub fn PathSet.blank() -> PathSet { PathSet {} }
 pub fn PathSet.of(take path: FilePath) -> PathSet { PathSet { all: [path] } }
 pub fn PathSet.is_blank(self) -> Bool { @all.is_empty() }
 
+fn within_limit(take path: FilePath) -> FilePath {
+  if path.parts.size > max_parts { path.shortened() } else { path }
+}
+
 fn is_growing(paths: [FilePath]) -> Bool {
   paths.size > 2 and paths.any(path => path.is_repetitive())
 }
 
 // A set of other paths, that were made from the two.
 fn PathSet.remade(self, other: PathSet, paths: [FilePath], is_choice: Bool) -> PathSet {
-  var all = paths.map(path => if path.parts.size > max_parts { path.shortened() } else { path })
+  var all = paths.map(path => within_limit(path))
   var detail = if Int(@detail) > Int(other.detail) { @detail } else { other.detail }
   if all.size > 1 {
     all = Set.of(all).into_list()
@@ -73,10 +77,22 @@ pub fn PathSet.joined(self, other: PathSet) -> PathSet {
 }
 
 // Adds two texts together. One of which nothing is known, such as a color code, adds nothing.
-pub fn PathSet.followed_by(self, other: PathSet) -> PathSet {
-  if @is_blank() { return other }
-  if other.is_blank() { return self }
-  @pairs(other, (left, right) => left.followed_by(right))
+pub fn PathSet.append(edit self, other: PathSet) {
+  if @is_blank() {
+    self = other
+  } else if other.all is [right] and other.detail is :full and @all.size == 1 {
+    // A long literal is read a word at a time, and mustn't be copied for each.
+    path = @all.remove(0).followed_by(right)
+    @all.push(within_limit(path))
+  } else if not other.is_blank() {
+    paths = @pairs(other, (left, right) => left.followed_by(right))
+    self = paths
+  }
+}
+
+pub fn PathSet.followed_by(take self, other: PathSet) -> PathSet {
+  @append(other)
+  self
 }
 
 pub fn PathSet.mixed_with(self, other: PathSet) -> PathSet {

@@ -37,13 +37,16 @@ const separators = ascii_set(" \t\r\n/\\'\"`,:;()[]<>=|")
 // that has separators, and which may or may not be a path.
 pub data Word { paths: PathSet, is_phrase: Bool = false }
 
+// Words that come one after another.
+pub type Run = Frozen<List<Word>>
+
 // A text that's longer isn't taken apart again when it's put into another, so doubling it is cheap.
 const max_words = 64
 
 pub type Wording {
   pub readonly paths: PathSet = PathSet.blank(),  // the whole text, read as a path
   words: List<Word> = [],  // if it has several, and they're the same every way
-  quoted: Set<List<Word>> = Set(),  // other runs of words that it may have
+  quoted: Set<Run> = Set(),  // other runs of words that it may have
   pub readonly cues: Set<Cue> = Set(),
 }
 
@@ -77,7 +80,7 @@ pub fn Wording.include(edit self, other: Wording) {
 }
 
 fn Wording.quote_words(edit self, words: [Word]) {
-  if not words.is_empty() { @quoted.add(words) }
+  if not words.is_empty() { @quoted.put(Frozen.of(copy words)) }
 }
 
 fn Wording.as_word(self) -> Word {
@@ -85,10 +88,10 @@ fn Wording.as_word(self) -> Word {
 }
 
 // Every run of words that the text may show.
-pub fn Wording.runs(self) -> Set<List<Word>> {
+pub fn Wording.runs(self) -> Set<Run> {
   var runs = copy @quoted
-  if not @words.is_empty() { runs.add(@words) }
-  if not @paths.is_blank() { runs.put([@as_word()]) }
+  if not @words.is_empty() { runs.put(Frozen.of(@words)) }
+  if not @paths.is_blank() { runs.put(Frozen.of<List<Word>>([@as_word()])) }
   runs
 }
 
@@ -142,25 +145,19 @@ fn Splicer.end_word(edit self) {
 }
 
 fn Splicer.extend_word(edit self, more: Word) {
-  @word = Word {
-    paths: @word.paths.followed_by(more.paths),
-    is_phrase: @word.is_phrase or more.is_phrase,
-  }
-}
-
-fn Splicer.extend_whole(edit self, paths: PathSet) {
-  @whole.paths = @whole.paths.followed_by(paths)
+  @word.paths.append(more.paths)
+  if more.is_phrase { @word.is_phrase = true }
 }
 
 fn Splicer.add_path(edit self, take path: FilePath) {
   paths = PathSet.of(path)
-  @extend_whole(paths)
+  @whole.paths.append(paths)
   @extend_word(Word { paths })
 }
 
 fn Splicer.finish(take self) -> Wording {
   if not @whole.words.is_empty() { @end_word() }
-  if @whole.words.size > max_words { @whole.quoted.put(replace(edit @whole.words, [])) }
+  if @whole.words.size > max_words { @whole.quote_words(replace(edit @whole.words, [])) }
   take @whole
 }
 
@@ -188,7 +185,7 @@ pub fn Wording.literal(literal: Str) -> Wording {
       splicer.add_path(FilePath.slash())
     } else {
       splicer.end_word()
-      splicer.extend_whole(gap())
+      splicer.whole.paths.append(gap())
     }
 
     if separator.is_space() { splicer.whole.cues.put(:spaces) }
@@ -227,7 +224,7 @@ pub fn Wording.spliced(all_pieces: [Piece]) -> Wording {
     // A phrase, such as a message's prefix, isn't part of the word beside it.
     stands_apart = piece is :field(_) and part.cues.has(:spaces)
     if stands_apart and not has_slash_before { splicer.end_word() }
-    splicer.extend_whole(part.paths)
+    splicer.whole.paths.append(part.paths)
     if part.words.is_empty() { splicer.extend_word(part.as_word()) }
     for position, word in part.words {
       if position > 0 { splicer.end_word() }
@@ -240,7 +237,7 @@ pub fn Wording.spliced(all_pieces: [Piece]) -> Wording {
     // A piece of a longer path isn't shown by itself. Any other may be a name with spaces in it.
     if has_slash_before or has_slash_after { continue }
     splicer.whole.quoted.add_all(part.quoted)
-    if not part.words.is_empty() { splicer.whole.quoted.put([part.as_word()]) }
+    if not part.words.is_empty() { splicer.whole.quote_words([part.as_word()]) }
   }
 
   splicer.finish()
