@@ -46,6 +46,7 @@ pub type Locator =
   | home
   | split
   | split_extension
+  | split_text
   | list_names
   | list_paths
   | glob(is_method: Bool)
@@ -200,6 +201,7 @@ const locating: List<(Behavior, Text, Text)> = [
   (:locates(:home), "", "pathlib.Path.home"),
   (:locates(:split), "", "os.path.split"),
   (:locates(:split_extension), "", "os.path.splitext"),
+  (:locates(:split_text), ".", "split rsplit"),
   (:locates(:list_names), "", "os.listdir"),
   (:locates(:list_paths), "", "os.scandir .iterdir"),
   (:locates(:glob(is_method: false)), "glob.", "glob iglob"),
@@ -266,7 +268,7 @@ const ordinary_members: List<(Behavior, Text, Text)> = [
   (:tests, ".", "exists is_file is_dir is_symlink is_absolute is_relative_to samefile"),
   (:tests, ".", "startswith endswith isdigit isalpha isalnum isupper islower isspace"),
   (:computes, ".", "lower upper casefold title capitalize strip lstrip rstrip zfill encode decode"),
-  (:computes, ".", "split rsplit splitlines partition rpartition removeprefix removesuffix"),
+  (:computes, ".", "splitlines partition rpartition removeprefix removesuffix"),
   (:computes, ".", "find rfind index count translate format reverse"),
   (:operates, ".", "union intersection difference"),
   (:method(:append), ".", "append appendleft add"),

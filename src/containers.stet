@@ -180,7 +180,9 @@ fn Walker.slice(edit self, source: Value, bounds: [Value], site: ExpressionId) -
   is_tail = bounds.map(bound => bound.only()) == [some(:whole(1)), some(:nothing), some(:nothing)]
   if is_tail and source.only() is some(:command_line) { return source }
   var result = Value.impossible()
-  part = Value.ordinary(@named_after("[:]", [source] + bounds))
+  part = Value.ordinary(
+    @named_after("[{bounds.map(bound => bound.only() is some(:nothing))}]", [source] + bounds)
+  )
   for atom in source.atoms.value {
     match atom {
       :container(_) => result.include(@make_sequence(site, "", @items_of(Value.of(atom))))

@@ -27,6 +27,7 @@ pub type Part =
   | last_folder(of: Ingredients)
   | last_folders(of: Ingredients, below: Ingredients)  // perhaps none
   | then(List<Part>)  // the path is the first item of a tuple, and these names are the others
+  | ending(List<Part>)  // it's a list of any length, which ends with these names
 
 fn Part.ingredients(self) -> Ingredients {
   match self {
@@ -35,7 +36,7 @@ fn Part.ingredients(self) -> Ingredients {
     :name(all) | :folders(all) => all
     :last_folder(of) => mixed(of, ingredient("last folder"))
     :last_folders(of, below) => mixed(mixed(of, below), ingredient("last folders"))
-    :then(items) => ingredients_of(items)
+    :then(items) | :ending(items) => ingredients_of(items)
   }
 }
 
@@ -45,13 +46,13 @@ fn ingredients_of(parts: [Part]) -> Ingredients {
 
 fn Part.is_one_name(self) -> Bool { self is :name(_) | :last_folder(_) }
 
-// Two parts with no slash between them. A dot beside anything else is only punctuation.
+// Two parts with no slash between them. A dot after anything else is only punctuation.
 fn glued(left: Part, right: Part) -> Part {
   if left is :empty { return right }
   if right is :empty | :here | :up { return left }
-  if left is :here | :up { return right }
-  all = mixed(left.ingredients(), right.ingredients())
-  if left.is_one_name() and right.is_one_name() { :name(all) } else { :folders(all) }
+  first: Part = if left is :here | :up { :name(ingredient(".")) } else { left }
+  all = mixed(first.ingredients(), right.ingredients())
+  if first.is_one_name() and right.is_one_name() { :name(all) } else { :folders(all) }
 }
 
 // One with no parts is what's left of a bare name without the name.
@@ -169,7 +170,7 @@ pub fn FilePath.stands_for(self, file: FilePath, working_folders: [FilePath]) ->
   match @parts.first() else return false {
     :here | :up => @leads_to(file, working_folders)
     :empty | :start => self == file
-    :name(_) | :folders(_) | :then(_) => file.parts.ends_with(@parts)
+    :name(_) | :folders(_) | :then(_) | :ending(_) => file.parts.ends_with(@parts)
     :last_folder(of) | :last_folders(of, _) => {
       before = file.parts.strip_suffix(@parts[1..]) else return false
       before.ends_with(@parts[..1]) or ingredients_of(before) == of
@@ -229,8 +230,15 @@ pub fn FilePath.tuple_with(self, names: [FilePath]) -> FilePath {
   FilePath { parts: @parts + [Part.then(names.flat_map(name => name.name().parts))] }
 }
 
-// Returns none unless it's such a tuple. A negative index counts from the end.
+// The list of its parts, as splitting it at each slash gives.
+pub fn FilePath.pieces(self) -> FilePath {
+  FilePath { parts: @mixed_with(FilePath.named("parts")).parts + [Part.ending(@name().parts)] }
+}
+
+// Returns none unless that item of a tuple or a list is known. A negative index counts from the
+// end.
 pub fn FilePath.item(self, index: Int) -> FilePath? {
+  if index == -1 and @parts.last() is some(:ending(names)) { return FilePath { parts: names } }
   :then(names) = try @parts.last() else return none
   if index == 0 { return FilePath { parts: copy @parts[..@parts.size - 1] } }
   FilePath.of(try names.get(if index < 0 { names.size + index } else { index - 1 }))

@@ -70,6 +70,12 @@ fn Walker.locate(edit self, locator: Locator, call: Invocation) -> Value {
       stem = path.name().mixed_with(FilePath.named("stem"))
       path.parent().joined(stem).tuple_with([path.mixed_with(FilePath.named("suffix"))])
     }))
+    :split_text => if arguments.at(1).wording.is_slash()
+        and (arguments.all().size == 2 or call.name == ".rsplit") {
+      attribute_wording(wording, "parts")
+    } else {
+      @named_after(call.name, arguments.all())
+    }
     :list_names => Wording.from(@names_listed(call))
     :list_paths => @listed_in(@paths_of(arguments.find(0, "path", Value.literal("."))), call)
     :glob(is_method: false) => @found_by([arguments.find(0, "pathname", Value.impossible())], call)
@@ -158,6 +164,7 @@ fn attribute_wording(owner: Wording, name: Str) -> Wording {
     "path" => owner
     "name" => name_of(owner)
     "parent" => parent_of(owner)
+    "parts" => Wording.from(owner.paths.map(path => path.pieces()))
     "stem" | "suffix" => name_of(owner).derived(name)
     else => owner.derived(name)
   }

@@ -12,7 +12,12 @@ fn Walker.print(edit self, call: Invocation) {
   stream = call.arguments.find(none, "file", Value.of(:nothing))
   @hand_over([stream], call)
   if not stream.atoms.all(is_terminal) or not @is_announcing() { return }
-  pieces = call.arguments.from(0).flat_map(value => [@piece(value), :literal(" ")])
+
+  // Some separators let the arguments make up one path.
+  separator = call.arguments.keyword("sep")
+  is_joining = separator.exact_text() == "" or separator.wording.is_slash()
+  between = if is_joining { @piece(separator) } else { :literal(" ") }
+  pieces = call.arguments.from(0).flat_map(value => [@piece(value), between])
   @notes.printed.get_or_insert(@spot(call.site), Wording.blank()).quote(Wording.spliced(pieces))
 }
 

@@ -422,3 +422,24 @@ test "replacing a folder in a path keeps the name" {
   expect not is_announced(names, real)
   expect is_announced(names.replace("('card'", "('.jpeg'"), real.replace("('card'", "('.jpeg'"))
 }
+
+test "a path may be printed in pieces" {
+  message = each(
+    "print('Would delete card', p.name, sep='/')",
+    "print('Would delete card/', p.name, sep='')",
+    "line = 'Would delete ' + 'card'; line += '/' + p.name; print(line)",
+  )
+  expect is_announced(message, "os.remove('card/' + p.name)")
+  expect not is_announced(message, "os.remove('backup/' + p.name)")
+}
+
+test "folders differ by a leading dot, or by the end of a name that's cut off" {
+  (shown, real) = each(("p.stem", "'.' + p.stem"), ("p.stem[:4]", "p.stem[4:]"))
+  expect not is_announced("print('delete', Path({shown}, 'a'))", "Path({real}, 'a').unlink()")
+}
+
+test "the last piece of a path is its name" {
+  name = each("p.parts[-1]", "str(p).split('/')[-1]", "str(p).rsplit(os.sep, 1)[-1]")
+  expect is_announced("print('move', {name}, 'to', q)", "p.rename(q / {name})")
+  expect not is_announced("print('move', p, 'to', {name})", "p.rename(q / {name})")
+}

@@ -200,11 +200,10 @@ pub fn Wording.ends_with_slash(self) -> Bool {
   @paths.all.any(path => path.parts.size > 1 and path.parts.last() == :empty)
 }
 
-// A field that starts with a slash is an absolute path, which doesn't continue another.
-fn Piece.continues_path(self) -> Bool {
+fn Piece.starts_with_slash(self) -> Bool {
   match self {
     :literal(text) => text.starts_with("/") or text.starts_with("\\")
-    :field(field) => field.is_slash()
+    :field(field) => field.paths.all.any(path => path.parts.size > 1 and path.parts[0] is :empty)
   }
 }
 
@@ -219,7 +218,7 @@ pub fn Wording.spliced(all_pieces: [Piece]) -> Wording {
     }
 
     has_slash_before = splicer.whole.ends_with_slash()
-    has_slash_after = part.ends_with_slash() or pieces.get(index + 1)?.continues_path() == true
+    has_slash_after = part.ends_with_slash() or pieces.get(index + 1)?.starts_with_slash() == true
 
     // A phrase, such as a message's prefix, isn't part of the word beside it.
     stands_apart = piece is :field(_) and part.cues.has(:spaces)
