@@ -201,8 +201,11 @@ fn Comparison.shows_folder(self, folder: FilePath) -> Bool {
 // The old path may end in the same folders, and can't count for both.
 fn Comparison.shows_new_path(self, destination: FilePath, old_paths: Set<Size>) -> Bool {
   @mentions_of(destination).any(new => {
+    is_old = not new.path.leads_to(destination, @files.working_folders)
+      and @files.each[0].any(source => new.path.leads_to(source, @files.working_folders))
+    is_another = not is_old and old_paths.any(reading => reading != new.reading)
     @tells_of(new.path.parent(), destination.parent())
-      and (@message.repeated.has(new.reading) or old_paths.any(reading => reading != new.reading))
+      and (is_another or @message.repeated.has(new.reading))
   })
 }
 

@@ -215,7 +215,7 @@ test "a destination that's a folder may be shown with the name in it" {
 
 test "the old path doesn't count as the new one" {
   real = "shutil.copy('2020/a.jpg', 'backup/2020/a.jpg')"
-  expect not is_announced("print('Would copy 2020/a.jpg')", real)
+  expect not is_announced("print('Would copy 2020/a.jpg{each("", " to a.jpg")}')", real)
   expect is_announced("print('Would copy 2020/a.jpg to 2020/a.jpg')", real)
 }
 
