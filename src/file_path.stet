@@ -44,6 +44,30 @@ fn ingredients_of(parts: [Part]) -> Ingredients {
   mixed(parts.flat_map(part => part.ingredients()), [])
 }
 
+pub fn stirred(hash: u64, more: u64) -> u64 {
+  product = (hash ^ more) *% 0x9e37_79b9_7f4a_7c15
+  (product ^ (product >> 32)) +% 1
+}
+
+pub fn hash_of(parts: [Part], seed: u64 = 0) -> u64 {
+  var hash = seed
+  for part in parts {
+    kind: u64 = match part {
+      :empty => 1
+      :here => 2
+      :start => 3
+      :folders(_) => 4
+      :then(_) | :ending(_) => 5
+      :up | :name(_) | :last_folder(_) | :last_folders(_, _) => 6
+    }
+
+    hash = stirred(hash, kind)
+    for each in part.ingredients() { hash = stirred(hash, each) }
+  }
+
+  stirred(hash, 0)
+}
+
 fn Part.is_one_name(self) -> Bool { self is :name(_) | :last_folder(_) }
 
 // Two parts with no slash between them. A dot after anything else is only punctuation.

@@ -72,10 +72,11 @@ pub type Message {
 
 // A path that ends with a name can only stand for a file of that name.
 fn key_of(path: FilePath) -> u64 {
-  some(:name(ingredients)) = path.parts.last() else return nameless
-  var key: u64 = 1
-  for hash in ingredients { key = key *% 31 +% hash }
-  key
+  if path.parts.last() is some(:name(_)) {
+    file_path.hash_of(path.parts.last_items(1))
+  } else {
+    nameless
+  }
 }
 
 const nameless: u64 = 0
@@ -98,8 +99,7 @@ fn readings(words: [Word]) -> List<PathSet> {
 pub fn Message.new(take wording: Wording) -> Message {
   runs = wording.runs()
   var message = Message { wording }
-  for frozen in runs {
-    run = frozen.value
+  for run in runs {
     var seen = Set<Size>()
     for position in 0..run.size {
       ids = readings(run[..position + 1]).map(reading => message.add(reading))

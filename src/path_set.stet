@@ -54,9 +54,20 @@ fn PathSet.remade(self, other: PathSet, paths: [FilePath], is_choice: Bool) -> P
 // Adds other ways that the value may have been made.
 pub fn PathSet.include(edit self, other: PathSet) {
   if other.is_blank() or self == other { return }
-  is_choice = not @is_blank() and Set.of(@all) != Set.of(other.all)
-  paths = copy @all + other.all
-  self = @remade(other, paths, is_choice)
+  added = other.all.filter(path => not @all.has(path))
+  is_choice = not @is_blank() and (not added.is_empty() or other.all.size < @all.size)
+  if added.is_empty() and Int(other.detail) <= Int(@detail) {
+    @is_choice = @is_choice or other.is_choice or is_choice
+  } else {
+    paths = copy @all + added
+    self = @remade(other, paths, is_choice)
+  }
+}
+
+pub fn PathSet.hash(self, seed: u64) -> u64 {
+  var hash = file_path.stirred(seed, if @is_choice { 1 } else { 0 })
+  for path in @all { hash = file_path.hash_of(path.parts, hash) }
+  hash
 }
 
 // The same paths, for a loop that comes to each of them.

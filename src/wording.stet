@@ -38,7 +38,7 @@ const separators = ascii_set(" \t\r\n/\\'\"`,:;()[]<>=|")
 pub data Word { paths: PathSet, is_phrase: Bool = false }
 
 // Words that come one after another.
-pub type Run = Frozen<List<Word>>
+type Run = Frozen<List<Word>>
 
 // A text that's longer isn't taken apart again when it's put into another, so doubling it is cheap.
 const max_words = 64
@@ -46,7 +46,7 @@ const max_words = 64
 pub type Wording {
   pub readonly paths: PathSet = PathSet.blank(),  // the whole text, read as a path
   words: List<Word> = [],  // if it has several, and they're the same every way
-  quoted: Set<Run> = Set(),  // other runs of words that it may have
+  quoted: Map<u64, Run> = Map(),  // other runs that it may have, by their hashes
   pub readonly cues: Set<Cue> = Set(),
 }
 
@@ -75,30 +75,43 @@ pub fn Wording.include(edit self, other: Wording) {
   }
 
   @paths.include(other.paths)
-  @quoted.add_all(other.quoted)
+  @quote_inside(other)
   @cues.add_all(other.cues)
 }
 
 fn Wording.quote_words(edit self, words: [Word]) {
-  if not words.is_empty() { @quoted.put(Frozen.of(copy words)) }
+  if words.is_empty() { return }
+  var hash: u64 = 0
+  for word in words {
+    hash = word.paths.hash(file_path.stirred(hash, if word.is_phrase { 1 } else { 0 }))
+  }
+
+  _ = @quoted.get_or_insert_by(hash, () => Frozen.of(copy words))
+}
+
+fn Wording.quote_inside(edit self, other: Wording) {
+  for hash, run in other.quoted {
+    if not @quoted.has(hash) { @quoted[hash] = run }
+  }
 }
 
 fn Wording.as_word(self) -> Word {
   Word { paths: @paths, is_phrase: not @words.is_empty() or not @quoted.is_empty() }
 }
 
-// Every run of words that the text may show.
-pub fn Wording.runs(self) -> Set<Run> {
-  var runs = copy @quoted
-  if not @words.is_empty() { runs.put(Frozen.of(@words)) }
-  if not @paths.is_blank() { runs.put(Frozen.of<List<Word>>([@as_word()])) }
-  runs
-}
-
 // Notes that the text shows `other` by itself.
 pub fn Wording.quote(edit self, other: Wording) {
-  @quoted.add_all(other.runs())
+  @quote_inside(other)
+  @quote_words(other.words)
+  if not other.paths.is_blank() { @quote_words([other.as_word()]) }
   @cues.add_all(other.cues)
+}
+
+// Every run of words that the text may show.
+pub fn Wording.runs(self) -> List<List<Word>> {
+  var all = Wording {}
+  all.quote(self)
+  all.quoted.map((_, run) => copy run.value)
 }
 
 // The result of an operation that makes something new from this and the others, such as `.upper()`.
@@ -235,7 +248,7 @@ pub fn Wording.spliced(all_pieces: [Piece]) -> Wording {
 
     // A piece of a longer path isn't shown by itself. Any other may be a name with spaces in it.
     if has_slash_before or has_slash_after { continue }
-    splicer.whole.quoted.add_all(part.quoted)
+    splicer.whole.quote_inside(part)
     if not part.words.is_empty() { splicer.whole.quote_words([part.as_word()]) }
   }
 
