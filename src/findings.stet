@@ -43,6 +43,7 @@ fn is_announced(change: Change, messages: [Message]) -> Bool {
   claim if result {
     any message in messages {
       message.announces(change.action)
+        and message.shown(change.affected()).size == change.files.size
         and every paths in message.shown(change.affected()) { paths.size > 0 }
     }
   }

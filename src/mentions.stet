@@ -17,6 +17,8 @@ pub type Files {
 }
 
 pub fn Files.new(given: [PathSet], working_folder: PathSet, call: Str) -> Files {
+  claim result.each.size == given.size
+
   working_folders = working_folder.all
   each = given.map(file => absolute_paths(file, working_folders))
   keys = each.first_items(1).flatten().map(key_of)
@@ -231,6 +233,8 @@ fn Comparison.shows_destination(self, path: FilePath, old_paths: Set<Size>) -> B
 
 // For each of the files, those of its paths that the message shows.
 pub fn Message.shown(self, files: Files) -> List<List<FilePath>> {
+  claim result.size == files.each.size
+
   comparison = Comparison(self, files)
   [sources, destinations] =
     files.each else return files.each.map(paths => paths.filter(path => comparison.shows(path)))

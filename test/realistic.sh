@@ -16,4 +16,5 @@ expect_verdict 'NOT CLEAN' 's/self.dry_run = dry_run/self.dry_run = not dry_run/
 expect_verdict 'NOT CLEAN' 's/"rb"/"r+b"/'
 expect_verdict "CAN'T TELL" 's/log.debug/report_problem/'
 expect_verdict INCOMPLETE 's/Creating {folder}/Working/'
+expect_verdict INCOMPLETE 's/str(target))/str(self.library \/ target.name))/'
 expect_verdict INCOMPLETE '/basicConfig/d'
