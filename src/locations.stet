@@ -19,7 +19,6 @@ fn Walker.joined(self, arguments: Arguments) -> Wording {
   }
 
   for part in parts { paths = paths.joined(part) }
-
   @wording_of(arguments.from(0).last() else Value.impossible()).with_paths(paths)
 }
 
