@@ -2,7 +2,13 @@
 part of walk
 
 // What one add_argument declares.
-data Option { flags: List<Text>, destination: Text, given: Value, absent: Value }
+data Option {
+  flags: List<Text>,
+  destination: Text,
+  given: Value,
+  absent: Value,
+  takes_rest: Bool,  // whether it may take all that follows as its values, even other options
+}
 
 data Parser {
   options: Map<Spot, Option> = Map(),
@@ -130,9 +136,20 @@ fn Walker.add_option(edit self, id: ObjectId, call: Invocation) -> ()? {
     else => return none
   }
 
-  @notes.parsers[id].options[@spot(call.site)] = Option { flags, destination, given, absent }
+  takes_rest = not arguments.keyword("nargs").atoms.all(stops_at_options)
+  @notes.parsers[id].options[@spot(call.site)] = Option {
+    flags,
+    destination,
+    given,
+    absent,
+    takes_rest,
+  }
+
   some(())
 }
+
+// With any other `nargs`, such as argparse.REMAINDER, an argument goes on past an option.
+fn stops_at_options(nargs: Atom) -> Bool { nargs is :nothing | :whole(_) | :text("?" | "*" | "+") }
 
 fn Walker.is_switch(self, option: Option) -> Bool { option.flags.has(@switch.name) }
 
@@ -203,7 +220,9 @@ fn Walker.parse(edit self, root: ObjectId, call: Invocation, is_strict: Bool) ->
   var outcomes = List<Map<Text, Value>>()
   for chain in chains {
     // parse_args exits if it's given the switch and the subcommand doesn't take it.
-    ignores_switch = takers.is_empty() or (not is_strict and not chain.any(id => takers.has(id)))
+    ignores_switch = takers.is_empty()
+      or (not is_strict and not chain.any(id => takers.has(id)))
+      or chain.any(id => @notes.parsers[id].options.any((_, option) => option.takes_rest))
     if is_given.may_be(false) or ignores_switch { outcomes.push(@chain_fields(chain, none)) }
     for id in chain {
       if is_given.may_be(true) and takers.has(id) { outcomes.push(@chain_fields(chain, id)) }

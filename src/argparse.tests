@@ -102,3 +102,27 @@ test "the option is carried through vars" {
     """
   expect mismarked(with_parser(source)) == []
 }
+
+test "an argument that takes the rest of the command line may swallow the option" {
+  source = """
+    parser.add_argument('--dry-run', action='store_true')
+    parser.add_argument('{each("files", "--files")}', nargs=COUNT)
+    if not parser.parse_args().dry_run: p.unlink()  # MARK
+    """
+  for count in ["argparse.REMAINDER", "argparse.PARSER", "'...'", "input()"] {
+    expect mismarked(with_parser(source.replace("COUNT", count).replace("MARK", "both"))) == []
+  }
+
+  for count in ["argparse.ONE_OR_MORE", "argparse.ZERO_OR_MORE", "argparse.OPTIONAL", "'*'", "2"] {
+    expect mismarked(with_parser(source.replace("COUNT", count).replace("MARK", "real"))) == []
+  }
+}
+
+test "a subcommand may swallow its parent's option" {
+  source = """
+    parser.add_argument('--dry-run', action='store_true')
+    parser.add_subparsers().add_parser('tidy').add_argument('files', nargs=argparse.REMAINDER)
+    if not parser.parse_args().dry_run: p.unlink()  # both
+    """
+  expect mismarked(with_parser(source)) == []
+}

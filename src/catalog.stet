@@ -326,6 +326,14 @@ pub fn library_behavior(dotted_name: Str) -> Behavior? {
   if is_constant and is_known_module(dotted_name.cut('.').0) { :data } else { none }
 }
 
+// The constants whose values matter. Any other is just ordinary data.
+pub table constant_text(dotted_name: Str) -> Str? {
+  "argparse.OPTIONAL"     => "?"
+  "argparse.ZERO_OR_MORE" => "*"
+  "argparse.ONE_OR_MORE"  => "+"
+  else                    => none
+}
+
 pub fn is_exception(dotted_name: Str) -> Bool {
   dotted_name.starts_with("builtins.")
     and (dotted_name.ends_with("Error") or dotted_name.ends_with("Exception"))

@@ -117,6 +117,23 @@ fn expect_unannounced(source: Str, listed: Str?) {
   expect result.exit_code == if listed is none { 0 } else { 1 }
 }
 
+test "a script whose files may swallow the option isn't clean" with scenarios {
+  source = """
+    import argparse, os
+    parser = argparse.ArgumentParser()
+    parser.add_argument("--dry-run", action="store_true")
+    parser.add_argument("files", nargs=argparse.REMAINDER)
+    args = parser.parse_args()
+    for name in args.files:
+        print("Would delete", name)
+        if not args.dry_run:
+            os.remove(name)
+    """
+  result = run_on(source)
+  expect result.exit_code == 1 and result.stdout.contains("\nNOT CLEAN. ")
+  expect run_on(source.replace("REMAINDER", "ONE_OR_MORE")).exit_code == 0
+}
+
 test "deleting a reject doesn't announce deleting its backup" with scenarios {
   source = """
     for name in os.listdir("rejects"):

@@ -198,6 +198,7 @@ fn unknown_attribute(owner: Value, name: Str) -> Value {
 fn library_attribute(dotted_name: Str, name: Str) -> Value {
   whole = "{dotted_name}.{name}"
   if whole == "sys.argv" { return Value([:command_line], Wording.typed(whole)) }
+  if catalog.constant_text(whole) is some(text) { return Value.literal(text) }
   if catalog.library_behavior(whole) is some(:data) {
     return Value.ordinary(library_wording(whole))
   }
