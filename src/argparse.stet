@@ -153,6 +153,21 @@ fn stops_at_options(nargs: Atom) -> Bool { nargs is :nothing | :whole(_) | :text
 
 fn Walker.is_switch(self, option: Option) -> Bool { option.flags.has(@switch.name) }
 
+// Whether argparse may read the word as this flag: as its abbreviation, or as in -ofile for -o.
+fn may_be_read_as(word: Str, flag: Str) -> Bool {
+  flag.starts_with(word) or (flag.size == 2 and flag.starts_with("-") and word.starts_with(flag))
+}
+
+// Whether the script may go on without the switch, if that's put among this parser's arguments.
+// A subcommand's begin after its name. parse_args exits at one that it doesn't know.
+fn Walker.may_lose_switch(self, id: ObjectId, is_strict: Bool) -> Bool {
+  options = @notes.parsers[id].options.values()
+  if options.any(option => option.takes_rest) { return true }
+  if options.any(option => @is_switch(option)) { return false }
+  not is_strict
+    or options.any(option => option.flags.any(flag => may_be_read_as(@switch.name, flag)))
+}
+
 // What one parser sets, if the switch is or isn't among its own arguments. Any other option may or
 // may not be given, except that none is taken to undo a switch that is.
 fn Walker.parsed_fields(self, parser: Parser, has_switch: Bool) -> Map<Text, Value> {
@@ -219,10 +234,7 @@ fn Walker.parse(edit self, root: ObjectId, call: Invocation, is_strict: Bool) ->
   )
   var outcomes = List<Map<Text, Value>>()
   for chain in chains {
-    // parse_args exits if it's given the switch and the subcommand doesn't take it.
-    ignores_switch = takers.is_empty()
-      or (not is_strict and not chain.any(id => takers.has(id)))
-      or chain.any(id => @notes.parsers[id].options.any((_, option) => option.takes_rest))
+    ignores_switch = takers.is_empty() or chain.any(id => @may_lose_switch(id, is_strict))
     if is_given.may_be(false) or ignores_switch { outcomes.push(@chain_fields(chain, none)) }
     for id in chain {
       if is_given.may_be(true) and takers.has(id) { outcomes.push(@chain_fields(chain, id)) }

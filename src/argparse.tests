@@ -126,3 +126,26 @@ test "a subcommand may swallow its parent's option" {
     """
   expect mismarked(with_parser(source)) == []
 }
+
+test "parse_known_args ignores the option on the wrong side of a subcommand" {
+  source = """
+    tidy = parser.add_subparsers(dest='command', required=True).add_parser('tidy')
+    {each("parser", "tidy")}.add_argument('--dry-run', action='store_true')
+    if not parser.parse_args().dry_run: p.unlink()  # real
+    if not parser.parse_known_args()[0].dry_run: p.unlink()  # both
+    """
+  expect mismarked(with_parser(source)) == []
+}
+
+test "a subcommand may take the option for an abbreviation of its own" {
+  source = """
+    parser.add_argument('--dry-run', action='store_true')
+    parser.add_argument('--dry-run-log')
+    tidy = parser.add_subparsers().add_parser('tidy')
+    tidy.add_argument('-d')
+    if not parser.parse_args().dry_run: p.unlink()  # real
+    tidy.add_argument('--dry-run-report', action='store_true')
+    if not parser.parse_args().dry_run: p.unlink()  # both
+    """
+  expect mismarked(with_parser(source)) == []
+}
