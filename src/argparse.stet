@@ -223,7 +223,7 @@ fn Walker.chain_fields(self, chain: [ObjectId], switch_at: ObjectId?) -> Map<Tex
 fn Walker.parse(edit self, root: ObjectId, call: Invocation, is_strict: Bool) -> Value? {
   if call.arguments.positional.size > 1 or call.arguments.keywords.has("namespace") { return none }
   words = call.arguments.find(0, "args", Value.of(:nothing))
-  is_command_line = words.atoms.all(atom => atom is :nothing | :command_line)
+  is_command_line = words.atoms.all(atom => atom is :nothing | :command_line(_))
   is_given = if is_command_line { @read(switch_slot()) } else { Value.undecided() }
 
   chains = @parser_chains(root)

@@ -113,7 +113,7 @@ fn Walker.put(edit self, target: Value, added: Container, site: ExpressionId) {
         if has_grown { @learned += 1 }
       }
       :ordinary => @stray(added.contents().or_else(added.keys))
-      :command_line => {
+      :command_line(_) => {
         @forget_switch()
         @stray(added.contents())
       }
@@ -148,7 +148,7 @@ fn Walker.items_of(self, source: Value) -> Value {
     match atom {
       :unset | :nothing | :bool(_) | :whole(_) => {}
       :text(_) => items.include(source.with_atom(:ordinary))
-      :ordinary | :command_line => items.include(source.with_atom(:ordinary).or_else(@strays))
+      :ordinary | :command_line(_) => items.include(source.with_atom(:ordinary).or_else(@strays))
       :container(id) | :instance(id) if @containers.has(id) => {
         known = @containers[id]
         items.include(if known.is_mapping { known.keys } else { known.contents() })
@@ -178,7 +178,10 @@ fn Walker.subscript(self, source: Value, key: Value) -> Value {
 
 fn Walker.slice(edit self, source: Value, bounds: [Value], site: ExpressionId) -> Value {
   is_tail = bounds.map(bound => bound.only()) == [some(:whole(1)), some(:nothing), some(:nothing)]
-  if is_tail and source.only() is some(:command_line) { return source }
+  if is_tail and source.only() == :command_line(has_name: true) {
+    return source.with_atom(:command_line(has_name: false))
+  }
+
   var result = Value.impossible()
   part = Value.ordinary(
     @named_after("[{bounds.map(bound => bound.only() is some(:nothing))}]", [source] + bounds)
@@ -193,7 +196,7 @@ fn Walker.slice(edit self, source: Value, bounds: [Value], site: ExpressionId) -
   result
 }
 
-fn is_data(atom: Atom) -> Bool { atom.is_plain() or atom is :command_line }
+fn is_data(atom: Atom) -> Bool { atom.is_plain() or atom is :command_line(_) }
 
 // The items of a tuple whose length is known.
 fn Walker.tuple_items(self, value: Value) -> List<Value>? {

@@ -55,3 +55,15 @@ test "the option is carried through a slice of the command line" {
     """
   expect mismarked(source) == []
 }
+
+test "skipping the script's name twice may skip the option" {
+  source = """
+    import argparse
+    parser = argparse.ArgumentParser()
+    parser.add_argument('--dry-run', action='store_true')
+    words = sys.argv[1:]
+    if '--dry-run' not in words[1:]: p.unlink()  # both
+    if not parser.parse_args(words[1:]).dry_run: p.unlink()  # both
+    """
+  expect mismarked(source) == []
+}

@@ -108,6 +108,6 @@ fn Walker.compare(edit self, comparison: Comparison, left: Value, right: Value) 
   asks_for_switch = comparison is :inside
     and @switch.control is :flag
     and left.exact_text() == @switch.name
-    and right.only() is some(:command_line)
+    and right.only() is some(:command_line(_))
   if asks_for_switch { @read(switch_slot()) } else { values.compare(comparison, left, right) }
 }

@@ -25,7 +25,7 @@ fn Walker.operate(edit self, symbol: Str, operands: [Value], site: ExpressionId)
 
   if all.atoms.any(atom => atom is :container(_)) { result.include(@combine(all, site)) }
   if symbol.ends_with("=") {
-    changed = operands[0].filter(atom => atom is :container(_) | :ordinary | :command_line)
+    changed = operands[0].filter(atom => atom is :container(_) | :ordinary | :command_line(_))
     @extend(changed, operands[1], site)
     result.include(changed.filter(atom => atom is not :ordinary))
   }

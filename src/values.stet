@@ -27,7 +27,7 @@ pub type Atom =
   | inherited(class: ObjectId, receiver: Receiver)  // what super() returns
   | parser(ObjectId)
   | parser_method(name: Text, parser: ObjectId)
-  | command_line  // sys.argv
+  | command_line(has_name: Bool)  // sys.argv, with or without the script's own name
 
 pub type Receiver = class(ObjectId) | instance(ObjectId)
 

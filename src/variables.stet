@@ -159,7 +159,7 @@ fn Walker.attribute(edit self, owner: Value, name: Str, site: ExpressionId) -> V
         result.include(@or_built_in(found, class, name))
       }
       :parser(id) => result.include(Value.of(:parser_method(name, id)))
-      :command_line => {
+      :command_line(_) => {
         if name is not "index" | "count" { @forget_switch() }
         result.include(ordinary_attribute(owner, name))
       }
@@ -197,7 +197,10 @@ fn unknown_attribute(owner: Value, name: Str) -> Value {
 
 fn library_attribute(dotted_name: Str, name: Str) -> Value {
   whole = "{dotted_name}.{name}"
-  if whole == "sys.argv" { return Value([:command_line], Wording.typed(whole)) }
+  if whole == "sys.argv" {
+    return Value([:command_line(has_name: true)], Wording.typed(whole))
+  }
+
   if catalog.constant_text(whole) is some(text) { return Value.literal(text) }
   if catalog.library_behavior(whole) is some(:data) {
     return Value.ordinary(library_wording(whole))
