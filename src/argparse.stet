@@ -30,17 +30,40 @@ fn Walker.make_parser(edit self, call: Invocation) -> ObjectId? {
   @hand_over([arguments.keyword("formatter_class")], call)
 
   id = @object_id(:parser(@spot(call.site)))
+  @create(id)
   var parser = @notes.parsers.swap_remove(id) else Parser {}
-  for atom in @items_of(arguments.keyword("parents")).atoms.value {
+  parents = arguments.keyword("parents")
+  for atom in @items_of(parents).atoms.value {
     :parser(parent_id) = atom else return none
     parent = try @notes.parsers.get(parent_id)
     for spot, option in parent.options { parser.options[spot] = option }
     for name, value in parent.defaults { include_field(edit parser.defaults, name, value) }
     parser.commands.add_all(parent.commands)
+    if parent.command_destination is some(name) { parser.command_destination = name }
+    if parents.only() is not none { @inherit_facts(id, parent_id) }
   }
 
   @notes.parsers[id] = parser
   id
+}
+
+// A parser holds all that any way through the script declares. These facts are kept in the state,
+// which tells whether they hold on every way.
+type ParserFact = has_switch | has_option(destination: Text) | has_default(destination: Text)
+
+fn ParserFact.slot(self, parser: ObjectId) -> Slot { Slot { owner: parser, name: "{self}" } }
+
+fn Walker.establish(edit self, parser: ObjectId, fact: ParserFact) {
+  @write(fact.slot(parser), Value.of(:bool(true)))
+}
+
+fn Walker.is_established(self, parser: ObjectId, fact: ParserFact) -> Bool {
+  @state.slots.get(fact.slot(parser)) is some(value) and value.atoms.all(is_set)
+}
+
+fn Walker.inherit_facts(edit self, heir: ObjectId, parent: ObjectId) {
+  facts = @state.slots.filter((slot, value) => slot.owner == parent and value.atoms.all(is_set))
+  for slot, value in facts { @write(Slot { ..slot, owner: heir }, value) }
 }
 
 fn include_field(edit fields: Map<Text, Value>, name: Str, value: Value) {
@@ -74,6 +97,7 @@ fn Walker.use_parser(edit self, id: ObjectId, call: Invocation) -> Value? {
     }
     ".set_defaults" => for name, value in arguments.keywords {
       include_field(edit @notes.parsers[id].defaults, name, value)
+      @establish(id, :has_default(name))
     }
     ".parse_args" | ".parse_intermixed_args" => return @parse(id, call, is_strict: true)
     ".parse_known_args" => {
@@ -136,6 +160,12 @@ fn Walker.add_option(edit self, id: ObjectId, call: Invocation) -> ()? {
     else => return none
   }
 
+  // If options share a destination, the first one's default counts.
+  if @is_established(id, :has_option(destination)) { absent = Value.impossible() }
+  @establish(id, :has_option(destination))
+  @establish(id, :has_default(destination))
+  if flags.has(@switch.name) { @establish(id, :has_switch) }
+
   takes_rest = not arguments.keyword("nargs").atoms.all(stops_at_options)
   @notes.parsers[id].options[@spot(call.site)] = Option {
     flags,
@@ -163,28 +193,27 @@ fn may_be_read_as(word: Str, flag: Str) -> Bool {
 fn Walker.may_lose_switch(self, id: ObjectId, is_strict: Bool) -> Bool {
   options = @notes.parsers[id].options.values()
   if options.any(option => option.takes_rest) { return true }
-  if options.any(option => @is_switch(option)) { return false }
+  if @is_established(id, :has_switch) { return false }
+  others = options.filter(option => not @is_switch(option))
   not is_strict
-    or options.any(option => option.flags.any(flag => may_be_read_as(@switch.name, flag)))
+    or others.any(option => option.flags.any(flag => may_be_read_as(@switch.name, flag)))
 }
 
 // What one parser sets, if the switch is or isn't among its own arguments. Any other option may or
 // may not be given, except that none is taken to undo a switch that is.
-fn Walker.parsed_fields(self, parser: Parser, has_switch: Bool) -> Map<Text, Value> {
-  var fields = copy parser.defaults, declared = Set<Text>()
+fn Walker.parsed_fields(self, id: ObjectId, given: Option?) -> Map<Text, Value> {
+  parser = @notes.parsers[id]
+  var fields = copy parser.defaults
   for _, option in parser.options {
-    // If options share a destination, the first one's default counts.
-    if declared.add(option.destination) {
-      include_field(edit fields, option.destination, option.absent)
-    }
-
+    include_field(edit fields, option.destination, option.absent)
     if not @is_switch(option) { include_field(edit fields, option.destination, option.given) }
   }
 
-  for _, option in parser.options {
-    if has_switch and @is_switch(option) { fields[option.destination] = option.given }
+  for name, edit value in fields {
+    if not @is_established(id, :has_default(name)) { value.include(Value.of(:unset)) }
   }
 
+  if given is some(option) { fields[option.destination] = option.given }
   fields
 }
 
@@ -202,14 +231,31 @@ fn Walker.parser_chains(self, root: ObjectId) -> List<List<ObjectId>> {
   chains
 }
 
+// Where the switch is given, and which declaration of it the parser has.
+data Placement { parser: ObjectId, option: Option }
+
+fn Walker.placements(self, chain: [ObjectId]) -> List<Placement> {
+  chain.flat_map(parser => {
+    switches = @notes.parsers[parser].options.values().filter(option => @is_switch(option))
+    switches.map(option => Placement { parser, option })
+  })
+}
+
 // A subcommand's values replace its parent's. So if both declare the switch and it's given to the
 // parent, the subcommand's default turns it off again.
-fn Walker.chain_fields(self, chain: [ObjectId], switch_at: ObjectId?) -> Map<Text, Value> {
+fn Walker.chain_fields(self, chain: [ObjectId], placement: Placement?) -> Map<Text, Value> {
   var fields = Map<Text, Value>()
   for index, id in chain {
-    parser = @notes.parsers[id]
-    for name, value in @parsed_fields(parser, switch_at == id) { fields[name] = value }
-    destination = parser.command_destination else continue
+    given = if placement is some(place) and place.parser == id { some(place.option) } else { none }
+    for name, value in @parsed_fields(id, given) {
+      if value.atoms.has(:unset) and edit fields.get(name) is some(earlier) {
+        earlier.include(value.filter(is_set))
+      } else {
+        fields[name] = value
+      }
+    }
+
+    destination = @notes.parsers[id].command_destination else continue
     if chain.get(index + 1) is some(command) {
       fields[destination] = @notes.parsers[command].names
     } else {
@@ -227,18 +273,13 @@ fn Walker.parse(edit self, root: ObjectId, call: Invocation, is_strict: Bool) ->
   is_given = if is_command_line { @read(switch_slot()) } else { Value.undecided() }
 
   chains = @parser_chains(root)
-  takers = Set.of(
-    chains.flat_map(
-      chain => chain.filter(id => @notes.parsers[id].options.any((_, option) => @is_switch(option)))
-    )
-  )
+  is_undeclared = chains.all(chain => @placements(chain).is_empty())
   var outcomes = List<Map<Text, Value>>()
   for chain in chains {
-    ignores_switch = takers.is_empty() or chain.any(id => @may_lose_switch(id, is_strict))
+    ignores_switch = is_undeclared or chain.any(id => @may_lose_switch(id, is_strict))
     if is_given.may_be(false) or ignores_switch { outcomes.push(@chain_fields(chain, none)) }
-    for id in chain {
-      if is_given.may_be(true) and takers.has(id) { outcomes.push(@chain_fields(chain, id)) }
-    }
+    if not is_given.may_be(true) { continue }
+    for placement in @placements(chain) { outcomes.push(@chain_fields(chain, placement)) }
   }
 
   @make_namespace(outcomes, call.site)

@@ -149,3 +149,43 @@ test "a subcommand may take the option for an abbreviation of its own" {
     """
   expect mismarked(with_parser(source)) == []
 }
+
+test "the option may be declared in either of two ways" {
+  source = """
+    if maybe: parser.add_argument('--dry-run', action='store_false')
+    else: parser.add_argument('--dry-run', action='store_true')
+    if not parser.parse_args().dry_run: p.unlink()  # both
+    """
+  expect mismarked(with_parser(source)) == []
+  honest = source.replace("store_false", "store_true").replace("# both", "# real")
+  expect mismarked(with_parser(honest.replace("parse_args()", "parse_known_args()[0]"))) == []
+}
+
+test "an option that's declared under a condition may not be there" {
+  source = """
+    if maybe: parser.add_argument('--dry-run', action='store_true')
+    if not getattr(parser.parse_args(), 'dry_run', False): p.unlink()  # real
+    if not getattr(parser.parse_known_args()[0], 'dry_run', False): p.unlink()  # both
+    """
+  expect mismarked(with_parser(source)) == []
+}
+
+test "a default that's set under a condition may leave the one before it" {
+  source = """
+    parser.add_argument('--dry-run', action='store_true')
+    tidy = parser.add_subparsers(required=True).add_parser('tidy')
+    if maybe: tidy.add_argument('--keep', action='store_const', const=1, default=1)
+    tidy.add_argument('--yes', dest='keep', action='store_const', const=1, default=0)
+    if not getattr(parser.parse_args(), 'keep', 1): p.unlink()  # both
+    """
+  expect mismarked(with_parser(source)) == []
+}
+
+test "a parser has its parent's subcommands, and their destination" {
+  source = """
+    parser.add_subparsers(dest='command').add_parser('wipe')
+    main = argparse.ArgumentParser(parents=[parser], add_help=False)
+    if getattr(main.parse_args(), 'command', None) == 'wipe': p.unlink()  # both
+    """
+  expect mismarked(with_parser(source)) == []
+}
