@@ -7,6 +7,7 @@ data Option {
   destination: Text,
   given: Value,
   absent: Value,
+  is_converted: Bool,
   takes_rest: Bool,  // whether it may take all that follows as its values, even other options
 }
 
@@ -95,10 +96,7 @@ fn Walker.use_parser(edit self, id: ObjectId, call: Invocation) -> Value? {
       @notes.parsers[id].commands.add(command)
       return Value.of(:parser(command))
     }
-    ".set_defaults" => for name, value in arguments.keywords {
-      include_field(edit @notes.parsers[id].defaults, name, value)
-      @establish(id, :has_default(name))
-    }
+    ".set_defaults" => for name, value in arguments.keywords { @set_default(id, name, value) }
     ".parse_args" | ".parse_intermixed_args" => return @parse(id, call, is_strict: true)
     ".parse_known_args" => {
       pair = [try @parse(id, call, is_strict: false), Value.ordinary(Wording.typed(call.name))]
@@ -110,6 +108,19 @@ fn Walker.use_parser(edit self, id: ObjectId, call: Invocation) -> Value? {
   }
 
   Value.of(:ordinary)
+}
+
+fn Walker.set_default(edit self, id: ObjectId, name: Str, value: Value) {
+  include_field(edit @notes.parsers[id].defaults, name, value)
+  @establish(id, :has_default(name))
+
+  // An option that came from a parent is the same object in every parser that has it.
+  spots = @notes.parsers[id].options.filter((_, option) => option.destination == name).keys()
+  for _, edit parser in @notes.parsers {
+    for spot in spots {
+      if edit parser.options.get(spot) is some(option) { option.absent.include(value) }
+    }
+  }
 }
 
 // The attribute that argparse would name after these flags.
@@ -131,7 +142,8 @@ fn Walker.add_option(edit self, id: ObjectId, call: Invocation) -> ()? {
 
   nothing = Value.of(:nothing)
   typed = Value.ordinary(Wording.typed("option {destination}"))
-  var absent = arguments.find(none, "default", nothing)
+  converter = arguments.keyword("type").filter(atom => not atom.is_plain())
+  var absent = arguments.find(none, "default", nothing), is_negatable = false
   given = match try arguments.find(none, "action", Value.literal("store")).only() {
     :text("store_true") => {
       absent = arguments.find(none, "default", Value.of(:bool(false)))
@@ -142,12 +154,11 @@ fn Walker.add_option(edit self, id: ObjectId, call: Invocation) -> ()? {
       Value.of(:bool(false))
     }
     :library("argparse.BooleanOptionalAction") => {
-      absent.include(Value.of(:bool(false)))
-      Value.of(:bool(true))
+      is_negatable = true
+      Value.of(:bool(not (flags.has(@switch.name) and @switch.name.starts_with("--no-"))))
     }
     :text("store_const") => arguments.find(none, "const", nothing)
     :text("store" | "append" | "append_const" | "extend" | "count" | "help" | "version") => {
-      converter = arguments.keyword("type").filter(atom => not atom.is_plain())
       var made = @call_later(converter, Arguments.of([typed]), call.site)
       made.include(arguments.keyword("const"))
       @stray(made)  // They may be put in a list.
@@ -166,12 +177,18 @@ fn Walker.add_option(edit self, id: ObjectId, call: Invocation) -> ()? {
   @establish(id, :has_default(destination))
   if flags.has(@switch.name) { @establish(id, :has_switch) }
 
+  if is_negatable {
+    absent.include(given.negated().or_else(Value.of(:bool(false))))
+  }
+
+  is_converted = not converter.atoms.is_empty()
   takes_rest = not arguments.keyword("nargs").atoms.all(stops_at_options)
   @notes.parsers[id].options[@spot(call.site)] = Option {
     flags,
     destination,
     given,
     absent,
+    is_converted,
     takes_rest,
   }
 
@@ -206,14 +223,31 @@ fn Walker.parsed_fields(self, id: ObjectId, given: Option?) -> Map<Text, Value> 
   var fields = copy parser.defaults
   for _, option in parser.options {
     include_field(edit fields, option.destination, option.absent)
-    if not @is_switch(option) { include_field(edit fields, option.destination, option.given) }
+
+    // A default that's a text is converted as if it had been given.
+    has_text = fields[option.destination].atoms.any(atom => atom is :text(_))
+    if not @is_switch(option) or (option.is_converted and has_text) {
+      include_field(edit fields, option.destination, option.given)
+    }
   }
 
   for name, edit value in fields {
     if not @is_established(id, :has_default(name)) { value.include(Value.of(:unset)) }
   }
 
-  if given is some(option) { fields[option.destination] = option.given }
+  chosen = given else return fields
+
+  // A positional argument stores its default even after the switch.
+  is_shared = parser.options.any((_, option) => {
+    option.destination == chosen.destination and not option.flags.any(flag => flag.starts_with("-"))
+  })
+
+  fields[chosen.destination] = if is_shared {
+    chosen.given.or_else(fields[chosen.destination])
+  } else {
+    chosen.given
+  }
+
   fields
 }
 

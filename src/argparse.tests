@@ -189,3 +189,32 @@ test "a parser has its parent's subcommands, and their destination" {
     """
   expect mismarked(with_parser(source)) == []
 }
+
+test "a default that one subcommand sets reaches the others that share the option" {
+  source = """
+    common = argparse.ArgumentParser(add_help=False)
+    common.add_argument('--dry-run', action='store_true')
+    common.add_argument('--keep', action='store_const', const=1, default=1)
+    argparse.ArgumentParser(parents=[common]).set_defaults(keep=0)
+    if not argparse.ArgumentParser(parents=[common]).parse_args().keep: p.unlink()  # both
+    """
+  expect mismarked(with_parser(source)) == []
+}
+
+test "a positional argument may undo the option" {
+  source = """
+    parser.add_argument('--dry-run', dest='mode', action='store_const', const='show')
+    parser.add_argument('mode', nargs='?', default='go')
+    if parser.parse_args().mode == 'go': p.unlink()  # both
+    """
+  expect mismarked(with_parser(source)) == []
+}
+
+test "a default that's a text is converted, wherever it's set" {
+  source = """
+    parser.add_argument('--dry-run', type=int, default='1')
+    parser.set_defaults(dry_run='0')
+    if not parser.parse_args().dry_run: p.unlink()  # both
+    """
+  expect mismarked(with_parser(source)) == []
+}

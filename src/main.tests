@@ -134,6 +134,19 @@ test "a script whose files may swallow the option isn't clean" with scenarios {
   expect run_on(source.replace("REMAINDER", "ONE_OR_MORE")).exit_code == 0
 }
 
+test "argparse stores False for an option that begins with --no-" with scenarios {
+  source = """
+    import argparse, os
+    parser = argparse.ArgumentParser()
+    parser.add_argument("--no-act", action=argparse.BooleanOptionalAction)
+    print("Would delete a.jpg")
+    if not parser.parse_args().no_act:
+        os.remove("a.jpg")
+    """
+  expect run_on(source).stdout.contains("\nNOT CLEAN. ")
+  expect run_on(source.replace("no-act", "dry-run").replace("no_act", "dry_run")).exit_code == 0
+}
+
 test "deleting a reject doesn't announce deleting its backup" with scenarios {
   source = """
     for name in os.listdir("rejects"):
