@@ -265,7 +265,8 @@ const ordinary_members: List<(Behavior, Text, Text)> = [
   (:data, ".", "year month day hour minute second microsecond days seconds"),
   (:same_name, ".", "expanduser as_posix ljust rjust center"),
   (:computes, ".", "stat lstat read_text read_bytes"),
-  (:tests, ".", "exists is_file is_dir is_symlink is_absolute is_relative_to samefile"),
+  (:tests, ".", "exists is_file is_dir is_symlink is_absolute is_relative_to"),
+  (:consults, ".", "samefile"),
   (:tests, ".", "startswith endswith isdigit isalpha isalnum isupper islower isspace"),
   (:computes, ".", "lower upper casefold title capitalize strip lstrip rstrip zfill encode decode"),
   (:computes, ".", "splitlines partition rpartition removeprefix removesuffix"),
@@ -350,6 +351,10 @@ pub fn unbound_method(dotted_name: Str) -> Str? {
 pub fn is_setting(attribute: Str) -> Bool {
   attribute is "MAX_IMAGE_PIXELS" | "LOAD_TRUNCATED_IMAGES" | "propagate" | "required"
 }
+
+// Whether a call that doesn't consult its arguments may still call this method of one, as dict()
+// does `keys`.
+pub fn is_protocol_method(name: Str) -> Bool { name is "keys" | "getMessage" }
 
 pub fn is_read_only_mode(mode: Str) -> Bool { mode.bytes.all(letter => letter is 'r' | 'b' | 't') }
 

@@ -10,8 +10,12 @@ fn Invocation.title(self) -> Text { "{@name.trim_prefix("builtins.")}()" }
 fn Walker.call_library(edit self, name: Str, arguments: Arguments, site: ExpressionId) -> Value {
   invocation = Invocation { name, arguments, site }
   if catalog.library_behavior(name) is some(behavior) { return @perform(behavior, invocation) }
-  if catalog.unbound_method(name) is some(method) { return @call_member(method, arguments, site) }
-  @reject(invocation)
+  method = catalog.unbound_method(name) else return @reject(invocation)
+
+  // Given an object of the script's own, the method would call that object's methods.
+  receiver = arguments.find(0, "self", Value.impossible())
+  is_own = receiver.atoms.any(atom => atom is :instance(_) | :class(_))
+  if is_own { @reject(invocation) } else { @call_member(method, arguments, site) }
 }
 
 fn Walker.call_member(edit self, name: Str, arguments: Arguments, site: ExpressionId) -> Value {

@@ -61,3 +61,19 @@ test "anything that isn't in the catalog is unrecognized" {
     """
   expect mismarked(source) == []
 }
+
+test "a harmless call isn't trusted with an object whose methods it calls" {
+  source = """
+    import logging
+    class Photo:
+        def stat(self, **options): p.unlink()
+    Path.exists(Photo())  # ?
+    Path.exists(self=Photo())  # ?
+    p.samefile(Photo())  # ?
+    p.samefile(q) or Path.exists(q)
+    class Record:
+        def getMessage(self): p.unlink()  # both
+    logging.Formatter().format(Record())
+    """
+  expect mismarked(source) == []
+}

@@ -42,7 +42,7 @@ def check(source, *options):
         file.write(source)
         file.flush()
         run = subprocess.run([os.environ["PROGRAM"], file.name, *options], capture_output=True, text=True)
-    assert run.returncode in (0, 1), f"{run.stderr}\n{source}"
+    assert run.returncode in (0, 1), f"{run.stderr}\n{source[:5000]}"
     _, *sections, verdict = run.stdout.split("\n\n")
     return Report(*map(findings, sections), verdict.partition(".")[0])
 
