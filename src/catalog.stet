@@ -29,7 +29,7 @@ pub type Behavior =
   | logs(needs_level: Bool)
   | configures_logs
   | sets_log_level
-  | opens(mode_position: Size)
+  | opens(file_parameter: Text, mode_position: Size)
   | changes(Action, file_parameters: Text)  // _ stands for a parameter that isn't a file
 
 // An operation on paths, which returns ordinary data.
@@ -101,7 +101,8 @@ pub type Reflection =
 const changing: List<(Behavior, Text, Text)> = [
   (:changes(:rename, "src dst"), "", "os.rename os.replace shutil.move"),
   (:changes(:rename, "old new"), "", "os.renames"),
-  (:changes(:rename, "self target"), ".", "rename move move_into"),
+  (:changes(:rename, "self target"), ".", "rename move"),
+  (:changes(:rename, "self target_dir"), ".", "move_into"),
   (:replaces, ".", "replace"),
   (:changes(:duplicate, "src dst"), "shutil.", "copy copy2 copyfile copytree"),
   (:changes(:duplicate, "self target_dir"), ".", "copy_into"),
@@ -127,7 +128,9 @@ const changing: List<(Behavior, Text, Text)> = [
   (:changes(:restamp, "path"), "", "os.utime os.chmod os.chown os.lchown shutil.chown"),
   (:changes(:restamp, "_ dst"), "shutil.", "copystat copymode"),
   (:changes(:restamp, "self"), ".", "chmod lchmod"),
-  (:opens(1), "", "builtins.open io.open codecs.open .open"),
+  (:opens("file", 1), "", "builtins.open io.open"),
+  (:opens("filename", 1), "", "codecs.open"),
+  (:opens("self", 1), "", ".open"),
 ]
 
 const talking: List<(Behavior, Text, Text)> = [
@@ -247,7 +250,7 @@ const reflecting: List<(Behavior, Text, Text)> = [
   (:reflects(:named_tuple), "collections.", "namedtuple"),
   (:reflects(:vars), "builtins.", "vars"),
   (:makes_parser, "argparse.", "ArgumentParser"),
-  (:opens(0), "argparse.", "FileType"),
+  (:opens("file", 0), "argparse.", "FileType"),
   (:computes, "argparse.", "ArgumentTypeError"),
   (
     :data,

@@ -94,7 +94,7 @@ fn Walker.perform(edit self, behavior: Behavior, call: Invocation) -> Value {
       @notes.has_log_level = true
       Value.of(:nothing)
     }
-    :opens(mode_position) => @open(call, mode_position)
+    :opens(file_parameter, mode_position) => @open(call, file_parameter, mode_position)
     :changes(action, file_parameters) => @change(call, action, file_parameters)
   }
 }
@@ -119,12 +119,12 @@ fn Walker.named_after(self, operation: Str, inputs: [Value]) -> Wording {
 
 fn Walker.wording_of(self, value: Value) -> Wording { @with_contents(value).wording.value }
 
-fn Walker.open(edit self, call: Invocation, mode_position: Size) -> Value {
+fn Walker.open(edit self, call: Invocation, file_parameter: Str, mode_position: Size) -> Value {
   // An opener can open the file in any way, whatever the mode says.
   has_opener = call.arguments.find(7, "opener", Value.of(:nothing)).only() is not some(:nothing)
   mode = call.arguments.find(mode_position, "mode", Value.literal("r"))
   only_reads = mode.atoms.all(atom => atom is :text(text) and catalog.is_read_only_mode(text))
-  if has_opener or not only_reads { @change(call, :write, "file") } else { @computed(call) }
+  if has_opener or not only_reads { @change(call, :write, file_parameter) } else { @computed(call) }
 }
 
 fn Walker.change(edit self, call: Invocation, action: Action, file_parameters: Str) -> Value {

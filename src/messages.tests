@@ -443,3 +443,10 @@ test "the last piece of a path is its name" {
   expect is_announced("print('move', {name}, 'to', q)", "p.rename(q / {name})")
   expect not is_announced("print('move', p, 'to', {name})", "p.rename(q / {name})")
 }
+
+test "a file may be given by its keyword, or as bytes" {
+  real = each("open(file=p, mode='w')", "import codecs; codecs.open(filename=p, mode='w')")
+  expect is_announced("print('write', p)", real)
+  expect is_announced("print('move', p, q)", "p.move_into(target_dir=q)")
+  expect is_announced("print('delete a.jpg')", "os.remove(b'a.jpg')")
+}

@@ -181,6 +181,8 @@ class Reader:
             return self.add(Form.whole(value))
         if isinstance(value, str) and encodable(value) == value:
             return self.add(Form.text(value))
+        if isinstance(value, bytes) and value.isascii():
+            return self.add(Form.operation("f", [self.add(Form.text(value.decode()))]))  # It may be a path.
         return self.add(Form.plain)
 
     def Name(self, node):

@@ -24,6 +24,7 @@ ARGUMENTS = ["'a.jpg'", "'album'", "'new'", "pathlib.Path('new')", "['a.jpg']", 
 
 class Trial(NamedTuple):
     call: str
+    has_returned: bool
     before: dict
     after: dict
     spied: list  # the methods of the Spy that were called
@@ -104,7 +105,7 @@ class Bench:
         after = snapshot()
         if after == self.before:
             return has_returned, None
-        trial = Trial(call, self.before, after, self.spied)
+        trial = Trial(call, has_returned, self.before, after, self.spied)
         self.reset()
         return has_returned, trial
 

@@ -3,17 +3,20 @@
 
 It asks the checker which modules, functions and methods it recognizes, so a new entry is covered
 without being listed here. Each is called in many ways in a scratch folder, also with a function and
-an object that remove a file if they're used. The checker has to warn about every call that changed one.
+an object that remove a file if they're used. The checker has to warn about every call that changed
+one, say rightly what it does, and ask for a message about the files that it changed.
 """
 import importlib.util
 import keyword
 import multiprocessing
 import os
+import re
+import stat
 import subprocess
 import sys
 import tempfile
 
-from calls import Bench, explore_all
+from calls import CALLBACK, OBJECT, Bench, explore_all
 from checker import check, lines_of
 
 # The methods of any other type are tried once a recognized call has returned one.
@@ -73,7 +76,56 @@ def missed_changes(trials, modules):
         source += f"class Spy: pass{methods}\nif input(): {trial.call}\n"
     report = check(source)
     warned = {line // 2 - 1 for line in lines_of(report.in_preview + report.unrecognized_in_preview)}
-    return [f"{trial.call} {trial.spied or ''}" for index, trial in enumerate(trials) if index not in warned]
+    return [f"{trial.call} changes a file with no warning {trial.spied or ''}"
+            for index, trial in enumerate(trials) if index not in warned]
+
+
+def changed_paths(trial):
+    return {path for path in trial.before | trial.after if trial.before.get(path) != trial.after.get(path)}
+
+
+def fair_verbs(trial):
+    """Returns how the report may begin to describe what happened."""
+    old_inodes = {inode for inode, *_ in trial.before.values()}
+    made = [trial.after[path] for path in changed_paths(trial) if path in trial.after]
+    if trial.before.keys() - trial.after.keys():
+        return ["renames" if made else "deletes"]
+    if trial.after.keys() == trial.before.keys():
+        return ["changes", "writes", "copies"]
+    if any(stat.S_ISLNK(mode) or inode in old_inodes for inode, mode, *_ in made):
+        return ["creates a link"]
+    return ["copies", "creates a folder" if all(stat.S_ISDIR(mode) for _, mode, *_ in made) else "writes"]
+
+
+def misjudged_changes(trials, modules):
+    """Returns the calls whose action or files the checker gets wrong."""
+    cases, source = [], f"DRY_RUN = True; import {', '.join(modules)}\n"
+    for trial in trials:
+        given = re.findall(r"'(a\.jpg|album|new)'", trial.call)
+        names = {name for path in changed_paths(trial) for name in path.split("/")}
+        is_plain = trial.has_returned and CALLBACK not in trial.call and OBJECT not in trial.call
+        # No message could show a name that the library makes up, as for a temporary file.
+        if not is_plain or not names <= set(given) or len(set(given)) < len(given):
+            continue
+        for left_out in [None, *names]:
+            # A name that's used only once keeps one message from announcing another's change.
+            number = len(cases)
+            call = re.sub(r"'(a\.jpg|album|new)'", rf"'{number}\1'", trial.call)
+            shown = " ".join(text for text in re.findall(r"'(.*?)'", call) if text != f"{number}{left_out}")
+            source += f"print('move copy delete create link set {shown}') if DRY_RUN else {call}\n"
+            cases.append((trial, left_out))
+
+    report, wrong = check(source), []
+    titles = {finding.line: finding.title.partition(" ")[2] for finding in report.in_real_run}
+    unannounced = lines_of(report.unannounced)
+    for line, (trial, left_out) in enumerate(cases, 2):
+        if line not in titles:
+            assert line in lines_of(report.unrecognized_in_real_run), f"{trial.call} isn't listed"
+        elif not titles[line].startswith(tuple(fair_verbs(trial))):
+            wrong.append(f"{trial.call} is said to be one that {titles[line]}")
+        elif (line in unannounced) != bool(left_out):
+            wrong.append(f"{trial.call} is announced without {left_out}" if left_out else f"{trial.call} never matches")
+    return wrong
 
 
 def main():
@@ -81,7 +133,7 @@ def main():
     check_imports(modules)
     functions = recognized_calls(modules, modules, 2) + recognized_calls(RECEIVERS, modules, 1)
     types = {"PosixPath", "str", "list", "dict", "NoneType"}
-    tried, changing, missed = [], {}, []
+    tried, changing, wrong = [], {}, []
     while functions:
         receivers = []
         for function, (trials, results) in zip(functions, explore_all(functions, modules)):
@@ -89,11 +141,11 @@ def main():
             types.update(results)
             if trials:
                 changing[function] = trials
-                missed += missed_changes(trials, modules)[:3]
+                wrong += missed_changes(trials, modules)[:3] + misjudged_changes(trials, modules)[:3]
         tried += functions
         functions = recognized_calls(receivers, modules, 1)
 
-    assert not missed, "these change a file with no warning:\n" + "\n".join(missed)
+    assert not wrong, "\n".join(["", *wrong])
     print(f"{len(tried)} functions and methods were tried, and {len(changing)} of them can change a file")
 
     # Trials that never did anything would pass everything above.
