@@ -50,6 +50,8 @@ fn Walker.collect(edit self, collector: Collector, call: Invocation) -> Value {
     :dict => @make_container(call.site, call.name, @dict_of(arguments))
     :default_dict => {
       var mapping = @dict_of(arguments.after_first())
+      mapping.has_factory = true
+      mapping.keys.include(Value.of(:ordinary))  // A template may look any key up.
       mapping.others.include(@call_later(first, Arguments {}, call.site))
       @make_container(call.site, call.name, mapping)
     }

@@ -40,6 +40,19 @@ test "a defaultdict keeps what's put in its values" {
   expect mismarked(source) == []
 }
 
+test "a defaultdict has the keys that were looked up in it" {
+  source = """
+    from collections import defaultdict
+    groups = defaultdict(list)
+    for photo in q.iterdir(): groups[photo.stem].append(photo)
+    for stem in groups: groups[stem][0].unlink()  # both
+    steps = defaultdict(list)
+    steps[os.remove].append(p)
+    for step in steps: step(p)  # both ?
+    """
+  expect mismarked(source) == []
+}
+
 test "a function that's handed to a library is followed" {
   source = """
     import atexit, json, re

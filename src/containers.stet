@@ -6,6 +6,7 @@ part of walk
 
 data Container {
   is_mapping: Bool = false,
+  has_factory: Bool = false,           // whether it may be a defaultdict
   length: Size? = none,                // known only for a tuple
   entries: Map<Atom, Value> = Map(),   // by constant key or position
   certain: Set<Atom> = Set(),          // the keys that are surely there
@@ -57,6 +58,7 @@ fn Container.lookup(self, key: Value) -> Value {
 fn Container.add(edit self, other: Container) -> ignorable Bool {
   var has_grown = @others.include(other.others)
   if @keys.include(other.keys) { has_grown = true }
+  if other.has_factory and not replace(edit @has_factory, true) { has_grown = true }
   for key, value in other.entries {
     if @entries.get_or_insert(key, Value.impossible()).include(value) { has_grown = true }
   }
@@ -174,6 +176,12 @@ fn Walker.subscript(self, source: Value, key: Value) -> Value {
   rest = source.filter(atom => @container_id(atom) is none)
   if rest.atoms.is_empty() { return found }
   found.or_else(Value(@items_of(rest).atoms.value, @item_wording(rest, key)))
+}
+
+// Looking a key up in a defaultdict adds it.
+fn Walker.note_lookup(edit self, source: Value, key: Value, site: ExpressionId) {
+  growing = source.filter(atom => atom is :container(id) and @containers[id].has_factory)
+  @put(growing, Container { keys: key }, site)
 }
 
 fn Walker.slice(edit self, source: Value, bounds: [Value], site: ExpressionId) -> Value {

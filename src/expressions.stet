@@ -29,6 +29,7 @@ fn Walker.evaluate(edit self, site: ExpressionId) -> Value {
     }
     :subscript(source, key) => {
       operands = @evaluate_all([source, key])
+      @note_lookup(operands[0], operands[1], site)
       @subscript(operands[0], operands[1])
     }
     :sliced(source, bounds) => {

@@ -450,3 +450,16 @@ test "a file may be given by its keyword, or as bytes" {
   expect is_announced("print('move', p, q)", "p.move_into(target_dir=q)")
   expect is_announced("print('delete a.jpg')", "os.remove(b'a.jpg')")
 }
+
+test "a folder may be the key of a defaultdict" {
+  source = """
+    import collections
+    albums = collections.defaultdict(list)
+    for photo in p.iterdir(): albums[q / photo.stem].append(photo)
+    for folder, photos in albums.items():
+      print('Would create', folder)
+      dry or folder.mkdir()
+    """
+  expect findings_in(source).verdict() == :clean
+  expect findings_in(source.replace("folder.mkdir", "q.mkdir")).verdict() == :incomplete
+}
