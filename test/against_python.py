@@ -2,20 +2,16 @@
 """Compares the checker with Python itself, on random scripts that pass the option around.
 
 Each script is run many times in each mode, with a stand-in for os.remove that notes its line. Every
-line that's noted has to be in the checker's report for that mode.
+line that's noted has to be in the checker's report for that mode, and so it has if the call is one
+that the checker doesn't recognize.
 
 Pass a count and a first seed to try other scripts.
 """
-import builtins
 import contextlib
-import itertools
-import os
 import random
-import re
-import subprocess
-import sys
-import types
 import warnings
+
+from checker import check, for_each_seed, lines_of, run
 
 PRELUDE = """\
 import argparse, contextlib, os
@@ -110,43 +106,37 @@ class Writer:
 
 
 def lines_that_remove(source, words, chance):
-    """Runs the script with a stand-in for the os module, so it can't touch a real file."""
     removed, code = set(), compile(source, "script", "exec")
     for _ in range(25):
-        calls = itertools.count()
-        path = types.SimpleNamespace(exists=lambda _: chance.random() < 0.5, isdir=lambda _: next(calls) > 40)
-        fake = types.SimpleNamespace(path=path, remove=lambda _: removed.add(sys._getframe(1).f_lineno))
-        names = {**vars(builtins), "__import__": lambda name, *_: fake if name == "os" else __import__(name)}
-        sys.argv = ["script", *words]
         with contextlib.suppress(ValueError):
-            exec(code, {"__name__": "__main__", "__builtins__": names})
+            run(code, words, chance, lambda frame: removed.add(frame.f_lineno))
     return removed
 
 
-def main(count=150, first_seed=0):
+def compare(seed):
     warnings.simplefilter("ignore")
-    found = ruled_out = 0
-    for seed in range(first_seed, first_seed + count):
-        source = Writer(seed).script()
-        with open("script.py", "w") as file:
-            file.write(source)
-        run = subprocess.run([os.environ["PROGRAM"], "script.py"], capture_output=True, text=True)
-        assert run.returncode in (0, 1), f"seed {seed}: {run.stderr}"
-        _, preview, _, real, *_ = run.stdout.split("\n\n")
-        listed = [{int(line) for line in re.findall(r"line (\d+): os.remove", part)} for part in (preview, real)]
-        for words, lines in zip([["--dry-run"], []], listed):
-            removed = lines_that_remove(source, words, random.Random(seed))
-            assert removed <= lines, f"seed {seed}, run with {words}: missed lines {removed - lines}\n{source}"
-            found += len(removed)
-        for line, code in re.findall(r"^ +(\d+)  [^|\n]*\| (.*)$", run.stdout, re.M):
-            assert source.splitlines()[int(line) - 1].strip() == code, f"seed {seed}: line {line} is misquoted"
-        for name, code in re.findall(r"^ +\d+  calls (f\d) *\| (.*)$", run.stdout, re.M):
-            assert f"{name}(" in code, f"seed {seed}: {code} doesn't call {name}"
-        ruled_out += len(listed[1] - listed[0])
+    source, found = Writer(seed).script(), 0
+    report, doubts = check(source), check(source.replace("os.remove", "os.system"))
+    listed = [lines_of(report.in_preview), lines_of(report.in_real_run)]
+    unrecognized = [lines_of(doubts.unrecognized_in_preview),
+                    lines_of(doubts.unrecognized_in_preview + doubts.unrecognized_in_real_run)]
+    for words, lines, unknown in zip([["--dry-run"], []], listed, unrecognized):
+        removed = lines_that_remove(source, words, random.Random(seed))
+        assert removed <= lines, f"seed {seed}, run with {words}: missed lines {removed - lines}\n{source}"
+        assert removed <= unknown, f"seed {seed}, run with {words}: missed calls on {removed - unknown}\n{source}"
+        found += len(removed)
+    for warning in report.in_preview + report.unrecognized_in_preview + report.unannounced + report.unrecognized_in_real_run:
+        for line, note, code in warning.route:
+            assert source.splitlines()[line - 1].strip() == code, f"seed {seed}: line {line} is misquoted"
+            if note.startswith("calls f"):
+                assert note.removeprefix("calls ") + "(" in code, f"seed {seed}: {code} isn't one that {note}"
+    return found, len(listed[1] - listed[0])
+
+
+if __name__ == "__main__":
+    results = for_each_seed(compare, 150)
+    found, ruled_out = map(sum, zip(*results))
 
     # A checker that listed every line in both modes would pass everything above.
     print(f"{found} removals were all reported, and {ruled_out} were ruled out of a preview")
-    assert found > count and ruled_out > count // 5
-
-
-main(*map(int, sys.argv[1:]))
+    assert found > len(results) and ruled_out > len(results) // 5
