@@ -27,6 +27,8 @@ fn Walker.note_callee(edit self, site: ExpressionId, callee: Value) {
   } else if not @notes.missing_callees.has(spot) {
     what = "a call of something that doesn't seem to exist"
     @notes.missing_callees[spot] = Unrecognized { line: @line(site), what, route: @state.route }
+  } else if edit @notes.missing_callees[spot] is some(known) {
+    findings.keep_shared(edit known.route, @state.route)
   }
 }
 

@@ -10,6 +10,32 @@ pub type Reason = decided(Bool) | undecided(Bool) | loops | catches | calls(Text
 pub data Waypoint { line: Size, reason: Reason }
 pub type Route = List<Waypoint>
 
+// What's compared of each waypoint. Its depth tells a recursion's calls apart, and a condition may
+// be decided on one turn of a loop and undecided on the next.
+fn passages(route: Route) -> List<(Int, Waypoint)> {
+  var found = List<(Int, Waypoint)>(), depth = 0
+  for step in route {
+    reason: Reason = if step.reason is :decided(truth) { :undecided(truth) } else { step.reason }
+    found.push((depth, Waypoint { ..step, reason }))
+    if reason is :calls(_) { depth += 1 }
+  }
+
+  found
+}
+
+// A chain of calls may come to a line in several ways, as on each turn of a loop or in a `finally`.
+// Its warning keeps the lines that they all pass through.
+pub fn keep_shared(edit route: Route, other: Route) {
+  if route == other { return }
+  theirs = Set.of(passages(other))
+  var kept: Route = []
+  for index, passage in passages(route) {
+    if theirs.has(passage) { kept.push(route[index]) }
+  }
+
+  route = kept
+}
+
 // There's one of these for each chain of calls that reaches the line.
 pub data Change {
   line: Size,

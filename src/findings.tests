@@ -39,3 +39,11 @@ test "the worst finding decides the verdict" {
   findings.preview.changes.push(rename("a", "b"))
   expect findings.verdict() == :changes_files
 }
+
+test "a line that two ways pass through in different calls isn't shared" {
+  condition = Waypoint { line: 2, reason: :undecided(false) }
+  call = Waypoint { line: 3, reason: :calls("tidy") }
+  var route: Route = [Waypoint { line: 2, reason: :decided(false) }, call, condition]
+  keep_shared(edit route, [condition, call])
+  expect route == [Waypoint { line: 2, reason: :decided(false) }, call]
+}

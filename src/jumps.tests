@@ -1,4 +1,4 @@
-import ./marks { mismarked }
+import ./marks { findings_in, mismarked }
 
 test "continue and break carry the option" {
   source = """
@@ -94,4 +94,36 @@ test "match carries the option" {
         case _: q.unlink()  # both
     """
   expect mismarked(source) == []
+}
+
+// The lines of the warning about a change, and about an unrecognized call in its place.
+fn warning_lines(source: Str) -> List<Size> {
+  route = findings_in(source).preview.changes[0].route
+  expect findings_in(source.replace("p.unlink", "p.shred")).preview.unrecognized[0].route == route
+  route.map(waypoint => waypoint.line)
+}
+
+test "a warning in a finally has no line that only one way there passes through" {
+  source = """
+    def tidy():
+        try:
+            if maybe: return
+            if p.is_dir(): raise ValueError
+        finally:
+            if p.exists(): p.unlink()
+    tidy()
+    """
+  expect warning_lines(source) == [8, 7]
+}
+
+test "a warning in a loop has no line that only the first turn passes through" {
+  source = """
+    is_first = True
+    for photo in q.iterdir():
+        if is_first:
+            if maybe: continue
+        is_first = False
+        if dry: p.unlink()
+    """
+  expect warning_lines(source) == [3, 7]
 }

@@ -154,7 +154,8 @@ fn Walker.leave(edit self) -> State { replace(edit @state, State.unreachable()) 
 fn Walker.note_unrecognized(edit self, site: ExpressionId, what: Str) {
   if not @state.is_reachable { return }
   found = Unrecognized { line: @line(site), what, route: @state.route }
-  _ = @notes.unrecognized.get_or_insert((@spot(site), what), found)
+  edit known = @notes.unrecognized.get_or_insert((@spot(site), what), found)
+  findings.keep_shared(edit known.route, @state.route)
 }
 
 fn Walker.note_change(edit self, site: ExpressionId, call: Str, action: Action, files: [PathSet]) {
@@ -162,6 +163,7 @@ fn Walker.note_change(edit self, site: ExpressionId, call: Str, action: Action, 
   working_folder = @working_folder()
   found = Change { line: @line(site), call, action, files, working_folder, route: @state.route }
   edit change = @notes.changes.get_or_insert((@spot(site), call), found)
+  findings.keep_shared(edit change.route, @state.route)
   change.working_folder.include(working_folder)
   for index, file in files { change.files[index].include(file) }
 }
