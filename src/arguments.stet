@@ -39,6 +39,15 @@ pub fn Arguments.after_first(self) -> Arguments {
   arguments
 }
 
+pub fn Arguments.map<E>(self, change: fn(Value) -> Value fails E) -> Arguments {
+  Arguments {
+    positional: @positional.map(change),
+    more: @more.map(change),
+    keywords: Map.of_pairs(@keywords.map((name, value) => (copy name, change(value)))),
+    more_keywords: @more_keywords.map(change),
+  }
+}
+
 // Whether it's known which arguments were passed.
 pub fn Arguments.is_exact(self) -> Bool { @more is none and @more_keywords is none }
 

@@ -238,6 +238,9 @@ const collecting: List<(Behavior, Text, Text)> = [
   (:wraps, "", "functools.wraps()"),
 ]
 
+// The decorator that dataclass(repr=False) returns.
+pub const dataclass_without_repr = "dataclasses.dataclass(repr=False)"
+
 const reflecting: List<(Behavior, Text, Text)> = [
   (:reflects(:property), "builtins.", "property"),
   (:reflects(:static_method), "builtins.", "staticmethod"),
@@ -246,6 +249,7 @@ const reflecting: List<(Behavior, Text, Text)> = [
   (:reflects(:get_attribute), "builtins.", "getattr"),
   (:reflects(:set_attribute), "builtins.", "setattr"),
   (:reflects(:dataclass), "dataclasses.", "dataclass"),
+  (:reflects(:dataclass), "", dataclass_without_repr),
   (:reflects(:field), "dataclasses.", "field"),
   (:reflects(:named_tuple), "collections.", "namedtuple"),
   (:reflects(:vars), "builtins.", "vars"),

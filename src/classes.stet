@@ -2,10 +2,12 @@
 part of walk
 
 data Class {
+  name: Text = "",
   names: Set<Text> = Set(),  // what its body defines
   bases: Set<ObjectId> = Set(),
   has_library_base: Bool = false,
   fields: List<Text>? = none,  // those of a dataclass or a named tuple
+  hidden: Set<Text> = Set(),   // the fields that its repr may leave out
   is_tuple: Bool = false,
 }
 
@@ -33,7 +35,7 @@ fn Walker.define_class(
   scope = @script.scopes[scope_id]
   arguments = @evaluate_arguments(passed)
   id = @object_id(:frame(Frame { scope: scope_id, outer: @frame, caller: @spot(site) }))
-  var class = copy @classes.get(id) else Class { names: scope.locals }
+  var class = copy @classes.get(id) else Class { name: scope.name, names: scope.locals }
   for base in Value.any_of(arguments.all()).atoms.value {
     match base {
       :class(base_id) if @classes[base_id].fields is none => class.bases.add(base_id)
@@ -248,25 +250,49 @@ fn rebound(arguments: Arguments, binding: Binding) -> Value? {
 
 fn Walker.make_dataclass(edit self, call: Invocation) -> Value? {
   if call.arguments.keywords.has("init") or not call.arguments.is_exact() { return none }
+  hides_fields = may_hide(call.arguments) or call.name == catalog.dataclass_without_repr
 
   // With options, as in @dataclass(frozen=True), it returns a decorator.
-  decorated = call.arguments.positional.first() else return Value.of(:library(call.name))
+  decorator: Str = if hides_fields { catalog.dataclass_without_repr } else { call.name }
+  decorated = call.arguments.positional.first() else return Value.of(:library(decorator))
   :class(id) = try decorated.only() else return none
   if not @classes[id].bases.is_empty() { return none }
   :frame(frame) = @origins.key_at(id) else return none
-  @learn_class(id, Class { ..@classes[id], fields: @script.scopes[frame.scope].annotated })
+  fields = @script.scopes[frame.scope].annotated
+  var class = Class { ..@classes[id], fields }
+  if hides_fields { class.hidden.extend(fields) }
+  @learn_class(id, class)
   decorated
+}
+
+fn may_hide(options: Arguments) -> Bool {
+  options.find(none, "repr", Value.of(:bool(true))).may_be(false)
+}
+
+// Notes which field of the class that's being defined gets this call's result.
+fn Walker.hide_field(edit self, site: ExpressionId) {
+  var class = copy @classes.get(@frame) else return
+  for id in @script.scopes[@frame_of(@frame).scope].body {
+    if @script.statements[id].step is :assign([target], value)
+        and value == site
+        and @script.expression(target).form is :variable(name) {
+      class.hidden.add(name)
+    }
+  }
+
+  @learn_class(@frame, class)
 }
 
 fn Walker.field_default(edit self, call: Invocation) -> Value? {
   arguments = call.arguments
   if arguments.keywords.has("init") or arguments.keywords.has("kw_only") { return none }
+  if may_hide(arguments) { @hide_field(call.site) }
   made = @call_later(arguments.keyword("default_factory"), Arguments {}, call.site)
   made.or_else(arguments.keyword("default"))
 }
 
 fn Walker.make_named_tuple(edit self, call: Invocation) -> Value? {
-  [_, names] = call.arguments.all() else return none
+  [title, names] = call.arguments.all() else return none
   var fields = List<Text>()
   if try names.only() is :text(text) {
     fields = text.replace(",", " ").words().map(word => Text(word))
@@ -276,7 +302,7 @@ fn Walker.make_named_tuple(edit self, call: Invocation) -> Value? {
 
   id = @object_id(:library_class(@spot(call.site)))
   if @classes.get(id)?.fields is some(known) and known != fields { return none }
-  @learn_class(id, Class { fields, is_tuple: true })
+  @learn_class(id, Class { name: title.exact_text() else "", fields, is_tuple: true })
   Value.of(:class(id))
 }
 

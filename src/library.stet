@@ -28,7 +28,22 @@ fn Walker.reject(edit self, call: Invocation) -> Value {
   @call_unrecognized(call.title(), call.arguments, call.site)
 }
 
-fn Walker.perform(edit self, behavior: Behavior, call: Invocation) -> Value {
+// A library turns an object of the script's own into a text or a path before it uses it.
+fn Walker.with_conversions(edit self, behavior: Behavior, call: Invocation) -> Invocation? {
+  takes_paths = behavior is :same_name | :locates(_) | :replaces | :opens(_, _) | :changes(_, _)
+  if not takes_paths or call.arguments.all().all(value => value.atoms.all(is_data)) { return none }
+  conversion = Conversion.from_name(call.name.trim_prefix("builtins."))
+  arguments = call.arguments.map(value => match conversion {
+    some(how) => @as_text(value, how, call.site)
+    none => @as_path(value, call.site)
+  })
+
+  Invocation { ..call, arguments }
+}
+
+fn Walker.perform(edit self, behavior: Behavior, given: Invocation) -> Value {
+  converted = @with_conversions(behavior, given)
+  call = converted else given
   arguments = call.arguments
   match behavior {
     :data => @reject(call)
@@ -43,7 +58,7 @@ fn Walker.perform(edit self, behavior: Behavior, call: Invocation) -> Value {
         and arguments.at(1).exact_text().map(spec => templates.is_date_format(spec)) == true =>
           @formatted_date(arguments.all())
     :same_name => Value.ordinary(@wording_of(arguments.at(0)))
-    :locates(:walk) => @locate(:walk, call).or_else(@hand_over(arguments.all(), call))
+    :locates(:walk) => @locate(:walk, call).or_else(@hand_over(given.arguments.all(), call))
     :locates(locator) => @locate(locator, call)
     :operates => @operate(call.name, arguments.all(), call.site)
     :method(method) => @use_method(method, call)

@@ -147,6 +147,25 @@ test "argparse stores False for an option that begins with --no-" with scenarios
   expect run_on(source.replace("no-act", "dry-run").replace("no_act", "dry_run")).exit_code == 0
 }
 
+test "a move may be announced by its own __str__" with scenarios {
+  source = """
+    from dataclasses import dataclass
+    @dataclass
+    class Move:
+        src: Path
+        dst: Path
+        def __str__(self):
+            return f"move \{self.src} -> \{self.dst}"
+    for m in [Move(photo, Path("library") / photo.name) for photo in Path("card").iterdir()]:
+        if args.dry_run:
+            print(m)
+        else:
+            m.src.rename(m.dst)
+    """
+  expect_unannounced(source, none)
+  expect_unannounced(source.replace("self.dst}", "self.dst.name}"), "1\n  line 17: .rename()")
+}
+
 test "deleting a reject doesn't announce deleting its backup" with scenarios {
   source = """
     for name in os.listdir("rejects"):

@@ -17,19 +17,23 @@ fn Walker.print(edit self, call: Invocation) {
   separator = call.arguments.keyword("sep")
   is_joining = separator.exact_text() == "" or separator.wording.is_slash()
   between = if is_joining { @piece(separator) } else { :literal(" ") }
-  pieces = call.arguments.from(0).flat_map(value => [@piece(value), between])
+  texts = call.arguments.from(0).map(value => @as_text(value, :str, call.site))
+  pieces = texts.flat_map(text => [@piece(text), between])
   @notes.printed.get_or_insert(@spot(call.site), Wording.blank()).quote(Wording.spliced(pieces))
 }
 
 fn Walker.log(edit self, call: Invocation, needs_level: Bool) {
   if not @is_announcing() { return }
-  template = call.arguments.at(0)
+  template = @as_text(call.arguments.at(0), :str, call.site)
   fillings = call.arguments.after_first()
   var wording = @wording_of(template)
   if template.exact_text() is some(text) and fillings.is_exact() {
-    wording = @filled_in(templates.percent_parts(text), fillings)
+    wording = @filled_in(templates.percent_parts(text), fillings, call.site)
   } else {
-    for filling in fillings.from(0) { wording.quote(@wording_of(filling)) }
+    for filling in fillings.from(0) {
+      text = @as_text(filling, :str, call.site)
+      wording.quote(@wording_of(text))
+    }
   }
 
   spot = @spot(call.site)

@@ -1,16 +1,18 @@
 // Operators, and the ways of building a text.
 part of walk
 
-// The symbol of `a += b` is "+=", and that of a field such as {day:%Y} is "date".
+// The symbol of `a += b` is "+=". That of a field such as {day:%Y} is "date", and of {move!r}
+// "repr".
 fn Walker.operate(edit self, symbol: Str, operands: [Value], site: ExpressionId) -> Value {
-  if symbol == "f" {
-    return Value.ordinary(Wording.spliced(operands.map(part => @piece(part))))
+  if symbol == "f" { return Value.ordinary(@formatted(operands, site)) }
+  if Conversion.from_name(symbol) is some(conversion) {
+    return @as_text(operands[0], conversion, site)
   }
 
   if symbol == "date" { return @formatted_date(operands) }
   if operands.any(operand => operand.atoms.is_empty()) { return Value.impossible() }
   if symbol.trim_suffix("=") == "%" and operands[0].atoms.all(is_data) {
-    return @percent_format(operands[0], operands[1])
+    return @percent_format(operands[0], operands[1], site)
   }
 
   var result = Value.impossible()
@@ -59,29 +61,44 @@ fn Walker.piece(self, value: Value) -> Piece {
   if value.exact_text() is some(text) { :literal(text) } else { :field(@wording_of(value)) }
 }
 
-fn Walker.percent_format(self, template: Value, filling: Value) -> Value {
+fn Walker.percent_format(edit self, template: Value, filling: Value, site: ExpressionId) -> Value {
   text = template.exact_text() else return Value.ordinary(@named_after("%", [template, filling]))
   var arguments = Arguments.of(@tuple_items(filling) else [filling])
   if text.contains("%(") { @spread_keywords(edit arguments, filling) }
-  Value.ordinary(@filled_in(templates.percent_parts(text), arguments))
+  Value.ordinary(@filled_in(templates.percent_parts(text), arguments, site))
 }
 
-fn Walker.filled_in(self, parts: [templates.Part], arguments: Arguments) -> Wording {
-  var pieces = List<Piece>(), field = Value.impossible()
+fn Walker.filled_in(
+  edit self,
+  parts: [templates.Part],
+  arguments: Arguments,
+  site: ExpressionId,
+) -> Wording {
+  var fields = List<Value>()
   for part in parts {
-    if part is :attribute(_) | :date_format(_) { _ = pieces.pop() }
-    field = match part {
+    var last = Value.impossible()
+    if part is :attribute(_) | :converted(_) | :date_format(_) {
+      last = fields.pop() else panic("it follows a field")
+    }
+
+    fields.push(match part {
       :literal(text) => Value.literal(text)
       :position(index) => arguments.at(index)
       :keyword(name) => arguments.keyword(name)
-      :attribute(name) => Value.ordinary(attribute_wording(@wording_of(field), name))
-      :date_format(format) => @formatted_date([field, Value.literal(format)])
-    }
-
-    pieces.push(@piece(field))
+      :attribute(name) if last.atoms.any(atom => atom is :instance(_)) =>
+        @attribute(last, name, site)
+      :attribute(name) => Value.ordinary(attribute_wording(@wording_of(last), name))
+      :converted(conversion) => @as_text(last, conversion, site)
+      :date_format(format) => @formatted_date([last, Value.literal(format)])
+    })
   }
 
-  Wording.spliced(pieces)
+  @formatted(fields, site)
+}
+
+fn Walker.formatted(edit self, fields: [Value], site: ExpressionId) -> Wording {
+  texts = fields.map(field => @as_text(field, :format, site))
+  Wording.spliced(texts.map(text => @piece(text)))
 }
 
 // Two formats of one date may be two folders, such as its year and its month.

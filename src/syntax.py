@@ -262,9 +262,12 @@ class Reader:
         match node.format_spec:
             case ast.JoinedStr([ast.Constant(spec) as constant]) if "%" in spec[:-1]:
                 return self.add(Form.operation("date", self.values([node.value, constant])))
+        value = self.value(node.value)
+        if node.conversion != -1:
+            value = self.add(Form.operation("str" if node.conversion == ord("s") else "repr", [value]))
         if node.format_spec is None or not has_effects(node.format_spec):
-            return self.value(node.value)
-        value, again = self.kept(self.value(node.value))
+            return value
+        value, again = self.kept(value)
         return self.add(Form.last_of([value, self.value(node.format_spec), again]))
 
     def Tuple(self, node):

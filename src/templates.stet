@@ -1,17 +1,29 @@
 // Splits the templates of Python's % operator and str.format into their texts and their fields.
 
+// Which of Python's functions turns a value into text.
+pub table Conversion {
+  str
+  repr
+  format
+}
+
 pub type Part =
   | literal(Text)
   | position(Size)
   | keyword(Text)
-  // These two apply to the field before them, as in {0.parent} and {0:%Y}.
+  // The rest apply to the field before them, as in {0.parent}, {0!r} and {0:%Y}.
   | attribute(Text)
+  | converted(Conversion)
   | date_format(Text)
 
 pub fn is_date_format(spec: Str) -> Bool { spec.trim_suffix("%").has('%') }
 
 const percent_options = ascii_set("#0123456789-+ .*hlL")
 const field_name_ends = ascii_set(".[!:")
+
+fn conversion_for(letter: u8) -> Conversion {
+  if letter is 'r' | 'a' { :repr } else { :str }
+}
 
 pub fn percent_parts(template: Str) -> List<Part> {
   var parts = List<Part>(), rest = template, position: Size = 0
@@ -33,7 +45,10 @@ pub fn percent_parts(template: Str) -> List<Part> {
     }
 
     rest = rest[rest.skip(0, percent_options)..]
-    if rest.get(0) is some(conversion) and conversion.is_letter() { rest = rest[1..] }
+    if rest.get(0) is some(letter) and letter.is_letter() {
+      parts.push(:converted(conversion_for(letter)))
+      rest = rest[1..]
+    }
   }
 
   parts + [:literal(rest)]
@@ -56,7 +71,9 @@ pub fn brace_parts(template: Str) -> List<Part> {
     }
 
     (access, spec) = field[name.size..].cut(':')
-    for attribute in access.cut('!').0.split('.').list()[1..] { parts.push(:attribute(attribute)) }
+    (attributes, conversion) = access.cut('!')
+    for attribute in attributes.split('.').list()[1..] { parts.push(:attribute(attribute)) }
+    if conversion?.get(0) is some(letter) { parts.push(:converted(conversion_for(letter))) }
     if spec is some(format) and is_date_format(format) { parts.push(:date_format(format)) }
     rest = later
   }
@@ -67,12 +84,15 @@ pub fn brace_parts(template: Str) -> List<Part> {
 expect percent_parts("%-9s 5%% %(new)r%d!") == [
   :literal(""),
   :position(0),
+  :converted(:str),
   :literal(" 5"),
   :literal("%"),
   :literal(" "),
   :keyword("new"),
+  :converted(:repr),
   :literal(""),
   :position(1),
+  :converted(:str),
   :literal("!"),
 ]
 
@@ -83,6 +103,7 @@ expect brace_parts("\{} to \{1:>9}\{new!r}.") == [
   :position(1),
   :literal(""),
   :keyword("new"),
+  :converted(:repr),
   :literal("."),
 ]
 

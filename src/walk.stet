@@ -12,6 +12,7 @@ part collections
 part calls
 part functions
 part classes
+part conversions
 part library
 part locations
 part messages
@@ -26,7 +27,7 @@ import ./path_set { PathSet }
 import ./state { Count, Slot, State }
 import ./switch { Mode, Switch }
 import ./syntax { Argument, Comparison, Entry, ExpressionId, Handler, ScopeId, Script, StatementId }
-import ./templates
+import ./templates { Conversion }
 import ./values { Atom, Binding, Closure, ObjectId, Receiver, Value }
 import ./wording { Action, Piece, Wording }
 
