@@ -75,7 +75,7 @@ fn Walker.call_atom(
       invocation = Invocation { name: ".{name}", arguments, site }
       @use_parser(id, invocation) else @reject(invocation)
     }
-    :formatter(text) => Value.ordinary(@filled_in(templates.brace_parts(text), arguments, site))
+    :formatter(text) => Value.ordinary(@filled_in([:literal(text)], :braces, arguments, site))
     else => @call_unrecognized("a call of something that couldn't be traced", arguments, site)
   }
 }

@@ -67,6 +67,7 @@ pub type Method =
   | items
   | duplicate
   | join
+  | format
 
 pub type Collector =
   | listing
@@ -277,7 +278,7 @@ const ordinary_members: List<(Behavior, Text, Text)> = [
   (:tests, ".", "startswith endswith isdigit isalpha isalnum isupper islower isspace"),
   (:computes, ".", "lower upper casefold title capitalize strip lstrip rstrip zfill encode decode"),
   (:computes, ".", "splitlines partition rpartition removeprefix removesuffix"),
-  (:computes, ".", "find rfind index count translate format reverse"),
+  (:computes, ".", "find rfind index count translate reverse"),
   (:operates, ".", "union intersection difference"),
   (:method(:append), ".", "append appendleft add"),
   (:method(:insert), ".", "insert"),
@@ -291,6 +292,7 @@ const ordinary_members: List<(Behavior, Text, Text)> = [
   (:method(:items), ".", "items most_common"),
   (:method(:duplicate), ".", "copy"),
   (:method(:join), ".", "join"),
+  (:method(:format), ".", "format"),
   (:computes, ".", "match fullmatch search findall finditer group groups groupdict start end span"),
   (:computes, ".", "strftime strptime isoformat timestamp date time astimezone total_seconds"),
   (:computes, ".", "read readline readlines seek tell close flush digest hexdigest"),

@@ -25,15 +25,16 @@ fn Walker.print(edit self, call: Invocation) {
 fn Walker.log(edit self, call: Invocation, needs_level: Bool) {
   if not @is_announcing() { return }
   template = @as_text(call.arguments.at(0), :str, call.site)
-  fillings = call.arguments.after_first()
+  var fillings = call.arguments.after_first()
   var wording = @wording_of(template)
-  if template.exact_text() is some(text) and fillings.is_exact() {
-    wording = @filled_in(templates.percent_parts(text), fillings, call.site)
-  } else {
-    for filling in fillings.from(0) {
-      text = @as_text(filling, :str, call.site)
-      wording.quote(@wording_of(text))
+  if not fillings.from(0).is_empty() and not wording.templates.is_empty() {
+    // A lone dict fills in the fields that have names.
+    if fillings.positional is [only] and only.atoms.any(atom => @is_mapping(atom)) {
+      @spread_keywords(edit fillings, copy only)
     }
+
+    wording = Wording.blank()
+    @quote_filled(edit wording, template, :percent, fillings, call.site)
   }
 
   spot = @spot(call.site)

@@ -463,3 +463,28 @@ test "a folder may be the key of a defaultdict" {
   expect findings_in(source).verdict() == :clean
   expect findings_in(source.replace("folder.mkdir", "q.mkdir")).verdict() == :incomplete
 }
+
+test "a template may itself be put together, or be one of several" {
+  message = each(
+    `print((start + 'delete card/%s') % p.name)`,
+    `print((start + 'delete %(folder)s/%(name)s') % {'folder': 'card', 'name': p.name})`,
+    `print((start + '{} ' + 'card/{}').format('delete', p.name))`,
+    `print(('delete card/%s' if maybe else 'delete card/%s!') % p.name)`,
+    `logging.warning(start + 'delete card/%s', p.name)`,
+    `logging.warning(f'{start} %s {"card"}/%s', 'delete', p.name)`,
+    `logging.warning('delete card/%(name)s', {'name': p.name})`,
+  )
+  preview = "start = f'[\{len(sys.argv)}] '; {message}"
+  expect is_announced(preview, "os.remove('card/' + p.name)")
+  expect not is_announced(preview, "os.remove('backup/' + p.name)")
+}
+
+test "a template that a loop keeps adding to settles" {
+  source = """
+    line = 'delete %s'
+    for photo in q.iterdir(): line = line + f'\{photo} %s' + line % p
+    print(line % p)
+    dry or q.unlink()
+    """
+  expect findings_in(source).verdict() == :incomplete
+}

@@ -62,27 +62,50 @@ fn Walker.piece(self, value: Value) -> Piece {
 }
 
 fn Walker.percent_format(edit self, template: Value, filling: Value, site: ExpressionId) -> Value {
-  text = template.exact_text() else return Value.ordinary(@named_after("%", [template, filling]))
   var arguments = Arguments.of(@tuple_items(filling) else [filling])
-  if text.contains("%(") { @spread_keywords(edit arguments, filling) }
-  Value.ordinary(@filled_in(templates.percent_parts(text), arguments, site))
+  if template.exact_text() is some(text) {
+    if text.contains("%(") { @spread_keywords(edit arguments, filling) }
+    return Value.ordinary(@filled_in([:literal(text)], :percent, arguments, site))
+  }
+
+  var wording = @named_after("%", [template, filling])
+  if filling.atoms.any(atom => @is_mapping(atom)) { @spread_keywords(edit arguments, filling) }
+  @quote_filled(edit wording, template, :percent, arguments, site)
+  Value.ordinary(wording)
+}
+
+// Adds what a template may show, if it isn't one literal. That says nothing of the whole text as a
+// path, since not all of its forms may be known.
+fn Walker.quote_filled(
+  edit self,
+  edit wording: Wording,
+  template: Value,
+  style: Style,
+  arguments: Arguments,
+  site: ExpressionId,
+) {
+  for pieces in template.wording.templates {
+    wording.quote(@filled_in(pieces, style, arguments, site))
+  }
 }
 
 fn Walker.filled_in(
   edit self,
-  parts: [templates.Part],
+  template: [Piece],
+  style: Style,
   arguments: Arguments,
   site: ExpressionId,
 ) -> Wording {
   var fields = List<Value>()
-  for part in parts {
+  for part in templates.split(template, style) {
     var last = Value.impossible()
     if part is :attribute(_) | :converted(_) | :date_format(_) {
       last = fields.pop() else panic("it follows a field")
     }
 
     fields.push(match part {
-      :literal(text) => Value.literal(text)
+      :literal(literal) => Value.literal(literal)
+      :given(wording) => Value.ordinary(wording)
       :position(index) => arguments.at(index)
       :keyword(name) => arguments.keyword(name)
       :attribute(name) if last.atoms.any(atom => atom is :instance(_)) =>
@@ -141,6 +164,11 @@ fn Walker.use_method(edit self, method: Method, call: Invocation) -> Value {
       return @make_sequence(site, "items", @make_container(site, "pair", pair))
     }
     :duplicate => return @duplicate(call)
+    :format => {
+      var wording = @named_after(call.name, arguments.all())
+      @quote_filled(edit wording, receiver, :braces, arguments.after_first(), site)
+      return Value.ordinary(wording)
+    }
     :join => return Value.ordinary(@joined_texts(receiver, arguments.at(1)))
   }
 

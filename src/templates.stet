@@ -1,4 +1,5 @@
 // Splits the templates of Python's % operator and str.format into their texts and their fields.
+import ./wording { Piece, Wording }
 
 // Which of Python's functions turns a value into text.
 pub table Conversion {
@@ -9,6 +10,7 @@ pub table Conversion {
 
 pub type Part =
   | literal(Text)
+  | given(Wording)  // a piece that the template was made from
   | position(Size)
   | keyword(Text)
   // The rest apply to the field before them, as in {0.parent}, {0!r} and {0:%Y}.
@@ -25,8 +27,27 @@ fn conversion_for(letter: u8) -> Conversion {
   if letter is 'r' | 'a' { :repr } else { :str }
 }
 
-pub fn percent_parts(template: Str) -> List<Part> {
-  var parts = List<Part>(), rest = template, position: Size = 0
+pub table Style {
+  percent
+  braces
+}
+
+// Fields are numbered through the whole template, whose other pieces are taken to have none.
+pub fn split(template: [Piece], style: Style) -> List<Part> {
+  var all = List<Part>(), position: Size = 0
+  for piece in template {
+    all.append(match (piece, style) {
+      (:field(wording), _) => [:given(wording)]
+      (:literal(text), :percent) => percent_parts(text, edit position)
+      (:literal(text), :braces) => brace_parts(text, edit position)
+    })
+  }
+
+  all
+}
+
+fn percent_parts(template: Str, edit position: Size) -> List<Part> {
+  var parts = List<Part>(), rest = template
   while rest.cut('%') is (before, some(after)) {
     parts.push(:literal(before))
     rest = after
@@ -54,8 +75,8 @@ pub fn percent_parts(template: Str) -> List<Part> {
   parts + [:literal(rest)]
 }
 
-pub fn brace_parts(template: Str) -> List<Part> {
-  var parts = List<Part>(), position: Size = 0
+fn brace_parts(template: Str, edit position: Size) -> List<Part> {
+  var parts = List<Part>()
   unescaped = template.replace("\{\{", " ")
   var rest = unescaped[..]
   while rest.cut('{') is (before, some(after)) and after.cut('}') is (field, some(later)) {
@@ -81,7 +102,7 @@ pub fn brace_parts(template: Str) -> List<Part> {
   parts + [:literal(rest)]
 }
 
-expect percent_parts("%-9s 5%% %(new)r%d!") == [
+expect split([:literal("%-9s 5%% %(new)r%d!")], :percent) == [
   :literal(""),
   :position(0),
   :converted(:str),
@@ -96,7 +117,7 @@ expect percent_parts("%-9s 5%% %(new)r%d!") == [
   :literal("!"),
 ]
 
-expect brace_parts("\{} to \{1:>9}\{new!r}.") == [
+expect split([:literal("\{} to \{1:>9}\{new!r}.")], :braces) == [
   :literal(""),
   :position(0),
   :literal(" to "),
@@ -108,5 +129,5 @@ expect brace_parts("\{} to \{1:>9}\{new!r}.") == [
 ]
 
 test "any template is split without a panic" (template: Text) {
-  expect percent_parts(template).size > 0 and brace_parts(template).size > 0
+  expect split([:literal(template)], each(Style.all)).size > 0
 }

@@ -27,7 +27,7 @@ import ./path_set { PathSet }
 import ./state { Count, Slot, State }
 import ./switch { Mode, Switch }
 import ./syntax { Argument, Comparison, Entry, ExpressionId, Handler, ScopeId, Script, StatementId }
-import ./templates { Conversion }
+import ./templates { Conversion, Style }
 import ./values { Atom, Binding, Closure, ObjectId, Receiver, Value }
 import ./wording { Action, Piece, Wording }
 

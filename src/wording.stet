@@ -48,7 +48,13 @@ pub type Wording {
   words: List<Word> = [],  // if it has several, and they're the same every way
   quoted: Map<u64, Run> = Map(),  // other runs that it may have, by their hashes
   pub readonly cues: Set<Cue> = Set(),
+  // How it may have been put together, if it has a % or a { and so may be filled in later.
+  pub readonly templates: List<List<Piece>> = [],
 }
+
+// A loop may go on making new templates, or longer ones. Leaving one out only loses a match.
+const max_templates = 4
+const max_template_pieces = 32
 
 pub type Piece = literal(Text) | field(Wording)
 
@@ -77,6 +83,9 @@ pub fn Wording.include(edit self, other: Wording) {
   @paths.include(other.paths)
   @quote_inside(other)
   @cues.add_all(other.cues)
+  for template in other.templates {
+    if @templates.size < max_templates { @templates.push_unique(template) }
+  }
 }
 
 fn Wording.quote_words(edit self, words: [Word]) {
@@ -178,6 +187,7 @@ pub fn Wording.literal(literal: Str) -> Wording {
   var splicer = Splicer {}
   text = without_colors(literal).replace("→", " -> ").replace("…", "...")
   if text.contains("->") or text.contains("=>") { splicer.whole.cues.put(:arrow) }
+  if literal.has('%') or literal.has('{') { splicer.whole.templates.push([:literal(literal)]) }
   var rest = text[..], is_after_mark = false
   loop {
     end = rest.find_in(separators) else rest.size
@@ -220,10 +230,32 @@ fn Piece.starts_with_slash(self) -> Bool {
   }
 }
 
+// Returns none if they make no template, or it isn't known which of several they make.
+fn template_of(pieces: [Piece]) -> List<Piece>? {
+  has_field = pieces.any(piece => match piece {
+    :literal(text) => text.has('%') or text.has('{')
+    :field(field) => not field.templates.is_empty()
+  })
+
+  if not has_field { return none }
+  var template = List<Piece>()
+  for piece in pieces {
+    if piece is :field(field) and not field.templates.is_empty() {
+      [inner] = field.templates else return none
+      template.extend(inner)
+    } else {
+      template.push(piece)
+    }
+  }
+
+  if template.size <= max_template_pieces { template } else { none }
+}
+
 // The wording of an f-string, or of texts that are added together.
 pub fn Wording.spliced(all_pieces: [Piece]) -> Wording {
   pieces = all_pieces.filter(piece => piece is not :literal(""))
   var splicer = Splicer {}
+  if template_of(pieces) is some(template) { splicer.whole.templates.push(template) }
   for index, piece in pieces {
     part = match piece {
       :literal(text) => Wording.literal(text)
