@@ -19,7 +19,7 @@ fn Walker.joined(self, arguments: Arguments) -> Wording {
   }
 
   for part in parts { paths = paths.joined(part) }
-  @wording_of(arguments.from(0).last() else Value.impossible()).with_paths(paths)
+  Wording.from(paths)
 }
 
 // The working folder is kept as a variable, which only os.chdir sets.
@@ -42,15 +42,14 @@ fn Walker.locate(edit self, locator: Locator, call: Invocation) -> Value {
     :join => @joined(arguments)
     :name => name_of(wording)
     :parent => parent_of(wording)
-    :absolute => wording.with_paths(@working_folder().joined(paths))
+    :absolute => Wording.from(@working_folder().joined(paths))
     :relative => {
       base = @paths_of(arguments.find(1, "start", Value.literal(".")))
-      wording.with_paths(relative_paths(paths, base))
+      Wording.from(relative_paths(paths, base))
     }
     :with_name => {
       name = arguments.find(1, "name", Value.impossible())
-      @wording_of(name)
-        .with_paths(paths.pairs(@paths_of(name), (path, new) => path.parent().joined(new)))
+      Wording.from(paths.pairs(@paths_of(name), (path, new) => path.parent().joined(new)))
     }
     :restyled => {
       style = @named_after(call.name, arguments.after_first().all())
@@ -153,7 +152,7 @@ fn nearest_base(path: FilePath, bases: PathSet) -> FilePath? {
   copy try above.max_by(base => base.absolute().parts.size)
 }
 
-fn name_of(path: Wording) -> Wording { path.with_paths(path.paths.map(each => each.name())) }
+fn name_of(path: Wording) -> Wording { Wording.from(path.paths.map(each => each.name())) }
 
 fn parent_of(path: Wording) -> Wording { Wording.from(path.paths.map(each => each.parent())) }
 

@@ -488,3 +488,24 @@ test "a template that a loop keeps adding to settles" {
     """
   expect findings_in(source).verdict() == :incomplete
 }
+
+test "a word in a path is neither a verb nor a refusal" {
+  folder = each("backup", "failed", "delete")
+  path = each(
+    "'{folder}/' + p.name",
+    "f'\{q}/{folder}/\{p.name}'",
+    "'{folder}' + os.sep + p.name",
+    "'%s/%s' % ('{folder}', p.name)",
+    "Path(q, '{folder}')",
+  )
+  expect is_announced("print(p, '->', {path})", "shutil.move(p, {path})")
+  expect not is_announced("print('Found', p, {path})", "shutil.copy(p, {path})")
+  expect not is_announced("print('Found', {path})", "shutil.rmtree({path})")
+}
+
+test "verbs may have a slash between them, or stand beside a path" {
+  expect is_announced("print('Would copy/move', p, q)", each("shutil.copy(p, q)", "p.rename(q)"))
+  expect is_announced(`print(f'Deleting card/{p.name}')`, "Path('card', p.name).unlink()")
+  expect is_announced(`print(f'{p}->card/{p.name}')`, "p.rename('card/' + p.name)")
+  expect is_announced(`print(f'card/{p.name}: deleted')`, "Path('card', p.name).unlink()")
+}

@@ -64,11 +64,6 @@ pub fn Wording.path(take path: FilePath) -> Wording { Wording { paths: PathSet.o
 pub fn Wording.of(ingredient: Str) -> Wording { Wording.path(FilePath.named(ingredient)) }
 pub fn Wording.typed(source: Str) -> Wording { Wording.path(FilePath.typed(source)) }
 
-// A path that was made from this text.
-pub fn Wording.with_paths(self, take paths: PathSet) -> Wording {
-  Wording { paths, cues: @cues.filter(cue => cue is not :spaces) }
-}
-
 pub fn Wording.one_by_one(self) -> Wording { Wording { ..self, paths: @paths.one_by_one() } }
 
 // Adds another way that the value may have been made.
@@ -177,6 +172,14 @@ fn Splicer.add_path(edit self, take path: FilePath) {
   @extend_word(Word { paths })
 }
 
+// Words with slashes between them are a path, as in "backup/failed.jpg", unless they're all cues,
+// as in "rename/move".
+fn Splicer.note_cues(edit self, chain: [Str]) {
+  var found = List<Cue>()
+  for word in chain { found.extend(word_cues.get(word.lower_ascii()) else return) }
+  @whole.cues.extend(found)
+}
+
 fn Splicer.finish(take self) -> Wording {
   if not @whole.words.is_empty() { @end_word() }
   if @whole.words.size > max_words { @whole.quote_words(replace(edit @whole.words, [])) }
@@ -188,7 +191,7 @@ pub fn Wording.literal(literal: Str) -> Wording {
   text = without_colors(literal).replace("→", " -> ").replace("…", "...")
   if text.contains("->") or text.contains("=>") { splicer.whole.cues.put(:arrow) }
   if literal.has('%') or literal.has('{') { splicer.whole.templates.push([:literal(literal)]) }
-  var rest = text[..], is_after_mark = false
+  var rest = text[..], is_after_mark = false, chain = List<Str>()
   loop {
     end = rest.find_in(separators) else rest.size
     word = without_punctuation(rest[..end])
@@ -198,7 +201,8 @@ pub fn Wording.literal(literal: Str) -> Wording {
       else => if not word.is_empty() { splicer.add_path(FilePath.named(word)) }
     }
 
-    if word_cues.get(word.lower_ascii()) is some(cues) { splicer.whole.cues.extend(cues) }
+    chain.push(word)
+    if rest.get(end) is not some('/' | '\\') { splicer.note_cues(replace(edit chain, [])) }
     separator = rest.get(end) else return splicer.finish()
     if rest[end..].starts_with("'t") and word.lower_ascii()[..] is "can" | "couldn" | "won" {
       splicer.whole.cues.put(:refusal)
@@ -276,10 +280,12 @@ pub fn Wording.spliced(all_pieces: [Piece]) -> Wording {
     }
 
     if stands_apart and not has_slash_after { splicer.end_word() }
-    splicer.whole.cues.add_all(part.cues)
+    is_in_path = has_slash_before or has_slash_after
+    is_one_word = part.words.is_empty() and not part.cues.has(:spaces)
+    if not (is_in_path and is_one_word) { splicer.whole.cues.add_all(part.cues) }
 
     // A piece of a longer path isn't shown by itself. Any other may be a name with spaces in it.
-    if has_slash_before or has_slash_after { continue }
+    if is_in_path { continue }
     splicer.whole.quote_inside(part)
     if not part.words.is_empty() { splicer.whole.quote_words([part.as_word()]) }
   }
