@@ -57,14 +57,47 @@ pub data Run {
   messages: List<Message> = [],
 }
 
-fn fits(message: Message, action: Action, files: Files) -> Bool {
-  message.may_show(files)
-    and message.announces(action)
-    and message.shown(files).all(paths => not paths.is_empty())
+// Whether the message has the action, and at least one path of every file.
+spec fn fits(message: Message, action: Action, files: Files) -> Bool {
+  message.announces(action) and every paths in message.shown(files) { paths.size > 0 }
+}
+
+// For each of the files, the paths that the message shows, if it fits.
+fn shown_if_fitting(message: Message, action: Action, files: Files) -> List<List<FilePath>>? {
+  claim if message.shown(files) returns _ { (result is not none) == fits(message, action, files) }
+  claim if result is some(shown) { shown == message.shown(files) }
+
+  if not message.may_show(files) or not message.announces(action) { return none }
+  shown = message.shown(files)
+  if shown.any(paths => paths.is_empty()) { none } else { shown }
 }
 
 // A file may have several paths, such as one from each arm of an `if`, and each needs a message.
+fn are_announced(action: Action, files: Files, messages: [Message]) -> Bool {
+  // **Each path of each file** is in a message that fits, and nothing more is asked.
+  claim if every message in messages { message.shown(files) returns _ } {
+    result
+      == ((any message in messages { fits(message, action, files) })
+        and every index in 0..files.each.size {
+          every path in files.each[index] {
+            any message in messages {
+              fits(message, action, files) and message.shown(files)[index].has(path)
+            }
+          }
+        })
+  }
+
+  fitting = messages.filter_map(message => shown_if_fitting(message, action, files))
+  for index, paths in files.each {
+    if not paths.all(path => fitting.any(shown => shown[index].has(path))) { return false }
+  }
+
+  not fitting.is_empty()
+}
+
 fn is_announced(change: Change, messages: [Message]) -> Bool {
+  claim result == are_announced(change.action, change.affected(), messages)
+
   // It takes one message that names both the action and all of the files.
   claim if result {
     any message in messages {
@@ -74,15 +107,7 @@ fn is_announced(change: Change, messages: [Message]) -> Bool {
     }
   }
 
-  files = change.affected()
-  var unshown = files.each.map(paths => Set.of(paths)), has_fit = false
-  for message in messages {
-    if not fits(message, change.action, files) { continue }
-    has_fit = true
-    for index, paths in message.shown(files) { unshown[index].remove_all(Set.of(paths)) }
-  }
-
-  has_fit and unshown.all(paths => paths.is_empty())
+  are_announced(change.action, change.affected(), messages)
 }
 
 pub table Verdict  | summary: Str {

@@ -15,6 +15,9 @@ pub type Files {
   names: Set<FilePath> = Set(),  // the source's, if the destination may be a folder to put it in
   link_folders: Set<FilePath> = Set(),  // the destination's, if it's a symbolic link
 }
+  claim if @each.size > 0 {
+    every path in @each[0] { @keys.has(key_of(path)) }
+  }
 
 pub fn Files.new(given: [PathSet], working_folder: PathSet, call: Str) -> Files {
   claim result.each.size == given.size
@@ -137,6 +140,8 @@ pub fn Message.may_show(self, files: Files) -> Bool {
 }
 
 fn Message.mentions_of(self, file: FilePath, files: Files) -> List<Mention> {
+  claim if result.size > 0 { @by_name.has(key_of(file)) or @by_name.has(nameless) }
+
   var found = List<Mention>()
   for key in [key_of(file), nameless] {
     for mention in @by_name.get(key) else continue {
@@ -234,6 +239,9 @@ fn Comparison.shows_destination(self, path: FilePath, old_paths: Set<Size>) -> B
 // For each of the files, those of its paths that the message shows.
 pub fn Message.shown(self, files: Files) -> List<List<FilePath>> {
   claim result.size == files.each.size
+
+  // The quick test rules out no message that would have matched.
+  claim if not @may_show(files) { result[0].size == 0 }
 
   comparison = Comparison(self, files)
   [sources, destinations] =
