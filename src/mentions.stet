@@ -139,7 +139,24 @@ pub fn Message.may_show(self, files: Files) -> Bool {
   files.each.is_empty() or @by_name.has(nameless) or files.keys.any(key => @by_name.has(key))
 }
 
+// Whether any of the message's paths stands for the file.
+spec fn Message.has_path_for(self, file: FilePath, files: Files) -> Bool {
+  opaque
+  any key in [key_of(file), nameless] {
+    @by_name.get(key) is some(found) and any mention in found { files.is_meant(file, mention.path) }
+  }
+}
+
+// A destination may be shown by its folder instead, or if it's a folder, with the name in it.
+spec fn Message.has_destination(self, path: FilePath, files: Files) -> Bool {
+  opaque
+  @has_path_for(path, files)
+    or @has_path_for(path.parent(), files)
+    or any name in files.names { @has_path_for(path.joined(name), files) }
+}
+
 fn Message.mentions_of(self, file: FilePath, files: Files) -> List<Mention> {
+  claim (result.size > 0) == @has_path_for(file, files)
   claim if result.size > 0 { @by_name.has(key_of(file)) or @by_name.has(nameless) }
 
   var found = List<Mention>()
@@ -185,6 +202,8 @@ fn Comparison.is_settled(self, mention: Mention, matters: fn(FilePath) -> Bool) 
 }
 
 fn Comparison.mentions_of(self, file: FilePath) -> List<Mention> {
+  claim if result.size > 0 { @message.has_path_for(file, @files) }
+
   @message.mentions_of(file, @files).filter(mention => {
     leaves_out_folders =
       mention.path.parts.size == 1 and not mention.path.leads_to(file, @files.working_folders)
@@ -227,6 +246,8 @@ fn Comparison.shows_folder_of(self, destination: FilePath) -> Bool {
 }
 
 fn Comparison.shows_destination(self, path: FilePath, old_paths: Set<Size>) -> Bool {
+  claim if result { @message.has_destination(path, @files) }
+
   if @files.relocated.has(path) {
     return @shows_new_path(path, old_paths) or @shows_folder_of(path)
   }
@@ -239,6 +260,15 @@ fn Comparison.shows_destination(self, path: FilePath, old_paths: Set<Size>) -> B
 // For each of the files, those of its paths that the message shows.
 pub fn Message.shown(self, files: Files) -> List<List<FilePath>> {
   claim result.size == files.each.size
+
+  // **No file counts as shown without a path that stands for it.**
+  claim if result.size > 0 {
+    every path in result[0] { @has_path_for(path, files) }
+  }
+
+  claim if result.size == 2 {
+    every path in result[1] { @has_destination(path, files) }
+  }
 
   // The quick test rules out no message that would have matched.
   claim if not @may_show(files) { result[0].size == 0 }

@@ -30,8 +30,19 @@ pub fn State.may_set(edit self, slot: Slot, value: Value) {
   @slots.get_or_insert(slot, Value.of(:unset)).include(value)
 }
 
+spec fn covers(wide: Map<Text, Value>, narrow: Map<Text, Value>) -> Bool {
+  every name, value in narrow {
+    wide.get(name) is some(kept) and every atom in value.atoms.value { kept.atoms.has(atom) }
+  }
+}
+
 // Adds another way of getting here, and returns whether that added any possibility.
 pub fn State.include(edit self, other: State) -> ignorable Bool {
+  // **No way is lost** where two meet, and nor is anything that a local variable may be on either.
+  claim @is_reachable == (old @is_reachable or other.is_reachable)
+  claim if old @is_reachable { covers(@locals, old @locals) }
+  claim if other.is_reachable { covers(@locals, other.locals) }
+
   if not other.is_reachable { return false }
   if not @is_reachable {
     self = other

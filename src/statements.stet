@@ -91,6 +91,10 @@ fn Walker.split(edit self, test: ExpressionId) -> State {
 }
 
 fn Walker.split_on(edit self, value: Value) -> State {
+  // **Both ways.** Each way that the value may go starts from all that was known here.
+  claim if value.may_be(true) { identical(@state, old @state) } else { not @state.is_reachable }
+  claim if value.may_be(false) { identical(result, old @state) } else { not result.is_reachable }
+
   if not value.may_be(true) { return @leave() }
   if value.may_be(false) { @state } else { State.unreachable() }
 }

@@ -123,6 +123,9 @@ fn Walker.make_pass(edit self) {
 }
 
 fn Notes.run(self) -> Run {
+  claim every _, change in @changes { result.changes.has(change) }
+  claim every _, found in @unrecognized { result.unrecognized.has(found) }
+
   Run {
     changes: @changes.values(),
     unrecognized: @unrecognized.values() + @missing_callees.filter_map((_, found) => found),
@@ -153,6 +156,10 @@ fn Walker.pass_through(edit self, line: Size, take reason: Reason) {
 fn Walker.leave(edit self) -> State { replace(edit @state, State.unreachable()) }
 
 fn Walker.note_unrecognized(edit self, site: ExpressionId, what: Str) {
+  // **Whatever is reached is noted,** and nothing that was noted before is dropped.
+  claim if @state.is_reachable { @notes.unrecognized.has((@spot(site), what)) }
+  claim every key, _ in old @notes.unrecognized { @notes.unrecognized.has(key) }
+
   if not @state.is_reachable { return }
   found = Unrecognized { line: @line(site), what, route: @state.route }
   edit known = @notes.unrecognized.get_or_insert((@spot(site), what), found)
@@ -160,6 +167,9 @@ fn Walker.note_unrecognized(edit self, site: ExpressionId, what: Str) {
 }
 
 fn Walker.note_change(edit self, site: ExpressionId, call: Str, action: Action, files: [PathSet]) {
+  claim if @state.is_reachable { @notes.changes.has((@spot(site), call)) }
+  claim every key, _ in old @notes.changes { @notes.changes.has(key) }
+
   if not @state.is_reachable { return }
   working_folder = @working_folder()
   found = Change { line: @line(site), call, action, files, working_folder, route: @state.route }

@@ -295,6 +295,15 @@ pub fn Wording.spliced(all_pieces: [Piece]) -> Wording {
 
 // An arrow by itself stands for a rename, a copy or a link, but not beside a word that says which.
 pub fn Wording.announces(self, action: Action) -> Bool {
+  // **A message that says it's skipping something announces nothing.** Any other announces each
+  // action that it has a verb for.
+  claim if @cues.has(:refusal) { not result } else if @cues.has(:announces(action)) { result }
+
+  // **Nothing is deleted or overwritten on the strength of an arrow,** or of another action's verb.
+  claim if result and not @cues.has(:announces(action)) {
+    action is not :delete | :write and every other: Action { not @cues.has(:announces(other)) }
+  }
+
   if @cues.has(:refusal) { return false }
   if @cues.has(:announces(action)) { return true }
   has_verb = @cues.any(cue => cue is :announces(_))
