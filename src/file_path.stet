@@ -17,10 +17,11 @@ pub fn mixed(first: [u64], second: [u64]) -> Ingredients {
 
 // What stands between two slashes.
 pub type Part =
-  | empty  // as before the slash that begins an absolute path
-  | here   // .
-  | up     // ..
-  | start  // the folder that the script was started in, as an absolute path
+  | empty     // as before the slash that begins an absolute path
+  | here      // .
+  | up        // ..
+  | start     // the folder that the script was started in, as an absolute path
+  | or_empty  // ends a folder from os.path.dirname, which is an empty text if it has no parts
   | name(Ingredients)
   | folders(Ingredients)  // any number of them, perhaps none
   // These two are the end of a path whose parts aren't known, and which has the ingredients `of`.
@@ -31,7 +32,7 @@ pub type Part =
 
 fn Part.ingredients(self) -> Ingredients {
   match self {
-    :empty | :here | :start => []
+    :empty | :here | :start | :or_empty => []
     :up => ingredient("..")
     :name(all) | :folders(all) => all
     :last_folder(of) => mixed(of, ingredient("last folder"))
@@ -57,7 +58,7 @@ pub fn hash_of(parts: [Part], seed: u64 = 0) -> u64 {
       :here => 2
       :start => 3
       :folders(_) => 4
-      :then(_) | :ending(_) => 5
+      :then(_) | :ending(_) | :or_empty => 5
       :up | :name(_) | :last_folder(_) | :last_folders(_, _) => 6
     }
 
@@ -95,6 +96,17 @@ pub fn FilePath.typed(source: Str) -> FilePath {
 // Adds two texts together.
 pub fn FilePath.followed_by(take self, other: FilePath) -> FilePath {
   var parts = take @parts
+  if parts.last() == :or_empty and other.parts != [Part.empty] {
+    _ = parts.pop()
+
+    // A slash after an empty text is the root, which makes this another folder.
+    if parts.is_empty() {
+      parts = [:empty]
+    } else if other.parts.first() == :empty {
+      parts = [:folders(mixed(ingredients_of(parts), ingredient("/")))]
+    }
+  }
+
   left = parts.pop() else Part.here
   right = other.parts.first() else Part.here
   parts.push(glued(left, right))
@@ -117,6 +129,7 @@ pub fn FilePath.tidied(self) -> FilePath {
     match part {
       :empty => if index == 0 and @parts.size > 1 { parts.push(part) }
       :here => if index == 0 { parts.push(part) }
+      :or_empty => {}
       :up if parts.last()?.is_one_name() == true => _ = parts.pop()
       :name(all) if index == 0 and all == ingredient("~") => parts = FilePath.home().parts
       else => parts.push(part)
@@ -140,6 +153,25 @@ pub fn FilePath.joined(self, other: FilePath) -> FilePath {
 pub fn FilePath.absolute(self) -> FilePath { FilePath.of(:start).joined(self) }
 
 pub fn FilePath.parent(self) -> FilePath { @joined(FilePath.of(:up)) }
+
+// Python takes the last part off a path as it's written, even if that's a dot.
+fn FilePath.without_last_part(self) -> FilePath {
+  parts = @tidied().parts
+  if not parts.all(part => part is :here | :up) { return @parent() }
+  FilePath { parts: copy parts[..max(parts.size - 1, 0)] }
+}
+
+// What pathlib gives as the parent.
+pub fn FilePath.written_parent(self) -> FilePath {
+  folder = @without_last_part()
+  if folder.parts.is_empty() { FilePath.of(:here) } else { folder }
+}
+
+pub fn FilePath.dirname(self) -> FilePath {
+  has_last_slash = @parts.size > 1 and @parts.last() == :empty
+  folder = if has_last_slash { @tidied() } else { @without_last_part() }
+  if folder.is_surely_shown() { folder } else { FilePath { parts: folder.parts + [Part.or_empty] } }
+}
 
 pub fn FilePath.name(self) -> FilePath {
   parts = @tidied().parts
@@ -193,7 +225,7 @@ pub fn FilePath.stands_for(self, file: FilePath, working_folders: [FilePath]) ->
 
   match @parts.first() else return false {
     :here | :up => @leads_to(file, working_folders)
-    :empty | :start => self == file
+    :empty | :start | :or_empty => self == file
     :name(_) | :folders(_) | :then(_) | :ending(_) => file.parts.ends_with(@parts)
     :last_folder(of) | :last_folders(of, _) => {
       before = file.parts.strip_suffix(@parts[1..]) else return false

@@ -41,7 +41,7 @@ fn Walker.locate(edit self, locator: Locator, call: Invocation) -> Value {
   Value.ordinary(match locator {
     :join => @joined(arguments)
     :name => name_of(wording)
-    :parent => parent_of(wording)
+    :parent => Wording.from(wording.paths.map(path => path.dirname()))
     :absolute => Wording.from(@working_folder().joined(paths))
     :relative => {
       base = @paths_of(arguments.find(1, "start", Value.literal(".")))
@@ -63,7 +63,7 @@ fn Walker.locate(edit self, locator: Locator, call: Invocation) -> Value {
       Wording.blank()
     }
     :home => Wording.path(FilePath.home())
-    :split => Wording.from(paths.map(path => path.parent().tuple_with([path])))
+    :split => Wording.from(paths.map(path => path.dirname().tuple_with([path])))
     :split_extension => Wording.from(paths.map(path => {
       stem = path.name().mixed_with(FilePath.named("stem"))
       path.parent().joined(stem).tuple_with([path.mixed_with(FilePath.named("suffix"))])
@@ -154,14 +154,12 @@ fn nearest_base(path: FilePath, bases: PathSet) -> FilePath? {
 
 fn name_of(path: Wording) -> Wording { Wording.from(path.paths.map(each => each.name())) }
 
-fn parent_of(path: Wording) -> Wording { Wording.from(path.paths.map(each => each.parent())) }
-
 // The wording of an attribute that the catalog lists as data.
 fn attribute_wording(owner: Wording, name: Str) -> Wording {
   match name {
     "path" => owner
     "name" => name_of(owner)
-    "parent" => parent_of(owner)
+    "parent" => Wording.from(owner.paths.map(path => path.written_parent()))
     "parts" => Wording.from(owner.paths.map(path => path.pieces()))
     "stem" | "suffix" => name_of(owner).derived(name)
     else => owner.derived(name)

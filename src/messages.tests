@@ -509,3 +509,26 @@ test "verbs may have a slash between them, or stand beside a path" {
   expect is_announced(`print(f'{p}->card/{p.name}')`, "p.rename('card/' + p.name)")
   expect is_announced(`print(f'card/{p.name}: deleted')`, "Path('card', p.name).unlink()")
 }
+
+test "a slash after the folder of a bare name is the root" {
+  listing = each("for photo in glob.glob('*.jpg'):", "for photo in sys.argv[1:]:")
+  folder = each("os.path.dirname(photo)", "os.path.split(photo)[0]")
+  added = "{folder} + '/' + os.path.basename(photo)"
+  expect not is_deletion_announced(listing, "os.path.abspath(photo)", added)
+  expect is_deletion_announced(listing, each(added, "Path(photo).name"), added)
+  expect is_deletion_announced(listing, "photo", "os.path.join({folder}, Path(photo).name)")
+  expect is_deletion_announced(listing, "photo", "f'\{Path(photo).parent}/\{Path(photo).name}'")
+  expect is_deletion_announced("for photo in glob.glob('card/*.jpg'):", "photo", added)
+}
+
+test "a folder's parent is what Python takes it to be" {
+  (folder, own, other) = each(
+    ("Path('card').parent", "a", "backup/a"),
+    ("Path('.').parent", "a", "../a"),
+    ("Path.cwd().parent.parent", "../../a", "a"),
+    ("os.path.dirname('card/raw/')", "card/raw/a", "card/a"),
+  )
+  message = "print('delete', os.path.join({folder}, 'a'))"
+  expect is_announced(message, "os.remove('{own}')")
+  expect not is_announced(message, "os.remove('{other}')")
+}
