@@ -24,7 +24,7 @@ pub type Part =
   | or_empty  // ends a folder from os.path.dirname, which is an empty text if it has no parts
   | name(Ingredients)
   | folders(Ingredients)  // any number of them, perhaps none
-  // These two are the end of a path whose parts aren't known, and which has the ingredients `of`.
+  // These two are the end of a path whose parts aren't known, and whose signature is `of`.
   | last_folder(of: Ingredients)
   | last_folders(of: Ingredients, below: Ingredients)  // perhaps none
   | then(List<Part>)  // the path is the first item of a tuple, and these names are the others
@@ -43,6 +43,14 @@ fn Part.ingredients(self) -> Ingredients {
 
 fn ingredients_of(parts: [Part]) -> Ingredients {
   mixed(parts.flat_map(part => part.ingredients()), [])
+}
+
+// Each ingredient counts once, so it takes the number of parts to tell card/card from card. That
+// has a limit, so that a loop settles.
+fn signature(parts: [Part]) -> Ingredients {
+  names = parts.count(part => part.is_one_name())
+  runs = parts.count(part => part is :folders(_) | :last_folders(_, _))
+  mixed(ingredients_of(parts), ingredient("{min(names, 6)} names, {min(runs, 3)} runs"))
 }
 
 pub fn stirred(hash: u64, more: u64) -> u64 {
@@ -109,7 +117,10 @@ pub fn FilePath.followed_by(take self, other: FilePath) -> FilePath {
 
   left = parts.pop() else Part.here
   right = other.parts.first() else Part.here
-  parts.push(glued(left, right))
+
+  // In "delete ./../a", the dots mustn't take away the word before them and leave "a".
+  is_climbing = left.is_one_name() and right is :here | :up and other.parts.size > 1
+  parts.push(if is_climbing { :folders(left.ingredients()) } else { glued(left, right) })
   for index, part in other.parts {
     // If there turn out to be no folders, the left touches what comes after them.
     if index == 1 and right is :folders(_) {
@@ -170,13 +181,16 @@ pub fn FilePath.written_parent(self) -> FilePath {
 pub fn FilePath.dirname(self) -> FilePath {
   has_last_slash = @parts.size > 1 and @parts.last() == :empty
   folder = if has_last_slash { @tidied() } else { @without_last_part() }
-  if folder.is_surely_shown() { folder } else { FilePath { parts: folder.parts + [Part.or_empty] } }
+
+  // pathlib leaves out a leading dot.
+  is_written = folder.parts.any(part => part is not :here and FilePath.of(part).is_surely_shown())
+  if is_written { folder } else { FilePath { parts: folder.parts + [Part.or_empty] } }
 }
 
 pub fn FilePath.name(self) -> FilePath {
   parts = @tidied().parts
   if parts.last() is some(last) and last.is_one_name() { return FilePath.of(last) }
-  FilePath.of(:last_folder(ingredients_of(parts)))
+  FilePath.of(:last_folder(signature(parts)))
 }
 
 // A name is the same if it's put together again from its stem and its suffix.
@@ -206,7 +220,7 @@ pub fn FilePath.relative_to(self, base: FilePath) -> FilePath {
   if @below(base) is some(rest) { return rest }
   var folders = @tidied().parts, name = List<Part>()
   if folders.last()?.is_one_name() == true { name = folders.split_off(folders.size - 1) }
-  rest = Part.last_folders(ingredients_of(folders), ingredients_of(base.parts))
+  rest = Part.last_folders(signature(folders), signature(base.tidied().parts))
   FilePath { parts: [rest] + name }
 }
 
@@ -229,7 +243,7 @@ pub fn FilePath.stands_for(self, file: FilePath, working_folders: [FilePath]) ->
     :name(_) | :folders(_) | :then(_) | :ending(_) => file.parts.ends_with(@parts)
     :last_folder(of) | :last_folders(of, _) => {
       before = file.parts.strip_suffix(@parts[1..]) else return false
-      before.ends_with(@parts[..1]) or ingredients_of(before) == of
+      before.ends_with(@parts[..1]) or signature(before) == of
     }
   }
 }
@@ -262,7 +276,13 @@ fn FilePath.name_ingredients(self) -> Ingredients {
 pub fn FilePath.mixed_with(self, other: FilePath) -> FilePath {
   name = Part.name(mixed(@name_ingredients(), other.name_ingredients()))
   if not @has_folders() and not other.has_folders() { return FilePath.of(name) }
-  FilePath { parts: [:folders(ingredients_of(@parts + other.parts)), name] }
+  FilePath { parts: [:folders(mixed(signature(@parts), signature(other.parts))), name] }
+}
+
+// The same name, in the folder that an operation on texts makes of this one.
+pub fn FilePath.with_folders_edited(self, edits: FilePath) -> FilePath {
+  folders = Part.folders(mixed(signature(@parent().parts), ingredients_of(edits.parts)))
+  FilePath.of(folders).joined(@name())
 }
 
 // A name that depends on the whole path, and has no folders.

@@ -119,7 +119,7 @@ fn Walker.replaced(self, call: Invocation) -> Value {
   }
 
   edits = @named_after(call.name, call.arguments.from(1)).paths
-  moved = paths.pairs(edits, (path, change) => path.mixed_with(change).parent().joined(path.name()))
+  moved = paths.pairs(edits, (path, change) => path.with_folders_edited(change))
   Value.ordinary(Wording.from(moved))
 }
 

@@ -511,7 +511,11 @@ test "verbs may have a slash between them, or stand beside a path" {
 }
 
 test "a slash after the folder of a bare name is the root" {
-  listing = each("for photo in glob.glob('*.jpg'):", "for photo in sys.argv[1:]:")
+  listing = each(
+    "for photo in glob.glob('*.jpg'):",
+    "for photo in Path('.').glob('*'):",
+    "for photo in sys.argv[1:]:",
+  )
   folder = each("os.path.dirname(photo)", "os.path.split(photo)[0]")
   added = "{folder} + '/' + os.path.basename(photo)"
   expect not is_deletion_announced(listing, "os.path.abspath(photo)", added)
@@ -531,4 +535,37 @@ test "a folder's parent is what Python takes it to be" {
   message = "print('delete', os.path.join({folder}, 'a'))"
   expect is_announced(message, "os.remove('{own}')")
   expect not is_announced(message, "os.remove('{other}')")
+}
+
+test "folders that are made from the same words differ by their depth" {
+  listing = "for photo in Path('card').rglob('*.jpg'):"
+  shown = each("os.path.relpath(photo, q)", "Path(photo.parent.name, photo.name)")
+  expect is_deletion_announced(listing, shown, "photo")
+  expect not is_deletion_announced(
+    listing,
+    shown,
+    each("photo.relative_to('card')", "'card' / photo"),
+  )
+
+  typed = "for photo in map(Path, sys.argv[1:]):"
+  expect not is_deletion_announced(typed, "photo.parent.name", "photo.name")
+  expect not is_deletion_announced(
+    typed,
+    "Path(os.path.relpath(photo, 'card')).parent.name",
+    "Path(os.path.relpath(photo, 'card' / photo.parent)).parent",
+  )
+
+  moved = "str(photo).replace('card', 'library')"
+  expect is_deletion_announced(listing, moved, moved)
+  expect not is_deletion_announced(
+    listing,
+    moved.replace("(photo)", "('card/' + photo.name)"),
+    moved,
+  )
+}
+
+test "a path that climbs out of the working folder isn't inside it" {
+  expect not is_announced("print('delete ./../card/a')", "os.remove('card/a')")
+  expect not is_announced(`print(f'delete {Path(".", "..", "card", "a")}')`, "os.remove('card/a')")
+  expect is_announced("print('delete ./../card/a')", "os.remove('../card/a')")
 }

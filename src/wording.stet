@@ -196,6 +196,8 @@ pub fn Wording.literal(literal: Str) -> Wording {
     end = rest.find_in(separators) else rest.size
     word = without_punctuation(rest[..end])
     match rest[..end] {
+      "." if rest.starts_with("./") and not is_after_mark =>
+        splicer.add_path(FilePath { parts: [:here, :empty] })
       "." if not is_after_mark => splicer.add_path(FilePath.of(:here))
       ".." => splicer.add_path(FilePath.of(:up))
       else => if not word.is_empty() { splicer.add_path(FilePath.named(word)) }
