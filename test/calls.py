@@ -1,6 +1,7 @@
 """Tries calls of Python's library in a scratch folder, and sees what they do to its files."""
 import atexit
 import contextlib
+import gc
 import inspect
 import io
 import itertools
@@ -63,6 +64,7 @@ class Bench:
 
         self.names = {"Spy": Spy}
         exec(f"import {', '.join(modules)}", self.names)
+        gc.freeze()  # This keeps each later collection quick.
         self.reset()
 
     def reset(self):
@@ -97,7 +99,8 @@ class Bench:
 
         # Some calls leave their work for later.
         for thread in threading.enumerate()[1:]:
-            thread.join(0.1)
+            gc.collect()  # An executor's threads end once it's collected.
+            thread.join(30)
         atexit._run_exitfuncs()
         atexit._clear()
         logging.root.handlers.clear()
