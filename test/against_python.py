@@ -133,7 +133,22 @@ def compare(seed):
     return found, len(listed[1] - listed[0])
 
 
+def compare_constants():
+    """Tries every condition on two constants, which are what the checker can decide."""
+    constants = ["None", "True", "False", "0", "1", "2", "1.0", "''", "'a'", "'b'", "()", "[]", "print", "maybe", "box"]
+    tests = [f"({left} {operator} {right})" for left in constants for right in constants
+             for operator in ["==", "!=", "is", "is not", "and", "or"]]
+    source = PRELUDE + "".join(f"value = {test}\nif value: os.remove('x')\nelse: os.remove('x')\n" for test in tests)
+    removed, listed = set(), lines_of(check(source).in_preview)
+    run(compile(source, "script", "exec"), ["--dry-run"], random.Random(0), lambda frame: removed.add(frame.f_lineno))
+    lines = source.splitlines()
+    assert removed <= listed, [lines[line - 3:line] for line in removed - listed]
+    assert len(removed) == len(tests) and len(listed) < 1.8 * len(tests)
+
+
 if __name__ == "__main__":
+    warnings.simplefilter("ignore")
+    compare_constants()
     results = for_each_seed(compare, 150)
     found, ruled_out = map(sum, zip(*results))
 

@@ -9,6 +9,7 @@ import sys
 import tempfile
 import types
 from typing import NamedTuple
+from unittest import mock
 
 
 class Finding(NamedTuple):
@@ -61,8 +62,8 @@ def run(code, words, chance, on_removal):
     path = types.SimpleNamespace(exists=lambda _: chance.random() < 0.5, isdir=lambda _: next(calls) > 40)
     fake = types.SimpleNamespace(path=path, remove=lambda _: on_removal(sys._getframe(1)))
     names = {**vars(builtins), "__import__": lambda name, *rest: fake if name == "os" else __import__(name, *rest)}
-    sys.argv = ["script", *words]
-    exec(code, {"__name__": "__main__", "__builtins__": names})
+    with mock.patch("sys.argv", ["script", *words]):
+        exec(code, {"__name__": "__main__", "__builtins__": names})
 
 
 def for_each_seed(test, usual_count):
