@@ -8,17 +8,23 @@ fn Walker.is_announcing(self) -> Bool {
 
 fn is_terminal(stream: Atom) -> Bool { stream is :nothing | :library("sys.stdout" | "sys.stderr") }
 
+// A `sep` or an `end` may have an arrow, or join the arguments into one path. One that isn't known
+// is taken for a space.
+fn Walker.printed_gap(self, gap: Value) -> Piece {
+  is_known = gap.exact_text() is not none or gap.wording.is_slash() or gap.wording.cues.has(:spaces)
+  if is_known { @piece(gap) } else { :literal(" ") }
+}
+
 fn Walker.print(edit self, call: Invocation) {
   stream = call.arguments.find(none, "file", Value.of(:nothing))
   @hand_over([stream], call)
   if not stream.atoms.all(is_terminal) or not @is_announcing() { return }
 
-  // Some separators let the arguments make up one path.
-  separator = call.arguments.keyword("sep")
-  is_joining = separator.exact_text() == "" or separator.wording.is_slash()
-  between = if is_joining { @piece(separator) } else { :literal(" ") }
+  between = @printed_gap(call.arguments.keyword("sep"))
   texts = call.arguments.from(0).map(value => @as_text(value, :str, call.site))
-  pieces = texts.flat_map(text => [@piece(text), between])
+  var pieces = texts.flat_map(text => [@piece(text), between])
+  if call.arguments.more is none { _ = pieces.pop() }
+  pieces.push(@printed_gap(call.arguments.keyword("end")))
   @notes.printed.get_or_insert(@spot(call.site), Wording.blank()).quote(Wording.spliced(pieces))
 }
 

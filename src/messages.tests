@@ -569,3 +569,15 @@ test "a path that climbs out of the working folder isn't inside it" {
   expect not is_announced(`print(f'delete {Path(".", "..", "card", "a")}')`, "os.remove('card/a')")
   expect is_announced("print('delete ./../card/a')", "os.remove('../card/a')")
 }
+
+test "print's sep and end are part of the message" {
+  message = each(
+    `print(p, q, sep=' -> ')`,
+    `print(*[p, q], sep=' -> ')`,
+    `print('mv', p, end=f' {q}\n')`,
+    `print('mv', p, q, sep=input(), end='')`,
+  )
+  expect is_announced(message, "p.rename(q)")
+  glued = each(`print('delete ', p, 'xmp', sep='.')`, `print('delete', p, end='.xmp\n')`)
+  expect not is_announced(glued, "p.unlink()")
+}
