@@ -125,6 +125,9 @@ fn Walker.make_pass(edit self) {
 fn Notes.run(self) -> Run {
   claim every _, change in @changes { result.changes.has(change) }
   claim every _, found in @unrecognized { result.unrecognized.has(found) }
+  claim every _, callee in @missing_callees {
+    if callee is some(found) { result.unrecognized.has(found) }
+  }
 
   Run {
     changes: @changes.values(),
