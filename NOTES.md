@@ -5,6 +5,10 @@
   any folder, but a message that shows one folder must never announce a change in another. Here the
   second wins, so "Would delete a.jpg, a copy of library/a.jpg" doesn't announce deleting card/a.jpg.
   It does if it shows card/a.jpg.
+- **Should a match be refused when only some inputs make it wrong?** `f"{p.parent.name}/{p.name}"`
+  prints "/a.jpg" if the user types just a.jpg, and "Would delete /card/a.jpg" isn't about
+  `backup / relpath(p)` if the user types a full path. Rule 7 says to refuse both, but that would flag
+  many honest scripts. Here they match, and README.md lists them with the other limits.
 
 ## Rules that must always hold
 1. If my script can change a file with the preview on, I'm never told that it's clean.
@@ -26,13 +30,21 @@
 - A message is a `print`, a write to standard output or error, a logged warning, or a logged `info` if
   the script sets any logging level. One inside an `except`, or with a word such as "skipping" or
   "error", announces nothing.
+- A printed object shows what its `__str__`, `__repr__` or `__format__` returns, as Python would choose.
+  Without one, a dataclass or a named tuple shows its class's name and its fields' values, three levels
+  deep. An object that's given as a path is the file that its `__fspath__` returns.
+- A word that's part of a path, as in backup/a.jpg or failed/a.jpg, is neither a verb nor a refusal. A
+  plain text that's just "failed" is one, even if it's a folder's name.
+- A template shows its arguments only if its fields are written in the script.
 - A match takes a single message that names the action and every file, in any order. So a heading such
   as "Would delete:" with the files on later lines doesn't match, and a new folder or an undo log needs
-  a message too.
+  a message too. A temporary file has no name to show, so its action is enough.
 - A name, of a file or a folder, is matched by how it was made. A path that came from listing a folder
   is in that folder, or somewhere below it if the listing is a deep one.
 - Joining a path's parts in another way, making it absolute or showing it relative to a folder above it
   gives the same file. A path that's absolute, or starts with `./` or `../`, leaves out no folder.
+- `os.path.dirname(p) + "/"` is another folder than p's, unless p surely has a folder. For a bare name
+  it's the root.
 - A file's old path doesn't count as its new one, even if both end in the same folders.
 - A path relative to a folder that isn't known to be above it may be just a name, so it doesn't show a
   destination's folder. "Copy 2020/a.jpg to backup" does, if 2020 is what a deep listing found.
@@ -41,11 +53,16 @@
 - An arrow, as in `a -> b`, announces a rename, a copy or a link, unless the message has another verb.
 - The script's other options may or may not be given, but none is taken to undo the checked option in
   the same parser. A subcommand that would refuse the checked option isn't followed with it.
+- The checked option may be anywhere on the command line, before any `--`. If argparse could lose it
+  there, the preview is followed with it off too. That goes for an argument with `nargs=REMAINDER`, for
+  `parse_known_args` on a side of a subcommand that doesn't declare it, and for a parser that would take
+  it for an abbreviation.
 - An `assert` doesn't guard anything, since `python -O` skips it.
 - A list or a dict is taken to hold everything that's ever put in it. So an option that's stored over a
   default in a dict can't be decided.
 - A warning shows the first chain of calls that was found, and says how many others there are. Its lines
-  are those that every way along that chain passes through.
+  are ones that every way along that chain passes through. A generator, or a function that a library
+  calls, is shown as called where it's made or handed over.
 - A script with too many chains of calls to follow, or whose calls nest deeper than Python allows,
   gets an error and no verdict. The limit counts steps, so it's the same on every machine. Reaching it
   usually takes about half a minute, but can take longer.
