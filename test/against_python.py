@@ -125,7 +125,8 @@ def compare(seed):
         assert removed <= lines, f"seed {seed}, run with {words}: missed lines {removed - lines}\n{source}"
         assert removed <= unknown, f"seed {seed}, run with {words}: missed calls on {removed - unknown}\n{source}"
         found += len(removed)
-    for warning in report.in_preview + report.unrecognized_in_preview + report.unannounced + report.unrecognized_in_real_run:
+    changes = report.in_preview + report.unannounced
+    for warning in changes + report.unrecognized_in_preview + report.unrecognized_in_real_run:
         for line, note, code in warning.route:
             assert source.splitlines()[line - 1].strip() == code, f"seed {seed}: line {line} is misquoted"
             if note.startswith("calls f"):

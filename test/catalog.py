@@ -31,9 +31,11 @@ def recognized(imports, statements):
 
 
 def known_modules():
-    others = "collections.abc concurrent.futures logging.handlers os.path colorama exifread piexif PIL.Image send2trash tqdm"
-    names = sorted([*sys.stdlib_module_names, *others.split()])
-    known = [name for name, is_known in zip(names, recognized(["os"], [f"import {name}" for name in names])) if is_known]
+    inner = "collections.abc concurrent.futures logging.handlers os.path"
+    others = "colorama exifread piexif PIL.Image send2trash tqdm"
+    names = sorted([*sys.stdlib_module_names, *inner.split(), *others.split()])
+    answers = recognized(["os"], [f"import {name}" for name in names])
+    known = [name for name, is_known in zip(names, answers) if is_known]
     missing = [name for name in known if not importlib.util.find_spec(name.partition(".")[0])]
     print("not installed, and so not tried:", *missing)
     return [name for name in known if name not in missing]
@@ -42,7 +44,8 @@ def known_modules():
 def check_imports(modules):
     with tempfile.TemporaryDirectory() as folder:
         places = {**os.environ, "HOME": folder, "TMPDIR": folder}
-        subprocess.run([sys.executable, "-B", "-Wignore", "-c", f"import {', '.join(modules)}"], cwd=folder, env=places, check=True)
+        command = [sys.executable, "-B", "-Wignore", "-c", f"import {', '.join(modules)}"]
+        subprocess.run(command, cwd=folder, env=places, check=True)
         assert not os.listdir(folder), f"an import made {os.listdir(folder)}"
 
 

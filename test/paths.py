@@ -26,7 +26,8 @@ year = time.strftime('%Y')
 PHOTOS = ["card/A.JPG", "card/raw/B.JPG", "card/raw/old/C.JPG", "card/card/D.JPG", "E.JPG"]
 LISTINGS = [
     "Path('card').glob('*.JPG')", "Path('card').rglob('*.JPG')", "glob.glob('card/*/*.JPG')", "glob.glob('*.JPG')",
-    "glob.glob('card/**/*.JPG', recursive=True)", "os.scandir('card/raw/old')", "Path('card/raw/old').resolve().iterdir()",
+    "glob.glob('card/**/*.JPG', recursive=True)", "os.scandir('card/raw/old')",
+    "Path('card/raw/old').resolve().iterdir()",
     "[os.path.join(top, name) for top, _, names in os.walk('card') for name in names]",
     "['card/raw/old/' + name for name in os.listdir('card/raw/old')]", "sys.argv[1:]",
 ]
@@ -79,14 +80,16 @@ class WatchedPath(type(Path())):
 
     @property
     def parent(self):
-        WatchedPath.has_surprised |= ".." in self.parts and len(self.parts) > len(PurePath(os.path.normpath(self)).parts)
+        tidy = PurePath(os.path.normpath(self))
+        WatchedPath.has_surprised |= ".." in self.parts and len(self.parts) > len(tidy.parts)
         return super().parent
 
 
 def values(listing, expression):
     """For each photo, returns the expression's text and whether it surprised. It's None if Python refuses it."""
     argv = ["script", *PHOTOS, os.path.abspath(PHOTOS[1])]
-    names = {"glob": glob, "os": os, "Path": WatchedPath, "sys": types.SimpleNamespace(argv=argv), "year": time.strftime("%Y")}
+    names = {"glob": glob, "os": os, "Path": WatchedPath, "sys": types.SimpleNamespace(argv=argv),
+             "year": time.strftime("%Y")}
     found = []
     for photo in [os.fspath(each) for each in eval(listing, names)]:
         WatchedPath.has_surprised = False
@@ -118,7 +121,8 @@ def shows_move(shown, source, destination, is_relative):
         return stands_for(shown, destination, is_relative)
     if os.path.basename(shown) == name:
         return bool(os.path.dirname(shown)) and stands_for(shown, destination, is_relative)
-    return stands_for(shown, folder, is_relative) or os.path.abspath(Path(shown, source)) == os.path.abspath(destination)
+    keeps_subfolders = os.path.abspath(Path(shown, source)) == os.path.abspath(destination)
+    return keeps_subfolders or stands_for(shown, folder, is_relative)
 
 
 def is_known_limit(listing, photo, shown, text, path, real):
@@ -154,11 +158,11 @@ def compare_in_folder(seed):
     announced = [path for line, path in enumerate(changed, header.count("\n") + 1) if line not in flagged]
     context = f"seed {seed}, for {listing}: {message}"
     assert kind == "D" or shown in announced, f"{context} doesn't announce its own path"
-    others, excused = set(announced) - {shown}, set()
+    others, excused, is_relative = set(announced) - {shown}, set(), "relpath" in shown
     for path in sorted(others):
         rows = zip(*(values(listing, each) for each in ["photo", shown, path]))
         for (photo, _), (text, text_surprised), (real, real_surprised) in rows:
-            if shows_move(text, photo, real, "relpath" in shown) if is_move else stands_for(text, real, "relpath" in shown):
+            if shows_move(text, photo, real, is_relative) if is_move else stands_for(text, real, is_relative):
                 continue
             assert text_surprised or real_surprised or is_known_limit(listing, photo, shown, text, path, real), (
                 f"{context} announces {change.format(path)}, but shows {text} for {real}")
@@ -182,7 +186,7 @@ def compare(seed):
 if __name__ == "__main__":
     results = for_each_seed(compare, 800)
     announced, excused, flagged = map(sum, zip(*results))
-    print(f"{announced} changes were announced by another spelling, {excused} of them by a known limit, and {flagged} weren't")
+    print(f"{announced} changes were announced by another spelling, {excused} by a known limit, and {flagged} weren't")
 
     # A checker that only matched a path with itself would pass everything above.
     assert announced > len(results) and excused < announced / 100
