@@ -159,14 +159,12 @@ fn Message.mentions_of(self, file: FilePath, files: Files) -> List<Mention> {
   claim (result.size > 0) == @has_path_for(file, files)
   claim if result.size > 0 { @by_name.has(key_of(file)) or @by_name.has(nameless) }
 
-  var found = List<Mention>()
-  for key in [key_of(file), nameless] {
-    for mention in @by_name.get(key) else continue {
-      if files.is_meant(file, mention.path) { found.push(mention) }
-    }
-  }
+  @mentions_under(key_of(file), file, files) + @mentions_under(nameless, file, files)
+}
 
-  found
+fn Message.mentions_under(self, key: u64, file: FilePath, files: Files) -> List<Mention> {
+  found = @by_name.get(key) else return []
+  found.filter(mention => files.is_meant(file, mention.path))
 }
 
 // One message, as it bears on one change.
