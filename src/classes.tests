@@ -127,3 +127,15 @@ test "an attribute that seems to be missing hides nothing" {
     """
   expect mismarked(source) == []
 }
+
+test "a dataclass keeps the defaults that it was defined with" {
+  source = """
+    from dataclasses import dataclass
+    @dataclass
+    class Config: dry_run: bool = False
+    Config.dry_run = dry
+    if not Config.dry_run: p.unlink()  # real
+    if not Config().dry_run: p.unlink()  # both
+    """
+  expect mismarked(source) == []
+}
