@@ -62,8 +62,28 @@ fn Walker.define_class(
 
   @learn_class(id, class)
   _ = @enter(id, [])
+  @keep_defaults(id)
   Value.of(:class(id))
 }
+
+// A field's default is fixed when the class gets its fields.
+fn field_default_slot(class: ObjectId, name: Str) -> Slot {
+  Slot { owner: class, name: ".default {name}" }
+}
+
+fn Walker.keep_defaults(edit self, class: ObjectId) {
+  for name in copy @classes[class].fields else [] {
+    default = @look_up(Set.of([class]), name)
+    @write(field_default_slot(class, name), default)
+  }
+}
+
+// Setting a field on the class hides each instance's own, if it's a named tuple or has slots.
+fn overriding_slot(class: ObjectId, name: Str) -> Slot {
+  Slot { owner: class, name: ".overriding {name}" }
+}
+
+fn Class.has_field(self, name: Str) -> Bool { @fields?.has(name) == true }
 
 fn Walker.learn_class(edit self, id: ObjectId, class: Class) {
   if @classes.put(id, class) != class { @learned += 1 }
@@ -140,8 +160,11 @@ fn Walker.object_attribute(edit self, receiver: Receiver, name: Str, site: Expre
   if receiver is :instance(id) {
     own = @read(Slot { owner: id, name })
     result = own.filter(is_set)
-    is_field = @classes[class].fields?.has(name) == true and not result.atoms.is_empty()
-    if is_field or (own.atoms.all(is_set) and @state.is_single(id)) { return result }
+    if @classes[class].has_field(name) and not result.atoms.is_empty() {
+      return result.or_else(@read(overriding_slot(class, name)).filter(is_set))
+    }
+
+    if own.atoms.all(is_set) and @state.is_single(id) { return result }
   }
 
   result.include(@class_attribute(Set.of([class]), receiver, name, site))
@@ -201,7 +224,7 @@ fn Walker.fill_fields(
 ) {
   var items = List<Value>()
   for position, name in fields {
-    value = arguments.find(position, name, @look_up(Set.of([class]), name))
+    value = arguments.find(position, name, @read(field_default_slot(class, name)).filter(is_set))
     @write(Slot { owner: id, name }, value)
     items.push(value)
   }
@@ -262,6 +285,7 @@ fn Walker.make_dataclass(edit self, call: Invocation) -> Value? {
   var class = Class { ..@classes[id], fields }
   if hides_fields { class.hidden.extend(fields) }
   @learn_class(id, class)
+  @keep_defaults(id)
   decorated
 }
 

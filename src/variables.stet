@@ -131,6 +131,10 @@ fn Walker.set_attribute(edit self, owner: Value, name: Str, value: Value, site: 
         // If the owner may be another object, this one may keep its old value.
         is_sure = owner.atoms.all(other => other == atom or other is :nothing)
         @write(slot, if is_sure { value } else { value.or_else(@read(slot)) })
+        if atom is :class(_) and @classes[id].has_field(name) {
+          overriding = overriding_slot(id, name)
+          @write(overriding, value.or_else(@read(overriding)))
+        }
       }
       :library(_) | :ordinary | :parser(_) if is_plain and catalog.is_setting(name) => {}
       else => @note_unrecognized(site, "setting .{name}")
