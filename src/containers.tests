@@ -67,3 +67,15 @@ test "skipping the script's name twice may skip the option" {
     """
   expect mismarked(source) == []
 }
+
+test "a dict that's spread may have had an entry replaced under any key" {
+  source = """
+    import json
+    def tidy(dry_run):
+        if not dry_run: p.unlink()  # both
+    options = \{'dry_run': dry}
+    options.update(json.loads(q.read_text()))
+    tidy(**options)
+    """
+  expect mismarked(source) == []
+}
