@@ -6,6 +6,7 @@ it takes an item to be. So each script fills a container, passes it through some
 calls, and removes a file on a different line for each thing that it may find there.
 """
 import contextlib
+import itertools
 import random
 
 from checker import check, for_each_seed, lines_of, run
@@ -23,6 +24,7 @@ MAKING = [
     "collections.defaultdict(list)", "collections.defaultdict(int)", "collections.defaultdict(lambda: X)",
     "collections.namedtuple('Pair', 'a b')(X, Y)",
 ]
+STARTS = ["{'k': True}", "[True, None]"]
 EDITING = [
     "c.append(X)", "c.appendleft(X)", "c.add(X)", "c.insert(0, X)", "c.extend([X])", "c.extend('k')", "c.update([X])",
     "c.update([(X, Y)])", "c.update({X: Y})", "c.update(k=X)", "c.setdefault(X)", "c.setdefault(X, Y)",
@@ -67,6 +69,29 @@ def removals(source, chance):
     return removed
 
 
+UNFIT = TypeError, AttributeError, LookupError, ValueError  # A step doesn't fit its container.
+
+
+def expect_reported(source, found):
+    """Returns how many removals happened, and how many others were ruled out."""
+    report = check(source)
+    assert not report.unrecognized_in_preview, f"{report.unrecognized_in_preview[0]}\n{source}"
+    missed = found - lines_of(report.in_preview)
+    assert not missed, f"missed line {min(missed)}, after\n" + "\n".join(source.splitlines()[:min(missed)][-11:])
+    return len(found), source.count("os.remove") - len(report.in_preview)
+
+
+def compare_edit(edit):
+    """Random steps seldom change an item and then come to it, so this passes each edit on in every way."""
+    source = PRELUDE
+    for start, passing, key in itertools.product(STARTS, PASSING, ["'k'", "'K'.lower()", "0", "1"]):
+        case = f"c = {start}\n{edit.replace('X', key)}\nc = {passing.replace('X', key)}\n".replace("Y", "False")
+        with contextlib.suppress(*UNFIT):
+            removals(PRELUDE + case + PROBES, None)
+            source += case + PROBES
+    return expect_reported(source, removals(source, None))
+
+
 def compare(seed):
     chance = random.Random(seed)
     source, found = PRELUDE, set()
@@ -76,20 +101,15 @@ def compare(seed):
         drawn, kept, size = steps(chance), "", chance.randint(2, 5)
         while kept.count("\n") < size:
             step = next(drawn) + "\n"
-            with contextlib.suppress(TypeError, AttributeError, LookupError, ValueError):  # It doesn't fit this one.
+            with contextlib.suppress(*UNFIT):
                 found = removals(source + kept + step + PROBES, chance)
                 kept += step
         source += kept + PROBES
-    report = check(source)
-    assert not report.unrecognized_in_preview, f"seed {seed}: {report.unrecognized_in_preview[0]}\n{source}"
-    missed = found - lines_of(report.in_preview)
-    lines = source.splitlines()
-    assert not missed, f"seed {seed}: missed line {min(missed)}, after\n" + "\n".join(lines[:min(missed)][-11:])
-    return len(found), source.count("os.remove") - len(report.in_preview)
+    return expect_reported(source, found)
 
 
 if __name__ == "__main__":
-    results = for_each_seed(compare, 400)
+    results = for_each_seed(compare, 400) + [compare_edit(edit) for edit in EDITING]
     found, ruled_out = map(sum, zip(*results))
 
     # A checker that listed every line would pass everything above.
