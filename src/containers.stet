@@ -290,7 +290,7 @@ fn Walker.spread_keywords(self, edit arguments: Arguments, source: Value) {
   if not mapping.others.atoms.is_empty() { arguments.push_many_keywords(mapping.others) }
   for key, value in mapping.entries {
     if key is :text(name) and mapping.certain.has(key) {
-      arguments.keywords[name] = value
+      arguments.keywords[name] = value.or_else(mapping.others)
     } else {
       arguments.push_many_keywords(value)
     }
