@@ -79,3 +79,21 @@ test "a dict that's spread may have had an entry replaced under any key" {
     """
   expect mismarked(source) == []
 }
+
+test "a list may be filled under another name" {
+  source = """
+    import operator
+    doomed = []
+    alias = operator.itemgetter(0)([doomed])
+    alias += [p]  # ?
+    count = operator.itemgetter(0)([0])
+    count += 1
+    """
+  expect mismarked(source) == []
+  by_default = """
+    doomed = []
+    os.getenv('DOOMED', doomed).append(p)
+    for photo in doomed: photo.unlink()  # both
+    """
+  expect mismarked(by_default) == []
+}
