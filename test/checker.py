@@ -60,7 +60,8 @@ def run(code, words, chance, on_removal):
     """
     calls = itertools.count()
     path = types.SimpleNamespace(exists=lambda _: chance.random() < 0.5, isdir=lambda _: next(calls) > 40)
-    fake = types.SimpleNamespace(path=path, remove=lambda _: on_removal(sys._getframe(1)))
+    fake = types.SimpleNamespace(path=path, environ={}, getenv=lambda _, default: default,
+                                 remove=lambda _: on_removal(sys._getframe(1)))
     names = {**vars(builtins), "__import__": lambda name, *rest: fake if name == "os" else __import__(name, *rest)}
     with mock.patch("sys.argv", ["script", *words]):
         exec(code, {"__name__": "__main__", "__builtins__": names})

@@ -12,7 +12,7 @@ import random
 from checker import check, for_each_seed, lines_of, run
 
 PRELUDE = """\
-import collections, itertools, os
+import collections, itertools, operator, os, re
 DRY_RUN = True
 """
 ITEMS = ["True", "False", "None", "0", "1", "'k'", "''"]
@@ -43,6 +43,14 @@ PASSING = [
     "[c[X]]", "[c[-1]]", "[c.get(X)]", "[c.get(X, Y)]", "[c.pop()]", "[c.pop(X)]", "[c.pop(X, Y)]", "[c.popleft()]",
     "[c.setdefault(X)]", "c[0]", "[inner for each in c for inner in each]", "(lambda *rest: rest)(*c)",
     "(lambda **rest: rest)(**c)", "[(lambda k=X: k)(**c)]", "[(lambda first=X, *_: first)(*c)]",
+]
+# Each of these makes c another name for the original.
+ALIASING = [
+    "c = original", "c, = [original]", "c = max([original])", "c = next(iter([]), original)", "c = sum([], original)",
+    "c = {}.get(0, original)", "c = operator.itemgetter(0)([original])", "match [original]:\n    case [c]: pass",
+    "c = os.getenv('UNSET', original)", "c = os.getenv('UNSET', default=original)",
+    "c = os.environ.get('UNSET', original)", "c = re.match('(a)?', '').groups(original)[0]",
+    "c = re.match('(?P<a>a)?', '').groupdict(original)['a']",
 ]
 PROBES = """\
 for item in c:
@@ -92,6 +100,15 @@ def compare_edit(edit):
     return expect_reported(source, removals(source, None))
 
 
+def compare_alias(aliasing):
+    """An edit under another name has to be followed, or else be unrecognized."""
+    for start, edit in itertools.product(["[]", "{}", "set()"], EDITING):
+        edited = f"{PRELUDE}original = {start}\n{aliasing}\n{edit.replace('X', '1').replace('Y', '1')}\n"
+        source = f"{edited}for item in original: os.remove('x')\n"
+        with contextlib.suppress(*UNFIT):
+            assert not removals(source, None) or check(source).verdict in ("NOT CLEAN", "CAN'T TELL"), source
+
+
 def compare(seed):
     chance = random.Random(seed)
     source, found = PRELUDE, set()
@@ -109,6 +126,8 @@ def compare(seed):
 
 
 if __name__ == "__main__":
+    for each in ALIASING:
+        compare_alias(each)
     results = for_each_seed(compare, 400) + [compare_edit(edit) for edit in EDITING]
     found, ruled_out = map(sum, zip(*results))
 
