@@ -7,11 +7,12 @@ import ./wording { Action }
 
 // A method's receiver counts as its first argument.
 pub type Behavior =
-  | data      // not a call, but ordinary data
-  | computes  // returns new ordinary data
-  | consults  // the same, but it may call its arguments, or their methods
-  | inspects  // changes nothing, but may return anything
-  | tests     // returns True or False
+  | data        // not a call, but ordinary data
+  | computes    // returns new ordinary data
+  | consults    // the same, but it may call its arguments, or their methods
+  | falls_back  // it consults, and may give back its `default`, by itself or as an item
+  | inspects    // changes nothing, but may return anything
+  | tests       // returns True or False
   | converts_to_bool
   | same_name  // returns another spelling of its first argument
   | locates(Locator)
@@ -162,7 +163,7 @@ const harmless: List<(Behavior, Text, Text)> = [
   (:data, "sys.", "stdin platform version version_info maxsize"),
   (:data, "string.", "ascii_letters ascii_lowercase ascii_uppercase digits punctuation whitespace"),
   (:computes, "os.", "stat lstat getpid cpu_count readlink"),
-  (:consults, "os.", "getenv"),
+  (:falls_back, "", "os.getenv .groups .groupdict"),
   (:tests, "os.", "access path.exists path.lexists path.isfile path.isdir path.islink"),
   (:tests, "os.path.", "isabs samefile"),
   (:computes, "os.path.", "getmtime getctime getatime getsize commonpath"),
@@ -293,7 +294,7 @@ const ordinary_members: List<(Behavior, Text, Text)> = [
   (:method(:duplicate), ".", "copy"),
   (:method(:join), ".", "join"),
   (:method(:format), ".", "format"),
-  (:computes, ".", "match fullmatch search findall finditer group groups groupdict start end span"),
+  (:computes, ".", "match fullmatch search findall finditer group start end span"),
   (:computes, ".", "strftime strptime isoformat timestamp date time astimezone total_seconds"),
   (:computes, ".", "read readline readlines seek tell close flush digest hexdigest"),
   (:computes, ".", "set_description set_postfix write writelines writerow writerows writeheader"),

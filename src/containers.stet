@@ -167,6 +167,18 @@ fn Walker.container_id(self, atom: Atom) -> ObjectId? {
   if atom is :container(id) | :instance(id) and @containers.has(id) { id } else { none }
 }
 
+// To a slice or an operator, a named tuple is just a tuple, unless it has methods for them.
+fn Walker.as_plain_tuple(self, value: Value) -> Value {
+  if value.atoms.all(atom => atom is not :instance(_)) { return value }
+  atoms = value.atoms.map(atom => {
+    id = @container_id(atom) else return atom
+    is_custom = atom is :instance(_) and @classes[@class_of(:instance(id))].names.any(is_special)
+    if is_custom { atom } else { Atom.container(id) }
+  })
+
+  Value(atoms, value.wording.value)
+}
+
 fn Walker.subscript(self, source: Value, key: Value) -> Value {
   var found = Value.impossible()
   for atom in source.atoms.value {

@@ -33,7 +33,7 @@ fn Walker.evaluate(edit self, site: ExpressionId) -> Value {
       @subscript(operands[0], operands[1])
     }
     :sliced(source, bounds) => {
-      value = @evaluate(source)
+      value = @as_plain_tuple(@evaluate(source))
       @slice(value, @evaluate_all(bounds), site)
     }
     :operation(symbol, operands) => @operate(symbol, @evaluate_all(operands), site)

@@ -50,6 +50,11 @@ fn Walker.perform(edit self, behavior: Behavior, given: Invocation) -> Value {
     :computes => @computed(call)
     // What a callback returns may become the result, as with json's object_hook.
     :consults => @computed(call).or_else(@hand_over(arguments.all(), call))
+    :falls_back => {
+      default = arguments.find(1, "default", Value.impossible()).filter(atom => not atom.is_plain())
+      @stray(default)
+      @perform(:consults, call).or_else(default)
+    }
     :converts_to_bool => arguments.at(0).negated().negated()
     :inspects => Value.of(:unknown)
     :tests => Value.undecided()

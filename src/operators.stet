@@ -15,6 +15,10 @@ fn Walker.operate(edit self, symbol: Str, operands: [Value], site: ExpressionId)
     return @percent_format(operands[0], operands[1], site)
   }
 
+  @calculate(symbol, operands.map(operand => @as_plain_tuple(operand)), site)
+}
+
+fn Walker.calculate(edit self, symbol: Str, operands: [Value], site: ExpressionId) -> Value {
   var result = Value.impossible()
   all = Value.any_of(operands)
   if operands.all(operand => operand.atoms.any(atom => atom is not :container(_))) {
@@ -27,7 +31,12 @@ fn Walker.operate(edit self, symbol: Str, operands: [Value], site: ExpressionId)
 
   if all.atoms.any(atom => atom is :container(_)) { result.include(@combine(all, site)) }
   if symbol.ends_with("=") {
-    changed = operands[0].filter(atom => atom is :container(_) | :ordinary | :command_line(_))
+    // What couldn't be traced may be a list, unless a number is added to it.
+    is_count = symbol != "Mult=" and operands[1].atoms.all(atom => atom is :whole(_))
+    changed = operands[0].filter(atom => {
+      atom is :container(_) | :ordinary | :command_line(_) or (atom is :unknown and not is_count)
+    })
+
     @extend(changed, operands[1], site)
     result.include(changed.filter(atom => atom is not :ordinary))
   }
