@@ -581,3 +581,11 @@ test "print's sep and end are part of the message" {
   glued = each(`print('delete ', p, 'xmp', sep='.')`, `print('delete', p, end='.xmp\n')`)
   expect not is_announced(glued, "p.unlink()")
 }
+
+test "two folders that are unpacked from one list aren't the same folder" {
+  folders = "card, library = map(Path, sys.argv[1:3]); "
+  expect not is_announced(
+    folders + "print('Would delete', card / p.name)",
+    folders + "os.remove(library / p.name)",
+  )
+}
