@@ -589,3 +589,23 @@ test "two folders that are unpacked from one list aren't the same folder" {
     folders + "os.remove(library / p.name)",
   )
 }
+
+test "an item stands for another just if it's from the same position in the list" {
+  list = each(
+    "['card', 'backup']",
+    "('card', 'backup')",
+    "[['card', 'backup']][0]",
+    "sys.argv[1:]",
+    "list(map(Path, sys.argv[1:]))",
+    "[Path(word) for word in sys.argv[1:]]",
+    "sorted(\{'card', 'backup'})",
+    "['card'] + ['backup']",
+  )
+  items: List<Text> = each(["folders[0]", "folders[1]"], ["first", "second"])
+  (shown, real) = (each(0, 1), each(0, 1))
+  start = "folders = {list}; first, second = folders; "
+  expect is_announced(
+    start + "print('Would delete', Path({items[shown]}, p.name))",
+    start + "os.remove(os.path.join({items[real]}, p.name))",
+  ) == (shown == real)
+}
