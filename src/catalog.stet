@@ -60,6 +60,7 @@ pub type Method =
   | insert
   | extend
   | remove
+  | reorder
   | get
   | pop
   | set_default
@@ -279,7 +280,8 @@ const ordinary_members: List<(Behavior, Text, Text)> = [
   (:tests, ".", "startswith endswith isdigit isalpha isalnum isupper islower isspace"),
   (:computes, ".", "lower upper casefold title capitalize strip lstrip rstrip zfill encode decode"),
   (:computes, ".", "splitlines partition rpartition removeprefix removesuffix"),
-  (:computes, ".", "find rfind index count translate reverse"),
+  (:computes, ".", "find rfind index count translate"),
+  (:method(:reorder), ".", "reverse"),
   (:operates, ".", "union intersection difference"),
   (:method(:append), ".", "append appendleft add"),
   (:method(:insert), ".", "insert"),

@@ -17,6 +17,7 @@ fn Walker.collect(edit self, collector: Collector, call: Invocation) -> Value {
     }
     :sort_in_place => {
       @use_keywords(call, @items_of(first))
+      @put(first, Container {}, call.site)
       Value.of(:nothing)
     }
     :chain => @listing(call, @items_of(Value.any_of(arguments.from(0))))

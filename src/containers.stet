@@ -6,10 +6,11 @@ part of walk
 
 data Container {
   is_mapping: Bool = false,
-  has_factory: Bool = false,           // whether it may be a defaultdict
-  length: Size? = none,                // known only for a tuple
-  entries: Map<Atom, Value> = Map(),   // by constant key or position
-  certain: Set<Atom> = Set(),          // the keys that are surely there
+  has_factory: Bool = false,  // whether it may be a defaultdict
+  is_list: Bool = false,  // whether it was written as one, and so has positions that may change
+  length: Size? = none,  // known for a tuple, and for a list that's never changed
+  entries: Map<Atom, Value> = Map(),  // by constant key or position
+  certain: Set<Atom> = Set(),  // the keys that are surely there
   others: Value = Value.impossible(),  // under any key or position
   keys: Value = Value.impossible(),
 }
@@ -52,6 +53,23 @@ fn Container.contents(self) -> Value {
 fn Container.lookup(self, key: Value) -> Value {
   constant = exact_key(key) else return @contents()
   (@entries.get(constant) else Value.impossible()).or_else(@others)
+}
+
+// Two items of a list may be two folders, so one whose position wasn't kept is named after it.
+fn Container.item(self, key: Value) -> Value {
+  is_named = @others.exact_text() is none and not @others.wording.paths.is_blank()
+  if @is_mapping or not is_named { return @lookup(key) }
+  position = exact_key(key) else return @contents()
+  wording = @others.wording.derived("[]", [key.wording.value], keeps_cues: true)
+  (@entries.get(position) else Value.impossible()).or_else(Value(@others.atoms.value, wording))
+}
+
+// Once a list is changed, any item may be anywhere. Returns whether that or any item is new.
+fn Container.change_items(edit self, added: Value) -> Bool {
+  if not @is_list { return @others.include(added) }
+  had_length = @length.take() is not none
+  all = @contents().or_else(added)
+  @others.include(all) or had_length
 }
 
 // Adds what the other holds, and returns whether any of it is new.
@@ -104,12 +122,10 @@ fn Walker.put(edit self, target: Value, added: Container, site: ExpressionId) {
       :unset | :nothing | :bool(_) | :whole(_) | :text(_) => {}
       :container(id) if not @notes.viewed.has(id) => {
         edit known = @containers[id]
-
-        // The items of a list can move, so their positions aren't kept.
         has_grown = if known.is_mapping {
           known.add(added)
         } else {
-          known.others.include(added.contents())
+          known.change_items(added.contents())
         }
 
         if has_grown { @learned += 1 }
@@ -182,7 +198,7 @@ fn Walker.as_plain_tuple(self, value: Value) -> Value {
 fn Walker.subscript(self, source: Value, key: Value) -> Value {
   var found = Value.impossible()
   for atom in source.atoms.value {
-    if @container_id(atom) is some(id) { found.include(@containers[id].lookup(key)) }
+    if @container_id(atom) is some(id) { found.include(@containers[id].item(key)) }
   }
 
   rest = source.filter(atom => @container_id(atom) is none)
@@ -218,8 +234,8 @@ fn Walker.slice(edit self, source: Value, bounds: [Value], site: ExpressionId) -
 
 fn is_data(atom: Atom) -> Bool { atom.is_plain() or atom is :command_line(_) }
 
-// The items of a tuple whose length is known.
-fn Walker.tuple_items(self, value: Value) -> List<Value>? {
+// The items of a tuple or a list whose length is known.
+fn Walker.exact_items(self, value: Value) -> List<Value>? {
   tuple = @containers[try @container_id(try value.only())]
   List.filled_by(try tuple.length, index => tuple.lookup(whole(index)))
 }
@@ -267,13 +283,13 @@ fn Walker.as_mapping(self, source: Value) -> Container {
 fn Walker.evaluate_items(
   edit self,
   parts: [ExpressionId],
-  is_tuple: Bool,
+  is_list: Bool,
   site: ExpressionId,
 ) -> Value {
   items = @evaluate_all(parts)
   has_star = parts.any(part => @script.expression(part).form is :starred(_))
-  if is_tuple and not has_star { return @make_container(site, "", Container.tuple(items)) }
-  @make_sequence(site, "", Value.any_of(items))
+  if has_star { return @make_sequence(site, "", Value.any_of(items)) }
+  @make_container(site, "", Container { ..Container.tuple(items), is_list })
 }
 
 fn Walker.evaluate_mapping(edit self, entries: [Entry], site: ExpressionId) -> Value {
@@ -293,7 +309,7 @@ fn Walker.evaluate_mapping(edit self, entries: [Entry], site: ExpressionId) -> V
 }
 
 fn Walker.spread(self, edit arguments: Arguments, source: Value) {
-  items = @tuple_items(source) else return arguments.push_many(@items_of(source))
+  items = @exact_items(source) else return arguments.push_many(@items_of(source))
   for item in items { arguments.push(item) }
 }
 

@@ -37,8 +37,9 @@ fn Walker.evaluate(edit self, site: ExpressionId) -> Value {
       @slice(value, @evaluate_all(bounds), site)
     }
     :operation(symbol, operands) => @operate(symbol, @evaluate_all(operands), site)
-    :tuple(parts) => @evaluate_items(parts, true, site)
-    :sequence(parts) => @evaluate_items(parts, false, site)
+    :tuple(parts) => @evaluate_items(parts, is_list: false, site)
+    :list(parts) => @evaluate_items(parts, is_list: true, site)
+    :set(parts) => @make_sequence(site, "", Value.any_of(@evaluate_all(parts)))
     :mapping(entries) => @evaluate_mapping(entries, site)
     :starred(source) | :item_of(source) => @items_of(@evaluate(source))
     :call(callee, passed) => {

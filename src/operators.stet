@@ -71,7 +71,9 @@ fn Walker.piece(self, value: Value) -> Piece {
 }
 
 fn Walker.percent_format(edit self, template: Value, filling: Value, site: ExpressionId) -> Value {
-  var arguments = Arguments.of(@tuple_items(filling) else [filling])
+  is_list = filling.only() is some(:container(id)) and @containers[id].is_list
+  var arguments =
+    Arguments.of(if is_list { [filling] } else { @exact_items(filling) else [filling] })
   if template.exact_text() is some(text) {
     if text.contains("%(") { @spread_keywords(edit arguments, filling) }
     return Value.ordinary(@filled_in([:literal(text)], :percent, arguments, site))
@@ -151,9 +153,11 @@ fn Walker.use_method(edit self, method: Method, call: Invocation) -> Value {
       @put(receiver, keywords_as_mapping(arguments), site)
     }
     :remove => @shrink(receiver, site)
+    :reorder => @put(receiver, Container {}, site)
     :get => return @get(receiver, arguments)
     :pop => {
-      value = if arguments.all().size == 1 {
+      is_sequence = receiver.only() is some(:container(id)) and not @containers[id].is_mapping
+      value = if is_sequence or arguments.all().size == 1 {
         @items_of(receiver)
       } else {
         @get(receiver, arguments)
@@ -190,7 +194,7 @@ fn Walker.joined_texts(self, separator: Value, texts: Value) -> Wording {
   between = @wording_of(separator)
   if not between.is_slash() and not @wording_of(texts).ends_with_slash() {
     wording.quote(@wording_of(texts))
-  } else if @tuple_items(texts) is some(items) and not items.is_empty() {
+  } else if @exact_items(texts) is some(items) and not items.is_empty() {
     wording = Wording.spliced(items.flat_map(item => [Piece.field(between), @piece(item)])[1..])
   }
 

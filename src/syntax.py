@@ -204,10 +204,6 @@ class Reader:
         return self.add(Form.operation(":", self.values([node.lower, node.upper, node.step])))
 
     def Call(self, node):
-        match node:
-            case ast.Call(ast.Attribute(ast.Constant() | ast.Attribute(attr="sep"), "join"), [ast.List() as parts]):
-                # A tuple's items keep their order, which matters if they're the parts of a path.
-                node.args = [ast.copy_location(ast.Tuple(parts.elts, ast.Load()), parts)]
         form = Form.call(self.value(node.func), self.arguments(node.args, node.keywords))
         if isinstance(node.func, ast.Attribute):
             self.line = node.func.end_lineno  # In a chain of calls, that's the method's own line.
@@ -274,11 +270,11 @@ class Reader:
         return self.add(Form.tuple(self.values(node.elts)))
 
     def List(self, node):
-        form = Form.sequence if isinstance(node.ctx, ast.Load) else Form.tuple
+        form = Form.list if isinstance(node.ctx, ast.Load) else Form.tuple
         return self.add(form(self.values(node.elts)))
 
     def Set(self, node):
-        return self.add(Form.sequence(self.values(node.elts)))
+        return self.add(Form.set(self.values(node.elts)))
 
     def Starred(self, node):
         return self.add(Form.starred(self.value(node.value)))

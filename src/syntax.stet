@@ -40,7 +40,8 @@ pub type Form =
   | comparison(Comparison, ExpressionId, ExpressionId)
   | operation(symbol: Text, operands: List<ExpressionId>)  // an f-string's symbol is "f"
   | tuple(List<ExpressionId>)
-  | sequence(List<ExpressionId>)  // a list or a set
+  | list(List<ExpressionId>)
+  | set(List<ExpressionId>)
   | starred(ExpressionId)
   | mapping(List<Entry>)
   | function(ScopeId)

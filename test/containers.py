@@ -19,12 +19,12 @@ ITEMS = ["True", "False", "None", "0", "1", "'k'", "''"]
 
 # In these, c is the container, and X and Y are items.
 MAKING = [
-    "[]", "set()", "{}", "()", "[X]", "(X, Y)", "{X}", "{X: Y}", "dict(k=X)", "[(X, Y)]", "[[X]]", "'k'.split()",
-    "collections.deque()", "collections.OrderedDict()", "collections.Counter()", "collections.Counter(k=X)",
-    "collections.defaultdict(list)", "collections.defaultdict(int)", "collections.defaultdict(lambda: X)",
-    "collections.namedtuple('Pair', 'a b')(X, Y)",
+    "[]", "set()", "{}", "()", "[X]", "[X, Y]", "(X, Y)", "{X, Y}", "{X: Y}", "dict(k=X)", "[(X, Y)]", "[[X]]",
+    "'k'.split()", "collections.deque()", "collections.OrderedDict()", "collections.Counter()",
+    "collections.Counter(k=X)", "collections.defaultdict(list)", "collections.defaultdict(int)",
+    "collections.defaultdict(lambda: X)", "collections.namedtuple('Pair', 'a b')(X, Y)",
 ]
-STARTS = ["{'k': True}", "[True, None]"]
+STARTS = ["{'k': True}", "[True, None]", "[1, 0]"]
 EDITING = [
     "c.append(X)", "c.appendleft(X)", "c.add(X)", "c.insert(0, X)", "c.extend([X])", "c.extend('k')", "c.update([X])",
     "c.update([(X, Y)])", "c.update({X: Y})", "c.update(k=X)", "c.setdefault(X)", "c.setdefault(X, Y)",
