@@ -218,3 +218,31 @@ test "a default that's a text is converted, wherever it's set" {
     """
   expect mismarked(with_parser(source)) == []
 }
+
+test "a parent that's chosen by a condition may not bring the option" {
+  source = """
+    parser.add_argument('--dry-run', action='store_true')
+    plain = argparse.ArgumentParser(add_help=False)
+    chosen = argparse.ArgumentParser(parents=[parser if maybe else plain], add_help=False)
+    if not getattr(chosen.parse_known_args()[0], 'dry_run', False): p.unlink()  # both
+    both = argparse.ArgumentParser(parents=[parser, plain], add_help=False)
+    if not getattr(both.parse_known_args()[0], 'dry_run', False): p.unlink()  # real
+    """
+  expect mismarked(with_parser(source)) == []
+}
+
+test "subcommands that are added under a condition may have no destination" {
+  source = """
+    if maybe: parser.add_subparsers(dest='command')
+    if getattr(parser.parse_args(), 'command', 'wipe'): p.unlink()  # both
+    """
+  expect mismarked(with_parser(source)) == []
+}
+
+test "an argument that's declared after a generator was made may be seen by it" {
+  source = """
+    parsed = (parser.parse_args() for _ in 'a')
+    parser.add_argument('--wipe', default=True)  # ?
+    """
+  expect mismarked(with_parser(source)) == []
+}
