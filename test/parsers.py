@@ -16,8 +16,12 @@ import argparse, os, sys
 def maybe(): return os.path.exists('x')
 argv = sys.argv[1:]
 common = argparse.ArgumentParser(add_help=False)
+plain = argparse.ArgumentParser(add_help=False)
+some = []
+if maybe(): some.append(common)
 """
 
+PARENTS = [*["[common]"] * 3, "(plain, common)", "[common if maybe() else plain]", "[common] if maybe() else []", "some"]
 STORAGE = [
     *["action='store_true'"] * 8, "action='store_false'", "action='store_true', default=True",
     "action='store_true', default=None", "action='store_true', default=argparse.SUPPRESS",
@@ -43,6 +47,7 @@ if value == 'missing': os.remove('x')
 if getattr(args, 'command', None) == 'tidy': os.remove('x')
 if getattr(args, 'command', None) == 'undo': os.remove('x')
 if getattr(args, 'command', None) is None: os.remove('x')
+if getattr(args, 'command', 'missing') == 'missing': os.remove('x')
 """
 
 
@@ -53,6 +58,7 @@ class Writer:
         self.lines = PRELUDE.splitlines()
         self.phrases = [["a.jpg"]]  # what a command line may have, apart from the switch
         self.commands = [[]]
+        self.is_late = self.chance(0.05)  # whether it parses in a generator that's made before all is declared
 
     def pick(self, *choices):
         return self.random.choice(choices)
@@ -95,7 +101,7 @@ class Writer:
 
     def parser(self, name, making, path):
         is_heir = self.chance(0.3)
-        self.lines.append(f"{name} = {making}parents={'[common]' if is_heir else '[]'})")
+        self.lines.append(f"{name} = {making}parents={self.pick(*PARENTS) if is_heir else '[]'})")
         self.fill(name, 0.1 if is_heir else 0.7)
         if self.chance([0.5, 0.1, 0][len(path)]):
             options = self.pick("", "dest='command'", "dest='command', required=True")
@@ -103,13 +109,20 @@ class Writer:
             for command in ["tidy", "undo"]:
                 self.commands.append([*path, command])
                 self.parser(f"{name}_{command}", f"{name}_commands.add_parser({command!r}, ", [*path, command])
+        elif self.chance(0.2):
+            self.lines.append(f"if maybe(): {name}.add_subparsers(dest='command')")
 
     def script(self):
         self.fill("common", 0.9)
         self.parser("root", "argparse.ArgumentParser(", [])
         if self.chance(0.1):
             self.lines.append("root = argparse.ArgumentParser(parents=[root], add_help=False)")
-        return "\n".join([*self.lines, f"switch = {self.switch!r}", self.pick(*PARSING), PROBES])
+        parsing = self.pick(*PARSING)
+        if self.is_late:
+            self.lines += ["def parsed():", f"    {parsing}", "    yield args", "later = parsed()"]
+            self.fill("root", 0.5)
+            parsing = "args = next(later)"
+        return "\n".join([*self.lines, f"switch = {self.switch!r}", parsing, PROBES])
 
     def command_line(self, has_switch):
         phrases = [[command] for command in self.pick(*self.commands)]
@@ -126,7 +139,9 @@ def compare(seed):
     writer = Writer(seed)
     source = writer.script()
     report = check(source, "--preview", writer.switch)
-    assert not report.unrecognized_in_preview, f"seed {seed}: {report.unrecognized_in_preview}\n{source}"
+    if report.unrecognized_in_preview:
+        assert writer.is_late, f"seed {seed}: {report.unrecognized_in_preview}\n{source}"
+        return 0, 0
     found, code = set(), compile(source, "script", "exec")
     for has_switch, listed in [(True, report.in_preview), (False, report.in_real_run)]:
         for _ in range(30):
