@@ -17,6 +17,14 @@ data Parser {
   commands: Set<ObjectId> = Set(),  // the parsers of its subcommands
   command_destination: Text? = none,
   names: Value = Value.impossible(),  // what it's called, if it's a subcommand's
+  is_used_later: Bool = false,  // whether it parses at a time that isn't known, as in a generator
+}
+
+// Returns none if its subcommands may have another destination.
+fn Parser.store_commands_in(edit self, destination: Str) -> ()? {
+  if @command_destination is some(other) and other != destination { return none }
+  @command_destination = destination
+  some(())
 }
 
 // The others, such as argument_default and prefix_chars, change how arguments are read.
@@ -32,7 +40,7 @@ fn Walker.make_parser(edit self, call: Invocation) -> ObjectId? {
 
   id = @object_id(:parser(@spot(call.site)))
   @create(id)
-  var parser = @notes.parsers.swap_remove(id) else Parser {}
+  var parser = copy @notes.parsers.get(id) else Parser {}
   parents = arguments.keyword("parents")
   for atom in @items_of(parents).atoms.value {
     :parser(parent_id) = atom else return none
@@ -40,8 +48,11 @@ fn Walker.make_parser(edit self, call: Invocation) -> ObjectId? {
     for spot, option in parent.options { parser.options[spot] = option }
     for name, value in parent.defaults { include_field(edit parser.defaults, name, value) }
     parser.commands.add_all(parent.commands)
-    if parent.command_destination is some(name) { parser.command_destination = name }
-    if parents.only() is not none { @inherit_facts(id, parent_id) }
+    if parent.command_destination is some(name) { try parser.store_commands_in(name) }
+  }
+
+  for parent in @exact_items(parents) else [] {
+    if parent.only() is some(:parser(parent_id)) { @inherit_facts(id, parent_id) }
   }
 
   @notes.parsers[id] = parser
@@ -50,7 +61,11 @@ fn Walker.make_parser(edit self, call: Invocation) -> ObjectId? {
 
 // A parser holds all that any way through the script declares. These facts are kept in the state,
 // which tells whether they hold on every way.
-type ParserFact = has_switch | has_option(destination: Text) | has_default(destination: Text)
+type ParserFact =
+  | has_switch
+  | has_option(destination: Text)
+  | has_default(destination: Text)
+  | has_command_destination
 
 fn ParserFact.slot(self, parser: ObjectId) -> Slot { Slot { owner: parser, name: "{self}" } }
 
@@ -75,6 +90,8 @@ fn include_field(edit fields: Map<Text, Value>, name: Str, value: Value) {
 fn Walker.use_parser(edit self, id: ObjectId, call: Invocation) -> Value? {
   arguments = call.arguments
   if not arguments.is_exact() or not @notes.parsers.has(id) { return none }
+  is_declaring = call.name.starts_with(".add_") or call.name == ".set_defaults"
+  if is_declaring and @notes.parsers[id].is_used_later { return none }
   match call.name[..] {
     ".add_argument" => try @add_option(id, call)
     ".add_argument_group" | ".add_mutually_exclusive_group" => {
@@ -83,7 +100,8 @@ fn Walker.use_parser(edit self, id: ObjectId, call: Invocation) -> Value? {
     ".add_subparsers" => {
       if arguments.keywords.has("action") or arguments.keywords.has("parser_class") { return none }
       if arguments.keywords.get("dest") is some(destination) {
-        @notes.parsers[id].command_destination = try destination.exact_text()
+        try @notes.parsers[id].store_commands_in(try destination.exact_text())
+        @establish(id, :has_command_destination)
       }
 
       return Value.of(:parser(id))
@@ -290,11 +308,14 @@ fn Walker.chain_fields(self, chain: [ObjectId], placement: Placement?) -> Map<Te
     }
 
     destination = @notes.parsers[id].command_destination else continue
+    otherwise = fields.get(destination) else Value.of(:unset)
     if chain.get(index + 1) is some(command) {
       fields[destination] = @notes.parsers[command].names
     } else {
       include_field(edit fields, destination, Value.of(:nothing))
     }
+
+    if not @is_established(id, :has_command_destination) { fields[destination].include(otherwise) }
   }
 
   fields
@@ -307,6 +328,10 @@ fn Walker.parse(edit self, root: ObjectId, call: Invocation, is_strict: Bool) ->
   is_given = if is_command_line { @read(switch_slot()) } else { Value.undecided() }
 
   chains = @parser_chains(root)
+  if @is_deferring {
+    for id in chains.flatten() { @notes.parsers[id].is_used_later = true }
+  }
+
   is_undeclared = chains.all(chain => @placements(chain).is_empty())
   var outcomes = List<Map<Text, Value>>()
   for chain in chains {
