@@ -139,3 +139,28 @@ test "a dataclass keeps the defaults that it was defined with" {
     """
   expect mismarked(source) == []
 }
+
+test "a cause that's raised, and a keys that dict calls, are followed" {
+  source = """
+    class Cause(Exception):
+        def __init__(self): p.unlink()  # both
+    class Table:
+        @classmethod
+        def keys(cls): p.unlink()  # both
+    dict(Table)
+    class Plain: pass
+    row = Plain()
+    row.keys = []
+    row.keys = p.unlink  # ?
+    raise ValueError() from Cause
+    """
+  expect mismarked(source) == []
+}
+
+test "a named tuple's fields need a known order" {
+  source = """
+    from collections import namedtuple
+    namedtuple('Job', sorted(['live', 'dry']))  # ?
+    """
+  expect mismarked(source) == []
+}
