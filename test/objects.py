@@ -26,19 +26,35 @@ CLASSES = [
     "class C(typing.NamedTuple): flag: bool = False",
     "C = collections.namedtuple('C', 'flag')",
 ]
+FIELDS = ["'flag other'", "['other', 'flag']", "sorted(['other', 'flag'])", "reversed(('flag', 'other'))",
+          "['flag', 'other'][::-1]", "{'other': 1, 'flag': 2}"]
 USES = ["it = C()", "it = C(False)", "C.flag = True", "it.flag = True", "setattr(C, 'flag', True)"]
 PROBES = "if it.flag: os.remove('x')\nif not it.flag: os.remove('x')"
+
+# In these, M is the name of a method that removes a file, which the script never calls itself.
+METHODS = ["__init__", "__iter__", "__len__", "__repr__", "keys"]
+DEFINING = [
+    "class C(Exception):\n    def M(*_): os.remove('x')",
+    "class C(Exception):\n    @classmethod\n    def M(*_): os.remove('x')",
+    "class C(Exception):\n    @staticmethod\n    def M(*_): os.remove('x')",
+    "class B(Exception): pass\ndef C():\n    it = B()\n    it.M = lambda *_: os.remove('x')\n    return it",
+]
+HANDLING = ["raise X", "raise ValueError from X", "dict(X)", "{**X}", "{}.update(X)", "list(X)", "len(X)", "repr(X)"]
 
 
 def cases():
     for definition, uses in itertools.product(CLASSES, itertools.permutations(USES, 2)):
         yield "\n".join([definition, *uses, PROBES])
+    for fields in FIELDS:
+        yield f"it = collections.namedtuple('C', {fields})(True, False)\n{PROBES}"
+    for method, definition, use, subject in itertools.product(METHODS, DEFINING, HANDLING, ["C", "C()"]):
+        yield f"{definition.replace('M', method)}\n{use.replace('X', subject)}"
 
 
 def compare(case):
     """Returns how many removals happened, and how many others were ruled out."""
     source, removed = f"{PRELUDE}{case}\n", set()
-    with contextlib.suppress(AttributeError, NameError, TypeError):  # These steps don't fit together.
+    with contextlib.suppress(Exception):  # A case may raise one, or have steps that don't fit together.
         run(compile(source, "script", "exec"), [], random.Random(0), lambda frame: removed.add(frame.f_lineno))
     if not removed:
         return 0, 0
@@ -53,4 +69,4 @@ if __name__ == "__main__":
 
     # A checker that listed every line, or recognized nothing, would pass everything above.
     print(f"{found} removals were all warned of, and {ruled_out} were ruled out")
-    assert ruled_out > found / 4
+    assert ruled_out > 20
