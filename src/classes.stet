@@ -63,7 +63,22 @@ fn Walker.define_class(
   @learn_class(id, class)
   _ = @enter(id, [])
   @keep_defaults(id)
+  @follow_class_protocols(id, site)
   Value.of(:class(id))
+}
+
+// A library that's given the class itself may call such a method, if it needs no instance.
+fn Walker.follow_class_protocols(edit self, id: ObjectId, site: ExpressionId) {
+  for name in @classes[id].names.filter(name => catalog.is_protocol_method(name)) {
+    methods = @class_attribute(Set.of([id]), :class(id), name, site)
+    _ = @call_later(methods.filter(atom => @needs_no_argument(atom)), Arguments {}, site)
+  }
+}
+
+fn Walker.needs_no_argument(self, callee: Atom) -> Bool {
+  :function(closure) = callee else return is_code(callee) or callee is :member(_, _)
+  parameters = @script.scopes[closure.scope].parameters
+  parameters.all(each => each.fallback is not none or each.kind is :rest | :rest_keywords)
 }
 
 // A field's default is fixed when the class gets its fields.
@@ -321,7 +336,7 @@ fn Walker.make_named_tuple(edit self, call: Invocation) -> Value? {
   if try names.only() is :text(text) {
     fields = text.replace(",", " ").words().map(word => Text(word))
   } else {
-    for atom in @items_of(names).atoms.value { fields.push(try Value.of(atom).exact_text()) }
+    for name in try @exact_items(names) { fields.push(try name.exact_text()) }
   }
 
   id = @object_id(:library_class(@spot(call.site)))

@@ -419,7 +419,9 @@ class Reader:
         return self.step(Step.returns(self.value(node.value)))
 
     def Raise(self, node):
-        return self.step(Step.raises(self.add(Form.last_of(self.values([node.cause, node.exc])))))
+        # Python makes an instance of either that's a class.
+        both = self.add(Form.set(self.values([node.exc, node.cause])))
+        return self.step(Step.raises(self.add(Form.item_of(both))))
 
     def Assert(self, node):
         # `python -O` skips assertions, so one can't be trusted to stop a preview.

@@ -120,10 +120,13 @@ fn Walker.delete(edit self, target: ExpressionId) {
 
 fn Walker.set_attribute(edit self, owner: Value, name: Str, value: Value, site: ExpressionId) {
   is_plain = value.atoms.all(atom => atom.is_plain())
+  is_inert = value.atoms.all(atom => is_data(atom) or atom is :container(_))
   for atom in owner.atoms.value {
     match atom {
       :nothing => {}
       :class(_) if value.atoms.any(given => given is :function(_)) =>
+        @note_unrecognized(site, "replacing a method")
+      :instance(_) | :class(_) if catalog.is_protocol_method(name) and not is_inert =>
         @note_unrecognized(site, "replacing a method")
       :instance(id) | :class(id) if not is_special(name) and not @notes.viewed.has(id) => {
         slot = Slot { owner: id, name }
