@@ -609,3 +609,16 @@ test "an item stands for another just if it's from the same position in the list
     start + "os.remove(os.path.join({items[real]}, p.name))",
   ) == (shown == real)
 }
+
+test "a message after a handler isn't in it" {
+  source = """
+    for photo in p.iterdir():
+      try:
+        (q / photo.name).stat()
+        continue
+      except FileNotFoundError: pass
+      print('Would copy', photo, 'to', q)
+      dry or shutil.copy(photo, q)
+    """
+  expect findings_in(source).verdict() == :clean
+}
