@@ -622,3 +622,22 @@ test "a message after a handler isn't in it" {
     """
   expect findings_in(source).verdict() == :clean
 }
+
+test "a message announces nothing just if it's printed while an error is handled" {
+  ending = each("pass", "continue", "break", "raise ValueError")
+  (rest, is_handling) = each(
+    ("  try: {ending}\n  except ValueError: pass\n  show()", false),
+    ("  try: {ending}\n  except ValueError: show()", true),
+    ("  try: {ending}\n  except ValueError:\n    try: pass\n    except: pass\n    show()", true),
+    ("  with contextlib.suppress(ValueError): {ending}\n  show()", false),
+    ("  try: {ending}\n  finally: show()", ending.starts_with("raise")),
+  )
+  source = """
+    import contextlib
+    def show(): print('Would delete', p)
+    dry or p.unlink()
+    for _ in q.iterdir():
+    {rest}
+    """
+  expect findings_in(source).verdict() == if is_handling { :incomplete } else { :clean }
+}
