@@ -82,6 +82,9 @@ fn Walker.attempt(edit self, body: [StatementId], handlers: [Handler], otherwise
   raised = @watch(body)
   @execute_block(otherwise)
   var after = @leave()
+
+  // What's printed while handling an error doesn't announce anything.
+  was_muted = @mute_if(true)
   for handler in handlers {
     @state = raised
     @pass_through(handler.line, :catches)
@@ -89,6 +92,7 @@ fn Walker.attempt(edit self, body: [StatementId], handlers: [Handler], otherwise
     after.include(@state)
   }
 
+  @is_muted = was_muted
   @state = after
 }
 
@@ -120,6 +124,7 @@ fn Walker.protect(edit self, line: Size, body: [StatementId], cleanup: Cleanup) 
 fn Walker.clean_up(edit self, take start: State, cleanup: Cleanup, is_raising: Bool) -> State {
   @state = start
   var goes_on = not is_raising
+  was_muted = @mute_if(is_raising)
   match cleanup {
     :finally(block) => @execute_block(block)
     :exit(method, site) => {
@@ -129,6 +134,7 @@ fn Walker.clean_up(edit self, take start: State, cleanup: Cleanup, is_raising: B
     }
   }
 
+  @is_muted = was_muted
   after = @leave()
   if goes_on { after } else { State.unreachable() }
 }

@@ -1,9 +1,13 @@
 // What a script prints or logs.
 part of walk
 
-// What's printed while handling an error doesn't announce anything.
-fn Walker.is_announcing(self) -> Bool {
-  @state.is_reachable and not @state.route.any(waypoint => waypoint.reason is :catches)
+fn Walker.is_announcing(self) -> Bool { @state.is_reachable and not @is_muted }
+
+// Returns what `is_muted` has to be set back to.
+fn Walker.mute_if(edit self, is_needed: Bool) -> Bool {
+  was_muted = @is_muted
+  if is_needed { @is_muted = true }
+  was_muted
 }
 
 fn is_terminal(stream: Atom) -> Bool { stream is :nothing | :library("sys.stdout" | "sys.stderr") }

@@ -71,6 +71,7 @@ type Walker {
   watches: List<Watch> = [],  // one for each `try` that the walker is inside
   notes: Notes = Notes {},
   is_deferring: Bool = false,
+  is_muted: Bool = false,  // whether what's printed here announces nothing
 
   // The rest is kept from one pass to the next, and only grows.
   origins: Set<Origin> = Set.of([Origin.top]),
