@@ -641,3 +641,7 @@ test "a message announces nothing just if it's printed while an error is handled
     """
   expect findings_in(source).verdict() == if is_handling { :incomplete } else { :clean }
 }
+
+test "a map that's never used prints nothing" {
+  expect not is_announced("map(lambda photo: print('Would delete', photo), [p])", "p.unlink()")
+}
