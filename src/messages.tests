@@ -645,3 +645,33 @@ test "a message announces nothing just if it's printed while an error is handled
 test "a map that's never used prints nothing" {
   expect not is_announced("map(lambda photo: print('Would delete', photo), [p])", "p.unlink()")
 }
+
+test "a message in lazy code counts just if something runs it" {
+  (made, is_lazy) = each(
+    ("map(show, [p])", true),
+    ("filter(show, [p])", true),
+    ("(show(photo) for photo in [p])", true),
+    ("shown([p])", true),
+    ("[show(photo) for photo in [p]]", false),
+    ("\{show(photo) for photo in [p]}", false),
+    ("\{photo: show(photo) for photo in [p]}", false),
+    ("pool.map(show, [p])", false),
+  )
+  use = each(made, "list({made})", "for _ in {made}: pass", "kept = {made}; print(*kept)")
+  source = """
+    from concurrent.futures import ThreadPoolExecutor
+    pool = ThreadPoolExecutor()
+    def show(photo): print('Would delete', photo)
+    def shown(photos):
+      for photo in photos: yield show(photo)
+    {use}
+    dry or p.unlink()
+    """
+  expect findings_in(source).verdict() == if is_lazy and use == made { :incomplete } else { :clean }
+}
+
+test "a message in a property counts just if the property is read" {
+  use = each("Job()", "Job().size")
+  source = "class Job:\n  @property\n  def size(self): print('delete', p)\n{use}\ndry or p.unlink()"
+  expect findings_in(source).verdict() == if use == "Job()" { :incomplete } else { :clean }
+}
