@@ -222,7 +222,9 @@ fn Walker.instantiate(
 fn Walker.follow_implicit_calls(edit self, id: ObjectId, class: ObjectId, site: ExpressionId) {
   for ancestor in @ancestry(class) {
     for name in copy @classes[ancestor].names {
+      was_muted = @mute_if(true)  // A property's message only counts where it's read.
       value = @class_attribute(Set.of([class]), :instance(id), name, site)
+      @is_muted = was_muted
       if is_called_implicitly(name) {
         _ = @call_later(value, Arguments.any_of(Value.of(:unknown)), site)
       }

@@ -30,9 +30,9 @@ fn Walker.collect(edit self, collector: Collector, call: Invocation) -> Value {
       if arguments.more is none { return @listing_of_tuples(call, parts) }
       @listing(call, @make_sequence(call.site, "row", Value.any_of(parts)))
     }
-    :map => @listing(call, @call_with_items(first, arguments.after_first(), call.site))
+    :map => @listing(call, @call_with_items(call))
     :filter => {
-      _ = @call_with_items(first, arguments.after_first(), call.site)
+      _ = @call_with_items(call)
       @listing(call, @items_of(arguments.at(1)))
     }
     :pick => {
@@ -82,18 +82,19 @@ fn Walker.use_keywords(edit self, call: Invocation, items: Value) {
   @hand_over(others.values(), call)
 }
 
-fn Walker.call_with_items(
-  edit self,
-  function: Value,
-  sources: Arguments,
-  site: ExpressionId,
-) -> Value {
-  positional = sources.positional.map(source => @items_of(source))
-  @call_later(
-    function,
-    Arguments { positional, more: sources.more.map(more => @items_of(more)) },
-    site,
+// Follows the first argument with the items of the others. Python's own map and filter only call it
+// if their result is used.
+fn Walker.call_with_items(edit self, call: Invocation) -> Value {
+  items = call.arguments.after_first().map(source => @items_of(source))
+  was_muted = @mute_if(call.name.starts_with("builtins.") and @script.discarded.has(call.site))
+  result = @call_later(
+    call.arguments.at(0),
+    Arguments { positional: items.positional, more: items.more },
+    call.site,
   )
+
+  @is_muted = was_muted
+  result
 }
 
 fn Walker.dict_of(self, arguments: Arguments) -> Container {

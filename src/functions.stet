@@ -102,9 +102,11 @@ fn Walker.call_function(
     for index, value in recursion.parameters { all_parameters[index].include(value) }
   }
 
+  was_muted = @mute_if(is_generator and @script.discarded.has(site))
   before = @begin_deferring()
   var result = @enter(id, all_parameters)
   @end_deferring(before)
+  @is_muted = was_muted
   if is_generator { result = @yielded_by(id) }
   if edit @recursions.get(id) is some(recursion) and recursion.result.include(result) {
     @learned += 1

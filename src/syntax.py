@@ -54,13 +54,14 @@ class Names:
 class Reader:
     def __init__(self):
         self.expressions, self.statements, self.scopes = [], [], []
+        self.discarded = set()
         self.names = None
         self.line = 1
 
     def script(self, tree, lines):
         top = self.scope(Names(None, ScopeKind.top, ""), "", [], lambda: self.block(tree.body))
         known = {*dir(builtins), "exit", "quit", "help", "copyright", "credits", "license"}
-        return Script(lines, self.expressions, self.statements, self.scopes, top, known)
+        return Script(lines, self.expressions, self.statements, self.scopes, top, known, self.discarded)
 
     def add(self, form):
         self.expressions.append(Expression(self.line, form))
@@ -332,7 +333,10 @@ class Reader:
     def Expr(self, node):
         if isinstance(node.value, ast.Constant):
             return []
-        return self.step(Step.evaluate(self.value(node.value)))
+        value = self.value(node.value)
+        if isinstance(node.value, (ast.Call, ast.GeneratorExp)):
+            self.discarded.add(value)
+        return self.step(Step.evaluate(value))
 
     def Assign(self, node):
         return self.step(Step.assign(self.values(node.targets), self.value(node.value)))

@@ -14,7 +14,8 @@ pub data Script {
   statements: List<Statement>,
   scopes: List<Scope>,
   top: ScopeId,
-  builtins: Set<Text>,  // the names that Python defines for every script
+  builtins: Set<Text>,           // the names that Python defines for every script
+  discarded: Set<ExpressionId>,  // the calls and generator expressions whose results aren't used
 }
 
 pub data Expression { line: Size, form: Form }
