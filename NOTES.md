@@ -27,8 +27,8 @@
   times or permissions are all changes, even for a log or a temporary file.
 - An unrecognized call that only the real run reaches prevents a clean verdict.
 - Importing a module that isn't in the catalog counts as an unrecognized call, as does `import *`.
-- A message is a `print`, a write to standard output or error, a logged warning, or a logged `info` if
-  the script sets any logging level. One inside an `except`, or with a word such as "skipping" or
+- A message is a `print`, a write to standard output or error, or a logged `warning` or `info` that
+  the loggers' and handlers' levels may let through. One inside an `except`, or with a word such as "skipping" or
   "error", announces nothing. Nor does one in a generator, `map` or `filter` that's thrown away.
 - A printed object shows what its `__str__`, `__repr__` or `__format__` returns, as Python would choose.
   Without one, a dataclass or a named tuple shows its class's name and its fields' values, three levels

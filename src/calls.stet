@@ -75,6 +75,8 @@ fn Walker.call_atom(
       invocation = Invocation { name: ".{name}", arguments, site }
       @use_parser(id, invocation) else @reject(invocation)
     }
+    :log_method(name, id) =>
+      @use_log_part(id, name, Invocation { name: ".{name}", arguments, site })
     :formatter(text) => Value.ordinary(@filled_in([:literal(text)], :braces, arguments, site))
     else => @call_unrecognized("a call of something that couldn't be traced", arguments, site)
   }

@@ -27,9 +27,10 @@ pub type Behavior =
   | makes_parser
   | exits
   | prints
-  | logs(needs_level: Bool)
+  | logs
+  | gets_logger
+  | makes_log_handler
   | configures_logs
-  | sets_log_level
   | opens(file_parameter: Text, mode_position: Size)
   | changes(Action, file_parameters: Text)  // _ stands for a parameter that isn't a file
 
@@ -139,14 +140,11 @@ const changing: List<(Behavior, Text, Text)> = [
 const talking: List<(Behavior, Text, Text)> = [
   (:prints, "", "builtins.print sys.stdout.write sys.stderr.write tqdm.tqdm.write"),
   (:computes, "", "sys.stdout.flush sys.stderr.flush sys.stdout.isatty builtins.input"),
-  (:logs(true), "", "logging.info logging.getLogger().info"),
-  (:logs(false), "", "logging.warning logging.getLogger().warning"),
-  (:computes, "logging.", "debug error exception critical"),
-  (:computes, "logging.getLogger().", "debug error exception critical isEnabledFor"),
+  (:logs, "logging.", "debug info warning error exception critical"),
   (:configures_logs, "", "logging.basicConfig"),
-  (:sets_log_level, "", "logging.getLogger().setLevel"),
-  (:handle, "", "logging.getLogger"),
-  (:consults, "logging.", "StreamHandler Formatter getLogger().addHandler"),
+  (:gets_logger, "", "logging.getLogger"),
+  (:makes_log_handler, "", "logging.StreamHandler"),
+  (:consults, "", "logging.Formatter"),
   (:consults, ".", "setFormatter setLevel"),
   (:exits, "", "sys.exit os._exit builtins.exit builtins.quit"),
 ]
@@ -345,6 +343,19 @@ pub table constant_text(dotted_name: Str) -> Str? {
   "argparse.ZERO_OR_MORE" => "*"
   "argparse.ONE_OR_MORE"  => "+"
   else                    => none
+}
+
+// Python's logging hides anything below a warning, until it's told otherwise.
+pub const usual_log_level = 30
+
+pub table log_level(name: Str) -> Int? {
+  "NOTSET"              => 0
+  "DEBUG"               => 10
+  "INFO"                => 20
+  "WARNING" or "WARN"   => 30
+  "ERROR"               => 40
+  "CRITICAL" or "FATAL" => 50
+  else                  => none
 }
 
 pub fn is_exception(dotted_name: Str) -> Bool {

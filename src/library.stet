@@ -102,16 +102,11 @@ fn Walker.perform(edit self, behavior: Behavior, given: Invocation) -> Value {
       @print(call)
       Value.of(:ordinary)
     }
-    :logs(needs_level) => {
-      @log(call, needs_level)
-      Value.of(:nothing)
-    }
+    :logs => @log_to_root(call)
+    :gets_logger => @get_logger(call)
+    :makes_log_handler => @make_log_handler(call)
     :configures_logs => {
       @configure_logs(call)
-      Value.of(:nothing)
-    }
-    :sets_log_level => {
-      @notes.has_log_level = true
       Value.of(:nothing)
     }
     :opens(file_parameter, mode_position) => @open(call, file_parameter, mode_position)
@@ -166,14 +161,16 @@ fn Walker.hand_over(edit self, given: [Value], call: Invocation) -> ignorable Va
   var results = Value.impossible()
   all = @with_contents(Value.any_of(given))
   for atom in all.atoms.value {
-    if is_data(atom) or is_terminal(atom) or atom is :container(_) { continue }
-    if atom is :function(_) | :method(_, _) | :class(_) | :library(_) | :member(_, _) {
+    if is_data(atom) or is_terminal(atom) or atom is :container(_) | :log_part(_) { continue }
+    is_function =
+      atom is :function(_) | :method(_, _) | :library(_) | :member(_, _) | :log_method(_, _)
+    if is_function or atom is :class(_) {
       inputs = all.filter(other => other is :container(_)).or_else(Value.of(:ordinary))
       results.include(@call_later(Value.of(atom), Arguments.any_of(inputs), call.site))
     }
 
     // Calling it isn't all that the library may do, if it has other methods.
-    if atom is not :function(_) | :method(_, _) | :library(_) | :member(_, _) {
+    if not is_function {
       @note_unrecognized(call.site, "what {call.title()} does with its argument")
     }
   }

@@ -32,7 +32,7 @@ fn Walker.print(edit self, call: Invocation) {
   @notes.printed.get_or_insert(@spot(call.site), Wording.blank()).quote(Wording.spliced(pieces))
 }
 
-fn Walker.log(edit self, call: Invocation, needs_level: Bool) {
+fn Walker.log(edit self, call: Invocation) {
   if not @is_announcing() { return }
   template = @as_text(call.arguments.at(0), :str, call.site)
   var fillings = call.arguments.after_first()
@@ -47,21 +47,5 @@ fn Walker.log(edit self, call: Invocation, needs_level: Bool) {
     @quote_filled(edit wording, template, :percent, fillings, call.site)
   }
 
-  spot = @spot(call.site)
-  edit messages = if needs_level { @notes.logged_as_info } else { @notes.printed }
-  messages.get_or_insert(spot, Wording.blank()).quote(wording)
-}
-
-// By default, Python's logging hides anything below a warning.
-fn Notes.messages(self) -> List<Wording> {
-  if @has_log_level { @printed.values() + @logged_as_info.values() } else { @printed.values() }
-}
-
-fn Walker.configure_logs(edit self, call: Invocation) {
-  @hand_over(call.arguments.all(), call)
-  if call.arguments.keywords.has("level") { @notes.has_log_level = true }
-  file = call.arguments.keyword("filename")
-  if file.atoms.any(atom => atom is not :nothing) {
-    @note_change(call.site, call.title(), :write, [@wording_of(file).paths])
-  }
+  @notes.printed.get_or_insert(@spot(call.site), Wording.blank()).quote(wording)
 }

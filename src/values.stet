@@ -2,7 +2,7 @@
 import ./syntax { Comparison, ScopeId }
 import ./wording { Wording }
 
-// A call of a function, a class, an instance, a container or a parser of arguments.
+// A call of a function, a class, an instance, a container, a parser of arguments or a logger.
 pub type ObjectId = Size
 
 pub type Binding = to_instance | to_class | to_nothing | as_property
@@ -27,6 +27,8 @@ pub type Atom =
   | inherited(class: ObjectId, receiver: Receiver)  // what super() returns
   | parser(ObjectId)
   | parser_method(name: Text, parser: ObjectId)
+  | log_part(ObjectId)  // a logger, or a handler that prints
+  | log_method(name: Text, part: ObjectId)
   | command_line(has_name: Bool)  // sys.argv, with or without the script's own name
 
 pub type Receiver = class(ObjectId) | instance(ObjectId)

@@ -139,6 +139,8 @@ fn Walker.set_attribute(edit self, owner: Value, name: Str, value: Value, site: 
           @write(overriding, value.or_else(@read(overriding)))
         }
       }
+      :log_part(id) if is_plain and name == "propagate" =>
+        @write(LogSetting.propagate.slot(id), value)
       :library(_) | :ordinary | :parser(_) if is_plain and catalog.is_setting(name) => {}
       else => @note_unrecognized(site, "setting .{name}")
     }
@@ -166,6 +168,7 @@ fn Walker.attribute(edit self, owner: Value, name: Str, site: ExpressionId) -> V
         result.include(@or_built_in(found, class, name))
       }
       :parser(id) => result.include(Value.of(:parser_method(name, id)))
+      :log_part(id) => result.include(Value.of(:log_method(name, id)))
       :command_line(_) => {
         if name is not "index" | "count" { @forget_switch() }
         result.include(ordinary_attribute(owner, name))
@@ -209,6 +212,10 @@ fn library_attribute(dotted_name: Str, name: Str) -> Value {
   }
 
   if catalog.constant_text(whole) is some(text) { return Value.literal(text) }
+  if dotted_name == "logging" and catalog.log_level(name) is some(level) {
+    return Value.of(:whole(level))
+  }
+
   if catalog.library_behavior(whole) is some(:data) {
     return Value.ordinary(library_wording(whole))
   }

@@ -16,6 +16,7 @@ part conversions
 part library
 part locations
 part messages
+part logs
 part argparse
 
 import ./arguments { Arguments }
@@ -44,6 +45,8 @@ type Origin =
   | instance(Spot, class: ObjectId)
   | library_class(Spot)
   | parser(Spot)
+  | logger(name: Text)
+  | log_handler(Spot)
   | container(Spot, role: Text, is_mapping: Bool)
 
 // What one pass through the script has found.
@@ -52,8 +55,6 @@ data Notes {
   unrecognized: Map<(Spot, Text), Unrecognized> = Map(),
   missing_callees: Map<Spot, Unrecognized?> = Map(),
   printed: Map<Spot, Wording> = Map(),
-  logged_as_info: Map<Spot, Wording> = Map(),
-  has_log_level: Bool = false,
   loop_starts: Map<(ObjectId, StatementId), State> = Map(),
   parsers: Map<ObjectId, Parser> = Map(),
   viewed: Set<ObjectId> = Set(),  // the arguments and the results of vars()
@@ -133,7 +134,7 @@ fn Notes.run(self) -> Run {
   Run {
     changes: @changes.values(),
     unrecognized: @unrecognized.values() + @missing_callees.filter_map((_, found) => found),
-    messages: @messages().map(wording => Message(wording)),
+    messages: @printed.values().map(wording => Message(wording)),
   }
 }
 
