@@ -675,3 +675,16 @@ test "a message in a property counts just if the property is read" {
   source = "class Job:\n  @property\n  def size(self): print('delete', p)\n{use}\ndry or p.unlink()"
   expect findings_in(source).verdict() == if use == "Job()" { :incomplete } else { :clean }
 }
+
+test "a new name that's numbered or padded in another way isn't the one that was shown" {
+  (shown, real) = each(
+    ("enumerate(q.iterdir(), 1): print(photo, '->', f'\{n}.jpg')", "f'\{n}.jpg'"),
+    ("enumerate(q.iterdir()): print(photo, '->', f'\{n:03d}.jpg')", "f'\{n}.jpg'"),
+    ("enumerate(q.iterdir()): print(photo, '->', f'\{n}.jpg')", "f'\{os.pardir}\{n}.jpg'"),
+  )
+  source = """
+    for n, photo in {shown}
+    for n, photo in enumerate(q.iterdir()): dry or photo.rename({real})
+    """
+  expect findings_in(source).verdict() == :incomplete
+}
