@@ -40,7 +40,8 @@
   as "Would delete:" with the files on later lines doesn't match, and a new folder or an undo log needs
   a message too. A temporary file has no name to show, so its action is enough.
 - A name, of a file or a folder, is matched by how it was made. A path that came from listing a folder
-  is in that folder, or somewhere below it if the listing is a deep one.
+  is in that folder, or somewhere below it if the listing is a deep one. A format is part of how
+  it's made, as in `{n:03d}` or `{name:.20}`, unless it only lines a message up, as `{name:<30}` does.
 - Joining a path's parts in another way, making it absolute or showing it relative to a folder above it
   gives the same file. A path that's absolute, or starts with `./` or `../`, leaves out no folder.
 - `os.path.dirname(p) + "/"` is another folder than p's, unless p surely has a folder. For a bare name

@@ -15,6 +15,8 @@ pub type Behavior =
   | tests       // returns True or False
   | converts_to_bool
   | same_name  // returns another spelling of its first argument
+  | pads       // the same, unless it adds letters or digits
+  | asks       // returns what the user types
   | locates(Locator)
   | operates  // acts like an operator, so it may return what a class's own method does
   | handle    // returns an object whose methods are listed under "NAME()"
@@ -139,7 +141,8 @@ const changing: List<(Behavior, Text, Text)> = [
 
 const talking: List<(Behavior, Text, Text)> = [
   (:prints, "", "builtins.print sys.stdout.write sys.stderr.write tqdm.tqdm.write"),
-  (:computes, "", "sys.stdout.flush sys.stderr.flush sys.stdout.isatty builtins.input"),
+  (:computes, "", "sys.stdout.flush sys.stderr.flush sys.stdout.isatty"),
+  (:asks, "", "builtins.input"),
   (:logs, "logging.", "debug info warning error exception critical"),
   (:configures_logs, "", "logging.basicConfig"),
   (:gets_logger, "", "logging.getLogger"),
@@ -158,7 +161,7 @@ const harmless: List<(Behavior, Text, Text)> = [
   (:tests, "builtins.", "any all isinstance hasattr callable"),
   (:converts_to_bool, "builtins.", "bool"),
   (:operates, "builtins.", "abs round divmod pow"),
-  (:data, "os.", "environ sep linesep name curdir path.sep"),
+  (:data, "os.", "environ sep linesep name curdir pardir path.sep path.curdir path.pardir"),
   (:data, "sys.", "stdin platform version version_info maxsize"),
   (:data, "string.", "ascii_letters ascii_lowercase ascii_uppercase digits punctuation whitespace"),
   (:computes, "os.", "stat lstat getpid cpu_count readlink"),
@@ -271,7 +274,8 @@ const ordinary_members: List<(Behavior, Text, Text)> = [
   (:data, ".", "stem suffix suffixes parent parents parts size width height mode info printable"),
   (:data, ".", "st_mtime st_ctime st_atime st_birthtime st_size st_mode st_ino st_mtime_ns"),
   (:data, ".", "year month day hour minute second microsecond days seconds"),
-  (:same_name, ".", "expanduser as_posix ljust rjust center"),
+  (:same_name, ".", "expanduser as_posix"),
+  (:pads, ".", "ljust rjust center"),
   (:computes, ".", "stat lstat read_text read_bytes"),
   (:tests, ".", "exists is_file is_dir is_symlink is_absolute is_relative_to"),
   (:consults, ".", "samefile"),

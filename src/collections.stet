@@ -22,7 +22,7 @@ fn Walker.collect(edit self, collector: Collector, call: Invocation) -> Value {
     }
     :chain => @listing(call, @items_of(Value.any_of(arguments.from(0))))
     :enumerate => {
-      count = Value.ordinary(Wording.of(call.name))
+      count = Value.ordinary(@named_after(call.name, [arguments.find(1, "start", whole(0))]))
       @listing_of_tuples(call, [count, @items_of(first)])
     }
     :zip => {

@@ -58,11 +58,15 @@ fn Walker.perform(edit self, behavior: Behavior, given: Invocation) -> Value {
     :converts_to_bool => arguments.at(0).negated().negated()
     :inspects => Value.of(:unknown)
     :tests => Value.undecided()
-    :same_name
-      if call.name == "builtins.format"
-        and arguments.at(1).exact_text().map(spec => templates.is_date_format(spec)) == true =>
-          @formatted_date(arguments.all())
-    :same_name => Value.ordinary(@wording_of(arguments.at(0)))
+    :same_name if call.name == "builtins.format" =>
+      Value.ordinary(@wording_of(@with_spec(arguments.at(0), arguments.from(1))))
+    :pads
+      if not arguments.at(2).atoms.all(atom => atom is :text(fill) and templates.is_filler(fill)) =>
+        @computed(call)
+    :same_name | :pads => Value.ordinary(@wording_of(arguments.at(0)))
+    // With no prompt, only its place in the script tells one answer from another.
+    :asks if arguments.all().is_empty() => Value.ordinary(Wording.typed("answer {call.site}"))
+    :asks => @computed(call)
     :locates(:walk) => @locate(:walk, call).or_else(@hand_over(given.arguments.all(), call))
     :locates(locator) => @locate(locator, call)
     :operates => @operate(call.name, arguments.all(), call.site)

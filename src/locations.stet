@@ -166,12 +166,18 @@ fn attribute_wording(owner: Wording, name: Str) -> Wording {
   }
 }
 
-// Most of a library's data, such as a color code, adds nothing to the text that it's put in.
+// A color code or a line's end adds nothing to the text that it's put in.
 fn library_wording(dotted_name: Str) -> Wording {
   match dotted_name {
     "os.sep" | "os.path.sep" => Wording.literal("/")
-    "os.curdir" => Wording.literal(".")
+    "os.curdir" | "os.path.curdir" => Wording.literal(".")
+    "os.pardir" | "os.path.pardir" => Wording.literal("..")
     "os.environ" | "sys.stdin" => Wording.typed(dotted_name)
-    else => Wording.blank()
+    "os.linesep" => Wording.blank()
+    else => if dotted_name.starts_with("colorama.") {
+      Wording.blank()
+    } else {
+      Wording.of(dotted_name)
+    }
   }
 }

@@ -1,7 +1,7 @@
 // Operators, and the ways of building a text.
 part of walk
 
-// The symbol of `a += b` is "+=". That of a field such as {day:%Y} is "date", and of {move!r}
+// The symbol of `a += b` is "+=". That of a field such as {day:%Y} is "spec", and of {move!r}
 // "repr".
 fn Walker.operate(edit self, symbol: Str, operands: [Value], site: ExpressionId) -> Value {
   if symbol == "f" { return Value.ordinary(@formatted(operands, site)) }
@@ -9,7 +9,7 @@ fn Walker.operate(edit self, symbol: Str, operands: [Value], site: ExpressionId)
     return @as_text(operands[0], conversion, site)
   }
 
-  if symbol == "date" { return @formatted_date(operands) }
+  if symbol == "spec" { return @with_spec(operands[0], operands[1..]) }
   if operands.any(operand => operand.atoms.is_empty()) { return Value.impossible() }
   if symbol.trim_suffix("=") == "%" and operands[0].atoms.all(is_data) {
     return @percent_format(operands[0], operands[1], site)
@@ -110,7 +110,7 @@ fn Walker.filled_in(
   var fields = List<Value>()
   for part in templates.split(template, style) {
     var last = Value.impossible()
-    if part is :attribute(_) | :converted(_) | :date_format(_) {
+    if part is :attribute(_) | :converted(_) | :spec(_) {
       last = fields.pop() else panic("it follows a field")
     }
 
@@ -123,7 +123,7 @@ fn Walker.filled_in(
         @attribute(last, name, site)
       :attribute(name) => Value.ordinary(attribute_wording(@wording_of(last), name))
       :converted(conversion) => @as_text(last, conversion, site)
-      :date_format(format) => @formatted_date([last, Value.literal(format)])
+      :spec(spec) => @with_spec(last, [Value.literal(spec)])
     })
   }
 
@@ -135,9 +135,14 @@ fn Walker.formatted(edit self, fields: [Value], site: ExpressionId) -> Wording {
   Wording.spliced(texts.map(text => @piece(text)))
 }
 
-// Two formats of one date may be two folders, such as its year and its month.
-fn Walker.formatted_date(self, date_and_format: [Value]) -> Value {
-  Value.ordinary(@named_after(".strftime", date_and_format))
+// Two formats of one value may be two names, such as a date's year and its month. A piece of the
+// spec that isn't known is taken for a width.
+fn Walker.with_spec(self, value: Value, pieces: [Value]) -> Value {
+  spec = pieces.map(piece => piece.exact_text() else Text("9")).join("")
+  style = templates.restyling(spec) else return value
+  widths = pieces.filter(piece => piece.exact_text() is none)
+  operation = if style.has('%') { ".strftime" } else { "format" }
+  Value.ordinary(@named_after(operation, [value, Value.literal(style)] + widths))
 }
 
 // What a method of containers or texts does. Its receiver is the first argument.

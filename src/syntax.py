@@ -256,16 +256,12 @@ class Reader:
         return self.add(Form.operation("f", self.values(node.values)))
 
     def FormattedValue(self, node):
-        match node.format_spec:
-            case ast.JoinedStr([ast.Constant(spec) as constant]) if "%" in spec[:-1]:
-                return self.add(Form.operation("date", self.values([node.value, constant])))
         value = self.value(node.value)
         if node.conversion != -1:
             value = self.add(Form.operation("str" if node.conversion == ord("s") else "repr", [value]))
-        if node.format_spec is None or not has_effects(node.format_spec):
+        if node.format_spec is None:
             return value
-        value, again = self.kept(value)
-        return self.add(Form.last_of([value, self.value(node.format_spec), again]))
+        return self.add(Form.operation("spec", [value, *self.values(node.format_spec.values)]))
 
     def Tuple(self, node):
         return self.add(Form.tuple(self.values(node.elts)))

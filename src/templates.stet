@@ -16,9 +16,24 @@ pub type Part =
   // The rest apply to the field before them, as in {0.parent}, {0!r} and {0:%Y}.
   | attribute(Text)
   | converted(Conversion)
-  | date_format(Text)
+  | spec(Text)
 
-pub fn is_date_format(spec: Str) -> Bool { spec.trim_suffix("%").has('%') }
+// A run of dots or spaces lines a message up, but one of zeros is part of a name.
+pub fn is_filler(text: Str) -> Bool {
+  not text.bytes.any(byte => byte.is_letter() or byte.is_digit())
+}
+
+const alignments = ascii_set("<>^")
+
+// What a format's spec does to the text, in one spelling. Returns none if it only lines it up.
+pub fn restyling(spec: Str) -> Str? {
+  if spec.has('%') { return spec }
+  style = spec.trim_suffix("d").trim_suffix("s")
+  var width = style
+  if style.find_in(alignments) is some(at) and is_filler(style[..at]) { width = style[at + 1..] }
+  is_padding = width.bytes.all(byte => byte.is_digit()) and not width.starts_with("0")
+  if is_padding { none } else { style }
+}
 
 const percent_options = ascii_set("#0123456789-+ .*hlL")
 const field_name_ends = ascii_set(".[!:")
@@ -65,9 +80,13 @@ fn percent_parts(template: Str, edit position: Size) -> List<Part> {
       position += 1
     }
 
-    rest = rest[rest.skip(0, percent_options)..]
+    end = rest.skip(0, percent_options)
+    options = rest[..end].trim_prefix("-")
+    rest = rest[end..]
     if rest.get(0) is some(letter) and letter.is_letter() {
       parts.push(:converted(conversion_for(letter)))
+      spec: Text = if letter is 'r' | 'a' | 'i' { options } else { options + rest[..1] }
+      if restyling(spec) is not none { parts.push(:spec(spec)) }
       rest = rest[1..]
     }
   }
@@ -95,7 +114,7 @@ fn brace_parts(template: Str, edit position: Size) -> List<Part> {
     (attributes, conversion) = access.cut('!')
     for attribute in attributes.split('.').list()[1..] { parts.push(:attribute(attribute)) }
     if conversion?.get(0) is some(letter) { parts.push(:converted(conversion_for(letter))) }
-    if spec is some(format) and is_date_format(format) { parts.push(:date_format(format)) }
+    if spec is some(format) and restyling(format) is not none { parts.push(:spec(format)) }
     rest = later
   }
 

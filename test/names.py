@@ -44,10 +44,11 @@ def announced_by(shown):
 
 
 if __name__ == "__main__":
-    values = {"os": os, "string": string, "sys": sys, "n": 11, "width": 9, "word": "photo", "answer": "a",
-              "other_answer": "b"}
+    values = {"os": os, "string": string, "sys": sys, "n": 11, "width": 9, "word": "photo", "answer": "yes",
+              "other_answer": "no"}
     for shown in NAMES + PADDED:
         text = eval(shown, values).strip(" ." if shown in PADDED else "")
-        same = [name for name in NAMES if eval(name, values) == text]
+        # A bare name stands for a file in any folder.
+        same = [name for name in NAMES if text in (eval(name, values), os.path.basename(eval(name, values)))]
         assert announced_by(shown) == same, f"{shown} announces {announced_by(shown)}, and not just {same}"
     print(f"{len(NAMES)} names each matched just those that Python makes the same")
