@@ -688,3 +688,15 @@ test "a new name that's numbered or padded in another way isn't the one that was
     """
   expect findings_in(source).verdict() == :incomplete
 }
+
+test "what the real run adds to a listing isn't announced by the listing" {
+  source = """
+    import glob
+    doomed = glob.glob('card/*')
+    for photo in doomed: print('Would delete', photo)
+    if dry: sys.exit()
+    doomed.extend(glob.glob('backup/*'))
+    for photo in doomed: os.remove(photo)
+    """
+  expect findings_in(source).verdict() == :incomplete
+}
