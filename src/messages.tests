@@ -700,3 +700,32 @@ test "what the real run adds to a listing isn't announced by the listing" {
     """
   expect findings_in(source).verdict() == :incomplete
 }
+
+test "a path that's added to any list needs a message, which a loop over the list gives" {
+  list = each(
+    "['card/a']",
+    "os.listdir()",
+    "q.read_text().splitlines()",
+    "sys.argv[2:]",
+    "sorted(q.iterdir())",
+  )
+  adding = each(
+    "doomed.append(p)",
+    "doomed.insert(0, p)",
+    "doomed.extend([p])",
+    "doomed.extend(p.iterdir())",
+    "doomed[0] = p",
+    "doomed[:0] = [p]",
+    "doomed += [p]",
+    "alias = doomed; alias.append(p)",
+  )
+  message = each("for photo in doomed: print('Would delete', photo)", "print('delete', doomed)")
+  is_in_preview = each(false, true)
+  source = """
+    doomed = {list}
+    if {if is_in_preview { "True" } else { "not dry" }}: {adding}
+    {message}
+    for photo in doomed: dry or os.remove(photo)
+    """
+  expect findings_in(source).verdict() == if is_in_preview { :clean } else { :incomplete }
+}
