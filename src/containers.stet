@@ -130,10 +130,10 @@ fn Walker.put(edit self, target: Value, added: Container, site: ExpressionId) {
 
         if has_grown { @learned += 1 }
       }
-      :ordinary => @stray(added.contents().or_else(added.keys))
-      :command_line(_) => {
-        @forget_switch()
-        @stray(added.contents())
+      :ordinary | :command_line(_) => {
+        if atom is :command_line(_) { @forget_switch() }
+        @stray(added.contents().or_else(added.keys))
+        @note_additions(target, added)
       }
       else => @note_unrecognized(site, "changing something that couldn't be traced")
     }
@@ -147,6 +147,30 @@ fn Walker.stray(edit self, value: Value) {
   is_clear = @notes.unrecognized.is_empty()
   atoms = value.atoms.filter(atom => not atom.is_plain() and (is_clear or atom is not :unknown))
   if @strays.include(Value(atoms)) { @learned += 1 }
+}
+
+// Such a list goes by the same name as its items, so it may then be the paths that were added too.
+fn Walker.note_additions(edit self, list: Value, added: Container) {
+  var items = added.others
+  for key, value in added.entries {
+    if key is :whole(_) { items.include(value) }  // Under a text, it's a field of a dict.
+  }
+
+  if items.wording.paths.is_blank() { return }
+  for path in list.wording.paths.all {
+    edit known = @additions.get_or_insert(path, Value.impossible())
+    if known.include(items.with_atom(:ordinary)) { @learned += 1 }
+  }
+}
+
+fn Walker.with_additions(self, list: Value) -> Value {
+  if @additions.is_empty() { return list }
+  var all = list
+  for path in list.wording.paths.all {
+    if @additions.get(path) is some(added) { all.include(added) }
+  }
+
+  all
 }
 
 fn Walker.shrink(edit self, target: Value, site: ExpressionId) {
@@ -166,7 +190,8 @@ fn Walker.items_of(self, source: Value) -> Value {
     match atom {
       :unset | :nothing | :bool(_) | :whole(_) => {}
       :text(_) => items.include(source.with_atom(:ordinary))
-      :ordinary | :command_line(_) => items.include(source.with_atom(:ordinary).or_else(@strays))
+      :ordinary | :command_line(_) =>
+        items.include(@with_additions(source.with_atom(:ordinary)).or_else(@strays))
       :container(id) | :instance(id) if @containers.has(id) => {
         known = @containers[id]
         items.include(if known.is_mapping { known.keys } else { known.contents() })
@@ -342,7 +367,7 @@ fn keywords_as_mapping(arguments: Arguments) -> Container {
 
 // The value, and everything that's in it at any depth.
 fn Walker.with_contents(self, value: Value) -> Value {
-  var all = value, next = 0
+  var all = @with_additions(value), next = 0
   while all.atoms.get(next) is some(atom) {
     next += 1
     if atom is :container(id) {

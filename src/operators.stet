@@ -37,7 +37,9 @@ fn Walker.calculate(edit self, symbol: Str, operands: [Value], site: ExpressionI
       atom is :container(_) | :ordinary | :command_line(_) or (atom is :unknown and not is_count)
     })
 
-    @extend(changed, operands[1], site)
+    // Adding to a text makes another, and leaves the first with its name.
+    adds_list = operands[1].atoms.any(atom => atom is :container(_))
+    @extend(if adds_list { changed } else { Value(changed.atoms.value) }, operands[1], site)
     result.include(changed.filter(atom => atom is not :ordinary))
   }
 
@@ -211,7 +213,7 @@ fn Walker.extend(edit self, target: Value, source: Value, site: ExpressionId) {
     is_sequence = atom is :container(id) and not @containers[id].is_mapping
     var added = if is_sequence { Container {} } else { @as_mapping(source) }
     if atom is not :container(_) or is_sequence { added.others.include(@items_of(source)) }
-    @put(Value.of(atom), added, site)
+    @put(target.with_atom(atom), added, site)
   }
 }
 

@@ -79,6 +79,7 @@ type Walker {
   containers: Map<ObjectId, Container> = Map(),
   classes: Map<ObjectId, Class> = Map(),
   strays: Value = Value.impossible(),
+  additions: Map<FilePath, Value> = Map(),  // what's put in a library's list, by the list's name
   recursions: Map<ObjectId, Recursion> = Map(),
   set_by_deferred: Map<Slot, Value> = Map(),
   set_after_deferring: Map<Slot, Value> = Map(),
