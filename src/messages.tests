@@ -729,3 +729,12 @@ test "a path that's added to any list needs a message, which a loop over the lis
     """
   expect findings_in(source).verdict() == if is_in_preview { :clean } else { :incomplete }
 }
+
+test "piexif writes its new file if it's given one, and else the picture" {
+  call = each("insert(b'', p", "transplant('model.jpg', p", "remove(p")
+  (rest, written, spared) =
+    each(("", "p", "q"), (", None", "p", "q"), (", q", "q", "p"), (", new_file=q", "q", "p"))
+  real = "import piexif; piexif.{call}{rest})"
+  expect is_announced("print('Would write', {written})", real)
+  expect not is_announced("print('Would write', {spared})", real)
+}
