@@ -395,6 +395,9 @@ pub fn takes_folder(call: Str) -> Bool {
   call is "shutil.move" | "shutil.copy" | "shutil.copy2" | ".move_into" | ".copy_into"
 }
 
+// Whether one more parameter, `new_file`, may name a file to write in place of the one that's read.
+pub fn takes_new_file(call: Str) -> Bool { call.starts_with("piexif.") }
+
 pub fn makes_symbolic_link(call: Str) -> Bool { call is "os.symlink" | ".symlink_to" }
 
 pub fn has_destination_first(call: Str) -> Bool { call is ".symlink_to" | ".hardlink_to" }

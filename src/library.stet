@@ -153,6 +153,14 @@ fn Walker.change(edit self, call: Invocation, action: Action, file_parameters: S
     files.push(@wording_of(call.arguments.find(position, name, Value.impossible())))
   }
 
+  if catalog.takes_new_file(call.name) {
+    new_file =
+      call.arguments.find(file_parameters.words().list().size, "new_file", Value.of(:nothing))
+    var written = @wording_of(new_file)
+    if new_file.atoms.has(:nothing) { written.include(files[0]) }
+    files = [written]
+  }
+
   if catalog.has_destination_first(call.name) { files.reverse() }
   @note_change(call.site, call.title(), action, files.map(file => file.paths))
   @hand_over(call.arguments.keywords.values(), call)
