@@ -9,6 +9,26 @@
   prints "/a.jpg" if the user types just a.jpg, and "Would delete /card/a.jpg" isn't about
   `backup / relpath(p)` if the user types a full path. Rule 7 says to refuse both, but that would flag
   many honest scripts. Here they match, and README.md lists them with the other limits.
+- **Should a message's order and sense count?** "Would copy a -> b" announces copying b over a, and "Would
+  delete a, the same as b" announces deleting b. Asking for the source first would catch both, but flag
+  "Copy to b from a" and "b is a duplicate of a, deleting". Likewise "Will not delete a" announces it, since
+  honest previews say "Dry run, not deleting a".
+- **Must a message be printed whenever its change happens?** Here it's enough that the preview can print
+  it. So a script is clean that shows only some files, or shows them only with `--verbose`, or picks
+  the opposite one of two folders, or adds to its list after showing it. Asking for the same conditions
+  would flag most scripts that print their plan in one loop and carry it out in another.
+- **Is a bare name enough beside the name of a folder?** "Would delete a.jpg from rejects" announces deleting
+  backup/a.jpg, against the spirit of rule 7. Any word of a message could be a folder's name, so the
+  alternative is to read "from" and "in", or to let no bare name match.
+- **Is a move announced by bare names if the edit may leave the name as it is?** With `.replace(" ", "_")`,
+  a photo with no space keeps its name and changes its folder unannounced, against rule 8. It's taken
+  to change, as `.lower()` is. The alternative is to ask for the folder in every move to another one.
+- **Should the order of a name's pieces count?** `{year}-{month}` matches `{month}-{year}`, and ".bak"
+  matches ".bak.bak". Telling them apart would flag some scripts that build a name in a loop.
+- **Should a script with more than one switch be refused?** A `DRY_RUN` that's set twice, or beside a `-n`
+  that isn't found, is checked alone, and the report's first line says so. The alternative is an error.
+- **Should it look for a shutil.py beside the script?** Python would import that in place of its own. Here
+  only the script is read. For the same reason, `.resolve()` is taken to follow no symbolic link.
 
 ## Rules that must always hold
 1. If my script can change a file with the preview on, I'm never told that it's clean.
