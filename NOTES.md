@@ -48,8 +48,9 @@
 - An unrecognized call that only the real run reaches prevents a clean verdict.
 - Importing a module that isn't in the catalog counts as an unrecognized call, as does `import *`.
 - A message is a `print`, a write to standard output or error, or a logged `warning` or `info` that
-  the loggers' and handlers' levels may let through. One inside an `except`, or with a word such as "skipping" or
-  "error", announces nothing. Nor does one in a generator, `map` or `filter` that's thrown away.
+  the loggers' and handlers' levels may let through. One inside an `except`, or with a word such as
+  "skipping" or "error", announces nothing. Nor does one in a generator, `map` or `filter` that's thrown
+  away.
 - A printed object shows what its `__str__`, `__repr__` or `__format__` returns, as Python would choose.
   Without one, a dataclass or a named tuple shows its class's name and its fields' values, three levels
   deep. An object that's given as a path is the file that its `__fspath__` returns.
@@ -78,6 +79,8 @@
   there, the preview is followed with it off too. That goes for an argument with `nargs=REMAINDER`, for
   `parse_known_args` on a side of a subcommand that doesn't declare it, and for a parser that would take
   it for an abbreviation.
+- Adding anything but a number with `+=` to a value that couldn't be traced is unrecognized, since it may
+  be a list. So is declaring an argument on a parser that a generator or a callback already parses with.
 - An `assert` doesn't guard anything, since `python -O` skips it.
 - A list or a dict is taken to hold everything that's ever put in it. So an option that's stored over a
   default in a dict can't be decided.
