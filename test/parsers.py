@@ -21,7 +21,8 @@ some = []
 if maybe(): some.append(common)
 """
 
-PARENTS = [*["[common]"] * 3, "(plain, common)", "[common if maybe() else plain]", "[common] if maybe() else []", "some"]
+PARENTS = [*["[common]"] * 3, "(plain, common)", "[common if maybe() else plain]", "[common] if maybe() else []",
+           "some"]
 STORAGE = [
     *["action='store_true'"] * 8, "action='store_false'", "action='store_true', default=True",
     "action='store_true', default=None", "action='store_true', default=argparse.SUPPRESS",
