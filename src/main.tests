@@ -259,3 +259,40 @@ test "a move to keepers doesn't announce one to the trash" with scenarios {
     """
   expect_unannounced(source, "1\n  line 10: shutil.move()")
 }
+
+test "a constant isn't checked in place of a -n that never reaches it" with scenarios {
+  source = """
+    import argparse, os
+    DRY_RUN = False
+    def rename(name):
+        print("rename", name, "to", name.lower())
+        if not DRY_RUN:
+            os.rename(name, name.lower())
+    def main():
+        parser = argparse.ArgumentParser()
+        parser.add_argument("-n", action="store_true", help="only show what would be done")
+        DRY_RUN = parser.parse_args().n
+        for name in os.listdir():
+            rename(name)
+    main()
+    """
+  expect run_on(source)
+    == refusal("tidy.py: it has both DRY_RUN and -n, so name its switch with --preview or --apply")
+  expect run_on(source, "--preview -n").stdout.contains("\nNOT CLEAN. ")
+}
+
+test "a constant that's set twice is refused, even by name" with scenarios {
+  source = """
+    import os
+    DRY_RUN = False
+    DRY_RUN = True  # Take this line out when the preview looks right.
+    for name in os.listdir():
+        print("rename", name, "to", name.lower())
+        if not DRY_RUN:
+            os.remove(name)
+    """
+  expect run_on(source, "--preview DRY_RUN") == refusal(
+    "tidy.py: DRY_RUN is set to True or False on lines 2 and 3, so keep just one of those, or name "
+      + "another switch with --preview or --apply"
+  )
+}
