@@ -296,3 +296,55 @@ test "a constant that's set twice is refused, even by name" with scenarios {
       + "another switch with --preview or --apply"
   )
 }
+
+type Bearing = harmless | casts_doubt | sets_again
+
+// Each is put beside `DRY_RUN = False`.
+table Neighbor  | bearing: Bearing | python: Str {
+  again         | :sets_again      | "DRY_RUN = True"
+  same          | :sets_again      | "DRY_RUN = False"
+  annotated     | :sets_again      | "DRY_RUN: bool = True"
+  chained       | :sets_again      | "QUIET = DRY_RUN = True"
+  paired        | :sets_again      | "count, [DRY_RUN, rest] = 0, (True, 1)"
+  option        | :casts_doubt     | "parser.add_argument('-n')"
+  searched      | :casts_doubt     | "quiet = '-n' in sys.argv"
+  computed      | :casts_doubt     | "DRY_RUN = bool(input())"
+  unpacked      | :casts_doubt     | "quiet, DRY_RUN = True, input()"
+  starred       | :casts_doubt     | "first, *DRY_RUN = input()"
+  augmented     | :casts_doubt     | "DRY_RUN |= True"
+  conditional   | :casts_doubt     | "if input(): DRY_RUN = True"
+  local         | :casts_doubt     | "def main(): DRY_RUN = True"
+  global        | :casts_doubt     | "def main(): global DRY_RUN; DRY_RUN = True"
+  in_class      | :casts_doubt     | "class Settings: DRY_RUN = True"
+  walrus        | :casts_doubt     | "print(DRY_RUN := input())"
+  looped        | :casts_doubt     | "for DRY_RUN in [True]: pass"
+  managed       | :casts_doubt     | "with open('a') as DRY_RUN: pass"
+  imported      | :casts_doubt     | "from settings import DRY_RUN"
+  only_read     | :harmless        | "quiet = DRY_RUN"
+  only_declared | :harmless        | "DRY_RUN: bool"
+  parameter     | :harmless        | "def main(DRY_RUN=True): pass"
+  keyword       | :harmless        | "dict(DRY_RUN=True)"
+  attribute     | :harmless        | "def start(self): self.DRY_RUN = True"
+  key           | :harmless        | "def start(seen): seen[DRY_RUN] = True"
+  comment       | :harmless        | "print('there is no -n')  # DRY_RUN = True"
+  other_option  | :harmless        | "parser.add_argument('-v', '--name')"
+}
+
+test "a constant gets a verdict just if nothing else may be the switch" with scenarios {
+  neighbor = each(Neighbor.all)
+  source = each("DRY_RUN = False\n{neighbor.python}", "{neighbor.python}\nDRY_RUN = False")
+  options = each("", "--preview DRY_RUN", "--apply DRY_RUN")
+  result = run_on(source, options)
+  if neighbor.bearing is :sets_again or (neighbor.bearing is :casts_doubt and options == "") {
+    expect result.exit_code == 2 and result.stdout == ""
+    expect result.stderr.contains("DRY_RUN") and result.stderr.contains("--preview or --apply")
+    expect result.stderr.contains("lines 1 and 2") == (neighbor.bearing is :sets_again)
+  } else {
+    expect result.stdout.starts_with("tidy.py: the preview is the script run with DRY_RUN = ")
+  }
+}
+
+test "an option is checked however often a constant is set" with scenarios {
+  source = "import sys\nDRY_RUN = True\nDRY_RUN = False\nDRY_RUN = '--dry-run' in sys.argv"
+  expect run_on(source, each("", "--preview --dry-run")).exit_code == 0
+}
