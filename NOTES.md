@@ -25,8 +25,6 @@
   to change, as `.lower()` is. The alternative is to ask for the folder in every move to another one.
 - **Should the order of a name's pieces count?** `{year}-{month}` matches `{month}-{year}`, and ".bak"
   matches ".bak.bak". Telling them apart would flag some scripts that build a name in a loop.
-- **Should a script with more than one switch be refused?** A `DRY_RUN` that's set twice, or beside a `-n`
-  that isn't found, is checked alone, and the report's first line says so. The alternative is an error.
 - **Should it look for a shutil.py beside the script?** Python would import that in place of its own. Here
   only the script is read. For the same reason, `.resolve()` is taken to follow no symbolic link.
 
@@ -41,6 +39,7 @@
 8. If a photo keeps its name and goes to another folder, I'm told that it's announced only if the
    preview shows that folder.
 9. A message that shows the very paths that the change is given, with its action, matches.
+10. When the switch is refused, I get no verdict.
 
 ## Other rules
 - Renaming, moving, copying, deleting, linking, making a folder, opening a file to write, and setting
@@ -73,6 +72,8 @@
 - A message that may show either of two folders matches only a change that may be in both. One in a
   loop over a list of folders shows each of them.
 - An arrow, as in `a -> b`, announces a rename, a copy or a link, unless the message has another verb.
+- A top-level line is one that's inside nothing, not even an `if`. A `for`, a `with`, an import and a `:=`
+  assign a name, but a parameter or an attribute of that name doesn't.
 - The script's other options may or may not be given, but none is taken to undo the checked option in
   the same parser. A subcommand that would refuse the checked option isn't followed with it.
 - The checked option may be anywhere on the command line, before any `--`. If argparse could lose it

@@ -6,7 +6,7 @@ import io
 import system
 import ./findings { Findings }
 import ./report
-import ./switch { Switch }
+import ./switch { Refusal, Switch }
 import ./syntax { Script, Syntax }
 import ./walk
 
@@ -32,7 +32,7 @@ fn read_script(file: cli.File) -> Script {
   }
 }
 
-fn choose_switch(script: Script, options: Options) -> Switch {
+fn find_switch(script: Script, options: Options) -> Switch {
   name = options.preview else options.apply else {
     return switch.guess(script) else fail Failure {
       message: "{options.script}: no preview option was found, so name it with --preview or --apply",
@@ -44,12 +44,34 @@ fn choose_switch(script: Script, options: Options) -> Switch {
   }
 }
 
+fn explain(refusal: Refusal, name: Str) -> Text {
+  problem = match refusal {
+    :set_twice(lines) => {
+      numbers = lines.map(line => "{line}").join(" and ")
+      "{name} is set to True or False on lines {numbers}, so keep just one of those, or name another"
+    }
+    :beside_option => "it has both {name} and -n, so name its"
+    :reassigned => "{name} is assigned more than once, so name the"
+  }
+
+  "{problem} switch with --preview or --apply"
+}
+
 // Returns whether the script is clean.
 fn check(options: Options) -> Bool {
   claim if succeeds and result { Findings.verdict returned :clean }
 
+  // **A switch that's refused gets no verdict.**
+  claim before io.write_stdout(_) { Switch.refusal returned none }
+  claim if succeeds { Switch.refusal returned none }
+
   script = read_script(options.script)
-  chosen = choose_switch(script, options)
+  chosen = find_switch(script, options)
+  is_named = options.preview is not none or options.apply is not none
+  if chosen.refusal(script, is_named) is some(refusal) {
+    fail Failure { message: "{options.script}: {explain(refusal, chosen.name)}" }
+  }
+
   findings = walk.examine(script, chosen) catch _ {
     fail Failure { message: "{options.script}: it has too many chains of calls to follow them all" }
   }

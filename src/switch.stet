@@ -51,3 +51,63 @@ pub fn guess(script: Script) -> Switch? {
 
   none
 }
+
+// Why a constant can't be checked.
+pub type Refusal =
+  | set_twice(lines: List<Size>)  // to True or False, at the top level
+  | beside_option                 // the script has a -n, which may be its real switch
+  | reassigned
+
+// With `is_named`, the user has said that this is the switch.
+pub fn Switch.refusal(self, script: Script, is_named: Bool) -> Refusal? {
+  if @control is :flag { return none }
+  lines = lines_setting(script, @name)
+  if lines.size > 1 { return :set_twice(lines) }
+  if is_named { return none }
+  if named(script, "-n", is_inverted: false) is not none { return :beside_option }
+  if count_assignments(script, @name) > 1 { :reassigned } else { none }
+}
+
+// The line of each top-level statement that sets the name to True or False.
+fn lines_setting(script: Script, name: Str) -> List<Size> {
+  script.scopes[script.top].body.filter_map(id => {
+    statement = script.statements[id]
+    :assign(targets, value) = statement.step else return none
+    is_setting = targets.any(target => sets_to_bool(script, target, value, name))
+    if is_setting { some(statement.line) } else { none }
+  })
+}
+
+fn sets_to_bool(script: Script, target: ExpressionId, value: ExpressionId, name: Str) -> Bool {
+  match (script.expression(target).form, script.expression(value).form) {
+    (:variable(variable), :bool(_)) => variable == name
+    (:tuple(targets), :tuple(values) | :list(values)) if targets.size == values.size => {
+      for index, inner in targets {
+        if sets_to_bool(script, inner, values[index], name) { return true }
+      }
+
+      false
+    }
+    else => false
+  }
+}
+
+// Those in a function count too, since one that lacks its `global` is just the mistake to catch.
+fn count_assignments(script: Script, name: Str) -> Int {
+  statements = script.statements.count(statement => match statement.step {
+    :assign(targets, _) => targets.any(target => binds(script, target, name))
+    :for_each(target, _, _, _) | :manage(_, some(target), _) => binds(script, target, name)
+    else => false
+  })
+
+  statements + script.expressions.count(each => each.form is :named(bound, _) and bound == name)
+}
+
+fn binds(script: Script, target: ExpressionId, name: Str) -> Bool {
+  match script.expression(target).form {
+    :variable(variable) => variable == name
+    :tuple(targets) => targets.any(inner => binds(script, inner, name))
+    :starred(inner) => binds(script, inner, name)
+    else => false
+  }
+}
