@@ -348,3 +348,14 @@ test "an option is checked however often a constant is set" with scenarios {
   source = "import sys\nDRY_RUN = True\nDRY_RUN = False\nDRY_RUN = '--dry-run' in sys.argv"
   expect run_on(source, each("", "--preview --dry-run")).exit_code == 0
 }
+
+test "a copy to the backup doesn't announce one over the library" with scenarios {
+  source = """
+    for photo in Path("library").glob("*.jpg"):
+        spare = Path("backup") / photo.name
+        print(f"Would copy \{photo} to \{spare}")
+        if not args.dry_run:
+            shutil.copy2(spare, photo)
+    """
+  expect_unannounced(source, "1\n  line 10: shutil.copy2()")
+}
