@@ -83,13 +83,36 @@ fn is_clean(preview: [Said], call: Call, first: File, second: File) -> Bool {
   verdict is :clean
 }
 
+fn Said.is_in_order(self, source: Name, destination: Name) -> Bool {
+  if source == destination { return @names.count(name => name == source) > 1 }
+  at = @names.find(destination) else return false
+  @names[..at].has(source)
+}
+
+// Whether it shows this name for the file at the index.
+fn Said.shows(self, name: Name, index: Size, call: Call, files: [File]) -> Bool {
+  match call {
+    :rename | :move | :duplicate => files[1 - index].names().any(other => {
+      if index == 0 { @is_in_order(name, other) } else { @is_in_order(other, name) }
+    })
+    else => @names.has(name)
+  }
+}
+
 // Each name that a file may have is in a message that has the action, and a name for every file.
 fn should_be_clean(preview: [Said], call: Call, files: [File]) -> Bool {
-  fitting = preview.filter(said => {
-    is_about(said.verb, call) and files.all(file => file.names().any(name => said.names.has(name)))
-  })
+  var fitting = preview.filter(said => is_about(said.verb, call))
+  for index, file in files {
+    fitting.retain(said => file.names().any(name => said.shows(name, index, call, files)))
+  }
 
-  files.all(file => file.names().all(name => fitting.any(said => said.names.has(name))))
+  for index, file in files {
+    for name in file.names() {
+      if not fitting.any(said => said.shows(name, index, call, files)) { return false }
+    }
+  }
+
+  true
 }
 
 fn just(name: Name) -> File { File { name, otherwise: none } }
