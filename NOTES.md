@@ -40,6 +40,7 @@
    preview shows that folder.
 9. A message that shows the very paths that the change is given, with its action, matches.
 10. When the switch is refused, I get no verdict.
+11. A message never announces a move or copy in the direction opposite to the order of its paths.
 
 ## Other rules
 - Renaming, moving, copying, deleting, linking, making a folder, opening a file to write, and setting
@@ -56,7 +57,7 @@
 - A word that's part of a path, as in backup/a.jpg or failed/a.jpg, is neither a verb nor a refusal. A
   plain text that's just "failed" is one, even if it's a folder's name.
 - A template shows its arguments only if its fields are written in the script.
-- A match takes a single message that names the action and every file, in any order. So a heading such
+- A match takes a single message that names the action and every file. So a heading such
   as "Would delete:" with the files on later lines doesn't match, and a new folder or an undo log needs
   a message too. A temporary file has no name to show, so its action is enough.
 - A name, of a file or a folder, is matched by how it was made. A path that came from listing a folder

@@ -21,7 +21,28 @@ fn Walker.as_text(
     texts[atom] = @text_of(id, own, site, nesting) else continue
   }
 
-  if texts.is_empty() { value } else { Value.ordinary(with_replaced(all, texts).wording.value) }
+  rows = all.atoms.filter_map(atom => @row_of(atom))
+  if texts.is_empty() and rows.is_empty() { return value }
+  var wording = copy with_replaced(all, texts).wording.value
+  for row in rows {
+    items = row.map(item => with_replaced(@with_contents(item), texts))
+    wording.quote(@in_a_row(items, [:literal(", ")]))
+  }
+
+  Value.ordinary(wording)
+}
+
+// What a container shows, if that's several things whose order is known.
+fn Walker.row_of(self, atom: Atom) -> List<Value>? {
+  :container(id) = atom else return none
+  container = @containers[id]
+  var row = @exact_items(Value.of(atom)) else []
+  if container.is_mapping {
+    row = [container.keys] + container.entries.values() + [container.others]
+  }
+
+  row.retain(item => not item.atoms.is_empty())
+  if row.size > 1 { row } else { none }
 }
 
 // What a library takes the value for, when it needs a path.
@@ -39,7 +60,7 @@ fn with_replaced(value: Value, replacements: Map<Atom, Value>) -> Value {
   rest = value.filter(atom => not replacements.has(atom))
   is_nameless = rest.atoms.all(atom => atom is :nothing | :container(_))
   kept = if is_nameless { Value(rest.atoms.value) } else { rest }
-  kept.or_else(Value.any_of(replacements.values()))
+  kept.or_else(Value.any_of(value.atoms.filter_map(atom => copy replacements.get(atom))))
 }
 
 // Returns what the object's method returns, or none if it has no such method.

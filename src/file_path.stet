@@ -165,6 +165,11 @@ pub fn FilePath.absolute(self) -> FilePath { FilePath.of(:start).joined(self) }
 
 pub fn FilePath.parent(self) -> FilePath { @joined(FilePath.of(:up)) }
 
+// Each folder that holds the file, at any depth. The path has to be tidy.
+pub fn FilePath.folders_above(self) -> List<FilePath> {
+  List.filled_by(max(@parts.size - 1, 0), last => FilePath { parts: copy @parts[..=last] })
+}
+
 // Python takes the last part off a path as it's written, even if that's a dot.
 fn FilePath.without_last_part(self) -> FilePath {
   parts = @tidied().parts

@@ -46,7 +46,9 @@ pub data Change {
   route: Route,
 }
 
-fn Change.affected(self) -> Files { Files(@files, @working_folder, @call.trim_suffix("()")) }
+fn Change.affected(self) -> Files {
+  Files(@files, @working_folder, @action, @call.trim_suffix("()"))
+}
 
 // A call, or something else that may run code, whose effect on files isn't known.
 pub data Unrecognized { line: Size, what: Text, route: Route }

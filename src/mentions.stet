@@ -2,12 +2,14 @@
 import ./catalog
 import ./file_path { FilePath, Part }
 import ./path_set { PathSet }
+import ./sentences { Move, Sentences, Span }
 import ./wording { Action, Word, Wording }
 
 // The files that a change is given. Each may have several paths, such as one from each arm of an
 // `if`, and those are absolute. If there are two, they're a source and its destination.
 pub type Files {
   pub readonly each: List<List<FilePath>>,
+  action: Action,
   working_folders: List<FilePath>,
   keys: List<u64>,  // those of the first file
   touched: List<FilePath>,  // the files, and the other paths that are true of a destination
@@ -19,13 +21,13 @@ pub type Files {
     every path in @each[0] { @keys.has(key_of(path)) }
   }
 
-pub fn Files.new(given: [PathSet], working_folder: PathSet, call: Str) -> Files {
+pub fn Files.new(given: [PathSet], working_folder: PathSet, action: Action, call: Str) -> Files {
   claim result.each.size == given.size
 
   working_folders = working_folder.all
   each = given.map(file => absolute_paths(file, working_folders))
   keys = each.first_items(1).flatten().map(key_of)
-  var files = Files { each, working_folders, keys, touched: each.flatten() }
+  var files = Files { each, action, working_folders, keys, touched: each.flatten() }
   [sources, destinations] = each else return files
   files.relocated = relocated(sources, destinations)
   if catalog.takes_folder(call) { files.names = Set.of(sources.map(source => source.name())) }
@@ -73,6 +75,7 @@ pub type Message {
   repeated: Set<Size> = Set(),          // the readings that come more than once in a run of words
   words: Map<Size, Set<Size>> = Map(),  // for each single word, the readings that end with it
   by_name: Map<u64, List<Mention>> = Map(),
+  sentences: Sentences,
 }
 
 // A path that ends with a name can only stand for a file of that name.
@@ -102,21 +105,42 @@ fn readings(words: [Word]) -> List<PathSet> {
 }
 
 pub fn Message.new(take wording: Wording) -> Message {
-  runs = wording.runs()
-  var message = Message { wording }
-  for run in runs {
-    var seen = Set<Size>()
-    for position in 0..run.size {
-      ids = readings(run[..position + 1]).map(reading => message.add(reading))
-      for id in ids {
-        if not seen.add(id) { message.repeated.add(id) }
-      }
-
-      if not run[position].is_phrase { message.words.get_or_insert(ids[0], Set()).extend(ids) }
-    }
+  (runs, forms) = wording.runs()
+  var message = Message { wording, sentences: Sentences { forms } }
+  for key, run in runs {
+    spans = message.add_words(run.value) + message.spliced_texts(run.value, runs)
+    message.sentences.runs[key] = sentences.Run(run.value, spans)
   }
 
   message
+}
+
+fn Message.add_words(edit self, words: [Word]) -> List<Span> {
+  var seen = Set<Size>(), spans = List<Span>()
+  for last, word in words {
+    ids = readings(words[..last + 1]).map(reading => @add(reading))
+    for earlier, id in ids {
+      if not seen.add(id) { @repeated.add(id) }
+      spans.push(Span { reading: id, first: last - earlier, last })
+    }
+
+    if not word.is_phrase { @words.get_or_insert(ids[0], Set()).extend(ids) }
+  }
+
+  spans
+}
+
+// A name that was put into the message whole may have more words than are read together.
+fn Message.spliced_texts(edit self, words: [Word], runs: Map<u64, wording.Run>) -> List<Span> {
+  var spans = List<Span>()
+  for last, word in words {
+    for text in word.ends {
+      whole = runs.get(text.hash) else continue
+      spans.push(Span { reading: @add(whole[0].paths), first: last + 1 - text.size, last })
+    }
+  }
+
+  spans
 }
 
 fn Message.add(edit self, reading: PathSet) -> Size {
@@ -217,14 +241,14 @@ fn Comparison.tells_of(self, shown: FilePath, folder: FilePath) -> Bool {
   shown.is_surely_shown() or shown.leads_to(folder, @files.working_folders)
 }
 
-fn Comparison.shows_folder(self, folder: FilePath) -> Bool {
+fn Comparison.mentions_of_folder(self, folder: FilePath) -> List<Mention> {
   @mentions_of(folder)
-    .any(mention => @tells_of(mention.path, folder) and @is_settled(mention, _ => true))
+    .filter(mention => @tells_of(mention.path, folder) and @is_settled(mention, _ => true))
 }
 
 // The old path may end in the same folders, and can't count for both.
-fn Comparison.shows_new_path(self, destination: FilePath, old_paths: Set<Size>) -> Bool {
-  @mentions_of(destination).any(new => {
+fn Comparison.new_paths(self, destination: FilePath, old_paths: Set<Size>) -> List<Mention> {
+  @mentions_of(destination).filter(new => {
     is_old = not new.path.leads_to(destination, @files.working_folders)
       and @files.each[0].any(source => new.path.leads_to(source, @files.working_folders))
     is_another = not is_old and old_paths.any(reading => reading != new.reading)
@@ -235,24 +259,87 @@ fn Comparison.shows_new_path(self, destination: FilePath, old_paths: Set<Size>) 
 
 // The subfolders that a deep listing found may be left to a relative path, as in "copy 2020/a.jpg
 // to backup".
-fn Comparison.shows_folder_of(self, destination: FilePath) -> Bool {
-  if @shows_elsewhere(destination) { return false }
+fn Comparison.new_folders(self, destination: FilePath) -> List<Mention> {
+  if @shows_elsewhere(destination) { return [] }
   top = destination.parent().without_subfolders()
-  @shows_folder(destination.parent())
-    or (@shows_folder(top)
-      and @mentions_of(destination).any(mention => top.joined(mention.path) == destination))
-}
-
-fn Comparison.shows_destination(self, path: FilePath, old_paths: Set<Size>) -> Bool {
-  claim if result { @message.has_destination(path, @files) }
-
-  if @files.relocated.has(path) {
-    return @shows_new_path(path, old_paths) or @shows_folder_of(path)
+  var found = @mentions_of_folder(destination.parent())
+  if @mentions_of(destination).any(mention => top.joined(mention.path) == destination) {
+    found.append(@mentions_of_folder(top))
   }
 
-  if @files.names.is_empty() { return @shows(path) }
-  @mentions_of(path).any(mention => @is_settled(mention, _ => true))
-    or @files.names.any(name => @shows_new_path(path.joined(name), old_paths))
+  found
+}
+
+// The mentions that say where the file goes.
+fn Comparison.mentions_of_destination(self, path: FilePath, old_paths: Set<Size>) -> List<Mention> {
+  claim if result.size > 0 { @message.has_destination(path, @files) }
+
+  if @files.relocated.has(path) { return @new_paths(path, old_paths) + @new_folders(path) }
+  if @files.names.is_empty() { return @mentions_of(path) }
+  @mentions_of(path).filter(mention => @is_settled(mention, _ => true))
+    + @files.names.keys().flat_map(name => @new_paths(path.joined(name), old_paths))
+}
+
+fn readings_in(mentions: [Mention]) -> Set<Size> {
+  Set.of(mentions.map(mention => mention.reading))
+}
+
+// Every reading that may be one of the paths.
+fn Comparison.readings_of(self, paths: [FilePath]) -> Set<Size> {
+  readings_in(paths.flat_map(path => @message.mentions_of(path, @files)))
+}
+
+fn folders_above(paths: [FilePath]) -> List<FilePath> {
+  Set.of(paths.flat_map(path => path.folders_above())).into_list()
+}
+
+// One of a file's paths, and where the message shows it.
+data Sighting { path: FilePath, mentions: List<Mention> }
+
+fn sightings(paths: [FilePath], find: fn(FilePath) -> List<Mention>) -> List<Sighting> {
+  paths
+    .map(path => Sighting { path, mentions: find(path) })
+    .filter(each => not each.mentions.is_empty())
+}
+
+// The readings that are all of the path.
+fn Comparison.in_full(self, seen: Sighting) -> Set<Size> {
+  readings_in(
+    seen.mentions.filter(mention => mention.path.leads_to(seen.path, @files.working_folders))
+  )
+}
+
+// Returns the paths of the sources that come before a destination, and of the destinations that
+// come after a source.
+fn Comparison.in_order(
+  self,
+  sources: [Sighting],
+  destinations: [Sighting],
+) -> (Set<FilePath>, Set<FilePath>) {
+  var leaving = Set<FilePath>(), arriving = Set<FilePath>()
+  if sources.is_empty() or destinations.is_empty() { return (leaving, arriving) }
+  names = @readings_of(@files.touched[@files.each[0].size..])
+  source_folders = @readings_of(folders_above(@files.each[0]))
+    .difference(@readings_of(folders_above(@files.each[1])))
+
+  // In "photos/a.jpg -> backup/photos/a.jpg", the first path isn't short for the second.
+  new_paths = Set.of(destinations.flat_map(new => @in_full(new).into_list()))
+  olds = sources.group_by(old => {
+    readings_in(old.mentions).difference(new_paths.difference(@in_full(old))).into_list()
+  })
+
+  var move = Move { names, source_folders, sources: Set(), destinations: Set() }
+  for new, at_new in destinations.group_by(new => readings_in(new.mentions).into_list()) {
+    move.destinations = Set.of(new)
+    for old, at_old in olds {
+      move.sources = Set.of(old)
+      if not @message.sentences.have_source_first(move) { continue }
+      leaving.extend(at_old.map(seen => seen.path))
+      arriving.extend(at_new.map(seen => seen.path))
+    }
+  }
+
+  (leaving, arriving)
 }
 
 // For each of the files, those of its paths that the message shows.
@@ -275,10 +362,11 @@ pub fn Message.shown(self, files: Files) -> List<List<FilePath>> {
   [sources, destinations] =
     files.each else return files.each.map(paths => paths.filter(path => comparison.shows(path)))
 
-  old_paths =
-    Set.of(sources.flat_map(path => @mentions_of(path, files).map(mention => mention.reading)))
-  [
-    sources.filter(path => comparison.shows(path)),
-    destinations.filter(path => comparison.shows_destination(path, old_paths)),
-  ]
+  old_paths = comparison.readings_of(sources)
+  olds = sightings(sources, path => comparison.mentions_of(path))
+  news = sightings(destinations, path => comparison.mentions_of_destination(path, old_paths))
+  (from, to) = (olds.map(seen => seen.path), news.map(seen => seen.path))
+  if files.action is :link { return [from, to] }
+  (leaving, arriving) = comparison.in_order(olds, news)
+  [from.filter(path => leaving.has(path)), to.filter(path => arriving.has(path))]
 }

@@ -199,13 +199,23 @@ fn Walker.use_method(edit self, method: Method, call: Invocation) -> Value {
 fn Walker.joined_texts(self, separator: Value, texts: Value) -> Wording {
   var wording = @named_after("join", [separator, texts])
   between = @wording_of(separator)
+  items = @exact_items(texts) else []
   if not between.is_slash() and not @wording_of(texts).ends_with_slash() {
     wording.quote(@wording_of(texts))
-  } else if @exact_items(texts) is some(items) and not items.is_empty() {
-    wording = Wording.spliced(items.flat_map(item => [Piece.field(between), @piece(item)])[1..])
+    if items.size > 1 {
+      wording.quote(@in_a_row(items, [:literal(" "), :field(between), :literal(" ")]))
+    }
+  } else if not items.is_empty() {
+    wording = @in_a_row(items, [:field(between)])
   }
 
   wording
+}
+
+fn Walker.in_a_row(self, items: [Value], between: [Piece]) -> Wording {
+  require not items.is_empty()
+
+  Wording.spliced(items.flat_map(item => between + [@piece(item)])[between.size..])
 }
 
 fn Walker.extend(edit self, target: Value, source: Value, site: ExpressionId) {

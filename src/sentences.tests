@@ -82,7 +82,7 @@ test "the order counts for each call but a link, whatever the files are called" 
     "a = Path(p.name); b = Path(p.name.lower())",
     "a = p.name; b = a.lower() if maybe else a",
     "a, b = 'My Photos/a.jpg', 'Old Photos (2020)/a.jpg'",
-    "a, b = 'a.jpg', 'copy of a.jpg'",
+    "a, b = 'a.jpg', 'second a.jpg'",
     "a, b = 'a.jpg', 'The day we all went to Rome (by train), and then on to the sea.jpg'",
   )
   message = "print(a, '->', b)"

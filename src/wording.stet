@@ -33,12 +33,42 @@ fn cues_by_word() -> Map<Text, List<Cue>> {
 const word_cues: Map<Text, List<Cue>> = cues_by_word()
 const separators = ascii_set(" \t\r\n/\\'\"`,:;()[]<>=|")
 
+// What a word, or a mark between two words, does in a sentence. One that may be several of these
+// counts as the last of them.
+pub table Sense {
+  nothing  // a space or a quote
+  pointer  // an arrow, or "to"
+  plain
+}
+
+fn Sense.or_else(self, other: Sense) -> Sense {
+  if Int(self) > Int(other) { self } else { other }
+}
+
+fn Sense.followed_by(self, other: Sense) -> Sense {
+  if self is :nothing or other is :nothing {
+    @or_else(other)
+  } else {
+    @or_else(other).or_else(:plain)
+  }
+}
+
 // What stands between two spaces or other separators, apart from slashes. A phrase is a whole text
 // that has separators, and which may or may not be a path.
-pub data Word { paths: PathSet, is_phrase: Bool = false }
+pub data Word {
+  paths: PathSet,
+  is_phrase: Bool = false,
+  sense: Sense = :nothing,
+  mark: Sense = :nothing,   // that of the separator before it
+  forms: Set<u64> = Set(),  // the quoted runs that it may be, if it's a phrase
+  ends: List<Spliced> = [],
+}
+
+// A text whose words were put into a longer one. It's also quoted whole, under this hash.
+pub data Spliced { size: Size, hash: u64 }
 
 // Words that come one after another.
-type Run = Frozen<List<Word>>
+pub type Run = Frozen<List<Word>>
 
 // A text that's longer isn't taken apart again when it's put into another, so doubling it is cheap.
 const max_words = 64
@@ -47,6 +77,8 @@ pub type Wording {
   pub readonly paths: PathSet = PathSet.blank(),  // the whole text, read as a path
   words: List<Word> = [],  // if it has several, and they're the same every way
   quoted: Map<u64, Run> = Map(),  // other runs that it may have, by their hashes
+  forms: Set<u64> = Set(),  // those of them that may be the whole text
+  sense: Sense = :nothing,  // that of the whole text, read as a word
   pub readonly cues: Set<Cue> = Set(),
   // How it may have been put together, if it has a % or a { and so may be filled in later.
   pub readonly templates: List<List<Piece>> = [],
@@ -59,8 +91,8 @@ const max_template_pieces = 32
 pub type Piece = literal(Text) | field(Wording)
 
 pub fn Wording.blank() -> Wording { Wording {} }
-pub fn Wording.from(take paths: PathSet) -> Wording { Wording { paths } }
-pub fn Wording.path(take path: FilePath) -> Wording { Wording { paths: PathSet.of(path) } }
+pub fn Wording.from(take paths: PathSet) -> Wording { Wording { paths, sense: :plain } }
+pub fn Wording.path(take path: FilePath) -> Wording { Wording.from(PathSet.of(path)) }
 pub fn Wording.of(ingredient: Str) -> Wording { Wording.path(FilePath.named(ingredient)) }
 pub fn Wording.typed(source: Str) -> Wording { Wording.path(FilePath.typed(source)) }
 
@@ -71,10 +103,12 @@ pub fn Wording.include(edit self, other: Wording) {
   if @paths.is_blank() {
     @words = other.words
   } else if not other.paths.is_blank() and @words != other.words {
-    @quote_words(replace(edit @words, []))
-    @quote_words(other.words)
+    @add_form(replace(edit @words, []))
+    @add_form(other.words)
   }
 
+  @forms.add_all(other.forms)
+  @sense = @sense.or_else(other.sense)
   @paths.include(other.paths)
   @quote_inside(other)
   @cues.add_all(other.cues)
@@ -83,14 +117,19 @@ pub fn Wording.include(edit self, other: Wording) {
   }
 }
 
-fn Wording.quote_words(edit self, words: [Word]) {
-  if words.is_empty() { return }
+fn Wording.quote_words(edit self, words: [Word]) -> u64 {
   var hash: u64 = 0
   for word in words {
+    for sense in [word.mark, word.sense] { hash = file_path.stirred(hash, u64(Int(sense))) }
     hash = word.paths.hash(file_path.stirred(hash, if word.is_phrase { 1 } else { 0 }))
   }
 
   _ = @quoted.get_or_insert_by(hash, () => Frozen.of(copy words))
+  hash
+}
+
+fn Wording.add_form(edit self, words: [Word]) {
+  if not words.is_empty() { @forms.add(@quote_words(words)) }
 }
 
 fn Wording.quote_inside(edit self, other: Wording) {
@@ -100,22 +139,25 @@ fn Wording.quote_inside(edit self, other: Wording) {
 }
 
 fn Wording.as_word(self) -> Word {
-  Word { paths: @paths, is_phrase: not @words.is_empty() or not @quoted.is_empty() }
+  is_phrase = not @words.is_empty() or not @quoted.is_empty()
+  Word { paths: @paths, is_phrase, sense: @sense, forms: @forms }
 }
 
 // Notes that the text shows `other` by itself.
 pub fn Wording.quote(edit self, other: Wording) {
   @quote_inside(other)
-  @quote_words(other.words)
-  if not other.paths.is_blank() { @quote_words([other.as_word()]) }
+  var whole = other.as_word()
+  if not other.words.is_empty() { whole.forms.add(@quote_words(other.words)) }
+  @forms.add_all(whole.forms)
+  if not other.paths.is_blank() { @add_form([whole]) }
   @cues.add_all(other.cues)
 }
 
-// Every run of words that the text may show.
-pub fn Wording.runs(self) -> List<List<Word>> {
+// Every run of words that the text may show, by its hash, and those that may be all of it.
+pub fn Wording.runs(self) -> (Map<u64, Run>, Set<u64>) {
   var all = Wording {}
   all.quote(self)
-  all.quoted.map((_, run) => copy run.value)
+  (all.quoted, all.forms)
 }
 
 // The result of an operation that makes something new from this and the others, such as `.upper()`.
@@ -127,7 +169,7 @@ pub fn Wording.derived(
 ) -> Wording {
   var paths = PathSet.of(FilePath.named(operation)).mixed_with(@paths)
   for other in others { paths = paths.mixed_with(other.paths) }
-  Wording { paths, cues: if keeps_cues { @cues } else { Set() } }
+  Wording { paths, sense: :plain, cues: if keeps_cues { @cues } else { Set() } }
 }
 
 fn without_colors(text: Str) -> Text {
@@ -164,12 +206,16 @@ fn Splicer.end_word(edit self) {
 fn Splicer.extend_word(edit self, more: Word) {
   @word.paths.append(more.paths)
   if more.is_phrase { @word.is_phrase = true }
+  @word.sense = @word.sense.followed_by(more.sense)
+  @word.mark = @word.mark.or_else(more.mark)
+  @word.forms.add_all(more.forms)
+  for text in more.ends { @word.ends.push_unique(text) }
 }
 
-fn Splicer.add_path(edit self, take path: FilePath) {
+fn Splicer.add_path(edit self, take path: FilePath, sense: Sense = :plain) {
   paths = PathSet.of(path)
   @whole.paths.append(paths)
-  @extend_word(Word { paths })
+  @extend_word(Word { paths, sense })
 }
 
 // Words with slashes between them are a path, as in "backup/failed.jpg", unless they're all cues,
@@ -180,10 +226,32 @@ fn Splicer.note_cues(edit self, chain: [Str]) {
   @whole.cues.extend(found)
 }
 
+// The piece's words are the last that were added.
+fn Splicer.quote_piece(edit self, piece: Wording) {
+  @whole.quote_inside(piece)
+  if piece.words.is_empty() { return @word.forms.add_all(piece.forms) }
+  @word.ends.push_unique(Spliced {
+    size: piece.words.size,
+    hash: @whole.quote_words([piece.as_word()]),
+  })
+}
+
 fn Splicer.finish(take self) -> Wording {
-  if not @whole.words.is_empty() { @end_word() }
-  if @whole.words.size > max_words { @whole.quote_words(replace(edit @whole.words, [])) }
+  @whole.sense = @word.sense
+  for word in @whole.words { @whole.sense = @whole.sense.followed_by(word.sense) }
+  if @whole.words.is_empty() { @whole.forms = @word.forms } else { @end_word() }
+  if @whole.words.size > max_words { @whole.add_form(replace(edit @whole.words, [])) }
   take @whole
+}
+
+fn sense_of_word(word: Str) -> Sense {
+  if word.lower_ascii()[..] is "to" | "into" { :pointer } else { :plain }
+}
+
+// The text starts with the separator.
+fn sense_of_mark(text: Str) -> Sense {
+  if text.starts_with(">") or text.starts_with("=>") { return :pointer }
+  if text[0].is_space() or text[0] is '\'' | '"' | '`' { :nothing } else { :plain }
 }
 
 pub fn Wording.literal(literal: Str) -> Wording {
@@ -200,7 +268,7 @@ pub fn Wording.literal(literal: Str) -> Wording {
         splicer.add_path(FilePath { parts: [:here, :empty] })
       "." if not is_after_mark => splicer.add_path(FilePath.of(:here))
       ".." => splicer.add_path(FilePath.of(:up))
-      else => if not word.is_empty() { splicer.add_path(FilePath.named(word)) }
+      else => if not word.is_empty() { splicer.add_path(FilePath.named(word), sense_of_word(word)) }
     }
 
     chain.push(word)
@@ -214,6 +282,7 @@ pub fn Wording.literal(literal: Str) -> Wording {
       splicer.add_path(FilePath.slash())
     } else {
       splicer.end_word()
+      splicer.word.mark = sense_of_mark(rest[end..])
       splicer.whole.paths.append(gap())
     }
 
@@ -270,26 +339,25 @@ pub fn Wording.spliced(all_pieces: [Piece]) -> Wording {
 
     has_slash_before = splicer.whole.ends_with_slash()
     has_slash_after = part.ends_with_slash() or pieces.get(index + 1)?.starts_with_slash() == true
+    is_in_path = has_slash_before or has_slash_after
 
     // A phrase, such as a message's prefix, isn't part of the word beside it.
     stands_apart = piece is :field(_) and part.cues.has(:spaces)
     if stands_apart and not has_slash_before { splicer.end_word() }
     splicer.whole.paths.append(part.paths)
-    if part.words.is_empty() { splicer.extend_word(part.as_word()) }
+    if part.words.is_empty() { splicer.extend_word(Word { ..part.as_word(), forms: Set() }) }
+
     for position, word in part.words {
       if position > 0 { splicer.end_word() }
       splicer.extend_word(word)
     }
 
-    if stands_apart and not has_slash_after { splicer.end_word() }
-    is_in_path = has_slash_before or has_slash_after
     is_one_word = part.words.is_empty() and not part.cues.has(:spaces)
     if not (is_in_path and is_one_word) { splicer.whole.cues.add_all(part.cues) }
 
     // A piece of a longer path isn't shown by itself. Any other may be a name with spaces in it.
-    if is_in_path { continue }
-    splicer.whole.quote_inside(part)
-    if not part.words.is_empty() { splicer.whole.quote_words([part.as_word()]) }
+    if not is_in_path { splicer.quote_piece(part) }
+    if stands_apart and not has_slash_after { splicer.end_word() }
   }
 
   splicer.finish()

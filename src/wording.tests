@@ -3,7 +3,7 @@ import ./mentions { Files, Message }
 // Whether the message shows at least one of the paths that the file may have.
 fn Wording.mentions(self, file: Wording) -> Bool {
   not Message(self)
-    .shown(Files([file.paths], PathSet.of(FilePath.of(:start)), "os.remove"))[0]
+    .shown(Files([file.paths], PathSet.of(FilePath.of(:start)), :write, "open"))[0]
     .is_empty()
 }
 

@@ -1,0 +1,152 @@
+// What the order of a message's words says about a change.
+//
+// A phrase may have several forms, so one message may be very many sentences. Each rule is a table
+// that takes a word at a time, which lets them all be read together.
+import ./wording { Sense, Word }
+
+// Some words in a row, which may be a path. The message gives each such reading a number.
+pub data Span { reading: Size, first: Size, last: Size }
+
+pub type Run { words: List<Word>, spans: List<Span> }
+
+// No path is taken to start in a gap, or to have an arrow in it.
+pub fn Run.new(take words: List<Word>, spans: [Span]) -> Run {
+  kept = spans.filter(span => {
+    words[span.first].sense is not :nothing
+      and words[span.first + 1..=span.last].all(word => word.mark is not :pointer)
+  })
+
+  Run { words, spans: kept }
+}
+
+// The whole message is one of its `forms`. Those, and each word's, are keys of `runs`.
+pub data Sentences { runs: Map<u64, Run> = Map(), forms: Set<u64> = Set() }
+
+// What a word is to a change.
+type Role =
+  | other
+  | source
+  | name           // the source, by a path that's true of the destination too
+  | source_folder  // one that the destination isn't in
+  | destination
+  | either
+
+// The readings that have each of those roles.
+pub data Move {
+  sources: Set<Size>,
+  names: Set<Size>,
+  source_folders: Set<Size>,
+  destinations: Set<Size>,
+}
+
+// A source counts where it ends, and a destination where it starts, since one may be in the other.
+fn Move.roles(self, run: Run) -> List<Role> {
+  var roles = List.filled(run.words.size, Role.other)
+  for span in run.spans_of(@source_folders) { roles[span.last] = :source_folder }
+  destinations = run.spans_of(@destinations)
+  for span in run.spans_of(@sources) {
+    is_inside = destinations.any(outer => outer.first <= span.last <= outer.last)
+    roles[span.last] = if is_inside or @names.has(span.reading) { :name } else { :source }
+  }
+
+  for span in destinations {
+    roles[span.first] = if roles[span.first] is :name | :either { :either } else { :destination }
+  }
+
+  roles
+}
+
+fn Run.spans_of(self, readings: Set<Size>) -> List<Span> {
+  @spans.filter(span => readings.has(span.reading))
+}
+
+type Order =
+  | open
+  | after_name
+  | after_source
+  | likely  // a name came first, so the source's own path may yet say otherwise
+  | forward
+  | turning  // a pointer has followed the destination, and may lead back to the source
+  | backward
+
+table next_order(order: Order, role: Role, sense: Sense) -> Order {
+  :open                | :name or :either          | _        => :after_name
+  :open or :after_name | :source                   | _        => :after_source
+  :open                | :destination              | _        => :backward
+  :after_name          | :destination or :either   | _        => :likely
+  :after_source        | :destination or :either   | _        => :forward
+  :likely              | :source                   | _        => :backward
+  :likely or :forward  | :other                    | :pointer => :turning
+  :turning             | :source or :source_folder | _        => :backward
+  _                    | _                         | _        => order
+}
+
+// How much has just been read of "source to destination".
+type Pointing = nothing | source | pointer | all
+
+table next_pointing(seen: Pointing, role: Role, sense: Sense) -> Pointing {
+  :all                | _                           | _        => :all
+  :pointer            | :destination or :either     | _        => :all
+  _                   | :source or :name or :either | _        => :source
+  :source or :pointer | _                           | :pointer => :pointer
+  _                   | _                           | :nothing => seen
+  _                   | _                           | _        => :nothing
+}
+
+// A message may show the two in both orders, as "b is missing, so a -> b" does. Then a pointer
+// decides, or else the one that comes first.
+pub fn Sentences.have_source_first(self, move: Move) -> Bool {
+  roles = Map.of_pairs(@runs.map((key, run) => (key, move.roles(run))))
+  @outcomes(roles, Order.open, next_order).any(order => order is :likely | :forward | :turning)
+    or @outcomes(roles, Pointing.nothing, next_pointing).has(:all)
+}
+
+// The states that a rule may be in at the end of a sentence.
+fn Sentences.outcomes<S: Key + Copy + Owned>(
+  self,
+  roles: Map<u64, List<Role>>,
+  start: S,
+  next: fn(S, Role, Sense) -> S,
+) -> Set<S> {
+  var reader = Reader<S> { sentences: self, roles, known: Map() }
+  reader.after_any(@forms, start, next)
+}
+
+type Reader<S: Key + Copy + Owned> {
+  sentences: read Sentences,
+  roles: read Map<u64, List<Role>>,
+  known: Map<(u64, S), Set<S>>,
+}
+
+fn Reader.after_any(edit self, forms: Set<u64>, start: S, next: fn(S, Role, Sense) -> S) -> Set<S> {
+  var states = Set<S>()
+  for key in forms {
+    if not @known.has((key, start)) {
+      @known[(key, start)] = Set()  // A text that a loop adds to may be one of its own phrases.
+      found = @after_run(key, start, next)
+      @known[(key, start)] = found
+    }
+
+    states.add_all(@known[(key, start)])
+  }
+
+  states
+}
+
+fn Reader.after_run(edit self, key: u64, start: S, next: fn(S, Role, Sense) -> S) -> Set<S> {
+  var states = Set.of([start])
+  (words, roles) = (@sentences.runs[key].words, @roles[key])
+  for position, word in words {
+    role = roles[position]
+    var later = Set<S>()
+    for state in states {
+      before = next(state, :other, word.mark)
+      later.add_all(@after_any(word.forms, before, next))
+      if word.forms.is_empty() or role is not :other { later.add(next(before, role, word.sense)) }
+    }
+
+    states = later
+  }
+
+  states
+}
