@@ -359,3 +359,30 @@ test "a copy to the backup doesn't announce one over the library" with scenarios
     """
   expect_unannounced(source, "1\n  line 10: shutil.copy2()")
 }
+
+test "deleting a duplicate doesn't announce deleting the one that's kept" with scenarios {
+  source = """
+    for photo in Path("card").glob("*.jpg"):
+        kept = Path("library") / photo.name
+        print(f"Would delete \{photo}, a copy of \{kept}")
+        if not args.dry_run:
+            kept.unlink()
+    """
+  expect_unannounced(source, "1\n  line 10: .unlink()")
+}
+
+test "a deletion may be announced beside files that are kept" with scenarios {
+  source = """
+    for photo in Path("rejects").glob("*.jpg"):
+        raw, sidecar = photo.with_suffix(".cr3"), photo.with_suffix(".xmp")
+        print(f"Keeping \{raw}, deleting the rejected \{photo} and \{sidecar}")
+        if not args.dry_run:
+            photo.unlink()
+            sidecar.unlink()
+    for clip in Path("card").glob("*.mov"):
+        print(f"\{clip} is the same as \{Path('library') / clip.name}, deleting it")
+        if not args.dry_run:
+            clip.unlink()
+    """
+  expect_unannounced(source, none)
+}
