@@ -95,6 +95,7 @@ fn Said.shows(self, name: Name, index: Size, call: Call, files: [File]) -> Bool 
     :rename | :move | :duplicate => files[1 - index].names().any(other => {
       if index == 0 { @is_in_order(name, other) } else { @is_in_order(other, name) }
     })
+    :remove | :unlink => @names.first() == name  // There are only spaces between the names.
     else => @names.has(name)
   }
 }

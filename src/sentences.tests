@@ -112,3 +112,99 @@ test "paths whose order isn't known announce no move" {
   message = each("print('move', \{a, b})", "print('move', *sorted([a, b]))")
   expect directions(namesakes, message) == (false, false)
 }
+
+// Those of a, b and c whose deletion the message announces.
+fn covered(variables: Str, message: Str) -> Text {
+  names: List<Text> = ["a", "b", "c"]
+  names.filter(name => is_announced(variables, message, "os.remove({name})")).join("")
+}
+
+test "a verb of deleting covers just its own files, however they're printed" {
+  (sentence, files) = each(
+    ("Would delete @a@|, a copy of @b@", "a"),
+    ("Would delete |@a@, a copy of @b@ and @c@", "a"),
+    ("Keeping @a@, removing |the rejected @b@ and @c@", "bc"),
+    ("Would delete \"@a@\", |\"@b@\", and \"@c@\"", "abc"),
+    ("Would delete @a@ and |keep @b@, then delete @c@", "ac"),
+    ("Would delete @a@ |(@b@) -> @c@", "a"),
+    ("Would delete @a@. |And @b@ stays", "a"),
+    ("Would delete old.jpg|, a copy of @b@", ""),
+    ("Would delete old/raw|, a copy of @b@", ""),
+    ("@a@ is the same as |@b@, deleting it", "a"),
+    ("@a@ and @b@ are copies |of @c@, deleting them", "ab"),
+    ("Would delete from @a.parent@: |@a@ (like @b@)", "a"),
+  )
+  expect covered(namesakes, each(Printing.all).of(sentence)) == files
+}
+
+test "words, counts, sizes and its own folders don't hide the deleted file, and files do" {
+  variables = """
+    import argparse, time
+    parser = argparse.ArgumentParser()
+    parser.add_argument('--days', type=int)
+    a, b, c = next(Path('card').rglob('*')), q / 'b', q / 'c'
+    size, total, n = a.stat().st_size, 0.0, next(enumerate(q.iterdir()))[0]
+    total += os.path.getsize(a) / 1e6
+    """
+  (between, is_file) = each(
+    ("'the old .xmp or 3.5MB file, e.g.'", false),
+    ("'raw' if maybe else 'blurred'", false),
+    ("a.suffix.upper()", false),
+    ("dry", false),
+    ("len(os.listdir())", false),
+    ("parser.parse_args().days", false),
+    ("f'[\{n + 1}/\{len(sys.argv):03d}]'", false),
+    ("size, size // 1024, round(total, 1)", false),
+    ("f'(\{size / 1024:,.1f}kB)'", false),
+    ("time.strftime('%Y', time.localtime(os.path.getmtime(a)))", false),
+    ("a.parent, a.parent.name, Path('card'), 'card/'", false),
+    ("p", true),
+    ("p.stem", true),
+    ("Path('library')", true),
+    ("f'\{n}.jpg'", true),
+    ("'_'.join(['img', str(n)]) + '.jpg'", true),
+    ("[(p, (size, n))]", true),
+  )
+  message = each("print('Would delete', {between}, a)", "print({between}, a, 'would be deleted')")
+  expect covered(variables, message) == if is_file { "" } else { "a" }
+}
+
+test "a verb of deleting covers all of a list, and nothing after it" {
+  list = each("[a, b]", "(a, b)", "sorted([a, b])", "[]; doomed.append(a); doomed.append(b)")
+  shown = each(
+    "doomed",
+    "*doomed",
+    "' '.join(doomed)",
+    "' | '.join(map(str, doomed))",
+    "'\\n'.join(f'  - \{each}' for each in doomed)",
+  )
+  variables = "a, b, c = p.name, 'my trip.xmp', q.name; doomed = {list}"
+  expect covered(variables, "print('Would delete', len(doomed), 'files:', {shown}, 'not', c)")
+    == "ab"
+  expect covered(variables, "print('Would delete', c, 'and keep', {shown})") == "c"
+}
+
+test "a record, a dict or a sentence in pieces isn't a list of files" {
+  message = each(
+    "import collections; print(collections.namedtuple('Delete', 'copy kept')(a, b))",
+    "print('Would delete', \{a: b})",
+    "print('Would delete', ', a copy of '.join([str(a), str(b)]))",
+    "print('Would delete', ' '.join([str(a), 'like', str(b)]))",
+    "print(*['Would delete', a, 'like', b])",
+    "print(' '.join([f'\{a} is like', f'\{b}, deleting it']))",
+  )
+  expect covered(namesakes, message) == "a"
+}
+
+test "a file that isn't known until a loop's second turn is still a file" {
+  source = """
+    seen = \{}
+    for photo in p.iterdir():
+      if photo.stem in seen:
+        print('Would delete', seen[photo.stem], 'and keep', photo)
+        dry or photo.unlink()
+      seen[photo.stem] = q / photo.name
+    """
+  expect findings_in(source).verdict() == :incomplete
+  expect findings_in(source.replace("photo.unlink", "seen[photo.stem].unlink")).verdict() == :clean
+}
