@@ -40,7 +40,8 @@
    preview shows that folder.
 9. A message that shows the very paths that the change is given, with its action, matches.
 10. When the switch is refused, I get no verdict.
-11. A message never announces a move or copy in the direction opposite to the order of its paths.
+11. A message never announces a move or copy in the direction opposite to the order of its paths, or the
+    deletion of a file that its verb doesn't cover.
 
 ## Other rules
 - Renaming, moving, copying, deleting, linking, making a folder, opening a file to write, and setting
@@ -56,6 +57,7 @@
   deep. An object that's given as a path is the file that its `__fspath__` returns.
 - A word that's part of a path, as in backup/a.jpg or failed/a.jpg, is neither a verb nor a refusal. A
   plain text that's just "failed" is one, even if it's a folder's name.
+- A printed tuple or set is a list, all of which a verb of deleting covers. A dict or a dataclass isn't.
 - A template shows its arguments only if its fields are written in the script.
 - A match takes a single message that names the action and every file. So a heading such
   as "Would delete:" with the files on later lines doesn't match, and a new folder or an undo log needs

@@ -159,8 +159,10 @@ fn Walker.add_option(edit self, id: ObjectId, call: Invocation) -> ()? {
   }
 
   nothing = Value.of(:nothing)
-  typed = Value.ordinary(Wording.typed("option {destination}"))
   converter = arguments.keyword("type").filter(atom => not atom.is_plain())
+  is_number = converter.only() is some(:library("builtins.int" | "builtins.float"))
+  wording = Wording.typed("option {destination}")
+  typed = Value.ordinary(if is_number { wording.as_one_name() } else { wording })
   var absent = arguments.find(none, "default", nothing), is_negatable = false
   given = match try arguments.find(none, "action", Value.literal("store")).only() {
     :text("store_true") => {

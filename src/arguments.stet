@@ -3,7 +3,8 @@ import ./values { Value }
 
 pub data Arguments {
   positional: List<Value> = [],
-  more: Value? = none,  // any number of further arguments, whose positions aren't known
+  more: Value? = none,           // any number of further arguments, whose positions aren't known
+  more_parts: List<Value> = [],  // what those were made from, in order, if that's known
   keywords: Map<Text, Value> = Map(),
   more_keywords: Value? = none,
 }
@@ -16,11 +17,13 @@ pub fn Arguments.any_of(value: Value) -> Arguments {
 }
 
 pub fn Arguments.push(edit self, value: Value) {
-  if edit @more is some(more) { more.include(value) } else { @positional.push(value) }
+  if @more is none { @positional.push(value) } else { @push_many(value) }
 }
 
 pub fn Arguments.push_many(edit self, value: Value) {
-  if not value.atoms.is_empty() { @more = value.or_else(@more else value) }
+  if @more is none and value.atoms.is_empty() { return }
+  @more = (@more else value).or_else(value)
+  @more_parts.push(value)
 }
 
 pub fn Arguments.push_many_keywords(edit self, value: Value) {
@@ -70,6 +73,10 @@ pub fn Arguments.from(self, position: Size) -> List<Value> {
   var values = copy @positional[min(position, @positional.size)..]
   if @more is some(more) { values.push(more) }
   values
+}
+
+pub fn Arguments.in_order(self) -> List<Value> {
+  if @more_parts.is_empty() { @from(0) } else { @positional + @more_parts }
 }
 
 pub fn Arguments.all(self) -> List<Value> {

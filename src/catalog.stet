@@ -402,14 +402,20 @@ pub fn makes_symbolic_link(call: Str) -> Bool { call is "os.symlink" | ".symlink
 
 pub fn has_destination_first(call: Str) -> Bool { call is ".symlink_to" | ".hardlink_to" }
 
-// Most operations may give a text with folders in it just if they're given one.
+// Most operations may give a text with folders in it just if they're given one. One name is a
+// number, a date or a picture's tag, which a message doesn't show as a file.
 pub type Shape = like_inputs | one_name | any_path
 
 pub fn shape_of(operation: Str) -> Shape {
   match operation {
     "builtins.input" | "os.getenv" | "os.readlink" | ".read_text" => :any_path
     "builtins.open" | "io.open" | "codecs.open" | ".open" => :any_path
-    "builtins.len" | "builtins.int" | ".hexdigest" => :one_name
+    "builtins.len" | "builtins.int" | "builtins.float" | ".count" | ".index" | ".hexdigest" =>
+      :one_name
+    ".stat" | ".lstat" | "os.stat" | "os.lstat" | "os.path.getsize" | "shutil.disk_usage" =>
+      :one_name
+    "os.path.getmtime" | "os.path.getctime" | "os.path.getatime" => :one_name
+    "PIL.Image.open" | "exifread.process_file" | "piexif.load" => :one_name
     "time.strftime" | "datetime.datetime.strftime" => :like_inputs
     else => if operation.cut('.').0 is "time" | "datetime" { :one_name } else { :like_inputs }
   }

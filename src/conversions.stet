@@ -23,17 +23,21 @@ fn Walker.as_text(
 
   rows = all.atoms.filter_map(atom => @row_of(atom))
   if texts.is_empty() and rows.is_empty() { return value }
-  var wording = copy with_replaced(all, texts).wording.value
-  for row in rows {
+  merged = with_replaced(all, texts).wording
+
+  // A dict isn't a list, whose files a verb covers all at once.
+  is_dict = value.atoms.all(atom => @is_mapping(atom))
+  var wording = if is_dict { merged.derived("dict", keeps_cues: true) } else { copy merged.value }
+  for (row, separator) in rows {
     items = row.map(item => with_replaced(@with_contents(item), texts))
-    wording.quote(@in_a_row(items, [:literal(", ")]))
+    wording.quote(@in_a_row(items, [:literal(separator)]))
   }
 
   Value.ordinary(wording)
 }
 
-// What a container shows, if that's several things whose order is known.
-fn Walker.row_of(self, atom: Atom) -> List<Value>? {
+// What a container shows, and what's between them, if it's several things whose order is known.
+fn Walker.row_of(self, atom: Atom) -> (List<Value>, Text)? {
   :container(id) = atom else return none
   container = @containers[id]
   var row = @exact_items(Value.of(atom)) else []
@@ -42,7 +46,8 @@ fn Walker.row_of(self, atom: Atom) -> List<Value>? {
   }
 
   row.retain(item => not item.atoms.is_empty())
-  if row.size > 1 { row } else { none }
+  if row.size <= 1 { return none }
+  (row, if container.is_mapping { ": " } else { ", " })
 }
 
 // What a library takes the value for, when it needs a path.
@@ -101,7 +106,7 @@ fn Walker.listed_fields(edit self, id: ObjectId, site: ExpressionId, nesting: In
   var pieces: List<Piece> = [:literal("{class.name}(")]
   for name in fields.filter(field => not class.hidden.has(field)) {
     value = @read(Slot { owner: id, name }).filter(is_set)
-    pieces.append([@piece(@as_text(value, :repr, site, nesting + 1)), :literal(", ")])
+    pieces.append([@piece(@as_text(value, :repr, site, nesting + 1)), :literal(", =")])
   }
 
   Value.ordinary(Wording.spliced(pieces))

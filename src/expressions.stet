@@ -11,7 +11,7 @@ fn Walker.evaluate(edit self, site: ExpressionId) -> Value {
       Value.of(:bool(if @switch.control == :constant(site) { @is_switch_set } else { truth }))
     :whole(number) => whole(number)
     :text(text) => Value.literal(text)
-    :plain => Value.of(:ordinary)
+    :plain => Value.ordinary(Wording.blank().read_as(:plain))
     :opaque => Value.of(:unknown)
     :variable(name) => @load_variable(name)
     :named(name, inner) => {

@@ -131,7 +131,7 @@ fn Walker.named_after(self, operation: Str, inputs: [Value]) -> Wording {
   made = first.derived(operation, others, keeps_cues: catalog.keeps_words(operation))
   match catalog.shape_of(operation) {
     :like_inputs => made
-    :one_name => Wording.from(made.paths.map(path => path.digest()))
+    :one_name => made.as_one_name()
     :any_path => made.derived(operation, [Wording.typed(operation)])
   }
 }

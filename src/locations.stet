@@ -161,7 +161,8 @@ fn attribute_wording(owner: Wording, name: Str) -> Wording {
     "name" => name_of(owner)
     "parent" => Wording.from(owner.paths.map(path => path.written_parent()))
     "parts" => Wording.from(owner.paths.map(path => path.pieces()))
-    "stem" | "suffix" => name_of(owner).derived(name)
+    "stem" => name_of(owner).derived(name)
+    "suffix" => name_of(owner).derived(name).read_as(:extension)
     else => owner.derived(name)
   }
 }
@@ -173,9 +174,9 @@ fn library_wording(dotted_name: Str) -> Wording {
     "os.curdir" | "os.path.curdir" => Wording.literal(".")
     "os.pardir" | "os.path.pardir" => Wording.literal("..")
     "os.environ" | "sys.stdin" => Wording.typed(dotted_name)
-    "os.linesep" => Wording.blank()
+    "os.linesep" => Wording.literal("")
     else => if dotted_name.starts_with("colorama.") {
-      Wording.blank()
+      Wording.literal("")
     } else {
       Wording.of(dotted_name)
     }

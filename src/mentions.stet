@@ -2,7 +2,7 @@
 import ./catalog
 import ./file_path { FilePath, Part }
 import ./path_set { PathSet }
-import ./sentences { Move, Sentences, Span }
+import ./sentences { Deletion, Move, Sentences, Span }
 import ./wording { Action, Word, Wording }
 
 // The files that a change is given. Each may have several paths, such as one from each arm of an
@@ -234,7 +234,13 @@ fn Comparison.mentions_of(self, file: FilePath) -> List<Mention> {
   })
 }
 
-fn Comparison.shows(self, file: FilePath) -> Bool { not @mentions_of(file).is_empty() }
+// For a change that has one file.
+fn Comparison.shows(self, file: FilePath) -> Bool {
+  found = @mentions_of(file)
+  if found.is_empty() or @files.action is not :delete { return not found.is_empty() }
+  holders = @readings_of(file.folders_above())
+  @message.sentences.cover(Deletion { deleted: readings_in(found), holders })
+}
 
 // Whether a path that stands for the folder tells anything about it.
 fn Comparison.tells_of(self, shown: FilePath, folder: FilePath) -> Bool {

@@ -24,8 +24,24 @@ fn Walker.print(edit self, call: Invocation) {
   @hand_over([stream], call)
   if not stream.atoms.all(is_terminal) or not @is_announcing() { return }
 
+  texts = call.arguments.in_order().map(value => @as_text(value, :str, call.site))
+  @note_printed(texts, call)
+  if @with_spread_list(texts, call) is some(gathered) { @note_printed(gathered, call) }
+}
+
+// The same arguments, with those of `*photos` put back together as a list.
+fn Walker.with_spread_list(self, texts: [Value], call: Invocation) -> List<Value>? {
+  :call(_, passed) = @script.expression(call.site).form else return none
+  start = try passed.find_where(argument => argument.passing is :spread)
+  end = texts.size - passed[start..].count(argument => argument.passing is :by_position)
+  if end - start <= 1 { return none }
+  between = Wording.spliced([@printed_gap(call.arguments.keyword("sep"))])
+  list = try @as_list(texts[start..end], between)
+  texts[..start] + [Value.ordinary(list)] + texts[end..]
+}
+
+fn Walker.note_printed(edit self, texts: [Value], call: Invocation) {
   between = @printed_gap(call.arguments.keyword("sep"))
-  texts = call.arguments.from(0).map(value => @as_text(value, :str, call.site))
   var pieces = texts.flat_map(text => [@piece(text), between])
   if call.arguments.more is none { _ = pieces.pop() }
   pieces.push(@printed_gap(call.arguments.keyword("end")))

@@ -63,13 +63,22 @@ fn Walker.combine(edit self, operands: Value, site: ExpressionId) -> Value {
 fn Walker.operator_wording(self, symbol: Str, operands: [Value]) -> Wording {
   match symbol.trim_suffix("=") {
     "+" => Wording.spliced(operands.map(part => @piece(part)))
-    "/" => @joined(Arguments.of(operands))
+    "/" => {
+      // Two texts can't be divided, so with no path it's a division of numbers.
+      is_path = operands.any(operand => @wording_of(operand).sense is :file)
+      @joined(Arguments.of(operands)).read_as(if is_path { :file } else { :plain })
+    }
     else => @named_after(symbol, operands)
   }
 }
 
 fn Walker.piece(self, value: Value) -> Piece {
-  if value.exact_text() is some(text) { :literal(text) } else { :field(@wording_of(value)) }
+  if value.exact_text() is some(text) { return :literal(text) }
+  wording = @wording_of(value)
+
+  // What isn't known, as on a loop's first turn, mustn't let a verb pass on to the next file.
+  is_unknown = wording == Wording.blank() and not value.atoms.any(atom => atom is :bool(_))
+  :field(if is_unknown { wording.read_as(:file) } else { wording })
 }
 
 fn Walker.percent_format(edit self, template: Value, filling: Value, site: ExpressionId) -> Value {
@@ -201,15 +210,30 @@ fn Walker.joined_texts(self, separator: Value, texts: Value) -> Wording {
   between = @wording_of(separator)
   items = @exact_items(texts) else []
   if not between.is_slash() and not @wording_of(texts).ends_with_slash() {
-    wording.quote(@wording_of(texts))
-    if items.size > 1 {
-      wording.quote(@in_a_row(items, [:literal(" "), :field(between), :literal(" ")]))
+    if items.size <= 1 {
+      wording.quote(@wording_of(texts))
+    } else {
+      if @as_list(items, between) is some(list) { wording.quote(list) }
+
+      // The quotes keep the items apart, and don't make a phrase of a name as spaces would.
+      wording.quote(@in_a_row(items, [:literal("'"), :field(between), :literal("'")]))
     }
   } else if not items.is_empty() {
     wording = @in_a_row(items, [:field(between)])
   }
 
   wording
+}
+
+// The items as one word that's each of them. Returns none if they make a sentence, and not a list.
+fn Walker.as_list(self, items: [Value], between: Wording) -> Wording? {
+  all = @wording_of(Value.any_of(items))
+  files = items.count(item => @wording_of(item).sense is :file)
+  is_list = between.paths == wording.gap()
+    and not between.cues.has(:arrow)
+    and not all.cues.has(:announces(:delete))
+    and (files == 0 or files == items.size)
+  if is_list { all.one_by_one() } else { none }
 }
 
 fn Walker.in_a_row(self, items: [Value], between: [Piece]) -> Wording {

@@ -7,7 +7,7 @@ import ./wording { Sense, Word }
 // Some words in a row, which may be a path. The message gives each such reading a number.
 pub data Span { reading: Size, first: Size, last: Size }
 
-pub type Run { words: List<Word>, spans: List<Span> }
+pub type Run { words: List<Word>, spans: List<Span>, has_file: Bool }
 
 // No path is taken to start in a gap, or to have an arrow in it.
 pub fn Run.new(take words: List<Word>, spans: [Span]) -> Run {
@@ -16,7 +16,7 @@ pub fn Run.new(take words: List<Word>, spans: [Span]) -> Run {
       and words[span.first + 1..=span.last].all(word => word.mark is not :pointer)
   })
 
-  Run { words, spans: kept }
+  Run { has_file: words.any(word => word.sense is :file), words, spans: kept }
 }
 
 // The whole message is one of its `forms`. Those, and each word's, are keys of `runs`.
@@ -30,6 +30,8 @@ type Role =
   | source_folder  // one that the destination isn't in
   | destination
   | either
+  | deleted
+  | holder  // a folder that the deleted file is in
 
 // The readings that have each of those roles.
 pub data Move {
@@ -101,6 +103,53 @@ pub fn Sentences.have_source_first(self, move: Move) -> Bool {
     or @outcomes(roles, Pointing.nothing, next_pointing).has(:all)
 }
 
+pub data Deletion { deleted: Set<Size>, holders: Set<Size> }
+
+fn Deletion.roles(self, run: Run) -> List<Role> {
+  var roles = List.filled(run.words.size, Role.other)
+  for span in run.spans_of(@holders) {
+    for position in span.first..=span.last { roles[position] = :holder }
+  }
+
+  for span in run.spans_of(@deleted) { roles[span.first] = :deleted }
+  roles
+}
+
+// How far a verb of deleting reaches.
+type Reach =
+  | over
+  | waiting  // for its first file
+  | after_file
+  | after_comma
+  | covered  // it has come to the deleted file
+
+table next_reach(reach: Reach, role: Role, sense: Sense) -> Reach {
+  :over or :covered           | _        | _        => reach
+  :waiting or :after_comma    | :deleted | _        => :covered
+  :waiting or :after_comma    | :other   | :file    => :after_file
+  :waiting                    | _        | _        => :waiting
+  :after_file or :after_comma | :other   | :comma   => :after_comma
+  :after_file or :after_comma | :other   | :nothing => reach
+  :after_file or :after_comma | _        | _        => :over
+}
+
+// A verb that no file follows reaches as if it stood at the start.
+data Coverage { of_last_verb: Reach = :over, of_start: Reach = :waiting }
+
+fn next_coverage(coverage: Coverage, role: Role, sense: Sense) -> Coverage {
+  var of_last_verb = next_reach(coverage.of_last_verb, role, sense)
+  if sense is :deleting and of_last_verb is not :covered { of_last_verb = :waiting }
+  Coverage { of_last_verb, of_start: next_reach(coverage.of_start, role, sense) }
+}
+
+// Whether a verb of deleting covers the file.
+pub fn Sentences.cover(self, deletion: Deletion) -> Bool {
+  roles = Map.of_pairs(@runs.map((key, run) => (key, deletion.roles(run))))
+  @outcomes(roles, Coverage {}, next_coverage).any(end => {
+    (end.of_last_verb, end.of_start) is (:covered, _) | (:waiting, :covered)
+  })
+}
+
 // The states that a rule may be in at the end of a sentence.
 fn Sentences.outcomes<S: Key + Copy + Owned>(
   self,
@@ -138,11 +187,16 @@ fn Reader.after_run(edit self, key: u64, start: S, next: fn(S, Role, Sense) -> S
   (words, roles) = (@sentences.runs[key].words, @roles[key])
   for position, word in words {
     role = roles[position]
+
+    // A phrase that may have a file in it is never read as if it had none.
+    is_file = word.sense is :file
+    forms = word.forms.filter(form => not is_file or @sentences.runs[form].has_file)
+    may_be_one_word = not is_file or forms.is_empty() or role is not :other
     var later = Set<S>()
     for state in states {
       before = next(state, :other, word.mark)
-      later.add_all(@after_any(word.forms, before, next))
-      if word.forms.is_empty() or role is not :other { later.add(next(before, role, word.sense)) }
+      later.add_all(@after_any(forms, before, next))
+      if may_be_one_word { later.add(next(before, role, word.sense)) }
     }
 
     states = later

@@ -36,9 +36,13 @@ const separators = ascii_set(" \t\r\n/\\'\"`,:;()[]<>=|")
 // What a word, or a mark between two words, does in a sentence. One that may be several of these
 // counts as the last of them.
 pub table Sense {
-  nothing  // a space or a quote
-  pointer  // an arrow, or "to"
-  plain
+  nothing    // a space or a quote
+  comma      // or "and"
+  pointer    // an arrow, or "to"
+  plain      // any other word or mark, a number or a date
+  extension  // such as .xmp, which is only a file with something before it
+  deleting   // a verb
+  file
 }
 
 fn Sense.or_else(self, other: Sense) -> Sense {
@@ -46,6 +50,7 @@ fn Sense.or_else(self, other: Sense) -> Sense {
 }
 
 fn Sense.followed_by(self, other: Sense) -> Sense {
+  if self is not :nothing and other is :extension { return :file }
   if self is :nothing or other is :nothing {
     @or_else(other)
   } else {
@@ -78,7 +83,7 @@ pub type Wording {
   words: List<Word> = [],  // if it has several, and they're the same every way
   quoted: Map<u64, Run> = Map(),  // other runs that it may have, by their hashes
   forms: Set<u64> = Set(),  // those of them that may be the whole text
-  sense: Sense = :nothing,  // that of the whole text, read as a word
+  pub readonly sense: Sense = :nothing,  // that of the whole text, read as a word
   pub readonly cues: Set<Cue> = Set(),
   // How it may have been put together, if it has a % or a { and so may be filled in later.
   pub readonly templates: List<List<Piece>> = [],
@@ -91,10 +96,21 @@ const max_template_pieces = 32
 pub type Piece = literal(Text) | field(Wording)
 
 pub fn Wording.blank() -> Wording { Wording {} }
-pub fn Wording.from(take paths: PathSet) -> Wording { Wording { paths, sense: :plain } }
+pub fn Wording.from(take paths: PathSet) -> Wording { Wording { paths, sense: :file } }
 pub fn Wording.path(take path: FilePath) -> Wording { Wording.from(PathSet.of(path)) }
-pub fn Wording.of(ingredient: Str) -> Wording { Wording.path(FilePath.named(ingredient)) }
+
+pub fn Wording.of(ingredient: Str) -> Wording {
+  Wording.path(FilePath.named(ingredient)).read_as(:plain)
+}
+
 pub fn Wording.typed(source: Str) -> Wording { Wording.path(FilePath.typed(source)) }
+
+pub fn Wording.read_as(self, sense: Sense) -> Wording { Wording { ..self, sense } }
+
+// For a number or a date that's made from this. It has no folders, and isn't a file.
+pub fn Wording.as_one_name(self) -> Wording {
+  Wording { paths: @paths.map(path => path.digest()), sense: :plain }
+}
 
 pub fn Wording.one_by_one(self) -> Wording { Wording { ..self, paths: @paths.one_by_one() } }
 
@@ -168,8 +184,14 @@ pub fn Wording.derived(
   keeps_cues: Bool = false,
 ) -> Wording {
   var paths = PathSet.of(FilePath.named(operation)).mixed_with(@paths)
-  for other in others { paths = paths.mixed_with(other.paths) }
-  Wording { paths, sense: :plain, cues: if keeps_cues { @cues } else { Set() } }
+  var sense = @sense.or_else(:plain)
+  for other in others {
+    paths = paths.mixed_with(other.paths)
+    sense = sense.or_else(other.sense)
+  }
+
+  if sense is :deleting and not keeps_cues { sense = :plain }
+  Wording { paths, sense, cues: if keeps_cues { @cues } else { Set() } }
 }
 
 fn without_colors(text: Str) -> Text {
@@ -222,7 +244,13 @@ fn Splicer.add_path(edit self, take path: FilePath, sense: Sense = :plain) {
 // as in "rename/move".
 fn Splicer.note_cues(edit self, chain: [Str]) {
   var found = List<Cue>()
-  for word in chain { found.extend(word_cues.get(word.lower_ascii()) else return) }
+  for word in chain {
+    found.extend(word_cues.get(word.lower_ascii()) else {
+      if chain.size > 1 and chain.any(has_letter) { @word.sense = :file }
+      return
+    })
+  }
+
   @whole.cues.extend(found)
 }
 
@@ -238,19 +266,39 @@ fn Splicer.quote_piece(edit self, piece: Wording) {
 
 fn Splicer.finish(take self) -> Wording {
   @whole.sense = @word.sense
-  for word in @whole.words { @whole.sense = @whole.sense.followed_by(word.sense) }
+  for word in @whole.words {
+    @whole.sense = @whole.sense.or_else(word.sense).or_else(:plain)
+  }
+
   if @whole.words.is_empty() { @whole.forms = @word.forms } else { @end_word() }
   if @whole.words.size > max_words { @whole.add_form(replace(edit @whole.words, [])) }
   take @whole
 }
 
-fn sense_of_word(word: Str) -> Sense {
-  if word.lower_ascii()[..] is "to" | "into" { :pointer } else { :plain }
+fn has_letter(text: Str) -> Bool {
+  text.bytes.any(byte => byte.is_letter()) or not text.is_ascii()
 }
 
-// The text starts with the separator.
-fn sense_of_mark(text: Str) -> Sense {
+fn sense_of_word(written: Str) -> Sense {
+  word = written.lower_ascii()
+  if word == "and" { return :comma }
+  if word[..] is "to" | "into" { return :pointer }
+  if word_cues.get(word)?.has(:announces(:delete)) == true { return :deleting }
+  (stem, some(extension)) = word.cut_last('.') else return :plain
+  is_amount = stem.to_int() is not none and extension.get(0)?.is_digit() == true  // as in 3.5MB
+  if is_amount or not has_letter(extension) or stem.ends_with(".") or word[..] is "e.g" | "i.e" {
+    return :plain
+  }
+
+  // A longer one is more likely a hidden file, such as .DS_Store.
+  if stem.is_empty() and extension.size <= 4 { :extension } else { :file }
+}
+
+// The text starts with the separator. Any punctuation that ends the word before counts with it.
+fn sense_of_mark(text: Str, has_punctuation: Bool) -> Sense {
   if text.starts_with(">") or text.starts_with("=>") { return :pointer }
+  if text.starts_with(",") { return :comma }
+  if has_punctuation { return :plain }
   if text[0].is_space() or text[0] is '\'' | '"' | '`' { :nothing } else { :plain }
 }
 
@@ -282,7 +330,7 @@ pub fn Wording.literal(literal: Str) -> Wording {
       splicer.add_path(FilePath.slash())
     } else {
       splicer.end_word()
-      splicer.word.mark = sense_of_mark(rest[end..])
+      splicer.word.mark = sense_of_mark(rest[end..], has_punctuation: word.size < end)
       splicer.whole.paths.append(gap())
     }
 
@@ -353,7 +401,11 @@ pub fn Wording.spliced(all_pieces: [Piece]) -> Wording {
     }
 
     is_one_word = part.words.is_empty() and not part.cues.has(:spaces)
-    if not (is_in_path and is_one_word) { splicer.whole.cues.add_all(part.cues) }
+    if not (is_in_path and is_one_word) {
+      splicer.whole.cues.add_all(part.cues)
+    } else if piece is :literal(name) and has_letter(name) {
+      splicer.word.sense = :file
+    }
 
     // A piece of a longer path isn't shown by itself. Any other may be a name with spaces in it.
     if not is_in_path { splicer.quote_piece(part) }
