@@ -238,7 +238,8 @@ test "a message may spell a path in another way" with scenarios {
   expect_unannounced(source, none)
 }
 
-test "two bare names are enough when the name changes" with scenarios {
+test "two bare names don't announce a move to another folder, even if the name changes"
+    with scenarios {
   source = """
     for photo in Path("card").glob("*.JPG"):
         target = Path("library") / photo.name.lower()
@@ -246,7 +247,7 @@ test "two bare names are enough when the name changes" with scenarios {
         if not args.dry_run:
             shutil.move(photo, target)
     """
-  expect_unannounced(source, none)
+  expect_unannounced(source, "1\n  line 10: shutil.move()")
 }
 
 test "a move to keepers doesn't announce one to the trash" with scenarios {
@@ -383,6 +384,39 @@ test "a deletion may be announced beside files that are kept" with scenarios {
         print(f"\{clip} is the same as \{Path('library') / clip.name}, deleting it")
         if not args.dry_run:
             clip.unlink()
+    """
+  expect_unannounced(source, none)
+}
+
+test "a move into the working folder doesn't pass for a rename" with scenarios {
+  source = """
+    for photo in Path("library").rglob("*.jpg"):
+        new = photo.name.replace(" ", "_")
+        print(f"\{photo.name} -> \{new}")
+        if not args.dry_run:
+            photo.rename(new)
+    """
+  expect_unannounced(source, "1\n  line 10: .rename()")
+}
+
+test "a rename in place, a move with its folder and a link shown backward are clean"
+    with scenarios {
+  source = """
+    for photo in Path("library").rglob("*.jpg"):
+        new = photo.name.replace(" ", "_")
+        print(f"\{photo.name} -> \{new}")
+        if not args.dry_run:
+            photo.rename(photo.with_name(new))
+    for raw in Path("card").glob("*.CR3"):
+        target = Path("library") / raw.name.lower()
+        print(f"Would move \{raw.name} to \{target}")
+        if not args.dry_run:
+            shutil.move(raw, target)
+    for pick in Path("picks").glob("*.tif"):
+        shortcut = Path("best") / pick.name
+        print(f"Would link \{shortcut} -> \{pick.resolve()}")
+        if not args.dry_run:
+            shortcut.symlink_to(pick.resolve())
     """
   expect_unannounced(source, none)
 }
