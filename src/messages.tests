@@ -738,3 +738,91 @@ test "piexif writes its new file if it's given one, and else the picture" {
   expect is_announced("print('Would write', {written})", real)
   expect not is_announced("print('Would write', {spared})", real)
 }
+
+// The tests below give each photo a new name, in its own folder or another.
+table Listing | python: Str {
+  flat        | "Path('card').glob('*.jpg')"
+  deep        | "Path('card').rglob('*.jpg')"
+  typed       | "map(Path, sys.argv[1:])"
+  defaulted   | "Path(input('Folder') or '.').iterdir()"
+  walked      | "[Path(top, name) for top, _, names in os.walk(q) for name in names]"
+  searched    | "search(q)"
+}
+
+table Naming | python: Str {
+  kept       | "photo.name"
+  lowered    | "photo.name.lower()"
+  unslashed  | "photo.name.replace('/', '-')"
+  rearranged | "re.sub(r'(\\d+)[/ ](\\w+)', r'\\2_\\1', photo.name)"
+  numbered   | "'%03d.%s' % (len(sys.argv), 'jpg')"
+  dated      | "f'\{photo.stat().st_mtime}.jpg'"
+  tagged     | "Image.open(photo).getexif()[306] + photo.suffix"
+  prefixed   | "f'\{input().strip()}_\{len(sys.argv)}.jpg'"
+  looked_up  | "json.load(open('lists/names.json'))[photo.name]"
+}
+
+fn is_move_announced(listing: Listing, naming: Naming, call: Str, target: Str, shown: Str) -> Bool {
+  source = """
+    import json, re; from PIL import Image
+    def search(folder):
+      for entry in folder.iterdir():
+        if entry.is_dir(): yield from search(entry)
+        else: yield entry
+    for photo in {listing.python}:
+      new = {naming.python}
+      target = {target}
+      print(photo.name, '->', {shown})
+      dry or {call}(photo, target)
+    """
+  verdict = findings_in(source).verdict()
+  expect verdict is :clean | :incomplete
+  verdict is :clean
+}
+
+test "under any name, a photo that goes to another folder is announced just if that's shown" {
+  (listing, naming) = (each(Listing.all), each(Naming.all))
+  call = each("os.rename", "shutil.copy2", "os.link")
+  expect not is_move_announced(listing, naming, call, "new", "new")
+  for (shown, has_folder) in [
+    ("target.name", false),
+    ("target", true),
+    ("new, 'in library'", true),
+  ] {
+    expect is_move_announced(listing, naming, call, "Path('library', new)", shown) == has_folder
+  }
+}
+
+test "two bare names announce a change within one folder" {
+  (listing, naming) = (each(Listing.all), each(Naming.all.filter(naming => naming is not :kept)))
+  target = each("photo.with_name(new)", "os.path.join(os.path.dirname(photo), new)")
+  shown = each("new", "os.path.basename(target)")
+  expect is_move_announced(listing, naming, "shutil.move", target, shown)
+}
+
+test "a new folder doesn't make up for a new name, or for names that are the wrong way round" {
+  shown = each("p.name, 'to'", "p.name.lower(), '->', p.name, 'in'")
+  expect not is_announced("print('move', {shown}, q)", "p.rename(q / p.name.lower())")
+}
+
+test "a folder that's given as the destination may be shown by its last part" {
+  (folder, shown) = each(
+    ("'keepers'", "folder"),
+    ("input('To') or 'keepers'", "folder"),
+    ("q / 'keepers'", "folder.name"),
+    ("Path('library/My Keepers').resolve()", "folder.name"),
+    ("q / time.strftime('%Y')", "folder.name"),
+    ("q / p.stem[:4]; print('create', folder); dry or folder.mkdir()", "folder.name"),
+  )
+  start = "import time; folder = {folder}; "
+  expect is_announced(
+    start + "print('move', p.name, 'to', {shown})",
+    start + "shutil.move(p, folder)",
+  )
+}
+
+test "two folders that swap their photos aren't one folder" {
+  start = "old, new = ('card', 'library') if maybe else ('library', 'card'); a = p.name; "
+  real = start + "Path(old, a).rename(Path(new, a.lower()))"
+  expect not is_announced(start + "print(a, '->', a.lower())", real)
+  expect is_announced(start + "print(a, '->', Path(new, a.lower()))", real)
+}

@@ -117,9 +117,9 @@ def shows_move(shown, source, destination, is_relative):
     folder, name = os.path.split(os.path.abspath(destination))
     if os.path.abspath(destination) in (os.path.abspath(source), os.path.abspath(shown)):
         return True
-    if name != os.path.basename(source):
+    if folder == os.path.dirname(os.path.abspath(source)):
         return stands_for(shown, destination, is_relative)
-    if os.path.basename(shown) == name:
+    if name != os.path.basename(source) or os.path.basename(shown) == name:
         return bool(os.path.dirname(shown)) and stands_for(shown, destination, is_relative)
     keeps_subfolders = os.path.abspath(Path(shown, source)) == os.path.abspath(destination)
     return keeps_subfolders or stands_for(shown, folder, is_relative)
@@ -130,9 +130,8 @@ def is_known_limit(listing, photo, shown, text, path, real):
     pieces = [set(re.findall(r"old_|\.bak|\.xmp", each)) for each in (shown, path, text, real)]
     but_for_name = stands_for(os.path.join(os.path.dirname(text), os.path.basename(real)), real, "relpath" in shown)
     has_same_pieces = but_for_name and any(one and one == other for one, other in [pieces[:2], pieces[2:]])
-    replaces_nothing = ".replace(" in path and text == os.path.basename(real) == os.path.basename(photo)
     is_typed_in_full = "argv" in listing and os.path.isabs(photo) and re.search("relpath|relative_to", path)
-    return has_same_pieces or replaces_nothing or is_typed_in_full
+    return has_same_pieces or is_typed_in_full
 
 
 def compare_in_folder(seed):
