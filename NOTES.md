@@ -20,9 +20,6 @@
 - **Is a bare name enough beside the name of a folder?** "Would delete a.jpg from rejects" announces deleting
   backup/a.jpg, against the spirit of rule 7. Any word of a message could be a folder's name, so the
   alternative is to read "from" and "in", or to let no bare name match.
-- **Is a move announced by bare names if the edit may leave the name as it is?** With `.replace(" ", "_")`,
-  a photo with no space keeps its name and changes its folder unannounced, against rule 8. It's taken
-  to change, as `.lower()` is. The alternative is to ask for the folder in every move to another one.
 - **Should the order of a name's pieces count?** `{year}-{month}` matches `{month}-{year}`, and ".bak"
   matches ".bak.bak". Telling them apart would flag some scripts that build a name in a loop.
 - **Should it look for a shutil.py beside the script?** Python would import that in place of its own. Here
@@ -36,8 +33,8 @@
 5. The script is never run, and checking it changes none of my files.
 6. Every warning lists the lines that lead to it.
 7. A message that shows a file in one folder never announces a change to a file in another.
-8. If a photo keeps its name and goes to another folder, I'm told that it's announced only if the
-   preview shows that folder.
+8. If a photo goes to another folder, under any name, I'm told that it's announced only if the preview
+   shows that folder.
 9. A message that shows the very paths that the change is given, with its action, matches.
 10. When the switch is refused, I get no verdict.
 11. A message never announces a move or copy in the direction opposite to the order of its paths, or the

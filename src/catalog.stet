@@ -395,6 +395,8 @@ pub fn takes_folder(call: Str) -> Bool {
   call is "shutil.move" | "shutil.copy" | "shutil.copy2" | ".move_into" | ".copy_into"
 }
 
+pub fn needs_folder(call: Str) -> Bool { call is ".move_into" | ".copy_into" }
+
 // Whether one more parameter, `new_file`, may name a file to write in place of the one that's read.
 pub fn takes_new_file(call: Str) -> Bool { call.starts_with("piexif.") }
 
@@ -419,4 +421,15 @@ pub fn shape_of(operation: Str) -> Shape {
     "time.strftime" | "datetime.datetime.strftime" => :like_inputs
     else => if operation.cut('.').0 is "time" | "datetime" { :one_name } else { :like_inputs }
   }
+}
+
+// Whether an input's slashes and backslashes are only sought or are escapes, and make no folders.
+pub fn is_pattern(operation: Str, position: Size, literal: Str?) -> Bool {
+  if operation is "re.sub" | "re.subn" | ".sub" | ".subn" and position == 1 {
+    return literal?.has('/') == false
+  }
+
+  if operation.starts_with("re.") { return position == 0 }
+  position == 1
+    and operation is ".replace" | ".split" | ".rsplit" | ".strip" | ".lstrip" | ".rstrip"
 }

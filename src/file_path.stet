@@ -24,6 +24,7 @@ pub type Part =
   | or_empty  // ends a folder from os.path.dirname, which is an empty text if it has no parts
   | name(Ingredients)
   | folders(Ingredients)  // any number of them, perhaps none
+  | typed(Ingredients)    // the same, at the start of a text from outside the script
   // These two are the end of a path whose parts aren't known, and whose signature is `of`.
   | last_folder(of: Ingredients)
   | last_folders(of: Ingredients, below: Ingredients)  // perhaps none
@@ -34,7 +35,7 @@ fn Part.ingredients(self) -> Ingredients {
   match self {
     :empty | :here | :start | :or_empty => []
     :up => ingredient("..")
-    :name(all) | :folders(all) => all
+    :name(all) | :folders(all) | :typed(all) => all
     :last_folder(of) => mixed(of, ingredient("last folder"))
     :last_folders(of, below) => mixed(mixed(of, below), ingredient("last folders"))
     :then(items) | :ending(items) => ingredients_of(items)
@@ -49,7 +50,7 @@ fn ingredients_of(parts: [Part]) -> Ingredients {
 // has a limit, so that a loop settles.
 fn signature(parts: [Part]) -> Ingredients {
   names = parts.count(part => part.is_one_name())
-  runs = parts.count(part => part is :folders(_) | :last_folders(_, _))
+  runs = parts.count(part => part.is_run())
   mixed(ingredients_of(parts), ingredient("{min(names, 6)} names, {min(runs, 3)} runs"))
 }
 
@@ -65,7 +66,7 @@ pub fn hash_of(parts: [Part], seed: u64 = 0) -> u64 {
       :empty => 1
       :here => 2
       :start => 3
-      :folders(_) => 4
+      :folders(_) | :typed(_) => 4
       :then(_) | :ending(_) | :or_empty => 5
       :up | :name(_) | :last_folder(_) | :last_folders(_, _) => 6
     }
@@ -78,6 +79,12 @@ pub fn hash_of(parts: [Part], seed: u64 = 0) -> u64 {
 }
 
 fn Part.is_one_name(self) -> Bool { self is :name(_) | :last_folder(_) }
+fn Part.is_run(self) -> Bool { self is :folders(_) | :typed(_) | :last_folders(_, _) }
+
+// The folders that a text may have, if it's made from these parts.
+fn run_from(parts: [Part], take all: Ingredients) -> Part {
+  if parts.all(part => part is :typed(_)) { :typed(all) } else { :folders(all) }
+}
 
 // Two parts with no slash between them. A dot after anything else is only punctuation.
 fn glued(left: Part, right: Part) -> Part {
@@ -85,7 +92,8 @@ fn glued(left: Part, right: Part) -> Part {
   if right is :empty | :here | :up { return left }
   first: Part = if left is :here | :up { :name(ingredient(".")) } else { left }
   all = mixed(first.ingredients(), right.ingredients())
-  if first.is_one_name() and right.is_one_name() { :name(all) } else { :folders(all) }
+  if first.is_one_name() and right.is_one_name() { return :name(all) }
+  run_from([first, right].filter(part => not part.is_one_name()), all)
 }
 
 // One with no parts is what's left of a bare name without the name.
@@ -98,7 +106,8 @@ pub fn FilePath.home() -> FilePath { FilePath { parts: [:empty, :folders(ingredi
 
 // A text from outside the script, which may be a bare name or have folders.
 pub fn FilePath.typed(source: Str) -> FilePath {
-  FilePath { parts: [:folders(ingredient(source)), :name(ingredient(source))] }
+  name = ingredient(source)
+  FilePath { parts: [:typed(mixed(name, ingredient("{source}/"))), :name(name)] }
 }
 
 // Adds two texts together.
@@ -123,7 +132,7 @@ pub fn FilePath.followed_by(take self, other: FilePath) -> FilePath {
   parts.push(if is_climbing { :folders(left.ingredients()) } else { glued(left, right) })
   for index, part in other.parts {
     // If there turn out to be no folders, the left touches what comes after them.
-    if index == 1 and right is :folders(_) {
+    if index == 1 and right is :folders(_) | :typed(_) {
       parts.push(glued(left, part))
     } else if index > 0 {
       parts.push(part)
@@ -204,9 +213,7 @@ pub fn FilePath.spellings(self) -> List<FilePath> {
 }
 
 // Whether there's anything to print, however few subfolders there turn out to be.
-pub fn FilePath.is_surely_shown(self) -> Bool {
-  @parts.any(part => part is not :folders(_) | :last_folders(_, _))
-}
+pub fn FilePath.is_surely_shown(self) -> Bool { @parts.any(part => not part.is_run()) }
 
 // The same, without any subfolders at its end that may not be there.
 pub fn FilePath.without_subfolders(self) -> FilePath {
@@ -245,7 +252,7 @@ pub fn FilePath.stands_for(self, file: FilePath, working_folders: [FilePath]) ->
   match @parts.first() else return false {
     :here | :up => @leads_to(file, working_folders)
     :empty | :start | :or_empty => self == file
-    :name(_) | :folders(_) | :then(_) | :ending(_) => file.parts.ends_with(@parts)
+    :name(_) | :folders(_) | :typed(_) | :then(_) | :ending(_) => file.parts.ends_with(@parts)
     :last_folder(of) | :last_folders(of, _) => {
       before = file.parts.strip_suffix(@parts[1..]) else return false
       before.ends_with(@parts[..1]) or signature(before) == of
@@ -254,7 +261,7 @@ pub fn FilePath.stands_for(self, file: FilePath, working_folders: [FilePath]) ->
 }
 
 fn FilePath.has_folders(self) -> Bool {
-  @parts.size > 1 or @parts.any(part => part is :folders(_) | :last_folders(_, _) | :start)
+  @parts.size > 1 or @parts.any(part => part.is_run() or part is :start)
 }
 
 // Whether the other is one of its folders, or several in a row.
@@ -281,17 +288,60 @@ fn FilePath.name_ingredients(self) -> Ingredients {
 pub fn FilePath.mixed_with(self, other: FilePath) -> FilePath {
   name = Part.name(mixed(@name_ingredients(), other.name_ingredients()))
   if not @has_folders() and not other.has_folders() { return FilePath.of(name) }
-  FilePath { parts: [:folders(mixed(signature(@parts), signature(other.parts))), name] }
+  all = mixed(signature(@parts), signature(other.parts))
+  FilePath { parts: [run_from(@before_name() + other.before_name(), all), name] }
+}
+
+fn FilePath.before_name(self) -> [Part] {
+  if @parts.last()?.is_one_name() == true { @parts[..@parts.size - 1] } else { @parts[..] }
+}
+
+// Whether it's a text from outside the script, with nothing added after it.
+pub fn FilePath.is_typed(self) -> Bool {
+  @parts is [:typed(folders), :name(name)] and name.all(each => folders.has(each))
+}
+
+// The folder that the script put a new name in, if that's a text from outside which is taken to
+// have no slash. One that's made from an old path has that path's folders.
+pub fn FilePath.folder_before_typed(self, old_paths: [FilePath]) -> FilePath? {
+  old = old_paths
+    .filter_map(path => copy path.parent().parts.last())
+    .filter(part => part is :typed(_))
+  folders = @parent().parts
+  last = try folders.find_last_where(part => {
+    part is not :typed(_) or old.any(run => FilePath.of(part).is_made_from(FilePath.of(run)))
+  })
+
+  FilePath { parts: copy folders[..=last] }
 }
 
 // The same name, in the folder that an operation on texts makes of this one.
-pub fn FilePath.with_folders_edited(self, edits: FilePath) -> FilePath {
-  folders = Part.folders(mixed(signature(@parent().parts), ingredients_of(edits.parts)))
-  FilePath.of(folders).joined(@name())
+pub fn FilePath.with_folders_edited(self, edits: FilePath, leaves_folder: Bool) -> FilePath {
+  all = mixed(signature(@parent().parts), ingredients_of(edits.parts))
+  var folder = FilePath.of(:folders(all))
+  if leaves_folder { folder.parts.push(:name(all)) }
+  folder.joined(@name())
 }
 
 // A name that depends on the whole path, and has no folders.
 pub fn FilePath.digest(self) -> FilePath { FilePath.of(:name(ingredients_of(@parts))) }
+
+// Whether each of its folders is one of these words.
+pub fn FilePath.has_only_folders(self, words: [Str]) -> Bool {
+  @parent().parts
+    .all(part => part is :empty | :here | :up or words.any(word => part == :name(ingredient(word))))
+}
+
+pub fn FilePath.is_made_from(self, other: FilePath) -> Bool {
+  own = ingredients_of(@parts)
+  ingredients_of(other.parts).all(each => own.has(each))
+}
+
+// Whether it's a bare name that came from a listing of the folder.
+pub fn FilePath.is_listed_in(self, folder: FilePath) -> Bool {
+  top = folder.without_subfolders()
+  @parts.size == 1 and top.parts.last() is some(:name(_)) and @is_made_from(top)
+}
 
 pub fn FilePath.is_made_by(self, operation: Str) -> Bool {
   ingredients_of(@parts).has(ingredient(operation)[0])
@@ -350,7 +400,10 @@ pub fn FilePath.merged(paths: [FilePath]) -> FilePath {
   for parts in lists { shared = shared.common_suffix(parts) }
 
   // Otherwise a loop that adds folders at the front would never settle.
-  if shared.find_last_where(part => part is :folders(_)) is some(at) { shared = shared[at + 1..] }
+  if shared.find_last_where(part => part is :folders(_) | :typed(_)) is some(at) {
+    shared = shared[at + 1..]
+  }
+
   leading = lists.flat_map(parts => copy parts[..parts.size - shared.size])
   FilePath { parts: [Part.folders(ingredients_of(leading))] + shared + [last] }
 }

@@ -41,13 +41,14 @@ pub data Change {
   line: Size,
   call: Text,
   action: Action,
-  files: List<PathSet>,  // a source comes before its destination
+  files: List<PathSet>,          // a source comes before its destination
+  is_into_folder: Bool = false,  // whether the destination is a folder, and not the file's new path
   working_folder: PathSet = PathSet.of(FilePath.of(:start)),
   route: Route,
 }
 
 fn Change.affected(self) -> Files {
-  Files(@files, @working_folder, @action, @call.trim_suffix("()"))
+  Files(@files, @working_folder, @action, @call.trim_suffix("()"), @is_into_folder)
 }
 
 // A call, or something else that may run code, whose effect on files isn't known.

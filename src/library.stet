@@ -127,12 +127,18 @@ fn Walker.named_after(self, operation: Str, inputs: [Value]) -> Wording {
   // An early pass may not know an input yet, and mustn't leave a name behind that lacks it.
   if inputs.any(input => input.atoms.is_empty()) { return Wording.blank() }
   var others = inputs.map(input => @wording_of(input))
+  for position, edit other in others {
+    if catalog.is_pattern(operation, position, inputs[position].exact_text()) {
+      other = other.as_one_name().read_as(other.sense)
+    }
+  }
+
   first = if others.is_empty() { Wording.blank() } else { others.remove(0) }
   made = first.derived(operation, others, keeps_cues: catalog.keeps_words(operation))
   match catalog.shape_of(operation) {
     :like_inputs => made
     :one_name => made.as_one_name()
-    :any_path => made.derived(operation, [Wording.typed(operation)])
+    :any_path => made.as_one_name().derived(operation, [Wording.typed(operation)])
   }
 }
 
@@ -162,9 +168,17 @@ fn Walker.change(edit self, call: Invocation, action: Action, file_parameters: S
   }
 
   if catalog.has_destination_first(call.name) { files.reverse() }
-  @note_change(call.site, call.title(), action, files.map(file => file.paths))
+  is_into_folder =
+    catalog.needs_folder(call.name) or (catalog.takes_folder(call.name) and @is_folder(files[1]))
+  @note_change(call.site, call.title(), action, files.map(file => file.paths), is_into_folder)
   @hand_over(call.arguments.keywords.values(), call)
   Value.ordinary(files.last() else Wording.of(call.name))
+}
+
+fn Walker.is_folder(self, path: Wording) -> Bool {
+  path.sense is not :file
+    or path.ends_with_slash()
+    or @notes.changes.any((_, made) => made.action is :make_folder and made.files.has(path.paths))
 }
 
 // The library may call these values, or their methods. Returns what it may get from them, other

@@ -14,12 +14,12 @@ fn Walker.joined(self, arguments: Arguments) -> Wording {
   if arguments.more is some(more) {
     // There may be any number of these, in any order.
     each = @paths_of(more)
-    parts.push(each.map(path => path.mixed_with(FilePath.typed("*")).parent()))
+    parts.push(each.map(path => path.mixed_with(FilePath.typed("*").absolute()).parent()))
     parts.push(each)
   }
 
   for part in parts { paths = paths.joined(part) }
-  Wording.from(paths)
+  Wording.from(paths).ending_like(@wording_of(arguments.from(0).last() else Value.literal(".")))
 }
 
 // The working folder is kept as a variable, which only os.chdir sets.
@@ -42,7 +42,7 @@ fn Walker.locate(edit self, locator: Locator, call: Invocation) -> Value {
     :join => @joined(arguments)
     :name => name_of(wording)
     :parent => Wording.from(wording.paths.map(path => path.dirname()))
-    :absolute => Wording.from(@working_folder().joined(paths))
+    :absolute => Wording.from(@working_folder().joined(paths)).ending_like(wording)
     :relative => {
       base = @paths_of(arguments.find(1, "start", Value.literal(".")))
       Wording.from(relative_paths(paths, base))
@@ -110,17 +110,37 @@ fn Walker.found_by(self, pattern: [Value], call: Invocation) -> Wording {
   @listed_in(@searched(pattern), call)
 }
 
-// Replacing one of a path's folders with another leaves its name as it was.
+// Replacing one of a path's folders with another leaves its name as it was, and replacing a text
+// that's in none of them leaves its folders.
 fn Walker.replaced(self, call: Invocation) -> Value {
   paths = @paths_of(call.arguments.at(0))
   replaced = @paths_of(call.arguments.at(1))
-  if not paths.all.any(path => replaced.all.any(folder => path.has_folder(folder))) {
-    return @computed(call)
+  is_folder = paths.all.any(path => replaced.all.any(folder => path.has_folder(folder)))
+  if not is_folder and not @is_in_no_folder(call.arguments.at(1), paths) { return @computed(call) }
+
+  // The empty text keeps the other arguments in their positions.
+  edits = @named_after(call.name, [Value.literal("")] + call.arguments.from(1)).paths
+  leaves_folder =
+    @paths_of(call.arguments.at(2)).all.all(new => new.parts.any(part => part is :name(_)))
+  Value.ordinary(Wording.from(paths.pairs(edits, (path, change) => {
+    if is_folder { return path.with_folders_edited(change, leaves_folder) }
+    path.parent().joined(path.name().mixed_with(change))
+  })))
+}
+
+// Whether the paths have folders, which the script writes out, and none of which has the text in
+// it.
+fn Walker.is_in_no_folder(self, sought: Value, paths: PathSet) -> Bool {
+  text = sought.exact_text() else return false
+  has_folders = not paths.is_blank() and paths.all.all(path => path.parent().is_surely_shown())
+  if not has_folders or text.has('/') or text.has('\\') or "..".contains(text) { return false }
+  var words = List<Str>()
+  for expression in @script.expressions {
+    :text(literal) = expression.form else continue
+    words.extend(literal.split('/').filter(word => not word.contains(text)))
   }
 
-  edits = @named_after(call.name, call.arguments.from(1)).paths
-  moved = paths.pairs(edits, (path, change) => path.with_folders_edited(change))
-  Value.ordinary(Wording.from(moved))
+  paths.all.all(path => path.has_only_folders(words))
 }
 
 // An item of ordinary data, which may be a tuple that one of the operations above returned.
@@ -161,7 +181,7 @@ fn attribute_wording(owner: Wording, name: Str) -> Wording {
     "name" => name_of(owner)
     "parent" => Wording.from(owner.paths.map(path => path.written_parent()))
     "parts" => Wording.from(owner.paths.map(path => path.pieces()))
-    "stem" => name_of(owner).derived(name)
+    "stem" | "suffixes" => name_of(owner).derived(name)
     "suffix" => name_of(owner).derived(name).read_as(:extension)
     else => owner.derived(name)
   }

@@ -13,7 +13,8 @@ pub type Files {
   working_folders: List<FilePath>,
   keys: List<u64>,  // those of the first file
   touched: List<FilePath>,  // the files, and the other paths that are true of a destination
-  relocated: Set<FilePath> = Set(),  // the destinations that keep the name in another folder
+  renamed: Set<FilePath> = Set(),  // the destinations that have another name
+  relocated: Set<FilePath> = Set(),  // those that may be a file in another folder
   names: Set<FilePath> = Set(),  // the source's, if the destination may be a folder to put it in
   link_folders: Set<FilePath> = Set(),  // the destination's, if it's a symbolic link
 }
@@ -21,7 +22,13 @@ pub type Files {
     every path in @each[0] { @keys.has(key_of(path)) }
   }
 
-pub fn Files.new(given: [PathSet], working_folder: PathSet, action: Action, call: Str) -> Files {
+pub fn Files.new(
+  given: [PathSet],
+  working_folder: PathSet,
+  action: Action,
+  call: Str,
+  is_into_folder: Bool = false,
+) -> Files {
   claim result.each.size == given.size
 
   working_folders = working_folder.all
@@ -29,9 +36,26 @@ pub fn Files.new(given: [PathSet], working_folder: PathSet, action: Action, call
   keys = each.first_items(1).flatten().map(key_of)
   var files = Files { each, action, working_folders, keys, touched: each.flatten() }
   [sources, destinations] = each else return files
-  files.relocated = relocated(sources, destinations)
-  if catalog.takes_folder(call) { files.names = Set.of(sources.map(source => source.name())) }
-  if catalog.makes_symbolic_link(call) { files.link_folders = folders_of(destinations) }
+  spellings = Set.of(sources.flat_map(source => source.name().spellings()))
+  files.renamed = Set.of(destinations.filter(path => not spellings.has(path.name())))
+  files.relocated = files.in_other_folders(given[0], given[1])
+  if catalog.takes_folder(call) {
+    files.names = Set.of(sources.map(source => source.name()))
+    is_typed = given[1].all.any(path => {
+      path.is_typed() and not sources.any(source => path.is_made_from(source.name()))
+    })
+
+    // A folder that's shown is where the file goes, so the folders above it may be left out.
+    if is_into_folder or is_typed { files.relocated = files.relocated.difference(files.renamed) }
+  }
+
+  if catalog.makes_symbolic_link(call) {
+    files.link_folders = folders_of(destinations)
+
+    // A link to a bare name leads to its own folder, which is the photo's if it was listed there.
+    files.relocated.retain(link => not given[0].all.any(name => name.is_listed_in(link.parent())))
+  }
+
   for path in destinations {
     files.touched.append([path.parent(), path.parent().without_subfolders()])
     files.touched.append(files.names.map(name => path.joined(name)))
@@ -55,15 +79,29 @@ fn Files.is_meant(self, file: FilePath, shown: FilePath) -> Bool {
 
 fn folders_of(paths: [FilePath]) -> Set<FilePath> { Set.of(paths.map(path => path.parent())) }
 
-fn relocated(sources: [FilePath], destinations: [FilePath]) -> Set<FilePath> {
-  names = Set.of(sources.flat_map(source => source.name().spellings()))
-  kept = destinations.filter(path => names.has(path.name()))
-
-  // A rename in place may leave some names as they are.
+// The destinations whose folder has to be shown.
+fn Files.in_other_folders(self, old: PathSet, new: PathSet) -> Set<FilePath> {
+  [sources, destinations] = @each else return Set()
   folders = folders_of(sources)
-  is_in_place =
-    folders == folders_of(destinations) and (folders.size == 1 or kept.size < destinations.size)
-  if is_in_place { Set() } else { Set.of(kept) }
+  var new_folders = Map.of(destinations, path => (path, path.parent()))
+  for path in new.all {
+    inner = path.folder_before_typed(sources) else continue
+    for start in @working_folders {
+      if folders.has(start.joined(inner)) { new_folders[start.joined(path)] = start.joined(inner) }
+    }
+  }
+
+  // With several folders, it isn't known which goes with which. It's taken for a rename in place if
+  // some name changes, and the folders were found in the same order, as they aren't in a swap.
+  // Giving very many paths new names merges their folders, so they may be either.
+  siblings = old.pairs(new, (path, other) => path.parent().joined(other.name()))
+  merged = folders_of(absolute_paths(siblings, @working_folders))
+  found = Set.of(new_folders.values()).keys()
+  if not @renamed.is_empty() and (found == folders.keys() or found == merged.keys()) {
+    return Set()
+  }
+
+  Set.of(destinations.filter(path => folders.size != 1 or not folders.has(new_folders[path])))
 }
 
 // One of the paths that a word, or a few words together, may be.
@@ -242,14 +280,30 @@ fn Comparison.shows(self, file: FilePath) -> Bool {
   @message.sentences.cover(Deletion { deleted: readings_in(found), holders })
 }
 
-// Whether a path that stands for the folder tells anything about it.
-fn Comparison.tells_of(self, shown: FilePath, folder: FilePath) -> Bool {
-  shown.is_surely_shown() or shown.leads_to(folder, @files.working_folders)
+fn Comparison.mentions_of_folder(self, folder: FilePath) -> List<Mention> {
+  @mentions_of(folder).filter(mention => {
+    (mention.path.is_surely_shown() or mention.path.leads_to(folder, @files.working_folders))
+      and @is_settled(mention, _ => true)
+  })
 }
 
-fn Comparison.mentions_of_folder(self, folder: FilePath) -> List<Mention> {
-  @mentions_of(folder)
-    .filter(mention => @tells_of(mention.path, folder) and @is_settled(mention, _ => true))
+// Whether a path that stands for the destination says which folder that's in.
+fn Comparison.has_new_folder(self, new: FilePath, destination: FilePath) -> Bool {
+  if new.parent().is_surely_shown() { return true }
+
+  // It may be a bare name, which seems to be beside the source. That may be right.
+  beside = @files.each[0].map(source => source.parent().joined(new))
+  if new.parts.size > 1
+      and beside.has(destination)
+      and beside.all(path => @files.each[1].has(path)) {
+    return true
+  }
+
+  // It shows the working folder only beside the source's whole path, as in "card/a.jpg -> a.jpg".
+  new.leads_to(destination, @files.working_folders) and @files.each[0].all(source => {
+    found = @mentions_of(source)
+    found.is_empty() or found.any(old => old.path.leads_to(source, @files.working_folders))
+  })
 }
 
 // The old path may end in the same folders, and can't count for both.
@@ -258,8 +312,7 @@ fn Comparison.new_paths(self, destination: FilePath, old_paths: Set<Size>) -> Li
     is_old = not new.path.leads_to(destination, @files.working_folders)
       and @files.each[0].any(source => new.path.leads_to(source, @files.working_folders))
     is_another = not is_old and old_paths.any(reading => reading != new.reading)
-    @tells_of(new.path.parent(), destination.parent())
-      and (is_another or @message.repeated.has(new.reading))
+    @has_new_folder(new.path, destination) and (is_another or @message.repeated.has(new.reading))
   })
 }
 
@@ -276,13 +329,28 @@ fn Comparison.new_folders(self, destination: FilePath) -> List<Mention> {
   found
 }
 
+fn Comparison.shows_new_name(self, destination: FilePath, old_paths: Set<Size>) -> Bool {
+  found = @mentions_of(destination)
+  if found.is_empty() or @files.action is :link { return not found.is_empty() }
+  @message.sentences.have_source_first(Move {
+    sources: old_paths,
+    destinations: readings_in(found),
+  })
+}
+
 // The mentions that say where the file goes.
 fn Comparison.mentions_of_destination(self, path: FilePath, old_paths: Set<Size>) -> List<Mention> {
   claim if result.size > 0 { @message.has_destination(path, @files) }
 
-  if @files.relocated.has(path) { return @new_paths(path, old_paths) + @new_folders(path) }
-  if @files.names.is_empty() { return @mentions_of(path) }
-  @mentions_of(path).filter(mention => @is_settled(mention, _ => true))
+  is_relocated = @files.relocated.has(path)
+  is_renamed = @files.renamed.has(path)
+  var found = if is_relocated { @new_paths(path, old_paths) } else { @mentions_of(path) }
+  if is_relocated and (not is_renamed or @shows_new_name(path, old_paths)) {
+    found.append(@new_folders(path))
+  }
+
+  if @files.names.is_empty() or (is_relocated and not is_renamed) { return found }
+  found.filter(mention => @is_settled(mention, _ => true))
     + @files.names.keys().flat_map(name => @new_paths(path.joined(name), old_paths))
 }
 
@@ -334,7 +402,7 @@ fn Comparison.in_order(
     readings_in(old.mentions).difference(new_paths.difference(@in_full(old))).into_list()
   })
 
-  var move = Move { names, source_folders, sources: Set(), destinations: Set() }
+  var move = Move { names, source_folders }
   for new, at_new in destinations.group_by(new => readings_in(new.mentions).into_list()) {
     move.destinations = Set.of(new)
     for old, at_old in olds {

@@ -10,8 +10,8 @@ fn is_announced(preview: Str, real: Str) -> Bool {
 test "a message matches however it's put together" {
   message = each(
     `print(f'Would rename {p} to {q}')`,
-    `print(f'{p.name:<30} -> {q.name!r}')`,
-    `print('mv', p, os.path.basename(q))`,
+    `print(f'{p.name:<30} -> {q!r}')`,
+    `print('mv', os.path.basename(p), q)`,
     `print('Moving ' + str(p) + ' to ' + str(q) + '...')`,
     `print('rename %s to %s' % (p, q))`,
     `print('rename %(a)s to %(b)s' % {'a': p, 'b': q})`,
@@ -79,13 +79,14 @@ test "a plan that's printed in one loop and carried out in another is announced"
     def main():
         plan = [(photo, unique(q / photo.name.lower())) for photo in sorted(p.glob('*.jpg'))]
         if dry:
-            for old, new in plan: print(old.name, '->', new.name)
+            for old, new in plan: print(old.name, '->', new)
             return
         for source, target in plan: source.rename(target)
     main()
     """
   expect findings_in(source).verdict() == :clean
-  expect findings_in(source.replace("new.name", "old.name")).verdict() == :incomplete
+  expect findings_in(source.replace("', new)", each("', old.name)", "', new.name)"))).verdict()
+    == :incomplete
 }
 
 test "a helper is judged for each call" {
@@ -418,7 +419,7 @@ test "replacing a folder in a path keeps the name" {
   paths = "old = 'card/' + p.name; new = old.replace('card', 'library'); "
   real = paths + "os.rename(old, new)"
   names = paths + "print(Path(old).name, '->', Path(new).name)"
-  expect is_announced(paths + "print(old, '->', new)", real)
+  expect is_announced(paths + "print({each("old", "p.name")}, '->', new)", real)
   expect not is_announced(names, real)
   expect is_announced(names.replace("('card'", "('.jpeg'"), real.replace("('card'", "('.jpeg'"))
 }
@@ -755,6 +756,9 @@ table Naming | python: Str {
   unslashed  | "photo.name.replace('/', '-')"
   rearranged | "re.sub(r'(\\d+)[/ ](\\w+)', r'\\2_\\1', photo.name)"
   numbered   | "'%03d.%s' % (len(sys.argv), 'jpg')"
+  dotted     | "'.'.join([str(len(sys.argv)), 'jpg'])"
+  joined     | "''.join([str(len(sys.argv)), photo.suffix])"
+  suffixed   | "'a' + ''.join(photo.suffixes)"
   dated      | "f'\{photo.stat().st_mtime}.jpg'"
   tagged     | "Image.open(photo).getexif()[306] + photo.suffix"
   prefixed   | "f'\{input().strip()}_\{len(sys.argv)}.jpg'"
@@ -796,7 +800,10 @@ test "two bare names announce a change within one folder" {
   (listing, naming) = (each(Listing.all), each(Naming.all.filter(naming => naming is not :kept)))
   target = each("photo.with_name(new)", "os.path.join(os.path.dirname(photo), new)")
   shown = each("new", "os.path.basename(target)")
-  expect is_move_announced(listing, naming, "shutil.move", target, shown)
+
+  // A recursion's folders are merged, and so are any that a text from outside may have.
+  is_too_involved = listing is :searched and naming is :prefixed | :looked_up
+  expect is_move_announced(listing, naming, "shutil.move", target, shown) != is_too_involved
 }
 
 test "a new folder doesn't make up for a new name, or for names that are the wrong way round" {
@@ -809,6 +816,7 @@ test "a folder that's given as the destination may be shown by its last part" {
     ("'keepers'", "folder"),
     ("input('To') or 'keepers'", "folder"),
     ("q / 'keepers'", "folder.name"),
+    ("str(q) + '/keepers'", "'keepers'"),
     ("Path('library/My Keepers').resolve()", "folder.name"),
     ("q / time.strftime('%Y')", "folder.name"),
     ("q / p.stem[:4]; print('create', folder); dry or folder.mkdir()", "folder.name"),
@@ -825,4 +833,13 @@ test "two folders that swap their photos aren't one folder" {
   real = start + "Path(old, a).rename(Path(new, a.lower()))"
   expect not is_announced(start + "print(a, '->', a.lower())", real)
   expect is_announced(start + "print(a, '->', Path(new, a.lower()))", real)
+}
+
+test "a symbolic link to a bare name is beside the photo, if that was listed there" {
+  (listed, is_beside) = each(("card", true), (".", false))
+  start = "a = os.listdir('{listed}')[0]; "
+  expect is_announced(
+    start + "print('link latest.jpg ->', a)",
+    start + "os.symlink(a, 'card/latest.jpg')",
+  ) == is_beside
 }

@@ -65,8 +65,9 @@ fn Walker.operator_wording(self, symbol: Str, operands: [Value]) -> Wording {
     "+" => Wording.spliced(operands.map(part => @piece(part)))
     "/" => {
       // Two texts can't be divided, so with no path it's a division of numbers.
-      is_path = operands.any(operand => @wording_of(operand).sense is :file)
-      @joined(Arguments.of(operands)).read_as(if is_path { :file } else { :plain })
+      is_path = operands.any(operand => @wording_of(operand).sense.is_path())
+      joined = @joined(Arguments.of(operands))
+      if is_path { joined } else { joined.as_one_name() }
     }
     else => @named_after(symbol, operands)
   }
@@ -153,7 +154,10 @@ fn Walker.with_spec(self, value: Value, pieces: [Value]) -> Value {
   style = templates.restyling(spec) else return value
   widths = pieces.filter(piece => piece.exact_text() is none)
   operation = if style.has('%') { ".strftime" } else { "format" }
-  Value.ordinary(@named_after(operation, [value, Value.literal(style)] + widths))
+  made = @named_after(operation, [value, Value.literal(style)] + widths)
+
+  // The .1f of a number's format isn't an extension.
+  Value.ordinary(if style.has('%') { made } else { made.read_as(value.wording.sense) })
 }
 
 // What a method of containers or texts does. Its receiver is the first argument.
@@ -206,8 +210,10 @@ fn Walker.use_method(edit self, method: Method, call: Invocation) -> Value {
 
 // What str.join makes. If it puts a path together, the parts aren't shown by themselves.
 fn Walker.joined_texts(self, separator: Value, texts: Value) -> Wording {
-  var wording = @named_after("join", [separator, texts])
   between = @wording_of(separator)
+  made = @named_after("join", [separator, texts])
+  if between == Wording.literal(".") { return made.read_as(:file) }
+  var wording = made
   items = @exact_items(texts) else []
   if not between.is_slash() and not @wording_of(texts).ends_with_slash() {
     if items.size <= 1 {
@@ -228,7 +234,7 @@ fn Walker.joined_texts(self, separator: Value, texts: Value) -> Wording {
 // The items as one word that's each of them. Returns none if they make a sentence, and not a list.
 fn Walker.as_list(self, items: [Value], between: Wording) -> Wording? {
   all = @wording_of(Value.any_of(items))
-  files = items.count(item => @wording_of(item).sense is :file)
+  files = items.count(item => @wording_of(item).sense.is_path())
   is_list = between.paths == wording.gap()
     and not between.cues.has(:arrow)
     and not all.cues.has(:announces(:delete))

@@ -16,7 +16,7 @@ pub fn Run.new(take words: List<Word>, spans: [Span]) -> Run {
       and words[span.first + 1..=span.last].all(word => word.mark is not :pointer)
   })
 
-  Run { has_file: words.any(word => word.sense is :file), words, spans: kept }
+  Run { has_file: words.any(word => word.sense.is_path()), words, spans: kept }
 }
 
 // The whole message is one of its `forms`. Those, and each word's, are keys of `runs`.
@@ -35,10 +35,10 @@ type Role =
 
 // The readings that have each of those roles.
 pub data Move {
-  sources: Set<Size>,
-  names: Set<Size>,
-  source_folders: Set<Size>,
-  destinations: Set<Size>,
+  sources: Set<Size> = Set(),
+  names: Set<Size> = Set(),
+  source_folders: Set<Size> = Set(),
+  destinations: Set<Size> = Set(),
 }
 
 // A source counts where it ends, and a destination where it starts, since one may be in the other.
@@ -124,13 +124,13 @@ type Reach =
   | covered  // it has come to the deleted file
 
 table next_reach(reach: Reach, role: Role, sense: Sense) -> Reach {
-  :over or :covered           | _        | _        => reach
-  :waiting or :after_comma    | :deleted | _        => :covered
-  :waiting or :after_comma    | :other   | :file    => :after_file
-  :waiting                    | _        | _        => :waiting
-  :after_file or :after_comma | :other   | :comma   => :after_comma
-  :after_file or :after_comma | :other   | :nothing => reach
-  :after_file or :after_comma | _        | _        => :over
+  :over or :covered           | _        | _                => reach
+  :waiting or :after_comma    | :deleted | _                => :covered
+  :waiting or :after_comma    | :other   | :folder or :file => :after_file
+  :waiting                    | _        | _                => :waiting
+  :after_file or :after_comma | :other   | :comma           => :after_comma
+  :after_file or :after_comma | :other   | :nothing         => reach
+  :after_file or :after_comma | _        | _                => :over
 }
 
 // A verb that no file follows reaches as if it stood at the start.
@@ -189,7 +189,7 @@ fn Reader.after_run(edit self, key: u64, start: S, next: fn(S, Role, Sense) -> S
     role = roles[position]
 
     // A phrase that may have a file in it is never read as if it had none.
-    is_file = word.sense is :file
+    is_file = word.sense.is_path()
     forms = word.forms.filter(form => not is_file or @sentences.runs[form].has_file)
     may_be_one_word = not is_file or forms.is_empty() or role is not :other
     var later = Set<S>()

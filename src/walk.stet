@@ -172,15 +172,32 @@ fn Walker.note_unrecognized(edit self, site: ExpressionId, what: Str) {
   findings.keep_shared(edit known.route, @state.route)
 }
 
-fn Walker.note_change(edit self, site: ExpressionId, call: Str, action: Action, files: [PathSet]) {
+fn Walker.note_change(
+  edit self,
+  site: ExpressionId,
+  call: Str,
+  action: Action,
+  files: [PathSet],
+  is_into_folder: Bool = false,
+) {
   claim if @state.is_reachable { @notes.changes.has((@spot(site), call)) }
   claim every key, _ in old @notes.changes { @notes.changes.has(key) }
 
   if not @state.is_reachable { return }
   working_folder = @working_folder()
-  found = Change { line: @line(site), call, action, files, working_folder, route: @state.route }
+  found = Change {
+    line: @line(site),
+    call,
+    action,
+    files,
+    is_into_folder,
+    working_folder,
+    route: @state.route,
+  }
+
   edit change = @notes.changes.get_or_insert((@spot(site), call), found)
   findings.keep_shared(edit change.route, @state.route)
   change.working_folder.include(working_folder)
+  if not is_into_folder { change.is_into_folder = false }
   for index, file in files { change.files[index].include(file) }
 }

@@ -42,8 +42,11 @@ pub table Sense {
   plain      // any other word or mark, a number or a date
   extension  // such as .xmp, which is only a file with something before it
   deleting   // a verb
-  file
+  folder     // a path that ends with a plain word
+  file       // any other path
 }
+
+pub fn Sense.is_path(self) -> Bool { self is :folder | :file }
 
 fn Sense.or_else(self, other: Sense) -> Sense {
   if Int(self) > Int(other) { self } else { other }
@@ -51,6 +54,7 @@ fn Sense.or_else(self, other: Sense) -> Sense {
 
 fn Sense.followed_by(self, other: Sense) -> Sense {
   if self is not :nothing and other is :extension { return :file }
+  if other is :folder { return :folder }
   if self is :nothing or other is :nothing {
     @or_else(other)
   } else {
@@ -106,6 +110,9 @@ pub fn Wording.of(ingredient: Str) -> Wording {
 pub fn Wording.typed(source: Str) -> Wording { Wording.path(FilePath.typed(source)) }
 
 pub fn Wording.read_as(self, sense: Sense) -> Wording { Wording { ..self, sense } }
+
+// For a path whose last part is the other. With no extension, that's taken for a folder's name.
+pub fn Wording.ending_like(self, last: Wording) -> Wording { @read_as(last.sense.or_else(:folder)) }
 
 // For a number or a date that's made from this. It has no folders, and isn't a file.
 pub fn Wording.as_one_name(self) -> Wording {
@@ -187,7 +194,7 @@ pub fn Wording.derived(
   var sense = @sense.or_else(:plain)
   for other in others {
     paths = paths.mixed_with(other.paths)
-    sense = sense.or_else(other.sense)
+    sense = sense.or_else(if other.sense is :extension { :file } else { other.sense })
   }
 
   if sense is :deleting and not keeps_cues { sense = :plain }
@@ -246,7 +253,7 @@ fn Splicer.note_cues(edit self, chain: [Str]) {
   var found = List<Cue>()
   for word in chain {
     found.extend(word_cues.get(word.lower_ascii()) else {
-      if chain.size > 1 and chain.any(has_letter) { @word.sense = :file }
+      if chain.size > 1 and chain.any(has_letter) { @word.sense = @word.sense.or_else(:folder) }
       return
     })
   }
@@ -393,6 +400,13 @@ pub fn Wording.spliced(all_pieces: [Piece]) -> Wording {
     stands_apart = piece is :field(_) and part.cues.has(:spaces)
     if stands_apart and not has_slash_before { splicer.end_word() }
     splicer.whole.paths.append(part.paths)
+
+    // What's put after a dot is an extension.
+    is_after_dot = pieces.get(index - 1) is some(:literal(before)) and before.ends_with(".")
+    if is_after_dot and part.words.is_empty() and part.sense is :plain {
+      splicer.word.sense = :file
+    }
+
     if part.words.is_empty() { splicer.extend_word(Word { ..part.as_word(), forms: Set() }) }
 
     for position, word in part.words {
@@ -404,7 +418,7 @@ pub fn Wording.spliced(all_pieces: [Piece]) -> Wording {
     if not (is_in_path and is_one_word) {
       splicer.whole.cues.add_all(part.cues)
     } else if piece is :literal(name) and has_letter(name) {
-      splicer.word.sense = :file
+      splicer.word.sense = splicer.word.sense.or_else(:folder)
     }
 
     // A piece of a longer path isn't shown by itself. Any other may be a name with spaces in it.
