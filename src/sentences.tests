@@ -208,3 +208,17 @@ test "a file that isn't known until a loop's second turn is still a file" {
   expect findings_in(source).verdict() == :incomplete
   expect findings_in(source.replace("photo.unlink", "seen[photo.stem].unlink")).verdict() == :clean
 }
+
+test "a short path isn't the deleted file if another clause has that file's own" {
+  variables = "a = Path('card', p.name); b = 'backup' / a; c = q"
+  short = each("a.name", "a")
+  (sentence, is_about_b) = each(
+    ("Would delete @{short}@|, a copy of @b@", false),
+    ("Keeping @b@, |deleting @{short}@", false),
+    ("@{short}@ is the same as |@b@, deleting it", false),
+    ("Would delete @{short}@ |(@b@)", true),
+    ("Would delete @{short}@ |at @b@", true),
+    ("@{short}@ is old, |so deleting @b@", true),
+  )
+  expect is_announced(variables, each(Printing.all).of(sentence), "b.unlink()") == is_about_b
+}
