@@ -277,7 +277,11 @@ fn Comparison.shows(self, file: FilePath) -> Bool {
   found = @mentions_of(file)
   if found.is_empty() or @files.action is not :delete { return not found.is_empty() }
   holders = @readings_of(file.folders_above())
-  @message.sentences.cover(Deletion { deleted: readings_in(found), holders })
+  most = found.map(mention => mention.path.parts.size).max()
+  longest = readings_in(found.filter(mention => mention.path.parts.size == most))
+  deleted = longest.union(@in_full(Sighting { path: file, mentions: found }))
+  names = readings_in(found).difference(deleted)
+  @message.sentences.cover(Deletion { deleted, names, holders })
 }
 
 fn Comparison.mentions_of_folder(self, folder: FilePath) -> List<Mention> {

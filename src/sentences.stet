@@ -26,7 +26,7 @@ pub data Sentences { runs: Map<u64, Run> = Map(), forms: Set<u64> = Set() }
 type Role =
   | other
   | source
-  | name           // the source, by a path that's true of the destination too
+  | name           // the source or the deleted file, by a path that may be another file's
   | source_folder  // one that the destination isn't in
   | destination
   | either
@@ -103,12 +103,16 @@ pub fn Sentences.have_source_first(self, move: Move) -> Bool {
     or @outcomes(roles, Pointing.nothing, next_pointing).has(:all)
 }
 
-pub data Deletion { deleted: Set<Size>, holders: Set<Size> }
+pub data Deletion { deleted: Set<Size>, names: Set<Size>, holders: Set<Size> }
 
 fn Deletion.roles(self, run: Run) -> List<Role> {
   var roles = List.filled(run.words.size, Role.other)
   for span in run.spans_of(@holders) {
     for position in span.first..=span.last { roles[position] = :holder }
+  }
+
+  for span in run.spans_of(@names) {
+    for position in span.first..=span.last { roles[position] = :name }
   }
 
   for span in run.spans_of(@deleted) { roles[span.first] = :deleted }
@@ -133,21 +137,52 @@ table next_reach(reach: Reach, role: Role, sense: Sense) -> Reach {
   :after_file or :after_comma | _        | _                => :over
 }
 
-// A verb that no file follows reaches as if it stood at the start.
-data Coverage { of_last_verb: Reach = :over, of_start: Reach = :waiting }
+// Whether the deleted file's whole path spells a short one out, as in "a.jpg (card/a.jpg)", or
+// stands apart from it, as in "a.jpg, a copy of library/a.jpg". Then the short one is another file.
+type Spelling = open | after_name | spelled_out | apart
 
-fn next_coverage(coverage: Coverage, role: Role, sense: Sense) -> Coverage {
+table next_spelling(spelling: Spelling, role: Role, sense: Sense) -> Spelling {
+  :spelled_out or :apart | _        | _                  => spelling
+  :after_name            | :deleted | _                  => :spelled_out
+  :open                  | :deleted | _                  => :apart
+  _                      | :name    | _                  => :after_name
+  _                      | _        | :nothing or :aside => spelling
+  _                      | _        | _                  => :open
+}
+
+// A verb that no file follows reaches as if it stood at the start.
+data Coverage {
+  counts_names: Bool,
+  spelling: Spelling = :open,
+  of_last_verb: Reach = :over,
+  of_start: Reach = :waiting,
+}
+
+fn next_coverage(coverage: Coverage, given: Role, sense: Sense) -> Coverage {
+  var role = given
+  if role is :name {
+    role = if coverage.counts_names { :deleted } else { :other }
+  }
+
   var of_last_verb = next_reach(coverage.of_last_verb, role, sense)
   if sense is :deleting and of_last_verb is not :covered { of_last_verb = :waiting }
-  Coverage { of_last_verb, of_start: next_reach(coverage.of_start, role, sense) }
+  Coverage {
+    ..coverage,
+    spelling: next_spelling(coverage.spelling, given, sense),
+    of_last_verb,
+    of_start: next_reach(coverage.of_start, role, sense),
+  }
 }
 
 // Whether a verb of deleting covers the file.
 pub fn Sentences.cover(self, deletion: Deletion) -> Bool {
   roles = Map.of_pairs(@runs.map((key, run) => (key, deletion.roles(run))))
-  @outcomes(roles, Coverage {}, next_coverage).any(end => {
-    (end.of_last_verb, end.of_start) is (:covered, _) | (:waiting, :covered)
-  })
+  [false, true].any(
+    counts_names => @outcomes(roles, Coverage { counts_names }, next_coverage).any(end => {
+      (end.of_last_verb, end.of_start) is (:covered, _) | (:waiting, :covered)
+        and not (counts_names and end.spelling is :apart)
+    })
+  )
 }
 
 // The states that a rule may be in at the end of a sentence.

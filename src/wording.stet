@@ -39,7 +39,8 @@ pub table Sense {
   nothing    // a space or a quote
   comma      // or "and"
   pointer    // an arrow, or "to"
-  plain      // any other word or mark, a number or a date
+  aside      // any other mark, or "at" or "in"
+  plain      // any other word, a number or a date
   extension  // such as .xmp, which is only a file with something before it
   deleting   // a verb
   folder     // a path that ends with a plain word
@@ -289,6 +290,7 @@ fn has_letter(text: Str) -> Bool {
 fn sense_of_word(written: Str) -> Sense {
   word = written.lower_ascii()
   if word == "and" { return :comma }
+  if word[..] is "at" | "in" { return :aside }
   if word[..] is "to" | "into" { return :pointer }
   if word_cues.get(word)?.has(:announces(:delete)) == true { return :deleting }
   (stem, some(extension)) = word.cut_last('.') else return :plain
@@ -305,8 +307,9 @@ fn sense_of_word(written: Str) -> Sense {
 fn sense_of_mark(text: Str, has_punctuation: Bool) -> Sense {
   if text.starts_with(">") or text.starts_with("=>") { return :pointer }
   if text.starts_with(",") { return :comma }
-  if has_punctuation { return :plain }
-  if text[0].is_space() or text[0] is '\'' | '"' | '`' { :nothing } else { :plain }
+  if text.starts_with("=") { return :plain }  // It says "is the same as".
+  if has_punctuation { return :aside }
+  if text[0].is_space() or text[0] is '\'' | '"' | '`' { :nothing } else { :aside }
 }
 
 pub fn Wording.literal(literal: Str) -> Wording {
