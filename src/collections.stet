@@ -30,7 +30,7 @@ fn Walker.collect(edit self, collector: Collector, call: Invocation) -> Value {
       if arguments.more is none { return @listing_of_tuples(call, parts) }
       @listing(call, @make_sequence(call.site, "row", Value.any_of(parts)))
     }
-    :map => @listing(call, @call_with_items(call))
+    :map => @texts_in_order(call) else @listing(call, @call_with_items(call))
     :filter => {
       _ = @call_with_items(call)
       @listing(call, @items_of(arguments.at(1)))
@@ -68,6 +68,15 @@ fn Walker.collect(edit self, collector: Collector, call: Invocation) -> Value {
 fn Walker.listing(edit self, call: Invocation, items: Value) -> Value {
   @use_keywords(call, items)
   @make_sequence(call.site, call.name, items)
+}
+
+// map(str, pieces) keeps their positions, so that a message that's joined from them has an order.
+fn Walker.texts_in_order(edit self, call: Invocation) -> Value? {
+  [function, source] = call.arguments.all() else return none
+  if not call.arguments.is_exact() or function.only() != :library("builtins.str") { return none }
+  items = try @exact_items(source)
+  if not items.all(item => item.atoms.all(is_data)) { return none }
+  @make_container(call.site, "texts", Container.tuple(items.map(item => item.with_atom(:ordinary))))
 }
 
 fn Walker.listing_of_tuples(edit self, call: Invocation, parts: [Value]) -> Value {

@@ -9,6 +9,7 @@ table Printing | python: Str {
   arguments    | "print($PIECES)"
   unspaced     | "print($PIECES, sep='')"
   joined       | "print(''.join([$PIECES]))"
+  mapped       | "print(' '.join(map(str, [$PIECES])))"
   braces       | "print('$BRACES'.format($FIELDS))"
   percent      | "print('$PERCENT' % ($FIELDS))"
   logged       | "logging.warning('$PERCENT' if maybe else '$PERCENT!', $FIELDS)"
