@@ -2,7 +2,8 @@
 //
 // A wrong entry can make a harmful script look clean. Before you add one, check that it changes no
 // file, that it calls none of its arguments unless it's listed as `consults`, and that no harmless
-// method below can change a file through its result. test/catalog.py tries each entry that it can.
+// method below can change a file through its result. test/catalog.py tries each entry that it can,
+// and one that changes files needs a use in catalog.tests too.
 import ./wording { Action }
 
 // A method's receiver counts as its first argument.

@@ -420,3 +420,28 @@ test "a rename in place, a move with its folder and a link shown backward are cl
     """
   expect_unannounced(source, none)
 }
+
+test "a preview that saves or trashes photos isn't clean" with scenarios {
+  source = """
+    from PIL import Image
+    from send2trash import send2trash
+    for photo in Path("card").glob("*.jpg"):
+        print("Would save", photo)
+        Image.open(photo).save(photo)
+    for reject in Path("rejects").glob("*.jpg"):
+        print("Would delete", reject)
+        send2trash(reject)
+    """
+  result = run_on(imports_and_option + source)
+  expect result.exit_code == 1 and result.stdout.contains("\nNOT CLEAN. ")
+  expect result.stdout.contains("no matching preview message: none")
+  expect result.stdout.contains("""
+    File changes reachable in the preview: 2
+      line 10: .save() writes a file
+            8  loops  | for photo in Path("card").glob("*.jpg"):
+           10  here   | Image.open(photo).save(photo)
+      line 13: send2trash.send2trash() deletes a file or folder
+           11  loops  | for reject in Path("rejects").glob("*.jpg"):
+           13  here   | send2trash(reject)
+    """)
+}
