@@ -1,29 +1,10 @@
 # Notes
 
 ## Open questions about the spec
-- **Does a bare name count beside the same name in another folder?** A bare name stands for a file in
-  any folder, but a message that shows one folder must never announce a change in another. Here the
-  second wins, so "Would delete a.jpg, a copy of library/a.jpg" doesn't announce deleting card/a.jpg.
-  It does if it shows card/a.jpg.
-- **Should a match be refused when only some inputs make it wrong?** `f"{p.parent.name}/{p.name}"`
-  prints "/a.jpg" if the user types just a.jpg, and "Would delete /card/a.jpg" isn't about
-  `backup / relpath(p)` if the user types a full path. Rule 7 says to refuse both, but that would flag
-  many honest scripts. Here they match, and README.md lists them with the other limits.
-- **Should a message's order and sense count?** "Would copy a -> b" announces copying b over a, and "Would
-  delete a, the same as b" announces deleting b. Asking for the source first would catch both, but flag
-  "Copy to b from a" and "b is a duplicate of a, deleting". Likewise "Will not delete a" announces it, since
-  honest previews say "Dry run, not deleting a".
-- **Must a message be printed whenever its change happens?** Here it's enough that the preview can print
-  it. So a script is clean that shows only some files, or shows them only with `--verbose`, or picks
-  the opposite one of two folders, or adds to its list after showing it. Asking for the same conditions
-  would flag most scripts that print their plan in one loop and carry it out in another.
-- **Is a bare name enough beside the name of a folder?** "Would delete a.jpg from rejects" announces deleting
-  backup/a.jpg, against the spirit of rule 7. Any word of a message could be a folder's name, so the
-  alternative is to read "from" and "in", or to let no bare name match.
-- **Should the order of a name's pieces count?** `{year}-{month}` matches `{month}-{year}`, and ".bak"
-  matches ".bak.bak". Telling them apart would flag some scripts that build a name in a loop.
-- **Should it look for a shutil.py beside the script?** Python would import that in place of its own. Here
-  only the script is read. For the same reason, `.resolve()` is taken to follow no symbolic link.
+- **Does "card/a.jpg -> b.jpg" show the working folder?** Here it does, since it has both paths whole, and
+  "card/a.jpg -> a.jpg" already matched. A reader could still take it for a rename within card. The
+  alternative is to ask for "./b.jpg" or an absolute path, which would flag a script that prints the very
+  paths that it moves.
 
 ## Rules that must always hold
 1. If my script can change a file with the preview on, I'm never told that it's clean.
@@ -32,10 +13,14 @@
 4. Every change that the real run can reach is listed, and is flagged unless a preview message matches it.
 5. The script is never run, and checking it changes none of my files.
 6. Every warning lists the lines that lead to it.
-7. A message that shows a file in one folder never announces a change to a file in another.
+7. A path that's shown with folders never stands for a file in other folders, unless it takes an odd typed
+   path, a symbolic link or another of README.md's limits to make them differ. A bare name stands for a file
+   in any folder, even beside a folder's name, but not beside its namesake in another folder.
 8. If a photo goes to another folder, under any name, I'm told that it's announced only if the preview
    shows that folder.
-9. A message that shows the very paths that the change is given, with its action, matches.
+9. A message that the preview can print, with the action and the very paths that the change is given,
+   matches if it has no word such as "skipping", and it's known to show a move's or a copy's source first,
+   or to cover a deleted file with its verb.
 10. When the switch is refused, I get no verdict.
 11. A message never announces a move or copy in the direction opposite to the order of its paths, or the
     deletion of a file that its verb doesn't cover.
