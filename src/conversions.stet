@@ -97,7 +97,7 @@ fn Walker.text_of(
 }
 
 // The repr of a dataclass or a named tuple. The fields' names are left out, since `copy=False`
-// announces no copy.
+// announces no copy. Their equals signs stay, so that the fields don't read as a list.
 fn Walker.listed_fields(edit self, id: ObjectId, site: ExpressionId, nesting: Int) -> Value? {
   class = copy @classes[@class_of(:instance(id))]
   fields = try class.fields

@@ -93,7 +93,7 @@ fn Files.in_other_folders(self, old: PathSet, new: PathSet) -> Set<FilePath> {
 
   // With several folders, it isn't known which goes with which. It's taken for a rename in place if
   // some name changes, and the folders were found in the same order, as they aren't in a swap.
-  // Giving very many paths new names merges their folders, so they may be either.
+  // Very many paths have their folders merged when they're renamed, so that form counts too.
   siblings = old.pairs(new, (path, other) => path.parent().joined(other.name()))
   merged = folders_of(absolute_paths(siblings, @working_folders))
   found = Set.of(new_folders.values()).keys()
