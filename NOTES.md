@@ -1,10 +1,12 @@
 # Notes
 
 ## Open questions about the spec
-- **Does "card/a.jpg -> b.jpg" show the working folder?** Here it does, since it has both paths whole, and
-  "card/a.jpg -> a.jpg" already matched. A reader could still take it for a rename within card. The
-  alternative is to ask for "./b.jpg" or an absolute path, which would flag a script that prints the very
-  paths that it moves.
+- **Is a `raise` that nothing catches ignored, even if only the preview reaches it?** Here it is, since
+  that preview ends with a traceback. `raise SystemExit` is an exit. The alternative is to warn of both.
+- **Is `say(f"{photo.stat()}")` a message's own statement?** Here only the `print` or the logging call is,
+  with its arguments. So a caught error in the arguments of a helper can skip the message.
+- **Do the clock and my answers count as the same in both runs?** Here they do, if they're asked for at
+  the same place, or no script that deletes old files could be clean. A random number doesn't.
 
 ## Rules that must always hold
 1. If my script can change a file with the preview on, I'm never told that it's clean.
@@ -24,6 +26,10 @@
 10. When the switch is refused, I get no verdict.
 11. A message never announces a move or copy in the direction opposite to the order of its paths, or the
     deletion of a file that its verb doesn't cover.
+12. If the real run can change a file while the preview skips every matching message for it, I'm never told
+    that it's clean, short of README.md's limits.
+13. Every real change is announced, or has no matching message, or may be left out. It's listed in the
+    section that says which, and never in both.
 
 ## Other rules
 - Renaming, moving, copying, deleting, linking, making a folder, opening a file to write, and setting
@@ -79,3 +85,9 @@
 - A script with too many chains of calls to follow, or whose calls nest deeper than Python allows,
   gets an error and no verdict. The limit counts steps, so it's the same on every machine. Reaching it
   usually takes about half a minute, but can take longer.
+- A line that has no matching message by one chain of calls, and may be left out by another, is listed
+  only as having no matching message.
+- An option is the quiet one if `--quiet` or `-q` is among its names, whatever the others are.
+- A failed import is a library's error. So is a failed lookup, as in `dates[name]`, if an `except` names
+  `KeyError`, `IndexError` or `LookupError`.
+- If the conditions are too involved to compare, a change that has a matching message may be left out.
