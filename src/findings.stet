@@ -36,6 +36,9 @@ pub fn keep_shared(edit route: Route, other: Route) {
   route = kept
 }
 
+// Where a message is printed, by one chain of calls.
+pub data Printing { line: Size, route: Route }
+
 // There's one of these for each chain of calls that reaches the line.
 pub data Change {
   line: Size,
@@ -45,7 +48,11 @@ pub data Change {
   is_into_folder: Bool = false,  // whether the destination is a folder, and not the file's new path
   working_folder: PathSet = PathSet.of(FilePath.of(:start)),
   route: Route,
+  skipped: Printing? = none,  // a matching message, if it can happen without any of them
 }
+
+// The report has one entry for all the chains of calls that reach a change.
+fn Change.is_same_entry(self, other: Change) -> Bool { @line == other.line and @call == other.call }
 
 fn Change.affected(self) -> Files {
   Files(@files, @working_folder, @action, @call.trim_suffix("()"), @is_into_folder)
@@ -134,6 +141,26 @@ pub fn Findings.unannounced(self) -> List<Change> {
   @real.changes.filter(change => not is_announced(change, @preview.messages))
 }
 
+// The changes that have a matching message, which the preview may not print.
+pub fn Findings.left_out(self, unannounced: [Change]) -> List<Change> {
+  // **Each is in one of the two sections,**
+  claim every change in @real.changes {
+    change.skipped is none
+      or result.has(change)
+      or any other in unannounced { other.line == change.line and other.call == change.call }
+  }
+
+  // **and none is in both.**
+  claim every change in result {
+    change.skipped is not none
+      and every other in unannounced { other.line != change.line or other.call != change.call }
+  }
+
+  @real.changes.filter(change => {
+    change.skipped is not none and not unannounced.any(other => other.is_same_entry(change))
+  })
+}
+
 pub fn Findings.verdict(self) -> Verdict {
   // **A preview that can change a file is never called harmless,**
   claim (result is :changes_files) == (@preview.changes.size > 0)
@@ -144,10 +171,13 @@ pub fn Findings.verdict(self) -> Verdict {
   // A script is clean just when there's nothing to warn about.
   claim (result is :clean)
     == (@preview.changes.size + @preview.unrecognized.size + @real.unrecognized.size == 0
-      and every change in @real.changes { is_announced(change, @preview.messages) })
+      and every change in @real.changes {
+        is_announced(change, @preview.messages) and change.skipped is none
+      })
 
   if not @preview.changes.is_empty() { return :changes_files }
   if not @preview.unrecognized.is_empty() { return :unknown }
+  if @real.changes.any(change => change.skipped is not none) { return :incomplete }
   if not @real.changes.all(change => is_announced(change, @preview.messages)) { return :incomplete }
   if not @real.unrecognized.is_empty() { return :maybe_incomplete }
   :clean

@@ -47,3 +47,13 @@ test "a line that two ways pass through in different calls isn't shared" {
   keep_shared(edit route, [condition, call])
   expect route == [Waypoint { line: 2, reason: :decided(false) }, call]
 }
+
+test "a change whose message may be skipped is listed, unless its line already is" {
+  var findings = renaming_after(["rename a to b"])
+  findings.real.changes[0].skipped = Printing { line: 3, route: [] }
+  findings.real.unrecognized.push(mystery())
+  expect findings.verdict() == :incomplete
+  expect findings.left_out(findings.unannounced()) == findings.real.changes
+  findings.real.changes.push(rename("c", "d"))
+  expect findings.left_out(findings.unannounced()).is_empty()
+}

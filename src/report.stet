@@ -1,12 +1,13 @@
 // The text that the user reads.
 import printf
-import ./findings { Change, Findings, Reason, Route, Unrecognized }
+import ./findings { Change, Findings, Printing, Reason, Route, Unrecognized }
 import ./switch { Switch }
 
-data Item { line: Size, title: Text, route: Route }
+data Item { line: Size, title: Text, route: Route, skipped: Printing? = none }
 
 fn change_item(change: Change) -> Item {
-  Item { line: change.line, title: "{change.call} {change.action.title}", route: change.route }
+  title = "{change.call} {change.action.title}"
+  Item { line: change.line, title, route: change.route, skipped: change.skipped }
 }
 
 fn unrecognized_item(found: Unrecognized) -> Item {
@@ -35,9 +36,8 @@ type Report { source: [Text], text: Text = "" }
 // A script could otherwise hide a warning with a terminal's escape codes.
 fn Report.add_line(edit self, line: Str) { @text.add("{printf.replace_control_chars(line)}\n") }
 
-fn Report.add_route(edit self, item: Item) {
-  rows =
-    item.route.map(waypoint => (waypoint.line, describe(waypoint.reason))) + [(item.line, "here")]
+fn Report.add_route(edit self, route: Route, end: Size) {
+  rows = route.map(waypoint => (waypoint.line, describe(waypoint.reason))) + [(end, "here")]
   width = rows.map(((_, note)) => note.char_count()).max() else 0
   for (line, note) in rows {
     code = @source[line - 1].trim().replace("\t", " ")
@@ -57,11 +57,16 @@ fn Report.add_section(edit self, heading: Str, items: [Item], is_warning: Bool) 
   for (line, title), group in groups {
     @add_line("  line {line}: {title}")
     if not is_warning { continue }
-    @add_route(group[0])
+    @add_route(group[0].route, line)
     if group.size > 1 {
       @add_line(
         "    It's also reached by {(group.size - 1).with_noun("other chain", "other chains")} of calls."
       )
+    }
+
+    if group[0].skipped is some(message) {
+      @add_line("    It can happen without this message:")
+      @add_route(message.route, message.line)
     }
   }
 }
@@ -85,11 +90,17 @@ pub fn render(name: Str, source: [Text], switch: Switch, findings: Findings) -> 
     true,
   )
   report.add_section("File changes reachable in the real run", real.changes.map(change_item), false)
+  unannounced = findings.unannounced()
   report.add_section(
     "Real changes with no matching preview message",
-    findings.unannounced().map(change_item),
+    unannounced.map(change_item),
     true,
   )
+  left_out = findings.left_out(unannounced).map(change_item)
+  if not left_out.is_empty() {
+    report.add_section("Real changes that the preview may leave out", left_out, true)
+  }
+
   report.add_section(
     "Unrecognized calls in the real run only",
     only_real.map(unrecognized_item),
