@@ -7,6 +7,8 @@ pub type Question = Size  // the caller's own number for it
 pub const no: Condition = 0
 pub const yes: Condition = 1
 
+pub fn known(truth: Bool) -> Condition { if truth { yes } else { no } }
+
 pub data TooTangled {}
 
 data Fork { question: Question, if_true: Condition, if_false: Condition }
@@ -14,7 +16,7 @@ data Fork { question: Question, if_true: Condition, if_false: Condition }
 pub type Logic {
   pub effort_left: Int,
   forks: Set<Fork> = Set(),  // a condition is a position here, plus two
-  known: Map<(Condition, Condition, Condition), Condition> = Map(),
+  chosen: Map<(Condition, Condition, Condition), Condition> = Map(),
   order: List<Question> = [],  // a diagram asks the last of these first
   ranks: Map<Question, Int> = Map(),
   neighbor: Question? = none,  // the newest question that's been asked again since one was added
@@ -81,7 +83,7 @@ pub fn Logic.choose(edit self, test: Condition, then: Condition, other: Conditio
   if test == yes or then == other { return then }
   if test == no { return other }
   if then == yes and other == no { return test }
-  if @known.get((test, then, other)) is some(known) { return known }
+  if @chosen.get((test, then, other)) is some(found) { return found }
   @spend(1)
   question = @first_question([test, then, other])
   tests = @answered(test, question)
@@ -89,7 +91,7 @@ pub fn Logic.choose(edit self, test: Condition, then: Condition, other: Conditio
   others = @answered(other, question)
   if_true = @choose(tests.0, thens.0, others.0)
   chosen = @fork(question, if_true, @choose(tests.1, thens.1, others.1))
-  @known[(test, then, other)] = chosen
+  @chosen[(test, then, other)] = chosen
   chosen
 }
 
@@ -128,7 +130,7 @@ fn Logic.forget(
   max_depth 4096
 
   fork = @fork_of(condition) else return condition
-  if done.get(condition) is some(known) { return known }
+  if done.get(condition) is some(found) { return found }
   @spend(1)
   if_true = @forget(questions, fork.if_true, edit done)
   if_false = @forget(questions, fork.if_false, edit done)
