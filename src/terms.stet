@@ -1,5 +1,8 @@
 // Values, each named by how it was worked out. Equal terms are the same value, wherever they're
 // written and in whichever run, so a test of one goes the same way as a test of the other.
+part lists
+part facts
+
 import ./logic { Condition, Logic, no, yes }
 
 pub type Term = Size
@@ -21,18 +24,37 @@ pub type Form =
   | truth(Condition)
   | choice(List<Arm>)  // just one of their conditions holds
   | made(Kind, operation: Text, inputs: List<Term>)
+  | object(Object)
+  | shared(Term, holders: List<Object>)  // it may be one of these, or hold one, or be held by one
+  | row(List<Term>)                      // a list, or texts that are added together
+  | spread(Term)                         // all of a list, as a part of a row
+  | gathered(Gathering)
+  | subset(Term, key: Term, is_whole: Bool)  // the key says which items it has, and in what order
+  | turn(listing: Term, depth: Int)  // any item of a list whose items aren't known
+  | selector(row: Term, index: Int, depth: Int)  // whether the item is from this part of the row
+  | search(Search)
 
 pub type Terms {
   pub logic: Logic,
   forms: Set<Form> = Set(),  // a term is a position here, and so is the question of its truth
   tested: Map<(Test, Term, Term), Condition> = Map(),
+  drawn: Map<(Term, List<Term>), Draw> = Map(),
+  ruled_out: Map<Condition, Bool> = Map(),
+  pub readonly changeable: Set<Term> = Set(),  // those with an object in them
 }
 
 pub fn Terms.new(effort: Int) -> Terms { Terms { logic: Logic(effort) } }
 
 pub fn Terms.add(edit self, form: Form) -> Term {
+  if @forms.position(form) is some(known) { return known }
+  term = @forms.size
+  if form is :object(_) | :shared(_, _)
+      or (form is not :turn(_, _) and form.inner().any(inner => @changeable.has(inner))) {
+    @changeable.add(term)
+  }
+
   @forms.add(form)
-  @forms.position(form) else panic("it was just added")
+  term
 }
 
 pub fn Terms.form(self, term: Term) -> read Form { @forms.key_at(term) }
@@ -73,6 +95,10 @@ pub fn Terms.choose(edit self, test: Condition, then: Term, other: Term) -> Term
 pub fn Terms.merge(edit self, first: Arm, second: Arm) -> Term {
   if first.value == second.value or second.condition == no { return first.value }
   if first.condition == no { return second.value }
+  @merge_rows(first, second) else @merge_whole(first, second)
+}
+
+fn Terms.merge_whole(edit self, first: Arm, second: Arm) -> Term {
   merged = @choose(@logic.tell_apart(first.condition, second.condition), first.value, second.value)
   [one, other] = @arms(merged) else return merged
   reached = @logic.either(first.condition, second.condition)
@@ -152,7 +178,7 @@ fn Terms.test_one(edit self, test: Test, left: Term, right: Term) -> Condition {
   if numbers.1 == 0 and @measured(left) is some(list) { return @is_false(list) }
   match (copy @form(left), copy @form(right)) {
     (:truth(a), :truth(b)) => @logic.choose(a, b, @logic.negated(b))
-    (:truth(_) | :made(:spelled, _, _), :nothing) => no
+    (:truth(_) | :made(:spelled, _, _) | :row(_) | :gathered(_), :nothing) => no
     (_, :nothing) => {
       (is_true, is_none) = (@truth(left), @ask(Test.equal.name, [left, right]))
       @logic.but_not(is_none, is_true)
@@ -175,6 +201,17 @@ fn Terms.truth_of_one(edit self, term: Term) -> Condition {
     :truth(condition) => condition
     :made(_, "builtins.len", [list]) => @truth(list)
     :made(_, "f", parts) if parts.any(part => @form(part) is :text(text) and text != "") => yes
+    :spread(list) | :subset(list, _, true) => @truth(list)
+    :row(parts) => {
+      if parts.any(part => @form(part) is not :spread(_)) { return yes }
+      var any = no
+      for has_items in parts.map(part => @truth(part)) { any = @logic.either(any, has_items) }
+      any
+    }
+    :gathered(all) => {
+      adds = @truth(all.added)
+      @search(Search { turns: all.turns, condition: @logic.both(all.condition, adds) })
+    }
     else => @logic.ask(term)
   }
 }
