@@ -5,13 +5,24 @@ fn Walker.evaluate(edit self, site: ExpressionId) -> Value {
   max_depth 4096
 
   if not @state.is_reachable { return Value.impossible() }
+  value = @work_out(site)
+  edit known = @notes.atoms.get_or_insert(@spot(site), value.atoms)
+  if known != value.atoms {
+    added = value.atoms.filter(atom => not known.has(atom))
+    known.edit_value(atoms => atoms.extend(added))
+  }
+
+  value
+}
+
+fn Walker.work_out(edit self, site: ExpressionId) -> Value {
   match @script.expression(site).form {
     :nothing => Value.of(:nothing)
     :bool(truth) =>
       Value.of(:bool(if @switch.control == :constant(site) { @is_switch_set } else { truth }))
     :whole(number) => whole(number)
     :text(text) => Value.literal(text)
-    :plain => Value.ordinary(Wording.blank().read_as(:plain))
+    :plain(_) => Value.ordinary(Wording.blank().read_as(:plain))
     :opaque => Value.of(:unknown)
     :variable(name) => @load_variable(name)
     :named(name, inner) => {

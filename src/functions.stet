@@ -3,7 +3,7 @@
 part of walk
 
 // One call of a function, or one run of a class's body.
-data Frame { scope: ScopeId, outer: ObjectId, caller: Spot }
+pub data Frame { scope: ScopeId, outer: ObjectId, caller: Spot }
 
 fn Walker.frame_of(self, id: ObjectId) -> Frame {
   match @origins.key_at(id) {
@@ -72,8 +72,8 @@ data Recursion { parameters: List<Value>, result: Value = Value.impossible() }
 // The first recursive call in a chain is followed like any other, so that a warning's lines show
 // it. After that, this returns the call of the same function that's already under way, if there is
 // one.
-fn Walker.enclosing_call(self, closure: Closure) -> ObjectId? {
-  var nearest = Map<(ScopeId, ObjectId), ObjectId>(), has_recurred = false, id = @frame
+fn Walker.enclosing_call(self, caller: ObjectId, closure: Closure) -> ObjectId? {
+  var nearest = Map<(ScopeId, ObjectId), ObjectId>(), has_recurred = false, id = caller
   while id != top_frame {
     frame = @frame_of(id)
     if nearest.get_or_insert((frame.scope, frame.outer), id) != id { has_recurred = true }
@@ -90,7 +90,7 @@ fn Walker.call_function(
   site: ExpressionId,
 ) -> Value {
   parameters = @bind(closure, arguments, site)
-  if @enclosing_call(closure) is some(id) { return @recur(id, parameters) }
+  if @enclosing_call(@frame, closure) is some(id) { return @recur(id, parameters) }
 
   id = @object_id(:frame(Frame { scope: closure.scope, outer: closure.outer, caller: @spot(site) }))
   is_generator = @script.scopes[closure.scope].kind is :generator

@@ -5,7 +5,8 @@ part of walk
 // first argument.
 data Invocation { name: Text, arguments: Arguments, site: ExpressionId }
 
-fn Invocation.title(self) -> Text { "{@name.trim_prefix("builtins.")}()" }
+fn title_of(call: Str) -> Text { "{call.trim_prefix("builtins.")}()" }
+fn Invocation.title(self) -> Text { title_of(@name) }
 
 fn Walker.call_library(edit self, name: Str, arguments: Arguments, site: ExpressionId) -> Value {
   invocation = Invocation { name, arguments, site }

@@ -86,7 +86,8 @@ pub fn Terms.search(edit self, search: Search) -> Condition {
 pub fn Terms.draw(edit self, list: Term, busy: List<Term>) -> Draw {
   max_depth 500
 
-  if @drawn.get((list, copy busy)) is some(known) { return known }
+  asked = (list, copy busy[..])
+  if @drawn.get(asked) is some(known) { return known }
   @logic.spend(1)
   drawn: Draw = match copy @form(list) {
     :row(parts) => @draw_from_row(list, parts, busy)
@@ -112,7 +113,7 @@ pub fn Terms.draw(edit self, list: Term, busy: List<Term>) -> Draw {
     }
   }
 
-  @drawn[(list, busy)] = drawn
+  @drawn[asked] = drawn
   drawn
 }
 

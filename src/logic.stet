@@ -7,7 +7,9 @@ pub type Question = Size  // the caller's own number for it
 pub const no: Condition = 0
 pub const yes: Condition = 1
 
-pub fn known(truth: Bool) -> Condition { if truth { yes } else { no } }
+pub fn known(truth: Bool) -> Condition {
+  if truth { yes } else { no }
+}
 
 pub data TooTangled {}
 

@@ -45,7 +45,7 @@ fn Walker.note_printed(edit self, texts: [Value], call: Invocation) {
   var pieces = texts.flat_map(text => [@piece(text), between])
   if call.arguments.more is none { _ = pieces.pop() }
   pieces.push(@printed_gap(call.arguments.keyword("end")))
-  @notes.printed.get_or_insert(@spot(call.site), Wording.blank()).quote(Wording.spliced(pieces))
+  @note_message(call.site, Wording.spliced(pieces))
 }
 
 fn Walker.log(edit self, call: Invocation) {
@@ -63,5 +63,11 @@ fn Walker.log(edit self, call: Invocation) {
     @quote_filled(edit wording, template, :percent, fillings, call.site)
   }
 
-  @notes.printed.get_or_insert(@spot(call.site), Wording.blank()).quote(wording)
+  @note_message(call.site, wording)
+}
+
+fn Walker.note_message(edit self, site: ExpressionId, wording: Wording) {
+  @notes.printed.get_or_insert(@spot(site), Wording.blank()).quote(wording)
+  edit route = @notes.message_routes.get_or_insert(@spot(site), @state.route)
+  findings.keep_shared(edit route, @state.route)
 }

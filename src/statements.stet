@@ -12,6 +12,7 @@ fn Walker.execute(edit self, id: StatementId) {
   max_depth 3000
 
   @spend_effort()
+  @notes.executed.add((@frame, id))
   match @script.statements[id].step {
     :evaluate(expression) => _ = @evaluate(expression)
     :assign(targets, expression) => {

@@ -54,14 +54,15 @@ class Names:
 class Reader:
     def __init__(self):
         self.expressions, self.statements, self.scopes = [], [], []
-        self.discarded = set()
+        self.discarded, self.built = set(), {}
         self.names = None
         self.line = 1
 
     def script(self, tree, lines):
         top = self.scope(Names(None, ScopeKind.top, ""), "", [], lambda: self.block(tree.body))
         known = {*dir(builtins), "exit", "quit", "help", "copyright", "credits", "license"}
-        return Script(lines, self.expressions, self.statements, self.scopes, top, known, self.discarded)
+        return Script(lines, self.expressions, self.statements, self.scopes, top, known, self.discarded,
+                      self.built)
 
     def add(self, form):
         self.expressions.append(Expression(self.line, form))
@@ -94,7 +95,7 @@ class Reader:
         return self.step(Step.evaluate(self.add(Form.unsupported(what))))
 
     def sometimes(self, block):
-        return self.step(Step.branch(self.add(Form.plain), block, []))
+        return self.step(Step.branch(self.add(Form.plain("__debug__")), block, []))
 
     # Names and scopes
 
@@ -184,7 +185,7 @@ class Reader:
             return self.add(Form.text(value))
         if isinstance(value, bytes) and value.isascii():
             return self.add(Form.operation("f", [self.add(Form.text(value.decode()))]))  # It may be a path.
-        return self.add(Form.plain)
+        return self.add(Form.plain(hex(value) if isinstance(value, int) else ascii(value)))
 
     def Name(self, node):
         return self.variable(node.id, is_bound=not isinstance(node.ctx, ast.Load))
@@ -246,7 +247,7 @@ class Reader:
             right, next_left = self.value(comparator), None
             if comparator is not node.comparators[-1]:
                 right, next_left = self.kept(right)
-            kind = COMPARISONS.get(NEGATED.get(type(op), type(op)), Comparison.ordered)
+            kind = COMPARISONS.get(NEGATED.get(type(op), type(op)), Comparison.ordered(type(op).__name__))
             test = self.add(Form.comparison(kind, left, right))
             tests.append(self.add(Form.negation(test)) if type(op) in NEGATED else test)
             left = next_left
@@ -300,10 +301,15 @@ class Reader:
         scope = self.scope(names, "a comprehension", parameters, lambda: loop(0))
         return self.call(self.add(Form.function(scope)), self.value(generators[0].iter))
 
-    def ListComp(self, node):
+    def GeneratorExp(self, node):
         return self.comprehension(node.generators, lambda: self.value(node.elt))
 
-    SetComp = GeneratorExp = ListComp
+    def ListComp(self, node):
+        made = self.GeneratorExp(node)
+        self.built[made] = "list" if isinstance(node, ast.ListComp) else "set"
+        return made
+
+    SetComp = ListComp
 
     def DictComp(self, node):
         pairs = self.comprehension(
@@ -434,7 +440,9 @@ class Reader:
             if handler.type and has_effects(handler.type):
                 doubts = self.unsupported("a call in an except clause")
             caught = self.assign(handler.name, self.add(Form.opaque)) if handler.name else []
-            handlers.append(Handler(handler.lineno, caught + self.block(handler.body)))
+            listed = getattr(handler.type, "elts", [handler.type or ast.Name("BaseException")])
+            types = [encodable(ast.unparse(each)) for each in listed]
+            handlers.append(Handler(handler.lineno, types, caught + self.block(handler.body)))
         if handlers:
             body = self.step(Step.attempt(body, handlers, self.block(node.orelse)))
         if node.finalbody:
@@ -472,7 +480,8 @@ class Reader:
                 return self.add(Form.last_of([*captures, self.add(Form.bool(True))]))
         names = [getattr(part, "name", None) or getattr(part, "rest", None) for part in ast.walk(node)]
         captures = [self.named(name, self.add(Form.opaque)) for name in names if name]
-        return self.add(Form.last_of([*captures, self.add(Form.plain)]))
+        test = Form.comparison(Comparison.inside, subject, self.add(Form.plain(ascii(ast.dump(node)))))
+        return self.add(Form.last_of([*captures, self.add(test)]))
 
     def define(self, node, value):
         line = self.line

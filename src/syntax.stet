@@ -14,8 +14,9 @@ pub data Script {
   statements: List<Statement>,
   scopes: List<Scope>,
   top: ScopeId,
-  builtins: Set<Text>,           // the names that Python defines for every script
-  discarded: Set<ExpressionId>,  // the calls and generator expressions whose results aren't used
+  builtins: Set<Text>,             // the names that Python defines for every script
+  discarded: Set<ExpressionId>,    // the calls and generator expressions whose results aren't used
+  built: Map<ExpressionId, Text>,  // the comprehensions that run at once, and their types' names
 }
 
 pub data Expression { line: Size, form: Form }
@@ -25,8 +26,8 @@ pub type Form =
   | bool(Bool)
   | whole(Int)
   | text(Text)
-  | plain   // any other constant
-  | opaque  // a value of which nothing is known, such as what a pattern captures
+  | plain(Text)  // any other constant, as Python would write it
+  | opaque       // a value of which nothing is known, such as what a pattern captures
   | variable(Text)
   | named(Text, ExpressionId)  // name := value
   | imported(Text)
@@ -52,7 +53,7 @@ pub type Form =
   | last_of(List<ExpressionId>)  // evaluates them all
   | unsupported(Text)
 
-pub type Comparison = equal | same | inside | ordered
+pub type Comparison = equal | same | inside | ordered(operator: Text)
 pub type Passing = by_position | by_keyword(Text) | spread | spread_keywords
 pub data Argument { passing: Passing, value: ExpressionId }
 pub data Entry { key: ExpressionId?, value: ExpressionId }  // `**other` has no key
@@ -74,7 +75,8 @@ pub type Step =
   | breaks
   | continues
 
-pub data Handler { line: Size, body: Block }
+// A bare `except` has the type BaseException.
+pub data Handler { line: Size, types: List<Text>, body: Block }
 
 // A comprehension is a generator that's called at once, and an async function counts as one too.
 pub type ScopeKind = top | function | generator | class_body

@@ -18,7 +18,7 @@ test "a call in a chain has its method's line" {
 test "a script is decoded as Python would" {
   script = Syntax.parse(concat(["# coding: latin-1\nx = '", [0xe9], "'"]))
   expect script.lines[1] == "x = 'é'"
-  expect Syntax.parse(`x = '\ud800'`).expressions.any(expression => expression.form is :plain)
+  expect Syntax.parse(`x = '\ud800'`).expressions.any(expression => expression.form is :plain(_))
 }
 
 test "a function knows which of its names are local, captured or global" {

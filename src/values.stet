@@ -182,7 +182,7 @@ pub fn compare(comparison: Comparison, left: Value, right: Value) -> Value {
 
       // A class's own __eq__ or __lt__ can return anything.
       is_custom = a is :instance(_) | :unknown or b is :instance(_) | :unknown
-      if is_custom and comparison is :equal | :ordered { result.include(Value.of(:unknown)) }
+      if is_custom and comparison is :equal | :ordered(_) { result.include(Value.of(:unknown)) }
     }
   }
 

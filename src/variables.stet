@@ -26,16 +26,16 @@ fn Walker.write(edit self, slot: Slot, value: Value) {
 fn is_set(atom: Atom) -> Bool { atom is not :unset }
 
 // Returns the call that a variable belongs to, or none if it's a local that only this call can see.
-fn Walker.owner_of(self, name: Str) -> ObjectId? {
+fn Walker.owner_of(self, user: ObjectId, name: Str) -> ObjectId? {
   if name.starts_with(".") { return none }  // syntax.py's own temporaries
-  var id = @frame
+  var id = user
   while id != top_frame {
     frame = @frame_of(id)
     scope = @script.scopes[frame.scope]
     is_class = scope.kind is :class_body
 
     // A method doesn't see its class's variables.
-    if id == @frame or not is_class {
+    if id == user or not is_class {
       if scope.globals.has(name) { break }
       if scope.locals.has(name) {
         return if is_class or scope.captured.has(name) { id } else { none }
@@ -49,8 +49,8 @@ fn Walker.owner_of(self, name: Str) -> ObjectId? {
 }
 
 fn Walker.load_variable(edit self, name: Str) -> Value {
-  owner =
-    @owner_of(name) else return (@state.locals.get(name) else Value.impossible()).filter(is_set)
+  owner = @owner_of(@frame, name)
+    else return (@state.locals.get(name) else Value.impossible()).filter(is_set)
   if owner == top_frame { return @load_global(name) }
   value = @read(Slot { owner, name })
 
@@ -75,7 +75,7 @@ fn Walker.load_global(edit self, name: Str) -> Value {
 
 fn Walker.store_variable(edit self, name: Str, value: Value) {
   if not @state.is_reachable { return }
-  if @owner_of(name) is some(owner) { return @write(Slot { owner, name }, value) }
+  if @owner_of(@frame, name) is some(owner) { return @write(Slot { owner, name }, value) }
   @state.locals[name] = value
   for edit watch in @watches {
     if watch.frame != @frame { continue }

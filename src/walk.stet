@@ -18,11 +18,12 @@ part locations
 part messages
 part logs
 part argparse
+part survey
 
 import ./arguments { Arguments }
 import ./catalog { Behavior, Collector, Locator, Method, Reflection }
 import ./file_path { FilePath }
-import ./findings { Change, Findings, Reason, Run, Unrecognized, Waypoint }
+import ./findings { Change, Findings, Printing, Reason, Route, Run, Unrecognized, Waypoint }
 import ./mentions { Message }
 import ./path_set { PathSet }
 import ./state { Count, Slot, State }
@@ -33,10 +34,10 @@ import ./values { Atom, Binding, Closure, ObjectId, Receiver, Value }
 import ./wording { Action, Piece, Wording }
 
 // The script's top level, whose attributes are the globals.
-const top_frame = 0
+pub const top_frame = 0
 
 // An expression, as reached by one chain of calls.
-data Spot { frame: ObjectId, site: ExpressionId }
+pub data Spot { frame: ObjectId, site: ExpressionId }
 
 // Where an object comes from. Its id is the position of this in the walker's list.
 type Origin =
@@ -55,6 +56,9 @@ data Notes {
   unrecognized: Map<(Spot, Text), Unrecognized> = Map(),
   missing_callees: Map<Spot, Unrecognized?> = Map(),
   printed: Map<Spot, Wording> = Map(),
+  message_routes: Map<Spot, Route> = Map(),
+  atoms: Map<Spot, Frozen<List<Atom>>> = Map(),
+  executed: Set<(ObjectId, StatementId)> = Set(),
   loop_starts: Map<(ObjectId, StatementId), State> = Map(),
   parsers: Map<ObjectId, Parser> = Map(),
   viewed: Set<ObjectId> = Set(),  // the arguments and the results of vars()
@@ -96,22 +100,22 @@ pub data TooInvolved {}
 pub fn examine(script: Script, switch: Switch, effort: Int = usual_effort) -> Findings {
   {
     Findings {
-      preview: walk(script, switch, :preview, effort),
-      real: walk(script, switch, :real, effort),
+      preview: survey(script, switch, :preview, effort).run(),
+      real: survey(script, switch, :real, effort).run(),
     }
   } catch TooDeep(_) {
     fail TooInvolved {}
   }
 }
 
-fn walk(script: Script, switch: Switch, mode: Mode, effort: Int) -> Run {
+pub fn survey(script: Script, switch: Switch, mode: Mode, effort: Int = usual_effort) -> Survey {
   var walker = Walker { script, switch, is_switch_set: switch.is_set(mode), effort_left: effort }
 
   // What's learned late in a pass may matter to code that was followed earlier.
   loop {
     learned = walker.learned
     walker.make_pass()
-    if walker.learned == learned { return walker.notes.run() }
+    if walker.learned == learned { return Survey(walker) }
   }
 }
 

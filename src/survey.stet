@@ -1,0 +1,50 @@
+// What a finished walk knows about each place in the script, for trace.stet to build on.
+part of walk
+
+pub type Survey { walker: Walker, calls: Map<Spot, List<ObjectId>> }
+
+fn Survey.new(take walker: Walker) -> Survey {
+  var calls = Map<Spot, List<ObjectId>>()
+  for id, origin in walker.origins.keys() {
+    if origin is :frame(frame) { calls.get_or_insert(frame.caller, []).push(id) }
+  }
+
+  Survey { walker, calls }
+}
+
+pub fn Survey.run(self) -> Run { @walker.notes.run() }
+pub fn Survey.script(self) -> read Script { @walker.script }
+
+// The positions of a change and a message in the run's lists.
+pub fn Survey.change_at(self, spot: Spot, call: Str) -> Int? {
+  @walker.notes.changes.position((spot, title_of(call)))
+}
+
+pub fn Survey.message_at(self, spot: Spot) -> Int? { @walker.notes.printed.position(spot) }
+
+pub fn Survey.printing(self, message: Int) -> Printing {
+  spot = @walker.notes.printed.key_at(message)
+  Printing { line: @walker.line(spot.site), route: @walker.notes.message_routes[spot] }
+}
+
+// All that the expression may be.
+pub fn Survey.atoms(self, spot: Spot) -> List<Atom> {
+  (@walker.notes.atoms.get(spot) else return []).value
+}
+
+pub fn Survey.reaches(self, frame: ObjectId, statement: StatementId) -> Bool {
+  @walker.notes.executed.has((frame, statement))
+}
+
+pub fn Survey.frame(self, id: ObjectId) -> Frame { @walker.frame_of(id) }
+pub fn Survey.calls_at(self, spot: Spot) -> List<ObjectId> { @calls.get(spot) else [] }
+pub fn Survey.is_recursive(self, frame: ObjectId) -> Bool { @walker.recursions.has(frame) }
+
+pub fn Survey.enclosing_call(self, frame: ObjectId, closure: Closure) -> ObjectId? {
+  @walker.enclosing_call(frame, closure)
+}
+
+// The call that a variable belongs to.
+pub fn Survey.owner_of(self, frame: ObjectId, name: Str) -> ObjectId {
+  @walker.owner_of(frame, name) else frame
+}
