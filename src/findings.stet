@@ -120,6 +120,25 @@ fn is_announced(change: Change, messages: [Message]) -> Bool {
   are_announced(change.action, change.affected(), messages)
 }
 
+// A message that fits a change, by its position, and the paths of each file that it shows.
+pub data Match { message: Int, shown: List<List<FilePath>> }
+
+// A change that isn't announced has none.
+pub fn Change.matches(self, messages: [Message]) -> List<Match> {
+  files = @affected()
+  var found = List<Match>()
+  for position, message in messages {
+    shown = shown_if_fitting(message, @action, files) else continue
+    found.push(Match { message: position, shown })
+  }
+
+  for index, paths in files.each {
+    if not paths.all(path => found.any(each => each.shown[index].has(path))) { return [] }
+  }
+
+  found
+}
+
 pub table Verdict  | summary: Str {
   changes_files    | "NOT CLEAN. The preview can reach a file change."
   unknown          | "CAN'T TELL. The preview can reach a call that isn't recognized."

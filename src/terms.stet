@@ -57,6 +57,7 @@ pub fn Terms.add(edit self, form: Form) -> Term {
   term
 }
 
+pub fn Terms.count(self) -> Size { @forms.size }
 pub fn Terms.form(self, term: Term) -> read Form { @forms.key_at(term) }
 
 pub fn Terms.make(edit self, kind: Kind, operation: Str, inputs: [Term] = []) -> Term {

@@ -1,0 +1,121 @@
+// Expressions and tests.
+part of trace
+
+// What the walk settled stays settled, and that's how the switch gets its value.
+fn Tracer.evaluate(edit self, site: ExpressionId) -> Term {
+  max_depth 4096
+
+  value = @work_out(site)
+  if @survey.atoms(@spot(site)) is [only] { @constant(only) else value } else { value }
+}
+
+fn Tracer.evaluate_all(edit self, sites: [ExpressionId]) -> List<Term> {
+  sites.map(site => @evaluate(site))
+}
+
+fn Tracer.constant(edit self, atom: Atom) -> Term? {
+  form: terms.Form = match atom {
+    :nothing => :nothing
+    :bool(truth) => :truth(logic.known(truth))
+    :whole(number) => :whole(number)
+    :text(text) => :text(text)
+    :library(name) if catalog.library_behavior(name) is none => :made(:computed, name, [])
+    :library(name) => :named(name)
+    :function(closure) => :named("function {closure.scope} {@call_of(closure.outer)}")
+    else => return none
+  }
+
+  @terms.add(form)
+}
+
+fn Tracer.work_out(edit self, site: ExpressionId) -> Term {
+  match @script.expression(site).form {
+    :nothing | :bool(_) | :whole(_) | :text(_) | :imported(_) => @nothing()  // The walk knows these.
+    :plain(written) => @terms.make(:computed, written)
+    :opaque | :unsupported(_) => @unknown()
+    :variable(name) => @read(@owner_of(name), name) else @terms.make(:computed, name)
+    :named(name, inner) => {
+      value = @evaluate(inner)
+      @write(@owner_of(name), name, value)
+      value
+    }
+    :attribute(owner, name) => @attribute(@evaluate(owner), name)
+    :operation(symbol, operands) => {
+      values = @evaluate_all(operands)
+      @terms.make(:computed, symbol, values)
+    }
+    :call(callee, passed) => @evaluate_call(callee, passed, site)
+    :negation(inner) => {
+      holds = @test(inner)
+      @as_bool(@terms.logic.negated(holds))
+    }
+    :both(first, second) => @short_circuit(first, second, goes_on_if: true)
+    :either(first, second) => @short_circuit(first, second, goes_on_if: false)
+    :choice(test, then, other) => {
+      otherwise = @split(@test(test))
+      value = @evaluate(then)
+      after = replace(edit @way, otherwise)
+      @include_with(@evaluate(other), after, value)
+    }
+    :comparison(comparison, left, right) => @as_bool(@compare(comparison, left, right))
+    :function(scope) => @define_function(Closure { scope, outer: @frame })
+    :last_of(parts) => @evaluate_all(parts).last() else @nothing()
+    else => fail TooTangled {}
+  }
+}
+
+fn Tracer.test(edit self, site: ExpressionId) -> Condition { @truth_at(site, @evaluate(site)) }
+
+fn Tracer.truth_at(edit self, site: ExpressionId, value: Term) -> Condition {
+  atoms = @survey.atoms(@spot(site))
+  if atoms.first()?.truth() is some(truth) and atoms.all(atom => atom.truth() == truth) {
+    return logic.known(truth)
+  }
+
+  @terms.truth(value)
+}
+
+fn Tracer.short_circuit(edit self, first: ExpressionId, second: ExpressionId, goes_on_if: Bool) -> Term {
+  left = @evaluate(first)
+  holds = @truth_at(first, left)
+  goes_on = if goes_on_if { holds } else { @terms.logic.negated(holds) }
+  stopped = @split(goes_on)
+  right = @evaluate(second)
+  @include(stopped)
+  @terms.choose(goes_on, right, left)
+}
+
+fn Tracer.compare(edit self, comparison: Comparison, first: ExpressionId, second: ExpressionId) -> Condition {
+  (left, right) = (@evaluate(first), @evaluate(second))
+  match comparison {
+    :equal => @terms.test(:equal, left, right)
+    :same => @terms.test(:same, left, right)
+    :inside => @is_inside(left, right)
+    :ordered("Lt") => @terms.test(:less, left, right)
+    :ordered("Gt") => @terms.test(:less, right, left)
+    :ordered(operator) => {
+      (low, high) = if operator == "LtE" { (left, right) } else { (right, left) }
+
+      // Of two sets, neither need be below the other.
+      atoms = @survey.atoms(@spot(first)) + @survey.atoms(@spot(second))
+      if not atoms.all(atom => atom.is_plain()) { return @terms.ask("at most", [low, high]) }
+      is_above = @terms.test(:less, high, low)
+      @terms.logic.negated(is_above)
+    }
+  }
+}
+
+fn Tracer.is_inside(edit self, sought: Term, list: Term) -> Condition {
+  var found = no
+  for item in @terms.exact_items(list) else return @terms.ask("in", [sought, list]) {
+    is_this = @terms.test(:equal, sought, item)
+    found = @terms.logic.either(found, is_this)
+  }
+
+  found
+}
+
+fn Tracer.attribute(edit self, owner: Term, name: Str) -> Term {
+  if catalog.member_behavior(name) is none | some(:data) { return @terms.make(:computed, ".{name}", [owner]) }
+  @method(owner, @terms.add(:named(".{name}")))
+}

@@ -1,0 +1,38 @@
+// Statements. One that the walk reached is followed even if its condition can't hold, so that a
+// change there is known never to happen.
+part of trace
+
+fn Tracer.execute_block(edit self, block: [StatementId]) {
+  for id in block {
+    if @survey.reaches(@frame, id) { @execute(id) } else { _ = @leave() }
+  }
+}
+
+fn Tracer.execute(edit self, id: StatementId) {
+  max_depth 3000
+
+  @terms.logic.spend(1)
+  match @script.statements[id].step {
+    :evaluate(expression) => _ = @evaluate(expression)
+    :assign(targets, expression) => {
+      value = @evaluate(expression)
+      for target in targets { @assign(target, value) }
+    }
+    :branch(test, then, other) => {
+      otherwise = @split(@test(test))
+      @execute_block(then)
+      after = replace(edit @way, otherwise)
+      @execute_block(other)
+      @include(after)
+    }
+    :returns(expression) => @give_back(@evaluate(expression))
+    else => fail TooTangled {}
+  }
+}
+
+fn Tracer.assign(edit self, target: ExpressionId, value: Term) {
+  match @script.expression(target).form {
+    :variable(name) => @write(@owner_of(name), name, value)
+    else => fail TooTangled {}
+  }
+}

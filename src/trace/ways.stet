@@ -1,0 +1,75 @@
+// A way through the script: when it's taken, and what each variable then is.
+part of trace
+
+data Way { condition: Condition = yes, slots: Map<SlotId, Term> = Map() }
+
+// Where a way jumps to.
+type Target = returns | exits
+
+fn Tracer.slot(edit self, owner: Object, name: Str) -> SlotId {
+  slot = Slot { owner, name }
+  @memory.slots.add(slot)
+  @memory.slots.position(slot) else panic("it was just added")
+}
+
+fn Tracer.read(edit self, owner: Object, name: Str) -> Term? {
+  slot = @slot(owner, name)
+  copy @way.slots.get(slot)
+}
+
+fn Tracer.write(edit self, owner: Object, name: Str, value: Term) {
+  slot = @slot(owner, name)
+  @way.slots[slot] = value
+}
+
+// A function that's made in code which isn't followed has no call around it.
+fn Tracer.call_of(edit self, frame: ObjectId) -> Object {
+  if not @calls.has(frame) { @calls[frame] = @new_place(@survey.frame(frame).caller.site) }
+  @calls[frame]
+}
+
+fn Tracer.owner_of(edit self, name: Str) -> Object { @call_of(@survey.owner_of(@frame, name)) }
+
+// Goes on where the test holds, and returns the way where it doesn't.
+fn Tracer.split(edit self, test: Condition) -> Way {
+  @terms.logic.spend(@way.slots.size / 64)
+  otherwise = Way { ..@way, condition: @terms.logic.but_not(@way.condition, test) }
+  @way.condition = @terms.logic.both(@way.condition, test)
+  otherwise
+}
+
+fn Tracer.leave(edit self) -> Way { replace(edit @way, Way { condition: no }) }
+
+fn Tracer.jump(edit self, target: Target) {
+  if @way.condition == no { return }
+  if @jumps.get(target) is some(earlier) { @include(copy earlier) }
+  @jumps[target] = @leave()
+}
+
+fn Tracer.land(edit self, target: Target) {
+  if @jumps.swap_remove(target) is some(way) { @include(way) }
+}
+
+// Adds another way of getting here.
+fn Tracer.include(edit self, take other: Way) {
+  if other.condition == no { return }
+  if @way.condition == no {
+    @way = other
+    return
+  }
+
+  for slot, value in other.slots {
+    mine = Arm { condition: @way.condition, value: @way.slots.get(slot) else value }
+    @way.slots[slot] = @terms.merge(mine, Arm { condition: other.condition, value })
+  }
+
+  @way.condition = @terms.logic.either(@way.condition, other.condition)
+}
+
+// Adds a way on which an expression has another value, and returns its value on either.
+fn Tracer.include_with(edit self, value: Term, take other: Way, other_value: Term) -> Term {
+  mine = Arm { condition: @way.condition, value }
+  merged = @terms.merge(mine, Arm { condition: other.condition, value: other_value })
+  @include(other)
+  merged
+}
