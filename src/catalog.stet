@@ -434,3 +434,13 @@ pub fn is_pattern(operation: Str, position: Size, literal: Str?) -> Bool {
   position == 1
     and operation is ".replace" | ".split" | ".rsplit" | ".strip" | ".lstrip" | ".rstrip"
 }
+
+// Whether the result shows the files that it's given, in a text or by another of their paths.
+pub fn spells(operation: Str) -> Bool {
+  operation is "f" | "spec" | "str" | "repr" | "+" | "%" | "/" | ".name" | ".path"
+    or behaviors.get(operation) is some(:same_name | :pads | :method(:join | :format) | :locates(:join | :name | :absolute | :relative))
+}
+
+pub fn returns_list(call: Str) -> Bool {
+  call is "os.listdir" | "glob.glob" | "fnmatch.filter" | ".split" | ".splitlines" | ".readlines"
+}

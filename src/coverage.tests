@@ -59,3 +59,23 @@ test "whatever can skip the message has to skip the change" {
     "match p.parts:\n  case [_]: show(p)\nmatch p.parts:\n  case [_, _]: delete(p)",
   ]) == []
 }
+
+test "a test of a list or a dict is another test once that's changed, by any name" {
+  (start, test, change) = each(
+    ("kinds = ['.tmp']", "p.suffix in kinds", "kinds.append('.jpg')"),
+    ("kinds = ['.tmp']; alias = kinds", "p.suffix in kinds", "alias += ['.jpg']"),
+    ("kinds = input().split(); alias = kinds", "p.suffix in kinds", "alias.append('.jpg')"),
+    ("kinds = input().split(); alias = kinds", "p.suffix in kinds", "alias += os.listdir()"),
+    ("rules = \{'bad': p.exists()}", "rules['bad']", "rules['bad'] = q.exists()"),
+    ("rules = \{'bad': p.exists()}", "rules.get('bad')", "rules.update(bad=q.exists())"),
+    ("kinds = []; rules = \{q.name: kinds}", "p.suffix in kinds", "rules[p.name].append('.jpg')"),
+    ("kinds = []; rules = \{q.name: kinds}", "p.suffix in rules[p.name]", "kinds.append('.jpg')"),
+    (
+      "import json; rules = json.loads(input())",
+      "p.suffix in rules['a']",
+      "rules['a'].append('.jpg')",
+    ),
+  )
+  expect is_always_shown("{start}\n{change}\nif {test}: show(p)\nif {test}: delete(p)")
+  expect not is_always_shown("{start}\nif {test}: show(p)\n{change}\nif {test}: delete(p)")
+}

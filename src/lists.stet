@@ -106,7 +106,7 @@ pub fn Terms.draw(edit self, list: Term, busy: List<Term>) -> Draw {
       Draw { turns: all.turns + from.turns, condition, item: from.item }
     }
     else => {
-      listing = if @form(list) is :shared(value, _) { value } else { list }
+      listing = @unshared(list)
       turn = @unused(busy, depth => :turn(listing, depth))
       objects = @objects_in([list])
       Draw { turns: [turn], condition: @ask(comes, [turn]), item: @shared(turn, objects) }
@@ -174,6 +174,28 @@ fn Terms.draw_from_one(edit self, draws: [(Condition, Draw)]) -> Draw {
 
 pub fn Terms.shared(edit self, value: Term, objects: [Object]) -> Term {
   if objects.is_empty() { value } else { @add(:shared(value, objects.sorted())) }
+}
+
+pub fn Terms.unshared(self, term: Term) -> Term {
+  if @form(term) is :shared(value, _) { value } else { term }
+}
+
+// Whether it's known to be a list or a text.
+pub fn Terms.is_sequence(self, term: Term) -> Bool {
+  @form(term) is :text(_) | :row(_) | :gathered(_) | :subset(_, _, _) | :made(_, "f" | "builtins.str" | ".format", _)
+}
+
+// The same form, with others in place of its inner terms.
+pub fn Terms.remade(edit self, form: Form, inner: [Term]) -> Term {
+  match form {
+    :made(kind, operation, _) => @make(kind, operation, inner)
+    :row(_) => @row(inner)
+    :choice(arms) => @one_of(List.filled_by(arms.size, at => Arm { ..arms[at], value: inner[at] }))
+    :spread(_) => @add(:spread(inner[0]))
+    :subset(_, key, is_whole) => @add(:subset(inner[0], key, is_whole))
+    :gathered(all) => @add(:gathered(Gathering { ..all, added: inner[0], source: inner[1] }))
+    else => @add(form)
+  }
 }
 
 // The terms that it's made of, apart from those in its conditions.

@@ -13,6 +13,7 @@ fn Survey.new(take walker: Walker) -> Survey {
 }
 
 pub fn Survey.run(self) -> Run { @walker.notes.run() }
+pub fn Survey.switch_name(self) -> Str { @walker.switch.name }
 pub fn Survey.script(self) -> read Script { @walker.script }
 
 // The positions of a change and a message in the run's lists.

@@ -188,7 +188,7 @@ fn Terms.test_one(edit self, test: Test, left: Term, right: Term) -> Condition {
   }
 }
 
-fn Terms.is_false(edit self, term: Term) -> Condition {
+pub fn Terms.is_false(edit self, term: Term) -> Condition {
   is_true = @truth(term)
   @logic.negated(is_true)
 }

@@ -15,7 +15,12 @@ fn Call.after(self, receiver: Term) -> Call { Call { ..self, positional: [receiv
 // What a parameter gets, or none if it's surely left out.
 fn Tracer.argument(edit self, call: Call, position: Size?, name: Str) -> Term? {
   if call.keywords.get(name) is some(value) { return value }
-  copy call.positional.get(try position)
+  spread = call.positional.find_where(part => @terms.form(part) is :spread(_))
+  if position is some(index) and index < (spread else call.positional.size) { return call.positional[index] }
+  var sources = copy call.more_keywords
+  if position is not none and spread is not none { sources.push(@terms.row(call.positional)) }
+  if sources.is_empty() { return none }
+  @taken_from(:computed, "argument {position else 0} {name}", sources)
 }
 
 fn Tracer.argument_or_none(edit self, call: Call, position: Size?, name: Str = "") -> Term {
@@ -31,11 +36,27 @@ fn Tracer.evaluate_call(edit self, callee: ExpressionId, passed: [Argument], sit
     match argument.passing {
       :by_position => call.positional.push(value)
       :by_keyword(name) => call.keywords[name] = value
-      else => fail TooTangled {}
+      :spread => {
+        items = @items_of(value)
+        call.positional.append(@terms.parts(items))
+      }
+      :spread_keywords => @spread_keywords(edit call, value)
     }
   }
 
   @call(function, atoms, call)
+}
+
+fn Tracer.spread_keywords(edit self, edit call: Call, mapping: Term) {
+  pairs = @contents(mapping)
+  var keywords = copy call.keywords
+  for pair in @terms.parts(pairs) {
+    some([key, value]) = @terms.exact_items(pair) else return call.more_keywords.push(mapping)
+    :text(name) = @terms.form(key) else return call.more_keywords.push(mapping)
+    keywords[name] = value
+  }
+
+  call.keywords = keywords
 }
 
 fn Tracer.method(edit self, receiver: Term, function: Term) -> Term {
@@ -114,9 +135,16 @@ fn Tracer.closure_of(self, id: ObjectId) -> Closure {
 
 fn Tracer.bind(edit self, closure: Closure, call: Call) -> List<Term> {
   var bound = List<Term>()
-  for position, parameter in @script.scopes[closure.scope].parameters {
+  parameters = @script.scopes[closure.scope].parameters
+  for position, parameter in parameters {
     bound.push(match parameter.kind {
-      :rest | :rest_keywords => fail TooTangled {}
+      :rest if call.positional.first_items(position).any(part => @terms.form(part) is :spread(_)) =>
+        @argument_or_none(call, position)
+      :rest => @terms.row(call.positional[min(position, call.positional.size)..])
+      :rest_keywords => {
+        keywords = call.keywords.filter((name, _) => parameters.all(other => other.name != name))
+        @create(call.site, :mapping, @keyword_pairs(Call { ..call, keywords }))
+      }
       kind => @argument(call, if kind is :keyword { none } else { position }, parameter.name)
         else @read(@call_of(closure.outer), default_name(closure, parameter.name))
         else @unknown()

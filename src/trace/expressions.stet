@@ -40,10 +40,13 @@ fn Tracer.work_out(edit self, site: ExpressionId) -> Term {
       value
     }
     :attribute(owner, name) => @attribute(@evaluate(owner), name)
-    :operation(symbol, operands) => {
-      values = @evaluate_all(operands)
-      @terms.make(:computed, symbol, values)
-    }
+    :operation(symbol, operands) => @operate(symbol, @evaluate_all(operands), site)
+    :subscript(source, key) => @look_up(@evaluate(source), @evaluate(key))
+    :sliced(source, bounds) => @slice(@evaluate(source), @evaluate_all(bounds), site)
+    :tuple(parts) => @evaluate_row(parts)
+    :list(parts) | :set(parts) => @create(site, :sequence, @evaluate_row(parts))
+    :mapping(entries) => @evaluate_mapping(entries, site)
+    :starred(source) | :item_of(source) => @spread(@evaluate(source))
     :call(callee, passed) => @evaluate_call(callee, passed, site)
     :negation(inner) => {
       holds = @test(inner)
@@ -72,7 +75,12 @@ fn Tracer.truth_at(edit self, site: ExpressionId, value: Term) -> Condition {
     return logic.known(truth)
   }
 
-  @terms.truth(value)
+  @truth(value)
+}
+
+fn Tracer.truth(edit self, value: Term) -> Condition {
+  seen = @snapshot(value)
+  @terms.truth(seen)
 }
 
 fn Tracer.short_circuit(edit self, first: ExpressionId, second: ExpressionId, goes_on_if: Bool) -> Term {
@@ -86,11 +94,12 @@ fn Tracer.short_circuit(edit self, first: ExpressionId, second: ExpressionId, go
 }
 
 fn Tracer.compare(edit self, comparison: Comparison, first: ExpressionId, second: ExpressionId) -> Condition {
-  (left, right) = (@evaluate(first), @evaluate(second))
+  given = @evaluate_all([first, second])
+  (left, right) = (@snapshot(given[0]), @snapshot(given[1]))
   match comparison {
     :equal => @terms.test(:equal, left, right)
     :same => @terms.test(:same, left, right)
-    :inside => @is_inside(left, right)
+    :inside => @is_inside(left, given[1])
     :ordered("Lt") => @terms.test(:less, left, right)
     :ordered("Gt") => @terms.test(:less, right, left)
     :ordered(operator) => {
@@ -103,16 +112,6 @@ fn Tracer.compare(edit self, comparison: Comparison, first: ExpressionId, second
       @terms.logic.negated(is_above)
     }
   }
-}
-
-fn Tracer.is_inside(edit self, sought: Term, list: Term) -> Condition {
-  var found = no
-  for item in @terms.exact_items(list) else return @terms.ask("in", [sought, list]) {
-    is_this = @terms.test(:equal, sought, item)
-    found = @terms.logic.either(found, is_this)
-  }
-
-  found
 }
 
 fn Tracer.attribute(edit self, owner: Term, name: Str) -> Term {

@@ -7,11 +7,11 @@ fn Tracer.call_library(edit self, name: Str, call: Call) -> Term {
   match behavior {
     :prints => @print(call, yes)
     :exits => @jump(:exits)
-    :converts_to_bool => {
-      value = @argument_or_none(call, 0)
-      return @as_bool(@terms.truth(value))
-    }
-    else => return @result_of(name, call)
+    :converts_to_bool => return @as_bool(@truth(@argument_or_none(call, 0)))
+    :method(method) => return @use_method(method, name, call) else @result_of(name, call)
+    :operates => return @operate(name, call.all(), call.site)
+    :wraps => return @argument_or_none(call, 0)
+    else => return @result(name, call.site, @result_of(name, call))
   }
 
   @nothing()
@@ -19,12 +19,13 @@ fn Tracer.call_library(edit self, name: Str, call: Call) -> Term {
 
 fn Tracer.result_of(edit self, name: Str, call: Call) -> Term {
   keywords = call.keywords.keys().map(keyword => @terms.add(:named(keyword)))
-  @terms.make(Kind.computed, name, call.all() + keywords)
+  inputs = call.all().map(value => @snapshot(value))
+  @terms.make(if catalog.spells(name) { :spelled } else { :computed }, name, inputs + keywords)
 }
 
 fn Tracer.print(edit self, call: Call, is_printed: Condition) {
   message = @survey.message_at(@spot(call.site)) else return
-  shown = call.all()
+  shown = call.all().map(value => @snapshot(value))
   reached = @way.condition
   @way.condition = @terms.logic.both(reached, is_printed)
   @note(:message(message), shown)

@@ -18,6 +18,7 @@ fn Tracer.execute(edit self, id: StatementId) {
       value = @evaluate(expression)
       for target in targets { @assign(target, value) }
     }
+    :delete(target) => @delete(target)
     :branch(test, then, other) => {
       otherwise = @split(@test(test))
       @execute_block(then)
@@ -33,6 +34,23 @@ fn Tracer.execute(edit self, id: StatementId) {
 fn Tracer.assign(edit self, target: ExpressionId, value: Term) {
   match @script.expression(target).form {
     :variable(name) => @write(@owner_of(name), name, value)
+    :tuple(targets) => @unpack(targets, value)
+    :subscript(source, key) => @store_item(@evaluate(source), @evaluate(key), value)
+    :sliced(source, bounds) => {
+      (list, ends, items) = (@evaluate(source), @evaluate_all(bounds), @items_of(value))
+      if ends.all(end => @terms.form(end) is :nothing) { return @change(list, contents_slot, :set(items)) }
+      @drop_items(list, ends)
+      @extend(list, items)
+    }
     else => fail TooTangled {}
+  }
+}
+
+fn Tracer.delete(edit self, target: ExpressionId) {
+  match @script.expression(target).form {
+    :tuple(targets) => for inner in targets { @delete(inner) }
+    :subscript(source, key) => @drop_items(@evaluate(source), [@evaluate(key), @unset()])
+    :sliced(source, bounds) => @drop_items(@evaluate(source), @evaluate_all(bounds))
+    else => {}
   }
 }

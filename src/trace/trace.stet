@@ -5,13 +5,15 @@
 part ways
 part statements
 part expressions
+part objects
+part containers
 part calls
 part library
 
-import ../catalog { Behavior }
+import ../catalog { Behavior, Method }
 import ../logic { Condition, TooTangled, no, yes }
-import ../syntax { Argument, Comparison, ExpressionId, Script, StatementId }
-import ../terms { Arm, Kind, Object, Term, Terms }
+import ../syntax { Argument, Comparison, Entry, ExpressionId, Script, StatementId }
+import ../terms { Arm, Draw, Gathering, Kind, Object, Term, Terms }
 import ../values { Atom, Closure, ObjectId }
 import ../walk { Spot, Survey, top_frame }
 
@@ -37,6 +39,8 @@ type SlotId = Size
 data Memory {
   places: Set<Place> = Set.of([Place { call: 0, site: 0, count: 0 }]),  // the first is the top level
   slots: Set<Slot> = Set(),
+  changed_results: Set<Text> = Set(),  // the operations whose results the script may change
+  learned: Int = 0,  // goes up whenever a pass finds something that it should have begun with
 }
 
 type Tracer {
@@ -49,6 +53,9 @@ type Tracer {
   frame: ObjectId = top_frame,
   calls: Map<ObjectId, Object> = Map.of_pairs([(top_frame, 0)]),  // the latest of each frame
   counts: Map<(Object, ExpressionId), Int> = Map(),
+  objects: Map<Object, Made> = Map(),
+  fields: Map<Object, Set<Text>> = Map(),
+  busy: List<Term> = [],  // the turns of the loops that are under way
   events: List<Event> = [],
 }
 
@@ -56,10 +63,15 @@ type Tracer {
 const effort = 5_000_000
 
 pub fn follow(preview: Survey, real: Survey) -> Traces {
-  var traces = Traces { terms: Terms(effort), preview: [], real: [] }, memory = Memory {}
-  traces.preview = make_pass(preview, edit traces, edit memory)
-  traces.real = make_pass(real, edit traces, edit memory)
-  traces
+  var memory = Memory {}, effort_left = effort
+  loop {
+    learned = memory.learned
+    var traces = Traces { terms: Terms(effort_left), preview: [], real: [] }
+    traces.preview = make_pass(preview, edit traces, edit memory)
+    traces.real = make_pass(real, edit traces, edit memory)
+    if memory.learned == learned { return traces }
+    effort_left = traces.terms.logic.effort_left
+  }
 }
 
 fn make_pass(survey: Survey, edit traces: Traces, edit memory: Memory) -> List<Event> {

@@ -20,6 +20,7 @@ fn Tracer.read(edit self, owner: Object, name: Str) -> Term? {
 fn Tracer.write(edit self, owner: Object, name: Str, value: Term) {
   slot = @slot(owner, name)
   @way.slots[slot] = value
+  @fields.get_or_insert(owner, Set()).add(name)
 }
 
 // A function that's made in code which isn't followed has no call around it.
@@ -58,12 +59,29 @@ fn Tracer.include(edit self, take other: Way) {
     return
   }
 
-  for slot, value in other.slots {
-    mine = Arm { condition: @way.condition, value: @way.slots.get(slot) else value }
-    @way.slots[slot] = @terms.merge(mine, Arm { condition: other.condition, value })
+  differing = other.slots.filter_map((slot, value) => if @way.slots.get(slot) == value { none } else { some(slot) })
+    + @way.slots.filter_map((slot, _) => if other.slots.has(slot) { none } else { some(slot) })
+  unset = @unset()
+  pairs = differing.map(slot => (@held_on(@way, slot, unset), @held_on(other, slot, unset)))
+  for index, pair in pairs {
+    @way.slots[differing[index]] = match pair {
+      (some(mine), some(theirs)) => @terms.merge(
+        Arm { condition: @way.condition, value: mine },
+        Arm { condition: other.condition, value: theirs },
+      )
+      (mine, theirs) => mine else theirs else unset
+    }
   }
 
   @way.condition = @terms.logic.either(@way.condition, other.condition)
+}
+
+// Returns none if it can't be read on this way: it's a variable that isn't set, or its object wasn't made.
+fn Tracer.held_on(self, way: Way, id: SlotId, unset: Term) -> Term? {
+  if way.slots.get(id) is some(value) { return value }
+  slot = @memory.slots.key_at(id)
+  contents = @memory.slots.position(Slot { owner: slot.owner, name: contents_slot })
+  if is_edits(slot.name) or (contents is some(own) and way.slots.has(own)) { unset } else { none }
 }
 
 // Adds a way on which an expression has another value, and returns its value on either.

@@ -1,0 +1,195 @@
+// What the script can change: lists, dicts and instances. Their terms only say which object they
+// are, and a snapshot says what they hold at the moment.
+part of trace
+
+type Shape = sequence | mapping | instance(class: ObjectId)
+
+data Made { shape: Shape }
+
+const contents_slot = "[]"
+
+// A change through a term that only may be the object is kept beside the slot that it may change.
+fn edits_of(slot: Str) -> Text { "?{slot}" }
+fn is_edits(slot: Str) -> Bool { slot.starts_with("?") }
+
+fn Tracer.create(edit self, site: ExpressionId, shape: Shape, contents: Term) -> Term {
+  object = @new_place(site)
+  @objects[object] = Made { shape }
+  @write(object, contents_slot, contents)
+  @terms.add(:object(object))
+}
+
+// A library's data may have lists inside it, which all count as one more object.
+fn Tracer.create_from(edit self, site: ExpressionId, value: Term) -> Term {
+  inside = @new_place(site)
+  @objects[inside] = Made { shape: :sequence }
+  @create(site, :sequence, @terms.shared(value, [inside]))
+}
+
+fn Tracer.object_of(self, term: Term) -> Object? {
+  if @terms.form(term) is :object(object) { object } else { none }
+}
+
+fn Tracer.shape_of(self, term: Term) -> Shape? { @objects.get(try @object_of(term))?.shape }
+
+// The objects that the terms may be, and all that those hold.
+fn Tracer.reach(edit self, values: [Term]) -> List<Object> {
+  var reached = Set.of(@terms.objects_in(values)), next = 0
+  while next < reached.size {
+    held = @held_by(reached.key_at(next))
+    reached.extend(@terms.objects_in(held))
+    next += 1
+  }
+
+  @terms.logic.spend(reached.size)
+  reached.into_list()
+}
+
+fn Tracer.held_by(edit self, object: Object) -> List<Term> {
+  names = (@fields.get(object)?.keys() else []).sorted()
+  names.filter_map(name => @read(object, name))
+}
+
+fn Tracer.snapshot(edit self, value: Term) -> Term {
+  var done = Map<Term, Term>()
+  @snapshot_with(value, edit done)
+}
+
+fn Tracer.snapshot_with(edit self, value: Term, edit done: Map<Term, Term>) -> Term {
+  max_depth 1000
+
+  if not @terms.changeable.has(value) { return value }
+  if done.get(value) is some(known) { return known }
+  @terms.logic.spend(1)
+  done[value] = @nothing()  // An object may hold itself.
+  form = copy @terms.form(value)
+  inner = match form {
+    :object(object) if @shape_of(value) is some(:instance(_)) => @held_by(object)
+    :object(_) => [@contents(value)]
+    :shared(_, _) => @reach([value]).flat_map(object => @held_by(object))
+    else => form.inner()
+  }
+
+  parts = inner.map(part => @snapshot_with(part, edit done))
+  taken = match form {
+    :object(_) if @shape_of(value) is some(:instance(_)) => @terms.make(:spelled, "instance", parts)
+    :object(_) if @shape_of(value) == :mapping => @entries(parts[0])
+    :object(_) => parts[0]
+    :shared(known, _) => @as_of(known, parts)
+    else => @terms.remade(form, parts)
+  }
+
+  done[value] = taken
+  taken
+}
+
+// The value, at a time when the objects that it shares hold this.
+fn Tracer.as_of(edit self, value: Term, held: [Term]) -> Term {
+  if held.is_empty() { return value }
+  moment = @terms.make(:sealed, "moment", held)
+  if @terms.form(value) is :made(_, "as of", [_, then]) and then == moment { return value }
+  @terms.make(:spelled, "as of", [value, moment])
+}
+
+// A value that's worked out from the inputs, and may be or hold any object that they do.
+fn Tracer.taken_from(edit self, kind: Kind, operation: Str, inputs: [Term]) -> Term {
+  snapshots = inputs.map(input => @snapshot(input))
+  (value, objects) = (@terms.make(kind, operation, snapshots), @terms.objects_in(inputs))
+  @terms.shared(value, objects)
+}
+
+fn Tracer.field(edit self, object: Object, name: Str) -> Term {
+  own = @read(object, name) else @unset()
+  edits = @read(object, edits_of(name)) else return own
+  objects = @terms.objects_in([own, edits])
+  edited = @terms.make(:particular, "edited", [own, edits])
+  @terms.shared(edited, objects)
+}
+
+// A list's items, or every pair that was put in a dict. Any other value is its own contents.
+fn Tracer.contents(edit self, value: Term) -> Term {
+  if not @terms.changeable.has(value) { return value }
+  var arms = @terms.arms(value)
+  for edit arm in arms {
+    if @object_of(arm.value) is some(object) {
+      own = @field(object, contents_slot)
+      is_hidden = @shape_of(arm.value) is some(:instance(_)) and @terms.form(own) is not :row(_)
+      arm.value = if is_hidden { @taken_from(:computed, "items", [arm.value]) } else { own }
+    }
+  }
+
+  @terms.one_of(arms)
+}
+
+// The same, for use as a list that isn't known: it's another one whenever what it shares changes.
+fn Tracer.current_contents(edit self, value: Term) -> Term {
+  contents = @contents(value)
+  var arms = @terms.arms(contents)
+  for edit arm in arms {
+    :shared(_, holders) = copy @terms.form(arm.value) else continue
+    current = @snapshot(arm.value)
+    arm.value = @terms.shared(current, holders)
+  }
+
+  @terms.one_of(arms)
+}
+
+type Edit =
+  | set(Term)
+  | add(list: Term)
+  | keep(how: Term, is_whole: Bool)  // drops some items, or just moves them
+
+fn Tracer.change(edit self, owner: Term, name: Str, how: Edit) {
+  for arm in @terms.arms(owner) {
+    if @object_of(arm.value) is some(object) {
+      before = @read(object, name) else @unset()
+      after = match how {
+        :set(value) => value
+        :add(list) => @terms.joined(before, list)
+        :keep(detail, is_whole) => @subset(before, detail, is_whole)
+      }
+
+      @write(object, name, @terms.choose(arm.condition, after, before))
+    } else if @terms.form(arm.value) is :shared(_, _) {
+      @may_change(arm.value, name, [owner, match how { :set(value) | :add(value) | :keep(value, _) => value }])
+    } else {
+      @learn_changed(arm.value)
+    }
+  }
+}
+
+fn Tracer.may_change(edit self, shared: Term, name: Str, details: [Term]) {
+  detail = @taken_from(:sealed, "change", details)
+  for object in @reach([shared]) {
+    before = @read(object, edits_of(name)) else @unset()
+    objects = @terms.objects_in([before, detail])
+    after = @terms.make(:sealed, "changes", [@terms.unshared(before), @terms.unshared(detail)])
+    @write(object, edits_of(name), @terms.shared(after, objects))
+  }
+}
+
+// What a library returns is taken for a text or a path, until the script turns out to change it.
+// The next pass then makes an object of it.
+fn Tracer.learn_changed(edit self, value: Term) {
+  var part = value
+  loop {
+    match copy @terms.form(part) {
+      :turn(inner, _) | :made(_, "[]" | "as of", [inner, ..]) => part = inner
+      :made(_, operation, _) => return @learn_operation(operation)
+      :subset(_, _, _) => return @learn_operation("slice")
+      :row(_) => return @learn_operation("+")
+      else => return
+    }
+  }
+}
+
+fn Tracer.learn_operation(edit self, operation: Str) {
+  if @memory.changed_results.add(operation) { @memory.learned += 1 }
+}
+
+// The result of an operation, as an object if the script may change it.
+fn Tracer.result(edit self, operation: Str, site: ExpressionId, value: Term) -> Term {
+  is_container = @survey.atoms(@spot(site)).any(atom => atom is :container(_))
+  if not is_container and not @memory.changed_results.has(operation) { return value }
+  if @terms.form(value) is :made(_, _, _) { @create_from(site, value) } else { @create(site, :sequence, value) }
+}
