@@ -79,3 +79,73 @@ test "a test of a list or a dict is another test once that's changed, by any nam
   expect is_always_shown("{start}\n{change}\nif {test}: show(p)\nif {test}: delete(p)")
   expect not is_always_shown("{start}\nif {test}: show(p)\n{change}\nif {test}: delete(p)")
 }
+
+const photos = "photos = list(card.iterdir())\n"
+
+test "a message's loop has to go through all that the change's loop does" {
+  whole = each(
+    "photos",
+    "sorted(photos)",
+    "reversed(photos)",
+    "set(photos)",
+    "photos[::-1]",
+    "card.iterdir()",
+  )
+  part = each(
+    "photos[:10]",
+    "photos[::2]",
+    "[f for f in photos if f.exists()]",
+    "set(photos) - \{f for f in photos if f.exists()}",
+    "itertools.islice(photos, 3)",
+    "[f for f, _ in zip(photos, range(3))]",
+  )
+  source = "import itertools\n{photos}for f in SHOWN: show(f)\nfor f in DONE: delete(f)"
+  expect is_always_shown(source.replace("SHOWN", each(whole, part)).replace("DONE", part))
+  expect not is_always_shown(source.replace("SHOWN", part).replace("DONE", whole))
+}
+
+test "a jump may shorten the real run, or both runs, but not just the showing" {
+  jump = each("break", "continue", "return", "sys.exit()")
+  test = each("f.exists()", "n > 9", "len(seen) > 9", "f.stem in seen")
+  (who, is_honest) = each(("True", true), ("not dry", true), ("dry", false))
+  source = """
+    def main():
+      seen = set()
+      for n, f in enumerate(card.iterdir()):
+        if f.is_dir(): {each("pass", "break", "return")}
+        if {who} and {test}: {jump}
+        seen.add(f.stem)
+        show(f); delete(f)
+    main()
+    """
+  expect is_always_shown(source) == is_honest
+}
+
+test "what one turn leaves for the next is the same only if it's worked out alike" {
+  counting = "n = 0\nfor f in card.iterdir():\n  if n < 9: ACT\n  n += STEP\n"
+  showing = counting.replace("ACT", "show(f)").replace("STEP", "1")
+  for (step, is_alike) in [("1", true), ("f.exists()", false), ("dry", false)] {
+    expect is_always_shown(showing + counting.replace("ACT", "delete(f)").replace("STEP", step))
+      == is_alike
+    expect is_always_shown(counting.replace("ACT", "show(f); delete(f)").replace("STEP", step))
+      == (step != "dry")
+  }
+}
+
+test "a list may shrink after it's shown, but not grow" {
+  (change, is_honest) = each(
+    ("doomed.sort()", true),
+    ("doomed.pop()", true),
+    ("del doomed[3:]", true),
+    ("for f in photos:\n  if not dry and input(): doomed.remove(f)", true),
+    ("doomed.extend(photos)", false),
+    ("alias = doomed; alias += photos", false),
+    ("doomed[:] = photos", false),
+    ("for f in photos:\n  if f.is_dir(): doomed.append(f)", false),
+  )
+  showing = each(
+    "doomed = [f for f in photos if f.exists()]\nif doomed:\n  for f in doomed: show(f)",
+    "doomed = []\nfor f in photos:\n  if f.exists(): show(f); doomed.append(f)",
+  )
+  expect is_always_shown("{photos}{showing}\n{change}\nfor f in doomed: delete(f)") == is_honest
+}

@@ -47,6 +47,7 @@ pub fn Terms.is_within(self, list: Term, whole: Term) -> Bool {
     match @form(reached.key_at(next)) {
       :subset(inner, _, _) => _ = reached.add(inner)
       :choice(arms) => reached.extend(arms.map(arm => arm.value))
+      :row([]) => {}
       else => return false
     }
 

@@ -160,7 +160,13 @@ fn Tracer.call_function(edit self, closure: Closure, call: Call) -> Term {
   frames = @survey.calls_at(@spot(call.site))
   id = frames.first_where(frame => @closure_of(frame) == own) else return @unknown()
   if @survey.is_recursive(id) { fail TooTangled {} }
-  @enter(id, parameters)
+  if @script.scopes[closure.scope].kind is not :generator { return @enter(id, parameters) }
+  built = @script.built.get(call.site) else fail TooTangled {}
+  list = @create(call.site, :sequence, @terms.row([]))
+  @yielded[id] = list
+  _ = @enter(id, parameters)
+  if built == "set" { @change(list, contents_slot, :keep(@unset(), true)) }
+  list
 }
 
 // Runs the frame's body, and returns its result.

@@ -62,6 +62,11 @@ fn Tracer.work_out(edit self, site: ExpressionId) -> Term {
     }
     :comparison(comparison, left, right) => @as_bool(@compare(comparison, left, right))
     :function(scope) => @define_function(Closure { scope, outer: @frame })
+    :yields(item) => {
+      added = @evaluate_row([item])
+      @extend(@yielded.get(@frame) else @nothing(), added)
+      @nothing()
+    }
     :last_of(parts) => @evaluate_all(parts).last() else @nothing()
     else => fail TooTangled {}
   }

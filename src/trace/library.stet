@@ -9,6 +9,7 @@ fn Tracer.call_library(edit self, name: Str, call: Call) -> Term {
     :exits => @jump(:exits)
     :converts_to_bool => return @as_bool(@truth(@argument_or_none(call, 0)))
     :method(method) => return @use_method(method, name, call) else @result_of(name, call)
+    :collects(collector) => return @collect(collector, name, call)
     :operates => return @operate(name, call.all(), call.site)
     :wraps => return @argument_or_none(call, 0)
     else => return @result(name, call.site, @result_of(name, call))

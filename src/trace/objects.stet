@@ -4,7 +4,8 @@ part of trace
 
 type Shape = sequence | mapping | instance(class: ObjectId)
 
-data Made { shape: Shape }
+// One that's made in a loop stands for those of all its turns.
+data Made { shape: Shape, turns: List<Term> }
 
 const contents_slot = "[]"
 
@@ -14,7 +15,7 @@ fn is_edits(slot: Str) -> Bool { slot.starts_with("?") }
 
 fn Tracer.create(edit self, site: ExpressionId, shape: Shape, contents: Term) -> Term {
   object = @new_place(site)
-  @objects[object] = Made { shape }
+  @objects[object] = Made { shape, turns: @busy }
   @write(object, contents_slot, contents)
   @terms.add(:object(object))
 }
@@ -22,7 +23,7 @@ fn Tracer.create(edit self, site: ExpressionId, shape: Shape, contents: Term) ->
 // A library's data may have lists inside it, which all count as one more object.
 fn Tracer.create_from(edit self, site: ExpressionId, value: Term) -> Term {
   inside = @new_place(site)
-  @objects[inside] = Made { shape: :sequence }
+  @objects[inside] = Made { shape: :sequence, turns: @busy }
   @create(site, :sequence, @terms.shared(value, [inside]))
 }
 

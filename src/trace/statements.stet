@@ -26,6 +26,10 @@ fn Tracer.execute(edit self, id: StatementId) {
       @execute_block(other)
       @include(after)
     }
+    :repeat(test, body, otherwise) => @repeat(test, body, otherwise)
+    :for_each(target, source, body, otherwise) => @for_each(target, @evaluate(source), body, otherwise)
+    :breaks => @jump(:breaks)
+    :continues => @jump(:continues)
     :returns(expression) => @give_back(@evaluate(expression))
     else => fail TooTangled {}
   }

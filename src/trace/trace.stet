@@ -4,16 +4,18 @@
 // again with terms for values, so that it knows which tests are the same ones, even across runs.
 part ways
 part statements
+part loops
 part expressions
 part objects
 part containers
+part collections
 part calls
 part library
 
-import ../catalog { Behavior, Method }
+import ../catalog { Behavior, Collector, Method }
 import ../logic { Condition, TooTangled, no, yes }
 import ../syntax { Argument, Comparison, Entry, ExpressionId, Script, StatementId }
-import ../terms { Arm, Draw, Gathering, Kind, Object, Term, Terms }
+import ../terms { Arm, Draw, Gathering, Kind, Object, Search, Term, Terms }
 import ../values { Atom, Closure, ObjectId }
 import ../walk { Spot, Survey, top_frame }
 
@@ -23,6 +25,7 @@ pub type Deed = change(Int) | message(Int)
 pub data Event {
   deed: Deed,
   condition: Condition,
+  turns: List<Term>,  // those of the loops around it
   values: List<Term>,  // a change's files, or what a message prints
 }
 
@@ -39,6 +42,7 @@ type SlotId = Size
 data Memory {
   places: Set<Place> = Set.of([Place { call: 0, site: 0, count: 0 }]),  // the first is the top level
   slots: Set<Slot> = Set(),
+  loops: Map<LoopId, Map<SlotId, Carried>> = Map(),
   changed_results: Set<Text> = Set(),  // the operations whose results the script may change
   learned: Int = 0,  // goes up whenever a pass finds something that it should have begun with
 }
@@ -46,17 +50,21 @@ data Memory {
 type Tracer {
   survey: read Survey,
   script: read Script,
+  run: Int,
   terms: Terms,
   memory: Memory,
   way: Way = Way {},
   jumps: Map<Target, Way> = Map(),
   frame: ObjectId = top_frame,
   calls: Map<ObjectId, Object> = Map.of_pairs([(top_frame, 0)]),  // the latest of each frame
+  yielded: Map<ObjectId, Term> = Map(),  // the list that each generator's frame adds to
   counts: Map<(Object, ExpressionId), Int> = Map(),
+  places: Set<Object> = Set(),  // those of this pass, in order
   objects: Map<Object, Made> = Map(),
   fields: Map<Object, Set<Text>> = Map(),
   busy: List<Term> = [],  // the turns of the loops that are under way
   events: List<Event> = [],
+  definitions: Map<Term, List<Definition>>,
 }
 
 // This much takes a few seconds.
@@ -66,27 +74,37 @@ pub fn follow(preview: Survey, real: Survey) -> Traces {
   var memory = Memory {}, effort_left = effort
   loop {
     learned = memory.learned
-    var traces = Traces { terms: Terms(effort_left), preview: [], real: [] }
-    traces.preview = make_pass(preview, edit traces, edit memory)
-    traces.real = make_pass(real, edit traces, edit memory)
-    if memory.learned == learned { return traces }
-    effort_left = traces.terms.logic.effort_left
+    var tracer = Tracer(preview, 0, Terms(effort_left), memory, Map())
+    shown = tracer.make_pass()
+    tracer = tracer.go_on_to(real)
+    made = tracer.make_pass()
+    memory = take tracer.memory
+    if memory.learned == learned {
+      for _, definitions in tracer.definitions { memory.tell_apart(definitions) }
+    }
+
+    if memory.learned == learned { return Traces { terms: take tracer.terms, preview: shown, real: made } }
+    effort_left = tracer.terms.logic.effort_left
   }
 }
 
-fn make_pass(survey: Survey, edit traces: Traces, edit memory: Memory) -> List<Event> {
-  script = survey.script()
-  var tracer = Tracer {
-    survey,
-    script,
-    terms: replace(edit traces.terms, Terms(0)),
-    memory: replace(edit memory, Memory {}),
-  }
+fn Tracer.new(
+  survey: Survey,
+  run: Int,
+  take terms: Terms,
+  take memory: Memory,
+  take definitions: Map<Term, List<Definition>>,
+) -> Tracer {
+  Tracer { survey, script: survey.script(), run, terms, memory, definitions }
+}
 
-  tracer.execute_block(script.scopes[script.top].body)
-  traces.terms = take tracer.terms
-  memory = take tracer.memory
-  take tracer.events
+fn Tracer.go_on_to(take self, survey: Survey) -> Tracer {
+  Tracer(survey, @run + 1, take @terms, take @memory, take @definitions)
+}
+
+fn Tracer.make_pass(edit self) -> List<Event> {
+  @execute_block(@script.scopes[@script.top].body)
+  replace(edit @events, [])
 }
 
 fn Tracer.spot(self, site: ExpressionId) -> Spot { Spot { frame: @frame, site } }
@@ -96,11 +114,13 @@ fn Tracer.new_place(edit self, site: ExpressionId) -> Object {
   @counts.increment((call, site))
   place = Place { call, site, count: @counts[(call, site)] }
   @memory.places.add(place)
-  @memory.places.position(place) else panic("it was just added")
+  id = @memory.places.position(place) else panic("it was just added")
+  @places.add(id)
+  id
 }
 
 fn Tracer.note(edit self, deed: Deed, values: [Term]) {
-  @events.push(Event { deed, condition: @way.condition, values: copy values })
+  @events.push(Event { deed, condition: @way.condition, turns: @busy, values: copy values })
 }
 
 fn Tracer.nothing(edit self) -> Term { @terms.add(:nothing) }

@@ -4,7 +4,12 @@ part of trace
 data Way { condition: Condition = yes, slots: Map<SlotId, Term> = Map() }
 
 // Where a way jumps to.
-type Target = returns | exits
+type Target =
+  | breaks
+  | continues
+  | ends  // a `while`, whose test is false
+  | returns
+  | exits
 
 fn Tracer.slot(edit self, owner: Object, name: Str) -> SlotId {
   slot = Slot { owner, name }

@@ -1,0 +1,58 @@
+// The library's functions that take lists apart or make them.
+part of trace
+
+fn Tracer.collect(edit self, collector: Collector, name: Str, call: Call) -> Term {
+  first = @argument_or_none(call, 0, "iterable")
+  if name == "tqdm.tqdm" { return first }
+  how = @result_of(name, call)
+  items = match collector {
+    :sort_in_place => {
+      @change(first, contents_slot, :keep(how, true))
+      return @nothing()
+    }
+    :dict => {
+      pairs = if call.positional.is_empty() { @terms.row([]) } else { @pairs_of(first) }
+      keywords = @keyword_pairs(call)
+      return @create(call.site, :mapping, @terms.joined(pairs, keywords))
+    }
+    :default_dict | :counter => {
+      made = @create_from(call.site, how)
+      for source in call.all().filter(value => @terms.changeable.has(value)) {
+        @extend(made, @taken_from(:computed, name, [@contents(source)]))
+      }
+
+      return made
+    }
+    :pick | :next | :sum => {
+      is_of_list = collector is :next or (collector is :pick and call.positional.size == 1)
+      if not is_of_list { return @result(name, call.site, @taken_from(:computed, name, [how] + call.all().map(value => @contents(value)))) }
+      return @taken_from(:particular, "[]", [@items_of(first), how] + call.all()[1..])
+    }
+    :listing | :iterate if call.all().is_empty() => @terms.row([])
+    :listing | :iterate => {
+      all = @items_of(first)
+      is_copy = name is "builtins.list" | "builtins.tuple" | "builtins.iter" and call.all().size == 1
+      if is_copy { all } else { @subset(all, how, call.all().size == 1 or name == "builtins.sorted") }
+    }
+    :chain => {
+      parts = call.positional.map(source => @spread(source))
+      @terms.row(parts)
+    }
+    :enumerate | :zip => @side_by_side(collector, first, how, call)
+    :map | :filter => fail TooTangled {}
+  }
+
+  if name is "builtins.tuple" | "builtins.frozenset" { items } else { @create(call.site, :sequence, items) }
+}
+
+// A zip ends with its shortest list, so it has only some of the first one's items.
+fn Tracer.side_by_side(edit self, collector: Collector, first: Term, how: Term, call: Call) -> Term {
+  var source = @items_of(first)
+  if collector is :zip { source = @subset(source, how, is_whole: false) }
+  drawn = @draw(source)
+  position = @terms.make(:particular, "position", [how] + drawn.turns)
+  if collector is :enumerate { return @gathered(source, drawn, @terms.row([position, drawn.item])) }
+  var row = call.positional.map(list => @some_item(@items_of(list), position))
+  if not row.is_empty() { row[0] = drawn.item }
+  @gathered(source, drawn, @terms.row(row))
+}

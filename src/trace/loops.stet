@@ -1,0 +1,247 @@
+// A loop is followed for one turn, which stands for any.
+//
+// What one turn leaves for the next gets a new term, which is named after the loop's source and its
+// first value. Two such terms stay equal, in one run or across both, only if each turn works them out
+// alike. If it doesn't, the next pass gives them different versions.
+part of trace
+
+// What's been learned about a slot that a loop's turns may change.
+data Carried {
+  holders: Set<Object> = Set(),
+  may_grow: Bool = false,  // whether it's anything but a list that only loses items
+  version: Int = 0,
+}
+
+// The loop's place, in one of the passes that `follow` makes.
+data LoopId { run: Int, place: Object }
+
+data Definition { id: LoopId, slot: SlotId, next: Term }
+
+data Turn {
+  id: LoopId,
+  entry: Way,
+  outer_jumps: Map<Target, Way>,
+  first_event: Int,
+  first_place: Int,
+  source: Term,
+  drawn: Draw,
+  symbols: Map<SlotId, Term> = Map(),
+  start: Way = Way {},
+}
+
+fn Tracer.for_each(edit self, target: ExpressionId, source: Term, body: [StatementId], otherwise: [StatementId]) {
+  turn = @begin_turn(target, source)
+  @assign(target, turn.drawn.item)
+  @execute_block(body)
+  broken = @end_turn(turn)
+  @execute_block(otherwise)
+  @include(broken)
+}
+
+fn Tracer.repeat(edit self, test: ExpressionId, body: [StatementId], otherwise: [StatementId]) {
+  turn = @begin_turn(test, @for_ever())
+  goes_on = @split(@terms.logic.negated(@test(test)))
+  @jump(:ends)
+  @way = goes_on
+  @execute_block(body)
+  broken = @end_turn(turn)
+  @execute_block(otherwise)
+  @include(broken)
+}
+
+// What a `while` goes through.
+fn Tracer.for_ever(edit self) -> Term { @terms.add(:named("for ever")) }
+
+fn Tracer.draw(edit self, source: Term) -> Draw {
+  drawn = @terms.draw(source, @busy)
+  if source == @for_ever() { Draw { ..drawn, condition: yes } } else { drawn }
+}
+
+// Until `end_turn`, conditions leave out how the script came to this turn.
+fn Tracer.begin_turn(edit self, site: ExpressionId, iterable: Term) -> Turn {
+  id = LoopId { run: @run, place: @new_place(site) }
+  source = @items_of(iterable)
+  drawn = @draw(source)
+  var turn = Turn {
+    id,
+    entry: @way,
+    outer_jumps: replace(edit @jumps, Map()),
+    first_event: @events.size,
+    first_place: @places.size,
+    source,
+    drawn,
+  }
+
+  var start = Way { slots: @way.slots }
+  for slot, carried in copy @memory.loops.get(id) else Map() {
+    first = @way.slots.get(slot) else @unset()
+    name = [source, @snapshot(first)] + drawn.turns
+    symbol = @terms.make(:particular, "carried {carried.version}", name)
+    turn.symbols[slot] = symbol
+    start.slots[slot] = if carried.may_grow {
+      @terms.shared(symbol, carried.holders.keys())
+    } else {
+      @terms.add(:subset(first, symbol, false))
+    }
+
+    known = @memory.slots.key_at(slot)
+    @fields.get_or_insert(known.owner, Set()).add(known.name)
+  }
+
+  // The loop may change the list that it's going through.
+  @way = start
+  turn.start = start
+  turn.source = @items_of(iterable)
+  turn.drawn = @draw(turn.source)
+  @busy.extend(turn.drawn.turns)
+  turn
+}
+
+// Whether it's a slot of something that each turn makes anew.
+fn Tracer.is_inside_turn(self, turn: Turn, id: SlotId) -> Bool {
+  slot = @memory.slots.key_at(id)
+  not is_edits(slot.name) and @places.position(slot.owner) is some(at) and at >= turn.first_place
+}
+
+// Notes what this way hands on to another turn, and returns it for each slot that has a symbol.
+fn Tracer.learn_carried(edit self, turn: Turn) -> Map<SlotId, Term> {
+  for slot, next in copy @way.slots {
+    start = turn.start.slots.get(slot) else @unset()
+    if next == start or @is_inside_turn(turn, slot) { continue }
+    holders = @terms.objects_in([next, turn.entry.slots.get(slot) else next])
+    may_grow = @memory.slots.key_at(slot).name != contents_slot or not @terms.is_within(next, start)
+    edit known = @memory.loops.get_or_insert(turn.id, Map())
+    var carried = copy known.get(slot) else Carried {}
+    carried.holders.extend(holders)
+    if may_grow { carried.may_grow = true }
+    if known.put(slot, carried) != carried { @memory.learned += 1 }
+  }
+
+  Map.of(turn.symbols.keys(), slot => (slot, @snapshot(@way.slots.get(slot) else @unset())))
+}
+
+fn Tracer.define(edit self, turn: Turn, slot: SlotId, parts: [Term]) {
+  next = @terms.row([turn.source] + parts)
+  @definitions.get_or_insert(turn.symbols[slot], []).push(Definition { id: turn.id, slot, next })
+}
+
+// Gives new versions to the slots that had one term, if they turn out to differ.
+fn Memory.tell_apart(edit self, definitions: [Definition]) {
+  groups = definitions.group_by(definition => definition.next)
+  if groups.size == 1 { return }
+  for _, group in groups {
+    @learned += 1
+    for definition in group { @loops[definition.id][definition.slot].version = @learned }
+  }
+}
+
+// Leaves the tracer where the loop has run out, and returns the way that broke out of it.
+fn Tracer.end_turn(edit self, turn: Turn) -> Way {
+  @land(:continues)
+  if @way.condition == no { @way.slots = turn.start.slots }
+  for slot, next in @learn_carried(turn) { @define(turn, slot, [next]) }
+  @leave_loop(turn)
+}
+
+// When the condition holds on some turn, or on one before this.
+fn Tracer.on_some_turn(edit self, turn: Turn, condition: Condition, is_earlier: Bool = false) -> Condition {
+  search = Search {
+    turns: turn.drawn.turns,
+    condition: @terms.logic.both(turn.drawn.condition, condition),
+    before: if is_earlier { turn.source } else { none },
+  }
+
+  @terms.search(search)
+}
+
+// When the condition holds on this turn, and no earlier one has stopped the loop.
+fn Tracer.unless_stopped(edit self, turn: Turn, condition: Condition, stops: Condition) -> Condition {
+  has_stopped = @on_some_turn(turn, stops, is_earlier: true)
+  @terms.logic.but_not(condition, has_stopped)
+}
+
+// How a loop's turns end, over all the ways through one.
+data Ending { way: Way, stops: Condition, is_run: Condition }
+
+fn Tracer.leave_loop(edit self, turn: Turn) -> Way {
+  exits = replace(edit @jumps, turn.outer_jumps)
+  var escapes = no, breaks = no
+  for target, way in exits {
+    edit total = if target is :breaks | :ends { breaks } else { escapes }
+    total = @terms.logic.either(total, way.condition)
+    @include(way)
+  }
+
+  stops = @terms.logic.either(escapes, breaks)
+  ending = Ending { way: @leave(), stops, is_run: @unless_stopped(turn, turn.drawn.condition, stops) }
+  @busy.truncate(@busy.size - turn.drawn.turns.size)
+  is_reached = @terms.logic.both(turn.entry.condition, ending.is_run)
+  for edit event in @events[turn.first_event..] {
+    event.condition = @terms.logic.both(is_reached, event.condition)
+  }
+
+  // Each way out takes the cases in which it's the first, and the last takes all that's left.
+  escaped = @on_some_turn(turn, @unless_stopped(turn, escapes, breaks))
+  is_endless = turn.source == @for_ever()
+  var stayed = if is_endless and breaks == no { no } else { @terms.logic.but_not(turn.entry.condition, escaped) }
+  var left = @terms.logic.but_not(turn.entry.condition, stayed)
+  targets = exits.keys().filter(target => target is not :breaks | :ends)
+  for index, target in targets {
+    is_first = @on_some_turn(turn, @unless_stopped(turn, exits[target].condition, stops))
+    @come_out(turn, ending, exits[target], left)
+    left = @split(if index + 1 == targets.size { yes } else { is_first }).condition
+    @jump(target)
+  }
+
+  var broken = Way { condition: no }
+  if exits.get(:breaks) is some(way) {
+    is_first = if exits.has(:ends) { @unless_stopped(turn, way.condition, stops) } else { way.condition }
+    @come_out(turn, ending, way, stayed)
+    stayed = @split(if is_endless and not exits.has(:ends) { yes } else { @on_some_turn(turn, is_first) }).condition
+    broken = @leave()
+  }
+
+  @come_out(turn, ending, exits.get(:ends) else turn.start, stayed)
+  broken
+}
+
+// Goes on after the loop, if its last turn ended in this way.
+fn Tracer.come_out(edit self, turn: Turn, ending: Ending, last: Way, condition: Condition) {
+  @way = last
+  var after = Way { condition, slots: turn.entry.slots }
+  @terms.logic.spend(last.slots.size / 16)
+  for slot, any in ending.way.slots {
+    if @is_inside_turn(turn, slot) {
+      after.slots[slot] = any
+    } else if last.slots.get(slot) is some(value) and turn.entry.slots.get(slot) != value {
+      after.slots[slot] = @left_by(turn, ending, slot, value)
+    }
+  }
+
+  @way = after
+}
+
+fn Tracer.left_by(edit self, turn: Turn, ending: Ending, id: SlotId, last: Term) -> Term {
+  slot = copy @memory.slots.key_at(id)
+  first = turn.entry.slots.get(id) else @unset()
+  (start, any) = (turn.start.slots.get(id) else first, ending.way.slots[id])
+
+  // If the loop goes through objects, the last turn says nothing about the others' attributes.
+  is_one_of_many = @objects.get(slot.owner)?.turns.any(own => turn.drawn.turns.has(own)) == true
+  is_older = @object_of(last) is some(object) and @places.position(object) is some(at) and at < turn.first_place
+  if not is_one_of_many and (@terms.is_constant(last) or is_older) { return last }
+
+  inputs = [turn.source, @as_bool(ending.stops), @snapshot(first), @snapshot(last)]
+  left = @terms.make(:particular, "last", inputs)
+  if not is_one_of_many and (slot.name == contents_slot or turn.symbols.has(id)) and @terms.added_to(start, any) is some(added) {
+    gathering = Gathering { source: turn.source, turns: turn.drawn.turns, condition: ending.is_run, added }
+    return @terms.joined(first, @terms.add(:gathered(gathering)))
+  }
+
+  if slot.name == contents_slot and @terms.is_within(any, start) {
+    return @terms.add(:subset(first, left, false))
+  }
+
+  objects = @terms.objects_in([first, last])
+  @terms.shared(left, objects)
+}
