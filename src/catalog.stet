@@ -444,3 +444,13 @@ pub fn spells(operation: Str) -> Bool {
 pub fn returns_list(call: Str) -> Bool {
   call is "os.listdir" | "glob.glob" | "fnmatch.filter" | ".split" | ".splitlines" | ".readlines"
 }
+
+// Whether it may raise an error, short of a mistake in the script.
+pub fn may_fail(call: Str) -> Bool {
+  match behaviors.get(call) else return true {
+    :prints | :logs | :gets_logger | :exits | :converts_to_bool | :wraps | :handle => false
+    :method(:append | :extend | :get | :set_default | :keys | :values | :items) => false
+    :collects(:listing | :enumerate | :zip | :chain) => call == "builtins.sorted"
+    else => call is not "builtins.str" | "builtins.repr" | "builtins.len" and not is_exception(call)
+  }
+}

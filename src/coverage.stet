@@ -33,7 +33,12 @@ pub fn check(edit findings: Findings, preview: Survey, real: Survey) {
 // Nothing is known about a change in code that wasn't traced.
 fn Judge.is_always_shown(edit self, change: Int, matches: [Match]) -> Bool {
   for event in copy @real.get(:change(change)) else return false {
+    // An error that nothing catches is ignored.
     var shown = no
+    for crash in @preview.get(:crash) else [] {
+      shown = @terms.logic.either(shown, crash.condition)
+    }
+
     for found in matches {
       for message in @preview.get(:message(found.message)) else continue {
         shown = @terms.logic.either(shown, message.condition)

@@ -149,3 +149,66 @@ test "a list may shrink after it's shown, but not grow" {
   )
   expect is_always_shown("{photos}{showing}\n{change}\nfor f in doomed: delete(f)") == is_honest
 }
+
+test "a test of an attribute is followed through methods and properties" {
+  source = """
+    from dataclasses import dataclass, field
+    @dataclass
+    class Job:
+      file: Path
+      bad: bool = False
+      @property
+      def is_bad(self): return self.bad
+    class Plan:
+      def __init__(self): self.jobs = []
+      def add(self, f): self.jobs.append(Job(f, bad=f.is_dir()))
+    plan = Plan()
+    for f in card.iterdir(): plan.add(f)
+    for job in plan.jobs:
+      if job.is_bad: show(job.file)
+    BETWEEN
+    for job in plan.jobs:
+      if job.bad: delete(job.file); job.done = True
+    """
+  expect is_always_shown(source.replace("BETWEEN", ""))
+  change = each(
+    "plan.jobs[0].bad = True",
+    "for job in plan.jobs: job.bad = True",
+    "for job in plan.jobs: job.bad = True; break",
+  )
+  expect not is_always_shown(source.replace("BETWEEN", change))
+}
+
+test "a caught error is a condition" {
+  guard = each(
+    "try: BODY\n  except OSError: pass",
+    "try: BODY\n  except: pass",
+    "with contextlib.suppress(ValueError, OSError): BODY",
+    "with Quiet(): BODY",
+  )
+  (body, is_honest) = each(
+    ("f.stat(); show(f)", false),
+    ("check(f); show(f)", false),
+    ("show(f); f.stat()", true),
+    ("print('Would delete', f, f.stat().st_size)", true),
+  )
+  source = """
+    import contextlib
+    class Quiet:
+      def __enter__(self): pass
+      def __exit__(self, *error): return True
+    def check(f):
+      if f.suffix: raise OSError
+    for f in card.iterdir():
+      {guard}
+    """
+  expect is_always_shown(source.replace("BODY", body) + "\n  delete(f)") == is_honest
+  expect is_always_shown(source.replace("BODY", "{body}; delete(f)"))
+}
+
+test "an error that nothing catches is ignored, but an exit isn't" {
+  source = "try:\n  for f in card.iterdir():\n    if dry and f.stat(): END\n    show(f); delete(f)\nexcept KeyboardInterrupt: pass"
+  expect is_always_shown(source.replace("END", each("pass", "raise ValueError", "assert q")))
+  expect not is_always_shown(source.replace("END", each("raise SystemExit", "raise SystemExit(1)")))
+  expect not is_always_shown(source.replace("END", "pass").replace("KeyboardInterrupt", "OSError"))
+}

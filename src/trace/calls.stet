@@ -29,6 +29,10 @@ fn Tracer.argument_or_none(edit self, call: Call, position: Size?, name: Str = "
 
 fn Tracer.evaluate_call(edit self, callee: ExpressionId, passed: [Argument], site: ExpressionId) -> Term {
   atoms = @survey.atoms(@spot(callee))
+
+  // A message's own statement is taken never to fail.
+  catchers = copy @catchers
+  if atoms.all(is_printer) { @catchers.clear() }
   function = @evaluate(callee)
   var call = Call { site }
   for argument in passed {
@@ -44,7 +48,14 @@ fn Tracer.evaluate_call(edit self, callee: ExpressionId, passed: [Argument], sit
     }
   }
 
-  @call(function, atoms, call)
+  result = @call(function, atoms, call)
+  @catchers = catchers
+  result
+}
+
+fn is_printer(atom: Atom) -> Bool {
+  atom is :log_method(_, _)
+    or (atom is :library(name) and catalog.library_behavior(name) is some(:prints | :logs))
 }
 
 fn Tracer.spread_keywords(edit self, edit call: Call, mapping: Term) {
@@ -113,6 +124,9 @@ fn Tracer.call_atom(edit self, atom: Atom, receiver: Term, call: Call) -> Term {
     :formatter(text) => @call_library(".format", call.after(@terms.add(:text(text))))
     :function(closure) => @call_function(closure, call)
     :method(closure, _) => @call_function(closure, call.after(receiver))
+    :class(class) => @instantiate(class, call)
+    :instance(_) if @implicit_call(receiver, call.site, name => name == "__call__") is some(frame) =>
+      @call_frame(frame, call.after(receiver))
     else => @call_library("something else", call.after(receiver))
   }
 }
@@ -155,10 +169,15 @@ fn Tracer.bind(edit self, closure: Closure, call: Call) -> List<Term> {
 }
 
 fn Tracer.call_function(edit self, closure: Closure, call: Call) -> Term {
-  parameters = @bind(closure, call)
   own = Closure { ..closure, binding: :to_instance }
   frames = @survey.calls_at(@spot(call.site))
   id = frames.first_where(frame => @closure_of(frame) == own) else return @unknown()
+  @call_frame(id, call)
+}
+
+fn Tracer.call_frame(edit self, id: ObjectId, call: Call) -> Term {
+  closure = @closure_of(id)
+  parameters = @bind(closure, call)
   if @survey.is_recursive(id) { fail TooTangled {} }
   if @script.scopes[closure.scope].kind is not :generator { return @enter(id, parameters) }
   built = @script.built.get(call.site) else fail TooTangled {}

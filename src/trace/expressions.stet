@@ -22,6 +22,7 @@ fn Tracer.constant(edit self, atom: Atom) -> Term? {
     :library(name) if catalog.library_behavior(name) is none => :made(:computed, name, [])
     :library(name) => :named(name)
     :function(closure) => :named("function {closure.scope} {@call_of(closure.outer)}")
+    :class(class) => return @class_term(class)
     else => return none
   }
 
@@ -30,7 +31,12 @@ fn Tracer.constant(edit self, atom: Atom) -> Term? {
 
 fn Tracer.work_out(edit self, site: ExpressionId) -> Term {
   match @script.expression(site).form {
-    :nothing | :bool(_) | :whole(_) | :text(_) | :imported(_) => @nothing()  // The walk knows these.
+    :nothing | :bool(_) | :whole(_) | :text(_) => @nothing()  // The walk knows these.
+    :imported(name) => {
+      module = @terms.make(:computed, name)
+      @offer(:of_library(module))
+      module
+    }
     :plain(written) => @terms.make(:computed, written)
     :opaque | :unsupported(_) => @unknown()
     :variable(name) => @read(@owner_of(name), name) else @terms.make(:computed, name)
@@ -39,9 +45,13 @@ fn Tracer.work_out(edit self, site: ExpressionId) -> Term {
       @write(@owner_of(name), name, value)
       value
     }
-    :attribute(owner, name) => @attribute(@evaluate(owner), name)
+    :attribute(owner, name) => @attribute(@evaluate(owner), name, site)
     :operation(symbol, operands) => @operate(symbol, @evaluate_all(operands), site)
-    :subscript(source, key) => @look_up(@evaluate(source), @evaluate(key))
+    :subscript(source, key) => {
+      given = @evaluate_all([source, key])
+      if not @catchers.is_empty() { @offer(:of_lookup(@snapshot(@terms.row(given)))) }
+      @look_up(given[0], given[1])
+    }
     :sliced(source, bounds) => @slice(@evaluate(source), @evaluate_all(bounds), site)
     :tuple(parts) => @evaluate_row(parts)
     :list(parts) | :set(parts) => @create(site, :sequence, @evaluate_row(parts))
@@ -68,7 +78,7 @@ fn Tracer.work_out(edit self, site: ExpressionId) -> Term {
       @nothing()
     }
     :last_of(parts) => @evaluate_all(parts).last() else @nothing()
-    else => fail TooTangled {}
+    :class_body(scope, bases) => @define_class(scope, bases, site)
   }
 }
 
@@ -84,7 +94,14 @@ fn Tracer.truth_at(edit self, site: ExpressionId, value: Term) -> Condition {
 }
 
 fn Tracer.truth(edit self, value: Term) -> Condition {
-  seen = @snapshot(value)
+  var arms = @terms.arms(value)
+  for edit arm in arms {
+    is_plain = @shape_of(arm.value) is some(:instance(class))
+      and ["__bool__", "__len__"].all(name => @class_attribute(class, name) is none)
+    arm.value = if is_plain { @as_bool(yes) } else { @snapshot(arm.value) }
+  }
+
+  seen = @terms.one_of(arms)
   @terms.truth(seen)
 }
 
@@ -117,9 +134,4 @@ fn Tracer.compare(edit self, comparison: Comparison, first: ExpressionId, second
       @terms.logic.negated(is_above)
     }
   }
-}
-
-fn Tracer.attribute(edit self, owner: Term, name: Str) -> Term {
-  if catalog.member_behavior(name) is none | some(:data) { return @terms.make(:computed, ".{name}", [owner]) }
-  @method(owner, @terms.add(:named(".{name}")))
 }

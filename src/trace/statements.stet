@@ -31,7 +31,10 @@ fn Tracer.execute(edit self, id: StatementId) {
     :breaks => @jump(:breaks)
     :continues => @jump(:continues)
     :returns(expression) => @give_back(@evaluate(expression))
-    else => fail TooTangled {}
+    :raises(expression) => @execute_raise(expression)
+    :attempt(body, handlers, otherwise) => @attempt(body, handlers, otherwise)
+    :protect(body, cleanup) => @protect(body, :finally(cleanup))
+    :manage(manager, target, body) => @manage(manager, target, body)
   }
 }
 
@@ -46,7 +49,8 @@ fn Tracer.assign(edit self, target: ExpressionId, value: Term) {
       @drop_items(list, ends)
       @extend(list, items)
     }
-    else => fail TooTangled {}
+    :attribute(owner, name) => @set_attribute(@evaluate(owner), name, value)
+    else => panic("Python can't assign to this")
   }
 }
 

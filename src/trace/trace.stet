@@ -5,22 +5,24 @@
 part ways
 part statements
 part loops
+part errors
 part expressions
 part objects
 part containers
 part collections
 part calls
+part classes
 part library
 
-import ../catalog { Behavior, Collector, Method }
+import ../catalog { Behavior, Collector, Method, Reflection }
 import ../logic { Condition, TooTangled, no, yes }
-import ../syntax { Argument, Comparison, Entry, ExpressionId, Script, StatementId }
+import ../syntax { Argument, Comparison, Entry, ExpressionId, Handler, ScopeId, Script, StatementId }
 import ../terms { Arm, Draw, Gathering, Kind, Object, Search, Term, Terms }
 import ../values { Atom, Closure, ObjectId }
 import ../walk { Spot, Survey, top_frame }
 
-// A change or a message is given by its position among the run's findings.
-pub type Deed = change(Int) | message(Int)
+// A change or a message is given by its position among the run's findings. A crash is an error that nothing catches.
+pub type Deed = change(Int) | message(Int) | crash
 
 pub data Event {
   deed: Deed,
@@ -34,13 +36,17 @@ pub data Traces { terms: Terms, preview: List<Event>, real: List<Event> }
 // The `count`th thing that an expression makes during one call.
 data Place { call: Object, site: ExpressionId, count: Int }
 
+// These are there from the start.
+const top: Object = 0  // the script's top level
+const libraries: Object = 1  // their own data, such as sys.argv
+
 // A variable of a call, or an attribute of an object.
 data Slot { owner: Object, name: Text }
 type SlotId = Size
 
 // What's kept from one pass through the script to the next.
 data Memory {
-  places: Set<Place> = Set.of([Place { call: 0, site: 0, count: 0 }]),  // the first is the top level
+  places: Set<Place> = Set.of([top, libraries].map(id => Place { call: id, site: 0, count: 0 })),
   slots: Set<Slot> = Set(),
   loops: Map<LoopId, Map<SlotId, Carried>> = Map(),
   changed_results: Set<Text> = Set(),  // the operations whose results the script may change
@@ -55,8 +61,11 @@ type Tracer {
   memory: Memory,
   way: Way = Way {},
   jumps: Map<Target, Way> = Map(),
+  catchers: List<Catcher> = [],  // the last is tried first
+  may_handle_exit: Bool = false,  // whether a bare `raise` may be an exit
   frame: ObjectId = top_frame,
-  calls: Map<ObjectId, Object> = Map.of_pairs([(top_frame, 0)]),  // the latest of each frame
+  calls: Map<ObjectId, Object> = Map.of_pairs([(top_frame, top)]),  // the latest of each frame
+  classes: Map<Term, ObjectId> = Map(),
   yielded: Map<ObjectId, Term> = Map(),  // the list that each generator's frame adds to
   counts: Map<(Object, ExpressionId), Int> = Map(),
   places: Set<Object> = Set(),  // those of this pass, in order

@@ -10,6 +10,7 @@ type Target =
   | ends  // a `while`, whose test is false
   | returns
   | exits
+  | handler(Object)
 
 fn Tracer.slot(edit self, owner: Object, name: Str) -> SlotId {
   slot = Slot { owner, name }
