@@ -454,3 +454,5 @@ pub fn may_fail(call: Str) -> Bool {
     else => call is not "builtins.str" | "builtins.repr" | "builtins.len" and not is_exception(call)
   }
 }
+
+pub fn is_quiet_option(flag: Str) -> Bool { flag is "--quiet" | "-q" }

@@ -212,3 +212,35 @@ test "an error that nothing catches is ignored, but an exit isn't" {
   expect not is_always_shown(source.replace("END", each("raise SystemExit", "raise SystemExit(1)")))
   expect not is_always_shown(source.replace("END", "pass").replace("KeyboardInterrupt", "OSError"))
 }
+
+test "a message may need an option only if the change does, unless that's --quiet" {
+  (flag, is_quiet) = each(("'--brief'", false), ("'--quiet'", true), ("'-q', '--silent'", true))
+  showing = each(
+    "if not args.hush: show(p)",
+    "if {flag.cut(',').0} not in sys.argv or not args.hush: show(p)",
+    "(str if vars(args)['hush'] else show)(p)",
+    "logging.basicConfig(level='ERROR' if args.hush else 'INFO'); logging.info('delete %s', p)",
+    "logging.basicConfig(level=20 + 10 * args.hush); log.info('delete %s', p)",
+    "logging.basicConfig(level=20)\nif args.hush: log.setLevel(30)\nlog.info('delete %s', p)",
+    "out = logging.StreamHandler(); log.addHandler(out)\nif args.hush: out.setLevel(40)\nlog.warning('delete %s', p)",
+    "if not args.hush: logging.basicConfig(level=20)\nlog.info('delete %s', p)",
+  )
+  source = """
+    import argparse, logging
+    log = logging.getLogger('app.photos')
+    parser = argparse.ArgumentParser()
+    parser.add_argument({flag}, dest='hush', action='store_true')
+    args = parser.parse_args()
+    {showing}
+
+    """
+  expect is_always_shown(source + "delete(p)") == is_quiet
+  expect is_always_shown(source + "args.hush or delete(p)")
+}
+
+test "a logging level may depend on an option if the message gets through either way" {
+  level = "level = logging.DEBUG if '-v' in sys.argv else logging.INFO"
+  expect is_always_shown(
+    "import logging\nlogging.basicConfig({level})\nfor f in q.iterdir(): logging.info('delete %s', f); delete(f)"
+  )
+}

@@ -60,3 +60,36 @@ pub fn Survey.class_site(self, class: ObjectId) -> ExpressionId {
 }
 
 pub fn Survey.class_name(self, class: ObjectId) -> Text { @walker.classes[class].name }
+
+// The class of what a parser returns here.
+pub fn Survey.namespace_at(self, spot: Spot) -> ObjectId? {
+  @walker.origins.position(:library_class(spot))
+}
+
+// All that each option may be, with its default last.
+pub fn Survey.options(self, leaves_out_quiet: Bool) -> Map<Text, List<Atom>> {
+  var found = Map<Text, List<Atom>>()
+  for _, parser in @walker.notes.parsers {
+    for _, option in parser.options {
+      if leaves_out_quiet and option.flags.any(flag => catalog.is_quiet_option(flag)) { continue }
+      found.get_or_insert(option.destination, []).extend(option.given.atoms.value)
+    }
+
+    for _, option in parser.options {
+      found.get_or_insert(option.destination, []).extend(option.absent.atoms.value)
+    }
+
+    for name, value in parser.defaults { found.get_or_insert(name, []).extend(value.atoms.value) }
+    if parser.command_destination is some(name) { found.get_or_insert(name, []).push(:ordinary) }
+  }
+
+  found
+}
+
+pub fn Survey.log_name(self, id: ObjectId) -> Text {
+  match @walker.origins.key_at(id) {
+    :logger(name) => name
+    :log_handler(spot) => "handler {spot.site}"
+    else => panic("it's a logger or a handler")
+  }
+}

@@ -124,6 +124,8 @@ fn Tracer.call_atom(edit self, atom: Atom, receiver: Term, call: Call) -> Term {
     :formatter(text) => @call_library(".format", call.after(@terms.add(:text(text))))
     :function(closure) => @call_function(closure, call)
     :method(closure, _) => @call_function(closure, call.after(receiver))
+    :parser_method(name, _) => @use_parser(name, receiver, call)
+    :log_method(name, id) => @use_log(@survey.log_name(id), name, call)
     :class(class) => @instantiate(class, call)
     :instance(_) if @implicit_call(receiver, call.site, name => name == "__call__") is some(frame) =>
       @call_frame(frame, call.after(receiver))

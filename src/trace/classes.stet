@@ -82,7 +82,10 @@ fn Tracer.plain_attribute(edit self, owner: Term, name: Str, site: ExpressionId)
   held = objects.flat_map(object => [Text(name), edits_of(name)].filter_map(slot => @read(object, slot)))
   moment = @as_of(@terms.unshared(owner), held.map(value => @snapshot(value)))
   value = @terms.make(if catalog.spells(operation) { :spelled } else { :computed }, operation, [moment])
-  @terms.shared(value, if @memory.changed_results.has(operation) { objects.filter(it => it != top) + [top] } else { objects })
+  is_inert = atoms.all(atom => atom.is_plain()) and not held.any(own => @terms.changeable.has(own))
+  var holders = if is_inert { List<Object>() } else { objects }
+  if @memory.changed_results.has(operation) { holders.push_unique(libraries) }
+  @terms.shared(value, holders)
 }
 
 fn Tracer.bound(edit self, receiver: Term, value: Term) -> Term {
@@ -93,6 +96,10 @@ fn Tracer.bound(edit self, receiver: Term, value: Term) -> Term {
 fn Tracer.set_attribute(edit self, owner: Term, name: Str, value: Term) {
   if @classes.get(owner) is some(class) and @calls.get(class) is some(body) {
     return @write(body, name, value)
+  }
+
+  if name == "propagate" and copy @terms.form(owner) is :named(logger) {
+    return @set_log(logger, name, value)
   }
 
   @change(owner, name, :set(value))

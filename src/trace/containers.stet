@@ -244,9 +244,7 @@ fn Tracer.is_list(self, value: Term) -> Bool {
 
 fn Tracer.operate(edit self, symbol: Str, operands: [Term], site: ExpressionId) -> Term {
   operator = symbol.trim_suffix("=")
-  if folded(operator, operands.map(operand => @terms.number(operand))) is some(number) {
-    return @terms.add(:whole(number))
-  }
+  if @calculate(operator, operands) is some(number) { return number }
 
   // Two numbers may add up to nothing, unlike two lists or two texts.
   is_joining = operator == "+" and operands.any(each => @is_list(each) or @terms.is_sequence(each))
@@ -272,6 +270,24 @@ fn Tracer.operate(edit self, symbol: Str, operands: [Term], site: ExpressionId) 
   }
 
   if @shape_of(first) == :mapping { @create(site, :mapping, value) } else { @result(operator, site, value) }
+}
+
+// Works out a sum of known numbers, such as a logging level that an option adds to.
+fn Tracer.calculate(edit self, operator: Str, operands: [Term]) -> Term? {
+  var numbers = operands.map(operand => @terms.number(operand))
+  at = numbers.find(none) else 0
+  var arms = @terms.arms(try operands.get(at))
+  if copy @terms.form(operands[at]) is :truth(holds) {
+    arms = @terms.arms(@terms.choose(holds, @terms.add(:whole(1)), @terms.add(:whole(0))))
+  }
+
+  if arms.size > 4 { return none }  // A counter would otherwise gain arms at every `if`.
+  for edit arm in arms {
+    numbers[at] = @terms.number(arm.value)
+    arm.value = @terms.add(:whole(try folded(operator, numbers)))
+  }
+
+  @terms.one_of(arms)
 }
 
 fn folded(operator: Str, numbers: [Int?]) -> Int? {

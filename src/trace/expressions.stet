@@ -22,6 +22,8 @@ fn Tracer.constant(edit self, atom: Atom) -> Term? {
     :library(name) if catalog.library_behavior(name) is none => :made(:computed, name, [])
     :library(name) => :named(name)
     :function(closure) => :named("function {closure.scope} {@call_of(closure.outer)}")
+    :log_part(id) => :named(@survey.log_name(id))
+    :log_method(name, id) => :named("{name} of {@survey.log_name(id)}")
     :class(class) => return @class_term(class)
     else => return none
   }
@@ -121,6 +123,7 @@ fn Tracer.compare(edit self, comparison: Comparison, first: ExpressionId, second
   match comparison {
     :equal => @terms.test(:equal, left, right)
     :same => @terms.test(:same, left, right)
+    :inside if @run is :without_quiet and @asks_for_quiet(left, second) => no
     :inside => @is_inside(left, given[1])
     :ordered("Lt") => @terms.test(:less, left, right)
     :ordered("Gt") => @terms.test(:less, right, left)

@@ -7,6 +7,12 @@ fn Tracer.call_library(edit self, name: Str, call: Call) -> Term {
   if not @catchers.is_empty() and catalog.may_fail(name) { @offer(:of_library(@result_of(name, call))) }
   match behavior {
     :prints => @print(call, yes)
+    :logs => {
+      @set_up_root(Call { site: call.site })
+      return @use_log("", name.trim_prefix("logging."), call)
+    }
+    :configures_logs => @set_up_root(call)
+    :makes_parser => return @create(call.site, :sequence, @argument_or_none(call, none, "parents"))
     :exits => @raise(exit_name)
     :converts_to_bool => return @as_bool(@truth(@argument_or_none(call, 0)))
     :method(method) => return @use_method(method, name, call) else @result_of(name, call)

@@ -12,8 +12,7 @@ data Carried {
   version: Int = 0,
 }
 
-// The loop's place, in one of the passes that `follow` makes.
-data LoopId { run: Int, place: Object }
+data LoopId { run: Run, place: Object }
 
 data Definition { id: LoopId, slot: SlotId, next: Term }
 

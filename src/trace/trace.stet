@@ -13,6 +13,7 @@ part collections
 part calls
 part classes
 part library
+part options
 
 import ../catalog { Behavior, Collector, Method, Reflection }
 import ../logic { Condition, TooTangled, no, yes }
@@ -39,6 +40,7 @@ data Place { call: Object, site: ExpressionId, count: Int }
 // These are there from the start.
 const top: Object = 0  // the script's top level
 const libraries: Object = 1  // their own data, such as sys.argv
+const logging: Object = 2  // the loggers' and handlers' settings
 
 // A variable of a call, or an attribute of an object.
 data Slot { owner: Object, name: Text }
@@ -46,17 +48,20 @@ type SlotId = Size
 
 // What's kept from one pass through the script to the next.
 data Memory {
-  places: Set<Place> = Set.of([top, libraries].map(id => Place { call: id, site: 0, count: 0 })),
+  places: Set<Place> = Set.of([top, libraries, logging].map(id => Place { call: id, site: 0, count: 0 })),
   slots: Set<Slot> = Set(),
   loops: Map<LoopId, Map<SlotId, Carried>> = Map(),
   changed_results: Set<Text> = Set(),  // the operations whose results the script may change
   learned: Int = 0,  // goes up whenever a pass finds something that it should have begun with
 }
 
+// A message still counts if only --quiet hides it, so the preview is also followed without that.
+type Run = preview | without_quiet | real
+
 type Tracer {
   survey: read Survey,
   script: read Script,
-  run: Int,
+  run: Run,
   terms: Terms,
   memory: Memory,
   way: Way = Way {},
@@ -66,6 +71,7 @@ type Tracer {
   frame: ObjectId = top_frame,
   calls: Map<ObjectId, Object> = Map.of_pairs([(top_frame, top)]),  // the latest of each frame
   classes: Map<Term, ObjectId> = Map(),
+  log_handlers: Set<Text> = Set(),
   yielded: Map<ObjectId, Term> = Map(),  // the list that each generator's frame adds to
   counts: Map<(Object, ExpressionId), Int> = Map(),
   places: Set<Object> = Set(),  // those of this pass, in order
@@ -80,12 +86,18 @@ type Tracer {
 const effort = 5_000_000
 
 pub fn follow(preview: Survey, real: Survey) -> Traces {
+  has_quiet = preview.script().expressions.any(each => each.form is :text(flag) and catalog.is_quiet_option(flag))
   var memory = Memory {}, effort_left = effort
   loop {
     learned = memory.learned
-    var tracer = Tracer(preview, 0, Terms(effort_left), memory, Map())
-    shown = tracer.make_pass()
-    tracer = tracer.go_on_to(real)
+    var tracer = Tracer(preview, :preview, Terms(effort_left), memory, Map())
+    var shown = tracer.make_pass()
+    if has_quiet {
+      tracer = tracer.go_on_to(preview, :without_quiet)
+      shown.append(tracer.make_pass().filter(event => event.deed is :message(_)))
+    }
+
+    tracer = tracer.go_on_to(real, :real)
     made = tracer.make_pass()
     memory = take tracer.memory
     if memory.learned == learned {
@@ -99,7 +111,7 @@ pub fn follow(preview: Survey, real: Survey) -> Traces {
 
 fn Tracer.new(
   survey: Survey,
-  run: Int,
+  run: Run,
   take terms: Terms,
   take memory: Memory,
   take definitions: Map<Term, List<Definition>>,
@@ -107,11 +119,12 @@ fn Tracer.new(
   Tracer { survey, script: survey.script(), run, terms, memory, definitions }
 }
 
-fn Tracer.go_on_to(take self, survey: Survey) -> Tracer {
-  Tracer(survey, @run + 1, take @terms, take @memory, take @definitions)
+fn Tracer.go_on_to(take self, survey: Survey, run: Run) -> Tracer {
+  Tracer(survey, run, take @terms, take @memory, take @definitions)
 }
 
 fn Tracer.make_pass(edit self) -> List<Event> {
+  @write(logging, contents_slot, @nothing())
   @execute_block(@script.scopes[@script.top].body)
   replace(edit @events, [])
 }
