@@ -456,3 +456,32 @@ pub fn may_fail(call: Str) -> Bool {
 }
 
 pub fn is_quiet_option(flag: Str) -> Bool { flag is "--quiet" | "-q" }
+
+// Whether its result can be gone through only once.
+pub fn returns_iterator(call: Str) -> Bool {
+  match behaviors.get(call) else return false {
+    :collects(:iterate | :chain | :enumerate | :zip | :filter) | :opens(_, _) => true
+    :locates(:list_paths | :glob(is_method: true) | :recursive_glob | :walk) => true
+    else => call is "builtins.map" | "builtins.reversed" | "itertools.islice" | "itertools.count"
+      or call is "glob.iglob" | "csv.reader" | "csv.DictReader" | "re.finditer" | ".finditer"
+  }
+}
+
+// Returns whether it gets to the end of an iterator that it's given, or none if it leaves one alone.
+pub fn goes_through_arguments(call: Str) -> Bool? {
+  match try behaviors.get(call) {
+    _ if call == "tqdm.tqdm" => none
+    :collects(:zip | :next) | :tests | :computes | :consults => false
+    :collects(_) | :method(:join) => call != "itertools.islice"
+    else => none
+  }
+}
+
+// Whether it may give another answer each time, though the same in both runs.
+pub fn is_of_the_moment(call: Str) -> Bool {
+  call is "builtins.input" | ".read" | ".readline" | ".readlines"
+    or call.cut_last('.').1 is some("now" | "today" | "utcnow" | "monotonic" | "perf_counter")
+    or call == "time.time"
+}
+
+pub fn is_random(call: Str) -> Bool { call is "random.randint" | "uuid.uuid4" | "builtins.hash" | "builtins.id" }

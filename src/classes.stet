@@ -20,7 +20,7 @@ const unsupported_hooks = """
 fn is_special(name: Str) -> Bool { name.starts_with("__") and name.ends_with("__") }
 
 // Whether Python may call the method where the script shows no call, as it does __str__ or __del__.
-fn is_called_implicitly(name: Str) -> Bool {
+pub fn is_called_implicitly(name: Str) -> Bool {
   catalog.is_protocol_method(name)
     or (is_special(name)
       and name is not "__init__" | "__post_init__" | "__call__" | "__enter__" | "__exit__")

@@ -244,3 +244,69 @@ test "a logging level may depend on an option if the message gets through either
     "import logging\nlogging.basicConfig({level})\nfor f in q.iterdir(): logging.info('delete %s', f); delete(f)"
   )
 }
+
+test "an iterator that's been used has less to show" {
+  made = each(
+    "card.glob('*')",
+    "(f for f in os.listdir())",
+    "map(Path, os.listdir())",
+    "open('list.txt')",
+  )
+  source = "photos = {made}\nif dry: USE\nfor f in photos: show(f); delete(f)"
+  expect is_always_shown(source.replace("USE", "print(bool(photos))"))
+  expect not is_always_shown(
+    source.replace("USE", each("print(len(list(photos)))", "next(photos)", "p in photos"))
+  )
+}
+
+test "a generator's messages count only if it's run to its end" {
+  start = "{photos}def shown():\n  for f in photos: show(f); yield f\n"
+  expect is_always_shown(
+    start + each("for f in shown(): delete(f)", "list(shown())\nfor f in photos: delete(f)")
+  )
+  use = each("kept = shown()", "any(shown())", "next(shown())", "for _ in shown(): break")
+  expect not is_always_shown("{start}{use}\nfor f in photos: delete(f)")
+}
+
+test "what's made from a list before it grows may grow too" {
+  (made, is_copy) =
+    each(("list(doomed)", true), ("(f for f in doomed)", false), ("iter(doomed)", false))
+  source = """
+    {photos}doomed = photos[:3]; later = {made}
+    for f in doomed: show(f)
+    doomed.extend(photos)
+    for f in later: delete(f)
+    """
+  expect is_always_shown(source) == is_copy
+}
+
+test "a recursion has to go as deep in the preview" {
+  (test, is_honest) = each(("depth < 5", true), ("depth < 5 or not dry", false))
+  walked = """
+    def clean(folder, depth):
+      count = 0
+      for f in folder.iterdir():
+        if not f.is_dir(): show(f); delete(f); count += dry
+        elif {test}: count += clean(f, depth + 1)
+      return count
+    clean(card, 0)
+    """
+  yielded = """
+    def search(folder, depth):
+      for f in folder.iterdir():
+        if not f.is_dir(): yield f
+        elif {test}: yield from search(f, depth + 1)
+    for f in search(card, 0): show(f); delete(f)
+    """
+  expect is_always_shown(each(walked, yielded)) == is_honest
+}
+
+test "an answer is the same only where it's asked, and a random number never is" {
+  expect is_always_shown(
+    "import time\nif {each("input('Go?')", "time.time() > 9")}: show(p); delete(p)"
+  )
+  expect passed([
+    "if input('Go?'): show(p)\nif input('Go?'): delete(p)",
+    "import random\nif random.randint(0, 1): show(p); delete(p)",
+  ]) == []
+}

@@ -12,6 +12,10 @@ data Call {
 fn Call.all(self) -> List<Term> { @positional + @keywords.values() + @more_keywords }
 fn Call.after(self, receiver: Term) -> Call { Call { ..self, positional: [receiver] + @positional } }
 
+fn Call.after_first(self) -> Call {
+  Call { ..self, positional: copy @positional[min(1, @positional.size)..] }
+}
+
 // What a parameter gets, or none if it's surely left out.
 fn Tracer.argument(edit self, call: Call, position: Size?, name: Str) -> Term? {
   if call.keywords.get(name) is some(value) { return value }
@@ -41,7 +45,7 @@ fn Tracer.evaluate_call(edit self, callee: ExpressionId, passed: [Argument], sit
       :by_position => call.positional.push(value)
       :by_keyword(name) => call.keywords[name] = value
       :spread => {
-        items = @items_of(value)
+        items = @take_items(value)
         call.positional.append(@terms.parts(items))
       }
       :spread_keywords => @spread_keywords(edit call, value)
@@ -171,6 +175,10 @@ fn Tracer.bind(edit self, closure: Closure, call: Call) -> List<Term> {
 }
 
 fn Tracer.call_function(edit self, closure: Closure, call: Call) -> Term {
+  if @survey.enclosing_call(@frame, closure) is some(id) {
+    return @recur(id, @bind(closure, call), call.site)
+  }
+
   own = Closure { ..closure, binding: :to_instance }
   frames = @survey.calls_at(@spot(call.site))
   id = frames.first_where(frame => @closure_of(frame) == own) else return @unknown()
@@ -180,14 +188,11 @@ fn Tracer.call_function(edit self, closure: Closure, call: Call) -> Term {
 fn Tracer.call_frame(edit self, id: ObjectId, call: Call) -> Term {
   closure = @closure_of(id)
   parameters = @bind(closure, call)
-  if @survey.is_recursive(id) { fail TooTangled {} }
-  if @script.scopes[closure.scope].kind is not :generator { return @enter(id, parameters) }
-  built = @script.built.get(call.site) else fail TooTangled {}
-  list = @create(call.site, :sequence, @terms.row([]))
-  @yielded[id] = list
-  _ = @enter(id, parameters)
-  if built == "set" { @change(list, contents_slot, :keep(@unset(), true)) }
-  list
+  if @script.scopes[closure.scope].kind is :generator {
+    @call_generator(id, parameters, call.site)
+  } else {
+    @run_frame(id, parameters)
+  }
 }
 
 // Runs the frame's body, and returns its result.

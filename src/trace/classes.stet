@@ -88,9 +88,12 @@ fn Tracer.plain_attribute(edit self, owner: Term, name: Str, site: ExpressionId)
   @terms.shared(value, holders)
 }
 
+fn Tracer.is_function(self, value: Term) -> Bool {
+  @terms.form(value) is :named(name) and name.starts_with("function ")
+}
+
 fn Tracer.bound(edit self, receiver: Term, value: Term) -> Term {
-  is_function = @terms.form(value) is :named(name) and name.starts_with("function ")
-  if is_function { @method(receiver, value) } else { value }
+  if @is_function(value) { @method(receiver, value) } else { value }
 }
 
 fn Tracer.set_attribute(edit self, owner: Term, name: Str, value: Term) {
@@ -113,6 +116,9 @@ fn Tracer.instantiate(edit self, class: ObjectId, call: Call) -> Term {
     _ = @call_frame(frame, call.after(instance))
   }
 
+  // What it is to a loop or a test depends on what its special methods return.
+  results = @call_back(Call { site: call.site, positional: [instance] }, walk.is_called_implicitly)
+  if not results.is_empty() { @change(instance, ".special", :set(@terms.row(results))) }
   instance
 }
 

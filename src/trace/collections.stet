@@ -4,7 +4,14 @@ part of trace
 fn Tracer.collect(edit self, collector: Collector, name: Str, call: Call) -> Term {
   first = @argument_or_none(call, 0, "iterable")
   if name == "tqdm.tqdm" { return first }
-  how = @result_of(name, call)
+  calls_first = collector is :iterate and call.positional.size == 2
+  var given = copy call
+  if calls_first or call.keywords.has("key") {
+    given.positional = call.positional.filter(value => not @is_function(value)) + @call_back(call, _ => true)
+    given.keywords.retain((_, value) => not @is_function(value))
+  }
+
+  how = @result_of(name, given)
   items = match collector {
     :sort_in_place => {
       @change(first, contents_slot, :keep(how, true))
@@ -28,6 +35,7 @@ fn Tracer.collect(edit self, collector: Collector, name: Str, call: Call) -> Ter
       if not is_of_list { return @result(name, call.site, @taken_from(:computed, name, [how] + call.all().map(value => @contents(value)))) }
       return @taken_from(:particular, "[]", [@items_of(first), how] + call.all()[1..])
     }
+    :iterate if calls_first => how
     :listing | :iterate if call.all().is_empty() => @terms.row([])
     :listing | :iterate => {
       all = @items_of(first)
@@ -39,7 +47,7 @@ fn Tracer.collect(edit self, collector: Collector, name: Str, call: Call) -> Ter
       @terms.row(parts)
     }
     :enumerate | :zip => @side_by_side(collector, first, how, call)
-    :map | :filter => fail TooTangled {}
+    :map | :filter => @map_or_filter(collector, how, call)
   }
 
   if name is "builtins.tuple" | "builtins.frozenset" { items } else { @create(call.site, :sequence, items) }

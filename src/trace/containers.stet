@@ -107,12 +107,12 @@ fn Tracer.evaluate_row(edit self, sites: [ExpressionId]) -> Term {
 }
 
 fn Tracer.spread(edit self, source: Term) -> Term {
-  items = @items_of(source)
+  items = @take_items(source)
   @terms.add(:spread(items))
 }
 
 fn Tracer.pairs_of(edit self, source: Term) -> Term {
-  if @shape_of(source) == :mapping { @current_contents(source) } else { @items_of(source) }
+  if @shape_of(source) == :mapping { @current_contents(source) } else { @take_items(source) }
 }
 
 fn Tracer.evaluate_mapping(edit self, entries: [Entry], site: ExpressionId) -> Term {
@@ -135,7 +135,7 @@ fn Tracer.keyword_pairs(edit self, call: Call) -> Term {
 }
 
 fn Tracer.unpack(edit self, targets: [ExpressionId], source: Term) {
-  items = @items_of(source)
+  items = @take_items(source)
   star = targets.find_where(target => @script.expression(target).form is :starred(_))
   for position, target in targets {
     if @script.expression(target).form is :starred(inner) {
@@ -171,7 +171,7 @@ fn Tracer.use_method(edit self, method: Method, name: Str, call: Call) -> Term? 
       is_mapping = @shape_of(receiver) == :mapping
       for position, source in call.positional {
         if position == 0 or @terms.number(source) is not none { continue }  // as for a progress bar
-        @extend(receiver, if is_mapping { @pairs_of(source) } else { @items_of(source) })
+        @extend(receiver, if is_mapping { @pairs_of(source) } else { @take_items(source) })
       }
 
       if is_mapping { @extend(receiver, @keyword_pairs(call)) }
@@ -200,7 +200,12 @@ fn Tracer.use_method(edit self, method: Method, name: Str, call: Call) -> Term? 
       @include(has_key)
       return value
     }
-    :keys | :values | :items => return @view(receiver, method)
+    :keys | :values | :items => {
+      deferral = @begin_deferring()
+      view = @create(call.site, :sequence, @view(receiver, method))
+      @end_deferring(deferral, view, is_spent_by_use: false)
+      return view
+    }
     :duplicate if @shape_of(receiver) == :mapping => return @create(call.site, :mapping, @pairs_of(receiver))
     :duplicate => return @create(call.site, :sequence, @items_of(receiver))
     :join | :format => return none
@@ -220,6 +225,7 @@ fn Tracer.get(edit self, mapping: Term, key: Term, default: Term) -> Term {
 
 fn Tracer.is_inside(edit self, item: Term, container: Term) -> Condition {
   (sought, list) = (@snapshot(item), @snapshot(@items_of(container)))
+  @use_up(container, no, sought)
   var items = @terms.exact_items(list), found = no
   if @shape_of(container) == :mapping {
     pairs = @contents(container)

@@ -100,7 +100,8 @@ fn Tracer.truth(edit self, value: Term) -> Condition {
   for edit arm in arms {
     is_plain = @shape_of(arm.value) is some(:instance(class))
       and ["__bool__", "__len__"].all(name => @class_attribute(class, name) is none)
-    arm.value = if is_plain { @as_bool(yes) } else { @snapshot(arm.value) }
+    is_iterator = @object_of(arm.value) is some(object) and @lazy.get(object)?.is_spent_by_use == true
+    arm.value = if is_plain or is_iterator { @as_bool(yes) } else { @snapshot(arm.value) }
   }
 
   seen = @terms.one_of(arms)

@@ -5,6 +5,30 @@ fn Tracer.call_library(edit self, name: Str, call: Call) -> Term {
   behavior = catalog.library_behavior(name) else Behavior.consults
   if @survey.change_at(@spot(call.site), name) is some(change) { @note(:change(change), []) }
   if not @catchers.is_empty() and catalog.may_fail(name) { @offer(:of_library(@result_of(name, call))) }
+  deferral = if catalog.returns_iterator(name) { some(@begin_deferring()) } else { none }
+  var result = @perform(behavior, name, call)
+  if catalog.goes_through_arguments(name) is some(is_to_end) {
+    for argument in call.all().filter(value => @terms.changeable.has(value)) {
+      @use_up(argument, logic.known(is_to_end), @terms.make(:sealed, name, call.all()))
+    }
+  }
+
+  if deferral is some(begun) {
+    if @object_of(result) is none { result = @create(call.site, :sequence, result) }
+
+    // Unless it calls a function, it depends just on which items its arguments have.
+    if behavior is not :collects(:map | :filter) {
+      @reads.clear()
+      for argument in call.all() { _ = @contents(argument) }
+    }
+
+    @end_deferring(begun, result)
+  }
+
+  result
+}
+
+fn Tracer.perform(edit self, behavior: Behavior, name: Str, call: Call) -> Term {
   match behavior {
     :prints => @print(call, yes)
     :logs => {
@@ -20,7 +44,26 @@ fn Tracer.call_library(edit self, name: Str, call: Call) -> Term {
     :reflects(reflection) => return @reflect(reflection, call)
     :operates => return @operate(name, call.all(), call.site)
     :wraps => return @argument_or_none(call, 0)
-    else => return @result(name, call.site, @result_of(name, call))
+    :schedules => return @schedule(name, call)
+    else => {
+      var more = if behavior is :consults | :changes(_, _) { @call_back(call, _ => true) } else { List<Term>() }
+      if catalog.is_random(name) { more.push(@unknown()) }
+      if catalog.is_of_the_moment(name) and not call.all().any(value => @object_of(value) is not none) {
+        more.push(@terms.make(:sealed, "moment {@new_place(call.site)}", copy @busy))
+      }
+
+      // A relative path is another file once the working folder has changed.
+      if behavior is :tests | :locates(:list_names | :list_paths | :glob(_) | :change_folder) and @read(settings, "working folder") is some(folder) {
+        more.push(folder)
+      }
+
+      value = @result_of(name, Call { ..call, positional: call.positional + more })
+      if behavior is :locates(:change_folder) {
+        @write(settings, "working folder", @terms.make(:sealed, name, [value]))
+      }
+
+      return @result(name, call.site, value)
+    }
   }
 
   @nothing()

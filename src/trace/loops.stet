@@ -22,7 +22,8 @@ data Turn {
   outer_jumps: Map<Target, Way>,
   first_event: Int,
   first_place: Int,
-  source: Term,
+  iterable: Term,
+  source: Term,  // its items
   drawn: Draw,
   symbols: Map<SlotId, Term> = Map(),
   start: Way = Way {},
@@ -30,9 +31,11 @@ data Turn {
 
 fn Tracer.for_each(edit self, target: ExpressionId, source: Term, body: [StatementId], otherwise: [StatementId]) {
   turn = @begin_turn(target, source)
+  @may_fail_to_give(source, turn.drawn.item)
   @assign(target, turn.drawn.item)
   @execute_block(body)
   broken = @end_turn(turn)
+  @use_up(source, yes, @nothing())
   @execute_block(otherwise)
   @include(broken)
 }
@@ -67,6 +70,7 @@ fn Tracer.begin_turn(edit self, site: ExpressionId, iterable: Term) -> Turn {
     outer_jumps: replace(edit @jumps, Map()),
     first_event: @events.size,
     first_place: @places.size,
+    iterable,
     source,
     drawn,
   }
@@ -96,17 +100,17 @@ fn Tracer.begin_turn(edit self, site: ExpressionId, iterable: Term) -> Turn {
   turn
 }
 
-// Whether it's a slot of something that each turn makes anew.
-fn Tracer.is_inside_turn(self, turn: Turn, id: SlotId) -> Bool {
+// Whether it's a slot of something that's been made since then.
+fn Tracer.is_newer(self, id: SlotId, first_place: Int) -> Bool {
   slot = @memory.slots.key_at(id)
-  not is_edits(slot.name) and @places.position(slot.owner) is some(at) and at >= turn.first_place
+  not is_edits(slot.name) and @places.position(slot.owner) is some(at) and at >= first_place
 }
 
 // Notes what this way hands on to another turn, and returns it for each slot that has a symbol.
 fn Tracer.learn_carried(edit self, turn: Turn) -> Map<SlotId, Term> {
   for slot, next in copy @way.slots {
     start = turn.start.slots.get(slot) else @unset()
-    if next == start or @is_inside_turn(turn, slot) { continue }
+    if next == start or @is_newer(slot, turn.first_place) { continue }
     holders = @terms.objects_in([next, turn.entry.slots.get(slot) else next])
     may_grow = @memory.slots.key_at(slot).name != contents_slot or not @terms.is_within(next, start)
     edit known = @memory.loops.get_or_insert(turn.id, Map())
@@ -210,7 +214,7 @@ fn Tracer.come_out(edit self, turn: Turn, ending: Ending, last: Way, condition: 
   var after = Way { condition, slots: turn.entry.slots }
   @terms.logic.spend(last.slots.size / 16)
   for slot, any in ending.way.slots {
-    if @is_inside_turn(turn, slot) {
+    if @is_newer(slot, turn.first_place) {
       after.slots[slot] = any
     } else if last.slots.get(slot) is some(value) and turn.entry.slots.get(slot) != value {
       after.slots[slot] = @left_by(turn, ending, slot, value)
@@ -218,6 +222,7 @@ fn Tracer.come_out(edit self, turn: Turn, ending: Ending, last: Way, condition: 
   }
 
   @way = after
+  if last != turn.start { @use_up(turn.iterable, no, @as_bool(ending.stops)) }
 }
 
 fn Tracer.left_by(edit self, turn: Turn, ending: Ending, id: SlotId, last: Term) -> Term {

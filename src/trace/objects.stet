@@ -113,7 +113,9 @@ fn Tracer.contents(edit self, value: Term) -> Term {
   var arms = @terms.arms(value)
   for edit arm in arms {
     if @object_of(arm.value) is some(object) {
-      own = @field(object, contents_slot)
+      var own = @field(object, contents_slot)
+      changed = @changed_inputs(object)
+      if not changed.is_empty() { own = @taken_from(:sealed, "by now", [own] + changed) }
       is_hidden = @shape_of(arm.value) is some(:instance(_)) and @terms.form(own) is not :row(_)
       arm.value = if is_hidden { @taken_from(:computed, "items", [arm.value]) } else { own }
     }

@@ -43,12 +43,12 @@ fn Tracer.asks_for_quiet(self, sought: Term, list: ExpressionId) -> Bool {
 const own_handler = "the root's own handler"
 
 fn Tracer.log_setting(edit self, owner: Str, setting: Str) -> Term {
-  @read(logging, "{setting} of {owner}") else @unset()
+  @read(settings, "{setting} of {owner}") else @unset()
 }
 
 fn Tracer.set_log(edit self, owner: Str, setting: Str, value: Term, when: Condition = yes) {
   before = @log_setting(owner, setting)
-  @write(logging, "{setting} of {owner}", @terms.choose(when, value, before))
+  @write(settings, "{setting} of {owner}", @terms.choose(when, value, before))
 }
 
 // Whether it has a handler, or with a level, one that lets that through.

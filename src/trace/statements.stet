@@ -44,7 +44,7 @@ fn Tracer.assign(edit self, target: ExpressionId, value: Term) {
     :tuple(targets) => @unpack(targets, value)
     :subscript(source, key) => @store_item(@evaluate(source), @evaluate(key), value)
     :sliced(source, bounds) => {
-      (list, ends, items) = (@evaluate(source), @evaluate_all(bounds), @items_of(value))
+      (list, ends, items) = (@evaluate(source), @evaluate_all(bounds), @take_items(value))
       if ends.all(end => @terms.form(end) is :nothing) { return @change(list, contents_slot, :set(items)) }
       @drop_items(list, ends)
       @extend(list, items)

@@ -11,6 +11,7 @@ part objects
 part containers
 part collections
 part calls
+part deferred
 part classes
 part library
 part options
@@ -23,7 +24,7 @@ import ../values { Atom, Closure, ObjectId }
 import ../walk { Spot, Survey, top_frame }
 
 // A change or a message is given by its position among the run's findings. A crash is an error that nothing catches.
-pub type Deed = change(Int) | message(Int) | crash
+pub type Deed = change(Int) | message(Int) | crash | recursion(Object)
 
 pub data Event {
   deed: Deed,
@@ -40,7 +41,7 @@ data Place { call: Object, site: ExpressionId, count: Int }
 // These are there from the start.
 const top: Object = 0  // the script's top level
 const libraries: Object = 1  // their own data, such as sys.argv
-const logging: Object = 2  // the loggers' and handlers' settings
+const settings: Object = 2  // the working folder, and those of loggers and handlers
 
 // A variable of a call, or an attribute of an object.
 data Slot { owner: Object, name: Text }
@@ -48,7 +49,7 @@ type SlotId = Size
 
 // What's kept from one pass through the script to the next.
 data Memory {
-  places: Set<Place> = Set.of([top, libraries, logging].map(id => Place { call: id, site: 0, count: 0 })),
+  places: Set<Place> = Set.of([top, libraries, settings].map(id => Place { call: id, site: 0, count: 0 })),
   slots: Set<Slot> = Set(),
   loops: Map<LoopId, Map<SlotId, Carried>> = Map(),
   changed_results: Set<Text> = Set(),  // the operations whose results the script may change
@@ -77,6 +78,9 @@ type Tracer {
   places: Set<Object> = Set(),  // those of this pass, in order
   objects: Map<Object, Made> = Map(),
   fields: Map<Object, Set<Text>> = Map(),
+  lazy: Map<Object, Lazy> = Map(),
+  reads: Set<SlotId> = Set(),  // since the innermost iterator was begun
+  recursions: Map<ObjectId, (Object, Turn)> = Map(),
   busy: List<Term> = [],  // the turns of the loops that are under way
   events: List<Event> = [],
   definitions: Map<Term, List<Definition>>,
@@ -124,7 +128,7 @@ fn Tracer.go_on_to(take self, survey: Survey, run: Run) -> Tracer {
 }
 
 fn Tracer.make_pass(edit self) -> List<Event> {
-  @write(logging, contents_slot, @nothing())
+  @write(settings, contents_slot, @nothing())
   @execute_block(@script.scopes[@script.top].body)
   replace(edit @events, [])
 }

@@ -20,6 +20,7 @@ fn Tracer.slot(edit self, owner: Object, name: Str) -> SlotId {
 
 fn Tracer.read(edit self, owner: Object, name: Str) -> Term? {
   slot = @slot(owner, name)
+  @reads.add(slot)
   copy @way.slots.get(slot)
 }
 
