@@ -485,3 +485,5 @@ pub fn is_of_the_moment(call: Str) -> Bool {
 }
 
 pub fn is_random(call: Str) -> Bool { call is "random.randint" | "uuid.uuid4" | "builtins.hash" | "builtins.id" }
+
+pub fn joins_paths(operation: Str) -> Bool { operation == "/" or behaviors.get(operation) is some(:locates(:join)) }

@@ -1,52 +1,157 @@
 // Whether the preview prints a matching message each time that the real run makes a change.
-import ./findings { Findings, Match }
-import ./logic { no }
-import ./terms { Terms }
-import ./trace/trace { Deed, Event }
-import ./walk { Survey }
+part subjects
 
-type Judge { terms: Terms, preview: Map<Deed, List<Event>>, real: Map<Deed, List<Event>> }
+import ./catalog
+import ./file_path { FilePath }
+import ./findings { Findings, Match }
+import ./logic { Condition, Question, no, yes }
+import ./terms { Form, Term, Terms }
+import ./trace/trace { Deed, Event, Traces }
+import ./walk { Survey }
+import ./wording { Action, Wording }
+
+type Judge {
+  terms: Terms,
+  preview: Map<Deed, List<Event>>,
+  real: Map<Deed, List<Event>>,
+  outgrown: Set<Term>,
+}
+
+// One change that's too involved mustn't use up what the others need.
+const effort_for_each = 1_000_000
+const effort_for_all = 20_000_000
 
 // Notes a skipped message on each change that has matching messages, and can happen without them.
+// What's too involved to settle is warned of.
 pub fn check(edit findings: Findings, preview: Survey, real: Survey) {
   matches = findings.real.changes.map(change => change.matches(findings.preview.messages))
   if matches.all(found => found.is_empty()) { return }
-
-  // What's too involved to settle is warned of.
-  traces = trace.follow(preview, real) catch _ {
-    trace.Traces { terms: Terms(0), preview: [], real: [] }
-  }
-
+  traces = trace.follow(preview, real) catch _ { Traces { terms: Terms(0) } }
   var judge = Judge {
     preview: traces.preview.group_by(event => event.deed),
     real: traces.real.group_by(event => event.deed),
+    outgrown: take traces.outgrown,
     terms: take traces.terms,
   }
 
-  for index, found in matches {
-    if found.is_empty() or (judge.is_always_shown(index, found) catch _ { false }) { continue }
-    printings = found.map(each => preview.printing(each.message))
-    findings.real.changes[index].skipped = copy printings.min_by(printing => printing.line)
+  var effort_left = effort_for_all
+  for index, edit change in findings.real.changes {
+    if matches[index].is_empty() { continue }
+    effort = min(effort_for_each, effort_left)
+    judge.terms.logic.effort_left = effort
+    if not (judge.is_always_shown(index, change.action, matches[index]) catch _ { false }) {
+      printings = matches[index].map(found => preview.printing(found.message))
+      change.skipped = copy printings.min_by(printing => printing.line)
+    }
+
+    effort_left -= effort - judge.terms.logic.effort_left
   }
 }
 
 // Nothing is known about a change in code that wasn't traced.
-fn Judge.is_always_shown(edit self, change: Int, matches: [Match]) -> Bool {
-  for event in copy @real.get(:change(change)) else return false {
-    // An error that nothing catches is ignored.
-    var shown = no
-    for crash in @preview.get(:crash) else [] {
-      shown = @terms.logic.either(shown, crash.condition)
+fn Judge.is_always_shown(edit self, change: Int, action: Action, matches: [Match]) -> Bool {
+  events = copy @real.get(:change(change)) else return false
+  events.all(event => {
+    @is_shown(event, action, matches)
+      or @for_whole_lists(event).any(wider => @is_shown(wider, action, matches))
+  })
+}
+
+fn Judge.is_shown(edit self, change: Event, action: Action, matches: [Match]) -> Bool {
+  shown = matches.map(found => {
+    var any = no
+    for message in copy @preview.get(:message(found.message)) else [] {
+      any = @terms.logic.either(any, @when_shown(message, change, action))
     }
 
-    for found in matches {
-      for message in @preview.get(:message(found.message)) else continue {
-        shown = @terms.logic.either(shown, message.condition)
-      }
-    }
+    any
+  })
 
-    if not @terms.implies(event.condition, shown) { return false }
+  for (messages, is_needed) in @needs(change, matches) {
+    var is_met = no
+    for position in messages { is_met = @terms.logic.either(is_met, shown[position]) }
+    if not @is_settled(@terms.logic.both(change.condition, is_needed), is_met) { return false }
   }
 
   true
+}
+
+// An error that nothing catches is ignored.
+fn Judge.is_settled(edit self, is_needed: Condition, is_met: Condition) -> Bool {
+  if @terms.implies(is_needed, is_met) { return true }
+  var is_excused = is_met
+  for crash in @preview.get(:crash) else return false {
+    is_excused = @terms.logic.either(is_excused, crash.condition)
+  }
+
+  @terms.implies(is_needed, is_excused)
+}
+
+// When the message is printed for the very files that the change is given.
+fn Judge.when_shown(edit self, message: Event, change: Event, action: Action) -> Condition {
+  is_about = @is_about(message, change, action)
+
+  // The message may go through a list that the change doesn't. Some part of that list has to be
+  // about these files, and each that may be has to be printed.
+  questions = @terms.logic.questions_in(is_about).union(Set.of(message.turns))
+  own = questions.filter(asked => @is_selector(asked) and not change.turns.has(asked))
+  is_missed = @terms.logic.for_some(own, @terms.logic.but_not(is_about, message.condition))
+  @terms.logic.but_not(@terms.logic.for_some(own, is_about), is_missed)
+}
+
+fn Judge.is_selector(self, question: Question) -> Bool {
+  @terms.form(question) is :selector(_, _, _)
+}
+
+// Groups of the matches, by position, and when one of each group has to be printed. A file may have
+// several paths, such as one from each arm of an `if`, and not all messages show each.
+fn Judge.needs(edit self, change: Event, matches: [Match]) -> List<(List<Int>, Condition)> {
+  all = List.filled_by(matches.size, position => Int(position))
+  var needs: List<(List<Int>, Condition)> = [(all, yes)]
+  for index, file in change.values.first_items(matches[0].shown.size) {
+    paths = Set.of(matches.flat_map(found => copy found.shown[index])).into_list()
+    if matches.all(found => found.shown[index].size == paths.size) { continue }
+    for path, may_have in @when_each_path(file, paths) {
+      needs.push((all.filter(position => matches[position].shown[index].has(path)), may_have))
+    }
+  }
+
+  needs
+}
+
+// When the file may have each of its paths, going by the words that each is made from.
+fn Judge.when_each_path(edit self, file: Term, paths: [FilePath]) -> Map<FilePath, Condition> {
+  var conditions = Map.of(paths, path => (path, yes))
+  for word, is_used in @words_in(file) {
+    users = paths.filter(path => path.ingredients().has(word))
+    if users.is_empty() or users.size == paths.size or is_used == yes { continue }
+    for path, edit condition in conditions {
+      is_as_path = if users.has(path) { is_used } else { @terms.logic.negated(is_used) }
+      condition = @terms.logic.both(condition, is_as_path)
+    }
+  }
+
+  var fits_none = yes
+  for _, condition in conditions { fits_none = @terms.logic.but_not(fits_none, condition) }
+  for _, edit condition in conditions { condition = @terms.logic.either(condition, fits_none) }
+  conditions
+}
+
+// When the value is made from each ingredient.
+fn Judge.words_in(edit self, value: Term) -> Map<u64, Condition> {
+  var words = Map<u64, Condition>()
+  for term, here in @terms.when_within(value, form => form is not :made(:sealed, _, _)) {
+    spelling = match @terms.form(term) {
+      :text(text) => Wording.literal(text)
+      :whole(number) => Wording.of("{number}")
+      :made(_, operation, _) => Wording.of(operation)
+      else => continue
+    }
+
+    for word in spelling.paths.all.flat_map(path => path.ingredients()) {
+      words[word] = @terms.logic.either(words.get(word) else no, here)
+    }
+  }
+
+  words
 }

@@ -310,3 +310,47 @@ test "an answer is the same only where it's asked, and a random number never is"
     "import random\nif random.randint(0, 1): show(p); delete(p)",
   ]) == []
 }
+
+test "a message has to be about the very file" {
+  expect passed([
+    "{photos}for f in photos: delete(f)\nshow(f)",
+    "{photos}for f in photos: pass\nfor g in photos: show(f); delete(g)",
+    "{photos}show(max(photos))\nfor f in photos: delete(f)",
+    "{photos}for f in photos:\n  for g in photos: show(f); delete(g)",
+    "{photos}print('Would delete', photos[:3], 'of', len(photos))\nfor f in photos: delete(f)",
+    "{photos}for f in photos: print('Would delete', f if f.is_dir() else ''); delete(f)",
+    "both = [p, q]\nprint('Would delete', both[:1])\nfor f in both: delete(f)",
+    "for f in [p, q]:\n  if f == q: show(f)\ndelete(p)",
+    "show(p)\nif q.exists(): show(q)\nfor f in [p, q]: delete(f)",
+    "both = [p]; show(both); both.append(q)\nfor f in both: delete(f)",
+    "{photos}for f in photos: show(f)\nphotos += [f.with_suffix('.xmp') for f in photos]\nfor f in photos: delete(f)",
+    "lines = [f'Found \{p}']\nif q.exists(): lines.append(f'delete \{p}')\nprint('; '.join(lines)); delete(p)",
+  ]) == []
+}
+
+test "a list that's printed whole shows all its files, and any one of them" {
+  list = each("os.listdir()", "[f for f in card.iterdir() if f.is_dir()]", "sorted([p, q])")
+  showing = each(
+    "show(photos)",
+    "print('Would delete', *photos)",
+    "if len(photos) > 0: show(', '.join(map(str, photos)))",
+    "for f in photos: show(f)",
+  )
+  doing = each(
+    "for f in filter(os.path.isfile, photos): delete(f)",
+    "while photos: delete(photos.pop())",
+    "delete(max(photos))",
+  )
+  expect is_always_shown("photos = {list}\n{showing}\n{doing}")
+}
+
+test "each arm may announce its own folder" {
+  source = """
+    for f in card.iterdir():
+      if f.is_dir(): folder = 'keepers'; print('Would move', f, 'to FIRST')
+      else: folder = 'trash'; print('Would move', f, 'to SECOND')
+      dry or shutil.move(f, Path(folder, f.name))
+    """
+  expect is_always_shown(source.replace("FIRST", "keepers").replace("SECOND", "trash"))
+  expect not is_always_shown(source.replace("FIRST", "trash").replace("SECOND", "keepers"))
+}

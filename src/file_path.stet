@@ -332,6 +332,8 @@ pub fn FilePath.has_only_folders(self, words: [Str]) -> Bool {
     .all(part => part is :empty | :here | :up or words.any(word => part == :name(ingredient(word))))
 }
 
+pub fn FilePath.ingredients(self) -> Ingredients { ingredients_of(@parts) }
+
 pub fn FilePath.is_made_from(self, other: FilePath) -> Bool {
   own = ingredients_of(@parts)
   ingredients_of(other.parts).all(each => own.has(each))

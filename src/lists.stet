@@ -224,6 +224,31 @@ pub fn Terms.within(edit self, terms: [Term], enters: fn(Form) -> Bool) -> Set<T
   reached
 }
 
+// The same, with when each is part of the value. An inner term is always older than its outer one.
+pub fn Terms.when_within(edit self, value: Term, enters: fn(Form) -> Bool) -> Map<Term, Condition> {
+  var reached = Map.of_pairs([(value, yes)])
+  for term in reverse @within([value], enters).into_list().sorted() {
+    (form, here) = (copy @form(term), copy reached[term])
+    if not enters(form) { continue }
+    for index, inner in form.inner() {
+      there = @logic.both(here, if form is :choice(arms) { arms[index].condition } else { yes })
+      reached[inner] = @logic.either(reached.get(inner) else no, there)
+    }
+  }
+
+  reached
+}
+
+pub fn Terms.replaced(edit self, value: Term, part: Term, other: Term) -> Term {
+  var done = Map.of_pairs([(part, other)])
+  for term in @within([value], _ => true).into_list().sorted() {
+    form = copy @form(term)
+    if term != part { done[term] = @remade(form, form.inner().map(inner => copy done[inner])) }
+  }
+
+  done[value]
+}
+
 pub fn Terms.objects_in(self, terms: [Term]) -> List<Object> {
   var objects = Set<Object>(), reached = Set.of(terms), next = 0
   while next < reached.size {

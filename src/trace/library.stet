@@ -3,7 +3,7 @@ part of trace
 
 fn Tracer.call_library(edit self, name: Str, call: Call) -> Term {
   behavior = catalog.library_behavior(name) else Behavior.consults
-  if @survey.change_at(@spot(call.site), name) is some(change) { @note(:change(change), []) }
+  if @survey.change_at(@spot(call.site), name) is some(change) { @note_change(change, @files_given(behavior, name, call), call.site) }
   if not @catchers.is_empty() and catalog.may_fail(name) { @offer(:of_library(@result_of(name, call))) }
   deferral = if catalog.returns_iterator(name) { some(@begin_deferring()) } else { none }
   var result = @perform(behavior, name, call)
@@ -82,4 +82,33 @@ fn Tracer.print(edit self, call: Call, is_printed: Condition) {
   @way.condition = @terms.logic.both(reached, is_printed)
   @note(:message(message), shown)
   @way.condition = reached
+}
+
+fn Tracer.files_given(edit self, behavior: Behavior, name: Str, call: Call) -> List<Term> {
+  parameters: Str = match behavior {
+    :changes(_, names) | :opens(names, _) => names
+    :configures_logs => "filename"
+    else => "self target"
+  }
+
+  var files = List<Term>()
+  for position, parameter in parameters.words().list() {
+    if parameter != "_" { files.push(@argument_or_none(call, position, parameter)) }
+  }
+
+  new_file = @argument_or_none(call, parameters.words().count(), "new_file")
+  if catalog.takes_new_file(name) and new_file != @nothing() { files = [new_file] }
+  if catalog.has_destination_first(name) { files.reverse() }
+  files
+}
+
+// send2trash takes a whole list, and changes each of its files.
+fn Tracer.note_change(edit self, change: Int, files: [Term], site: ExpressionId) {
+  if files is [list] and @is_list(list) {
+    turn = @begin_turn(site, list)
+    @note(:change(change), [@snapshot(turn.drawn.item)])
+    _ = @end_turn(turn)
+  } else {
+    @note(:change(change), files.map(file => @converted(file, site)))
+  }
 }

@@ -96,6 +96,7 @@ fn Tracer.begin_turn(edit self, site: ExpressionId, iterable: Term) -> Turn {
   turn.start = start
   turn.source = @items_of(iterable)
   turn.drawn = @draw(turn.source)
+  @lists.push(turn.source)
   @busy.extend(turn.drawn.turns)
   turn
 }
@@ -177,6 +178,7 @@ fn Tracer.leave_loop(edit self, turn: Turn) -> Way {
 
   stops = @terms.logic.either(escapes, breaks)
   ending = Ending { way: @leave(), stops, is_run: @unless_stopped(turn, turn.drawn.condition, stops) }
+  _ = @lists.pop()
   @busy.truncate(@busy.size - turn.drawn.turns.size)
   is_reached = @terms.logic.both(turn.entry.condition, ending.is_run)
   for edit event in @events[turn.first_event..] {

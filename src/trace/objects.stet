@@ -80,6 +80,7 @@ fn Tracer.snapshot_with(edit self, value: Term, edit done: Map<Term, Term>) -> T
     else => @terms.remade(form, parts)
   }
 
+  if form is :object(object) { @looked_at.get_or_insert(object, Set()).add(taken) }
   done[value] = taken
   taken
 }
@@ -114,6 +115,7 @@ fn Tracer.contents(edit self, value: Term) -> Term {
   for edit arm in arms {
     if @object_of(arm.value) is some(object) {
       var own = @field(object, contents_slot)
+      @looked_at.get_or_insert(object, Set()).extend([own, @terms.unshared(own)])
       changed = @changed_inputs(object)
       if not changed.is_empty() { own = @taken_from(:sealed, "by now", [own] + changed) }
       is_hidden = @shape_of(arm.value) is some(:instance(_)) and @terms.form(own) is not :row(_)
@@ -143,6 +145,10 @@ type Edit =
   | keep(how: Term, is_whole: Bool)  // drops some items, or just moves them
 
 fn Tracer.change(edit self, owner: Term, name: Str, how: Edit) {
+  if name == contents_slot and how is not :keep(_, _) {
+    for object in @terms.objects_in([owner]) { @outgrown.add_all(@looked_at.swap_remove(object) else continue) }
+  }
+
   for arm in @terms.arms(owner) {
     if @object_of(arm.value) is some(object) {
       before = @read(object, name) else @unset()

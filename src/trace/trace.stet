@@ -30,10 +30,16 @@ pub data Event {
   deed: Deed,
   condition: Condition,
   turns: List<Term>,  // those of the loops around it
+  lists: List<Term>,  // what those go through
   values: List<Term>,  // a change's files, or what a message prints
 }
 
-pub data Traces { terms: Terms, preview: List<Event>, real: List<Event> }
+pub data Traces {
+  terms: Terms,
+  preview: List<Event> = [],
+  real: List<Event> = [],
+  outgrown: Set<Term> = Set(),  // what the preview found in lists that it then added to
+}
 
 // The `count`th thing that an expression makes during one call.
 data Place { call: Object, site: ExpressionId, count: Int }
@@ -82,6 +88,9 @@ type Tracer {
   reads: Set<SlotId> = Set(),  // since the innermost iterator was begun
   recursions: Map<ObjectId, (Object, Turn)> = Map(),
   busy: List<Term> = [],  // the turns of the loops that are under way
+  lists: List<Term> = [],
+  looked_at: Map<Object, Set<Term>> = Map(),
+  outgrown: Set<Term> = Set(),
   events: List<Event> = [],
   definitions: Map<Term, List<Definition>>,
 }
@@ -96,9 +105,11 @@ pub fn follow(preview: Survey, real: Survey) -> Traces {
     learned = memory.learned
     var tracer = Tracer(preview, :preview, Terms(effort_left), memory, Map())
     var shown = tracer.make_pass()
+    var outgrown = copy tracer.outgrown
     if has_quiet {
       tracer = tracer.go_on_to(preview, :without_quiet)
       shown.append(tracer.make_pass().filter(event => event.deed is :message(_)))
+      outgrown.add_all(tracer.outgrown)
     }
 
     tracer = tracer.go_on_to(real, :real)
@@ -108,7 +119,7 @@ pub fn follow(preview: Survey, real: Survey) -> Traces {
       for _, definitions in tracer.definitions { memory.tell_apart(definitions) }
     }
 
-    if memory.learned == learned { return Traces { terms: take tracer.terms, preview: shown, real: made } }
+    if memory.learned == learned { return Traces { terms: take tracer.terms, preview: shown, real: made, outgrown } }
     effort_left = tracer.terms.logic.effort_left
   }
 }
@@ -146,7 +157,7 @@ fn Tracer.new_place(edit self, site: ExpressionId) -> Object {
 }
 
 fn Tracer.note(edit self, deed: Deed, values: [Term]) {
-  @events.push(Event { deed, condition: @way.condition, turns: @busy, values: copy values })
+  @events.push(Event { deed, condition: @way.condition, turns: @busy, lists: @lists, values: copy values })
 }
 
 fn Tracer.nothing(edit self) -> Term { @terms.add(:nothing) }
