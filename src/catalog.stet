@@ -438,7 +438,12 @@ pub fn is_pattern(operation: Str, position: Size, literal: Str?) -> Bool {
 // Whether the result shows the files that it's given, in a text or by another of their paths.
 pub fn spells(operation: Str) -> Bool {
   operation is "f" | "spec" | "str" | "repr" | "+" | "%" | "/" | ".name" | ".path"
-    or behaviors.get(operation) is some(:same_name | :pads | :method(:join | :format) | :locates(:join | :name | :absolute | :relative))
+    or behaviors.get(operation) is some(
+      :same_name
+        | :pads
+        | :method(:join | :format)
+        | :locates(:join | :name | :absolute | :relative)
+    )
 }
 
 pub fn returns_list(call: Str) -> Bool {
@@ -467,7 +472,8 @@ pub fn returns_iterator(call: Str) -> Bool {
   }
 }
 
-// Returns whether it gets to the end of an iterator that it's given, or none if it leaves one alone.
+// Returns whether it gets to the end of an iterator that it's given, or none if it leaves one
+// alone.
 pub fn goes_through_arguments(call: Str) -> Bool? {
   match try behaviors.get(call) {
     _ if call == "tqdm.tqdm" => none
@@ -484,6 +490,10 @@ pub fn is_of_the_moment(call: Str) -> Bool {
     or call == "time.time"
 }
 
-pub fn is_random(call: Str) -> Bool { call is "random.randint" | "uuid.uuid4" | "builtins.hash" | "builtins.id" }
+pub fn is_random(call: Str) -> Bool {
+  call is "random.randint" | "uuid.uuid4" | "builtins.hash" | "builtins.id"
+}
 
-pub fn joins_paths(operation: Str) -> Bool { operation == "/" or behaviors.get(operation) is some(:locates(:join)) }
+pub fn joins_paths(operation: Str) -> Bool {
+  operation == "/" or behaviors.get(operation) is some(:locates(:join))
+}

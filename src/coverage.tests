@@ -12,10 +12,7 @@ const prelude = """
 // Whether every change is shown each time, in a script that has a matching message for each.
 fn is_always_shown(source: Str) -> Bool {
   script = Syntax.parse(prelude + source)
-  chosen = switch.guess(script) else panic("the prelude has an option")
-  (preview, real) = (walk.survey(script, chosen, :preview), walk.survey(script, chosen, :real))
-  var found = Findings { preview: preview.run(), real: real.run() }
-  check(edit found, preview, real)
+  found = walk.examine(script, switch.guess(script) else panic("the prelude has an option"))
   expect not found.real.changes.is_empty() and found.unannounced().is_empty()
   expect found.verdict() is :clean | :incomplete
   found.verdict() is :clean

@@ -38,7 +38,7 @@ fn Terms.impossible_alone(edit self, question: Term) -> Condition {
   (cause, effect) = match copy @form(question) {
     :search(search) if search.before is none => (search.condition, @logic.ask(question))
     :subset(_, _, _) => (@draw(question, []).condition, @logic.ask(question))
-    :made(_, name, [turn]) if name == comes and @form(turn) is :turn(listing, _) =>
+    :made(_, "comes", [turn]) if @form(turn) is :turn(listing, _) =>
       (@logic.ask(question), @truth(listing))
     else => return no
   }

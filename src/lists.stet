@@ -87,7 +87,7 @@ pub fn Terms.search(edit self, search: Search) -> Condition {
 pub fn Terms.draw(edit self, list: Term, busy: List<Term>) -> Draw {
   max_depth 500
 
-  asked = (list, copy busy[..])
+  asked = [list] + copy busy
   if @drawn.get(asked) is some(known) { return known }
   @logic.spend(1)
   drawn: Draw = match copy @form(list) {
@@ -102,7 +102,7 @@ pub fn Terms.draw(edit self, list: Term, busy: List<Term>) -> Draw {
       Draw { ..from, condition: @logic.both(from.condition, is_kept) }
     }
     :gathered(all) if not all.turns.any(turn => busy.has(turn)) => {
-      from = @draw(all.added, busy + all.turns)
+      from = @draw(all.added, copy busy + all.turns)
       condition = @logic.both(all.condition, from.condition)
       Draw { turns: all.turns + from.turns, condition, item: from.item }
     }
@@ -110,7 +110,7 @@ pub fn Terms.draw(edit self, list: Term, busy: List<Term>) -> Draw {
       listing = @unshared(list)
       turn = @unused(busy, depth => :turn(listing, depth))
       objects = @objects_in([list])
-      Draw { turns: [turn], condition: @ask(comes, [turn]), item: @shared(turn, objects) }
+      Draw { turns: [turn], condition: @comes(turn), item: @shared(turn, objects) }
     }
   }
 
@@ -118,8 +118,8 @@ pub fn Terms.draw(edit self, list: Term, busy: List<Term>) -> Draw {
   drawn
 }
 
-// The question of whether a listing has this turn at all.
-const comes = "comes"
+// Whether a listing has this turn at all.
+pub fn Terms.comes(edit self, turn: Term) -> Condition { @ask("comes", [turn]) }
 
 pub fn Terms.unused(edit self, busy: [Term], at_depth: fn(Int) -> Form) -> Term {
   var depth = 0
@@ -183,7 +183,11 @@ pub fn Terms.unshared(self, term: Term) -> Term {
 
 // Whether it's known to be a list or a text.
 pub fn Terms.is_sequence(self, term: Term) -> Bool {
-  @form(term) is :text(_) | :row(_) | :gathered(_) | :subset(_, _, _) | :made(_, "f" | "builtins.str" | ".format", _)
+  @form(term) is :text(_)
+    | :row(_)
+    | :gathered(_)
+    | :subset(_, _, _)
+    | :made(_, "f" | "builtins.str" | ".format", _)
 }
 
 // The same form, with others in place of its inner terms.
@@ -243,7 +247,9 @@ pub fn Terms.replaced(edit self, value: Term, part: Term, other: Term) -> Term {
   var done = Map.of_pairs([(part, other)])
   for term in @within([value], _ => true).into_list().sorted() {
     form = copy @form(term)
-    if term != part { done[term] = @remade(form, form.inner().map(inner => copy done[inner])) }
+    if term != part {
+      done[term] = @remade(form, form.inner().map(inner => copy done[inner]))
+    }
   }
 
   done[value]

@@ -640,7 +640,10 @@ test "a message announces nothing just if it's printed while an error is handled
     for _ in q.iterdir():
     {rest}
     """
-  expect findings_in(source).verdict() == if is_handling { :incomplete } else { :clean }
+
+  // Even one that matches is left out if the loop has no turns.
+  expect findings_in(source).verdict() == :incomplete
+  expect findings_in(source).unannounced().is_empty() != is_handling
 }
 
 test "a map that's never used prints nothing" {

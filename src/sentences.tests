@@ -17,7 +17,7 @@ table Printing | python: Str {
   either_start | "print((f'$START' if maybe else f'[raw] $START') + f'$END')"
   either_end   | "print(f'$START' + (f'$END' if maybe else f'$END [raw]'))"
   collected    | "lines = []; lines.append(f'$START$END'); print('\\n'.join(lines))"
-  accumulated  | "text = ''\nfor _ in q.iterdir(): text += f'$START$END\\n'\nprint(text)"
+  accumulated  | "text = ''\nfor _ in [p, q]: text += f'$START$END\\n'\nprint(text)"
   described    | "class Step:\n  def __str__(self): return f'$START$END'\nprint(Step())"
 }
 
@@ -99,7 +99,7 @@ test "the order counts for each call but a link, whatever the files are called" 
 test "a pair that's printed whole keeps its order" {
   message = each(
     "print('move', (a, b))",
-    "print('move', [(a, b) for _ in q.iterdir()])",
+    "print('move', [(a, b) for _ in [p, q]])",
     "print('move', \{a: b})",
     "print('move', \{'old': a, 'new': b})",
     "print(*(a, b), sep=' -> ')",

@@ -99,8 +99,20 @@ fn Judge.find(edit self, edit sought: Sought, term: Term, reading: Reading) -> C
     }
     :row(_) | :spread(_) | :shared(_, _) | :made(:spelled, _, _) =>
       found = @find_in_any(edit sought, form.inner(), reading)
-    :gathered(all) if reading is not :worked_out =>
+    :gathered(all) if reading is not :worked_out => {
       found = @terms.logic.both(all.condition, @find(edit sought, all.added, reading))
+
+      // Inside a loop over the same list, it has other turns, and may still show all of that list.
+      if found == no
+          and all.turns is [turn]
+          and all.condition == @terms.comes(turn)
+          and @terms.form(turn) is :turn(_, _) {
+        var each_item = Sought { term: turn, action: sought.action }
+        if @find(edit each_item, all.added, :text) == yes {
+          found = @find(edit sought, all.source, reading)
+        }
+      }
+    }
     :subset(_, _, _) if reading is not :worked_out => {
       drawn = @terms.draw(term, [])
       found = @terms.logic.both(drawn.condition, @find(edit sought, drawn.item, reading))

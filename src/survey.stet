@@ -51,12 +51,20 @@ pub fn Survey.owner_of(self, frame: ObjectId, name: Str) -> ObjectId {
 }
 
 pub fn Survey.ancestry(self, class: ObjectId) -> List<ObjectId> { @walker.ancestry(class) }
-pub fn Survey.fields_of(self, class: ObjectId) -> List<Text> { @walker.classes[class].fields else [] }
+
+pub fn Survey.fields_of(self, class: ObjectId) -> List<Text> {
+  @walker.classes[class].fields else []
+}
+
 pub fn Survey.is_tuple(self, class: ObjectId) -> Bool { @walker.classes[class].is_tuple }
 
 // The expression that makes it, which is the same in both runs, though its id may not be.
 pub fn Survey.class_site(self, class: ObjectId) -> ExpressionId {
-  if @walker.origins.key_at(class) is :library_class(spot) { spot.site } else { @frame(class).caller.site }
+  if @walker.origins.key_at(class) is :library_class(spot) {
+    spot.site
+  } else {
+    @frame(class).caller.site
+  }
 }
 
 pub fn Survey.class_name(self, class: ObjectId) -> Text { @walker.classes[class].name }

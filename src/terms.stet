@@ -38,7 +38,7 @@ pub type Terms {
   pub logic: Logic,
   forms: Set<Form> = Set(),  // a term is a position here, and so is the question of its truth
   tested: Map<(Test, Term, Term), Condition> = Map(),
-  drawn: Map<(Term, List<Term>), Draw> = Map(),
+  drawn: Map<List<Term>, Draw> = Map(),
   ruled_out: Map<Condition, Bool> = Map(),
   pub readonly changeable: Set<Term> = Set(),  // those with an object in them
 }

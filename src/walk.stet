@@ -22,6 +22,7 @@ part survey
 
 import ./arguments { Arguments }
 import ./catalog { Behavior, Collector, Locator, Method, Reflection }
+import ./coverage
 import ./file_path { FilePath }
 import ./findings { Change, Findings, Printing, Reason, Route, Run, Unrecognized, Waypoint }
 import ./mentions { Message }
@@ -99,16 +100,17 @@ pub data TooInvolved {}
 // Fails rather than give findings that leave out some of the ways through the script.
 pub fn examine(script: Script, switch: Switch, effort: Int = usual_effort) -> Findings {
   {
-    Findings {
-      preview: survey(script, switch, :preview, effort).run(),
-      real: survey(script, switch, :real, effort).run(),
-    }
+    preview = survey(script, switch, :preview, effort)
+    real = survey(script, switch, :real, effort)
+    var found = Findings { preview: preview.run(), real: real.run() }
+    coverage.check(edit found, preview, real)
+    found
   } catch TooDeep(_) {
     fail TooInvolved {}
   }
 }
 
-pub fn survey(script: Script, switch: Switch, mode: Mode, effort: Int = usual_effort) -> Survey {
+fn survey(script: Script, switch: Switch, mode: Mode, effort: Int = usual_effort) -> Survey {
   var walker = Walker { script, switch, is_switch_set: switch.is_set(mode), effort_left: effort }
 
   // What's learned late in a pass may matter to code that was followed earlier.

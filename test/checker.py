@@ -24,6 +24,7 @@ class Report(NamedTuple):
     unrecognized_in_preview: list
     in_real_run: list
     unannounced: list
+    left_out: list
     unrecognized_in_real_run: list
     verdict: str
 
@@ -31,6 +32,7 @@ class Report(NamedTuple):
 def findings(section):
     found = []
     for line, title, rest in re.findall(r"^  line (\d+): (.*)((?:\n    .*)*)", section, re.M):
+        rest = rest.partition("\n    It can happen without")[0]
         rows = re.findall(r"^ +(\d+)  ([^|\n]*?) *\| (.*)$", rest, re.M)
         others = re.search(r"also reached by (\d+)", rest)
         route = [(int(number), note, code) for number, note, code in rows]
@@ -45,6 +47,8 @@ def check(source, *options):
         run = subprocess.run([os.environ["PROGRAM"], file.name, *options], capture_output=True, text=True)
     assert run.returncode in (0, 1), f"{run.stderr}\n{source[:5000]}"
     _, *sections, verdict = run.stdout.split("\n\n")
+    if not sections[4].startswith("Real changes that the preview may leave out"):
+        sections.insert(4, "")
     return Report(*map(findings, sections), verdict.partition(".")[0])
 
 

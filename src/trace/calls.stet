@@ -10,7 +10,10 @@ data Call {
 }
 
 fn Call.all(self) -> List<Term> { @positional + @keywords.values() + @more_keywords }
-fn Call.after(self, receiver: Term) -> Call { Call { ..self, positional: [receiver] + @positional } }
+
+fn Call.after(self, receiver: Term) -> Call {
+  Call { ..self, positional: [receiver] + @positional }
+}
 
 fn Call.after_first(self) -> Call {
   Call { ..self, positional: copy @positional[min(1, @positional.size)..] }
@@ -20,7 +23,10 @@ fn Call.after_first(self) -> Call {
 fn Tracer.argument(edit self, call: Call, position: Size?, name: Str) -> Term? {
   if call.keywords.get(name) is some(value) { return value }
   spread = call.positional.find_where(part => @terms.form(part) is :spread(_))
-  if position is some(index) and index < (spread else call.positional.size) { return call.positional[index] }
+  if position is some(index) and index < (spread else call.positional.size) {
+    return call.positional[index]
+  }
+
   var sources = copy call.more_keywords
   if position is not none and spread is not none { sources.push(@terms.row(call.positional)) }
   if sources.is_empty() { return none }
@@ -31,7 +37,12 @@ fn Tracer.argument_or_none(edit self, call: Call, position: Size?, name: Str = "
   @argument(call, position, name) else @nothing()
 }
 
-fn Tracer.evaluate_call(edit self, callee: ExpressionId, passed: [Argument], site: ExpressionId) -> Term {
+fn Tracer.evaluate_call(
+  edit self,
+  callee: ExpressionId,
+  passed: [Argument],
+  site: ExpressionId,
+) -> Term {
   atoms = @survey.atoms(@spot(callee))
 
   // A message's own statement is taken never to fail.
@@ -131,8 +142,9 @@ fn Tracer.call_atom(edit self, atom: Atom, receiver: Term, call: Call) -> Term {
     :parser_method(name, _) => @use_parser(name, receiver, call)
     :log_method(name, id) => @use_log(@survey.log_name(id), name, call)
     :class(class) => @instantiate(class, call)
-    :instance(_) if @implicit_call(receiver, call.site, name => name == "__call__") is some(frame) =>
-      @call_frame(frame, call.after(receiver))
+    :instance(_)
+      if @implicit_call(receiver, call.site, name => name == "__call__") is some(frame) =>
+        @call_frame(frame, call.after(receiver))
     else => @call_library("something else", call.after(receiver))
   }
 }
@@ -163,7 +175,7 @@ fn Tracer.bind(edit self, closure: Closure, call: Call) -> List<Term> {
       :rest => @terms.row(call.positional[min(position, call.positional.size)..])
       :rest_keywords => {
         keywords = call.keywords.filter((name, _) => parameters.all(other => other.name != name))
-        @create(call.site, :mapping, @keyword_pairs(Call { ..call, keywords }))
+        @create(call.site, :mapping, @keyword_pairs(Call { ..copy call, keywords }))
       }
       kind => @argument(call, if kind is :keyword { none } else { position }, parameter.name)
         else @read(@call_of(closure.outer), default_name(closure, parameter.name))

@@ -27,7 +27,12 @@ fn Tracer.name_of(self, frame: ObjectId) -> Str { @script.scopes[@survey.frame(f
 
 // The call that the walk found here, of a method that Python calls by itself. If the owner's class
 // isn't known, it has to be the only one.
-fn Tracer.implicit_call(self, owner: Term, site: ExpressionId, is_wanted: fn(Str) -> Bool) -> ObjectId? {
+fn Tracer.implicit_call(
+  self,
+  owner: Term,
+  site: ExpressionId,
+  is_wanted: fn(Str) -> Bool,
+) -> ObjectId? {
   frames = @survey.calls_at(@spot(site)).filter(id => is_wanted(@name_of(id)))
   some(:instance(class)) = @shape_of(owner) else {
     return if frames is [only] and @terms.form(owner) is :shared(_, _) { only } else { none }
@@ -79,9 +84,11 @@ fn Tracer.plain_attribute(edit self, owner: Term, name: Str, site: ExpressionId)
   // Only this attribute of the objects that it may be has any bearing on it.
   operation = ".{name}"
   objects = @reach([owner])
-  held = objects.flat_map(object => [Text(name), edits_of(name)].filter_map(slot => @read(object, slot)))
+  held =
+    objects.flat_map(object => [Text(name), edits_of(name)].filter_map(slot => @read(object, slot)))
   moment = @as_of(@terms.unshared(owner), held.map(value => @snapshot(value)))
-  value = @terms.make(if catalog.spells(operation) { :spelled } else { :computed }, operation, [moment])
+  value =
+    @terms.make(if catalog.spells(operation) { :spelled } else { :computed }, operation, [moment])
   is_inert = atoms.all(atom => atom.is_plain()) and not held.any(own => @terms.changeable.has(own))
   var holders = if is_inert { List<Object>() } else { objects }
   if @memory.changed_results.has(operation) { holders.push_unique(libraries) }
@@ -112,7 +119,8 @@ fn Tracer.instantiate(edit self, class: ObjectId, call: Call) -> Term {
   instance = @create(call.site, :instance(class), @class_term(class))
   initializer = @implicit_call(instance, call.site, name => name == "__init__")
   if initializer is none { @fill_fields(instance, class, call) }
-  if (initializer else @implicit_call(instance, call.site, name => name == "__post_init__")) is some(frame) {
+  if (initializer else @implicit_call(instance, call.site, name => name == "__post_init__"))
+      is some(frame) {
     _ = @call_frame(frame, call.after(instance))
   }
 
@@ -128,7 +136,8 @@ fn Tracer.fill_fields(edit self, instance: Term, class: ObjectId, call: Call) {
     var value = @argument(call, position, name) else @class_attribute(class, name) else @unset()
     if copy @terms.form(value) is :made(_, "factory", [factory]) {
       value = match copy @terms.form(factory) {
-        :named(maker) if maker.starts_with("builtins.") => @call_library(maker, Call { site: call.site })
+        :named(maker) if maker.starts_with("builtins.") =>
+          @call_library(maker, Call { site: call.site })
         else => @create_from(call.site, value)
       }
     }
@@ -145,7 +154,11 @@ fn Tracer.converted(edit self, value: Term, site: ExpressionId) -> Term {
   var arms = @terms.arms(value)
   for edit arm in arms {
     if @object_of(arm.value) is none { continue }
-    frame = @implicit_call(arm.value, site, name => name is "__str__" | "__repr__" | "__format__" | "__fspath__") else continue
+    frame = @implicit_call(
+      arm.value,
+      site,
+      name => name is "__str__" | "__repr__" | "__format__" | "__fspath__",
+    ) else continue
     others = @split(arm.condition)
     arm.value = @call_frame(frame, Call { site, positional: [arm.value, @unset()] })
     @include(others)
@@ -161,14 +174,19 @@ fn Tracer.reflect(edit self, reflection: Reflection, call: Call) -> Term {
       value = @attribute(first, name, call.site)
       default = @argument(call, 2, "") else return value
       (unset, arms) = (@unset(), @terms.arms(value))
-      @terms.one_of(arms.map(arm => if arm.value == unset { Arm { ..arm, value: default } } else { arm }))
+      @terms.one_of(arms.map(arm => if arm.value == unset {
+        Arm { ..arm, value: default }
+      } else {
+        arm
+      }))
     }
     (:set_attribute, :text(name)) => {
       @set_attribute(first, name, @argument_or_none(call, 2))
       @nothing()
     }
     (:field, _) => {
-      factory = call.keywords.get("default_factory") else return @argument_or_none(call, none, "default")
+      factory =
+        call.keywords.get("default_factory") else return @argument_or_none(call, none, "default")
       @terms.make(:computed, "factory", [factory])
     }
     (:super, _) => {

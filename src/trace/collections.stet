@@ -7,7 +7,8 @@ fn Tracer.collect(edit self, collector: Collector, name: Str, call: Call) -> Ter
   calls_first = collector is :iterate and call.positional.size == 2
   var given = copy call
   if calls_first or call.keywords.has("key") {
-    given.positional = call.positional.filter(value => not @is_function(value)) + @call_back(call, _ => true)
+    given.positional =
+      call.positional.filter(value => not @is_function(value)) + @call_back(call, _ => true)
     given.keywords.retain((_, value) => not @is_function(value))
   }
 
@@ -32,15 +33,27 @@ fn Tracer.collect(edit self, collector: Collector, name: Str, call: Call) -> Ter
     }
     :pick | :next | :sum => {
       is_of_list = collector is :next or (collector is :pick and call.positional.size == 1)
-      if not is_of_list { return @result(name, call.site, @taken_from(:computed, name, [how] + call.all().map(value => @contents(value)))) }
-      return @taken_from(:particular, "[]", [@items_of(first), how] + call.all()[1..])
+      if not is_of_list {
+        return @result(
+          name,
+          call.site,
+          @taken_from(:computed, name, [how] + call.all().map(value => @contents(value))),
+        )
+      }
+
+      return @taken_from(:particular, "[]", [@items_of(first), how] + call.after_first().all())
     }
     :iterate if calls_first => how
     :listing | :iterate if call.all().is_empty() => @terms.row([])
     :listing | :iterate => {
       all = @items_of(first)
-      is_copy = name is "builtins.list" | "builtins.tuple" | "builtins.iter" and call.all().size == 1
-      if is_copy { all } else { @subset(all, how, call.all().size == 1 or name == "builtins.sorted") }
+      is_copy =
+        name is "builtins.list" | "builtins.tuple" | "builtins.iter" and call.all().size == 1
+      if is_copy {
+        all
+      } else {
+        @subset(all, how, call.all().size == 1 or name == "builtins.sorted")
+      }
     }
     :chain => {
       parts = call.positional.map(source => @spread(source))
@@ -50,16 +63,29 @@ fn Tracer.collect(edit self, collector: Collector, name: Str, call: Call) -> Ter
     :map | :filter => @map_or_filter(collector, how, call)
   }
 
-  if name is "builtins.tuple" | "builtins.frozenset" { items } else { @create(call.site, :sequence, items) }
+  if name is "builtins.tuple" | "builtins.frozenset" {
+    items
+  } else {
+    @create(call.site, :sequence, items)
+  }
 }
 
 // A zip ends with its shortest list, so it has only some of the first one's items.
-fn Tracer.side_by_side(edit self, collector: Collector, first: Term, how: Term, call: Call) -> Term {
+fn Tracer.side_by_side(
+  edit self,
+  collector: Collector,
+  first: Term,
+  how: Term,
+  call: Call,
+) -> Term {
   var source = @items_of(first)
   if collector is :zip { source = @subset(source, how, is_whole: false) }
   drawn = @draw(source)
   position = @terms.make(:particular, "position", [how] + drawn.turns)
-  if collector is :enumerate { return @gathered(source, drawn, @terms.row([position, drawn.item])) }
+  if collector is :enumerate {
+    return @gathered(source, drawn, @terms.row([position, drawn.item]))
+  }
+
   var row = call.positional.map(list => @some_item(@items_of(list), position))
   if not row.is_empty() { row[0] = drawn.item }
   @gathered(source, drawn, @terms.row(row))

@@ -28,7 +28,7 @@ fn Tracer.gathered(edit self, source: Term, drawn: Draw, item: Term) -> Term {
 fn Tracer.entries(edit self, pairs: Term) -> Term {
   drawn = @terms.draw(pairs, @busy)
   key = @position_in(drawn.item, 0)
-  are_distinct = drawn.turns == [key]
+  are_distinct = drawn.turns.all(turn => turn == key)
     or (@terms.exact_items(pairs)?.size == @terms.arms(key).size
       and @terms.arms(key).all(arm => @terms.is_constant(arm.value)))
   if are_distinct { return pairs }
@@ -61,7 +61,8 @@ fn Tracer.look_up(edit self, source: Term, key: Term) -> Term {
       var found: Term? = none
       if @shape_of(outer.value) == :mapping {
         found = @value_for(inner.value, key)
-      } else if @terms.number(key) is some(index) and @terms.exact_items(inner.value) is some(items) {
+      } else if @terms.number(key) is some(index)
+          and @terms.exact_items(inner.value) is some(items) {
         found = copy items.get(index)
       }
 
@@ -75,7 +76,8 @@ fn Tracer.look_up(edit self, source: Term, key: Term) -> Term {
 
 // A piece of a library's result, such as a name's stem, still stands for the file that it's from.
 fn Tracer.some_item(edit self, list: Term, key: Term) -> Term {
-  is_piece = @terms.form(@terms.unshared(list)) is :made(_, _, _) | :turn(_, _) and @terms.is_constant(key)
+  is_piece =
+    @terms.form(@terms.unshared(list)) is :made(_, _, _) | :turn(_, _) and @terms.is_constant(key)
   @taken_from(if is_piece { :computed } else { :particular }, "[]", [list, @snapshot(key)])
 }
 
@@ -90,14 +92,19 @@ fn Tracer.value_for(edit self, pairs: Term, key: Term) -> Term? {
   // It may be the key that a loop over the dict has come to.
   entries = @entries(pairs)
   drawn = @terms.draw(entries, [])
-  if not drawn.turns.all(turn => @busy.has(turn)) or @position_in(drawn.item, 0) != key { return none }
+  if not drawn.turns.all(turn => @busy.has(turn)) or @position_in(drawn.item, 0) != key {
+    return none
+  }
+
   (value, other) = (@position_in(drawn.item, 1), @some_item(pairs, key))
   @terms.choose(drawn.condition, value, other)
 }
 
 fn Tracer.slice(edit self, source: Term, bounds: [Term], site: ExpressionId) -> Term {
   nothing = @nothing()
-  is_whole = bounds[0] == nothing and bounds[1] == nothing and (bounds[2] == nothing or @terms.number(bounds[2]) == -1)
+  is_whole = bounds[0] == nothing
+    and bounds[1] == nothing
+    and (bounds[2] == nothing or @terms.number(bounds[2]) == -1)
   @result("slice", site, @subset(@items_of(source), @terms.row(bounds), is_whole))
 }
 
@@ -143,7 +150,10 @@ fn Tracer.unpack(edit self, targets: [ExpressionId], source: Term) {
       @assign(inner, @create(target, :sequence, @subset(items, how, is_whole: false)))
     } else {
       is_from_end = position > (star else targets.size)
-      @assign(target, @position_in(items, if is_from_end { position - targets.size } else { position }))
+      @assign(
+        target,
+        @position_in(items, if is_from_end { position - targets.size } else { position }),
+      )
     }
   }
 }
@@ -163,7 +173,8 @@ fn Tracer.store_item(edit self, container: Term, key: Term, value: Term) {
 
 // Returns none for a method of texts.
 fn Tracer.use_method(edit self, method: Method, name: Str, call: Call) -> Term? {
-  [receiver, first, second] = [0, 1, 2].map(position => @argument_or_none(call, position)) else return none
+  [receiver, first, second] =
+    [0, 1, 2].map(position => @argument_or_none(call, position)) else return none
   match method {
     :append => @extend(receiver, @terms.row([first]))
     :insert => @extend(receiver, @terms.row([second]))
@@ -206,7 +217,8 @@ fn Tracer.use_method(edit self, method: Method, name: Str, call: Call) -> Term? 
       @end_deferring(deferral, view, is_spent_by_use: false)
       return view
     }
-    :duplicate if @shape_of(receiver) == :mapping => return @create(call.site, :mapping, @pairs_of(receiver))
+    :duplicate if @shape_of(receiver) == :mapping =>
+      return @create(call.site, :mapping, @pairs_of(receiver))
     :duplicate => return @create(call.site, :sequence, @items_of(receiver))
     :join | :format => return none
   }
@@ -254,7 +266,9 @@ fn Tracer.operate(edit self, symbol: Str, operands: [Term], site: ExpressionId) 
 
   // Two numbers may add up to nothing, unlike two lists or two texts.
   is_joining = operator == "+" and operands.any(each => @is_list(each) or @terms.is_sequence(each))
-  is_list = operands.first() is some(left) and @is_list(left) and (is_joining or not catalog.spells(operator))
+  is_list = operands.first() is some(left)
+    and @is_list(left)
+    and (is_joining or not catalog.spells(operator))
   if not is_joining and not is_list {
     return @result(operator, site, @result_of(operator, Call { site, positional: copy operands }))
   }
@@ -275,7 +289,11 @@ fn Tracer.operate(edit self, symbol: Str, operands: [Term], site: ExpressionId) 
     return first
   }
 
-  if @shape_of(first) == :mapping { @create(site, :mapping, value) } else { @result(operator, site, value) }
+  if @shape_of(first) == :mapping {
+    @create(site, :mapping, value)
+  } else {
+    @result(operator, site, value)
+  }
 }
 
 // Works out a sum of known numbers, such as a logging level that an option adds to.

@@ -2,10 +2,10 @@
 // recursions.
 part of trace
 
-// A generator, or another iterator, is followed where it's made. What it would do is then kept until
-// something goes through it.
+// A generator, or another iterator, is followed where it's made. What it would do is then kept
+// until something goes through it.
 data Lazy {
-  is_spent_by_use: Bool,  // A dict's view isn't.
+  is_spent_by_use: Bool,       // A dict's view isn't.
   inputs: Map<SlotId, Term?>,  // what it read
   outputs: List<SlotId>,
   events: List<Event>,
@@ -31,10 +31,16 @@ fn Tracer.begin_deferring(edit self) -> Deferral {
   }
 }
 
-fn Tracer.end_deferring(edit self, take deferral: Deferral, iterator: Term, is_spent_by_use: Bool = true) {
+fn Tracer.end_deferring(
+  edit self,
+  take deferral: Deferral,
+  iterator: Term,
+  is_spent_by_use: Bool = true,
+) {
   jumps = replace(edit @jumps, take deferral.outer_jumps)
   for _, way in jumps { @include(way) }
-  reads = replace(edit @reads, take deferral.outer_reads).filter(slot => not @is_newer(slot, deferral.first_place))
+  reads = replace(edit @reads, take deferral.outer_reads)
+    .filter(slot => not @is_newer(slot, deferral.first_place))
   outputs = @way.slots.filter_map((slot, value) => {
     is_output = deferral.entry.slots.get(slot) != value
       and not @is_newer(slot, deferral.first_place)
@@ -70,7 +76,11 @@ fn Tracer.blur(edit self, slots: [SlotId], progress: Term) {
 fn Tracer.changed_inputs(edit self, iterator: Object) -> List<Term> {
   inputs = copy (@lazy.get(iterator) else return []).inputs
   @reads.extend(inputs.keys())
-  inputs.filter_map((slot, then) => if @way.slots.get(slot) == then { none } else { copy @way.slots.get(slot) })
+  inputs.filter_map((slot, then) => if @way.slots.get(slot) == then {
+    none
+  } else {
+    copy @way.slots.get(slot)
+  })
 }
 
 // Notes that something has gone through the value, and when it got to the end.
@@ -78,7 +88,10 @@ fn Tracer.use_up(edit self, value: Term, is_finished: Condition, how: Term) {
   for arm in @terms.arms(value) {
     object = @object_of(arm.value) else {
       is_shared = @terms.form(arm.value) is :shared(_, _)
-      if is_shared and @reach([arm.value]).any(held => @lazy.has(held)) { @drop_items(arm.value, [how]) }
+      if is_shared and @reach([arm.value]).any(held => @lazy.has(held)) {
+        @drop_items(arm.value, [how])
+      }
+
       continue
     }
 
@@ -148,7 +161,10 @@ fn Tracer.call_given(edit self, call: Call, arguments: Call) -> Term {
 fn Tracer.map_or_filter(edit self, collector: Collector, how: Term, call: Call) -> Term {
   var source = @argument_or_none(call, 1)
   is_zipped = call.positional.size > 2
-  if is_zipped { source = @side_by_side(:zip, source, how, call.after_first()) }
+  if is_zipped {
+    source = @side_by_side(:zip, source, how, call.after_first())
+  }
+
   list = @create(call.site, :sequence, @terms.row([]))
   turn = @begin_turn(call.site, source)
   item = turn.drawn.item
@@ -176,8 +192,8 @@ fn Tracer.schedule(edit self, name: Str, call: Call) -> Term {
   @terms.row([result])
 }
 
-// Follows the functions that the walk found a library calling here, as if in a loop of which nothing
-// is known. Returns what they give.
+// Follows the functions that the walk found a library calling here, as if in a loop of which
+// nothing is known. Returns what they give.
 fn Tracer.call_back(edit self, call: Call, is_wanted: fn(Str) -> Bool) -> List<Term> {
   frames = @survey.calls_at(@spot(call.site)).filter(id => {
     is_wanted(@name_of(id)) and @name_of(id) is not "__enter__" | "__exit__"
@@ -186,7 +202,10 @@ fn Tracer.call_back(edit self, call: Call, is_wanted: fn(Str) -> Bool) -> List<T
   frames.map(id => {
     catchers = replace(edit @catchers, [])
     results = @create(call.site, :sequence, @terms.row([]))
-    turn = @begin_turn(call.site, @taken_from(:computed, "calls", call.all().filter(value => not @is_function(value))))
+    turn = @begin_turn(
+      call.site,
+      @taken_from(:computed, "calls", call.all().filter(value => not @is_function(value))),
+    )
     given = @terms.add(:spread(turn.drawn.item))
     result = @call_frame(id, Call { site: call.site, positional: [given] })
     @extend(results, @terms.row([result]))
@@ -196,8 +215,9 @@ fn Tracer.call_back(edit self, call: Call, is_wanted: fn(Str) -> Bool) -> List<T
   })
 }
 
-// A recursion is a loop with a turn for each call. It goes through a list of those calls, which also has
-// their arguments and their result, and which is the same in two runs only if they recur alike.
+// A recursion is a loop with a turn for each call. It goes through a list of those calls, which
+// also has their arguments and their result, and which is the same in two runs only if they recur
+// alike.
 const result_slot = "result"
 
 fn Tracer.run_frame(edit self, id: ObjectId, parameters: [Term]) -> Term {
@@ -219,7 +239,7 @@ fn Tracer.recur(edit self, id: ObjectId, parameters: [Term], site: ExpressionId)
   for index, value in parameters { @write(own, "{index}", value) }
   @note(:recursion(own), @learn_carried(turn).values())
   for slot, symbol in turn.symbols {
-    after = @terms.make(:particular, "after the call at {site}", [symbol] + @busy)
+    after = @terms.make(:particular, "after the call at {site}", [symbol] + copy @busy)
     @way.slots[slot] = @terms.shared(after, @terms.objects_in([turn.start.slots[slot]]))
   }
 
@@ -234,7 +254,7 @@ fn Tracer.end_recursion(edit self, id: ObjectId, result: Term) -> Term {
   @write(own, result_slot, result)
   var position = 0
   for slot, last in @learn_carried(turn) {
-    @define(turn, slot, calls.map(event => event.values[position]) + conditions + [last])
+    @define(turn, slot, calls.map(event => event.values[position]) + copy conditions + [last])
     @way.slots[slot] = @taken_from(:sealed, "at the end", [turn.start.slots[slot]])
     position += 1
   }

@@ -4,10 +4,7 @@ part of trace
 // An `except` clause that the tracer is inside.
 data Catcher { target: Target, types: List<Text> }
 
-type Error =
-  | of_library(call: Term)
-  | of_lookup(item: Term)
-  | raised(name: Text)
+type Error = of_library(call: Term) | of_lookup(item: Term) | raised(name: Text)
 
 const exit_name = "SystemExit"
 
@@ -15,12 +12,16 @@ fn Tracer.is_caught(edit self, error: Error, type_name: Str) -> Condition {
   is_for_exits = type_name is "KeyboardInterrupt" | "SystemExit" | "GeneratorExit"
   is_own = @script.scopes.any(scope => scope.kind is :class_body and scope.name == type_name)
   match error {
-    :of_library(call) if not is_for_exits and not is_own => @terms.ask("fails with {type_name}", [call])
+    :of_library(call) if not is_for_exits and not is_own =>
+      @terms.ask("fails with {type_name}", [call])
     :of_lookup(item) if type_name is "KeyError" | "IndexError" | "LookupError" =>
       @terms.ask("fails with {type_name}", [item])
     :raised(name) if name == type_name or type_name == "BaseException" => yes
-    :raised(name) if name != exit_name and not is_for_exits =>
-      if type_name == "Exception" { yes } else { @terms.ask("{name} is a {type_name}", []) }
+    :raised(name) if name != exit_name and not is_for_exits => if type_name == "Exception" {
+      yes
+    } else {
+      @terms.ask("{name} is a {type_name}", [])
+    }
     else => no
   }
 }
@@ -55,7 +56,9 @@ fn Tracer.execute_raise(edit self, site: ExpressionId) {
   :set(parts) = @script.expression(both).form else panic("syntax.py made a set")
   for arm in @terms.arms(@evaluate_all(parts)[0]) {
     others = @split(arm.condition)
-    @raise(@error_name(arm.value) else if @may_handle_exit { Text(exit_name) } else { "error {site}" })
+    @raise(
+      @error_name(arm.value) else if @may_handle_exit { Text(exit_name) } else { "error {site}" }
+    )
     @way = others
   }
 }
@@ -141,8 +144,10 @@ fn Tracer.clean_up(edit self, cleanup: Cleanup, error: Term) -> Condition {
       @execute_block(block)
       no
     }
-    :exit(method, call) =>
-      @truth(@call_frame(method, Call { ..call, positional: call.positional + [error, error, error] }))
+    :exit(method, call) => @truth(@call_frame(method, Call {
+      ..call,
+      positional: call.positional + [error, error, error],
+    }))
   }
 }
 
@@ -168,6 +173,7 @@ fn Tracer.suppressed_by(self, manager: Term, site: ExpressionId) -> List<Text> {
     return types.map(each => @error_name(each) else "Exception")
   }
 
-  may_suppress = @survey.atoms(@spot(site)).any(atom => atom is :instance(_) | :library("contextlib.suppress()"))
+  may_suppress =
+    @survey.atoms(@spot(site)).any(atom => atom is :instance(_) | :library("contextlib.suppress()"))
   if may_suppress { ["Exception"] } else { [] }
 }

@@ -100,7 +100,8 @@ fn Tracer.truth(edit self, value: Term) -> Condition {
   for edit arm in arms {
     is_plain = @shape_of(arm.value) is some(:instance(class))
       and ["__bool__", "__len__"].all(name => @class_attribute(class, name) is none)
-    is_iterator = @object_of(arm.value) is some(object) and @lazy.get(object)?.is_spent_by_use == true
+    is_iterator =
+      @object_of(arm.value) is some(object) and @lazy.get(object)?.is_spent_by_use == true
     arm.value = if is_plain or is_iterator { @as_bool(yes) } else { @snapshot(arm.value) }
   }
 
@@ -108,7 +109,12 @@ fn Tracer.truth(edit self, value: Term) -> Condition {
   @terms.truth(seen)
 }
 
-fn Tracer.short_circuit(edit self, first: ExpressionId, second: ExpressionId, goes_on_if: Bool) -> Term {
+fn Tracer.short_circuit(
+  edit self,
+  first: ExpressionId,
+  second: ExpressionId,
+  goes_on_if: Bool,
+) -> Term {
   left = @evaluate(first)
   holds = @truth_at(first, left)
   goes_on = if goes_on_if { holds } else { @terms.logic.negated(holds) }
@@ -118,7 +124,12 @@ fn Tracer.short_circuit(edit self, first: ExpressionId, second: ExpressionId, go
   @terms.choose(goes_on, right, left)
 }
 
-fn Tracer.compare(edit self, comparison: Comparison, first: ExpressionId, second: ExpressionId) -> Condition {
+fn Tracer.compare(
+  edit self,
+  comparison: Comparison,
+  first: ExpressionId,
+  second: ExpressionId,
+) -> Condition {
   given = @evaluate_all([first, second])
   (left, right) = (@snapshot(given[0]), @snapshot(given[1]))
   match comparison {

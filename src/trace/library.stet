@@ -3,8 +3,14 @@ part of trace
 
 fn Tracer.call_library(edit self, name: Str, call: Call) -> Term {
   behavior = catalog.library_behavior(name) else Behavior.consults
-  if @survey.change_at(@spot(call.site), name) is some(change) { @note_change(change, @files_given(behavior, name, call), call.site) }
-  if not @catchers.is_empty() and catalog.may_fail(name) { @offer(:of_library(@result_of(name, call))) }
+  if @survey.change_at(@spot(call.site), name) is some(change) {
+    @note_change(change, @files_given(behavior, name, call), call.site)
+  }
+
+  if not @catchers.is_empty() and catalog.may_fail(name) {
+    @offer(:of_library(@result_of(name, call)))
+  }
+
   deferral = if catalog.returns_iterator(name) { some(@begin_deferring()) } else { none }
   var result = @perform(behavior, name, call)
   if catalog.goes_through_arguments(name) is some(is_to_end) {
@@ -46,14 +52,21 @@ fn Tracer.perform(edit self, behavior: Behavior, name: Str, call: Call) -> Term 
     :wraps => return @argument_or_none(call, 0)
     :schedules => return @schedule(name, call)
     else => {
-      var more = if behavior is :consults | :changes(_, _) { @call_back(call, _ => true) } else { List<Term>() }
+      var more = if behavior is :consults | :changes(_, _) {
+        @call_back(call, _ => true)
+      } else {
+        List<Term>()
+      }
+
       if catalog.is_random(name) { more.push(@unknown()) }
-      if catalog.is_of_the_moment(name) and not call.all().any(value => @object_of(value) is not none) {
+      if catalog.is_of_the_moment(name)
+          and not call.all().any(value => @object_of(value) is not none) {
         more.push(@terms.make(:sealed, "moment {@new_place(call.site)}", copy @busy))
       }
 
       // A relative path is another file once the working folder has changed.
-      if behavior is :tests | :locates(:list_names | :list_paths | :glob(_) | :change_folder) and @read(settings, "working folder") is some(folder) {
+      if behavior is :tests | :locates(:list_names | :list_paths | :glob(_) | :change_folder)
+          and @read(settings, "working folder") is some(folder) {
         more.push(folder)
       }
 

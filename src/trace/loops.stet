@@ -1,8 +1,8 @@
 // A loop is followed for one turn, which stands for any.
 //
 // What one turn leaves for the next gets a new term, which is named after the loop's source and its
-// first value. Two such terms stay equal, in one run or across both, only if each turn works them out
-// alike. If it doesn't, the next pass gives them different versions.
+// first value. Two such terms stay equal, in one run or across both, only if each turn works them
+// out alike. If it doesn't, the next pass gives them different versions.
 part of trace
 
 // What's been learned about a slot that a loop's turns may change.
@@ -29,7 +29,13 @@ data Turn {
   start: Way = Way {},
 }
 
-fn Tracer.for_each(edit self, target: ExpressionId, source: Term, body: [StatementId], otherwise: [StatementId]) {
+fn Tracer.for_each(
+  edit self,
+  target: ExpressionId,
+  source: Term,
+  body: [StatementId],
+  otherwise: [StatementId],
+) {
   turn = @begin_turn(target, source)
   @may_fail_to_give(source, turn.drawn.item)
   @assign(target, turn.drawn.item)
@@ -78,7 +84,7 @@ fn Tracer.begin_turn(edit self, site: ExpressionId, iterable: Term) -> Turn {
   var start = Way { slots: @way.slots }
   for slot, carried in copy @memory.loops.get(id) else Map() {
     first = @way.slots.get(slot) else @unset()
-    name = [source, @snapshot(first)] + drawn.turns
+    name = [source, @snapshot(first)] + copy drawn.turns
     symbol = @terms.make(:particular, "carried {carried.version}", name)
     turn.symbols[slot] = symbol
     start.slots[slot] = if carried.may_grow {
@@ -148,7 +154,12 @@ fn Tracer.end_turn(edit self, turn: Turn) -> Way {
 }
 
 // When the condition holds on some turn, or on one before this.
-fn Tracer.on_some_turn(edit self, turn: Turn, condition: Condition, is_earlier: Bool = false) -> Condition {
+fn Tracer.on_some_turn(
+  edit self,
+  turn: Turn,
+  condition: Condition,
+  is_earlier: Bool = false,
+) -> Condition {
   search = Search {
     turns: turn.drawn.turns,
     condition: @terms.logic.both(turn.drawn.condition, condition),
@@ -159,7 +170,12 @@ fn Tracer.on_some_turn(edit self, turn: Turn, condition: Condition, is_earlier: 
 }
 
 // When the condition holds on this turn, and no earlier one has stopped the loop.
-fn Tracer.unless_stopped(edit self, turn: Turn, condition: Condition, stops: Condition) -> Condition {
+fn Tracer.unless_stopped(
+  edit self,
+  turn: Turn,
+  condition: Condition,
+  stops: Condition,
+) -> Condition {
   has_stopped = @on_some_turn(turn, stops, is_earlier: true)
   @terms.logic.but_not(condition, has_stopped)
 }
@@ -177,7 +193,12 @@ fn Tracer.leave_loop(edit self, turn: Turn) -> Way {
   }
 
   stops = @terms.logic.either(escapes, breaks)
-  ending = Ending { way: @leave(), stops, is_run: @unless_stopped(turn, turn.drawn.condition, stops) }
+  ending = Ending {
+    way: @leave(),
+    stops,
+    is_run: @unless_stopped(turn, turn.drawn.condition, stops),
+  }
+
   _ = @lists.pop()
   @busy.truncate(@busy.size - turn.drawn.turns.size)
   is_reached = @terms.logic.both(turn.entry.condition, ending.is_run)
@@ -188,7 +209,12 @@ fn Tracer.leave_loop(edit self, turn: Turn) -> Way {
   // Each way out takes the cases in which it's the first, and the last takes all that's left.
   escaped = @on_some_turn(turn, @unless_stopped(turn, escapes, breaks))
   is_endless = turn.source == @for_ever()
-  var stayed = if is_endless and breaks == no { no } else { @terms.logic.but_not(turn.entry.condition, escaped) }
+  var stayed = if is_endless and breaks == no {
+    no
+  } else {
+    @terms.logic.but_not(turn.entry.condition, escaped)
+  }
+
   var left = @terms.logic.but_not(turn.entry.condition, stayed)
   targets = exits.keys().filter(target => target is not :breaks | :ends)
   for index, target in targets {
@@ -200,9 +226,16 @@ fn Tracer.leave_loop(edit self, turn: Turn) -> Way {
 
   var broken = Way { condition: no }
   if exits.get(:breaks) is some(way) {
-    is_first = if exits.has(:ends) { @unless_stopped(turn, way.condition, stops) } else { way.condition }
+    is_first = if exits.has(:ends) {
+      @unless_stopped(turn, way.condition, stops)
+    } else {
+      way.condition
+    }
+
     @come_out(turn, ending, way, stayed)
-    stayed = @split(if is_endless and not exits.has(:ends) { yes } else { @on_some_turn(turn, is_first) }).condition
+    stayed = @split(
+      if is_endless and not exits.has(:ends) { yes } else { @on_some_turn(turn, is_first) }
+    ).condition
     broken = @leave()
   }
 
@@ -234,13 +267,23 @@ fn Tracer.left_by(edit self, turn: Turn, ending: Ending, id: SlotId, last: Term)
 
   // If the loop goes through objects, the last turn says nothing about the others' attributes.
   is_one_of_many = @objects.get(slot.owner)?.turns.any(own => turn.drawn.turns.has(own)) == true
-  is_older = @object_of(last) is some(object) and @places.position(object) is some(at) and at < turn.first_place
+  is_older = @object_of(last) is some(object)
+    and @places.position(object) is some(at)
+    and at < turn.first_place
   if not is_one_of_many and (@terms.is_constant(last) or is_older) { return last }
 
   inputs = [turn.source, @as_bool(ending.stops), @snapshot(first), @snapshot(last)]
   left = @terms.make(:particular, "last", inputs)
-  if not is_one_of_many and (slot.name == contents_slot or turn.symbols.has(id)) and @terms.added_to(start, any) is some(added) {
-    gathering = Gathering { source: turn.source, turns: turn.drawn.turns, condition: ending.is_run, added }
+  if not is_one_of_many
+      and (slot.name == contents_slot or turn.symbols.has(id))
+      and @terms.added_to(start, any) is some(added) {
+    gathering = Gathering {
+      source: turn.source,
+      turns: turn.drawn.turns,
+      condition: ending.is_run,
+      added,
+    }
+
     return @terms.joined(first, @terms.add(:gathered(gathering)))
   }
 

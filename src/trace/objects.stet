@@ -146,7 +146,9 @@ type Edit =
 
 fn Tracer.change(edit self, owner: Term, name: Str, how: Edit) {
   if name == contents_slot and how is not :keep(_, _) {
-    for object in @terms.objects_in([owner]) { @outgrown.add_all(@looked_at.swap_remove(object) else continue) }
+    for object in @terms.objects_in([owner]) {
+      @outgrown.add_all(@looked_at.swap_remove(object) else continue)
+    }
   }
 
   for arm in @terms.arms(owner) {
@@ -160,7 +162,12 @@ fn Tracer.change(edit self, owner: Term, name: Str, how: Edit) {
 
       @write(object, name, @terms.choose(arm.condition, after, before))
     } else if @terms.form(arm.value) is :shared(_, _) {
-      @may_change(arm.value, name, [owner, match how { :set(value) | :add(value) | :keep(value, _) => value }])
+      @may_change(arm.value, name, [
+        owner,
+        match how {
+          :set(value) | :add(value) | :keep(value, _) => value
+        },
+      ])
     } else {
       @learn_changed(arm.value)
     }
@@ -200,5 +207,9 @@ fn Tracer.learn_operation(edit self, operation: Str) {
 fn Tracer.result(edit self, operation: Str, site: ExpressionId, value: Term) -> Term {
   is_container = @survey.atoms(@spot(site)).any(atom => atom is :container(_))
   if not is_container and not @memory.changed_results.has(operation) { return value }
-  if @terms.form(value) is :made(_, _, _) { @create_from(site, value) } else { @create(site, :sequence, value) }
+  if @terms.form(value) is :made(_, _, _) {
+    @create_from(site, value)
+  } else {
+    @create(site, :sequence, value)
+  }
 }

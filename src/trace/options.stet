@@ -39,7 +39,8 @@ fn Tracer.asks_for_quiet(self, sought: Term, list: ExpressionId) -> Bool {
     and @survey.atoms(@spot(list)) is [:command_line(_)]
 }
 
-// The rest follows logs.stet. A logger or a handler goes by its name, and the root logger's is empty.
+// The rest follows logs.stet. A logger or a handler goes by its name, and the root logger's is
+// empty.
 const own_handler = "the root's own handler"
 
 fn Tracer.log_setting(edit self, owner: Str, setting: Str) -> Term {
@@ -74,7 +75,12 @@ fn Tracer.add_handler(edit self, logger: Str, handler: Term, when: Condition) {
 fn Tracer.lets_through(edit self, owner: Str, level: Int, if_unset: Condition) -> Condition {
   var passes = no
   for arm in @terms.arms(@log_setting(owner, "level")) {
-    lowest = if @terms.form(arm.value) is :text(name) { catalog.log_level(name) } else { @terms.number(arm.value) }
+    lowest = if @terms.form(arm.value) is :text(name) {
+      catalog.log_level(name)
+    } else {
+      @terms.number(arm.value)
+    }
+
     outcome = match lowest {
       _ if lowest == 0 or arm.value == @unset() => if_unset
       some(number) => logic.known(number <= level)
@@ -95,20 +101,23 @@ fn parent_logger(name: Str) -> Str? {
 fn Tracer.is_enabled(edit self, logger: Str, level: Int) -> Condition {
   max_depth 1000
 
-  parent = parent_logger(logger) else return @lets_through(logger, level, logic.known(level >= catalog.usual_log_level))
+  parent = parent_logger(logger)
+    else return @lets_through(logger, level, logic.known(level >= catalog.usual_log_level))
   @lets_through(logger, level, @is_enabled(parent, level))
 }
 
 fn Tracer.is_logged(edit self, logger: Str, level: Int) -> Condition {
   var is_handled = no, has_any = no, gets_here = yes, next: Str? = logger
   while next is some(name) {
-    is_handled = @terms.logic.either(is_handled, @terms.logic.both(gets_here, @has_handler(name, level)))
+    is_handled =
+      @terms.logic.either(is_handled, @terms.logic.both(gets_here, @has_handler(name, level)))
     has_any = @terms.logic.either(has_any, @terms.logic.both(gets_here, @has_handler(name)))
     gets_here = @terms.logic.both(gets_here, @truth(@log_setting(name, "propagate")))
     next = parent_logger(name)
   }
 
-  is_printed = @terms.logic.choose(has_any, is_handled, logic.known(level >= catalog.usual_log_level))
+  is_printed =
+    @terms.logic.choose(has_any, is_handled, logic.known(level >= catalog.usual_log_level))
   @terms.logic.both(is_printed, @is_enabled(logger, level))
 }
 
@@ -132,7 +141,8 @@ fn Tracer.use_log(edit self, owner: Str, method: Str, call: Call) -> Term {
     }
     "setLevel" => @set_log(owner, "level", level)
     "addHandler" => @add_handler(owner, @argument_or_none(call, 0, "hdlr"), yes)
-    "isEnabledFor" => return @as_bool(@is_enabled(owner, @terms.number(level) else return @unknown()))
+    "isEnabledFor" =>
+      return @as_bool(@is_enabled(owner, @terms.number(level) else return @unknown()))
     else => {}
   }
 

@@ -27,7 +27,8 @@ fn Tracer.execute(edit self, id: StatementId) {
       @include(after)
     }
     :repeat(test, body, otherwise) => @repeat(test, body, otherwise)
-    :for_each(target, source, body, otherwise) => @for_each(target, @evaluate(source), body, otherwise)
+    :for_each(target, source, body, otherwise) =>
+      @for_each(target, @evaluate(source), body, otherwise)
     :breaks => @jump(:breaks)
     :continues => @jump(:continues)
     :returns(expression) => @give_back(@evaluate(expression))
@@ -45,7 +46,10 @@ fn Tracer.assign(edit self, target: ExpressionId, value: Term) {
     :subscript(source, key) => @store_item(@evaluate(source), @evaluate(key), value)
     :sliced(source, bounds) => {
       (list, ends, items) = (@evaluate(source), @evaluate_all(bounds), @take_items(value))
-      if ends.all(end => @terms.form(end) is :nothing) { return @change(list, contents_slot, :set(items)) }
+      if ends.all(end => @terms.form(end) is :nothing) {
+        return @change(list, contents_slot, :set(items))
+      }
+
       @drop_items(list, ends)
       @extend(list, items)
     }

@@ -18,19 +18,22 @@ part options
 
 import ../catalog { Behavior, Collector, Method, Reflection }
 import ../logic { Condition, TooTangled, no, yes }
-import ../syntax { Argument, Comparison, Entry, ExpressionId, Handler, ScopeId, Script, StatementId }
+import ../syntax {
+  Argument, Comparison, Entry, ExpressionId, Handler, ScopeId, Script, StatementId,
+}
 import ../terms { Arm, Draw, Gathering, Kind, Object, Search, Term, Terms }
 import ../values { Atom, Closure, ObjectId }
 import ../walk { Spot, Survey, top_frame }
 
-// A change or a message is given by its position among the run's findings. A crash is an error that nothing catches.
+// A change or a message is given by its position among the run's findings. A crash is an error that
+// nothing catches.
 pub type Deed = change(Int) | message(Int) | crash | recursion(Object)
 
 pub data Event {
   deed: Deed,
   condition: Condition,
-  turns: List<Term>,  // those of the loops around it
-  lists: List<Term>,  // what those go through
+  turns: List<Term>,   // those of the loops around it
+  lists: List<Term>,   // what those go through
   values: List<Term>,  // a change's files, or what a message prints
 }
 
@@ -45,9 +48,9 @@ pub data Traces {
 data Place { call: Object, site: ExpressionId, count: Int }
 
 // These are there from the start.
-const top: Object = 0  // the script's top level
+const top: Object = 0        // the script's top level
 const libraries: Object = 1  // their own data, such as sys.argv
-const settings: Object = 2  // the working folder, and those of loggers and handlers
+const settings: Object = 2   // the working folder, and those of loggers and handlers
 
 // A variable of a call, or an attribute of an object.
 data Slot { owner: Object, name: Text }
@@ -55,7 +58,8 @@ type SlotId = Size
 
 // What's kept from one pass through the script to the next.
 data Memory {
-  places: Set<Place> = Set.of([top, libraries, settings].map(id => Place { call: id, site: 0, count: 0 })),
+  places: Set<Place> =
+    Set.of([top, libraries, settings].map(id => Place { call: id, site: 0, count: 0 })),
   slots: Set<Slot> = Set(),
   loops: Map<LoopId, Map<SlotId, Carried>> = Map(),
   changed_results: Set<Text> = Set(),  // the operations whose results the script may change
@@ -73,7 +77,7 @@ type Tracer {
   memory: Memory,
   way: Way = Way {},
   jumps: Map<Target, Way> = Map(),
-  catchers: List<Catcher> = [],  // the last is tried first
+  catchers: List<Catcher> = [],   // the last is tried first
   may_handle_exit: Bool = false,  // whether a bare `raise` may be an exit
   frame: ObjectId = top_frame,
   calls: Map<ObjectId, Object> = Map.of_pairs([(top_frame, top)]),  // the latest of each frame
@@ -99,7 +103,8 @@ type Tracer {
 const effort = 5_000_000
 
 pub fn follow(preview: Survey, real: Survey) -> Traces {
-  has_quiet = preview.script().expressions.any(each => each.form is :text(flag) and catalog.is_quiet_option(flag))
+  has_quiet = preview.script().expressions
+    .any(each => each.form is :text(flag) and catalog.is_quiet_option(flag))
   var memory = Memory {}, effort_left = effort
   loop {
     learned = memory.learned
@@ -119,7 +124,10 @@ pub fn follow(preview: Survey, real: Survey) -> Traces {
       for _, definitions in tracer.definitions { memory.tell_apart(definitions) }
     }
 
-    if memory.learned == learned { return Traces { terms: take tracer.terms, preview: shown, real: made, outgrown } }
+    if memory.learned == learned {
+      return Traces { terms: take tracer.terms, preview: shown, real: made, outgrown }
+    }
+
     effort_left = tracer.terms.logic.effort_left
   }
 }
@@ -157,7 +165,13 @@ fn Tracer.new_place(edit self, site: ExpressionId) -> Object {
 }
 
 fn Tracer.note(edit self, deed: Deed, values: [Term]) {
-  @events.push(Event { deed, condition: @way.condition, turns: @busy, lists: @lists, values: copy values })
+  @events.push(Event {
+    deed,
+    condition: @way.condition,
+    turns: @busy,
+    lists: @lists,
+    values: copy values,
+  })
 }
 
 fn Tracer.nothing(edit self) -> Term { @terms.add(:nothing) }

@@ -66,8 +66,12 @@ fn Tracer.include(edit self, take other: Way) {
     return
   }
 
-  differing = other.slots.filter_map((slot, value) => if @way.slots.get(slot) == value { none } else { some(slot) })
-    + @way.slots.filter_map((slot, _) => if other.slots.has(slot) { none } else { some(slot) })
+  differing = other.slots.filter_map((slot, value) => if @way.slots.get(slot) == value {
+    none
+  } else {
+    some(slot)
+  }) + @way.slots.filter_map((slot, _) => if other.slots.has(slot) { none } else { some(slot) })
+
   unset = @unset()
   pairs = differing.map(slot => (@held_on(@way, slot, unset), @held_on(other, slot, unset)))
   for index, pair in pairs {
@@ -83,7 +87,8 @@ fn Tracer.include(edit self, take other: Way) {
   @way.condition = @terms.logic.either(@way.condition, other.condition)
 }
 
-// Returns none if it can't be read on this way: it's a variable that isn't set, or its object wasn't made.
+// Returns none if it can't be read on this way: it's a variable that isn't set, or its object
+// wasn't made.
 fn Tracer.held_on(self, way: Way, id: SlotId, unset: Term) -> Term? {
   if way.slots.get(id) is some(value) { return value }
   slot = @memory.slots.key_at(id)
