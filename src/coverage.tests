@@ -351,3 +351,25 @@ test "each arm may announce its own folder" {
   expect is_always_shown(source.replace("FIRST", "keepers").replace("SECOND", "trash"))
   expect not is_always_shown(source.replace("FIRST", "trash").replace("SECOND", "keepers"))
 }
+
+test "only an expression is taken to pick the right verb or folder" {
+  expect flagged([
+    "print('delete' if p.exists() else 'keep', p); delete(p)",
+    "print('move', p, 'to', 'a' if p.exists() else 'b'); dry or shutil.move(p, 'a' if q.exists() else 'b')",
+    "verb = 'keep'\nif p.exists(): verb = 'delete'\nprint(verb, p)\nif p.exists(): delete(p)",
+  ]) == []
+  expect not is_always_shown(
+    "verb = 'keep'\nif p.exists(): verb = 'delete'\nprint(verb, p); delete(p)"
+  )
+}
+
+test "a file is known to be in a list by `in`, by `any` or by its key" {
+  expect flagged([
+    "{photos}bad = [f for f in photos if f.is_dir()]\nshow(bad)\nfor f in photos: f in bad and delete(f)",
+    "{photos}if any(f.is_dir() for f in photos): show(photos)\nfor f in photos: f.is_dir() and delete(f)",
+    "by = \{f.stem: f for f in card.iterdir()}\nfor key in sorted(by): show(by[key])\nfor f in by.values(): delete(f)",
+  ]) == []
+  expect not is_always_shown(
+    "{photos}for f in \{f.stem: f for f in photos}.values(): show(f)\nfor f in photos: delete(f)"
+  )
+}

@@ -20,7 +20,27 @@ fn Judge.is_about(edit self, message: Event, change: Event, action: Action) -> C
     is_about = @terms.logic.both(is_about, @names(edit naming, file))
   }
 
-  is_about
+  @terms.logic.both(is_about, @when_with_verb(message, action))
+}
+
+// An expression that picks between two verbs is taken to pick the right one.
+fn Judge.when_with_verb(edit self, message: Event, action: Action) -> Condition {
+  picks = @terms.within(message.values, leads_to_files).filter(term => @terms.picked.has(term))
+  picked = picks.map(term => copy @terms.form(term))
+  var has_verb = no
+  for value in message.values {
+    for part, when in @terms.when_within(
+      value,
+      form => leads_to_files(form) and form is not :turn(_, _) and not picked.has(form),
+    ) {
+      if (picks.has(part) or @terms.form(part) is :text(_)) and @has_verb(part, action) {
+        has_verb = @terms.logic.either(has_verb, when)
+      }
+    }
+  }
+
+  // It matched, so its verb may also be somewhere that wasn't traced.
+  if has_verb == no { yes } else { has_verb }
 }
 
 // A subject says which of many files a value is, as a loop's turn does.

@@ -36,7 +36,8 @@ pub type Form =
 
 pub type Terms {
   pub logic: Logic,
-  forms: Set<Form> = Set(),  // a term is a position here, and so is the question of its truth
+  pub picked: Set<Term> = Set(),  // the choices that an expression makes, and not a statement
+  forms: Set<Form> = Set(),       // a term is a position here, and so is the question of its truth
   tested: Map<(Test, Term, Term), Condition> = Map(),
   drawn: Map<List<Term>, Draw> = Map(),
   ruled_out: Map<Condition, Bool> = Map(),

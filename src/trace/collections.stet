@@ -90,3 +90,15 @@ fn Tracer.side_by_side(
   if not row.is_empty() { row[0] = drawn.item }
   @gathered(source, drawn, @terms.row(row))
 }
+
+fn Tracer.test_items(edit self, list: Term, is_all: Bool) -> Condition {
+  drawn = @draw(@items_of(list))
+  is_true = @truth(drawn.item)
+  is_sought = if is_all { @terms.logic.negated(is_true) } else { is_true }
+  found = @terms.search(Search {
+    turns: drawn.turns,
+    condition: @terms.logic.both(drawn.condition, is_sought),
+  })
+
+  if is_all { @terms.logic.negated(found) } else { found }
+}

@@ -26,7 +26,7 @@ fn Tracer.gathered(edit self, source: Term, drawn: Draw, item: Term) -> Term {
 
 // The pairs that no later one has replaced.
 fn Tracer.entries(edit self, pairs: Term) -> Term {
-  drawn = @terms.draw(pairs, @busy)
+  drawn = @terms.draw(pairs, [])
   key = @position_in(drawn.item, 0)
   are_distinct = drawn.turns.all(turn => turn == key)
     or (@terms.exact_items(pairs)?.size == @terms.arms(key).size
@@ -102,7 +102,7 @@ fn Tracer.value_for(edit self, pairs: Term, key: Term) -> Term? {
 
 fn Tracer.slice(edit self, source: Term, bounds: [Term], site: ExpressionId) -> Term {
   nothing = @nothing()
-  is_whole = bounds[0] == nothing
+  is_whole = (bounds[0] == nothing or @terms.number(bounds[0]) == 0)
     and bounds[1] == nothing
     and (bounds[2] == nothing or @terms.number(bounds[2]) == -1)
   @result("slice", site, @subset(@items_of(source), @terms.row(bounds), is_whole))
@@ -238,6 +238,13 @@ fn Tracer.get(edit self, mapping: Term, key: Term, default: Term) -> Term {
 fn Tracer.is_inside(edit self, item: Term, container: Term) -> Condition {
   (sought, list) = (@snapshot(item), @snapshot(@items_of(container)))
   @use_up(container, no, sought)
+
+  // A list that was gathered from a listing has this file just if its turn added it.
+  if copy @terms.form(list) is :gathered(all) and all.turns == [sought] {
+    drawn = @terms.draw(list, [])
+    if drawn.turns == [sought] and drawn.item == sought { return drawn.condition }
+  }
+
   var items = @terms.exact_items(list), found = no
   if @shape_of(container) == :mapping {
     pairs = @contents(container)

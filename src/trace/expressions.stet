@@ -70,7 +70,9 @@ fn Tracer.work_out(edit self, site: ExpressionId) -> Term {
       otherwise = @split(@test(test))
       value = @evaluate(then)
       after = replace(edit @way, otherwise)
-      @include_with(@evaluate(other), after, value)
+      picked = @include_with(@evaluate(other), after, value)
+      @terms.picked.add(picked)
+      picked
     }
     :comparison(comparison, left, right) => @as_bool(@compare(comparison, left, right))
     :function(scope) => @define_function(Closure { scope, outer: @frame })

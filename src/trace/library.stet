@@ -48,6 +48,8 @@ fn Tracer.perform(edit self, behavior: Behavior, name: Str, call: Call) -> Term 
     :method(method) => return @use_method(method, name, call) else @result_of(name, call)
     :collects(collector) => return @collect(collector, name, call)
     :reflects(reflection) => return @reflect(reflection, call)
+    :tests if name is "builtins.any" | "builtins.all" =>
+      return @as_bool(@test_items(@argument_or_none(call, 0), is_all: name == "builtins.all"))
     :operates => return @operate(name, call.all(), call.site)
     :wraps => return @argument_or_none(call, 0)
     :schedules => return @schedule(name, call)
