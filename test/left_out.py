@@ -97,7 +97,7 @@ def run(code, words, seed):
     chance = random.Random(seed)
     names = chance.sample(["a1", "a2", "b1", "c1", "c2", "d1"], chance.randint(1, 6))
     disk = {name: (chance.random() < 0.7, chance.random() < 0.4, chance.randint(-(seed % 2), 9)) for name in names}
-    printed, removed, steps = set(), set(), iter(range(3000))
+    printed, removed, steps = set(), set(), iter(range(600))
 
     def getsize(name):
         if disk[name][2] < 0:
