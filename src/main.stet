@@ -76,12 +76,13 @@ fn check(options: Options) -> Bool {
     fail Failure { message: "{options.script}: it has too many chains of calls to follow them all" }
   }
 
-  text = report.render("{options.script}", script.lines, chosen, findings)
+  verdict = findings.verdict()
+  text = report.render("{options.script}", script.lines, chosen, findings, verdict)
   io.write_stdout(text) catch e {
     fail Failure { message: "the report is incomplete: {e.text()}" }
   }
 
-  findings.verdict() is :clean
+  verdict is :clean
 }
 
 fn main() -> u8 {

@@ -1,6 +1,6 @@
 // The text that the user reads.
 import printf
-import ./findings { Change, Findings, Printing, Reason, Route, Unrecognized }
+import ./findings { Change, Findings, Printing, Reason, Route, Unrecognized, Verdict }
 import ./switch { Switch }
 
 data Item { line: Size, title: Text, route: Route, skipped: Printing? = none }
@@ -71,7 +71,13 @@ fn Report.add_section(edit self, heading: Str, items: [Item], is_warning: Bool) 
   }
 }
 
-pub fn render(name: Str, source: [Text], switch: Switch, findings: Findings) -> Text {
+pub fn render(
+  name: Str,
+  source: [Text],
+  switch: Switch,
+  findings: Findings,
+  verdict: Verdict,
+) -> Text {
   preview = findings.preview
   real = findings.real
   in_preview = Set.of(preview.unrecognized.map(found => (found.line, found.what)))
@@ -107,6 +113,6 @@ pub fn render(name: Str, source: [Text], switch: Switch, findings: Findings) -> 
     true,
   )
   report.add_line("")
-  report.add_line(findings.verdict().summary)
+  report.add_line(verdict.summary)
   report.text
 }
