@@ -19,8 +19,10 @@ pub type Logic {
   pub effort_left: Int,
   forks: Set<Fork> = Set(),  // a condition is a position here, plus two
   chosen: Map<(Condition, Condition, Condition), Condition> = Map(),
+  told: Map<(Condition, Condition), Condition> = Map(),
   order: List<Question> = [],  // a diagram asks the last of these first
   ranks: Map<Question, Int> = Map(),
+  waiting: Set<Question> = Set(),  // those that may have no place in the order yet
   neighbor: Question? = none,  // the newest question that's been asked again since one was added
 }
 
@@ -31,23 +33,29 @@ pub fn Logic.spend(edit self, effort: Int) {
   if @effort_left < 0 { fail TooTangled {} }
 }
 
-// A diagram stays small if questions that are asked together are near each other in the order. One
-// that picks among many others has to lead them all.
+// A question that picks among many others has to lead them all, or its diagram would be huge.
 pub fn Logic.ask(edit self, question: Question, is_leading: Bool = false) -> Condition {
   if @ranks.has(question) {
     @neighbor = max(question, @neighbor else question)
+  } else if is_leading {
+    @neighbor = none
+    for earlier in replace(edit @waiting, Set()) { @place(earlier) }
+    @place(question)
   } else {
-    rank = match @neighbor.take() {
-      some(neighbor) if not is_leading => @ranks[neighbor] + 1
-      else => @order.size
-    }
-
-    @order.insert(rank, question)
-    @spend((@order.size - rank) / 16)
-    for later in rank..@order.size { @ranks[@order[later]] = later }
+    @waiting.add(question)
   }
 
   @fork(question, yes, no)
+}
+
+// A diagram stays small if questions that are used together are near each other in the order. So
+// one only gets its place when it first meets another.
+fn Logic.place(edit self, question: Question) {
+  if @ranks.has(question) { return }
+  rank = if @neighbor.take() is some(neighbor) { @ranks[neighbor] + 1 } else { @order.size }
+  @order.insert(rank, question)
+  for later in rank..@order.size { @ranks[@order[later]] = later }
+  @spend((@order.size - rank) / 16)
 }
 
 fn Logic.fork(edit self, question: Question, if_true: Condition, if_false: Condition) -> Condition {
@@ -61,13 +69,19 @@ fn Logic.fork_of(self, condition: Condition) -> Fork? {
   if condition <= yes { none } else { @forks.key_at(condition - 2) }
 }
 
-fn Logic.first_question(self, conditions: [Condition]) -> Question {
-  var highest = -1
+fn Logic.first_question(edit self, conditions: [Condition]) -> Question {
+  var first: Question? = none
   for condition in conditions {
-    if @fork_of(condition) is some(fork) { highest = max(highest, @ranks[fork.question]) }
+    question = (@fork_of(condition) else continue).question
+    other = first else question
+    if other != question {
+      for each in [other, question] { @place(each) }
+    }
+
+    if other == question or @ranks[other] < @ranks[question] { first = question }
   }
 
-  @order[highest]
+  first else panic("they aren't all yes or no")
 }
 
 // What's left of the condition for each answer. It mustn't have a question that leads this one.
@@ -153,11 +167,14 @@ pub fn Logic.tell_apart(edit self, first: Condition, second: Condition) -> Condi
 
   if first == no { return no }
   if second == no or first == yes { return yes }
+  if @told.get((first, second)) is some(found) { return found }
   @spend(1)
   question = @first_question([first, second])
   (firsts, seconds) = (@answered(first, question), @answered(second, question))
   (wide_first, wide_second) = (@either(firsts.0, firsts.1), @either(seconds.0, seconds.1))
   if @both(wide_first, wide_second) == no { return @tell_apart(wide_first, wide_second) }
   if_true = @tell_apart(firsts.0, seconds.0)
-  @fork(question, if_true, @tell_apart(firsts.1, seconds.1))
+  told = @fork(question, if_true, @tell_apart(firsts.1, seconds.1))
+  @told[(first, second)] = told
+  told
 }

@@ -28,6 +28,19 @@ save("moves.py", "".join(f"print('move card/{n}.jpg to library')\nDRY_RUN or os.
                          for n in range(2000)))
 save("folders.py", "folder = input()\n" + "".join(f"if input(): folder += '/{n}'\n" for n in range(200))
      + "folder += folder\n" * 60 + "print('delete', folder)\nDRY_RUN or os.rmdir(folder)")
+
+# Thirty unrelated conditions in one loop, which the real run may fail in.
+def thirty(name, *steps):
+    body = "".join(step.replace("#", str(n)) + "\n" for step in steps for n in range(30 if "#" in step else 1))
+    body = body.replace("SHOW", "print('delete', f)").replace("REMOVE", "DRY_RUN or os.remove(f)")
+    save(name, "count = 0\nfor f in os.listdir():\n try:\n  why = None; tags = []\n  "
+         + body.replace("\n", "\n  ") + "\n except OSError: pass")
+thirty("thirty_arms.py", "if '#' in f: SHOW; REMOVE")
+thirty("thirty_skips.py", "if '#' in f and os.path.isdir(f + '#'): continue", "SHOW; REMOVE")
+thirty("thirty_pairs.py", "a# = 'a#' in f", "b# = 'b#' in f", "if a# and b#: SHOW", "if a# and b#: REMOVE")
+thirty("thirty_counts.py", "if '#' in f: count += #", "if count > 9: SHOW", "if count > 9: REMOVE")
+thirty("thirty_tags.py", "if '#' in f: tags.append('#')", "if tags: SHOW", "for tag in tags: REMOVE")
+thirty("thirty_reasons.py", "if '#' in f: why = f.strip('#')", "if why: SHOW", "if why: REMOVE")
 save("elifs.py", "if input(): pass\n" + "elif input(): pass\n" * 600 + "else: os.remove('a')")
 save("sums.py", "x = os.remove('a')" + " - 1" * 900)
 save("ors.py", "x = " + "input() or " * 3000 + "os.remove('a')")
@@ -38,6 +51,9 @@ END
 for script in long moves folders; do
   "$PROGRAM" $script.py > out
   grep -q '^CLEAN' out
+done
+for script in thirty_*.py; do
+  timeout 10 "$PROGRAM" $script > out || { echo "$script: exit code $?"; exit 1; }
 done
 for script in elifs sums ors calls; do
   code=0
