@@ -319,6 +319,7 @@ test "a message has to be about the very file" {
     "both = [p, q]\nprint('Would delete', both[:1])\nfor f in both: delete(f)",
     "for f in [p, q]:\n  if f == q: show(f)\ndelete(p)",
     "show(p)\nif q.exists(): show(q)\nfor f in [p, q]: delete(f)",
+    "from send2trash import send2trash\nall = tuple(q.iterdir()); show(all[:3]); dry or send2trash(all)",
     "both = [p]; show(both); both.append(q)\nfor f in both: delete(f)",
     "{photos}for f in photos: show(f)\nphotos += [f.with_suffix('.xmp') for f in photos]\nfor f in photos: delete(f)",
     "lines = [f'Found \{p}']\nif q.exists(): lines.append(f'delete \{p}')\nprint('; '.join(lines)); delete(p)",
@@ -372,4 +373,16 @@ test "a file is known to be in a list by `in`, by `any` or by its key" {
   expect not is_always_shown(
     "{photos}for f in \{f.stem: f for f in photos}.values(): show(f)\nfor f in photos: delete(f)"
   )
+}
+
+test "objects that hold each other are traced" {
+  source = """
+    class Album:
+      def __init__(self, photos): self.photos = photos; self.views = [self]
+      def __iter__(self): return iter(self.photos[:LIMIT])
+    for f in Album(os.listdir()).views[0].photos: show(f); delete(f)
+    for _ in Album(os.listdir()): show(p); delete(p)
+    """
+  expect is_always_shown(source.replace("LIMIT", "9"))
+  expect not is_always_shown(source.replace("LIMIT", "0 if dry else 9"))
 }

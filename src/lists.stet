@@ -255,17 +255,8 @@ pub fn Terms.replaced(edit self, value: Term, part: Term, other: Term) -> Term {
   done[value]
 }
 
-pub fn Terms.objects_in(self, terms: [Term]) -> List<Object> {
-  var objects = Set<Object>(), reached = Set.of(terms), next = 0
-  while next < reached.size {
-    match @form(reached.key_at(next)) {
-      :object(object) => _ = objects.add(object)
-      :shared(_, holders) => objects.extend(holders)
-      form => reached.extend(form.inner().filter(inner => @changeable.has(inner)))
-    }
-
-    next += 1
-  }
-
-  objects.into_list()
+pub fn Terms.objects_in(edit self, terms: [Term]) -> List<Object> {
+  all = terms.filter_map(term => copy @changeable.get(term)).flatten()
+  @logic.spend(all.size / 4)
+  Set.of(all).into_list()
 }

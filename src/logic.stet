@@ -15,14 +15,15 @@ pub data TooTangled {}
 
 data Fork { question: Question, if_true: Condition, if_false: Condition }
 
+const first_leading_rank = 1 << 56  // above any position in a list
+
 pub type Logic {
   pub effort_left: Int,
   forks: Set<Fork> = Set(),  // a condition is a position here, plus two
   chosen: Map<(Condition, Condition, Condition), Condition> = Map(),
   told: Map<(Condition, Condition), Condition> = Map(),
-  order: List<Question> = [],  // a diagram asks the last of these first
+  order: List<Question> = [],  // a diagram asks the last of these first, after any leading ones
   ranks: Map<Question, Int> = Map(),
-  waiting: Set<Question> = Set(),  // those that may have no place in the order yet
   neighbor: Question? = none,  // the newest question that's been asked again since one was added
 }
 
@@ -35,14 +36,10 @@ pub fn Logic.spend(edit self, effort: Int) {
 
 // A question that picks among many others has to lead them all, or its diagram would be huge.
 pub fn Logic.ask(edit self, question: Question, is_leading: Bool = false) -> Condition {
-  if @ranks.has(question) {
-    @neighbor = max(question, @neighbor else question)
+  if @ranks.get(question) is some(rank) {
+    if rank < first_leading_rank { @neighbor = max(question, @neighbor else question) }
   } else if is_leading {
-    @neighbor = none
-    for earlier in replace(edit @waiting, Set()) { @place(earlier) }
-    @place(question)
-  } else {
-    @waiting.add(question)
+    @ranks[question] = first_leading_rank + @ranks.size
   }
 
   @fork(question, yes, no)

@@ -41,7 +41,8 @@ pub type Terms {
   tested: Map<(Test, Term, Term), Condition> = Map(),
   drawn: Map<List<Term>, Draw> = Map(),
   ruled_out: Map<Condition, Bool> = Map(),
-  pub readonly changeable: Set<Term> = Set(),  // those with an object in them
+  // the objects in each term that has any
+  pub readonly changeable: Map<Term, List<Object>> = Map(),
 }
 
 pub fn Terms.new(effort: Int) -> Terms { Terms { logic: Logic(effort) } }
@@ -49,11 +50,15 @@ pub fn Terms.new(effort: Int) -> Terms { Terms { logic: Logic(effort) } }
 pub fn Terms.add(edit self, form: Form) -> Term {
   if @forms.position(form) is some(known) { return known }
   term = @forms.size
-  if form is :object(_) | :shared(_, _)
-      or (form is not :turn(_, _) and form.inner().any(inner => @changeable.has(inner))) {
-    @changeable.add(term)
+  objects: List<Object> = match form {
+    :object(object) => [object]
+    :shared(_, holders) => holders
+    :turn(_, _) | :made(_, "as of", _) => []
+    else => @objects_in(form.inner())
   }
 
+  @logic.spend(1)
+  if not objects.is_empty() { @changeable[term] = objects }
   @forms.add(form)
   term
 }

@@ -18,3 +18,6 @@ expect_verdict "CAN'T TELL" 's/log.debug/report_problem/'
 expect_verdict INCOMPLETE 's/Creating {folder}/Working/'
 expect_verdict INCOMPLETE 's/str(target))/str(self.library \/ target.name))/'
 expect_verdict INCOMPLETE '/basicConfig/d'
+expect_verdict CLEAN 's/except KeyboardInterrupt/except Exception/'
+expect_verdict INCOMPLETE 's/log.info("%s%s/number > 10 or log.info("%s%s/'
+expect_verdict INCOMPLETE 's/self.seen.add(/self.dry_run and self.seen.add(/'

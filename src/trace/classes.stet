@@ -125,7 +125,7 @@ fn Tracer.instantiate(edit self, class: ObjectId, call: Call) -> Term {
   }
 
   // What it is to a loop or a test depends on what its special methods return.
-  results = @call_back(Call { site: call.site, positional: [instance] }, walk.is_called_implicitly)
+  results = @call_back(Call { site: call.site }, walk.is_called_implicitly, [instance])
   if not results.is_empty() { @change(instance, ".special", :set(@terms.row(results))) }
   instance
 }

@@ -154,8 +154,12 @@ fn Tracer.call_generator(edit self, id: ObjectId, parameters: [Term], site: Expr
 
 // Calls the call's first argument.
 fn Tracer.call_given(edit self, call: Call, arguments: Call) -> Term {
-  :call(_, [first, ..]) = @script.expression(call.site).form else return @unknown()
-  @call(@argument_or_none(call, 0), @survey.atoms(@spot(first.value)), arguments)
+  @call(@argument_or_none(call, 0), @first_argument_atoms(call.site), arguments)
+}
+
+fn Tracer.first_argument_atoms(self, site: ExpressionId) -> List<Atom> {
+  :call(_, [first, ..]) = @script.expression(site).form else return []
+  @survey.atoms(@spot(first.value))
 }
 
 fn Tracer.map_or_filter(edit self, collector: Collector, how: Term, call: Call) -> Term {
@@ -194,7 +198,12 @@ fn Tracer.schedule(edit self, name: Str, call: Call) -> Term {
 
 // Follows the functions that the walk found a library calling here, as if in a loop of which
 // nothing is known. Returns what they give.
-fn Tracer.call_back(edit self, call: Call, is_wanted: fn(Str) -> Bool) -> List<Term> {
+fn Tracer.call_back(
+  edit self,
+  call: Call,
+  is_wanted: fn(Str) -> Bool,
+  receiver: [Term] = [],
+) -> List<Term> {
   frames = @survey.calls_at(@spot(call.site)).filter(id => {
     is_wanted(@name_of(id)) and @name_of(id) is not "__enter__" | "__exit__"
   })
@@ -206,8 +215,8 @@ fn Tracer.call_back(edit self, call: Call, is_wanted: fn(Str) -> Bool) -> List<T
       call.site,
       @taken_from(:computed, "calls", call.all().filter(value => not @is_function(value))),
     )
-    given = @terms.add(:spread(turn.drawn.item))
-    result = @call_frame(id, Call { site: call.site, positional: [given] })
+    given = receiver + [@terms.add(:spread(turn.drawn.item))]
+    result = @call_frame(id, Call { site: call.site, positional: given })
     @extend(results, @terms.row([result]))
     _ = @end_turn(turn)
     @catchers = catchers

@@ -4,7 +4,7 @@ part of trace
 fn Tracer.call_library(edit self, name: Str, call: Call) -> Term {
   behavior = catalog.library_behavior(name) else Behavior.consults
   if @survey.change_at(@spot(call.site), name) is some(change) {
-    @note_change(change, @files_given(behavior, name, call), call.site)
+    @note_change(change, name, @files_given(behavior, name, call), call.site)
   }
 
   if not @catchers.is_empty() and catalog.may_fail(name) {
@@ -118,8 +118,9 @@ fn Tracer.files_given(edit self, behavior: Behavior, name: Str, call: Call) -> L
 }
 
 // send2trash takes a whole list, and changes each of its files.
-fn Tracer.note_change(edit self, change: Int, files: [Term], site: ExpressionId) {
-  if files is [list] and @is_list(list) {
+fn Tracer.note_change(edit self, change: Int, name: Str, files: [Term], site: ExpressionId) {
+  is_container = @first_argument_atoms(site).any(atom => atom is :container(_))
+  if files is [list] and name == "send2trash.send2trash" and (is_container or @is_list(list)) {
     turn = @begin_turn(site, list)
     @note(:change(change), [@snapshot(turn.drawn.item)])
     _ = @end_turn(turn)

@@ -64,20 +64,17 @@ fn Tracer.snapshot_with(edit self, value: Term, edit done: Map<Term, Term>) -> T
   @terms.logic.spend(1)
   done[value] = @nothing()  // An object may hold itself.
   form = copy @terms.form(value)
-  inner = match form {
-    :object(object) if @shape_of(value) is some(:instance(_)) => @held_by(object)
-    :object(_) => [@contents(value)]
-    :shared(_, _) => @reach([value]).flat_map(object => @held_by(object))
-    else => form.inner()
-  }
-
-  parts = inner.map(part => @snapshot_with(part, edit done))
   taken = match form {
-    :object(_) if @shape_of(value) is some(:instance(_)) => @terms.make(:spelled, "instance", parts)
-    :object(_) if @shape_of(value) == :mapping => @entries(parts[0])
-    :object(_) => parts[0]
-    :shared(known, _) => @as_of(known, parts)
-    else => @terms.remade(form, parts)
+    :object(object) if @shape_of(value) is some(:instance(_)) => {
+      fields = @held_by(object).map(field => @snapshot_with(field, edit done))
+      @terms.make(:spelled, "instance", fields)
+    }
+    :object(_) => {
+      contents = @snapshot_with(@contents(value), edit done)
+      if @shape_of(value) == :mapping { @entries(contents) } else { contents }
+    }
+    :shared(known, _) => @as_of(known, @reach([value]).flat_map(object => @held_by(object)))
+    else => @terms.remade(form, form.inner().map(part => @snapshot_with(part, edit done)))
   }
 
   if form is :object(object) { @looked_at.get_or_insert(object, Set()).add(taken) }
@@ -88,7 +85,7 @@ fn Tracer.snapshot_with(edit self, value: Term, edit done: Map<Term, Term>) -> T
 // The value, at a time when the objects that it shares hold this.
 fn Tracer.as_of(edit self, value: Term, held: [Term]) -> Term {
   if held.is_empty() { return value }
-  moment = @terms.make(:sealed, "moment", held)
+  moment = @terms.make(:sealed, "moment", held.map(each => @terms.unshared(each)))
   if @terms.form(value) is :made(_, "as of", [_, then]) and then == moment { return value }
   @terms.make(:spelled, "as of", [value, moment])
 }
@@ -100,12 +97,16 @@ fn Tracer.taken_from(edit self, kind: Kind, operation: Str, inputs: [Term]) -> T
   @terms.shared(value, objects)
 }
 
+// The same, but it goes by what those objects hold when it's used, and not now.
+fn Tracer.mixed(edit self, kind: Kind, operation: Str, inputs: [Term]) -> Term {
+  value = @terms.make(kind, operation, inputs.map(input => @terms.unshared(input)))
+  @terms.shared(value, @terms.objects_in(inputs))
+}
+
 fn Tracer.field(edit self, object: Object, name: Str) -> Term {
   own = @read(object, name) else @unset()
   edits = @read(object, edits_of(name)) else return own
-  objects = @terms.objects_in([own, edits])
-  edited = @terms.make(:particular, "edited", [own, edits])
-  @terms.shared(edited, objects)
+  @mixed(:particular, "edited", [own, edits])
 }
 
 // A list's items, or every pair that was put in a dict. Any other value is its own contents.
@@ -117,9 +118,9 @@ fn Tracer.contents(edit self, value: Term) -> Term {
       var own = @field(object, contents_slot)
       @looked_at.get_or_insert(object, Set()).extend([own, @terms.unshared(own)])
       changed = @changed_inputs(object)
-      if not changed.is_empty() { own = @taken_from(:sealed, "by now", [own] + changed) }
+      if not changed.is_empty() { own = @mixed(:sealed, "by now", [own] + changed) }
       is_hidden = @shape_of(arm.value) is some(:instance(_)) and @terms.form(own) is not :row(_)
-      arm.value = if is_hidden { @taken_from(:computed, "items", [arm.value]) } else { own }
+      arm.value = if is_hidden { @mixed(:computed, "items", [arm.value]) } else { own }
     }
   }
 
@@ -178,9 +179,7 @@ fn Tracer.may_change(edit self, shared: Term, name: Str, details: [Term]) {
   detail = @taken_from(:sealed, "change", details)
   for object in @reach([shared]) {
     before = @read(object, edits_of(name)) else @unset()
-    objects = @terms.objects_in([before, detail])
-    after = @terms.make(:sealed, "changes", [@terms.unshared(before), @terms.unshared(detail)])
-    @write(object, edits_of(name), @terms.shared(after, objects))
+    @write(object, edits_of(name), @mixed(:sealed, "changes", [before, detail]))
   }
 }
 

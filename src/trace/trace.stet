@@ -100,7 +100,7 @@ type Tracer {
 }
 
 // This much takes a few seconds.
-const effort = 5_000_000
+const effort = 10_000_000
 
 pub fn follow(preview: Survey, real: Survey) -> Traces {
   has_quiet = preview.script().expressions
