@@ -497,3 +497,8 @@ pub fn is_random(call: Str) -> Bool {
 pub fn joins_paths(operation: Str) -> Bool {
   operation == "/" or behaviors.get(operation) is some(:locates(:join))
 }
+
+// Whether its result is false only if it's None.
+pub fn returns_match(call: Str) -> Bool {
+  call.trim_prefix("re") is ".match" | ".fullmatch" | ".search"
+}

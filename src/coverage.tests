@@ -38,6 +38,8 @@ test "the same test of the same values goes the same way" {
     "if p.stem == 'a': pass\nelif p.stem == 'b': show(p)\nif 'b' == p.stem: delete(p)",
     "why = None\nif p.exists(): why = 'old'\nif why is not None: show(p)\nif p.exists(): delete(p)",
     "if p.exists(): sys.exit()\nshow(p)\nif not dry and input() == 'y': delete(p)",
+    "import re; m = re.match('a', p.name)\nif m: show(p)\nif m is not None: delete(p)",
+    "all = os.listdir()\nif all != []: show(all)\nfor f in all: delete(f)",
     "limit = 0\nif limit > 0: show(p); delete(p)",
     "(show if p.exists() else str)(p)\nif p.exists(): delete(p)",
   ]) == []

@@ -3,6 +3,7 @@
 part lists
 part facts
 
+import ./catalog
 import ./logic { Condition, Logic, no, yes }
 
 pub type Term = Size
@@ -186,6 +187,11 @@ fn Terms.test_one(edit self, test: Test, left: Term, right: Term) -> Condition {
   match (copy @form(left), copy @form(right)) {
     (:truth(a), :truth(b)) => @logic.choose(a, b, @logic.negated(b))
     (:truth(_) | :made(:spelled, _, _) | :row(_) | :gathered(_), :nothing) => no
+    (:made(_, operation, _), :nothing) if catalog.returns_match(operation) => @is_false(left)
+    (:row([]), _) | (_, :row([])) => {
+      has_items = @logic.either(@truth(left), @truth(right))
+      @logic.but_not(@ask(test.name, [left, right]), has_items)
+    }
     (_, :nothing) => {
       (is_true, is_none) = (@truth(left), @ask(Test.equal.name, [left, right]))
       @logic.but_not(is_none, is_true)
