@@ -74,8 +74,8 @@
 - Adding anything but a number with `+=` to a value that couldn't be traced is unrecognized, since it may
   be a list. So is declaring an argument on a parser that a generator or a callback already parses with.
 - An `assert` doesn't guard anything, since `python -O` skips it.
-- A list or a dict is taken to hold everything that's ever put in it. So an option that's stored over a
-  default in a dict can't be decided.
+- For matching, and for what can be reached, a list or a dict is taken to hold everything that's ever put in
+  it. So an option that's stored over a default in a dict can't be decided.
 - What's added to a list that came from a library goes with every list that was made in the same way.
 - A list that's written out and never changed keeps its items' positions. From any other, an item that's
   taken by its position matches only that position, and not a message in a loop over the whole list.
