@@ -322,6 +322,8 @@ test "a message has to be about the very file" {
     "for f in [p, q]:\n  if f == q: show(f)\ndelete(p)",
     "show(p)\nif q.exists(): show(q)\nfor f in [p, q]: delete(f)",
     "from send2trash import send2trash\nall = tuple(q.iterdir()); show(all[:3]); dry or send2trash(all)",
+    "all = [f + '.xmp' for f in os.listdir()]; show(all); all += os.listdir()\nfor f in all: delete(f)",
+    "both = [f'\{p}.xmp']\nif q.exists(): both.append(p)\nshow(both); delete(p)",
     "both = [p]; show(both); both.append(q)\nfor f in both: delete(f)",
     "{photos}for f in photos: show(f)\nphotos += [f.with_suffix('.xmp') for f in photos]\nfor f in photos: delete(f)",
     "lines = [f'Found \{p}']\nif q.exists(): lines.append(f'delete \{p}')\nprint('; '.join(lines)); delete(p)",

@@ -117,8 +117,11 @@ fn Judge.find(edit self, edit sought: Sought, term: Term, reading: Reading) -> C
     :choice(arms) => for arm in arms {
       found = @terms.logic.choose(arm.condition, @find(edit sought, arm.value, reading), found)
     }
-    :row(_) | :spread(_) | :shared(_, _) | :made(:spelled, _, _) =>
-      found = @find_in_any(edit sought, form.inner(), reading)
+    :row(_) | :spread(_) | :shared(_, _) | :made(:spelled, _, _) => found = @find_in_any(
+      edit sought,
+      if reading is :exact { @whole_names(form) } else { form.inner() },
+      reading,
+    )
     :gathered(all) if reading is not :worked_out => {
       found = @terms.logic.both(all.condition, @find(edit sought, all.added, reading))
 
@@ -128,7 +131,7 @@ fn Judge.find(edit self, edit sought: Sought, term: Term, reading: Reading) -> C
           and all.condition == @terms.comes(turn)
           and @terms.form(turn) is :turn(_, _) {
         var each_item = Sought { term: turn, action: sought.action }
-        if @find(edit each_item, all.added, :text) == yes {
+        if @find(edit each_item, all.added, reading) == yes {
           found = @find(edit sought, all.source, reading)
         }
       }
@@ -147,6 +150,25 @@ fn Judge.find(edit self, edit sought: Sought, term: Term, reading: Reading) -> C
 
   sought.done[(term, reading)] = found
   found
+}
+
+// The parts of a text, except for any that an extension is added to, which makes it another file.
+fn Judge.whole_names(self, text: Form) -> List<Term> {
+  var kept = List<Term>()
+  for part in text.inner() {
+    piece = if @terms.form(part) is :spread(inner) { inner } else { part }
+    is_joined = piece != part or text is :made(_, "f", _)
+    if is_joined
+        and @terms.form(piece) is :text(ending)
+        and ending.starts_with(".")
+        and ending.get(1)?.is_letter() == true {
+      _ = kept.pop()
+    }
+
+    kept.push(part)
+  }
+
+  kept
 }
 
 // If a text has several lines about the file, those that name the action are the ones that count.
