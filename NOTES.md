@@ -1,12 +1,9 @@
 # Notes
 
 ## Open questions about the spec
-- **Is a `raise` that nothing catches ignored, even if only the preview reaches it?** Here it is, since
-  that preview ends with a traceback. `raise SystemExit` is an exit. The alternative is to warn of both.
-- **Is `say(f"{photo.stat()}")` a message's own statement?** Here only the `print` or the logging call is,
-  with its arguments. So a caught error in the arguments of a helper can skip the message.
-- **Do the clock and my answers count as the same in both runs?** Here they do, if they're asked for at
-  the same place, or no script that deletes old files could be clean. A random number doesn't.
+- **Does a move's message cover a folder that's made once, before the loop over the photos?** Here it
+  matches, but the folder "may be left out", since with no photos it's made and nothing is printed (rule 12).
+  The alternative is an exception to that rule.
 
 ## Rules that must always hold
 1. If my script can change a file with the preview on, I'm never told that it's clean.
@@ -30,6 +27,7 @@
     that it's clean, short of README.md's limits.
 13. Every real change is announced, or has no matching message, or may be left out. It's listed in the
     section that says which, and never in both.
+14. A move's message never covers a folder other than the one that the file goes into and those above it.
 
 ## Other rules
 - Renaming, moving, copying, deleting, linking, making a folder, opening a file to write, and setting
@@ -48,8 +46,12 @@
 - A printed tuple or set is a list, all of which a verb of deleting covers. A dict or a dataclass isn't.
 - A template shows its arguments only if its fields are written in the script.
 - A match takes a single message that names the action and every file. So a heading such
-  as "Would delete:" with the files on later lines doesn't match, and a new folder or an undo log needs
-  a message too. A temporary file has no name to show, so its action is enough.
+  as "Would delete:" with the files on later lines doesn't match, and an undo log needs a message too. A
+  temporary file has no name to show, so its action is enough.
+- A message that matches a rename, a move, a copy or a link also matches creating the folder that the file
+  goes into, or one above it, if the script settles that it's that folder.
+- A destination of `shutil.move`, `copy` or `copy2` that ends with the file's own name is its new path. So
+  a folder that's made at that path needs its own message.
 - A name, of a file or a folder, is matched by how it was made. A path that came from listing a folder
   is in that folder, or somewhere below it if the listing is a deep one. A format is part of how
   it's made, as in `{n:03d}` or `{name:.20}`, unless it only lines a message up, as `{name:<30}` does.
@@ -91,3 +93,9 @@
 - A failed import is a library's error. So is a failed lookup, as in `dates[name]`, if an `except` names
   `KeyError`, `IndexError` or `LookupError`.
 - If the conditions are too involved to compare, a change that has a matching message may be left out.
+- A `raise` that nothing catches is ignored, even if only the preview reaches it. `raise SystemExit` is an
+  exit.
+- A message's own statement is just the `print` or the logging call, with its arguments. So a caught error
+  in the arguments of a helper, as in `say(f"{photo.stat()}")`, can skip the message.
+- The clock and my answers count as the same in both runs, if they're asked for at the same place. A random
+  number doesn't.
