@@ -1,10 +1,12 @@
 // Whether the preview prints a matching message each time that the real run makes a change.
 part subjects
+part folders
 
 import ./catalog
 import ./file_path { FilePath }
-import ./findings { Findings, Match }
+import ./findings { Change, Findings, Match, Printing }
 import ./logic { Condition, Question, no, yes }
+import ./spelling { Speller }
 import ./terms { Form, Term, Terms }
 import ./trace/trace { Deed, Event, Traces }
 import ./walk { Survey }
@@ -15,6 +17,8 @@ type Judge {
   preview: Map<Deed, List<Event>>,
   real: Map<Deed, List<Event>>,
   outgrown: Set<Term>,
+  speller: Speller = Speller(),
+  effort_left: Int = effort_for_all,  // apart from what the current change has
 }
 
 // One change that's too involved mustn't use up what the others need.
@@ -34,18 +38,26 @@ pub fn check(edit findings: Findings, preview: Survey, real: Survey) {
     terms: take traces.terms,
   }
 
-  var effort_left = effort_for_all
+  judge.terms.logic.effort_left = 0
   for index, edit change in findings.real.changes {
     if matches[index].is_empty() { continue }
-    effort = min(effort_for_each, effort_left)
-    judge.terms.logic.effort_left = effort
+    judge.renew_effort()
     if not (judge.is_always_shown(index, change.action, matches[index]) catch _ { false }) {
-      printings = matches[index].map(found => preview.printing(found.message))
-      change.skipped = copy printings.min_by(printing => printing.line)
+      change.skipped = first_printing(preview, matches[index].map(found => found.message))
     }
-
-    effort_left -= effort - judge.terms.logic.effort_left
   }
+
+  judge.cover_folders(edit findings, matches, preview)
+}
+
+fn Judge.renew_effort(edit self) {
+  total = @effort_left + @terms.logic.effort_left
+  @terms.logic.effort_left = min(effort_for_each, total)
+  @effort_left = total - @terms.logic.effort_left
+}
+
+fn first_printing(preview: Survey, messages: [Int]) -> Printing? {
+  copy messages.map(message => preview.printing(message)).min_by(printing => printing.line)
 }
 
 // Nothing is known about a change in code that wasn't traced.
@@ -58,22 +70,27 @@ fn Judge.is_always_shown(edit self, change: Int, action: Action, matches: [Match
 }
 
 fn Judge.is_shown(edit self, change: Event, action: Action, matches: [Match]) -> Bool {
-  shown = matches.map(found => {
+  @are_enough(change, @showings(change, action, matches))
+}
+
+// Some paths of each of a change's files, and when the preview announces them.
+data Showing { paths: List<List<FilePath>>, condition: Condition }
+
+fn Judge.showings(edit self, change: Event, action: Action, matches: [Match]) -> List<Showing> {
+  matches.map(found => {
     var any = no
     for message in copy @preview.get(:message(found.message)) else [] {
       any = @terms.logic.either(any, @when_shown(message, change, action))
     }
 
-    any
+    Showing { paths: found.shown, condition: any }
   })
+}
 
-  for (messages, is_needed) in @needs(change, matches) {
-    var is_met = no
-    for position in messages { is_met = @terms.logic.either(is_met, shown[position]) }
-    if not @is_settled(@terms.logic.both(change.condition, is_needed), is_met) { return false }
-  }
-
-  true
+fn Judge.are_enough(edit self, change: Event, showings: [Showing]) -> Bool {
+  @needs(change, showings).all(need => {
+    @is_settled(@terms.logic.both(change.condition, need.is_needed), need.is_met)
+  })
 }
 
 // An error that nothing catches is ignored.
@@ -103,20 +120,34 @@ fn Judge.is_selector(self, question: Question) -> Bool {
   @terms.form(question) is :selector(_, _, _)
 }
 
-// Groups of the matches, by position, and when one of each group has to be printed. A file may have
-// several paths, such as one from each arm of an `if`, and not all messages show each.
-fn Judge.needs(edit self, change: Event, matches: [Match]) -> List<(List<Int>, Condition)> {
-  all = List.filled_by(matches.size, position => Int(position))
-  var needs: List<(List<Int>, Condition)> = [(all, yes)]
-  for index, file in change.values.first_items(matches[0].shown.size) {
-    paths = Set.of(matches.flat_map(found => copy found.shown[index])).into_list()
-    if matches.all(found => found.shown[index].size == paths.size) { continue }
-    for path, may_have in @when_each_path(file, paths) {
-      needs.push((all.filter(position => matches[position].shown[index].has(path)), may_have))
+// When one of a group of messages has to be printed, and when one is.
+data Need { is_needed: Condition, is_met: Condition }
+
+// A file may have several paths, such as one from each arm of an `if`, and not all messages show
+// each.
+fn Judge.needs(edit self, change: Event, showings: [Showing]) -> List<Need> {
+  var needs: List<Need> = [Need { is_needed: yes, is_met: @when_any(showings, _ => true) }]
+  for index, file in change.values.first_items(showings[0].paths.size) {
+    paths = Set.of(showings.flat_map(each => copy each.paths[index])).into_list()
+    if showings.all(each => each.paths[index].size == paths.size) { continue }
+    for path, is_needed in @when_each_path(file, paths) {
+      needs.push(Need {
+        is_needed,
+        is_met: @when_any(showings, each => each.paths[index].has(path)),
+      })
     }
   }
 
   needs
+}
+
+fn Judge.when_any(edit self, showings: [Showing], counts: fn(Showing) -> Bool) -> Condition {
+  var any = no
+  for showing in showings {
+    if counts(showing) { any = @terms.logic.either(any, showing.condition) }
+  }
+
+  any
 }
 
 // When the file may have each of its paths, going by the words that each is made from.

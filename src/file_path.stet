@@ -179,6 +179,17 @@ pub fn FilePath.folders_above(self) -> List<FilePath> {
   List.filled_by(max(@parts.size - 1, 0), last => FilePath { parts: copy @parts[..=last] })
 }
 
+// Whether it's the other folder, or one above that. Both paths have to be tidy.
+pub fn FilePath.holds(self, other: FilePath) -> Bool {
+  // **Never one beside it or below it,** nor one that its path climbs out of again.
+  claim result
+    == (@parts.size <= other.parts.size and every at in 0..other.parts.size {
+      if at < @parts.size { other.parts[at] == @parts[at] } else { other.parts[at] is not :up }
+    })
+
+  other.parts.starts_with(@parts) and other.parts[@parts.size..].all(part => part is not :up)
+}
+
 // Python takes the last part off a path as it's written, even if that's a dot.
 fn FilePath.without_last_part(self) -> FilePath {
   parts = @tidied().parts

@@ -48,13 +48,14 @@ pub data Change {
   is_into_folder: Bool = false,  // whether the destination is a folder, and not the file's new path
   working_folder: PathSet = PathSet.of(FilePath.of(:start)),
   route: Route,
-  skipped: Printing? = none,  // a matching message, if it can happen without any of them
+  made_for: List<FilePath> = [],  // for a new folder, some that announced moves put files into
+  skipped: Printing? = none,      // a matching message, if it can happen without any of them
 }
 
 // The report has one entry for all the chains of calls that reach a change.
 fn Change.is_same_entry(self, other: Change) -> Bool { @line == other.line and @call == other.call }
 
-fn Change.affected(self) -> Files {
+pub fn Change.affected(self) -> Files {
   Files(@files, @working_folder, @action, @call.trim_suffix("()"), @is_into_folder)
 }
 
@@ -82,34 +83,47 @@ fn shown_if_fitting(message: Message, action: Action, files: Files) -> List<List
   if shown.any(paths => paths.is_empty()) { none } else { shown }
 }
 
+fn Change.is_for_move(self) -> Bool { @action is :make_folder and not @made_for.is_empty() }
+
+// Whether a move's message covers this path of the change.
+fn Change.is_covered(self, path: FilePath) -> Bool {
+  claim result == (@action is :make_folder and any folder in @made_for { path.holds(folder) })
+
+  @is_for_move() and @made_for.any(folder => path.holds(folder))
+}
+
 // A file may have several paths, such as one from each arm of an `if`, and each needs a message.
-fn are_announced(action: Action, files: Files, messages: [Message]) -> Bool {
-  // **Each path of each file** is in a message that fits, and nothing more is asked.
+fn are_announced(change: Change, files: Files, messages: [Message]) -> Bool {
+  // **Each path of each file** is covered or is in a message that fits, and nothing more is asked.
   claim if every message in messages { message.shown(files) returns _ } {
     result
-      == ((any message in messages { fits(message, action, files) })
+      == ((change.is_for_move() or any message in messages { fits(message, change.action, files) })
         and every index in 0..files.each.size {
           every path in files.each[index] {
-            any message in messages {
-              fits(message, action, files) and message.shown(files)[index].has(path)
+            change.is_covered(path) or any message in messages {
+              fits(message, change.action, files) and message.shown(files)[index].has(path)
             }
           }
         })
   }
 
-  fitting = messages.filter_map(message => shown_if_fitting(message, action, files))
+  fitting = messages.filter_map(message => shown_if_fitting(message, change.action, files))
   for index, paths in files.each {
-    if not paths.all(path => fitting.any(shown => shown[index].has(path))) { return false }
+    if not paths.all(
+      path => change.is_covered(path) or fitting.any(shown => shown[index].has(path))
+    ) {
+      return false
+    }
   }
 
-  not fitting.is_empty()
+  change.is_for_move() or not fitting.is_empty()
 }
 
-fn is_announced(change: Change, messages: [Message]) -> Bool {
-  claim result == are_announced(change.action, change.affected(), messages)
+pub fn is_announced(change: Change, messages: [Message]) -> Bool {
+  claim result == are_announced(change, change.affected(), messages)
 
-  // It takes one message that names both the action and all of the files.
-  claim if result {
+  // Short of a move's folder, it takes one message that names both the action and all of the files.
+  claim if result and (change.action is not :make_folder or change.made_for.size == 0) {
     any message in messages {
       message.announces(change.action)
         and message.shown(change.affected()).size == change.files.size
@@ -117,21 +131,26 @@ fn is_announced(change: Change, messages: [Message]) -> Bool {
     }
   }
 
-  are_announced(change.action, change.affected(), messages)
+  are_announced(change, change.affected(), messages)
 }
 
 // A message that fits a change, by its position, and the paths of each file that it shows.
 pub data Match { message: Int, shown: List<List<FilePath>> }
 
-// A change that isn't announced has none.
-pub fn Change.matches(self, messages: [Message]) -> List<Match> {
-  files = @affected()
+pub fn fitting_messages(action: Action, files: Files, messages: [Message]) -> List<Match> {
   var found = List<Match>()
   for position, message in messages {
-    shown = shown_if_fitting(message, @action, files) else continue
+    shown = shown_if_fitting(message, action, files) else continue
     found.push(Match { message: position, shown })
   }
 
+  found
+}
+
+// A change has none unless they show all of its paths.
+pub fn Change.matches(self, messages: [Message]) -> List<Match> {
+  files = @affected()
+  found = fitting_messages(@action, files, messages)
   for index, paths in files.each {
     if not paths.all(path => found.any(each => each.shown[index].has(path))) { return [] }
   }

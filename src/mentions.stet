@@ -64,6 +64,16 @@ pub fn Files.new(
   files
 }
 
+// The folder that the file goes into, provided that it's there by then. A destination that ends
+// with the file's own name is its new path.
+pub fn Files.folder_for(self, destination: FilePath) -> FilePath {
+  if not @names.is_empty() and @renamed.has(destination) {
+    destination
+  } else {
+    destination.parent()
+  }
+}
+
 // An empty text names no file.
 fn absolute_paths(file: PathSet, folders: [FilePath]) -> List<FilePath> {
   paths = file.all.filter(path => path.parts != [Part.empty])

@@ -1,0 +1,135 @@
+// A move's message also covers making the folder that the file goes into, or one above that. Here a
+// rename, a copy and a link are all moves.
+part of coverage
+
+// Where one of its matching messages says that a move's file goes.
+data Arrival {
+  move: Int,  // its position among the real run's changes
+  message: Int,
+  folders: List<FilePath>,
+  is_choice: Bool,  // whether the file may go to just one of them
+}
+
+fn Arrival.may_be_in(self, paths: [FilePath]) -> Bool {
+  @folders.any(folder => paths.any(path => path.holds(folder)))
+}
+
+fn Arrival.is_in(self, paths: [FilePath]) -> Bool {
+  @folders.all(folder => paths.any(path => path.holds(folder)))
+}
+
+fn arrivals_of(changes: [Change], matches: [List<Match>]) -> List<Arrival> {
+  var arrivals = List<Arrival>()
+  for move, change in changes {
+    if change.action is not :rename | :duplicate | :link { continue }
+    (files, is_choice) = (change.affected(), change.files[1].is_choice)
+    for found in matches[move] {
+      folders = found.shown[1].map(destination => files.folder_for(destination))
+      arrivals.push(Arrival { move, message: found.message, folders, is_choice })
+    }
+  }
+
+  arrivals
+}
+
+// For each of the paths that holds any of the arrivals' folders, the first of those.
+fn held_by(paths: [FilePath], arrivals: [Arrival]) -> List<FilePath> {
+  paths.filter_map(path => {
+    arrival = try arrivals.first_where(each => each.folders.any(folder => path.holds(folder)))
+    copy arrival.folders.first_where(folder => path.holds(folder))
+  })
+}
+
+// Takes another look at each new folder whose own messages aren't enough.
+fn Judge.cover_folders(edit self, edit found: Findings, matches: [List<Match>], preview: Survey) {
+  lacking = List.filled_by(matches.size, index => Int(index)).filter(index => {
+    change = found.real.changes[index]
+    change.action is :make_folder and (matches[index].is_empty() or change.skipped is not none)
+  })
+
+  if lacking.is_empty() { return }
+  all = arrivals_of(found.real.changes, matches)
+  for index in lacking {
+    var folder = copy found.real.changes[index]
+    files = folder.affected()
+    [paths] = files.each else continue
+
+    // Paths that are spelled alike may differ, once the working folder has changed.
+    var arrivals = all.filter(arrival => {
+      arrival.may_be_in(paths)
+        and (found.real.changes[arrival.move].working_folder == folder.working_folder
+          or arrival.is_in(paths))
+    })
+
+    folder.made_for = held_by(paths, arrivals)
+    if arrivals.is_empty() or not findings.is_announced(folder, found.preview.messages) { continue }
+    own = findings.fitting_messages(:make_folder, files, found.preview.messages)
+    moves = Set.of(arrivals.map(arrival => arrival.move))
+      .map(at => Move { position: at, change: found.real.changes[at], matches: matches[at] })
+    folder.skipped = none
+    @renew_effort()
+    if not (@is_always_covered(index, paths, own, moves) catch _ { false }) {
+      // A message that may show another folder instead matches only if the trace has settled it.
+      arrivals.retain(arrival => not arrival.is_choice or arrival.is_in(paths))
+      folder.made_for = held_by(paths, arrivals)
+      if findings.is_announced(folder, found.preview.messages) {
+        messages = own.map(each => each.message) + arrivals.map(arrival => arrival.message)
+        folder.skipped = first_printing(preview, messages)
+      }
+    }
+
+    found.real.changes[index] = folder
+  }
+}
+
+data Move { position: Int, change: read Change, matches: [Match] }
+
+fn Judge.is_always_covered(
+  edit self,
+  folder: Int,
+  paths: [FilePath],
+  own: [Match],
+  moves: [Move],
+) -> Bool {
+  events = copy @real.get(:change(folder)) else return false
+  events.all(making => {
+    var by_moves = Showing { paths: [copy paths], condition: no }
+    for move in moves {
+      by_moves.condition = @terms.logic.either(by_moves.condition, @when_covered(making, move))
+      if by_moves.condition == yes { break }
+    }
+
+    @are_enough(making, @showings(making, :make_folder, own) + [by_moves])
+  })
+}
+
+// When the preview shows the move, and its file goes into the folder that's made. The real run
+// needn't then get as far as moving it.
+fn Judge.when_covered(edit self, making: Event, move: Move) -> Condition {
+  may_be_folder = catalog.takes_folder(move.change.call.trim_suffix("()"))
+  var any = no
+  for moving in copy @real.get(:change(move.position)) else [] {
+    is_inside = @speller.when_inside(edit @terms, moving.values[1], making.values[0], may_be_folder)
+    if is_inside == no { continue }
+    is_covered = @terms.logic.both(is_inside, @when_announced(moving, move))
+
+    // If just the move goes through a list that's written out, any of its items will do.
+    items = moving.turns.filter(turn => @is_selector(turn) and not making.turns.has(turn))
+    any = @terms.logic.either(any, @terms.logic.for_some(Set.of(items), is_covered))
+  }
+
+  any
+}
+
+fn Judge.when_announced(edit self, moving: Event, move: Move) -> Condition {
+  var is_shown = yes
+  for need in @needs(moving, @showings(moving, move.change.action, move.matches)) {
+    is_shown = @terms.logic.both(is_shown, @terms.logic.choose(need.is_needed, need.is_met, yes))
+  }
+
+  if move.change.skipped is none {
+    @terms.logic.either(is_shown, moving.condition)
+  } else {
+    is_shown
+  }
+}

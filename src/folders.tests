@@ -1,0 +1,141 @@
+import ./marks { findings_in }
+
+const helpers = """
+  photos = list(Path('card').iterdir()); lib = Path('lib')
+  def make(folder): dry or os.makedirs(folder, exist_ok=True)
+  def show(old, new): print(old, '->', new)
+  def put(old, new): dry or os.rename(old, new)
+  def move(old, new): show(old, new); put(old, new)
+
+  """
+
+type Outcome = covered | left_out | unmatched
+
+// The worst that's found of any new folder.
+fn outcome(source: Str) -> Outcome {
+  found = findings_in(helpers + source)
+  folders = found.real.changes.filter(change => change.action is :make_folder)
+  expect not folders.is_empty() and found.verdict() is :clean | :incomplete
+  expect found.unannounced().all(change => change.skipped is none)
+  if found.unannounced().any(change => change.action is :make_folder) { return :unmatched }
+  if folders.any(change => change.skipped is not none) { :left_out } else { :covered }
+}
+
+fn other_than(wanted: Outcome, sources: [Str]) -> List<Text> {
+  sources.filter(source => outcome(source) != wanted).map(source => Text(source))
+}
+
+test "a move covers its own folder and those above it, and no other" {
+  all = ["a", "b", "a/a", "a/b", "b/a", "a/ab", "a/b/a", "../a"]
+  (made, used) = (all[each(0..8)], all[each(0..8)])
+  wanted: Outcome = if "{used}/".starts_with("{made}/") { :covered } else { :unmatched }
+  expect outcome("make('{made}'); move(p, Path('{used}', p.name))") == wanted
+}
+
+test "a folder that the destination climbs out of isn't above it" {
+  expect other_than(:unmatched, [
+    "make('a'); move(p, Path('a/../b', p.name))",
+    "make('..'); move(p, Path('../../b', p.name))",
+  ]) == []
+}
+
+test "each kind of move covers its destination's folder, but not its source's" {
+  call = each(
+    "os.replace(old, new)",
+    "shutil.move(old, lib)",
+    "shutil.copy(old, 'lib/')",
+    "shutil.copyfile(old, new)",
+    "shutil.copytree(old, new)",
+    "old.move_into(lib)",
+    "os.link(old, new)",
+    "new.symlink_to(old.resolve())",
+  )
+  source =
+    "old = Path('card/a.jpg'); new = lib / 'a.jpg'; show(old, new); make(MADE); dry or {call}"
+  expect outcome(source.replace("MADE", "lib")) == :covered
+  expect outcome(source.replace("MADE", each("old.parent", "new"))) == :unmatched
+}
+
+test "no other change covers a folder" {
+  expect other_than(:unmatched, [
+    "make(lib); print('write lib/a.log'); dry or open('lib/a.log', 'w')",
+    "make(lib); print('delete lib/a.jpg'); dry or os.remove('lib/a.jpg')",
+    "make(lib); show(p, lib / p.name)",
+    "make(lib); print('Skipping', p, '->', lib); put(p, lib / p.name)",
+    "import tempfile; dry or tempfile.mkdtemp(dir=lib); move(p, lib / p.name)",
+  ]) == []
+}
+
+test "a move covers nothing else that's done to its folder" {
+  source =
+    "{helpers}move(p, lib / p.name); dry or {each("lib.chmod(0)", "lib.rmdir()", "lib.touch()")}"
+  expect findings_in(source).unannounced().size == 1
+}
+
+test "a folder may be made wherever the move is surely shown" {
+  plan = "plan = [(f, lib / f.stem[:4] / f.name) for f in photos]\nfor a, b in plan: show(a, b)\n"
+  expect other_than(:covered, [
+    "for f in photos: make(lib / f.stem)\nfor f in photos: move(f, lib / f.stem / f.name)",
+    "{plan}for d in \{b.parent for _, b in plan}: make(d)\nfor a, b in plan: put(a, b)",
+    "{plan}while plan: a, b = plan.pop(); make(b.parent); move(a, b)",
+    "show(p, lib); make(lib)\nif maybe: put(p, lib / p.name)",
+    "try: show(p, lib); make(lib); put(p, lib / p.name)\nexcept OSError: pass",
+    "make(lib)\nif maybe: move(p, lib / 'a' / p.name)\nelse: move(p, lib / 'b' / p.name)",
+    "make('a'); make('b')\nfor d in ['a', 'b']: move(p, Path(d, p.name))",
+    "for f in photos: show(f, lib)\nf = max(photos); make(lib); put(f, lib / f.name)",
+  ]) == []
+}
+
+test "a folder that can be made without the move's message may be left out" {
+  expect other_than(:left_out, [
+    "make(lib)\nfor f in photos: move(f, lib / f.name)",
+    "make(lib)\nif maybe: move(p, lib / p.name)",
+    "if maybe: show(p, lib)\nmake(lib); put(p, lib / p.name)",
+    "make('a')\nif maybe: move(p, Path('a', p.name))\nelse: move(p, Path('b', p.name))",
+    "for f in photos: make(lib / f.stem)\nfor f in photos[:9]: move(f, lib / f.stem / f.name)",
+  ]) == []
+}
+
+test "another photo's folder isn't covered" {
+  moving = "move(f, lib / f.stem / f.name)"
+  expect other_than(:left_out, [
+    "for g in photos: pass\nfor f in photos[:9]: make(lib / g.stem); {moving}",
+    "for f in photos[:9]:\n  {moving}\n  for g in photos: make(lib / g.stem)",
+    "d = lib\nfor f in photos:\n  if f.is_file(): make(d); {moving}\n  d = lib / f.stem",
+  ]) == []
+}
+
+test "where the script picks a folder, the same one has to be made" {
+  (making, wanted) = each(
+    ("make(d)", Outcome.covered),
+    ("make(lib)", Outcome.covered),
+    ("maybe and make('lib/a')", Outcome.covered),
+    ("make('lib/b' if not maybe else 'lib/a')", Outcome.covered),
+    ("make('lib/a')", Outcome.unmatched),
+    ("make('lib/a' if maybe else 'lib/c')", Outcome.unmatched),
+    ("make('lib/b' if maybe else 'lib/a')", Outcome.left_out),
+    ("make('lib/a' if q.exists() else 'lib/b')", Outcome.left_out),
+    ("for each in ['a', 'b']: make(lib / each)", Outcome.left_out),
+  )
+  picking = each("d = lib / ('a' if maybe else 'b')", "d = lib / 'b'\nif maybe: d = lib / 'a'")
+  expect outcome("{picking}\n{making}\nmove(p, d / p.name)") == wanted
+}
+
+test "a folder's own message still counts, and may share the work with a move's" {
+  moving = "move(p, lib / p.name)"
+  expect other_than(:covered, [
+    "print('create', lib); make(lib)\nif maybe: {moving}",
+    "make(lib)\nif maybe: {moving}\nelse: print('create', lib)",
+    "for d in [lib, 'logs']: make(d)\n{moving}; print('create logs')",
+  ]) == []
+  expect outcome("for d in [lib, 'logs']: make(d)\n{moving}") == :unmatched
+  expect outcome("for d in [lib, 'logs']: make(d)\n{moving}; maybe and print('create logs')")
+    == :left_out
+}
+
+test "the same name in another working folder isn't covered" {
+  moving = "move('a.jpg', 'lib/a.jpg')"
+  going = each("os.chdir('card')", "maybe and os.chdir('card')")
+  expect outcome("{going}; make(lib); {moving}") == :covered
+  expect outcome("make(lib); {going}; {moving}") == :unmatched
+}
