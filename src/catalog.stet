@@ -502,3 +502,8 @@ pub fn joins_paths(operation: Str) -> Bool {
 pub fn returns_match(call: Str) -> Bool {
   call.trim_prefix("re") is ".match" | ".fullmatch" | ".search"
 }
+
+// Whether it gives another path for the same file.
+pub fn keeps_path(operation: Str) -> Bool {
+  operation == "str" or behaviors.get(operation) is some(:same_name | :locates(:absolute))
+}

@@ -121,6 +121,11 @@ test "where the script picks a folder, the same one has to be made" {
   expect outcome("{picking}\n{making}\nmove(p, d / p.name)") == wanted
 }
 
+test "a destination that may be absolute isn't surely in a folder of the same name" {
+  new = each("lib / ('a' if maybe else '/a')", "Path('lib' if maybe else '/lib')")
+  expect outcome("make(lib); move(p, {new} / p.name)") == :unmatched
+}
+
 test "a folder's own message still counts, and may share the work with a move's" {
   moving = "move(p, lib / p.name)"
   expect other_than(:covered, [
@@ -138,4 +143,42 @@ test "the same name in another working folder isn't covered" {
   going = each("os.chdir('card')", "maybe and os.chdir('card')")
   expect outcome("{going}; make(lib); {moving}") == :covered
   expect outcome("make(lib); {going}; {moving}") == :unmatched
+}
+
+test "the folder and the destination may each be spelled in any way" {
+  folders = [
+    "Path('lib', d)",
+    "'lib/' + d + '/'",
+    `f'./{lib}/{d}'`,
+    "os.path.abspath(os.path.join('lib', d))",
+    "Path.cwd() / lib / d",
+    "Path(new).parent.parent",
+    "os.path.split(new)[0]",
+    "os.path.dirname(new) or '.'",
+    "(lib / d / p.name.lower()).parent",
+  ]
+  destinations = [
+    "lib.joinpath(d, p.name).resolve()",
+    "'lib' + os.sep + d + os.path.sep + p.name",
+    `f'lib/{d}/{p.stem}_1{p.suffix}'`,
+    "'%s/%s/%s' % (lib, d, p.name)",
+    `'{}/{day}/{}'.format(lib, p.name, day=d)`,
+    "'/'.join(['lib', d, p.name])",
+    "(lib / d / p.name).with_suffix('.jpg')",
+    "os.path.splitext(lib / d / p.name)[0] + '.jpg'",
+  ]
+  start = "import time; d = {each("'2020'", "p.stem", "input('Album?')", "time.strftime('%Y/%m')")}"
+  for new in destinations {
+    for made in folders {
+      source = "{start}; new = {new}; make({made}); move(p, new)"
+      expect other_than(:covered, [source[..]]) == []
+    }
+  }
+}
+
+test "a name that's made from the same pieces in another way isn't covered" {
+  names = [`f'{y}-{m}'`, `f'{m}-{y}'`, "y + m", "'%s-%s-%s' % (y, m, m)"]
+  (made, used) = (names[each(0..4)], names[each(0..4)])
+  source = "y = p.stem; m = p.suffix; make(lib / ({made})); move(p, lib / ({used}) / p.name)"
+  expect (outcome(source) == :covered) == (made == used)
 }

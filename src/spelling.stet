@@ -3,7 +3,8 @@
 // name's pieces. But it does know where each path starts from, so that's left out here.
 import ./catalog
 import ./logic { Condition, no, yes }
-import ./terms { Term, Terms }
+import ./templates { Style }
+import ./terms { Form, Term, Terms }
 
 // When a path is spelled in each way. Just one of the conditions holds.
 type Spellings = Map<Text, Condition>
@@ -17,14 +18,36 @@ fn just(text: Str) -> Spellings { Map.of_pairs([(Text(text), yes)]) }
 // both. No real path has a zero byte.
 const any_folders = "\0*"
 
-fn unknown(value: Term) -> Spellings { just("{any_folders}{value}\0/\0{value}\0") }
+fn name_for(value: Term) -> Text { "\0{value}\0" }
 
-fn names_in(path: Str) -> List<Str> { path.split('/').filter(name => name is not "" | ".") }
+fn unknown(edit terms: Terms, value: Term) -> Spellings {
+  name = name_for(value)
+  just(if is_one_name(edit terms, value) { name } else { "{any_folders}{name}/{name}" })
+}
+
+// Whether it's a file's name, or is made from those without adding a slash.
+fn is_one_name(edit terms: Terms, value: Term) -> Bool {
+  pieces = terms.within([value], is_restyling)
+  pieces.all(piece => match terms.form(piece) {
+    :text(text) => not text.has('/') and not text.has('\\')
+    :turn(listing, _) => terms.form(listing) is :made(_, "os.listdir", _)
+    :made(_, ".name" | ".stem" | ".suffix" | "os.path.basename", _) => true
+    form => is_restyling(form)
+  })
+}
+
+fn is_restyling(form: Form) -> Bool { form is :made(_, ".lower" | ".upper" | ".replace", _) }
+
+fn names_in(path: Str) -> List<Str> {
+  var names = path.split('/').filter(name => name is not "" | ".")
+  if path.starts_with("/") { names.insert(0, "/") }
+  names
+}
 
 fn parent(path: Str) -> Text {
   names = names_in(path)
   if names.last() is some(last) and last != ".." and not last.contains(any_folders) {
-    "./{names[..names.size - 1].join("/")}"
+    if names.size == 1 { "." } else { names[..names.size - 1].join("/") }
   } else {
     "{path}/.."
   }
@@ -75,8 +98,8 @@ fn Speller.spell(edit self, edit terms: Terms, path: Term) -> Spellings {
   max_depth 500
 
   if @known.get(path) is some(found) { return found }
-  var found = @work_out(edit terms, path) else unknown(path)
-  if found.size > max_spellings { found = unknown(path) }
+  var found = @work_out(edit terms, path) else unknown(edit terms, path)
+  if found.size > max_spellings { found = unknown(edit terms, path) }
   @known[path] = found
   found
 }
@@ -94,20 +117,72 @@ fn Speller.work_out(edit self, edit terms: Terms, path: Term) -> Spellings? {
 
       all
     }
-    :made(_, operation, parts) if catalog.joins_paths(operation) => @joined(edit terms, parts, "/")
-    :made(_, ".parent" | "os.path.dirname", [inner]) => @beside(edit terms, inner, "")
+    :whole(number) => just("{number}")
+    :row(pieces) | :made(_, "f" | "+", pieces) => @joined(edit terms, pieces, "")
+    :spread(inner) => @spell(edit terms, inner)
+    :made(_, "%", [template, given]) =>
+      @filled(edit terms, template, :percent, terms.exact_items(given) else [given])
+    :made(_, ".format", inputs) => @filled(edit terms, try inputs.first(), :braces, inputs[1..])
+    :made(_, ".join", [gap, list]) => {
+      pieces = (try terms.exact_items(list)).flat_map(item => [gap, item])
+      @joined(edit terms, try pieces.strip_prefix([gap]), "")
+    }
+    :made(_, "[]", [pair, index]) if terms.number(index) == 0 => match copy terms.form(pair) {
+      :made(_, "os.path.split", [whole]) => @beside(edit terms, whole, "")
+      :made(_, "os.path.splitext", [whole]) => @beside(edit terms, whole, name_for(path))
+      else => none
+    }
+    :made(_, operation, inputs) => match operation {
+      _ if catalog.joins_paths(operation) => @joined(edit terms, inputs, "/")
+      _ if catalog.keeps_path(operation) and inputs.size == 1 => @spell(edit terms, inputs[0])
+      ".parent" | "os.path.dirname" => @beside(edit terms, try inputs.first(), "")
+      ".with_name" | ".with_stem" | ".with_suffix" =>
+        @beside(edit terms, try inputs.first(), name_for(path))
+      "os.getcwd" | "pathlib.Path.cwd" => just(".")
+      "pathlib.Path.home" => just("~")
+      ".sep" => just("/")
+      else => none
+    }
     else => none
   }
 }
 
+// The arguments end with the values of any keywords, and then their names.
+fn Speller.filled(
+  edit self,
+  edit terms: Terms,
+  template: Term,
+  style: Style,
+  given: [Term],
+) -> Spellings? {
+  :text(text) = copy terms.form(template) else return none
+  keywords = given.count(each => terms.form(each) is :named(_))
+  var pieces = List<Term>()
+  for part in templates.split([:literal(text)], style) {
+    piece = match part {
+      :literal(written) => terms.add(:text(written))
+      :position(at) => try given.get(at)
+      :keyword(name) => try given.get((try given.find(terms.add(:named(name)))) - keywords)
+      :spec(format) => terms.make(:spelled, "spec", [try pieces.pop(), terms.add(:text(format))])
+      :converted(:str) => continue
+      else => return none
+    }
+
+    pieces.push(piece)
+  }
+
+  @joined(edit terms, pieces, "")
+}
+
 fn Speller.joined(edit self, edit terms: Terms, pieces: [Term], between: Str) -> Spellings {
   var all = just("")
-  for index, piece in pieces {
+  for piece in pieces {
     var endings = @spell(edit terms, piece)
-    if all.size * endings.size > max_spellings { endings = unknown(piece) }
+    if all.size * endings.size > max_spellings { endings = unknown(edit terms, piece) }
     for start, is_start in replace(edit all, Map()) {
       for ending, is_ending in endings {
-        text = "{start}{if index == 0 { "" } else { between }}{ending}"
+        starts_anew = start.is_empty() or (between == "/" and ending.starts_with("/"))
+        text: Text = if starts_anew { copy ending } else { "{start}{between}{ending}" }
         include(edit all, edit terms, text, terms.logic.both(is_start, is_ending))
       }
     }
@@ -116,11 +191,16 @@ fn Speller.joined(edit self, edit terms: Terms, pieces: [Term], between: Str) ->
   all
 }
 
-// The path's folder, with the ending after it.
-fn Speller.beside(edit self, edit terms: Terms, path: Term, ending: Str) -> Spellings {
+// That name in the path's folder.
+fn Speller.beside(edit self, edit terms: Terms, path: Term, name: Str) -> Spellings {
   var all = Spellings()
   for text, condition in @spell(edit terms, path) {
-    include(edit all, edit terms, parent(text) + ending, condition)
+    include(
+      edit all,
+      edit terms,
+      "{parent(text)}{if name.is_empty() { "" } else { "/" }}{name}",
+      condition,
+    )
   }
 
   all
