@@ -17,6 +17,7 @@ type Judge {
   preview: Map<Deed, List<Event>>,
   real: Map<Deed, List<Event>>,
   outgrown: Set<Term>,
+  successors: Map<Term, Term>,
   speller: Speller = Speller(),
   effort_left: Int = effort_for_all,  // apart from what the current change has
 }
@@ -35,6 +36,7 @@ pub fn check(edit findings: Findings, preview: Survey, real: Survey) {
     preview: traces.preview.group_by(event => event.deed),
     real: traces.real.group_by(event => event.deed),
     outgrown: take traces.outgrown,
+    successors: take traces.successors,
     terms: take traces.terms,
   }
 

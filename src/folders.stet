@@ -109,7 +109,8 @@ fn Judge.when_covered(edit self, making: Event, move: Move) -> Condition {
   may_be_folder = catalog.takes_folder(move.change.call.trim_suffix("()"))
   var any = no
   for moving in copy @real.get(:change(move.position)) else [] {
-    is_inside = @speller.when_inside(edit @terms, moving.values[1], making.values[0], may_be_folder)
+    holder = Holder { folder: making.values[0], turns: copy making.turns + copy moving.turns }
+    is_inside = @when_inside(moving.values[1], holder, may_be_folder)
     if is_inside == no { continue }
     is_covered = @terms.logic.both(is_inside, @when_announced(moving, move))
 
@@ -132,4 +133,63 @@ fn Judge.when_announced(edit self, moving: Event, move: Move) -> Condition {
   } else {
     is_shown
   }
+}
+
+// A new folder, and the turns of the loops around it and the move.
+data Holder { folder: Term, turns: List<Term> }
+
+// A loop that looks for a free name leaves a path that isn't known, though its folder may be.
+fn Judge.when_inside(
+  edit self,
+  given: Term,
+  holder: Holder,
+  may_be_folder: Bool = false,
+) -> Condition {
+  max_depth 500
+
+  var path = given, all_stay = yes
+  var is_inside = @speller.when_inside(edit @terms, path, holder.folder, may_be_folder)
+  for part in @terms.within([given], leads_to_files) {
+    if is_inside == yes { break }
+    stays = @when_kept_inside(part, holder)
+    if stays == no { continue }
+    path = @put_inside(path, part, holder)
+    all_stay = @terms.logic.both(all_stay, stays)
+    is_inside_then = @speller.when_inside(edit @terms, path, holder.folder, may_be_folder)
+    is_inside = @terms.logic.either(is_inside, @terms.logic.both(all_stay, is_inside_then))
+  }
+
+  is_inside
+}
+
+// When the value comes from a loop, and is inside the folder on every turn.
+fn Judge.when_kept_inside(edit self, value: Term, holder: Holder) -> Condition {
+  var possible = List<Term>()
+  list = match copy @terms.form(value) {
+    :made(:particular, "last", [source, _, _, last]) => {
+      possible = [last]
+      source
+    }
+    :made(:particular, _, [source, first, ..]) if @successors.get(value) is some(next) => {
+      possible = [first, @put_inside(next, value, holder)]
+      source
+    }
+    else => return no
+  }
+
+  // Every loop over a list names its turn alike, so another photo's folder would pass for this
+  // one's.
+  if @terms.draw(list, []).turns.any(turn => holder.turns.has(turn)) { return no }
+  var stays = yes
+  for path in possible {
+    if stays != no { stays = @terms.logic.both(stays, @when_inside(path, holder)) }
+  }
+
+  stays
+}
+
+// The path, with some file inside the folder in place of that part.
+fn Judge.put_inside(edit self, path: Term, part: Term, holder: Holder) -> Term {
+  rest = @terms.make(:sealed, "the rest of", [part])
+  @terms.replaced(path, part, @terms.make(:spelled, "/", [holder.folder, rest]))
 }

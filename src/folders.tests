@@ -182,3 +182,35 @@ test "a name that's made from the same pieces in another way isn't covered" {
   source = "y = p.stem; m = p.suffix; make(lib / ({made})); move(p, lib / ({used}) / p.name)"
   expect (outcome(source) == :covered) == (made == used)
 }
+
+test "a loop may look for a free name, if it stays in the folder" {
+  (next, stays) = each(
+    (`d / f'{f.stem}_{n}{f.suffix}'`, true),
+    (`new.with_name(f'{n}_{f.name}')`, true),
+    (`new.parent / f'{n}_{f.name}'`, true),
+    (`lib / 'twins' / f'{n}_{f.name}'`, false),
+  )
+  search = each(
+    "n = 0\n  while new.exists(): n += 1; new = {next}",
+    "for n in range(99):\n    if not new.exists(): break\n    new = {next}",
+    "for n in range(99):\n    other = {next}\n    if not other.exists(): return other",
+  )
+  source = """
+    def free(new):
+      {search}
+      return new
+    for f in photos:
+      d = lib / f.stem; new = free(d / f.name)
+      make(d); move(f, str(new))
+    """
+  expect (outcome(source) == :covered) == stays
+}
+
+test "a destination that's left from another photo isn't in this one's folder" {
+  expect outcome(
+    each(
+      "new = lib\nfor f in photos:\n  if f.is_file(): new = lib / f.stem / p.name; break\nelse: sys.exit()\nfor f in photos: make(lib / f.stem); move(p, new)",
+      "for f in photos:\n  if f.is_file(): make(lib / f.stem); move(p, new)\n  new = lib / f.stem / p.name",
+    )
+  ) != :covered
+}

@@ -135,6 +135,15 @@ fn Tracer.define(edit self, turn: Turn, slot: SlotId, parts: [Term]) {
   @definitions.get_or_insert(turn.symbols[slot], []).push(Definition { id: turn.id, slot, next })
 }
 
+fn successors_in(all: Map<Term, List<Definition>>, known: Terms) -> Map<Term, Term> {
+  var found = Map<Term, Term>()
+  for symbol, definitions in all {
+    if known.form(definitions[0].next) is :row([_, next]) { found[symbol] = next }
+  }
+
+  found
+}
+
 // Gives new versions to the slots that had one term, if they turn out to differ.
 fn Memory.tell_apart(edit self, definitions: [Definition]) {
   groups = definitions.group_by(definition => definition.next)

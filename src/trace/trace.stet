@@ -41,7 +41,8 @@ pub data Traces {
   terms: Terms,
   preview: List<Event> = [],
   real: List<Event> = [],
-  outgrown: Set<Term> = Set(),  // what the preview found in lists that it then added to
+  outgrown: Set<Term> = Set(),          // what the preview found in lists that it then added to
+  successors: Map<Term, Term> = Map(),  // for a value that a loop carries, the next turn's
 }
 
 // The `count`th thing that an expression makes during one call.
@@ -125,7 +126,8 @@ pub fn follow(preview: Survey, real: Survey) -> Traces {
     }
 
     if memory.learned == learned {
-      return Traces { terms: take tracer.terms, preview: shown, real: made, outgrown }
+      successors = successors_in(tracer.definitions, tracer.terms)
+      return Traces { terms: take tracer.terms, preview: shown, real: made, outgrown, successors }
     }
 
     effort_left = tracer.terms.logic.effort_left
