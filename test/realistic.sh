@@ -15,7 +15,8 @@ expect_verdict 'NOT CLEAN' 's/dry_run=args.dry_run, //'
 expect_verdict 'NOT CLEAN' 's/self.dry_run = dry_run/self.dry_run = not dry_run/'
 expect_verdict 'NOT CLEAN' 's/"rb"/"r+b"/'
 expect_verdict "CAN'T TELL" 's/log.debug/report_problem/'
-expect_verdict INCOMPLETE 's/Creating {folder}/Working/'
+expect_verdict CLEAN 's/Creating {folder}/Working/'
+expect_verdict INCOMPLETE 's/Creating {folder}/Working/; s/folder.mkdir/(folder \/ "thumbs").mkdir/'
 expect_verdict INCOMPLETE 's/str(target))/str(self.library \/ target.name))/'
 expect_verdict INCOMPLETE '/basicConfig/d'
 expect_verdict CLEAN 's/except KeyboardInterrupt/except Exception/'
