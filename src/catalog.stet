@@ -505,5 +505,6 @@ pub fn returns_match(call: Str) -> Bool {
 
 // Whether it gives another path for the same file.
 pub fn keeps_path(operation: Str) -> Bool {
+  if operation is "builtins.format" | "builtins.repr" { return false }
   operation == "str" or behaviors.get(operation) is some(:same_name | :locates(:absolute))
 }

@@ -49,6 +49,7 @@ fn Judge.cover_folders(edit self, edit found: Findings, matches: [List<Match>], 
 
   if lacking.is_empty() { return }
   all = arrivals_of(found.real.changes, matches)
+  by_message = all.group_by(arrival => arrival.message)
   for index in lacking {
     var folder = copy found.real.changes[index]
     files = folder.affected()
@@ -68,7 +69,7 @@ fn Judge.cover_folders(edit self, edit found: Findings, matches: [List<Match>], 
       .map(at => Move { position: at, change: found.real.changes[at], matches: matches[at] })
     folder.skipped = none
     @renew_effort()
-    if not (@is_always_covered(index, paths, own, moves) catch _ { false }) {
+    if not (@is_always_covered(index, paths, own, moves, by_message) catch _ { false }) {
       // A message that may show another folder instead matches only if the trace has settled it.
       arrivals.retain(arrival => not arrival.is_choice or arrival.is_in(paths))
       folder.made_for = held_by(paths, arrivals)
@@ -90,12 +91,14 @@ fn Judge.is_always_covered(
   paths: [FilePath],
   own: [Match],
   moves: [Move],
+  by_message: Map<Int, List<Arrival>>,
 ) -> Bool {
   events = copy @real.get(:change(folder)) else return false
   events.all(making => {
     var by_moves = Showing { paths: [copy paths], condition: no }
     for move in moves {
-      by_moves.condition = @terms.logic.either(by_moves.condition, @when_covered(making, move))
+      is_covered = @when_covered(making, move, @when_any_is_made(move.matches, by_message))
+      by_moves.condition = @terms.logic.either(by_moves.condition, is_covered)
       if by_moves.condition == yes { break }
     }
 
@@ -103,16 +106,36 @@ fn Judge.is_always_covered(
   })
 }
 
+// When the real run makes some move that one of these messages matches.
+fn Judge.when_any_is_made(
+  edit self,
+  matches: [Match],
+  by_message: Map<Int, List<Arrival>>,
+) -> Condition {
+  var any = no
+  for found in matches {
+    for arrival in by_message[found.message] {
+      @terms.logic.spend(1)
+      for moving in @real.get(:change(arrival.move)) else continue {
+        any = @terms.logic.either(any, moving.condition)
+      }
+    }
+  }
+
+  any
+}
+
 // When the preview shows the move, and its file goes into the folder that's made. The real run
-// needn't then get as far as moving it.
-fn Judge.when_covered(edit self, making: Event, move: Move) -> Condition {
+// needn't then get as far as moving it, but mustn't make another move in its place.
+fn Judge.when_covered(edit self, making: Event, move: Move, is_any_made: Condition) -> Condition {
   may_be_folder = catalog.takes_folder(move.change.call.trim_suffix("()"))
   var any = no
   for moving in copy @real.get(:change(move.position)) else [] {
     holder = Holder { folder: making.values[0], turns: copy making.turns + copy moving.turns }
     is_inside = @when_inside(moving.values[1], holder, may_be_folder)
     if is_inside == no { continue }
-    is_covered = @terms.logic.both(is_inside, @when_announced(moving, move))
+    is_meant = @terms.logic.but_not(is_inside, @terms.logic.but_not(is_any_made, moving.condition))
+    is_covered = @terms.logic.both(is_meant, @when_announced(moving, move))
 
     // If just the move goes through a list that's written out, any of its items will do.
     items = moving.turns.filter(turn => @is_selector(turn) and not making.turns.has(turn))

@@ -39,6 +39,17 @@ test "a folder that the destination climbs out of isn't above it" {
   ]) == []
 }
 
+test "a folder that's made on the way to the destination's isn't covered" {
+  expect outcome("make('a/../b'); move(p, Path({each("'b'", "'a/../b'")}, p.name))") == :left_out
+}
+
+test "a message that matches two moves covers the folder of the one that's made" {
+  moving =
+    "show(p, 'raw')\nif maybe: put(p, Path('a/raw', p.name))\nelse: put(p, Path('b/raw', p.name))"
+  expect outcome("make('a/raw'); {moving}") == :left_out
+  expect outcome("maybe and make('a/raw'); {moving}") == :covered
+}
+
 test "each kind of move covers its destination's folder, but not its source's" {
   call = each(
     "os.replace(old, new)",
@@ -158,7 +169,7 @@ test "the folder and the destination may each be spelled in any way" {
     "(lib / d / p.name.lower()).parent",
   ]
   destinations = [
-    "lib.joinpath(d, p.name).resolve()",
+    "lib.joinpath(d, p.name).resolve(strict=False)",
     "'lib' + os.sep + d + os.path.sep + p.name",
     `f'lib/{d}/{p.stem}_1{p.suffix}'`,
     "'%s/%s/%s' % (lib, d, p.name)",

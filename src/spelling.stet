@@ -44,13 +44,24 @@ fn names_in(path: Str) -> List<Str> {
   names
 }
 
+fn is_one_folder(name: Str) -> Bool { name != ".." and not name.contains(any_folders) }
+
 fn parent(path: Str) -> Text {
   names = names_in(path)
-  if names.last() is some(last) and last != ".." and not last.contains(any_folders) {
+  if names.last() is some(last) and is_one_folder(last) {
     if names.size == 1 { "." } else { names[..names.size - 1].join("/") }
   } else {
     "{path}/.."
   }
+}
+
+// Making a/../b makes a too.
+fn has_detour(names: [Str]) -> Bool {
+  for at in 1..names.size {
+    if names[at] == ".." and is_one_folder(names[at - 1]) { return true }
+  }
+
+  false
 }
 
 fn is_inside(path: Str, folder: Str, may_be_folder: Bool) -> Bool {
@@ -58,6 +69,7 @@ fn is_inside(path: Str, folder: Str, may_be_folder: Bool) -> Bool {
   shared = inner.common_prefix(outer).size
   outer[shared..].all(name => name == "..")
     and not inner[shared..].has("..")
+    and not has_detour(outer)
     and (may_be_folder or inner != outer)
 }
 
@@ -134,7 +146,7 @@ fn Speller.work_out(edit self, edit terms: Terms, path: Term) -> Spellings? {
     }
     :made(_, operation, inputs) => match operation {
       _ if catalog.joins_paths(operation) => @joined(edit terms, inputs, "/")
-      _ if catalog.keeps_path(operation) and inputs.size == 1 => @spell(edit terms, inputs[0])
+      _ if catalog.keeps_path(operation) => @spell(edit terms, try inputs.first())
       ".parent" | "os.path.dirname" => @beside(edit terms, try inputs.first(), "")
       ".with_name" | ".with_stem" | ".with_suffix" =>
         @beside(edit terms, try inputs.first(), name_for(path))
