@@ -26,6 +26,8 @@ def move(old, new):
 save("long.py", move + "".join(step.format(number) for number in range(500)))
 save("moves.py", "".join(f"print('move card/{n}.jpg to library')\nDRY_RUN or os.rename('card/{n}.jpg', 'library/{n}.jpg')\n"
                          for n in range(2000)))
+save("albums.py", "".join(f"if input():\n print('move card/{n}.jpg to library/{n}')\n if not DRY_RUN: os.makedirs('library/{n}'); "
+                          f"os.rename('card/{n}.jpg', 'library/{n}/{n}.jpg')\n" for n in range(1000)))
 save("folders.py", "folder = input()\n" + "".join(f"if input(): folder += '/{n}'\n" for n in range(200))
      + "folder += folder\n" * 60 + "print('delete', folder)\nDRY_RUN or os.rmdir(folder)")
 
@@ -41,6 +43,12 @@ thirty("thirty_pairs.py", "a# = 'a#' in f", "b# = 'b#' in f", "if a# and b#: SHO
 thirty("thirty_counts.py", "if '#' in f: count += #", "if count > 9: SHOW", "if count > 9: REMOVE")
 thirty("thirty_tags.py", "if '#' in f: tags.append('#')", "if tags: SHOW", "for tag in tags: REMOVE")
 thirty("thirty_reasons.py", "if '#' in f: why = f.strip('#')", "if why: SHOW", "if why: REMOVE")
+sort = "new = os.path.join(d, name); print(f, '->', new); DRY_RUN or os.makedirs(d); DRY_RUN or os.rename(f, new)"
+thirty("thirty_albums.py", "d = 'other'; name = f", "if '#' in f: d = 'album#'", sort)
+levels = "d = 'library'; name = f", "if '#' in f: d = os.path.join(d, '#')"
+thirty("thirty_levels.py", *levels, sort.replace("makedirs(d)", "makedirs(os.path.dirname(new))"))
+thirty("unsettled.py", *levels, sort)  # So many paths are merged, and no longer match another spelling.
+thirty("thirty_names.py", "d = 'library'; name = f", "if '#' in f: name += '#'", sort)
 save("elifs.py", "if input(): pass\n" + "elif input(): pass\n" * 600 + "else: os.remove('a')")
 save("sums.py", "x = os.remove('a')" + " - 1" * 900)
 save("ors.py", "x = " + "input() or " * 3000 + "os.remove('a')")
@@ -48,13 +56,14 @@ save("calls.py", "def f0(): os.remove('a')\n"
      + "".join(f"def f{level + 1}():\n  if input(): f{level}()\n" for level in range(950)) + "f950()")
 END
 
-for script in long moves folders; do
+for script in long moves albums folders; do
   "$PROGRAM" $script.py > out
   grep -q '^CLEAN' out
 done
 for script in thirty_*.py; do
   timeout 10 "$PROGRAM" $script > out || { echo "$script: exit code $?"; exit 1; }
 done
+timeout 10 "$PROGRAM" unsettled.py | grep -q '^INCOMPLETE'
 for script in elifs sums ors calls; do
   code=0
   "$PROGRAM" $script.py > out || code=$?
