@@ -4,7 +4,7 @@ part folders
 
 import ./catalog
 import ./file_path { FilePath }
-import ./findings { Change, Findings, Match, Printing }
+import ./findings { Change, Cover, Findings, Match, Printing }
 import ./logic { Condition, Question, no, yes }
 import ./spelling { Speller }
 import ./terms { Form, Term, Terms }

@@ -39,6 +39,9 @@ pub fn keep_shared(edit route: Route, other: Route) {
 // Where a message is printed, by one chain of calls.
 pub data Printing { line: Size, route: Route }
 
+// A message that matches a move, by its position, and the folder that the file goes into.
+pub data Cover { message: Int, folder: FilePath }
+
 // There's one of these for each chain of calls that reaches the line.
 pub data Change {
   line: Size,
@@ -48,8 +51,8 @@ pub data Change {
   is_into_folder: Bool = false,  // whether the destination is a folder, and not the file's new path
   working_folder: PathSet = PathSet.of(FilePath.of(:start)),
   route: Route,
-  made_for: List<FilePath> = [],  // for a new folder, some that announced moves put files into
-  skipped: Printing? = none,      // a matching message, if it can happen without any of them
+  covers: List<Cover> = [],   // for a new folder, some of the moves that it's made for
+  skipped: Printing? = none,  // a matching message, if it can happen without any of them
 }
 
 // The report has one entry for all the chains of calls that reach a change.
@@ -83,13 +86,31 @@ fn shown_if_fitting(message: Message, action: Action, files: Files) -> List<List
   if shown.any(paths => paths.is_empty()) { none } else { shown }
 }
 
-fn Change.is_for_move(self) -> Bool { @action is :make_folder and not @made_for.is_empty() }
+// The destinations' folders that the messages vouch for, if it makes a folder.
+fn Change.made_for(self, messages: [Message]) -> List<FilePath> {
+  // **Only a new folder is covered,** and only by a message that announces a move, a copy or a
+  // link.
+  claim if @action is not :make_folder or @covers.size == 0 { result.size == 0 }
+  claim every folder in result {
+    any cover in @covers {
+      cover.folder == folder
+        and messages.get(cover.message) is some(message)
+        and announces_move(message)
+    }
+  }
 
-// Whether a move's message covers this path of the change.
-fn Change.is_covered(self, path: FilePath) -> Bool {
-  claim result == (@action is :make_folder and any folder in @made_for { path.holds(folder) })
+  if @action is not :make_folder { return [] }
+  @covers
+    .filter(cover => messages.get(cover.message) is some(message) and announces_move(message))
+    .map(cover => cover.folder)
+}
 
-  @is_for_move() and @made_for.any(folder => path.holds(folder))
+fn announces_move(message: Message) -> Bool {
+  message.announces(:rename) or message.announces(:duplicate) or message.announces(:link)
+}
+
+fn holds_any(path: FilePath, folders: [FilePath]) -> Bool {
+  folders.any(folder => path.holds(folder))
 }
 
 // A file may have several paths, such as one from each arm of an `if`, and each needs a message.
@@ -97,33 +118,35 @@ fn are_announced(change: Change, files: Files, messages: [Message]) -> Bool {
   // **Each path of each file** is covered or is in a message that fits, and nothing more is asked.
   claim if every message in messages { message.shown(files) returns _ } {
     result
-      == ((change.is_for_move() or any message in messages { fits(message, change.action, files) })
+      == ((change.made_for(messages).size > 0
+          or any message in messages { fits(message, change.action, files) })
         and every index in 0..files.each.size {
           every path in files.each[index] {
-            change.is_covered(path) or any message in messages {
+            holds_any(path, change.made_for(messages)) or any message in messages {
               fits(message, change.action, files) and message.shown(files)[index].has(path)
             }
           }
         })
   }
 
+  made_for = change.made_for(messages)
   fitting = messages.filter_map(message => shown_if_fitting(message, change.action, files))
   for index, paths in files.each {
     if not paths.all(
-      path => change.is_covered(path) or fitting.any(shown => shown[index].has(path))
+      path => holds_any(path, made_for) or fitting.any(shown => shown[index].has(path))
     ) {
       return false
     }
   }
 
-  change.is_for_move() or not fitting.is_empty()
+  not made_for.is_empty() or not fitting.is_empty()
 }
 
 pub fn is_announced(change: Change, messages: [Message]) -> Bool {
   claim result == are_announced(change, change.affected(), messages)
 
   // Short of a move's folder, it takes one message that names both the action and all of the files.
-  claim if result and (change.action is not :make_folder or change.made_for.size == 0) {
+  claim if result and (change.action is not :make_folder or change.covers.size == 0) {
     any message in messages {
       message.announces(change.action)
         and message.shown(change.affected()).size == change.files.size

@@ -57,3 +57,20 @@ test "a change whose message may be skipped is listed, unless its line already i
   findings.real.changes.push(rename("c", "d"))
   expect findings.left_out(findings.unannounced()).is_empty()
 }
+
+test "a folder is covered only by a message that announces a move" {
+  made = Wording.literal("b").paths
+  covers: List<Cover> = [Cover { message: 0, folder: made.all[0].absolute() }]
+  folder = Change {
+    line: 1,
+    call: "os.mkdir",
+    action: :make_folder,
+    files: [made],
+    route: [],
+    covers,
+  }
+
+  expect is_announced(folder, [Message(Wording.literal("move a to b"))])
+  expect not is_announced(folder, [Message(Wording.literal("delete b"))])
+  expect not is_announced(folder, [])
+}

@@ -33,10 +33,11 @@ fn arrivals_of(changes: [Change], matches: [List<Match>]) -> List<Arrival> {
 }
 
 // For each of the paths that holds any of the arrivals' folders, the first of those.
-fn held_by(paths: [FilePath], arrivals: [Arrival]) -> List<FilePath> {
+fn held_by(paths: [FilePath], arrivals: [Arrival]) -> List<Cover> {
   paths.filter_map(path => {
     arrival = try arrivals.first_where(each => each.folders.any(folder => path.holds(folder)))
-    copy arrival.folders.first_where(folder => path.holds(folder))
+    folder = try arrival.folders.first_where(each => path.holds(each))
+    Cover { message: arrival.message, folder }
   })
 }
 
@@ -62,7 +63,7 @@ fn Judge.cover_folders(edit self, edit found: Findings, matches: [List<Match>], 
           or arrival.is_in(paths))
     })
 
-    folder.made_for = held_by(paths, arrivals)
+    folder.covers = held_by(paths, arrivals)
     if arrivals.is_empty() or not findings.is_announced(folder, found.preview.messages) { continue }
     own = findings.fitting_messages(:make_folder, files, found.preview.messages)
     moves = Set.of(arrivals.map(arrival => arrival.move))
@@ -72,7 +73,7 @@ fn Judge.cover_folders(edit self, edit found: Findings, matches: [List<Match>], 
     if not (@is_always_covered(index, paths, own, moves, by_message) catch _ { false }) {
       // A message that may show another folder instead matches only if the trace has settled it.
       arrivals.retain(arrival => not arrival.is_choice or arrival.is_in(paths))
-      folder.made_for = held_by(paths, arrivals)
+      folder.covers = held_by(paths, arrivals)
       if findings.is_announced(folder, found.preview.messages) {
         messages = own.map(each => each.message) + arrivals.map(arrival => arrival.message)
         folder.skipped = first_printing(preview, messages)
