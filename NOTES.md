@@ -4,6 +4,8 @@
 - **Does a move's message cover a folder that's made once, before the loop over the photos?** Here it
   matches, but the folder "may be left out", since with no photos it's made and nothing is printed (rule 12).
   The alternative is an exception to that rule.
+- **Is `os.makedirs(new)` covered before `shutil.move(photo, new)`?** The photo does go into that folder, though
+  it's usually a slip. Here it's flagged if `new` ends with the photo's own name, and covered if not.
 
 ## Rules that must always hold
 1. If my script can change a file with the preview on, I'm never told that it's clean.
@@ -50,8 +52,6 @@
   temporary file has no name to show, so its action is enough.
 - A message that matches a rename, a move, a copy or a link also matches creating the folder that the file
   goes into, or one above it, if the script settles that it's that folder.
-- A destination of `shutil.move`, `copy` or `copy2` that ends with the file's own name is its new path. So
-  a folder that's made at that path needs its own message.
 - A name, of a file or a folder, is matched by how it was made. A path that came from listing a folder
   is in that folder, or somewhere below it if the listing is a deep one. A format is part of how
   it's made, as in `{n:03d}` or `{name:.20}`, unless it only lines a message up, as `{name:<30}` does.
