@@ -132,6 +132,7 @@ fn Judge.when_covered(edit self, making: Event, move: Move, is_any_made: Conditi
   may_be_folder = catalog.takes_folder(move.change.call.trim_suffix("()"))
   var any = no
   for moving in copy @real.get(:change(move.position)) else [] {
+    if moving.working_folder != making.working_folder { continue }
     holder = Holder { folder: making.values[0], turns: copy making.turns + copy moving.turns }
     is_inside = @when_inside(moving.values[1], holder, may_be_folder)
     if is_inside == no { continue }

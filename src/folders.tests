@@ -154,6 +154,9 @@ test "the same name in another working folder isn't covered" {
   going = each("os.chdir('card')", "maybe and os.chdir('card')")
   expect outcome("{going}; make(lib); {moving}") == :covered
   expect outcome("make(lib); {going}; {moving}") == :unmatched
+  albums = "for a in q.iterdir():\n  for b in q.iterdir():"
+  expect outcome("{albums} os.chdir(a); make(lib); {moving}") == :covered
+  expect outcome("{albums} os.chdir(a); make(lib); os.chdir(b); {moving}") == :left_out
 }
 
 test "the folder and the destination may each be spelled in any way" {

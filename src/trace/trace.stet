@@ -32,9 +32,10 @@ pub type Deed = change(Int) | message(Int) | crash | recursion(Object)
 pub data Event {
   deed: Deed,
   condition: Condition,
-  turns: List<Term>,   // those of the loops around it
-  lists: List<Term>,   // what those go through
-  values: List<Term>,  // a change's files, or what a message prints
+  turns: List<Term>,      // those of the loops around it
+  lists: List<Term>,      // what those go through
+  values: List<Term>,     // a change's files, or what a message prints
+  working_folder: Term?,  // if the script has changed it
 }
 
 pub data Traces {
@@ -167,12 +168,14 @@ fn Tracer.new_place(edit self, site: ExpressionId) -> Object {
 }
 
 fn Tracer.note(edit self, deed: Deed, values: [Term]) {
+  folder_slot = @memory.slots.position(Slot { owner: settings, name: "working folder" })
   @events.push(Event {
     deed,
     condition: @way.condition,
     turns: @busy,
     lists: @lists,
     values: copy values,
+    working_folder: if folder_slot is some(slot) { copy @way.slots.get(slot) } else { none },
   })
 }
 
