@@ -869,3 +869,52 @@ test "a move that has no matching message covers no folder" with scenarios {
     """
   expect_report(source, listed, :incomplete)
 }
+
+const both_names = """
+  import argparse, shutil, sys
+  from pathlib import Path
+  parser = argparse.ArgumentParser()
+  parser.add_argument("-n", "--dry-run", action="store_true")
+  dry = parser.parse_args().dry_run
+  photos = sorted(Path("card").glob("*.jpg"))
+
+  """
+
+test "a setting that may keep its default lets the preview delete" with scenarios {
+  source = """
+    from dataclasses import dataclass
+    @dataclass
+    class Settings:
+        dry_run: bool = False
+        def __init__(self, dry_run):
+            if Path("settings.json").exists():
+                self.dry_run = dry_run
+    settings = Settings(dry)
+    for photo in photos:
+        print("delete", photo)
+        if not settings.dry_run:
+            photo.unlink()
+    """
+  report = """
+    tidy.py: the preview is the script run with --dry-run
+
+    File changes reachable in the preview: 1
+      line 18: .unlink() deletes a file or folder
+           15  loops        | for photo in photos:
+           17  may be true  | if not settings.dry_run:
+           18  here         | photo.unlink()
+
+    Unrecognized calls in the preview: none
+
+    File changes reachable in the real run: 1
+      line 18: .unlink() deletes a file or folder
+
+    Real changes with no matching preview message: none
+
+    Unrecognized calls in the real run only: none
+
+    NOT CLEAN. The preview can reach a file change.
+
+    """
+  expect run_on(both_names + source) == CommandResult { exit_code: 1, stdout: report }
+}
