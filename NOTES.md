@@ -75,6 +75,8 @@
   it for an abbreviation.
 - Adding anything but a number with `+=` to a value that couldn't be traced is unrecognized, since it may
   be a list. So is declaring an argument on a parser that a generator or a callback already parses with.
+- A dataclass's field may have its default if the class's own `__init__` may not set it, or once the usual
+  `__init__` is called again. If the object is made in a loop, only `__init__`'s own lines can rule that out.
 - An `assert` doesn't guard anything, since `python -O` skips it.
 - For matching, and for what can be reached, a list or a dict is taken to hold everything that's ever put in
   it. So an option that's stored over a default in a dict can't be decided.

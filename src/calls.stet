@@ -69,6 +69,7 @@ fn Walker.call_atom(
     :function(closure) => @call_function(closure, arguments, site)
     :method(closure, receiver) =>
       @call_function(closure, arguments.after(callee.with_atom(receiver.atom())), site)
+    :initializer(receiver) => @initialize(receiver, arguments, site)
     :class(id) => @instantiate(id, arguments, site)
     :instance(id) => @call(@object_attribute(:instance(id), "__call__", site), arguments, site)
     :parser_method(name, id) => {
@@ -99,7 +100,7 @@ fn Walker.call_unrecognized(
 // Whether calling it may lead to a change that can be listed.
 fn is_code(atom: Atom) -> Bool {
   match atom {
-    :function(_) | :method(_, _) | :class(_) => true
+    :function(_) | :method(_, _) | :initializer(_) | :class(_) => true
     :library(name) => catalog.library_behavior(name) is some(:changes(_, _))
     else => false
   }

@@ -6,8 +6,9 @@ data Class {
   names: Set<Text> = Set(),  // what its body defines
   bases: Set<ObjectId> = Set(),
   has_library_base: Bool = false,
-  fields: List<Text>? = none,  // those of a dataclass or a named tuple
-  hidden: Set<Text> = Set(),   // the fields that its repr may leave out
+  fields: List<Text>? = none,   // those of a dataclass or a named tuple
+  hidden: Set<Text> = Set(),    // the fields that its repr may leave out
+  optional: Set<Text> = Set(),  // the fields that its own __init__ may leave to their defaults
   is_tuple: Bool = false,
 }
 
@@ -135,7 +136,13 @@ fn Walker.look_up(edit self, classes: Set<ObjectId>, name: Str) -> Value {
     value = @read(Slot { owner: class, name })
     found.include(value.filter(is_set))
     if value.atoms.has(:unset) or not @state.is_single(class) {
-      pending.add_all(@classes[class].bases)
+      known = @classes[class]
+      pending.add_all(known.bases)
+
+      // An __init__ that an `if` defines may be missing, which leaves the defaults as they are.
+      if name == "__init__" and known.names.has(name) and known.bases.is_empty() {
+        found.include(@or_built_in(Value.impossible(), class, name))
+      }
     }
   }
 
@@ -151,8 +158,9 @@ fn Walker.class_attribute(
   site: ExpressionId,
 ) -> Value {
   found = @look_up(classes, name)
-  var result = found.filter(atom => atom is not :function(_))
+  var result = found.filter(atom => atom is not :function(_) | :initializer(:class(_)))
   for atom in found.atoms.value {
+    if atom is :initializer(:class(_)) { result.include(Value.of(:initializer(receiver))) }
     :function(closure) = atom else continue
     function = Closure { ..closure, binding: :to_instance }
     result.include(match (closure.binding, receiver) {
@@ -176,7 +184,8 @@ fn Walker.object_attribute(edit self, receiver: Receiver, name: Str, site: Expre
     own = @read(Slot { owner: id, name })
     result = own.filter(is_set)
     if @classes[class].has_field(name) and not result.atoms.is_empty() {
-      return result.or_else(@read(overriding_slot(class, name)).filter(is_set))
+      result.include(@read(overriding_slot(class, name)).filter(is_set))
+      if not @classes[class].optional.has(name) { return result }
     }
 
     if own.atoms.all(is_set) and @state.is_single(id) { return result }
@@ -203,19 +212,35 @@ fn Walker.instantiate(
   id = @object_id(:instance(@spot(site), class))
   @create(id)
   @follow_implicit_calls(id, class, site)
-  initializer = @look_up(Set.of([class]), "__init__")
-  if @classes[class].fields is some(fields) and initializer.atoms.is_empty() {
-    @fill_fields(id, class, fields, arguments)
-    _ = @call(
-      @class_attribute(Set.of([class]), :instance(id), "__post_init__", site),
-      Arguments {},
-      site,
-    )
+  if @classes[class].is_tuple {
+    @fill_fields(id, class, arguments)
   } else {
     _ = @call(@class_attribute(Set.of([class]), :instance(id), "__init__", site), arguments, site)
   }
 
   Value([:instance(id)], @named_after("object", arguments.all()))
+}
+
+// A dataclass's __init__ may be called again, which gives the fields their defaults back.
+fn Walker.initialize(
+  edit self,
+  receiver: Receiver,
+  arguments: Arguments,
+  site: ExpressionId,
+) -> Value {
+  class = @class_of(receiver)
+  :instance(id) = receiver else {
+    methods = arguments.find(0, "self", Value.of(:unknown)).atoms.map(atom => match atom {
+      :instance(own) if @class_of(:instance(own)) == class => Atom.initializer(:instance(own))
+      else => :unknown
+    })
+
+    return @call(Value(methods), arguments.after_first(), site)
+  }
+
+  @fill_fields(id, class, arguments)
+  _ = @call(@class_attribute(Set.of([class]), receiver, "__post_init__", site), Arguments {}, site)
+  Value.of(:nothing)
 }
 
 // Properties are included, since a format string or a dataclass's __repr__ can read one.
@@ -232,15 +257,9 @@ fn Walker.follow_implicit_calls(edit self, id: ObjectId, class: ObjectId, site: 
   }
 }
 
-fn Walker.fill_fields(
-  edit self,
-  id: ObjectId,
-  class: ObjectId,
-  fields: [Text],
-  arguments: Arguments,
-) {
+fn Walker.fill_fields(edit self, id: ObjectId, class: ObjectId, arguments: Arguments) {
   var items = List<Value>()
-  for position, name in fields {
+  for position, name in copy @classes[class].fields else [] {
     value = arguments.find(position, name, @read(field_default_slot(class, name)).filter(is_set))
     @write(Slot { owner: id, name }, value)
     items.push(value)
@@ -298,11 +317,26 @@ fn Walker.make_dataclass(edit self, call: Invocation) -> Value? {
   :class(id) = try decorated.only() else return none
   if not @classes[id].bases.is_empty() { return none }
   :frame(frame) = @origins.key_at(id) else return none
-  fields = @script.scopes[frame.scope].annotated
+  scope = @script.scopes[frame.scope]
+  fields = scope.annotated
   var class = Class { ..@classes[id], fields }
   if hides_fields { class.hidden.extend(fields) }
+  if class.names.has("__init__") {
+    class.optional = Set.of(fields).difference(scope.initialized)
+  }
+
   @learn_class(id, class)
+  for slot, edit value in @state.slots {
+    if slot.owner == id { value = value.filter(atom => atom != :library(bare_field)) }
+  }
+
   @keep_defaults(id)
+  slot = Slot { owner: id, name: "__init__" }
+  own = @read(slot)
+  if own.atoms.has(:unset) {
+    @write(slot, own.filter(is_set).or_else(Value.of(:initializer(:class(id)))))
+  }
+
   decorated
 }
 
@@ -329,8 +363,11 @@ fn Walker.field_default(edit self, call: Invocation) -> Value? {
   if arguments.keywords.has("init") or arguments.keywords.has("kw_only") { return none }
   if may_hide(arguments) { @hide_field(call.site) }
   made = @call_later(arguments.keyword("default_factory"), Arguments {}, call.site)
-  made.or_else(arguments.keyword("default"))
+  made.or_else(arguments.keyword("default")).or_else(Value.of(:library(bare_field)))
 }
+
+// What field() returns is true, whatever its default, until a dataclass takes it.
+const bare_field = "dataclasses.field()"
 
 fn Walker.make_named_tuple(edit self, call: Invocation) -> Value? {
   [title, names] = call.arguments.all() else return none

@@ -164,3 +164,49 @@ test "a named tuple's fields need a known order" {
     """
   expect mismarked(source) == []
 }
+
+test "a field keeps its default unless the dataclass's own __init__ surely sets it" {
+  (body, mark) = each(
+    ("self.size, self.dry = 0, dry", "real"),
+    ("if maybe: self.dry = dry\n    else: self.dry = True", "real"),
+    ("if maybe: self.dry = dry", "both"),
+    ("if maybe: return\n    self.dry = dry", "both"),
+  )
+  source = """
+    from dataclasses import dataclass
+    @dataclass
+    class Job:
+      dry: bool = False
+      def __init__(self, dry):
+        {body}
+    {each("if p:", "for p in q.iterdir():")}
+      if not Job(dry).dry: p.unlink()  # {mark}
+      if not Job(dry).dry: os.system(p){if mark == "both" { "  # ?" } else { "" }}
+    """
+  expect mismarked(source) == []
+}
+
+test "calling a dataclass's __init__ again brings its defaults back" {
+  source = """
+    from dataclasses import dataclass
+    @dataclass
+    class Job:
+      dry: bool = False
+      def reset(self): {each("self.__init__()", "Job.__init__(self)")}
+      def keep(self): super().__init__()
+    job = Job(dry); job.keep()
+    if not job.dry: p.unlink()  # real
+    job.reset()
+    if not job.dry: p.unlink()  # both
+    """
+  expect mismarked(source) == []
+}
+
+test "a field's default doesn't count in a class that isn't a dataclass" {
+  source = """
+    from dataclasses import field
+    class Settings: apply: bool = field(default=False)
+    if Settings().apply: p.unlink()  # both
+    """
+  expect mismarked(source) == []
+}

@@ -105,7 +105,7 @@ fn Walker.listed_fields(edit self, id: ObjectId, site: ExpressionId, nesting: In
   @spend_effort()
   var pieces: List<Piece> = [:literal("{class.name}(")]
   for name in fields.filter(field => not class.hidden.has(field)) {
-    value = @read(Slot { owner: id, name }).filter(is_set)
+    value = @object_attribute(:instance(id), name, site)
     pieces.append([@piece(@as_text(value, :repr, site, nesting + 1)), :literal(", =")])
   }
 

@@ -390,3 +390,19 @@ test "objects that hold each other are traced" {
   expect is_always_shown(source.replace("LIMIT", "9"))
   expect not is_always_shown(source.replace("LIMIT", "0 if dry else 9"))
 }
+
+test "a setting's default may skip the message" {
+  source = """
+    from dataclasses import dataclass
+    @dataclass
+    class Settings:
+      loud: bool = False
+      def {each("reset(self): self.__init__()", "reset(self): Settings.__init__(self)")}
+    it = Settings(True)
+    if q.exists(): it.reset()
+    if it.loud: show(p)
+
+    """
+  expect is_always_shown(source + "q.exists() or delete(p)")
+  expect not is_always_shown(source + "delete(p)")
+}

@@ -189,8 +189,12 @@ fn Walker.hand_over(edit self, given: [Value], call: Invocation) -> ignorable Va
   all = @with_contents(Value.any_of(given))
   for atom in all.atoms.value {
     if is_data(atom) or is_terminal(atom) or atom is :container(_) | :log_part(_) { continue }
-    is_function =
-      atom is :function(_) | :method(_, _) | :library(_) | :member(_, _) | :log_method(_, _)
+    is_function = atom is :function(_)
+      | :method(_, _)
+      | :initializer(_)
+      | :library(_)
+      | :member(_, _)
+      | :log_method(_, _)
     if is_function or atom is :class(_) {
       inputs = all.filter(other => other is :container(_)).or_else(Value.of(:ordinary))
       results.include(@call_later(Value.of(atom), Arguments.any_of(inputs), call.site))

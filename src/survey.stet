@@ -50,6 +50,7 @@ pub fn Survey.owner_of(self, frame: ObjectId, name: Str) -> ObjectId {
   @walker.owner_of(frame, name) else frame
 }
 
+pub fn Survey.class_of(self, receiver: Receiver) -> ObjectId { @walker.class_of(receiver) }
 pub fn Survey.ancestry(self, class: ObjectId) -> List<ObjectId> { @walker.ancestry(class) }
 
 pub fn Survey.fields_of(self, class: ObjectId) -> List<Text> {

@@ -41,6 +41,37 @@ def has_effects(node):
     return any(isinstance(inner, (ast.Call, ast.NamedExpr)) for inner in ast.walk(node))
 
 
+def initialized_by(definition):
+    """The attributes that a class's own __init__ sets on every way, before it reads them or hands its object on."""
+    def follow(block, found):
+        """Returns those that are set by the end, and whether any that's set later would count too."""
+        for step in block:
+            nodes = list(ast.walk(step.test if isinstance(step, ast.If) else step))
+            harmless = {node.value for node in nodes if isinstance(node, ast.Attribute)
+                        and (node.attr in found or isinstance(node.ctx, ast.Store))}
+            harmless -= {getattr(node.target, "value", None) for node in nodes if isinstance(node, ast.AugAssign)}
+            if any(isinstance(node, ast.Return) or is_own(node) and node not in harmless for node in nodes):
+                return found, False
+            if isinstance(step, ast.If):
+                (yes, after_yes), (no, after_no) = follow(step.body, found), follow(step.orelse, found)
+                found = yes & no
+                if not (after_yes and after_no):
+                    return found, False
+            elif isinstance(step, (ast.Assign, ast.AnnAssign)) and step.value:
+                targets = step.targets if isinstance(step, ast.Assign) else [step.target]
+                found = found | {node.attr for target in targets for node in ast.walk(target)
+                                 if isinstance(node, ast.Attribute) and is_own(node.value)}
+        return found, True
+
+    def is_own(node):
+        return isinstance(node, ast.Name) and node.id == own.arg
+
+    match [node for node in ast.walk(definition) if "__init__" in (getattr(node, "name", ""), getattr(node, "id", ""))]:
+        case [ast.FunctionDef(decorator_list=[], args=ast.arguments(posonlyargs=[], args=[own, *_]), body=body)]:
+            return follow(body, set())[0]
+    return set()
+
+
 class Names:
     """What one scope binds and uses, gathered as it's read."""
 
@@ -48,7 +79,7 @@ class Names:
         self.outer, self.kind, self.class_name = outer, kind, class_name
         self.is_comprehension = is_comprehension
         self.bound, self.used, self.used_inside = set(), set(), set()
-        self.globals, self.nonlocals, self.annotated = set(), set(), []
+        self.globals, self.nonlocals, self.annotated, self.initialized = set(), set(), [], set()
 
 
 class Reader:
@@ -139,7 +170,7 @@ class Reader:
             hidden = set() if names.kind == ScopeKind.class_body else own
             names.outer.used_inside |= (names.used | names.used_inside) - hidden
         self.scopes.append(Scope(title, names.kind, parameters, body, own, own & names.used_inside,
-                                 names.globals, names.annotated))
+                                 names.globals, names.annotated, names.initialized))
         return len(self.scopes) - 1
 
     def function(self, title, kind, args, read_body):
@@ -502,7 +533,11 @@ class Reader:
     AsyncFunctionDef, AsyncFor, AsyncWith = FunctionDef, For, With
 
     def ClassDef(self, node):
+        def read_body():
+            names.initialized = set(map(self.mangled, initialized_by(node)))
+            return self.block(node.body)
+
         bases = self.arguments(node.bases, node.keywords)
         names = Names(self.names, ScopeKind.class_body, node.name)
-        scope = self.scope(names, node.name, [], lambda: self.block(node.body))
+        scope = self.scope(names, node.name, [], read_body)
         return self.define(node, self.add(Form.class_body(scope, bases)))

@@ -87,9 +87,10 @@ pub data Scope {
   parameters: List<Parameter>,
   body: Block,
   locals: Set<Text>,
-  captured: Set<Text>,    // the locals that inner scopes may use
-  globals: Set<Text>,     // the names in its `global` statements
-  annotated: List<Text>,  // a class's annotated names, which a dataclass takes as its fields
+  captured: Set<Text>,     // the locals that inner scopes may use
+  globals: Set<Text>,      // the names in its `global` statements
+  annotated: List<Text>,   // a class's annotated names, which a dataclass takes as its fields
+  initialized: Set<Text>,  // the attributes that a class's own __init__ sets before any can be read
 }
 
 pub type ParameterKind = positional | ordinary | keyword | rest | rest_keywords

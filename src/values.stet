@@ -22,6 +22,7 @@ pub type Atom =
   | container(ObjectId)
   | function(Closure)
   | method(Closure, receiver: Receiver)
+  | initializer(Receiver)  // the __init__ that Python writes for a dataclass
   | class(ObjectId)
   | instance(ObjectId)
   | inherited(class: ObjectId, receiver: Receiver)  // what super() returns

@@ -106,6 +106,8 @@ fn Tracer.function_of(edit self, atom: Atom) -> Term {
   match atom {
     :method(closure, _) => @function_of(:function(closure))
     :member(name, _) | :parser_method(name, _) => @terms.add(:named(".{name}"))
+    :initializer(own) =>
+      @terms.add(:named("__init__ of {@survey.class_site(@survey.class_of(own))}"))
     else => @constant(atom) else @unset()
   }
 }
@@ -141,6 +143,9 @@ fn Tracer.call_atom(edit self, atom: Atom, receiver: Term, call: Call) -> Term {
     :method(closure, _) => @call_function(closure, call.after(receiver))
     :parser_method(name, _) => @use_parser(name, receiver, call)
     :log_method(name, id) => @use_log(@survey.log_name(id), name, call)
+    :initializer(:class(class)) =>
+      @initialize(@argument_or_none(call, 0, "self"), class, call.after_first())
+    :initializer(own) => @initialize(receiver, @survey.class_of(own), call)
     :class(class) => @instantiate(class, call)
     :instance(_)
       if @implicit_call(receiver, call.site, name => name == "__call__") is some(frame) =>

@@ -61,6 +61,11 @@ fn Tracer.attribute(edit self, owner: Term, name: Str, site: ExpressionId) -> Te
 }
 
 fn Tracer.plain_attribute(edit self, owner: Term, name: Str, site: ExpressionId) -> Term {
+  atoms = @survey.atoms(@spot(site))
+  if name == "__init__" and atoms is [:initializer(_), ..] {
+    return @method(owner, @function_of(atoms[0]))
+  }
+
   if @object_of(owner) is some(object) and @shape_of(owner) is some(:instance(class)) {
     var arms = @terms.arms(@field(object, name))
     for edit arm in arms {
@@ -76,7 +81,6 @@ fn Tracer.plain_attribute(edit self, owner: Term, name: Str, site: ExpressionId)
     return @bound(owner, value)
   }
 
-  atoms = @survey.atoms(@spot(site))
   if not atoms.is_empty() and atoms.all(atom => atom is :member(_, _) | :parser_method(_, _)) {
     return @method(owner, @function_of(atoms[0]))
   }
@@ -117,6 +121,15 @@ fn Tracer.set_attribute(edit self, owner: Term, name: Str, value: Term) {
 
 fn Tracer.instantiate(edit self, class: ObjectId, call: Call) -> Term {
   instance = @create(call.site, :instance(class), @class_term(class))
+  _ = @initialize(instance, class, call)
+
+  // What it is to a loop or a test depends on what its special methods return.
+  results = @call_back(Call { site: call.site }, walk.is_called_implicitly, [instance])
+  if not results.is_empty() { @change(instance, ".special", :set(@terms.row(results))) }
+  instance
+}
+
+fn Tracer.initialize(edit self, instance: Term, class: ObjectId, call: Call) -> Term {
   initializer = @implicit_call(instance, call.site, name => name == "__init__")
   if initializer is none { @fill_fields(instance, class, call) }
   if (initializer else @implicit_call(instance, call.site, name => name == "__post_init__"))
@@ -124,10 +137,7 @@ fn Tracer.instantiate(edit self, class: ObjectId, call: Call) -> Term {
     _ = @call_frame(frame, call.after(instance))
   }
 
-  // What it is to a loop or a test depends on what its special methods return.
-  results = @call_back(Call { site: call.site }, walk.is_called_implicitly, [instance])
-  if not results.is_empty() { @change(instance, ".special", :set(@terms.row(results))) }
-  instance
+  @nothing()
 }
 
 fn Tracer.fill_fields(edit self, instance: Term, class: ObjectId, call: Call) {
