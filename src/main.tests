@@ -918,3 +918,34 @@ test "a setting that may keep its default lets the preview delete" with scenario
     """
   expect run_on(both_names + source) == CommandResult { exit_code: 1, stdout: report }
 }
+
+test "the option's other name is checked too" with scenarios {
+  source = """
+    for photo in photos:
+        print("delete", photo)
+        if "--dry-run" not in sys.argv:
+            photo.unlink()
+    """
+  report = """
+    tidy.py: the preview is the script run with -n
+
+    File changes reachable in the preview: 1
+      line 10: .unlink() deletes a file or folder
+            7  loops        | for photo in photos:
+            9  may be true  | if "--dry-run" not in sys.argv:
+           10  here         | photo.unlink()
+
+    Unrecognized calls in the preview: none
+
+    File changes reachable in the real run: 1
+      line 10: .unlink() deletes a file or folder
+
+    Real changes with no matching preview message: none
+
+    Unrecognized calls in the real run only: none
+
+    NOT CLEAN. The preview can reach a file change.
+
+    """
+  expect run_on(both_names + source) == CommandResult { exit_code: 1, stdout: report }
+}
