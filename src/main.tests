@@ -949,3 +949,79 @@ test "the option's other name is checked too" with scenarios {
     """
   expect run_on(both_names + source) == CommandResult { exit_code: 1, stdout: report }
 }
+
+// What a script does under one name, given the two others, to get each verdict.
+table under_one_name(verdict: Verdict, a: Str, b: Str) -> Text {
+  :changes_files    | _ | _ => "if dry and lacks('{a}', '{b}'): os.remove('a.jpg')"
+  :unknown          | _ | _ => "if dry and lacks('{a}', '{b}'): os.system('')"
+  :incomplete       | _ | _ => "if dry and lacks('{a}', '{b}'): sys.exit()"
+  :maybe_incomplete | _ | _ => "if not dry and '{a}' in sys.argv and '{b}' in sys.argv: os.system('')"
+  :clean            | _ | _ => ""
+}
+
+test "the report is for the name with the worst verdict, and a tie goes to the checked or first one" (
+  verdicts: [Verdict; 3],
+  is_named: Bool,
+) with scenarios {
+  source = """
+    import argparse, os, sys
+    def lacks(a, b): return a not in sys.argv and b not in sys.argv
+    parser = argparse.ArgumentParser()
+    parser.add_argument('-n', '--test', '--dry-run', action='store_true')
+    dry = parser.parse_args().test
+    {under_one_name(verdicts[0], "--test", "--dry-run")}
+    {under_one_name(verdicts[1], "-n", "--dry-run")}
+    {under_one_name(verdicts[2], "-n", "--test")}
+    print('delete a.jpg'); dry or os.remove('a.jpg')
+    """
+  result = run_on(source, if is_named { "--preview --test" } else { "" })
+  for worst in [Verdict.changes_files, :unknown, :incomplete, :maybe_incomplete, :clean] {
+    for at in if is_named { [1, 0, 2] } else { [2, 0, 1] } {
+      if verdicts[at] != worst { continue }
+      expect result.stdout.contains("run with {["-n", "--test", "--dry-run"][at]}\n")
+      expect result.stdout.ends_with("\n{worst.summary}\n")
+      expect result.exit_code == if worst is :clean { 0 } else { 1 }
+      return
+    }
+  }
+}
+
+test "a name counts however it's declared, but another option's doesn't" with scenarios {
+  (declaration, is_same) = each(
+    ("names = ['-n', '--dry-run']; add(*names)", true),
+    ("add('--dry-run'); add('-n', dest='dry_run')", true),
+    ("parser = parser.add_subparsers().add_parser('tidy'); add('--dry-run', '-n')", true),
+    ("import optparse; optparse.OptionParser().add_option('-n', '--dry-run')", true),
+    ("import click; click.option('-n', '--dry-run', 'dry')", true),
+    ("add('--dry-run'); add('-n', '--numbers')", false),
+    ("add('--dry-run'); parser.add_argument('-n', dest='dry_run', action='store_false')", false),
+    ("add('--dry-run'); print('-n', '--dry-run')", false),
+  )
+  source = """
+    import argparse, os, sys
+    parser = argparse.ArgumentParser()
+    def add(*names, **more): parser.add_argument(*names, action='store_true', **more)
+    {declaration}
+    print('delete a.jpg')
+    if '--dry-run' not in sys.argv: os.remove('a.jpg')
+    """
+  report = run_on(source).stdout
+  expect report.contains(if is_same { "run with -n\n" } else { "run with --dry-run\n" })
+  expect report.contains(if is_same { "\nNOT CLEAN. " } else { "\nCLEAN. " })
+}
+
+test "an option such as --apply is checked under each name" with scenarios {
+  source = """
+    import argparse, os, sys
+    parser = argparse.ArgumentParser()
+    parser.add_argument('-y', '--apply', action='store_true')
+    print('delete a.jpg')
+    if parser.parse_args().apply:
+      os.remove('a.jpg')
+
+    """
+  options = each("", "--apply --apply")
+  expect run_on(source, options).exit_code == 0
+  report = run_on(source + "  if '--apply' not in sys.argv: os.remove('b.jpg')", options).stdout
+  expect report.contains("run without -y\n") and report.contains("\nINCOMPLETE. ")
+}
