@@ -8,7 +8,8 @@
   it's usually a slip. Here it's flagged if `new` ends with the photo's own name, and covered if not.
 
 ## Rules that must always hold
-1. If my script can change a file with the preview on, I'm never told that it's clean.
+1. If my script can change a file with the preview on, under any name that it declares for that option, I'm
+   never told that it's clean.
 2. If the preview can reach a call that the checker doesn't recognize, I'm never told that it's clean.
 3. A condition that can't be decided is followed both ways.
 4. Every change that the real run can reach is listed, and is flagged unless a preview message matches it.
@@ -69,6 +70,7 @@
   assign a name, but a parameter or an attribute of that name doesn't.
 - The script's other options may or may not be given, but none is taken to undo the checked option in
   the same parser. A subcommand that would refuse the checked option isn't followed with it.
+- Two options of one parser that store the same constant in the same place are two names for one option.
 - The checked option may be anywhere on the command line, before any `--`. If argparse could lose it
   there, the preview is followed with it off too. That goes for an argument with `nargs=REMAINDER`, for
   `parse_known_args` on a side of a subcommand that doesn't declare it, and for a parser that would take

@@ -11,6 +11,12 @@ data Option {
   takes_rest: Bool,  // whether it may take all that follows as its values, even other options
 }
 
+fn Option.stores_same_as(self, other: Option) -> Bool {
+  @destination == other.destination
+    and @given.atoms == other.given.atoms
+    and not @given.atoms.has(:ordinary)
+}
+
 data Parser {
   options: Map<Spot, Option> = Map(),
   defaults: Map<Text, Value> = Map(),

@@ -181,6 +181,7 @@ pub fn Change.matches(self, messages: [Message]) -> List<Match> {
   found
 }
 
+// The worst comes first.
 pub table Verdict  | summary: Str {
   changes_files    | "NOT CLEAN. The preview can reach a file change."
   unknown          | "CAN'T TELL. The preview can reach a call that isn't recognized."
@@ -189,7 +190,11 @@ pub table Verdict  | summary: Str {
   clean            | "CLEAN. The preview is harmless, and announces every real change."
 }
 
-pub data Findings { preview: Run, real: Run }
+pub data Findings {
+  preview: Run,
+  real: Run,
+  other_names: List<Text> = [],  // those that the script declares for the switch, in order
+}
 
 pub fn Findings.unannounced(self) -> List<Change> {
   // **No change is lost.** Each has a matching message or is on the list, and none has both.
@@ -242,6 +247,24 @@ pub fn Findings.verdict(self) -> Verdict {
   if not @real.changes.all(change => is_announced(change, @preview.messages)) { return :incomplete }
   if not @real.unrecognized.is_empty() { return :maybe_incomplete }
   :clean
+}
+
+// Takes what's found under each of the switch's names, and returns the position and the verdict of
+// the worst.
+pub fn worst(all: [Findings]) -> (Size, Verdict) {
+  require not all.is_empty()
+
+  // **If the preview can change a file under any name, that's the verdict.**
+  claim if all.any(each => each.preview.changes.size > 0) { result.1 is :changes_files }
+
+  // None is worse, and a tie goes to the first.
+  claim result.0 < all.size and result.1 == all[result.0].verdict()
+  claim every at in 0..all.size { Int(all[at].verdict()) >= Int(result.1) }
+  claim every at in 0..result.0 { all[at].verdict() != result.1 }
+
+  verdicts = all.map(each => each.verdict())
+  at = verdicts.find_min_by(verdict => Int(verdict)) else panic("there's at least one")
+  (at, verdicts[at])
 }
 
 // A preview that prints nothing isn't clean if the real run changes anything.

@@ -57,9 +57,24 @@ fn explain(refusal: Refusal, name: Str) -> Text {
   "{problem} switch with --preview or --apply"
 }
 
+// What's found under one of the switch's names.
+data Outcome { switch: Switch, findings: Findings }
+
+// The chosen name comes first. Once a preview can change a file, no other name can be worse.
+fn examine_each_name(script: Script, chosen: Switch) -> List<Outcome> {
+  var all: List<Outcome> = [Outcome { switch: chosen, findings: walk.examine(script, chosen) }]
+  for name in copy all[0].findings.other_names {
+    if all.any(each => not each.findings.preview.changes.is_empty()) { break }
+    other = Switch { ..chosen, name }
+    all.push(Outcome { switch: other, findings: walk.examine(script, other) })
+  }
+
+  all
+}
+
 // Returns whether the script is clean.
 fn check(options: Options) -> Bool {
-  claim if succeeds and result { Findings.verdict returned :clean }
+  claim if succeeds and result { findings.worst returned (_, :clean) }
 
   // **A switch that's refused gets no verdict.**
   claim before io.write_stdout(_) { Switch.refusal returned none }
@@ -72,12 +87,12 @@ fn check(options: Options) -> Bool {
     fail Failure { message: "{options.script}: {explain(refusal, chosen.name)}" }
   }
 
-  findings = walk.examine(script, chosen) catch _ {
+  all = examine_each_name(script, chosen) catch _ {
     fail Failure { message: "{options.script}: it has too many chains of calls to follow them all" }
   }
 
-  verdict = findings.verdict()
-  text = report.render("{options.script}", script.lines, chosen, findings, verdict)
+  (at, verdict) = findings.worst(all.map(each => each.findings))
+  text = report.render("{options.script}", script.lines, all[at].switch, all[at].findings, verdict)
   io.write_stdout(text) catch e {
     fail Failure { message: "the report is incomplete: {e.text()}" }
   }

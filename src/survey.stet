@@ -95,6 +95,26 @@ pub fn Survey.options(self, leaves_out_quiet: Bool) -> Map<Text, List<Atom>> {
   found
 }
 
+// Every name that's declared for the switch, in order. Options that just store the same value in
+// the same place are one option.
+fn Survey.switch_names(self) -> List<Text> {
+  var names = List<Text>()
+  for _, parser in @walker.notes.parsers {
+    switches = parser.options.values().filter(option => @walker.is_switch(option))
+    for _, option in parser.options {
+      if switches.any(own => own == option or own.stores_same_as(option)) {
+        names.extend(option.flags)
+      }
+    }
+  }
+
+  for (spot, _), _ in @walker.notes.unrecognized {
+    names.append(@walker.switch.declared_by(@script(), spot.site))
+  }
+
+  if @walker.switch.control is :flag { names.filter(name => name.starts_with("-")) } else { [] }
+}
+
 pub fn Survey.log_name(self, id: ObjectId) -> Text {
   match @walker.origins.key_at(id) {
     :logger(name) => name

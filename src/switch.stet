@@ -52,6 +52,22 @@ pub fn guess(script: Script) -> Switch? {
   none
 }
 
+// The texts of a call that declares the switch on a parser that isn't followed, such as optparse's.
+pub fn Switch.declared_by(self, script: Script, call: ExpressionId) -> List<Text> {
+  :call(callee, passed) = script.expression(call).form else return []
+  if script.expression(callee).form
+      is not :attribute(_, "add_argument" | "add_option" | "option" | "Option") {
+    return []
+  }
+
+  texts = passed.filter(argument => argument.passing is :by_position).filter_map(argument => {
+    :text(text) = script.expression(argument.value).form else return none
+    some(Text(text))
+  })
+
+  if texts.has(@name) { texts } else { [] }
+}
+
 // Why a constant can't be checked.
 pub type Refusal =
   | set_twice(lines: List<Size>)  // to True or False, at the top level

@@ -102,7 +102,9 @@ pub fn examine(script: Script, switch: Switch, effort: Int = usual_effort) -> Fi
   {
     preview = survey(script, switch, :preview, effort)
     real = survey(script, switch, :real, effort)
-    var found = Findings { preview: preview.run(), real: real.run() }
+    names = Set.of(preview.switch_names() + real.switch_names()).into_list()
+    other_names = names.filter(name => name != switch.name)
+    var found = Findings { preview: preview.run(), real: real.run(), other_names }
     coverage.check(edit found, preview, real)
     found
   } catch TooDeep(_) {

@@ -27,6 +27,7 @@ class Report(NamedTuple):
     left_out: list
     unrecognized_in_real_run: list
     verdict: str
+    switch: str  # the name that it's for
 
 
 def findings(section):
@@ -46,10 +47,10 @@ def check(source, *options):
         file.flush()
         run = subprocess.run([os.environ["PROGRAM"], file.name, *options], capture_output=True, text=True)
     assert run.returncode in (0, 1), f"{run.stderr}\n{source[:5000]}"
-    _, *sections, verdict = run.stdout.split("\n\n")
+    title, *sections, verdict = run.stdout.split("\n\n")
     if not sections[4].startswith("Real changes that the preview may leave out"):
         sections.insert(4, "")
-    return Report(*map(findings, sections), verdict.partition(".")[0])
+    return Report(*map(findings, sections), verdict.partition(".")[0], re.search(r"run with\w* (\S+)", title)[1])
 
 
 def lines_of(found):

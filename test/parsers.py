@@ -143,6 +143,10 @@ def compare(seed):
     if report.unrecognized_in_preview:
         assert writer.is_late, f"seed {seed}: {report.unrecognized_in_preview}\n{source}"
         return 0, 0
+
+    # The report may be for another of the option's names.
+    writer.switch = report.switch
+    writer.phrases = [phrase for phrase in writer.phrases if phrase != [report.switch]]
     found, code = set(), compile(source, "script", "exec")
     for has_switch, listed in [(True, report.in_preview), (False, report.in_real_run)]:
         for _ in range(30):
