@@ -447,8 +447,7 @@ test "a preview that saves or trashes photos isn't clean" with scenarios {
     """)
 }
 
-// Checks a script whose preview is harmless. Its own lines start at 6, plus one for each flag.
-fn expect_report(source: Str, real_changes: Str, verdict: Verdict, flags: Str = "") {
+fn harmless_report(real_changes: Str, verdict: Verdict) -> CommandResult {
   stdout = """
     tidy.py: the preview is the script run with --dry-run
 
@@ -463,10 +462,14 @@ fn expect_report(source: Str, real_changes: Str, verdict: Verdict, flags: Str = 
     {verdict.summary}
 
     """
-  exit_code = if verdict is :clean { 0 } else { 1 }
+  CommandResult { exit_code: if verdict is :clean { 0 } else { 1 }, stdout }
+}
+
+// Checks a script whose preview is harmless. Its own lines start at 6, plus one for each flag.
+fn expect_report(source: Str, real_changes: Str, verdict: Verdict, flags: Str = "") {
   declared = flags.words().map(flag => "parser.add_argument(\"{flag}\", action=\"store_true\")\n")
   start = imports_and_option.replace("args =", declared.join("") + "args =")
-  expect run_on(start + source) == CommandResult { exit_code, stdout }
+  expect run_on(start + source) == harmless_report(real_changes, verdict)
 }
 
 test "a message that a condition can skip isn't enough" with scenarios {
@@ -1024,4 +1027,147 @@ test "an option such as --apply is checked under each name" with scenarios {
   expect run_on(source, options).exit_code == 0
   report = run_on(source + "  if '--apply' not in sys.argv: os.remove('b.jpg')", options).stdout
   expect report.contains("run without -y\n") and report.contains("\nINCOMPLETE. ")
+}
+
+test "a destination that's left over from another photo isn't announced" with scenarios {
+  source = """
+    for photo in photos:
+        new = Path("library") / photo.name
+        print(f"\{photo} -> \{new}")
+    if not dry:
+        for photo in photos:
+            photo.rename(new)
+    """
+  listed = """
+    File changes reachable in the real run: 1
+      line 12: .rename() renames or moves a file
+
+    Real changes with no matching preview message: 1
+      line 12: .rename() renames or moves a file
+           10  is true  | if not dry:
+           11  loops    | for photo in photos:
+           12  here     | photo.rename(new)
+    """
+  expect run_on(both_names + source) == harmless_report(listed, :incomplete)
+}
+
+test "a counter that only the preview keeps announces no move" with scenarios {
+  source = """
+    n = 1
+    for photo in photos:
+        new = f"card/trip_\{n}.jpg"
+        if dry:
+            print(f"\{photo} -> \{new}")
+            n += 1
+        else:
+            photo.rename(new)
+    """
+  listed = """
+    File changes reachable in the real run: 1
+      line 14: .rename() renames or moves a file
+
+    Real changes with no matching preview message: 1
+      line 14: .rename() renames or moves a file
+            8  loops     | for photo in photos:
+           10  is false  | if dry:
+           14  here      | photo.rename(new)
+    """
+  expect run_on(both_names + source) == harmless_report(listed, :incomplete)
+}
+
+test "a counter that only the real run keeps leaves its folder unannounced too" with scenarios {
+  source = """
+    n = 1
+    for photo in photos:
+        folder = Path(f"library/roll\{n}")
+        print(f"\{photo} -> \{folder / photo.name}")
+        if not dry:
+            folder.mkdir()
+            photo.rename(folder / photo.name)
+            n += 1
+    """
+  listed = """
+    File changes reachable in the real run: 2
+      line 12: .mkdir() creates a folder
+      line 13: .rename() renames or moves a file
+
+    Real changes with no matching preview message: 2
+      line 12: .mkdir() creates a folder
+            8  loops    | for photo in photos:
+           11  is true  | if not dry:
+           12  here     | folder.mkdir()
+      line 13: .rename() renames or moves a file
+            8  loops    | for photo in photos:
+           11  is true  | if not dry:
+           13  here     | photo.rename(folder / photo.name)
+    """
+  expect run_on(both_names + source) == harmless_report(listed, :incomplete)
+}
+
+test "a free name that's only shown announces no move" with scenarios {
+  source = """
+    def unique(path):
+        while path.exists():
+            path = path.with_name(f"\{path.stem}_1\{path.suffix}")
+        return path
+    for photo in photos:
+        new = Path("library") / photo.name
+        print(f"\{photo} -> \{unique(new)}")
+        if not dry:
+            photo.rename(new)
+    """
+  listed = """
+    File changes reachable in the real run: 1
+      line 15: .rename() renames or moves a file
+
+    Real changes with no matching preview message: 1
+      line 15: .rename() renames or moves a file
+           11  loops    | for photo in photos:
+           14  is true  | if not dry:
+           15  here     | photo.rename(new)
+    """
+  expect run_on(both_names + source) == harmless_report(listed, :incomplete)
+}
+
+test "a counter and a free name that both runs use are clean" with scenarios {
+  source = """
+    def unique(path):
+        while path.exists():
+            path = path.with_name(f"\{path.stem}_1\{path.suffix}")
+        return path
+    n = 1
+    for photo in photos:
+        new = unique(Path("library") / f"trip_\{n:04d}.jpg")
+        if dry:
+            print(f"\{photo} -> \{new}")
+        else:
+            photo.rename(new)
+        n += 1
+    """
+  listed = """
+    File changes reachable in the real run: 1
+      line 17: .rename() renames or moves a file
+
+    Real changes with no matching preview message: none
+    """
+  expect run_on(both_names + source) == harmless_report(listed, :clean)
+}
+
+test "a second loop may work the same names out again" with scenarios {
+  source = """
+    for n, photo in enumerate(photos, 1):
+        new = Path("library") / f"trip_\{n}.jpg"
+        print(f"\{photo} -> \{new}")
+    if "--dry-run" not in sys.argv and "-n" not in sys.argv:
+        for n, photo in enumerate(photos, 1):
+            new = Path("library") / f"trip_\{n}.jpg"
+            photo.rename(new)
+    """
+  listed = """
+    File changes reachable in the real run: 1
+      line 13: .rename() renames or moves a file
+
+    Real changes with no matching preview message: none
+    """
+  expect run_on(both_names + source) == harmless_report(listed, :clean)
 }
