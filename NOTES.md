@@ -31,6 +31,8 @@
 13. Every real change is announced, or has no matching message, or may be left out. It's listed in the
     section that says which, and never in both.
 14. A move's message never covers a folder other than the one that the file goes into and those above it.
+15. A message announces a photo's move only if it shows the destination that the real run gives that photo,
+    short of README.md's limits.
 
 ## Other rules
 - Renaming, moving, copying, deleting, linking, making a folder, opening a file to write, and setting

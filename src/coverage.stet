@@ -3,6 +3,7 @@ part subjects
 part folders
 
 import ./catalog
+import ./destinations { Destination }
 import ./file_path { FilePath }
 import ./findings { Change, Cover, Findings, Match, Printing }
 import ./logic { Condition, Question, no, yes }
@@ -19,6 +20,7 @@ type Judge {
   outgrown: Set<Term>,
   successors: Map<Term, Term>,
   speller: Speller = Speller(),
+  namer: Speller = Speller.of_names(),
   effort_left: Int = effort_for_all,  // apart from what the current change has
 }
 
@@ -27,9 +29,10 @@ const effort_for_each = 1_000_000
 const effort_for_all = 20_000_000
 
 // Notes a skipped message on each change that has matching messages, and can happen without them.
-// What's too involved to settle is warned of.
+// One whose destination they don't show is marked as astray instead. What's too involved to settle
+// is warned of.
 pub fn check(edit findings: Findings, preview: Survey, real: Survey) {
-  matches = findings.real.changes.map(change => change.matches(findings.preview.messages))
+  var matches = findings.real.changes.map(change => change.matches(findings.preview.messages))
   if matches.all(found => found.is_empty()) { return }
   traces = trace.follow(preview, real) catch _ { Traces { terms: Terms(0) } }
   var judge = Judge {
@@ -44,8 +47,14 @@ pub fn check(edit findings: Findings, preview: Survey, real: Survey) {
   for index, edit change in findings.real.changes {
     if matches[index].is_empty() { continue }
     judge.renew_effort()
-    if not (judge.is_always_shown(index, change.action, matches[index]) catch _ { false }) {
-      change.skipped = first_printing(preview, matches[index].map(found => found.message))
+    match judge.assess(index, change, matches[index]) catch _ { Assessment.skipped } {
+      :shown => {}
+      :skipped =>
+        change.skipped = first_printing(preview, matches[index].map(found => found.message))
+      :astray => {
+        change.is_astray = true
+        matches[index].clear()
+      }
     }
   }
 
@@ -62,27 +71,64 @@ fn first_printing(preview: Survey, messages: [Int]) -> Printing? {
   copy messages.map(message => preview.printing(message)).min_by(printing => printing.line)
 }
 
-// Nothing is known about a change in code that wasn't traced.
-fn Judge.is_always_shown(edit self, change: Int, action: Action, matches: [Match]) -> Bool {
-  events = copy @real.get(:change(change)) else return false
-  events.all(event => {
-    @is_shown(event, action, matches)
-      or @for_whole_lists(event).any(wider => @is_shown(wider, action, matches))
-  })
+type Assessment = shown | skipped | astray
+
+// What a message has to show, besides being about the change's files.
+data Demand { action: Action, destination: Destination? = none }
+
+fn Demand.of(change: Change) -> Demand {
+  Demand { action: change.action, destination: Destination.of(change) }
 }
 
-fn Judge.is_shown(edit self, change: Event, action: Action, matches: [Match]) -> Bool {
-  @are_enough(change, @showings(change, action, matches))
+// Nothing is known about a change in code that wasn't traced.
+fn Judge.assess(edit self, position: Int, change: Change, matches: [Match]) -> Assessment {
+  demand = Demand.of(change)
+  var worst = Assessment.shown
+  for event in copy @real.get(:change(position)) else return :skipped {
+    if @is_shown(event, demand, matches) { continue }
+    destination = demand.destination else return :skipped
+    if @is_shown(event, Demand { action: change.action }, matches)
+        or @is_shown_only_elsewhere(event, change.action, destination, matches) {
+      return :astray
+    }
+
+    worst = :skipped
+  }
+
+  worst
+}
+
+fn Judge.is_shown(edit self, change: Event, demand: Demand, matches: [Match]) -> Bool {
+  @are_enough(change, @showings(change, demand, matches))
+    or @for_whole_lists(change).any(wider => @are_enough(wider, @showings(wider, demand, matches)))
+}
+
+// Whether there are messages about the source, and none of them could show its destination.
+fn Judge.is_shown_only_elsewhere(
+  edit self,
+  change: Event,
+  action: Action,
+  destination: Destination,
+  matches: [Match],
+) -> Bool {
+  source = Event { ..change, values: copy change.values.first_items(1) }
+  messages = matches
+    .flat_map(found => copy @preview.get(:message(found.message)) else [])
+    .filter(message => @is_about(message, source, action) != no)
+  not messages.is_empty()
+    and messages.all(
+      message => destination.when_shown(edit @namer, edit @terms, message, change) == no
+    )
 }
 
 // Some paths of each of a change's files, and when the preview announces them.
 data Showing { paths: List<List<FilePath>>, condition: Condition }
 
-fn Judge.showings(edit self, change: Event, action: Action, matches: [Match]) -> List<Showing> {
+fn Judge.showings(edit self, change: Event, demand: Demand, matches: [Match]) -> List<Showing> {
   matches.map(found => {
     var any = no
     for message in copy @preview.get(:message(found.message)) else [] {
-      any = @terms.logic.either(any, @when_shown(message, change, action))
+      any = @terms.logic.either(any, @when_shown(message, change, demand))
     }
 
     Showing { paths: found.shown, condition: any }
@@ -107,8 +153,12 @@ fn Judge.is_settled(edit self, is_needed: Condition, is_met: Condition) -> Bool 
 }
 
 // When the message is printed for the very files that the change is given.
-fn Judge.when_shown(edit self, message: Event, change: Event, action: Action) -> Condition {
-  is_about = @is_about(message, change, action)
+fn Judge.when_shown(edit self, message: Event, change: Event, demand: Demand) -> Condition {
+  var is_about = @is_about(message, change, demand.action)
+  if is_about != no and demand.destination is some(destination) {
+    is_same = destination.when_shown(edit @namer, edit @terms, message, change)
+    is_about = @terms.logic.both(is_about, is_same)
+  }
 
   // The message may go through a list that the change doesn't. Some part of that list has to be
   // about these files, and each that may be has to be printed.

@@ -52,6 +52,7 @@ pub data Change {
   working_folder: PathSet = PathSet.of(FilePath.of(:start)),
   route: Route,
   covers: List<Cover> = [],   // for a new folder, some of the moves that it's made for
+  is_astray: Bool = false,    // whether the messages that fit it may show another destination
   skipped: Printing? = none,  // a matching message, if it can happen without any of them
 }
 
@@ -143,7 +144,7 @@ fn are_announced(change: Change, files: Files, messages: [Message]) -> Bool {
 }
 
 pub fn is_announced(change: Change, messages: [Message]) -> Bool {
-  claim result == are_announced(change, change.affected(), messages)
+  claim result == (not change.is_astray and are_announced(change, change.affected(), messages))
 
   // Short of a move's folder, it takes one message that names both the action and all of the files.
   claim if result and (change.action is not :make_folder or change.covers.size == 0) {
@@ -154,7 +155,7 @@ pub fn is_announced(change: Change, messages: [Message]) -> Bool {
     }
   }
 
-  are_announced(change, change.affected(), messages)
+  not change.is_astray and are_announced(change, change.affected(), messages)
 }
 
 // A message that fits a change, by its position, and the paths of each file that it shows.

@@ -103,7 +103,7 @@ fn Judge.is_always_covered(
       if by_moves.condition == yes { break }
     }
 
-    @are_enough(making, @showings(making, :make_folder, own) + [by_moves])
+    @are_enough(making, @showings(making, Demand { action: :make_folder }, own) + [by_moves])
   })
 }
 
@@ -149,7 +149,7 @@ fn Judge.when_covered(edit self, making: Event, move: Move, is_any_made: Conditi
 
 fn Judge.when_announced(edit self, moving: Event, move: Move) -> Condition {
   var is_shown = yes
-  for need in @needs(moving, @showings(moving, move.change.action, move.matches)) {
+  for need in @needs(moving, @showings(moving, Demand.of(move.change), move.matches)) {
     is_shown = @terms.logic.both(is_shown, @terms.logic.choose(need.is_needed, need.is_met, yes))
   }
 

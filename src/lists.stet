@@ -118,6 +118,34 @@ pub fn Terms.draw(edit self, list: Term, busy: List<Term>) -> Draw {
   drawn
 }
 
+// The list's item in the place that these turns have in the other, if both were filled in step.
+pub fn Terms.item_beside(edit self, list: Term, other: Term, turns: [Term]) -> Term? {
+  if @outline(list) != @outline(other) { return none }
+  drawn = @draw(list, [])
+  if drawn.turns == turns { drawn.item } else { none }
+}
+
+// Which turns add to the list, and in what order, whatever they add.
+fn Terms.outline(edit self, list: Term) -> Term {
+  max_depth 500
+
+  @logic.spend(1)
+  form = copy @form(list)
+  match form {
+    :gathered(all)
+      if @exact_items(all.added)?.size == 1 and all.condition == @draw(all.source, []).condition =>
+        @outline(all.source)
+    :row(parts) => @row(parts.map(part => if @form(part) is :spread(_) {
+      @outline(part)
+    } else {
+      @add(:nothing)
+    }))
+    :gathered(_) | :choice(_) | :spread(_) =>
+      @remade(form, form.inner().map(inner => @outline(inner)))
+    else => @unshared(list)
+  }
+}
+
 // Whether a listing has this turn at all.
 pub fn Terms.comes(edit self, turn: Term) -> Condition { @ask("comes", [turn]) }
 

@@ -74,6 +74,11 @@ pub fn Files.folder_for(self, destination: FilePath) -> FilePath {
   }
 }
 
+// Whether a message needn't show the folder of some destination.
+pub fn Files.may_leave_out_folder(self) -> Bool {
+  @each.last_items(1).flatten().any(path => not @relocated.has(path))
+}
+
 // An empty text names no file.
 fn absolute_paths(file: PathSet, folders: [FilePath]) -> List<FilePath> {
   paths = file.all.filter(path => path.parts != [Part.empty])

@@ -817,7 +817,7 @@ test "a new folder doesn't make up for a new name, or for names that are the wro
 test "a folder that's given as the destination may be shown by its last part" {
   (folder, shown) = each(
     ("'keepers'", "folder"),
-    ("input('To') or 'keepers'", "folder"),
+    ("os.getenv('TO') or 'keepers'", "folder"),
     ("q / 'keepers'", "folder.name"),
     ("str(q) + '/keepers'", "'keepers'"),
     ("Path('library/My Keepers').resolve()", "folder.name"),

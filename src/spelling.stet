@@ -1,13 +1,15 @@
 // Writes traced paths out, to tell when one is inside another. Matching can't settle that: it knows
 // neither which photo a folder is named after, nor which way an `if` went, nor the order of a
 // name's pieces. But it does know where each path starts from, so that's left out here.
+part names
+
 import ./catalog
 import ./logic { Condition, no, yes }
 import ./templates { Style }
 import ./terms { Form, Term, Terms }
 
 // When a path is spelled in each way. Just one of the conditions holds.
-type Spellings = Map<Text, Condition>
+pub type Spellings = Map<Text, Condition>
 
 // Every `if` can double them, so a piece that would make more is taken as a whole.
 const max_spellings = 64
@@ -18,11 +20,17 @@ fn just(text: Str) -> Spellings { Map.of_pairs([(Text(text), yes)]) }
 // both. No real path has a zero byte.
 const any_folders = "\0*"
 
-fn name_for(value: Term) -> Text { "\0{value}\0" }
+fn name_for(value: Term) -> Text { "\0{value}\x01" }
 
-fn unknown(edit terms: Terms, value: Term) -> Spellings {
+fn Speller.unknown(self, edit terms: Terms, value: Term) -> Spellings {
   name = name_for(value)
-  just(if is_one_name(edit terms, value) { name } else { "{any_folders}{name}/{name}" })
+  just(
+    if @is_for_names or is_one_name(edit terms, value) {
+      name
+    } else {
+      "{any_folders}{name}/{name}"
+    }
+  )
 }
 
 // Whether it's a file's name, or is made from those without adding a slash.
@@ -73,7 +81,11 @@ fn is_inside(path: Str, folder: Str, may_be_folder: Bool) -> Bool {
     and (may_be_folder or inner != outer)
 }
 
-pub type Speller { known: Map<Term, Spellings> = Map() }
+pub type Speller {
+  is_for_names: Bool = false,
+  given: Condition = yes,
+  known: Map<(Term, Condition), Spellings> = Map(),
+}
 
 pub fn Speller.new() -> Speller { Speller {} }
 
@@ -99,9 +111,9 @@ pub fn Speller.when_inside(
   any
 }
 
-fn include(edit all: Spellings, edit terms: Terms, text: Str, condition: Condition) {
+fn Speller.include(self, edit all: Spellings, edit terms: Terms, text: Str, condition: Condition) {
   terms.logic.spend(1 + text.size / 32)
-  if condition != no {
+  if terms.logic.both(condition, @given) != no {
     all[text] = terms.logic.either(all.get(text) else no, condition)
   }
 }
@@ -109,10 +121,20 @@ fn include(edit all: Spellings, edit terms: Terms, text: Str, condition: Conditi
 fn Speller.spell(edit self, edit terms: Terms, path: Term) -> Spellings {
   max_depth 500
 
-  if @known.get(path) is some(found) { return found }
-  var found = @work_out(edit terms, path) else unknown(edit terms, path)
-  if found.size > max_spellings { found = unknown(edit terms, path) }
-  @known[path] = found
+  if @known.get((path, @given)) is some(found) { return found }
+  if @known.get((path, yes)) is some(all) {
+    return all.filter((_, condition) => terms.logic.both(condition, @given) != no)
+  }
+
+  spelled = if @is_for_names {
+    @work_out_name(edit terms, path)
+  } else {
+    @work_out(edit terms, path)
+  }
+
+  var found = spelled else @unknown(edit terms, path)
+  if found.size > max_spellings { found = @unknown(edit terms, path) }
+  @known[(path, @given)] = found
   found
 }
 
@@ -122,8 +144,9 @@ fn Speller.work_out(edit self, edit terms: Terms, path: Term) -> Spellings? {
     :choice(arms) => {
       var all = Spellings()
       for arm in arms {
+        if terms.logic.both(arm.condition, @given) == no { continue }
         for text, condition in @spell(edit terms, arm.value) {
-          include(edit all, edit terms, text, terms.logic.both(arm.condition, condition))
+          @include(edit all, edit terms, text, terms.logic.both(arm.condition, condition))
         }
       }
 
@@ -176,7 +199,10 @@ fn Speller.filled(
       :position(at) => try given.get(at)
       :keyword(name) => try given.get((try given.find(terms.add(:named(name)))) - keywords)
       :spec(format) => terms.make(:spelled, "spec", [try pieces.pop(), terms.add(:text(format))])
-      :converted(:str) => continue
+      :converted(how) if how is :str or @is_for_names => continue
+      :attribute(name)
+        if @is_for_names and terms.form(try pieces.last()) is not :made(_, "instance", _) =>
+          terms.make(:computed, ".{name}", [try pieces.pop()])
       else => return none
     }
 
@@ -190,12 +216,12 @@ fn Speller.joined(edit self, edit terms: Terms, pieces: [Term], between: Str) ->
   var all = just("")
   for piece in pieces {
     var endings = @spell(edit terms, piece)
-    if all.size * endings.size > max_spellings { endings = unknown(edit terms, piece) }
+    if all.size * endings.size > max_spellings { endings = @unknown(edit terms, piece) }
     for start, is_start in replace(edit all, Map()) {
       for ending, is_ending in endings {
         starts_anew = start.is_empty() or (between == "/" and ending.starts_with("/"))
         text: Text = if starts_anew { copy ending } else { "{start}{between}{ending}" }
-        include(edit all, edit terms, text, terms.logic.both(is_start, is_ending))
+        @include(edit all, edit terms, text, terms.logic.both(is_start, is_ending))
       }
     }
   }
@@ -207,7 +233,7 @@ fn Speller.joined(edit self, edit terms: Terms, pieces: [Term], between: Str) ->
 fn Speller.beside(edit self, edit terms: Terms, path: Term, name: Str) -> Spellings {
   var all = Spellings()
   for text, condition in @spell(edit terms, path) {
-    include(
+    @include(
       edit all,
       edit terms,
       "{parent(text)}{if name.is_empty() { "" } else { "/" }}{name}",

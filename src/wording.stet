@@ -202,7 +202,7 @@ pub fn Wording.derived(
   Wording { paths, sense, cues: if keeps_cues { @cues } else { Set() } }
 }
 
-fn without_colors(text: Str) -> Text {
+pub fn without_colors(text: Str) -> Text {
   var plain = ""
   for index, part in text.split_text("\x1b[").list() {
     plain.add(if index == 0 { part } else { part.cut('m').1 else part })

@@ -78,17 +78,31 @@ fn Tracer.side_by_side(
   how: Term,
   call: Call,
 ) -> Term {
-  var source = @items_of(first)
-  if collector is :zip { source = @subset(source, how, is_whole: false) }
+  whole = @items_of(first)
+  source = if collector is :zip { @subset(whole, how, is_whole: false) } else { whole }
   drawn = @draw(source)
-  position = @terms.make(:particular, "position", [how] + drawn.turns)
   if collector is :enumerate {
-    return @gathered(source, drawn, @terms.row([position, drawn.item]))
+    start = @argument(call, 1, "start") else @terms.add(:whole(0))
+    number = @terms.make(:particular, "number", [@snapshot(source), @snapshot(start)] + drawn.turns)
+    return @gathered(source, drawn, @terms.row([number, drawn.item]))
   }
 
-  var row = call.positional.map(list => @some_item(@items_of(list), position))
+  position = @terms.make(:particular, "position", [how] + drawn.turns)
+  var row = call.positional.map(list => {
+    items = @items_of(list)
+    @terms.item_beside(items, whole, drawn.turns) else @some_item(items, position)
+  })
+
   if not row.is_empty() { row[0] = drawn.item }
   @gathered(source, drawn, @terms.row(row))
+}
+
+// The item that's looked up by its number from `enumerate`, of this list or one in step with it.
+fn Tracer.numbered_item(edit self, list: Term, key: Term) -> Term? {
+  var number = key, start = @terms.add(:whole(0))
+  if @terms.form(key) is :made(_, "Sub", [left, right]) { (number, start) = (left, right) }
+  :made(:particular, "number", inputs) = copy @terms.form(number) else return none
+  if inputs[1] == start { @terms.item_beside(list, inputs[0], inputs[2..]) } else { none }
 }
 
 fn Tracer.test_items(edit self, list: Term, is_all: Bool) -> Condition {

@@ -64,6 +64,8 @@ fn Tracer.look_up(edit self, source: Term, key: Term) -> Term {
       } else if @terms.number(key) is some(index)
           and @terms.exact_items(inner.value) is some(items) {
         found = copy items.get(index)
+      } else {
+        found = @numbered_item(inner.value, key)
       }
 
       value = found else @some_item(inner.value, key)

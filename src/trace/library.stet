@@ -90,13 +90,35 @@ fn Tracer.result_of(edit self, name: Str, call: Call) -> Term {
   @terms.make(if catalog.spells(name) { :spelled } else { :computed }, name, inputs + keywords)
 }
 
-fn Tracer.print(edit self, call: Call, is_printed: Condition) {
+fn Tracer.print(edit self, call: Call, is_printed: Condition, is_logged: Bool = false) {
   message = @survey.message_at(@spot(call.site)) else return
   shown = call.all().map(value => @converted(value, call.site))
   reached = @way.condition
   @way.condition = @terms.logic.both(reached, is_printed)
-  @note(:message(message), shown)
+  @note(:message(message), shown, @printed_text(call, shown, is_logged))
   @way.condition = reached
+}
+
+fn Tracer.printed_text(edit self, call: Call, shown: [Term], is_logged: Bool) -> Term {
+  given = shown[..call.positional.size]
+  if is_logged and given.size > 1 {
+    return @terms.make(:spelled, "%", [given[0], @terms.row(given[1..])])
+  }
+
+  (gap, end) = (@printed_gap(call, "sep"), @printed_gap(call, "end"))
+  @terms.make(
+    :spelled,
+    "f",
+    given.flat_map(value => [gap, value]).last_items(max(2 * given.size - 1, 0)) + [end],
+  )
+}
+
+// One that isn't known is taken for a space.
+fn Tracer.printed_gap(edit self, call: Call, keyword: Str) -> Term {
+  gap = @argument_or_none(call, none, keyword)
+  is_known =
+    @terms.arms(gap).all(arm => @terms.form(arm.value) is :text(_) | :made(_, ".sep" | "f", _))
+  if is_known { gap } else { @terms.add(:text(" ")) }
 }
 
 fn Tracer.files_given(edit self, behavior: Behavior, name: Str, call: Call) -> List<Term> {

@@ -137,7 +137,7 @@ fn Tracer.use_log(edit self, owner: Str, method: Str, call: Call) -> Term {
   match method {
     "info" | "warning" => {
       number = catalog.log_level(method.upper_ascii()) else panic("these two are levels")
-      @print(call, @is_logged(owner, number))
+      @print(call, @is_logged(owner, number), is_logged: true)
     }
     "setLevel" => @set_log(owner, "level", level)
     "addHandler" => @add_handler(owner, @argument_or_none(call, 0, "hdlr"), yes)

@@ -36,6 +36,7 @@ pub data Event {
   lists: List<Term>,      // what those go through
   values: List<Term>,     // a change's files, or what a message prints
   working_folder: Term?,  // if the script has changed it
+  text: Term?,            // a message's values, put together as they're printed
 }
 
 pub data Traces {
@@ -167,7 +168,7 @@ fn Tracer.new_place(edit self, site: ExpressionId) -> Object {
   id
 }
 
-fn Tracer.note(edit self, deed: Deed, values: [Term]) {
+fn Tracer.note(edit self, deed: Deed, values: [Term], text: Term? = none) {
   folder_slot = @memory.slots.position(Slot { owner: settings, name: "working folder" })
   @events.push(Event {
     deed,
@@ -176,6 +177,7 @@ fn Tracer.note(edit self, deed: Deed, values: [Term]) {
     lists: @lists,
     values: copy values,
     working_folder: if folder_slot is some(slot) { copy @way.slots.get(slot) } else { none },
+    text,
   })
 }
 

@@ -1,0 +1,258 @@
+// Whether a matching message shows the very destination that the real run gives the file. Matching
+// knows a name only by what it's made from, and so can't tell one photo's from another's, a count
+// from the next, or a free name from the one that was taken.
+import ./catalog
+import ./findings { Change }
+import ./logic { Condition, no, yes }
+import ./spelling { Speller }
+import ./terms { Term, Terms }
+import ./trace/trace { Event }
+import ./wording
+
+// What matching has found out about a change's destination.
+pub type Destination {
+  may_be_bare: Bool,    // whether its last name may be enough, as for a rename in one folder
+  may_be_folder: Bool,  // in which the file keeps its name
+  is_folder: Bool,
+}
+
+pub fn Destination.of(change: Change) -> Destination? {
+  if change.files.size != 2 { return none }
+  Destination {
+    may_be_bare: change.affected().may_leave_out_folder(),
+    may_be_folder: catalog.takes_folder(change.call.trim_suffix("()")),
+    is_folder: change.is_into_folder,
+  }
+}
+
+// When the message would show it, if it were printed.
+pub fn Destination.when_shown(
+  self,
+  edit speller: Speller,
+  edit known: Terms,
+  message: Event,
+  change: Event,
+) -> Condition {
+  (moves, readings) = @read(edit speller, edit known, message, change)
+  var shown = readings.filter(each => moves[each.move].is_shown_by(edit known, each.text))
+
+  // If both pick among the same folders, they're taken to pick alike.
+  if shown.size < readings.size
+      and moves.all(move => readings.any(each => move.is_shown_by(edit known, each.text))) {
+    shown = readings.filter(each => moves.any(move => {
+      (@is_folder or move.new.last() == moves[each.move].new.last())
+        and move.is_shown_by(edit known, each.text)
+    }))
+  }
+
+  var any = no
+  for reading in shown { any = known.logic.either(any, reading.condition) }
+
+  // A list that's printed whole shows each of its items.
+  items = known.logic.questions_in(any).filter(asked => {
+    known.form(asked) is :selector(_, _, _)
+      and not change.turns.has(asked)
+      and not message.turns.has(asked)
+  })
+
+  known.logic.for_some(items, any)
+}
+
+// Returns each move that the change may be, and each way that the message may then read.
+fn Destination.read(
+  self,
+  edit speller: Speller,
+  edit known: Terms,
+  message: Event,
+  change: Event,
+) -> (List<Move>, List<Reading>) {
+  [source, destination] = change.values else panic("a move has two files")
+  passages = passages_in(edit known, message.text else panic("it's a message"), change.turns)
+  own = known.within([source], _ => true)
+  var moves = List<Move>(), readings = List<Reading>()
+
+  // One move at a time, or the message's other choices could give it too many spellings.
+  olds = speller.spell_given(edit known, source, yes)
+  for new, is_new in speller.spell_given(edit known, destination, yes) {
+    for old, is_old in olds {
+      given = known.logic.both(is_new, is_old)
+      if given == no { continue }
+      moves.push(@move(edit known, old, new, own, has_moved: change.working_folder is not none))
+      for (passage, is_there) in passages {
+        when = known.logic.both(is_there, given)
+        for text, is_text in speller.spell_given(edit known, passage, given) {
+          condition = known.logic.both(when, is_text)
+          readings.push(Reading { text, move: moves.size - 1, condition })
+        }
+      }
+    }
+  }
+
+  (moves, readings)
+}
+
+// One way that a message may read, beside one of the moves that the change may be.
+data Reading { text: Text, move: Int, condition: Condition }
+
+// The message, and an item for each list in it whose items aren't all known, with when each is
+// there.
+fn passages_in(edit known: Terms, text: Term, turns: [Term]) -> List<(Term, Condition)> {
+  var passages: List<(Term, Condition)> = [(text, yes)], next = 0
+  while passages.get(next) is some((passage, is_there)) {
+    next += 1
+    for part, is_part in known.when_within(passage, form => {
+      form is :made(:spelled, _, _) | :row(_) | :spread(_) | :choice(_) | :subset(_, _, _)
+    }) {
+      inner = match known.form(part) {
+        // Inside a loop over the same list, it isn't known what's made of its items.
+        :gathered(all)
+          if all.turns is [turn]
+            and known.form(turn) is :turn(list, _)
+            and known.form(list) is :gathered(_) => all.source
+        :gathered(all) => all.added
+        :made(_, ".join", [_, list]) if known.exact_items(list) is none => list
+        :subset(list, _, _) if known.exact_items(list) is not none => list
+        else => turns.first_where(turn => known.form(turn) is :turn(list, _) and list == part)
+          else continue
+      }
+
+      known.logic.spend(1)
+      passages.push((inner, known.logic.both(is_there, is_part)))
+    }
+  }
+
+  passages
+}
+
+// A source and a destination as they're spelled, name by name. A relative path starts with a dot.
+type Move {
+  old: List<Text>,
+  new: List<Text>,
+  respellings: List<(Text, Text)>,  // these put their names together again from their pieces
+  may_be_bare: Bool,
+  may_be_folder: Bool,
+  has_moved: Bool,  // whether the working folder has
+}
+
+// `own` has all that the source is worked out from.
+fn Destination.move(
+  self,
+  edit known: Terms,
+  old: Str,
+  new: Str,
+  own: Set<Term>,
+  has_moved: Bool,
+) -> Move {
+  var respellings = List<(Text, Text)>()
+  for path in [old, new] {
+    name = spelling.piece_of(edit known, tidied(path, respellings), :name)
+    parent = spelling.piece_of(edit known, name, :parent)
+    stem = spelling.piece_of(edit known, name, :stem)
+    respellings.push((stem + spelling.piece_of(edit known, name, :suffix), name))
+    if parent != "." {
+      respellings.append([("/{parent}", ""), ("{parent}/{name}", name)])
+    }
+  }
+
+  // A folder that's left out mustn't be another photo's.
+  names = names_of(tidied(new, respellings))
+  folders = names[..names.size - 1].flat_map(name => spelling.values_in(name))
+  others = known
+    .within(folders, form => form is not :turn(_, _) | :made(:sealed | :particular, _, _))
+    .difference(own)
+  is_own = not others.any(term => known.form(term) is :turn(_, _) | :made(:particular, _, _))
+  Move {
+    old: names_of(tidied(old, respellings)),
+    new: names,
+    respellings,
+    may_be_bare: @may_be_bare and (is_own or @is_folder),
+    may_be_folder: @may_be_folder,
+    has_moved,
+  }
+}
+
+fn tidied(text: Str, respellings: [(Text, Text)]) -> Text {
+  var plain = wording.without_colors(text).replace("→", " -> ").replace("…", "...")
+  for (pieces, whole) in respellings { plain = plain.replace(pieces, whole) }
+  var kept = List<Str>()
+  for name in plain.split('/') {
+    if name == ".."
+        and kept.size > 1
+        and kept.last() is some(last)
+        and last != ".."
+        and not last.has(' ') {
+      _ = kept.pop()
+    } else if kept.is_empty() or name is not "" | "." {
+      kept.push(name)
+    }
+  }
+
+  kept.join("/")
+}
+
+fn names_of(path: Str) -> List<Text> {
+  var names = path.split('/').map(name => Text(name))
+  if names[0] is not "" | "." { names.insert(0, ".") }
+  names
+}
+
+fn is_in_name(byte: u8) -> Bool {
+  byte.is_letter() or byte.is_digit() or byte is 0 | 1 | '_' | '~' | '+' | 128..=255
+}
+
+// Where the text first has this whole path. With `may_be_longer`, it may have more folders there.
+fn find_path(text: Str, names: [Text], may_be_longer: Bool = false) -> (Int, Int)? {
+  path = names.join("/")
+  var from = 0
+  while not path.is_empty() and text.bytes[from..].find_bytes(path) is some(offset) {
+    (start, end) = (from + offset, from + offset + path.size)
+    from = start + 1
+    before = text.bytes[..start].last_where(byte => byte is not '.' | '-') else ' '
+    after = text.bytes[end..].first_where(byte => byte is not '.' | '-' | '/') else ' '
+    if not is_in_name(before) and not is_in_name(after) and (before != '/' or may_be_longer) {
+      return (start, end)
+    }
+  }
+
+  none
+}
+
+// Whether the text has the end of the path, with at least that many names.
+fn has_ending(text: Str, path: [Text], at_least: Int) -> Bool {
+  for start in 0..=path.size - at_least {
+    if find_path(text, path[start..], may_be_longer: start <= 1) is not none { return true }
+  }
+
+  false
+}
+
+// What comes before the source in a message, and what follows it.
+fn Move.around_source(self, text: Str) -> (Str, Str) {
+  found =
+    List.filled_by(@old.size, start => find_path(text, @old[start..])).filter_map(span => span)
+  (start, end) = found.min_by(span => span.0) else return ("", text)
+  (text[..start], text[end..])
+}
+
+fn Move.is_shown_by(self, edit known: Terms, message: Str) -> Bool {
+  known.logic.spend((1 + message.size / 64) * @new.size)
+  whole = tidied(message, @respellings)
+  (before, after) = @around_source(whole)
+  text = "{before} {after}"
+  if has_ending(text, @new, at_least: if @may_be_bare or @new.size <= 2 { 1 } else { 2 }) {
+    return true
+  }
+
+  if @may_be_folder and has_ending(text, @new + @old.last_items(1), at_least: 2) { return true }
+
+  // A folder may be shown by itself, if the rest is shown too or is the source's own.
+  for end in 1..@new.size {
+    (folder, rest) = (@new[..end], @new[end..])
+    if (@old.ends_with(rest) or find_path(text, rest) is not none)
+        and (has_ending(text, folder, at_least: 1) or (end == 1 and @has_moved)) {
+      return true
+    }
+  }
+
+  false
+}

@@ -1,0 +1,125 @@
+import ./marks { findings_in }
+
+const helpers = """
+  import itertools; photos = sorted(Path('card').iterdir()); lib = Path('lib')
+  def show(old, new): print(old, '->', new)
+  def put(old, new): dry or os.rename(old, new)
+  def move(old, new): show(old, new); put(old, new)
+  def named(n): return lib / ('trip_%d.jpg' % n)
+  def free(new):
+    while new.exists(): new = new.with_name(new.stem + '_1' + new.suffix)
+    return new
+
+  """
+
+type Outcome = clean | left_out | unmatched
+
+fn outcome(source: Str) -> Outcome {
+  found = findings_in(helpers + source)
+  expect not found.real.changes.is_empty() and found.verdict() is :clean | :incomplete
+  if not found.unannounced().is_empty() { return :unmatched }
+  if found.verdict() is :clean { :clean } else { :left_out }
+}
+
+fn other_than(wanted: Outcome, sources: [Str]) -> List<Text> {
+  sources.filter(source => outcome(source) != wanted).map(source => Text(source))
+}
+
+test "a name or a folder that's shown for one photo doesn't announce another's" {
+  (setting, showing, moving) = each(
+    ("new = lib / f.name", "show(f, new)", "put(f, lib / new.name)"),
+    ("new = lib / f.name", "show(f, lib)", "dry or shutil.copy(f, new)"),
+    ("new = lib / f.name", "show(new, f)", "dry or new.hardlink_to(f)"),
+    ("d = lib / f.stem[:4]", "show(f, d)", "dry or shutil.move(f, d)"),
+    ("d = 'raw' if f.is_file() else 'jpg'", "show(f, lib / d)", "put(f, lib / d / f.name)"),
+    ("name = f.name.lower()", "show(f.name, name)", "put(f, f.with_name(name))"),
+    ("d = f.parent", "show(f.name, f.name.lower())", "put(f, d / f.name.lower())"),
+  )
+  each_photo = "for f in q.rglob('*'):"
+  source = "{each_photo} {setting}; {showing}\n{each_photo} AGAIN; {moving}"
+  expect outcome(source.replace("AGAIN", setting)) == :clean
+  expect outcome(source.replace("AGAIN", "pass")) == :unmatched
+}
+
+test "a counter has to stand alike at the message and the move" {
+  (start, number, step) = each(
+    ("n = 1", "n", "n += 1"),
+    ("seen = []", "len(seen)", "seen.append(f)"),
+    ("class C: n = 1", "C.n", "C.n += 1"),
+    ("import collections; by = collections.Counter()", "by[f.suffix]", "by[f.suffix] += 1"),
+  )
+  (showing, moving) = ("show(f, named({number}))", "put(f, named({number}))")
+  source = "{start}\nfor f in photos:\n  {showing}\n"
+  expect outcome("{source}  {moving}; {step}") == :clean
+  expect outcome("{source}  {step}\n{start}\nfor f in photos: {moving}; {step}") == :clean
+  expect outcome(
+    source + each(
+      "  {step}; {moving}",
+      "  {moving}\n  if dry: {step}",
+      "  {moving}\n  if not dry: {step}",
+      "  {step}\nfor f in photos: {moving}; {step}",
+    )
+  ) == :unmatched
+}
+
+test "the photos have to be numbered in the same order" {
+  orders = [
+    "photos",
+    "reversed(photos)",
+    "sorted(photos, key=os.path.getmtime)",
+    "sorted(photos, key=os.path.getsize)",
+  ]
+  (shown, used) = (orders[each(0..4)], orders[each(0..4)])
+  source = """
+    for n, f in enumerate({shown}, 1): show(f, named(n))
+    for n, f in enumerate({used}, start=1): put(f, named(n))
+    """
+  expect outcome(source) == if shown == used { :clean } else { :unmatched }
+}
+
+test "a free name has to be both shown and used" {
+  finding = each("free(new)", "(new.with_stem(new.stem + '_1') if new.exists() else new)")
+  start = "for f in photos:\n  new = lib / f.name; other = {finding}\n  "
+  expect outcome(
+    start + each("move(f, other)", "print(f, '->', lib, 'as', other.name); put(f, other)")
+  ) == :clean
+  expect outcome(
+    start + each(
+      "show(f, other); put(f, new)",
+      "show(f, other); dry or shutil.move(f, lib)",
+      "show(f, new); put(f, other)",
+      "move(f, other if dry else new)",
+      "show(f, other) if new.exists() else show(f, new); put(f, new)",
+    )
+  ) == :unmatched
+}
+
+test "a message that may be skipped matches only if it has the right destination" {
+  source = "new = lib / p.name\nif maybe: show(p, SHOWN)\nput(p, new)"
+  expect outcome(source.replace("SHOWN", "new")) == :left_out
+  expect outcome(source.replace("SHOWN", "free(new)")) == :unmatched
+}
+
+test "names may be kept in a list of their own, if it stays in step" {
+  source = """
+    names = []
+    for f in photos: new = free(lib / f.name); show(f, new); names.append(new)
+    BETWEEN
+    {each("for f, new in zip(photos, names): put(f, new)", "for n, f in enumerate(photos): put(f, names[n])")}
+    """
+  expect outcome(source.replace("BETWEEN", "")) == :clean
+  expect outcome(source.replace("BETWEEN", each("names.sort()", "photos.pop(0)"))) == :unmatched
+}
+
+test "a name that the script doesn't settle is flagged" {
+  expect other_than(:unmatched, [
+    "import random; move(p, named(random.randint(1, 99)))",
+    "import time; show(p, named(time.time())); put(p, named(time.time()))",
+    "show(p, input('To?')); put(p, input('To?'))",
+  ]) == []
+}
+
+test "an answer is the same folder if it's asked for once" {
+  expect outcome("to = input('To') or 'keepers'; show(p.name, to); dry or shutil.move(p, to)")
+    == :clean
+}

@@ -1,0 +1,201 @@
+// Spells messages and paths so that equal texts are the same name when the script runs. A value
+// that isn't known is one piece here, and is spelled like its own last name. Which folders it may
+// have is left to matching.
+part of spelling
+
+pub fn Speller.of_names() -> Speller { Speller { is_for_names: true } }
+
+// Leaves out the spellings that the condition rules out.
+pub fn Speller.spell_given(
+  edit self,
+  edit terms: Terms,
+  value: Term,
+  given: Condition,
+) -> Spellings {
+  @given = given
+  @spell(edit terms, value)
+}
+
+// The values that aren't known in a spelling.
+pub fn values_in(text: Str) -> List<Term> {
+  text.split('\0').filter_map(piece => {
+    (number, some(_)) = piece.cut('\x01') else return none
+    Size.of(try number.to_int())
+  })
+}
+
+fn derived(edit terms: Terms, operation: Str, text: Str) -> Text {
+  name_for(terms.make(:computed, "{operation} of {text}", values_in(text)))
+}
+
+pub table Piece {
+  name
+  stem
+  suffix
+  parent
+  without_suffix
+}
+
+pub fn piece_of(edit terms: Terms, path: Str, piece: Piece) -> Text {
+  whole = path.trim_suffix("/")
+  name = whole.cut_last('/').1 else whole
+  folder = whole.trim_suffix(name)
+  is_named = name is not "" | "." | ".." | "~"
+  match piece {
+    :name => if is_named { name } else { derived(edit terms, "name", path) }
+    :stem | :suffix => derived(edit terms, piece.name, name)
+    :without_suffix => folder + derived(edit terms, "stem", name)
+    :parent if not is_named => "{path}/.."
+    :parent if folder.is_empty() and values_in(name).is_empty() => "."
+    // What's left over from a loop may bring another photo's folders with it.
+    :parent
+      if folder.is_empty()
+        or (values_in(name) is [only]
+          and name == name_for(only)
+          and is_particular(edit terms, only)) => folder + derived(edit terms, "parent", name)
+    :parent => if folder == "/" { folder } else { folder.trim_suffix("/") }
+  }
+}
+
+fn is_particular(edit terms: Terms, value: Term) -> Bool {
+  inner = terms.within([value], form => form is not :turn(_, _) | :made(:sealed, _, _))
+  inner.any(term => terms.form(term) is :made(:particular, _, _))
+}
+
+fn Speller.work_out_name(edit self, edit terms: Terms, value: Term) -> Spellings? {
+  match copy terms.form(value) {
+    :row(parts) => {
+      gap = terms.add(:text(" "))
+      pieces = parts.flat_map(part => {
+        spaced: List<Term> = if terms.form(part) is :spread(_) { [part] } else { [gap, part, gap] }
+        spaced
+      })
+
+      @joined(edit terms, pieces, "")
+    }
+    :made(:computed | :spelled, operation, inputs) =>
+      @operation(edit terms, value, operation, inputs) else @result(edit terms, operation, inputs)
+    :made(_, _, _) => none
+    else => @work_out(edit terms, value)
+  }
+}
+
+// Returns none unless there are other ways to get the same text.
+fn Speller.operation(
+  edit self,
+  edit terms: Terms,
+  value: Term,
+  operation: Str,
+  inputs: [Term],
+) -> Spellings? {
+  match (operation, inputs) {
+    (".name" | "os.path.basename", [path]) => @piece(edit terms, path, :name)
+    (".parent" | "os.path.dirname", [path]) => @piece(edit terms, path, :parent)
+    (".stem", [path]) => @piece(edit terms, path, :stem)
+    (".suffix", [path]) => @piece(edit terms, path, :suffix)
+    ("without suffix", [path]) => @piece(edit terms, path, :without_suffix)
+    ("[]", [list, index]) => match (copy terms.form(list), try terms.number(index)) {
+      (:made(_, "os.path.split", [path]), 0) => @piece(edit terms, path, :parent)
+      (:made(_, "os.path.split", [path]), 1 | -1) | (:made(_, ".parts", [path]), -1) =>
+        @piece(edit terms, path, :name)
+      (:made(_, ".split" | ".rsplit", [path, gap, ..]), -1) if @spell(edit terms, gap).has("/") =>
+        @piece(edit terms, path, :name)
+      (:made(_, "os.path.splitext", [path]), 0) => @piece(edit terms, path, :without_suffix)
+      (:made(_, "os.path.splitext", [path]), 1 | -1) => @piece(edit terms, path, :suffix)
+      else => none
+    }
+    (".with_name", [path, name, ..]) =>
+      @joined(edit terms, [terms.make(:computed, ".parent", [path]), name], "/")
+    (".with_stem", [path, stem, ..]) => {
+      name = terms.make(:spelled, "+", [stem, terms.make(:computed, ".suffix", [path])])
+      @operation(edit terms, value, ".with_name", [path, name])
+    }
+    (".with_suffix", [path, suffix, ..]) =>
+      @joined(edit terms, [terms.make(:computed, "without suffix", [path]), suffix], "")
+    (".relative_to" | "os.path.relpath", [path, base, ..]) => @relative(edit terms, path, base)
+    ("os.path.relpath" | ".path" | "repr" | "builtins.repr", [path]) => @spell(edit terms, path)
+    (".ljust" | ".rjust" | ".center", [text, _, ..])
+      if inputs[2..].all(fill => terms.form(fill) is :text(own) and templates.is_filler(own)) =>
+        @spell(edit terms, text)
+    ("spec" | "builtins.format", [field, ..]) => @formatted(edit terms, field, inputs[1..])
+    ("%", [template, given]) =>
+      @template(edit terms, template, :percent, terms.exact_items(given) else [given])
+    (".format", [template, ..]) => @template(edit terms, template, :braces, inputs[1..])
+    ("instance", _) => @spell(edit terms, terms.row(inputs))
+    (".linesep", _) => just("\n")
+    (".curdir", _) => just(".")
+    (".pardir", _) => just("..")
+    (_, [owner]) if terms.form(owner) is :made(_, module, []) and module.starts_with("colorama.") =>
+      just("")
+    else => @work_out(edit terms, value)
+  }
+}
+
+fn Speller.result(edit self, edit terms: Terms, operation: Str, inputs: [Term]) -> Spellings {
+  var all = Spellings()
+  for text, condition in @joined(edit terms, inputs, "\x02") {
+    @include(edit all, edit terms, derived(edit terms, operation, text), condition)
+  }
+
+  all
+}
+
+fn Speller.piece(edit self, edit terms: Terms, path: Term, piece: Piece) -> Spellings {
+  var all = Spellings()
+  for text, condition in @spell(edit terms, path) {
+    @include(edit all, edit terms, piece_of(edit terms, text, piece), condition)
+  }
+
+  all
+}
+
+// If it isn't known where the base is, no folders are left out.
+fn Speller.relative(edit self, edit terms: Terms, path: Term, base: Term) -> Spellings? {
+  var all = Spellings()
+  for whole, is_whole in @spell(edit terms, path) {
+    for start, is_start in @spell(edit terms, base) {
+      condition = terms.logic.both(is_whole, is_start)
+      rest = whole.strip_prefix("{start.trim_suffix("/")}/")
+      if rest is none and condition != no and is_particular(edit terms, base) { return none }
+      @include(edit all, edit terms, (rest else whole).trim_prefix("/"), condition)
+    }
+  }
+
+  all
+}
+
+// As in matching, a piece of the spec that isn't known is taken for a width.
+fn Speller.formatted(edit self, edit terms: Terms, field: Term, pieces: [Term]) -> Spellings {
+  spec = pieces
+    .map(piece => if terms.form(piece) is :text(text) { Text(text) } else { Text("9") })
+    .join("")
+  style = templates.restyling(spec) else return @spell(edit terms, field)
+  inputs =
+    [field, terms.add(:text(style))] + pieces.filter(piece => terms.form(piece) is not :text(_))
+  @result(edit terms, if style.has('%') { ".strftime" } else { "format" }, inputs)
+}
+
+fn Speller.template(
+  edit self,
+  edit terms: Terms,
+  template: Term,
+  style: Style,
+  given: [Term],
+) -> Spellings? {
+  var all = Spellings()
+  arguments = given.count(each => terms.form(each) is not :named(_))
+  for text, is_text in @spell(edit terms, template) {
+    // The other fields may be in a piece that isn't known.
+    fields =
+      templates.split([:literal(text)], style).count(part => part is :position(_) | :keyword(_))
+    if fields < arguments and not values_in(text).is_empty() { return none }
+    written = terms.add(:text(text))
+    found =
+      @filled(edit terms, written, style, given) else @joined(edit terms, [written] + given, " ")
+    for filled, condition in found {
+      @include(edit all, edit terms, filled, terms.logic.both(is_text, condition))
+    }
+  }
+
+  all
+}
