@@ -239,6 +239,12 @@ fn Move.is_shown_by(self, edit known: Terms, message: Str) -> Bool {
   whole = tidied(message, @respellings)
   (before, after) = @around_source(whole)
   text = "{before} {after}"
+  if after.replace("->", " to ").words().filter(word => word.bytes.any(is_in_name))
+        is ["to" | "into" | "as", next, ..]
+      and @is_altered_in(edit known, next) {
+    return false
+  }
+
   if has_ending(text, @new, at_least: if @may_be_bare or @new.size <= 2 { 1 } else { 2 }) {
     return true
   }
@@ -248,11 +254,25 @@ fn Move.is_shown_by(self, edit known: Terms, message: Str) -> Bool {
   // A folder may be shown by itself, if the rest is shown too or is the source's own.
   for end in 1..@new.size {
     (folder, rest) = (@new[..end], @new[end..])
-    if (@old.ends_with(rest) or find_path(text, rest) is not none)
+    is_kept =
+      @old.ends_with(rest) and not after.words().any(word => @is_altered_in(edit known, word))
+    if (is_kept or find_path(text, rest) is not none)
         and (has_ending(text, folder, at_least: 1) or (end == 1 and @has_moved)) {
       return true
     }
   }
 
   false
+}
+
+// Whether the word ends with a name that's made from the new one, as a_1.jpg is from a.jpg. A
+// sidecar such as a.jpg.xmp doesn't count.
+fn Move.is_altered_in(self, edit known: Terms, word: Str) -> Bool {
+  (name, other) = (@new[@new.size - 1], word.cut_last('/').1 else word)
+  if find_path(other, [copy name]) is not none or other.contains("{name}.") { return false }
+  pieces = [spelling.Piece.stem, :suffix].map(piece => spelling.piece_of(edit known, name, piece))
+  is_own = (@old + @new).any(own => find_path(other, [copy own]) is not none)
+  not is_own and spelling.with_names_tried(edit known, other).any(tried => {
+    tried.contains(name) or pieces.all(piece => tried.contains(piece))
+  })
 }

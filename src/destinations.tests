@@ -123,3 +123,28 @@ test "an answer is the same folder if it's asked for once" {
   expect outcome("to = input('To') or 'keepers'; show(p.name, to); dry or shutil.move(p, to)")
     == :clean
 }
+
+test "showing the folder or the taken name doesn't make up for a free name that isn't used" {
+  source = """
+    for f in photos:
+      new = lib / f.name
+      other = {each("free(new)", "new.with_stem(new.stem + '_1') if new.exists() else new")}
+      print({each("f, '->', lib, 'as', other.name", "f, '->', other.name, 'in', lib", "new, 'exists, so', f, '->', other")})
+      put(f, USED)
+    """
+  expect outcome(source.replace("USED", "other")) == :clean
+  expect outcome(source.replace("USED", "new")) == :unmatched
+}
+
+test "a message may show more beside the destination" {
+  more = each(
+    "n, 'of', len(photos)",
+    "'with', f.name + '.xmp'",
+    "'with', f.with_suffix('.xmp')",
+    "f.stat().st_size",
+  )
+  shown = each("lib", "lib / f.name")
+  expect outcome(
+    "for n, f in enumerate(photos): print(f, '->', {shown}, {more}); put(f, lib / f.name)"
+  ) == :clean
+}

@@ -57,6 +57,23 @@ pub fn piece_of(edit terms: Terms, path: Str, piece: Piece) -> Text {
   }
 }
 
+// The name, and those that a loop may have tried on its way to it.
+pub fn with_names_tried(edit terms: Terms, name: Str) -> List<Text> {
+  var tried = Set.of([Text(name)]), speller = Speller.of_names(), next = 0
+  while next < tried.size {
+    for value in values_in(tried.key_at(next)) {
+      :made(:particular, "last", [_, _, first, last]) = copy terms.form(value) else continue
+      for path in [first, last].flat_map(each => speller.spell(edit terms, each).keys()) {
+        tried.add(piece_of(edit terms, path, :name))
+      }
+    }
+
+    next += 1
+  }
+
+  tried.into_list()
+}
+
 fn is_particular(edit terms: Terms, value: Term) -> Bool {
   inner = terms.within([value], form => form is not :turn(_, _) | :made(:sealed, _, _))
   inner.any(term => terms.form(term) is :made(:particular, _, _))
