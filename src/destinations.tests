@@ -148,3 +148,56 @@ test "a message may show more beside the destination" {
     "for n, f in enumerate(photos): print(f, '->', {shown}, {more}); put(f, lib / f.name)"
   ) == :clean
 }
+
+test "each number that's taken from an endless generator is another" {
+  start = each(
+    "count = itertools.count()",
+    "def numbers(n):\n  while True: n += 1; yield n\ncount = numbers(0)",
+  )
+  source = "{start}\nfor f in photos: new = named(next(count)); show(f, new); put(f, USED)"
+  expect outcome(source.replace("USED", "new")) == :clean
+  expect outcome(source.replace("USED", "named(next(count))")) == :unmatched
+}
+
+test "a destination may be kept on each photo's own object" {
+  source = """
+    class Job:
+      def __init__(self, old): self.old = old
+    jobs = [Job(f) for f in photos]
+    for job in jobs: job.new = free(lib / job.old.name); show(job.old, job.new)
+    for first in jobs:
+      if first.old.exists(): break
+    else: sys.exit()
+    for own in jobs: put(own.old, OWNER.new)
+    """
+  expect outcome(source.replace("OWNER", "own")) == :clean
+  expect outcome(source.replace("OWNER", each("job", "first"))) == :unmatched
+}
+
+test "a destination may be kept in a dict, under a key that's the photo's alone" {
+  source = """
+    plan = \{}
+    for f in LIST: new = free(lib / f.name); show(f, new); plan[KEY] = new
+    for f in LIST: put(f, plan[KEY])
+    """
+  (list, key, wanted) = each(
+    ("photos", "f", Outcome.clean),
+    ("photos", "f.name", Outcome.clean),
+    ("photos", "f.stem", Outcome.unmatched),
+    ("q.rglob('*')", "str(f)", Outcome.clean),
+    ("q.rglob('*')", "f.name", Outcome.unmatched),
+  )
+  expect outcome(source.replace("LIST", list).replace("KEY", key)) == wanted
+}
+
+test "a second loop may work a name out again inside a try, or with a lambda" {
+  source = """
+    import re
+    def target(f): return {each("free(lib / f.name)", "lib / re.sub('a', lambda m: m[0].upper(), f.name)")}
+    for f in photos: show(f, target(f))
+    for f in photos:
+      try: put(f, target(f))
+      except OSError: pass
+    """
+  expect outcome(source) == :clean
+}

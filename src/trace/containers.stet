@@ -28,12 +28,26 @@ fn Tracer.gathered(edit self, source: Term, drawn: Draw, item: Term) -> Term {
 fn Tracer.entries(edit self, pairs: Term) -> Term {
   drawn = @terms.draw(pairs, [])
   key = @position_in(drawn.item, 0)
-  are_distinct = drawn.turns.all(turn => turn == key)
+  are_distinct = drawn.turns.all(turn => @tells_apart(key, turn))
     or (@terms.exact_items(pairs)?.size == @terms.arms(key).size
       and @terms.arms(key).all(arm => @terms.is_constant(arm.value)))
   if are_distinct { return pairs }
   keys = @snapshot(@gathered(pairs, drawn, key))
   @terms.add(:subset(pairs, keys, false))
+}
+
+// Whether each turn surely has another key. Names are only sure to differ within one folder.
+fn Tracer.tells_apart(self, key: Term, turn: Term) -> Bool {
+  if key == turn { return true }
+  (:made(_, operation, [file]), :turn(listing, _)) =
+    (@terms.form(key), @terms.form(turn)) else return false
+  is_one_folder = match @terms.form(listing) {
+    :made(_, ".glob", [_, pattern]) =>
+      @terms.form(pattern) is :text(text) and not text.has('/') and not text.contains("**")
+    form => form is :made(_, ".iterdir" | "os.scandir", _)
+  }
+
+  file == turn and (operation == "builtins.str" or (operation == ".name" and is_one_folder))
 }
 
 fn Tracer.view(edit self, mapping: Term, method: Method) -> Term {

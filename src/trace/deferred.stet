@@ -39,6 +39,9 @@ fn Tracer.end_deferring(
 ) {
   jumps = replace(edit @jumps, take deferral.outer_jumps)
   for _, way in jumps { @include(way) }
+
+  // The script goes on, even if the generator never ends.
+  @way.condition = deferral.entry.condition
   reads = replace(edit @reads, take deferral.outer_reads)
     .filter(slot => not @is_newer(slot, deferral.first_place))
   outputs = @way.slots.filter_map((slot, value) => {

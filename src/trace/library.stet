@@ -72,7 +72,9 @@ fn Tracer.perform(edit self, behavior: Behavior, name: Str, call: Call) -> Term 
         more.push(folder)
       }
 
-      value = @result_of(name, Call { ..call, positional: call.positional + more })
+      // A function counts by its results, wherever it was defined.
+      given = call.positional.filter(each => more.is_empty() or not @is_function(each))
+      value = @result_of(name, Call { ..call, positional: given + more })
       if behavior is :locates(:change_folder) {
         @write(settings, "working folder", @terms.make(:sealed, name, [value]))
       }

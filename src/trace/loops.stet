@@ -190,21 +190,32 @@ fn Tracer.unless_stopped(
 }
 
 // How a loop's turns end, over all the ways through one.
-data Ending { way: Way, stops: Condition, is_run: Condition }
+data Ending {
+  way: Way,
+  stops: Condition,
+  is_last: Condition,  // what tells the last turn from those before it
+  is_run: Condition,
+}
 
 fn Tracer.leave_loop(edit self, turn: Turn) -> Way {
   exits = replace(edit @jumps, turn.outer_jumps)
-  var escapes = no, breaks = no
+  var escapes = no, breaks = no, errors = no
   for target, way in exits {
     edit total = if target is :breaks | :ends { breaks } else { escapes }
     total = @terms.logic.either(total, way.condition)
+    if target is :handler(_) { errors = @terms.logic.either(errors, way.condition) }
     @include(way)
   }
 
+  // A loop that doesn't fail leaves the same values, whether or not there's a `try` around it.
   stops = @terms.logic.either(escapes, breaks)
   ending = Ending {
     way: @leave(),
     stops,
+    is_last: @terms.logic.tell_apart(
+      @terms.logic.but_not(stops, errors),
+      @terms.logic.negated(stops),
+    ),
     is_run: @unless_stopped(turn, turn.drawn.condition, stops),
   }
 
@@ -225,10 +236,11 @@ fn Tracer.leave_loop(edit self, turn: Turn) -> Way {
   }
 
   var left = @terms.logic.but_not(turn.entry.condition, stayed)
+  failing = Ending { ..ending, is_last: stops }
   targets = exits.keys().filter(target => target is not :breaks | :ends)
   for index, target in targets {
     is_first = @on_some_turn(turn, @unless_stopped(turn, exits[target].condition, stops))
-    @come_out(turn, ending, exits[target], left)
+    @come_out(turn, if target is :handler(_) { failing } else { ending }, exits[target], left)
     left = @split(if index + 1 == targets.size { yes } else { is_first }).condition
     @jump(target)
   }
@@ -269,19 +281,30 @@ fn Tracer.come_out(edit self, turn: Turn, ending: Ending, last: Way, condition: 
   if last != turn.start { @use_up(turn.iterable, no, @as_bool(ending.stops)) }
 }
 
+fn Tracer.is_gone_through(self, turn: Turn, object: Object) -> Bool {
+  @objects.get(object)?.turns.any(own => turn.drawn.turns.has(own)) == true
+}
+
 fn Tracer.left_by(edit self, turn: Turn, ending: Ending, id: SlotId, last: Term) -> Term {
   slot = copy @memory.slots.key_at(id)
   first = turn.entry.slots.get(id) else @unset()
   (start, any) = (turn.start.slots.get(id) else first, ending.way.slots[id])
 
   // If the loop goes through objects, the last turn says nothing about the others' attributes.
-  is_one_of_many = @objects.get(slot.owner)?.turns.any(own => turn.drawn.turns.has(own)) == true
+  is_one_of_many = @is_gone_through(turn, slot.owner)
+  if is_one_of_many
+      and slot.name != contents_slot
+      and @objects[slot.owner].turns == turn.drawn.turns {
+    return @terms.choose(ending.is_run, any, first)
+  }
+
   is_older = @object_of(last) is some(object)
     and @places.position(object) is some(at)
     and at < turn.first_place
+    and not @is_gone_through(turn, object)
   if not is_one_of_many and (@terms.is_constant(last) or is_older) { return last }
 
-  inputs = [turn.source, @as_bool(ending.stops), @snapshot(first), @snapshot(last)]
+  inputs = [turn.source, @as_bool(ending.is_last), @snapshot(first), @snapshot(last)]
   left = @terms.make(:particular, "last", inputs)
   if not is_one_of_many
       and (slot.name == contents_slot or turn.symbols.has(id))
