@@ -103,7 +103,8 @@ fn Judge.is_shown(edit self, change: Event, demand: Demand, matches: [Match]) ->
     or @for_whole_lists(change).any(wider => @are_enough(wider, @showings(wider, demand, matches)))
 }
 
-// Whether there are messages about the source, and none of them could show its destination.
+// Whether there are messages about the source, or on a new folder's own turn, and none of them
+// could show the destination.
 fn Judge.is_shown_only_elsewhere(
   edit self,
   change: Event,
@@ -114,7 +115,12 @@ fn Judge.is_shown_only_elsewhere(
   source = Event { ..change, values: copy change.values.first_items(1) }
   messages = matches
     .flat_map(found => copy @preview.get(:message(found.message)) else [])
-    .filter(message => @is_about(message, source, action) != no)
+    .filter(message => if action is :make_folder {
+      change.turns.all(turn => message.turns.has(turn))
+    } else {
+      @is_about(message, source, action) != no
+    })
+
   not messages.is_empty()
     and messages.all(
       message => destination.when_shown(edit @namer, edit @terms, message, change) == no

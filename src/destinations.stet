@@ -16,8 +16,9 @@ pub type Destination {
   is_folder: Bool,
 }
 
+// A new folder, and a file that's written, are destinations that have no source.
 pub fn Destination.of(change: Change) -> Destination? {
-  if change.files.size != 2 { return none }
+  if change.files.is_empty() or change.action is :delete | :restamp { return none }
   Destination {
     may_be_bare: change.affected().may_leave_out_folder(),
     may_be_folder: catalog.takes_folder(change.call.trim_suffix("()")),
@@ -66,7 +67,8 @@ fn Destination.read(
   message: Event,
   change: Event,
 ) -> (List<Move>, List<Reading>) {
-  [source, destination] = change.values else panic("a move has two files")
+  destination = change.values.last() else panic("it has a destination")
+  source = if change.values is [first, _] { first } else { known.add(:text("")) }
   passages = passages_in(edit known, message.text else panic("it's a message"), change.turns)
   own = known.within([source], _ => true)
   var moves = List<Move>(), readings = List<Reading>()
@@ -165,7 +167,7 @@ fn Destination.move(
     old: names_of(tidied(old, respellings)),
     new: names,
     respellings,
-    may_be_bare: @may_be_bare and (is_own or @is_folder),
+    may_be_bare: @may_be_bare and (is_own or @is_folder or old.is_empty()),
     may_be_folder: @may_be_folder,
     has_moved,
   }

@@ -201,3 +201,16 @@ test "a second loop may work a name out again inside a try, or with a lambda" {
     """
   expect outcome(source) == :clean
 }
+
+test "a new folder, or a file that's written, needs its very name shown too" {
+  making = "dry or named(n).{each("mkdir()", "write_bytes(f.read_bytes())")}"
+  source = "n = 1\nfor f in photos:\n  print('create', named(n))\n"
+  expect outcome("{source}  {making}; n += 1") == :clean
+  expect outcome("{source}  n += 1; {making}") == :unmatched
+}
+
+test "a folder whose own message has another count may still be covered by a move's" {
+  source = "n = 1\nfor f in photos: print('create', named(n)); n += 1; dry or named(n).mkdir()"
+  expect outcome("{source}; move(f, named(n) / f.name)") == :clean
+  expect outcome(source.replace("n += 1", "n += not dry")) == :unmatched
+}

@@ -64,13 +64,18 @@ fn Judge.cover_folders(edit self, edit found: Findings, matches: [List<Match>], 
     })
 
     folder.covers = held_by(paths, arrivals)
+    was_astray = replace(edit folder.is_astray, false)
     if arrivals.is_empty() or not findings.is_announced(folder, found.preview.messages) { continue }
     own = findings.fitting_messages(:make_folder, files, found.preview.messages)
     moves = Set.of(arrivals.map(arrival => arrival.move))
       .map(at => Move { position: at, change: found.real.changes[at], matches: matches[at] })
     folder.skipped = none
     @renew_effort()
-    if not (@is_always_covered(index, paths, own, moves, by_message) catch _ { false }) {
+    if not (@is_always_covered(index, Demand.of(folder), paths, own, moves, by_message) catch _ {
+      false
+    }) {
+      if was_astray { continue }
+
       // A message that may show another folder instead matches only if the trace has settled it.
       arrivals.retain(arrival => not arrival.is_choice or arrival.is_in(paths))
       folder.covers = held_by(paths, arrivals)
@@ -89,6 +94,7 @@ data Move { position: Int, change: read Change, matches: [Match] }
 fn Judge.is_always_covered(
   edit self,
   folder: Int,
+  demand: Demand,
   paths: [FilePath],
   own: [Match],
   moves: [Move],
@@ -103,7 +109,7 @@ fn Judge.is_always_covered(
       if by_moves.condition == yes { break }
     }
 
-    @are_enough(making, @showings(making, Demand { action: :make_folder }, own) + [by_moves])
+    @are_enough(making, @showings(making, demand, own) + [by_moves])
   })
 }
 
