@@ -14,13 +14,16 @@ pub type Destination {
   may_be_bare: Bool,    // whether its last name may be enough, as for a rename in one folder
   may_be_folder: Bool,  // in which the file keeps its name
   is_folder: Bool,
+  is_renamed: Bool,
 }
 
 // A new folder, and a file that's written, are destinations that have no source.
 pub fn Destination.of(change: Change) -> Destination? {
   if change.files.is_empty() or change.action is :delete | :restamp { return none }
+  files = change.affected()
   Destination {
-    may_be_bare: change.affected().may_leave_out_folder(),
+    is_renamed: files.has_new_name(),
+    may_be_bare: files.may_leave_out_folder(),
     may_be_folder: catalog.takes_folder(change.call.trim_suffix("()")),
     is_folder: change.is_into_folder,
   }
@@ -156,13 +159,18 @@ fn Destination.move(
     }
   }
 
+  // An edit to the source's whole path may change just its folders.
+  if not @is_renamed
+      and not new.has('/')
+      and not old.ends_with(new)
+      and is_settled_by(edit known, new, own) {
+    folder = spelling.piece_of(edit known, new, :parent)
+    respellings.push((new, "{folder}/{spelling.piece_of(edit known, old, :name)}"))
+  }
+
   // A folder that's left out mustn't be another photo's.
   names = names_of(tidied(new, respellings))
-  folders = names[..names.size - 1].flat_map(name => spelling.values_in(name))
-  others = known
-    .within(folders, form => form is not :turn(_, _) | :made(:sealed | :particular, _, _))
-    .difference(own)
-  is_own = not others.any(term => known.form(term) is :turn(_, _) | :made(:particular, _, _))
+  is_own = is_settled_by(edit known, names[..names.size - 1].join("/"), own)
   Move {
     old: names_of(tidied(old, respellings)),
     new: names,
@@ -171,6 +179,15 @@ fn Destination.move(
     may_be_folder: @may_be_folder,
     has_moved,
   }
+}
+
+// Whether the path depends on no other turn, count or leftover than these.
+fn is_settled_by(edit known: Terms, path: Str, own: Set<Term>) -> Bool {
+  inner = known.within(
+    spelling.values_in(path),
+    form => form is not :turn(_, _) | :made(:sealed | :particular, _, _),
+  )
+  inner.all(term => own.has(term) or known.form(term) is not :turn(_, _) | :made(:particular, _, _))
 }
 
 fn tidied(text: Str, respellings: [(Text, Text)]) -> Text {

@@ -214,3 +214,20 @@ test "a folder whose own message has another count may still be covered by a mov
   expect outcome("{source}; move(f, named(n) / f.name)") == :clean
   expect outcome(source.replace("n += 1", "n += not dry")) == :unmatched
 }
+
+test "the message and the move may each spell the destination in any way" {
+  spellings = [
+    "f.parent / 'raw' / ('%03d_%s' % (n, f.name))",
+    `f'card/raw/{n:03d}_{f.name}'`,
+    `os.path.join(os.path.dirname(f), 'raw', '{:03}_{.name}'.format(n, f))`,
+    "Path('./card', 'raw', 'x').resolve().with_name(format(n, '03d') + '_' + os.path.basename(f))",
+  ]
+  start = "for n, f in enumerate({each("photos", "Path('card').glob('*.jpg')")}):"
+  expect outcome("{start} show(f, {spellings[each(0..4)]}); put(f, {spellings[each(0..4)]})")
+    == :clean
+}
+
+test "a folder that's edited into the source's path may be shown by itself" {
+  moving = "new = str(f).replace('card', 'lib'); show(f, os.path.dirname(new)); put(f, new)"
+  expect outcome("for f in photos: {moving}") == :clean
+}

@@ -79,6 +79,8 @@ pub fn Files.may_leave_out_folder(self) -> Bool {
   @each.last_items(1).flatten().any(path => not @relocated.has(path))
 }
 
+pub fn Files.has_new_name(self) -> Bool { @each.size != 2 or not @renamed.is_empty() }
+
 // An empty text names no file.
 fn absolute_paths(file: PathSet, folders: [FilePath]) -> List<FilePath> {
   paths = file.all.filter(path => path.parts != [Part.empty])

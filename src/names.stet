@@ -93,8 +93,28 @@ fn Speller.work_out_name(edit self, edit terms: Terms, value: Term) -> Spellings
     :made(:computed | :spelled, operation, inputs) =>
       @operation(edit terms, value, operation, inputs) else @result(edit terms, operation, inputs)
     :made(_, _, _) => none
+    :turn(listing, _) => @listed(edit terms, value, listing)
     else => @work_out(edit terms, value)
   }
+}
+
+// Returns none unless the file is from a listing of just one folder.
+fn Speller.listed(edit self, edit terms: Terms, file: Term, listing: Term) -> Spellings? {
+  pattern: List<Term> = match copy terms.form(listing) {
+    :made(_, ".iterdir" | "os.scandir", [folder, ..]) => [folder, terms.add(:text("*"))]
+    :made(_, ".glob", [folder, names, ..]) => [folder, names]
+    :made(_, "glob.glob" | "glob.iglob", [paths, ..]) => [paths]
+    else => return none
+  }
+
+  var all = Spellings()
+  for text, condition in @joined(edit terms, pattern, "/") {
+    folder = text.trim_suffix(text.cut_last('/').1 else text)
+    if text.contains("**") or folder.bytes.any(byte => byte is '*' | '?' | '[') { return none }
+    @include(edit all, edit terms, folder + name_for(file), condition)
+  }
+
+  all
 }
 
 // Returns none unless there are other ways to get the same text.
