@@ -231,3 +231,14 @@ test "a folder that's edited into the source's path may be shown by itself" {
   moving = "new = str(f).replace('card', 'lib'); show(f, os.path.dirname(new)); put(f, new)"
   expect outcome("for f in photos: {moving}") == :clean
 }
+
+test "a set numbers its photos anew in each run, unless it's sorted" {
+  set = each("set(photos)", "list(\{f for f in photos})")
+  source = each(
+    "for n, f in enumerate(LIST): move(f, named(n))",
+    "n = 0\nfor f in LIST: n += 1; move(f, named(n))",
+  )
+  expect outcome(source.replace("LIST", set)) == :unmatched
+  expect outcome(source.replace("LIST", "sorted({set})")) == :clean
+  expect outcome("for f in {set}: move(f, free(lib / f.name))") == :clean
+}

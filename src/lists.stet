@@ -146,6 +146,26 @@ fn Terms.outline(edit self, list: Term) -> Term {
   }
 }
 
+// Whether its order comes from set(), frozenset() or a set comprehension.
+pub fn Terms.has_set_order(edit self, list: Term) -> Bool {
+  max_depth 500
+
+  @logic.spend(1)
+  match copy @form(list) {
+    :subset(inner, key, _) => {
+      if @form(key) is :made(_, "subset", [_, how]) and @form(how) is :made(_, operation, _) {
+        if operation is "builtins.sorted" | ".sort" { return false }
+        if operation is "builtins.set" | "builtins.frozenset" { return true }
+      }
+
+      @has_set_order(inner)
+    }
+    :gathered(all) => @has_set_order(all.source)
+    form =>
+      form is :row(_) | :spread(_) | :choice(_) and form.inner().any(inner => @has_set_order(inner))
+  }
+}
+
 // Whether a listing has this turn at all.
 pub fn Terms.comes(edit self, turn: Term) -> Condition { @ask("comes", [turn]) }
 

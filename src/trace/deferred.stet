@@ -150,7 +150,10 @@ fn Tracer.call_generator(edit self, id: ObjectId, parameters: [Term], site: Expr
   list = @create(site, :sequence, @terms.row([]))
   @yielded[id] = list
   _ = @run_frame(id, parameters)
-  if built == "set" { @change(list, contents_slot, :keep(@unset(), true)) }
+  if built == "set" {
+    @change(list, contents_slot, :keep(@terms.make(:computed, "builtins.set"), true))
+  }
+
   if deferral is some(begun) { @end_deferring(begun, list) }
   list
 }
