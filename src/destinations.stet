@@ -162,12 +162,13 @@ fn Destination.move(
   var respellings = List<(Text, Text)>()
   for path in [old, new] {
     name = spelling.piece_of(edit known, tidied(path, respellings), :name)
+    if respellings.any(((_, whole)) => whole == name) { continue }
     parent = spelling.piece_of(edit known, name, :parent)
     stem = spelling.piece_of(edit known, name, :stem)
     respellings.push((stem + spelling.piece_of(edit known, name, :suffix), name))
-    if parent != "." {
-      respellings.append([("/{parent}", ""), ("{parent}/{name}", name)])
-    }
+    if parent == "." { continue }
+    folder_name = spelling.piece_of(edit known, parent, :name)
+    respellings.append([("/{parent}", ""), ("{parent}/{name}", name), (folder_name, parent)])
   }
 
   // An edit to the source's whole path may change just its folders.
@@ -300,9 +301,11 @@ fn Move.is_shown_by(self, edit known: Terms, message: Str) -> Bool {
 fn Move.is_altered_in(self, edit known: Terms, word: Str) -> Bool {
   (name, other) = (@new[@new.size - 1], word.cut_last('/').1 else word)
   if find_path(other, [copy name]) is not none or other.contains("{name}.") { return false }
-  pieces = [spelling.Piece.stem, :suffix].map(piece => spelling.piece_of(edit known, name, piece))
+  stem = spelling.piece_of(edit known, name, :stem)
+  suffix = spelling.piece_of(edit known, name, :suffix)
   is_own = (@old + @new).any(own => find_path(other, [copy own]) is not none)
   not is_own and spelling.with_names_tried(edit known, other).any(tried => {
-    tried.contains(name) or pieces.all(piece => tried.contains(piece))
+    has_suffix = tried.contains(suffix) or (tried.has('.') and not tried.contains("{stem}."))
+    tried.contains(name) or (tried.contains(stem) and has_suffix)
   })
 }

@@ -128,7 +128,7 @@ test "showing the folder or the taken name doesn't make up for a free name that 
   source = """
     for f in photos:
       new = lib / f.name
-      other = {each("free(new)", "new.with_stem(new.stem + '_1') if new.exists() else new")}
+      other = {each("free(new)", "new.with_stem(new.stem + '_1') if new.exists() else new", "lib / (f.stem + '_1.jpg') if new.exists() else new")}
       print({each("f, '->', lib, 'as', other.name", "f, '->', other.name, 'in', lib", "new, 'exists, so', f, '->', other")})
       put(f, USED)
     """
@@ -241,4 +241,27 @@ test "a set numbers its photos anew in each run, unless it's sorted" {
   expect outcome(source.replace("LIST", set)) == :unmatched
   expect outcome(source.replace("LIST", "sorted({set})")) == :clean
   expect outcome("for f in {set}: move(f, free(lib / f.name))") == :clean
+}
+
+test "a plan that's shown may be carried out in any order" {
+  (item, moving) = each(
+    ("(f, new)", "while plan: a, b = plan.pop(); put(a, b)"),
+    ("(f, new)", "for n in range(len(plan)): put(*plan[n])"),
+    ("Job(f, new)", "while plan: it = plan.pop(); put(it.a, it.b)"),
+    ("dict(a=f, b=new)", "while plan: it = plan.pop(); put(it['a'], it['b'])"),
+  )
+  start = "class Job:\n  def __init__(self, a, b): self.a = a; self.b = b\n"
+    + "plan = []; names = []\nfor f in photos: new = lib / f.name; plan.append({item})"
+  expect outcome("{start}; names.append(new); show(f, names[-1])\n{moving}") == :clean
+  expect outcome("{start}; show(f, free(new))\n{moving}") == :unmatched
+}
+
+test "a folder may be named after the source's" {
+  new = each(
+    "lib / f.parent.name / f.name",
+    "f.with_name('a.jpg')",
+    "lib / (f.parent.name + f.name)",
+  )
+  showing = "show(f, new.parent.name + '/' + new.name)"
+  expect outcome("for f in q.glob('*/*'): new = {new}; {showing}; put(f, new)") == :clean
 }

@@ -41,18 +41,21 @@ pub fn piece_of(edit terms: Terms, path: Str, piece: Piece) -> Text {
   name = whole.cut_last('/').1 else whole
   folder = whole.trim_suffix(name)
   is_named = name is not "" | "." | ".." | "~"
+  lone = copy values_in(name).first_where(value => name == name_for(value))
   match piece {
-    :name => if is_named { name } else { derived(edit terms, "name", path) }
+    :name if not is_named => derived(edit terms, "name", path)
+    :name
+      if lone is some(value)
+        and terms.form(value) is :made(_, how, _)
+        and how.starts_with("parent of") => derived(edit terms, "name", name)
+    :name => name
     :stem | :suffix => derived(edit terms, piece.name, name)
     :without_suffix => folder + derived(edit terms, "stem", name)
     :parent if not is_named => "{path}/.."
     :parent if folder.is_empty() and values_in(name).is_empty() => "."
     // What's left over from a loop may bring another photo's folders with it.
-    :parent
-      if folder.is_empty()
-        or (values_in(name) is [only]
-          and name == name_for(only)
-          and is_particular(edit terms, only)) => folder + derived(edit terms, "parent", name)
+    :parent if folder.is_empty() or (lone is some(value) and is_particular(edit terms, value)) =>
+      folder + derived(edit terms, "parent", name)
     :parent => if folder == "/" { folder } else { folder.trim_suffix("/") }
   }
 }
@@ -125,6 +128,7 @@ fn Speller.operation(
   operation: Str,
   inputs: [Term],
 ) -> Spellings? {
+  if known_item(edit terms, operation, inputs) is some(item) { return @spell(edit terms, item) }
   match (operation, inputs) {
     (".name" | "os.path.basename", [path]) => @piece(edit terms, path, :name)
     (".parent" | "os.path.dirname", [path]) => @piece(edit terms, path, :parent)
@@ -166,6 +170,38 @@ fn Speller.operation(
       just("")
     else => @work_out(edit terms, value)
   }
+}
+
+// What's popped from a plan is compared as each of the plan's items, which may be a tuple, a
+// dict or an object.
+fn known_item(edit terms: Terms, operation: Str, inputs: [Term]) -> Term? {
+  key = match (operation.words().list(), inputs) {
+    (["as", "of"], [value, _]) if copy terms.form(value) is :made(_, own, parts) =>
+      return known_item(edit terms, own, parts)
+    (["[]"], [_, given]) => given
+    (["argument", position, ..], [_]) => terms.add(:whole(try position.to_int()))
+    ([name], [_]) if name.starts_with(".") => terms.add(:named(name))
+    else => return none
+  }
+
+  var arms =
+    terms.arms(if terms.form(inputs[0]) is :made(_, "as of", [own, _]) { own } else { inputs[0] })
+  for edit arm in arms {
+    if terms.form(arm.value) is :made(_, "instance", fields) {
+      arm.value = fields[(try fields.find(key)) - fields.size / 2]  // Their names come after them.
+      continue
+    }
+
+    items = try terms.exact_items(arm.value)
+    if terms.number(key) is some(index) {
+      arm.value = try items.get(index)
+    } else {
+      pairs = items.filter_map(item => terms.exact_items(item))
+      arm.value = try (try pairs.last_where(pair => pair.first() == key)).get(1)
+    }
+  }
+
+  terms.one_of(arms)
 }
 
 fn Speller.result(edit self, edit terms: Terms, operation: Str, inputs: [Term]) -> Spellings {

@@ -200,9 +200,7 @@ fn Speller.filled(
       :keyword(name) => try given.get((try given.find(terms.add(:named(name)))) - keywords)
       :spec(format) => terms.make(:spelled, "spec", [try pieces.pop(), terms.add(:text(format))])
       :converted(how) if how is :str or @is_for_names => continue
-      :attribute(name)
-        if @is_for_names and terms.form(try pieces.last()) is not :made(_, "instance", _) =>
-          terms.make(:computed, ".{name}", [try pieces.pop()])
+      :attribute(name) if @is_for_names => terms.make(:computed, ".{name}", [try pieces.pop()])
       else => return none
     }
 

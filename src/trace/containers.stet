@@ -75,6 +75,10 @@ fn Tracer.look_up(edit self, source: Term, key: Term) -> Term {
       var found: Term? = none
       if @shape_of(outer.value) == :mapping {
         found = @value_for(inner.value, key)
+      } else if @terms.number(key) == -1
+          and @terms.form(inner.value) is :row(parts)
+          and parts.last() is some(last) {
+        if @terms.form(last) is not :spread(_) { found = last }
       } else if @terms.number(key) is some(index)
           and @terms.exact_items(inner.value) is some(items) {
         found = copy items.get(index)
@@ -121,6 +125,7 @@ fn Tracer.slice(edit self, source: Term, bounds: [Term], site: ExpressionId) -> 
   is_whole = (bounds[0] == nothing or @terms.number(bounds[0]) == 0)
     and bounds[1] == nothing
     and (bounds[2] == nothing or @terms.number(bounds[2]) == -1)
+  if is_whole and bounds[2] == nothing { return @result("slice", site, @items_of(source)) }
   @result("slice", site, @subset(@items_of(source), @terms.row(bounds), is_whole))
 }
 

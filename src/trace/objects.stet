@@ -67,7 +67,8 @@ fn Tracer.snapshot_with(edit self, value: Term, edit done: Map<Term, Term>) -> T
   taken = match form {
     :object(object) if @shape_of(value) is some(:instance(_)) => {
       fields = @held_by(object).map(field => @snapshot_with(field, edit done))
-      @terms.make(:spelled, "instance", fields)
+      names = @fields[object].keys().sorted().filter(name => @read(object, name) is not none)
+      @terms.make(:spelled, "instance", fields + names.map(name => @terms.add(:named(".{name}"))))
     }
     :object(_) => {
       contents = @snapshot_with(@contents(value), edit done)
