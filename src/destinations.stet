@@ -7,7 +7,6 @@ import ./logic { Condition, no, yes }
 import ./spelling { Speller }
 import ./terms { Term, Terms }
 import ./trace/trace { Event }
-import ./wording
 
 // What matching has found out about a change's destination.
 pub type Destination {
@@ -99,8 +98,10 @@ fn Destination.read(
 
 // Python orders a set anew in each run, so a number that's counted along one may differ.
 fn is_counted_in_set(edit known: Terms, path: Str) -> Bool {
-  inner =
-    known.within(spelling.values_in(path), form => form is not :turn(_, _) | :made(:sealed, _, _))
+  inner = known.within(
+    spelling.values_in(known, path),
+    form => form is not :turn(_, _) | :made(:sealed, _, _),
+  )
   inner.any(term => {
     :made(:particular, operation, [list, ..]) = copy known.form(term) else return false
     (operation == "number" or operation.starts_with("carried")) and known.has_set_order(list)
@@ -196,14 +197,14 @@ fn Destination.move(
 // Whether the path depends on no other turn, count or leftover than these.
 fn is_settled_by(edit known: Terms, path: Str, own: Set<Term>) -> Bool {
   inner = known.within(
-    spelling.values_in(path),
+    spelling.values_in(known, path),
     form => form is not :turn(_, _) | :made(:sealed | :particular, _, _),
   )
   inner.all(term => own.has(term) or known.form(term) is not :turn(_, _) | :made(:particular, _, _))
 }
 
 fn tidied(text: Str, respellings: [(Text, Text)]) -> Text {
-  var plain = wording.without_colors(text).replace("→", " -> ").replace("…", "...")
+  var plain = text.replace("→", " -> ").replace("…", "...")
   for (pieces, whole) in respellings { plain = plain.replace(pieces, whole) }
   var kept = List<Str>()
   for name in plain.split('/') {
@@ -239,8 +240,7 @@ fn find_path(text: Str, names: [Text], may_be_longer: Bool = false) -> (Int, Int
     (start, end) = (from + offset, from + offset + path.size)
     from = start + 1
     before = text.bytes[..start].last_where(byte => byte is not '.' | '-') else ' '
-    after = text.bytes[end..].first_where(byte => byte is not '.' | '-' | '/') else ' '
-    if not is_in_name(before) and not is_in_name(after) and (before != '/' or may_be_longer) {
+    if not is_in_name(before) and is_end_of_path(text[end..]) and (before != '/' or may_be_longer) {
       return (start, end)
     }
   }
@@ -248,9 +248,20 @@ fn find_path(text: Str, names: [Text], may_be_longer: Bool = false) -> (Int, Int
   none
 }
 
-// Whether the text has the end of the path, with at least that many names.
+// Whether the text has a path with folders that ends with this name.
+fn is_in_folder(text: Str, name: Str) -> Bool {
+  text.split_text("/{name}").list()[1..].any(rest => is_end_of_path(rest))
+}
+
+fn is_end_of_path(rest: [u8]) -> Bool {
+  not is_in_name(rest.first_where(byte => byte is not '.' | '-' | '/') else ' ')
+}
+
+// Whether the text has the end of the path, with at least that many names. A bare name doesn't
+// count beside its namesake in another folder.
 fn has_ending(text: Str, path: [Text], at_least: Int) -> Bool {
   for start in 0..=path.size - at_least {
+    if start > 1 and start == path.size - 1 and is_in_folder(text, path[start]) { return false }
     if find_path(text, path[start..], may_be_longer: start <= 1) is not none { return true }
   }
 
@@ -283,6 +294,7 @@ fn Move.is_shown_by(self, edit known: Terms, message: Str) -> Bool {
   if @may_be_folder and has_ending(text, @new + @old.last_items(1), at_least: 2) { return true }
 
   // A folder may be shown by itself, if the rest is shown too or is the source's own.
+  if after.size < whole.size and @is_elsewhere_in(after) { return false }
   for end in 1..@new.size {
     (folder, rest) = (@new[..end], @new[end..])
     is_kept =
@@ -296,6 +308,13 @@ fn Move.is_shown_by(self, edit known: Terms, message: Str) -> Bool {
   false
 }
 
+// Whether the new name comes in some folder, after the last mention of the source.
+fn Move.is_elsewhere_in(self, text: Str) -> Bool {
+  var rest = text
+  while @around_source(rest).1.size < rest.size { rest = @around_source(rest).1 }
+  not @has_moved and is_in_folder(rest, @new[@new.size - 1])
+}
+
 // Whether the word ends with a name that's made from the new one, as a_1.jpg is from a.jpg. A
 // sidecar such as a.jpg.xmp doesn't count.
 fn Move.is_altered_in(self, edit known: Terms, word: Str) -> Bool {
@@ -303,7 +322,7 @@ fn Move.is_altered_in(self, edit known: Terms, word: Str) -> Bool {
   if find_path(other, [copy name]) is not none or other.contains("{name}.") { return false }
   stem = spelling.piece_of(edit known, name, :stem)
   suffix = spelling.piece_of(edit known, name, :suffix)
-  is_own = (@old + @new).any(own => find_path(other, [copy own]) is not none)
+  is_own = (@old[1..] + @new[1..]).any(own => find_path(other, [copy own]) is not none)
   not is_own and spelling.with_names_tried(edit known, other).any(tried => {
     has_suffix = tried.contains(suffix) or (tried.has('.') and not tried.contains("{stem}."))
     tried.contains(name) or (tried.contains(stem) and has_suffix)

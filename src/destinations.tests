@@ -264,4 +264,23 @@ test "a folder may be named after the source's" {
   )
   showing = "show(f, new.parent.name + '/' + new.name)"
   expect outcome("for f in q.glob('*/*'): new = {new}; {showing}; put(f, new)") == :clean
+  expect outcome(
+    "for f in q.glob('*/*'): show(f.parent.name + '/' + f.name, lib); put(f, lib / f.name)"
+  ) == :clean
+}
+
+test "a word that spells the right folder doesn't count beside the wrong path" {
+  (folder, showing) = each(
+    ("lib / str(n)", "print(n, f, '->', new / f.name)"),
+    ("lib / str(n) / 'raw'", "print('Move the raw file', f, 'to', new / f.name)"),
+    ("lib / str(n) / 'raw'", "print('Move the raw file', f, 'to', new)"),
+  )
+  source = "n = 1\nfor f in photos: new = {folder}; n += 1; {showing}; put(f, USED / f.name)"
+  expect outcome(source.replace("USED", "new")) == :clean
+  expect outcome(source.replace("USED", folder)) == :unmatched
+}
+
+test "any text may be part of a destination" (text: Text) {
+  name = (text + each("", "\0999999\x01")).chars.map(char => "\\U{Int(char).hex(8)}").join("")
+  expect outcome("show(p, free(lib / '{name}a')); put(p, lib / '{name}a')") == :unmatched
 }

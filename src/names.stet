@@ -17,15 +17,17 @@ pub fn Speller.spell_given(
 }
 
 // The values that aren't known in a spelling.
-pub fn values_in(text: Str) -> List<Term> {
-  text.split('\0').filter_map(piece => {
-    (number, some(_)) = piece.cut('\x01') else return none
-    Size.of(try number.to_int())
-  })
+pub fn values_in(terms: Terms, text: Str) -> List<Term> {
+  text.split('\0')
+    .filter_map(piece => {
+      (number, some(_)) = piece.cut('\x01') else return none
+      Size.of(try number.to_int())
+    })
+    .filter(value => value < terms.count())  // A script's own text may look like one.
 }
 
 fn derived(edit terms: Terms, operation: Str, text: Str) -> Text {
-  name_for(terms.make(:computed, "{operation} of {text}", values_in(text)))
+  name_for(terms.make(:computed, "{operation} of {text}", values_in(terms, text)))
 }
 
 pub table Piece {
@@ -41,7 +43,7 @@ pub fn piece_of(edit terms: Terms, path: Str, piece: Piece) -> Text {
   name = whole.cut_last('/').1 else whole
   folder = whole.trim_suffix(name)
   is_named = name is not "" | "." | ".." | "~"
-  lone = copy values_in(name).first_where(value => name == name_for(value))
+  lone = copy values_in(terms, name).first_where(value => name == name_for(value))
   match piece {
     :name if not is_named => derived(edit terms, "name", path)
     :name
@@ -52,7 +54,7 @@ pub fn piece_of(edit terms: Terms, path: Str, piece: Piece) -> Text {
     :stem | :suffix => derived(edit terms, piece.name, name)
     :without_suffix => folder + derived(edit terms, "stem", name)
     :parent if not is_named => "{path}/.."
-    :parent if folder.is_empty() and values_in(name).is_empty() => "."
+    :parent if folder.is_empty() and values_in(terms, name).is_empty() => "."
     // What's left over from a loop may bring another photo's folders with it.
     :parent if folder.is_empty() or (lone is some(value) and is_particular(edit terms, value)) =>
       folder + derived(edit terms, "parent", name)
@@ -64,7 +66,7 @@ pub fn piece_of(edit terms: Terms, path: Str, piece: Piece) -> Text {
 pub fn with_names_tried(edit terms: Terms, name: Str) -> List<Text> {
   var tried = Set.of([Text(name)]), speller = Speller.of_names(), next = 0
   while next < tried.size {
-    for value in values_in(tried.key_at(next)) {
+    for value in values_in(terms, tried.key_at(next)) {
       :made(:particular, "last", [_, _, first, last]) = copy terms.form(value) else continue
       for path in [first, last].flat_map(each => speller.spell(edit terms, each).keys()) {
         tried.add(piece_of(edit terms, path, :name))
@@ -84,6 +86,7 @@ fn is_particular(edit terms: Terms, value: Term) -> Bool {
 
 fn Speller.work_out_name(edit self, edit terms: Terms, value: Term) -> Spellings? {
   match copy terms.form(value) {
+    :text(text) => just(wording.without_colors(text).replace("\\", "/"))
     :row(parts) => {
       gap = terms.add(:text(" "))
       pieces = parts.flat_map(part => {
@@ -261,7 +264,7 @@ fn Speller.template(
     // The other fields may be in a piece that isn't known.
     fields =
       templates.split([:literal(text)], style).count(part => part is :position(_) | :keyword(_))
-    if fields < arguments and not values_in(text).is_empty() { return none }
+    if fields < arguments and not values_in(terms, text).is_empty() { return none }
     written = terms.add(:text(text))
     found =
       @filled(edit terms, written, style, given) else @joined(edit terms, [written] + given, " ")

@@ -7,6 +7,7 @@ import ./catalog
 import ./logic { Condition, no, yes }
 import ./templates { Style }
 import ./terms { Form, Term, Terms }
+import ./wording
 
 // When a path is spelled in each way. Just one of the conditions holds.
 pub type Spellings = Map<Text, Condition>

@@ -28,6 +28,8 @@ save("moves.py", "".join(f"print('move card/{n}.jpg to library')\nDRY_RUN or os.
                          for n in range(2000)))
 save("albums.py", "".join(f"if input():\n print('move card/{n}.jpg to library/{n}')\n if not DRY_RUN: os.makedirs('library/{n}'); "
                           f"os.rename('card/{n}.jpg', 'library/{n}/{n}.jpg')\n" for n in range(1000)))
+save("plan.py", f"PLAN = {[(f'card/{n}.jpg', f'library/trip_{n}.jpg') for n in range(3000)]}\n"
+     + "for old, new in PLAN: print(old, '->', new)\nfor old, new in PLAN: DRY_RUN or os.rename(old, new)")
 save("folders.py", "folder = input()\n" + "".join(f"if input(): folder += '/{n}'\n" for n in range(200))
      + "folder += folder\n" * 60 + "print('delete', folder)\nDRY_RUN or os.rmdir(folder)")
 
@@ -56,7 +58,7 @@ save("calls.py", "def f0(): os.remove('a')\n"
      + "".join(f"def f{level + 1}():\n  if input(): f{level}()\n" for level in range(950)) + "f950()")
 END
 
-for script in long moves albums folders; do
+for script in long moves albums plan folders; do
   "$PROGRAM" $script.py > out
   grep -q '^CLEAN' out
 done
