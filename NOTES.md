@@ -1,11 +1,12 @@
 # Notes
 
 ## Open questions about the spec
-- **Does a move's message cover a folder that's made once, before the loop over the photos?** Here it
-  matches, but the folder "may be left out", since with no photos it's made and nothing is printed (rule 12).
-  The alternative is an exception to that rule.
-- **Is `os.makedirs(new)` covered before `shutil.move(photo, new)`?** The photo does go into that folder, though
-  it's usually a slip. Here it's flagged if `new` ends with the photo's own name, and covered if not.
+- **Is a preview "without -y" also without `--apply`, if they're one option?** Here each name gets the report
+  that naming it gives, so the other may be there. A harmless script that looks for `--apply` in `sys.argv` is
+  then NOT CLEAN. The alternative is to take all its names to be absent.
+- **Should rule 15 reach the reviews' other bugs?** Here they're left open, so it's still broken by a `~` that
+  only the message expands, a working folder that only one run changes, and numbers that follow a pool's
+  threads or a set that's written out or filled by `add`.
 
 ## Rules that must always hold
 1. If my script can change a file with the preview on, under any name that it declares for that option, I'm
@@ -54,7 +55,10 @@
   as "Would delete:" with the files on later lines doesn't match, and an undo log needs a message too. A
   temporary file has no name to show, so its action is enough.
 - A message that matches a rename, a move, a copy or a link also matches creating the folder that the file
-  goes into, or one above it, if the script settles that it's that folder.
+  goes into, or one above it, if the script settles that it's that folder. One that's made before the loop
+  over the photos may still be left out.
+- `os.makedirs(new)` before `shutil.move(photo, new)` is flagged if `new` ends with the photo's own name, and
+  covered if not.
 - A name, of a file or a folder, is matched by how it was made. A path that came from listing a folder
   is in that folder, or somewhere below it if the listing is a deep one. A format is part of how
   it's made, as in `{n:03d}` or `{name:.20}`, unless it only lines a message up, as `{name:<30}` does.
@@ -93,6 +97,8 @@
 - A script with too many chains of calls to follow, or whose calls nest deeper than Python allows,
   gets an error and no verdict. The limit counts steps, so it's the same on every machine. Reaching it
   usually takes about half a minute, but can take longer.
+- If a move's or a new folder's messages can be skipped, and could only show another destination anyway, it's
+  listed as having no matching message.
 - A line that has no matching message by one chain of calls, and may be left out by another, is listed
   only as having no matching message.
 - An option is the quiet one if `--quiet` or `-q` is among its names, whatever the others are.
