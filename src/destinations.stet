@@ -280,7 +280,7 @@ fn Move.is_shown_by(self, edit known: Terms, message: Str) -> Bool {
   known.logic.spend((1 + message.size / 64) * @new.size)
   whole = tidied(message, @respellings)
   (before, after) = @around_source(whole)
-  text = "{before} {after}"
+  text = if @old == @new { copy whole } else { "{before} {after}" }
   if after.replace("->", " to ").words().filter(word => word.bytes.any(is_in_name))
         is ["to" | "into" | "as", next, ..]
       and @is_altered_in(edit known, next) {

@@ -152,3 +152,8 @@ test "a change is announced just if its action and each of its names are" (
 
   expect is_clean(preview, call, first, second) == should_be_clean(preview, call, files)
 }
+
+test "a link's source may also be its destination" {
+  said = Said { verb: :symlink, names: [:sidecar, :stem] }
+  expect is_clean([said], :link, File { name: :sidecar, otherwise: :stem }, just(:stem))
+}
