@@ -128,16 +128,28 @@ fn Judge.is_shown_only_elsewhere(
 }
 
 // Some paths of each of a change's files, and when the preview announces them.
-data Showing { paths: List<List<FilePath>>, condition: Condition }
+data Showing {
+  paths: List<List<FilePath>>,
+  condition: Condition = no,
+  is_exact: Condition = no,  // when it has the very destination too
+}
 
 fn Judge.showings(edit self, change: Event, demand: Demand, matches: [Match]) -> List<Showing> {
   matches.map(found => {
-    var any = no
+    var any = Showing { paths: found.shown }
     for message in copy @preview.get(:message(found.message)) else [] {
-      any = @terms.logic.either(any, @when_shown(message, change, demand))
+      var is_about = @is_about(message, change, demand.action)
+      if is_about == no { continue }
+      any.condition = @terms.logic.either(any.condition, @when_shown(message, change, is_about))
+      if demand.destination is some(destination) {
+        is_same = destination.when_shown(edit @namer, edit @terms, message, change)
+        is_about = @terms.logic.both(is_about, is_same)
+      }
+
+      any.is_exact = @terms.logic.either(any.is_exact, @when_shown(message, change, is_about))
     }
 
-    Showing { paths: found.shown, condition: any }
+    any
   })
 }
 
@@ -159,13 +171,7 @@ fn Judge.is_settled(edit self, is_needed: Condition, is_met: Condition) -> Bool 
 }
 
 // When the message is printed for the very files that the change is given.
-fn Judge.when_shown(edit self, message: Event, change: Event, demand: Demand) -> Condition {
-  var is_about = @is_about(message, change, demand.action)
-  if is_about != no and demand.destination is some(destination) {
-    is_same = destination.when_shown(edit @namer, edit @terms, message, change)
-    is_about = @terms.logic.both(is_about, is_same)
-  }
-
+fn Judge.when_shown(edit self, message: Event, change: Event, is_about: Condition) -> Condition {
   // The message may go through a list that the change doesn't. Some part of that list has to be
   // about these files, and each that may be has to be printed.
   questions = @terms.logic.questions_in(is_about).union(Set.of(message.turns))
@@ -184,7 +190,9 @@ data Need { is_needed: Condition, is_met: Condition }
 // A file may have several paths, such as one from each arm of an `if`, and not all messages show
 // each.
 fn Judge.needs(edit self, change: Event, showings: [Showing]) -> List<Need> {
-  var needs: List<Need> = [Need { is_needed: yes, is_met: @when_any(showings, _ => true) }]
+  var is_exact = no
+  for each in showings { is_exact = @terms.logic.either(is_exact, each.is_exact) }
+  var needs: List<Need> = [Need { is_needed: yes, is_met: is_exact }]
   for index, file in change.values.first_items(showings[0].paths.size) {
     paths = Set.of(showings.flat_map(each => copy each.paths[index])).into_list()
     if showings.all(each => each.paths[index].size == paths.size) { continue }

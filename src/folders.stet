@@ -109,6 +109,7 @@ fn Judge.is_always_covered(
       if by_moves.condition == yes { break }
     }
 
+    by_moves.is_exact = by_moves.condition
     @are_enough(making, @showings(making, demand, own) + [by_moves])
   })
 }

@@ -157,3 +157,8 @@ test "a link's source may also be its destination" {
   said = Said { verb: :symlink, names: [:sidecar, :stem] }
   expect is_clean([said], :link, File { name: :sidecar, otherwise: :stem }, just(:stem))
 }
+
+test "two messages may each show one of the names that a new folder may have" {
+  preview = [Name.own, :stem].map(name => Said { verb: :create, names: [name] })
+  expect is_clean(preview, :mkdir, File { name: :own, otherwise: :stem }, just(:fixed))
+}
