@@ -281,7 +281,9 @@ fn Move.is_shown_by(self, edit known: Terms, message: Str) -> Bool {
   whole = tidied(message, @respellings)
   (before, after) = @around_source(whole)
   text = if @old == @new { copy whole } else { "{before} {after}" }
-  if after.replace("->", " to ").words().filter(word => word.bytes.any(is_in_name))
+  has_source = after.size < whole.size
+  if has_source
+      and after.replace("->", " to ").words().filter(word => word.bytes.any(is_in_name))
         is ["to" | "into" | "as", next, ..]
       and @is_altered_in(edit known, next) {
     return false
@@ -294,7 +296,7 @@ fn Move.is_shown_by(self, edit known: Terms, message: Str) -> Bool {
   if @may_be_folder and has_ending(text, @new + @old.last_items(1), at_least: 2) { return true }
 
   // A folder may be shown by itself, if the rest is shown too or is the source's own.
-  if after.size < whole.size and @is_elsewhere_in(after) { return false }
+  if has_source and @is_elsewhere_in(after) { return false }
   for end in 1..@new.size {
     (folder, rest) = (@new[..end], @new[end..])
     is_kept =

@@ -162,3 +162,9 @@ test "two messages may each show one of the names that a new folder may have" {
   preview = [Name.own, :stem].map(name => Said { verb: :create, names: [name] })
   expect is_clean(preview, :mkdir, File { name: :own, otherwise: :stem }, just(:fixed))
 }
+
+test "an arrow that comes before both names points to no other destination" {
+  preview = [Name.own, :fixed].map(name => Said { verb: :arrow, names: [:prefixed, name] })
+  first = File { name: :prefixed, otherwise: :fixed }
+  expect is_clean(preview, :link, first, File { name: :fixed, otherwise: :own })
+}
