@@ -1171,3 +1171,171 @@ test "a second loop may work the same names out again" with scenarios {
     """
   expect run_on(both_names + source) == harmless_report(listed, :clean)
 }
+
+const one_name = """
+  import argparse, os
+  from pathlib import Path
+  parser = argparse.ArgumentParser()
+  parser.add_argument("--dry-run", action="store_true")
+  dry = parser.parse_args().dry_run
+
+  """
+
+test "a free name that's kept beside its path is clean" with scenarios {
+  source = """
+    for name in sorted(os.listdir("card")):
+        new_name = f"trip_\{name}"
+        new_path = os.path.join("card", new_name)
+        n = 1
+        while os.path.exists(new_path):
+            new_name = f"trip_\{n}_\{name}"
+            new_path = os.path.join("card", new_name)
+            n += 1
+        if dry:
+            print(f"Would rename \{name} -> \{new_name}")
+        else:
+            os.rename(os.path.join("card", name), new_path)
+    """
+  listed = """
+    File changes reachable in the real run: 1
+      line 17: os.rename() renames or moves a file
+
+    Real changes with no matching preview message: none
+    """
+  expect run_on(one_name + source) == harmless_report(listed, :clean)
+}
+
+test "a search may break off once it finds a free name" with scenarios {
+  source = """
+    card = Path("card")
+    for photo in sorted(card.glob("*.jpg")):
+        n = 1
+        while True:
+            name = f"\{photo.stem}_\{n}.jpg"
+            new = card / name
+            if not new.exists():
+                break
+            n += 1
+        print(f"\{photo.name} -> \{name}")
+        if not dry:
+            photo.rename(new)
+    """
+  listed = """
+    File changes reachable in the real run: 1
+      line 17: .rename() renames or moves a file
+
+    Real changes with no matching preview message: none
+    """
+  expect run_on(one_name + source) == harmless_report(listed, :clean)
+}
+
+test "a helper may give back both the free name and its path" with scenarios {
+  source = """
+    def free(folder, stem):
+        name = f"\{stem}.jpg"
+        path = os.path.join(folder, name)
+        n = 1
+        while os.path.exists(path):
+            name = f"\{stem}_\{n}.jpg"
+            path = os.path.join(folder, name)
+            n += 1
+        return name, path
+    for old in sorted(os.listdir("card")):
+        new_name, new_path = free("card", "trip_" + os.path.splitext(old)[0])
+        print(f"\{old} -> \{new_name}")
+        if not dry:
+            os.rename(os.path.join("card", old), new_path)
+    """
+  listed = """
+    File changes reachable in the real run: 1
+      line 19: os.rename() renames or moves a file
+
+    Real changes with no matching preview message: none
+    """
+  expect run_on(one_name + source) == harmless_report(listed, :clean)
+}
+
+test "a message may show the folder and then the free name, which covers the folder"
+    with scenarios {
+  source = """
+    folder = Path("library")
+    for photo in sorted(Path("card").glob("*.jpg")):
+        name = photo.name
+        new = folder / name
+        n = 1
+        while new.exists():
+            name = f"\{photo.stem}_\{n}\{photo.suffix}"
+            new = folder / name
+            n += 1
+        print(f"\{photo} -> \{folder}/\{name}")
+        if not dry:
+            folder.mkdir(exist_ok=True)
+            photo.rename(new)
+    """
+  listed = """
+    File changes reachable in the real run: 2
+      line 17: .mkdir() creates a folder
+      line 18: .rename() renames or moves a file
+
+    Real changes with no matching preview message: none
+    """
+  expect run_on(one_name + source) == harmless_report(listed, :clean)
+}
+
+test "a path that's one try behind its name isn't announced" with scenarios {
+  source = """
+    card = Path("card")
+    for photo in sorted(card.glob("*.jpg")):
+        name = "trip.jpg"
+        new = card / name
+        n = 1
+        while new.exists():
+            new = card / name
+            name = f"trip_\{n}.jpg"
+            n += 1
+        print(f"\{photo.name} -> \{name}")
+        if not dry:
+            photo.rename(new)
+    """
+  listed = """
+    File changes reachable in the real run: 1
+      line 17: .rename() renames or moves a file
+
+    Real changes with no matching preview message: 1
+      line 17: .rename() renames or moves a file
+            7  loops    | for photo in sorted(card.glob("*.jpg")):
+           16  is true  | if not dry:
+           17  here     | photo.rename(new)
+    """
+  expect run_on(one_name + source) == harmless_report(listed, :incomplete)
+}
+
+test "a search that stops between the name and its path announces no move" with scenarios {
+  source = """
+    card = Path("card")
+    for photo in sorted(card.glob("*.jpg")):
+        name = "trip.jpg"
+        new = card / name
+        n = 1
+        while new.exists():
+            name = f"trip_\{n}.jpg"
+            if not (card / name).exists():
+                break
+            new = card / name
+            n += 1
+        print(f"\{photo.name} -> \{name}")
+        if not dry:
+            photo.rename(new)
+    """
+  listed = """
+    File changes reachable in the real run: 1
+      line 19: .rename() renames or moves a file
+
+    Real changes with no matching preview message: 1
+      line 19: .rename() renames or moves a file
+            7  loops    | for photo in sorted(card.glob("*.jpg")):
+           18  is true  | if not dry:
+           19  here     | photo.rename(new)
+    """
+  expect run_on(one_name + source) == harmless_report(listed, :incomplete)
+}
