@@ -1,11 +1,13 @@
 // Whether a matching message shows the very destination that the real run gives the file. Matching
 // knows a name only by what it's made from, and so can't tell one photo's from another's, a count
 // from the next, or a free name from the one that was taken.
+part in_step
+
 import ./catalog
 import ./findings { Change }
 import ./logic { Condition, no, yes }
-import ./spelling { Speller }
-import ./terms { Term, Terms }
+import ./spelling { Speller, Spellings }
+import ./terms { Form, LoopValue, Term, Terms }
 import ./trace/trace { Event }
 
 // What matching has found out about a change's destination.
@@ -14,6 +16,7 @@ pub type Destination {
   may_be_folder: Bool,  // in which the file keeps its name
   is_folder: Bool,
   is_renamed: Bool,
+  needs_name: Bool = false,  // whether its name has to be shown, even if the file keeps its own
 }
 
 // A new folder, and a file that's written, are destinations that have no source.
@@ -36,7 +39,9 @@ pub fn Destination.when_shown(
   message: Event,
   change: Event,
 ) -> Condition {
-  (moves, readings) = @read(edit speller, edit known, message, change)
+  passages = passages_in(edit known, message.text else panic("it's a message"), change.turns)
+  has_moved = change.working_folder is not none
+  (moves, readings) = @read(edit speller, edit known, passages, change.values, has_moved)
   var shown = readings.filter(each => moves[each.move].is_shown_by(edit known, each.text))
 
   // If both pick among the same folders, they're taken to pick alike.
@@ -50,6 +55,11 @@ pub fn Destination.when_shown(
 
   var any = no
   for reading in shown { any = known.logic.either(any, reading.condition) }
+  for (passage, is_there) in passages {
+    if known.logic.but_not(is_there, any) == no { continue }
+    is_in_step = @when_in_step(edit speller, edit known, passage, change)
+    any = known.logic.either(any, known.logic.both(is_there, is_in_step))
+  }
 
   // A list that's printed whole shows each of its items.
   items = known.logic.questions_in(any).filter(asked => {
@@ -66,12 +76,12 @@ fn Destination.read(
   self,
   edit speller: Speller,
   edit known: Terms,
-  message: Event,
-  change: Event,
+  passages: [(Term, Condition)],
+  files: [Term],
+  has_moved: Bool,
 ) -> (List<Move>, List<Reading>) {
-  destination = change.values.last() else panic("it has a destination")
-  source = if change.values is [first, _] { first } else { known.add(:text("")) }
-  passages = passages_in(edit known, message.text else panic("it's a message"), change.turns)
+  destination = files.last() else panic("it has a destination")
+  source = if files is [first, _] { first } else { known.add(:text("")) }
   own = known.within([source], _ => true)
   var moves = List<Move>(), readings = List<Reading>()
 
@@ -82,7 +92,7 @@ fn Destination.read(
     for old, is_old in olds {
       given = known.logic.both(is_new, is_old)
       if given == no { continue }
-      moves.push(@move(edit known, old, new, own, has_moved: change.working_folder is not none))
+      moves.push(@move(edit known, old, new, own, has_moved))
       for (passage, is_there) in passages {
         when = known.logic.both(is_there, given)
         for text, is_text in speller.spell_given(edit known, passage, given) {
@@ -148,6 +158,7 @@ type Move {
   respellings: List<(Text, Text)>,  // these put their names together again from their pieces
   may_be_bare: Bool,
   may_be_folder: Bool,
+  needs_name: Bool,
   has_moved: Bool,  // whether the working folder has
 }
 
@@ -190,6 +201,7 @@ fn Destination.move(
     respellings,
     may_be_bare: @may_be_bare and (is_own or @is_folder or old.is_empty()),
     may_be_folder: @may_be_folder,
+    needs_name: @needs_name,
     has_moved,
   }
 }
@@ -280,7 +292,7 @@ fn Move.is_shown_by(self, edit known: Terms, message: Str) -> Bool {
   known.logic.spend((1 + message.size / 64) * @new.size)
   whole = tidied(message, @respellings)
   (before, after) = @around_source(whole)
-  text = if @old == @new { copy whole } else { "{before} {after}" }
+  text = if @old == @new and not @needs_name { copy whole } else { "{before} {after}" }
   has_source = after.size < whole.size
   if has_source
       and after.replace("->", " to ").words().filter(word => word.bytes.any(is_in_name))
@@ -299,8 +311,9 @@ fn Move.is_shown_by(self, edit known: Terms, message: Str) -> Bool {
   if has_source and @is_elsewhere_in(after) { return false }
   for end in 1..@new.size {
     (folder, rest) = (@new[..end], @new[end..])
-    is_kept =
-      @old.ends_with(rest) and not after.words().any(word => @is_altered_in(edit known, word))
+    is_kept = not @needs_name
+      and @old.ends_with(rest)
+      and not after.words().any(word => @is_altered_in(edit known, word))
     if (is_kept or find_path(text, rest) is not none)
         and (has_ending(text, folder, at_least: 1) or (end == 1 and @has_moved)) {
       return true

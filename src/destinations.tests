@@ -284,3 +284,99 @@ test "any text may be part of a destination" (text: Text) {
   name = (text + each("", "\0999999\x01")).chars.map(char => "\\U{Int(char).hex(8)}").join("")
   expect outcome("show(p, free(lib / '{name}a')); put(p, lib / '{name}a')") == :unmatched
 }
+
+// The search sets `name` and `new` for each photo. TRY is one try's name and path.
+fn after_search(search: Str, before: Str = "", list: Str = "photos") -> Outcome {
+  source = """
+    {before}
+    for f in {list}:
+      n = 1
+      {search.replace("\n", "\n  ")}
+      print(f, '->', lib, 'as', name); put(f, new)
+    """
+  outcome(source.replace("TRY", "name = 'trip_%d.jpg' % n; new = lib / name"))
+}
+
+test "a name and its path have to be in step before the search, and after each try" {
+  step = each(
+    "n += 1; TRY",
+    "name += '_'; new = os.path.join(lib, name)",
+    "name = 'copy_' + name; new = new.with_name(name)",
+    "new = new.with_stem(new.stem + '_1'); name = new.name",
+  )
+  search = "while os.path.exists(new):\n  {step}"
+  expect after_search("TRY\n{search}") == :clean
+  expect after_search(
+    each(
+      "TRY; n += 1; new = named(n)\n{search}",
+      "TRY; other = new\n{search}; (new, other) = (other, new)",
+      "TRY\n{search}\n  if dry: break",
+    )
+  ) == :unmatched
+}
+
+test "a search may run out, if that leaves the name and the path in step" {
+  search = "for n in {each("range(9)", "[1, 2]", "range(len(photos))")}:\n  "
+  expect after_search("{search}TRY\n  if not new.exists(): break") == :clean
+  expect after_search(
+    "TRY\n{search}new = lib / name\n  if not new.exists(): break\n  name = 'trip_%d.jpg' % n"
+  ) == :unmatched
+}
+
+test "one try's count, or one photo's search, doesn't pass for the next one's" {
+  expect after_search(
+    each(
+      "for n in range(9):\n  name = 'trip_%d.jpg' % n\n  if input(): break\n  new = lib / name",
+      "busy = True\nwhile (name := 'trip_%d.jpg' % n) and busy: TRY; n += 1; busy = new.exists()",
+      "TRY\nwhile new.exists(): n += len(f.name); TRY\n(new, other) = (other or new, new)",
+    ),
+    before: "other = None",
+  ) == :unmatched
+}
+
+test "a name that's out of step isn't excused by the photo keeping its own" {
+  search = "new = lib / f.name; name = FIRST\nwhile new.exists(): n += 1; TRY"
+  expect after_search(search.replace("FIRST", "f.name")) == :clean
+  expect after_search(search.replace("FIRST", each("f.name + '.1'", "'trip.jpg'"))) == :unmatched
+}
+
+test "a helper's name and path may come in any kind of value, unless that's then edited" {
+  (pair, name, path) = each(
+    ("[name, new]", "it[0]", "it[1]"),
+    ("dict(a=name, b=new)", "it['a']", "it['b']"),
+    ("Pair(name, new)", "it.a", "it.b"),
+  )
+  before = """
+    class Pair:
+      def __init__(self, a, b): self.a = a; self.b = b
+    def find(n):
+      while True:
+        TRY; n += 1
+        if not new.exists(): return {pair}
+    """
+  search = "it = find(n); EDIT; name = {name}; new = {path}"
+  expect after_search(search.replace("EDIT", "pass"), before) == :clean
+  expect after_search(search.replace("EDIT", "{path} = named(n)"), before) == :unmatched
+}
+
+test "a helper may search by recursion, or with a generator" {
+  before = each(
+    "def find(n):\n  TRY\n  return find(n + 1) if new.exists() else (name, new)",
+    "def tries(n):\n  while True: TRY; yield name, new; n += 1\n"
+      + "def find(n): return next(pair for pair in tries(n) if not pair[1].exists())",
+  )
+  expect after_search("name, new = find(n)", before) == :clean
+  expect after_search(
+    each("name, new = find(n + dry)", "name = find(n)[0]; new = find(n + 1)[1]"),
+    before,
+  ) == :unmatched
+}
+
+test "a name beside its path mustn't depend on a set's order" {
+  search = "TRY\nwhile TAKEN: n += 1; TRY\nseen.add(name)"
+  expect after_search(search.replace("TAKEN", "new.exists()"), "seen = set()", "set(photos)")
+    == :clean
+  expect after_search(search.replace("TAKEN", "name in seen"), "seen = set()") == :clean
+  expect after_search(search.replace("TAKEN", "name in seen"), "seen = set()", "set(photos)")
+    == :unmatched
+}

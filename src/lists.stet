@@ -292,11 +292,24 @@ pub fn Terms.when_within(edit self, value: Term, enters: fn(Form) -> Bool) -> Ma
 }
 
 pub fn Terms.replaced(edit self, value: Term, part: Term, other: Term) -> Term {
-  var done = Map.of_pairs([(part, other)])
-  for term in @within([value], _ => true).into_list().sorted() {
+  @replaced_within(value, Map.of_pairs([(part, other)]), _ => true)
+}
+
+// Replaces all of the parts at once, at any depth that's entered.
+pub fn Terms.replaced_within(
+  edit self,
+  value: Term,
+  others: Map<Term, Term>,
+  enters: fn(Form) -> Bool,
+) -> Term {
+  var done = copy others
+  for term in @within([value], enters).into_list().sorted() {
+    if done.has(term) { continue }
     form = copy @form(term)
-    if term != part {
-      done[term] = @remade(form, form.inner().map(inner => copy done[inner]))
+    done[term] = if enters(form) {
+      @remade(form, form.inner().map(inner => copy done[inner]))
+    } else {
+      term
     }
   }
 

@@ -177,7 +177,7 @@ fn Speller.operation(
 
 // What's popped from a plan is compared as each of the plan's items, which may be a tuple, a
 // dict or an object.
-fn known_item(edit terms: Terms, operation: Str, inputs: [Term]) -> Term? {
+pub fn known_item(edit terms: Terms, operation: Str, inputs: [Term]) -> Term? {
   key = match (operation.words().list(), inputs) {
     (["as", "of"], [value, _]) if copy terms.form(value) is :made(_, own, parts) =>
       return known_item(edit terms, own, parts)

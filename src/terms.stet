@@ -2,6 +2,7 @@
 // written and in whichever run, so a test of one goes the same way as a test of the other.
 part lists
 part facts
+part turns
 
 import ./catalog
 import ./logic { Condition, Logic, no, yes }
@@ -42,6 +43,8 @@ pub type Terms {
   tested: Map<(Test, Term, Term), Condition> = Map(),
   drawn: Map<List<Term>, Draw> = Map(),
   ruled_out: Map<Condition, Bool> = Map(),
+  loop_values: Map<Term, LoopValue> = Map(),
+  grown: Map<Term, Term> = Map(),  // each text that a loop added to, as what its last turn left
   // the objects in each term that has any
   pub readonly changeable: Map<Term, List<Object>> = Map(),
 }

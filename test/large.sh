@@ -51,6 +51,14 @@ levels = "d = 'library'; name = f", "if '#' in f: d = os.path.join(d, '#')"
 thirty("thirty_levels.py", *levels, sort.replace("makedirs(d)", "makedirs(os.path.dirname(new))"))
 thirty("unsettled.py", *levels, sort)  # So many paths are merged, and no longer match another spelling.
 thirty("thirty_names.py", "d = 'library'; name = f", "if '#' in f: name += '#'", sort)
+
+# A free name that's kept beside its path, in many searches, and in one with many ways through it.
+search = "name = f; new = 'lib/' + name\nwhile os.path.exists(new):\n name = 'x' + name; new = 'lib/' + name"
+found = "print(f, '->', 'lib/' + name); DRY_RUN or os.rename(f, new)"
+save("searches.py", "\n".join(f"for f in os.listdir('card{n}'):\n{search}\n{found}".replace("\n", "\n ")
+                              for n in range(500)))
+thirty("thirty_tries.py", search, " if '#' in name: name = '#' + f; new = 'lib/' + name", found)
+thirty("thirty_slips.py", search, " if '#' in name: name = '#' + name", "print(f, '->', new)", found)
 save("elifs.py", "if input(): pass\n" + "elif input(): pass\n" * 600 + "else: os.remove('a')")
 save("sums.py", "x = os.remove('a')" + " - 1" * 900)
 save("ors.py", "x = " + "input() or " * 3000 + "os.remove('a')")
@@ -58,7 +66,7 @@ save("calls.py", "def f0(): os.remove('a')\n"
      + "".join(f"def f{level + 1}():\n  if input(): f{level}()\n" for level in range(950)) + "f950()")
 END
 
-for script in long moves albums plan folders; do
+for script in long moves albums plan folders searches; do
   "$PROGRAM" $script.py > out
   grep -q '^CLEAN' out
 done

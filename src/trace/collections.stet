@@ -41,7 +41,14 @@ fn Tracer.collect(edit self, collector: Collector, name: Str, call: Call) -> Ter
         )
       }
 
-      return @taken_from(:particular, "[]", [@items_of(first), how] + call.after_first().all())
+      list = @items_of(first)
+      item = @taken_from(:particular, "[]", [list, how] + call.after_first().all())
+      if collector is :next and call.all().size == 1 {
+        drawn = @draw(list)
+        @note_one_turn(item, [@snapshot(list)], drawn.turns, drawn.item)
+      }
+
+      return item
     }
     :iterate if calls_first => how
     :listing | :iterate if call.all().is_empty() => @terms.row([])

@@ -274,6 +274,21 @@ fn Tracer.end_recursion(edit self, id: ObjectId, result: Term) -> Term {
     position += 1
   }
 
+  @note_result(own, turn, result)
   _ = @leave_loop(turn)
   @read(own, result_slot) else result
+}
+
+// A recursion's result is that of some call which doesn't just hand on the next one's.
+fn Tracer.note_result(edit self, own: Object, turn: Turn, result: Term) {
+  symbol = turn.symbols.get(@slot(own, result_slot)) else return
+  ends = @terms.arms(result).filter(arm => {
+    not (@terms.form(arm.value) is :made(:particular, how, [inner, ..])
+      and how.starts_with("after the call")
+      and inner == symbol)
+  })
+
+  if ends is [only] {
+    @note_one_turn(symbol, [turn.source], turn.drawn.turns, only.value)
+  }
 }

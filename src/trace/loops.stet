@@ -158,8 +158,36 @@ fn Memory.tell_apart(edit self, definitions: [Definition]) {
 fn Tracer.end_turn(edit self, turn: Turn) -> Way {
   @land(:continues)
   if @way.condition == no { @way.slots = turn.start.slots }
-  for slot, next in @learn_carried(turn) { @define(turn, slot, [next]) }
+  for slot, next in @learn_carried(turn) {
+    @define(turn, slot, [next])
+    @note_carried(turn, slot, next)
+  }
+
   @leave_loop(turn)
+}
+
+// Leaves out an attribute of the objects that the loop goes through, which no turn hands on, and
+// one that isn't set yet, which may be inherited.
+fn Tracer.note_carried(edit self, turn: Turn, id: SlotId, next: Term) {
+  owner = @memory.slots.key_at(id).owner
+  is_attribute = @objects.has(owner) or @classes.any((_, class) => @calls.get(class) == owner)
+  if @is_gone_through(turn, owner) or (is_attribute and not turn.entry.slots.has(id)) { return }
+  :made(_, _, [_, first, ..]) =
+    copy @terms.form(turn.symbols[id]) else panic("it's named after that")
+  found = LoopValue { turn: [turn.source], turns: turn.drawn.turns, origin: :carried(first, next) }
+  @terms.note_loop_value(turn.symbols[id], found)
+}
+
+// Notes that the term is the value on one of the turns, which the causes pick.
+fn Tracer.note_one_turn(edit self, term: Term, causes: [Term], turns: [Term], value: Term) {
+  own = @terms.unshared(term)
+  found = LoopValue {
+    turn: [own] + causes,
+    turns: copy turns,
+    origin: :left(@snapshot(value), false),
+  }
+
+  @terms.note_loop_value(own, found)
 }
 
 // When the condition holds on some turn, or on one before this.
@@ -195,6 +223,7 @@ data Ending {
   stops: Condition,
   is_last: Condition,  // what tells the last turn from those before it
   is_run: Condition,
+  has_had_turn: Bool = false,  // whether a whole one surely came before this way out
 }
 
 fn Tracer.leave_loop(edit self, turn: Turn) -> Way {
@@ -260,8 +289,32 @@ fn Tracer.leave_loop(edit self, turn: Turn) -> Way {
     broken = @leave()
   }
 
-  @come_out(turn, ending, exits.get(:ends) else turn.start, stayed)
+  run_out = exits.get(:ends) else turn.start
+  finishing = Ending { ..ending, has_had_turn: @has_first_turn(turn, run_out) }
+  @come_out(turn, finishing, run_out, stayed)
   broken
+}
+
+// Whether the loop can't run out before its first turn.
+fn Tracer.has_first_turn(edit self, turn: Turn, run_out: Way) -> Bool {
+  match copy @terms.form(turn.source) {
+    _ if turn.source == @for_ever() => {
+      asked = @terms.logic.questions_in(run_out.condition)
+      turn.symbols.any((slot, flag) => {
+        first = @terms.number(turn.entry.slots.get(slot) else return false) else return false
+        if not asked.has(flag) { return false }
+        at_first = if first == 0 { @terms.is_false(flag) } else { @terms.truth(flag) }
+        @terms.logic.both(run_out.condition, at_first) == no
+      })
+    }
+    :made(_, "itertools.count", _) => true
+    :made(_, "builtins.range", bounds) => match bounds.map(bound => @terms.number(bound)) {
+      [some(stop)] => stop > 0
+      [some(start), some(stop)] => start < stop
+      else => false
+    }
+    else => @terms.exact_items(turn.source) is some([_, ..])
+  }
 }
 
 // Goes on after the loop, if its last turn ended in this way.
@@ -273,7 +326,7 @@ fn Tracer.come_out(edit self, turn: Turn, ending: Ending, last: Way, condition: 
     if @is_newer(slot, turn.first_place) {
       after.slots[slot] = any
     } else if last.slots.get(slot) is some(value) and turn.entry.slots.get(slot) != value {
-      after.slots[slot] = @left_by(turn, ending, slot, value)
+      after.slots[slot] = @left_by(turn, ending, slot, value, condition)
     }
   }
 
@@ -285,7 +338,14 @@ fn Tracer.is_gone_through(self, turn: Turn, object: Object) -> Bool {
   @objects.get(object)?.turns.any(own => turn.drawn.turns.has(own)) == true
 }
 
-fn Tracer.left_by(edit self, turn: Turn, ending: Ending, id: SlotId, last: Term) -> Term {
+fn Tracer.left_by(
+  edit self,
+  turn: Turn,
+  ending: Ending,
+  id: SlotId,
+  last: Term,
+  is_this_way: Condition,
+) -> Term {
   slot = copy @memory.slots.key_at(id)
   first = turn.entry.slots.get(id) else @unset()
   (start, any) = (turn.start.slots.get(id) else first, ending.way.slots[id])
@@ -306,6 +366,14 @@ fn Tracer.left_by(edit self, turn: Turn, ending: Ending, id: SlotId, last: Term)
 
   inputs = [turn.source, @as_bool(ending.is_last), @snapshot(first), @snapshot(last)]
   left = @terms.make(:particular, "last", inputs)
+  found = LoopValue {
+    turn: copy inputs[..2],
+    turns: turn.drawn.turns,
+    origin: :left(inputs[3], ending.has_had_turn),
+  }
+
+  is_plain = not is_one_of_many and slot.name != contents_slot
+  if is_plain { @terms.note_loop_value(left, found) }
   if not is_one_of_many
       and (slot.name == contents_slot or turn.symbols.has(id))
       and @terms.added_to(start, any) is some(added) {
@@ -316,7 +384,9 @@ fn Tracer.left_by(edit self, turn: Turn, ending: Ending, id: SlotId, last: Term)
       added,
     }
 
-    return @terms.joined(first, @terms.add(:gathered(gathering)))
+    grown = @terms.joined(first, @terms.add(:gathered(gathering)))
+    if is_plain { @terms.note_grown(grown, left, is_this_way) }
+    return grown
   }
 
   if slot.name == contents_slot and @terms.is_within(any, start) {

@@ -21,7 +21,7 @@ import ../logic { Condition, TooTangled, no, yes }
 import ../syntax {
   Argument, Comparison, Entry, ExpressionId, Handler, ScopeId, Script, StatementId,
 }
-import ../terms { Arm, Draw, Gathering, Kind, Object, Search, Term, Terms }
+import ../terms { Arm, Draw, Gathering, Kind, LoopValue, Object, Search, Term, Terms }
 import ../values { Atom, Closure, ObjectId }
 import ../walk { Spot, Survey, top_frame }
 

@@ -1,0 +1,89 @@
+// What's behind the terms that a loop gives its variables, and what changes from turn to turn.
+part of terms
+
+pub type Origin =
+  | carried(first: Term, next: Term)  // into a turn, from before the loop or from the turn before
+  | left(Term, has_had_turn: Bool)    // by the turn that stops the loop, which may be the first
+
+// Two with the same `turn` and `turns` are from the very same turn.
+pub data LoopValue { turn: List<Term>, turns: List<Term>, origin: Origin }
+
+pub fn Origin.values(self) -> List<Term> {
+  match self {
+    :carried(first, next) => [first, next]
+    :left(value, _) => [value]
+  }
+}
+
+// Several ways out of a loop may leave the same term, which keeps what holds for them all.
+pub fn Terms.note_loop_value(edit self, term: Term, take found: LoopValue) {
+  if found.turns.is_empty() or @loop_value(term)?.origin is some(:left(_, false)) { return }
+  @loop_values[term] = found
+}
+
+pub fn Terms.loop_value(self, term: Term) -> LoopValue? { copy @loop_values.get(term) }
+
+// Where two notes' conditions overlap, the later one counts.
+pub fn Terms.note_grown(edit self, text: Term, left: Term, when: Condition) {
+  @grown[text] = @choose(when, left, @grown.get(text) else left)
+}
+
+// Returns none unless the row begins with a text that a loop added to.
+pub fn Terms.as_left_by_loop(edit self, parts: [Term]) -> Term? {
+  at = try parts.find_last_where(
+    part => @form(part) is :spread(list) and @form(list) is :gathered(_)
+  )
+  (start, rest) = (@row(parts[..=at]), @row(parts[at + 1..]))
+  left = try @grown.get(start)
+  @joined(left, rest)
+}
+
+// Whether it may be another value on another turn of that loop.
+pub fn Terms.varies_with(edit self, term: Term, turns: [Term]) -> Bool {
+  causes = @behind(term, turns)
+  causes.any(cause => match @form(cause) {
+    :made(:sealed, operation, _) => operation.starts_with("unknown")
+    :made(:particular, operation, _) =>
+      operation.starts_with("carried") and @loop_value(cause) is none
+    else => turns.has(cause)
+  })
+}
+
+// All that the term depends on, even through a condition or an earlier turn. Every loop over a list
+// names its turns alike, so this stops at what comes from a whole loop with the `closed` ones.
+pub fn Terms.behind(edit self, term: Term, closed: [Term] = []) -> Set<Term> {
+  var reached = Set.of([term]), next = 0
+  while next < reached.size {
+    (causes, own_turns) = @causes(reached.key_at(next))
+    if closed.is_empty() or not closed.all(turn => own_turns.has(turn)) { reached.extend(causes) }
+    next += 1
+  }
+
+  @logic.spend(reached.size / 8)
+  reached
+}
+
+// Returns what it's worked out from, and the turns of the loop that it sums up, if it does.
+fn Terms.causes(edit self, term: Term) -> (List<Term>, List<Term>) {
+  if @loop_value(term) is some(found) {
+    causes = found.turn + found.turns + found.origin.values()
+    return (causes, if found.origin is :left(_, _) { found.turns } else { [] })
+  }
+
+  form = copy @form(term)
+  var causes = form.inner(), conditions = List<Condition>(), own_turns = List<Term>()
+  match form {
+    :truth(condition) => conditions = [condition]
+    :choice(arms) => conditions = arms.map(arm => arm.condition)
+    :subset(_, other, _) | :selector(other, _, _) => causes.push(other)
+    :gathered(all) => (conditions, own_turns) = ([all.condition], all.turns)
+    :search(search) => {
+      conditions = [search.condition]
+      if search.before is none { own_turns = search.turns } else { causes = search.turns }
+    }
+    else => {}
+  }
+
+  for condition in conditions { causes.append(@logic.questions_in(condition).into_list()) }
+  (causes, own_turns)
+}
