@@ -226,8 +226,12 @@ fn Walker.subscript(self, source: Value, key: Value) -> Value {
     if @container_id(atom) is some(id) { found.include(@containers[id].item(key)) }
   }
 
+  // None has no items, though a helper that returns a pair may also seem to return that.
   rest = source.filter(atom => @container_id(atom) is none)
-  if rest.atoms.is_empty() { return found }
+  if rest.atoms.is_empty() or (rest.only() == :nothing and not found.atoms.is_empty()) {
+    return found
+  }
+
   found.or_else(Value(@items_of(rest).atoms.value, @item_wording(rest, key)))
 }
 

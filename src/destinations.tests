@@ -359,8 +359,9 @@ test "a helper's name and path may come in any kind of value, unless that's then
   expect after_search(search.replace("EDIT", "{path} = named(n)"), before) == :unmatched
 }
 
-test "a helper may search by recursion, or with a generator" {
+test "a helper may search by recursion, with a generator or along an endless count" {
   before = each(
+    "def find(k):\n  for n in itertools.count(k):\n    TRY\n    if not new.exists(): return name, new",
     "def find(n):\n  TRY\n  return find(n + 1) if new.exists() else (name, new)",
     "def tries(n):\n  while True: TRY; yield name, new; n += 1\n"
       + "def find(n): return next(pair for pair in tries(n) if not pair[1].exists())",

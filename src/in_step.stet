@@ -135,7 +135,7 @@ fn Comparer.when_shown(
   if @cases_left == 0 { return no }
   @cases_left -= 1
   case = whole.simplified(edit known, given)
-  if trail.assumed.has(case) { return yes }
+  if trail.assumed.has(case) or case.has_no_destination(known) { return yes }
   (moves, readings) =
     @destination.read(edit speller, edit known, [(case.text, yes)], case.files, @has_moved)
   var any = no
@@ -192,11 +192,7 @@ fn Comparer.when_shown_on_each_turn(
   }
 
   if not firsts.is_empty() {
-    at_first = case.replaced(edit known, firsts)
-    if not at_first.has_no_destination(known) {
-      holds = @when_shown(edit speller, edit known, at_first, yes, onward)
-    }
-
+    holds = @when_shown(edit speller, edit known, case.replaced(edit known, firsts), yes, onward)
     if holds == no or trail.turns_back == max_turns_back { return no }
     onward.turns_back += 1
     onward.assumed.push(case)
@@ -244,7 +240,10 @@ fn handed_on(edit speller: Speller, edit known: Terms, value: Term) -> Term {
 
 // The real run then stops with an error, and changes nothing.
 fn Case.has_no_destination(self, known: Terms) -> Bool {
-  known.form(@destination()) is :nothing | :named("unset")
+  match known.form(@destination()) {
+    :made(_, "[]", [pair, _]) => known.form(pair) is :nothing
+    form => form is :nothing | :named("unset")
+  }
 }
 
 // Whether one of the values is an object that may have changed since its turn.
