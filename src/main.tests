@@ -1339,3 +1339,66 @@ test "a search that stops between the name and its path announces no move" with 
     """
   expect run_on(one_name + source) == harmless_report(listed, :incomplete)
 }
+
+test "a script may look for just one name of the option that turns its real run on" with scenarios {
+  source = """
+    import argparse, glob, os, sys
+    parser = argparse.ArgumentParser()
+    parser.add_argument("-y", "--apply", action="store_true")
+    parser.parse_args()
+    for photo in glob.glob("card/*.jpg"):
+        print("delete", photo)
+        if "--apply" in sys.argv:
+            os.remove(photo)
+    """
+  report = """
+    tidy.py: the preview is the script run without --apply
+
+    File changes reachable in the preview: none
+
+    Unrecognized calls in the preview: none
+
+    File changes reachable in the real run: 1
+      line 8: os.remove() deletes a file or folder
+
+    Real changes with no matching preview message: none
+
+    Unrecognized calls in the real run only: none
+
+    CLEAN. The preview is harmless, and announces every real change.
+
+    """
+  expect run_on(source) == CommandResult { stdout: report }
+}
+
+test "two options that turn the same real run on are both left out of the preview" with scenarios {
+  source = """
+    import argparse, glob, os
+    parser = argparse.ArgumentParser()
+    parser.add_argument("--apply", action="store_true")
+    parser.add_argument("--go", dest="apply", action="store_true")
+    args = parser.parse_args()
+    for photo in glob.glob("card/*.jpg"):
+        print("delete", photo)
+        if args.apply:
+            os.remove(photo)
+    """
+  report = """
+    tidy.py: the preview is the script run without --apply
+
+    File changes reachable in the preview: none
+
+    Unrecognized calls in the preview: none
+
+    File changes reachable in the real run: 1
+      line 9: os.remove() deletes a file or folder
+
+    Real changes with no matching preview message: none
+
+    Unrecognized calls in the real run only: none
+
+    CLEAN. The preview is harmless, and announces every real change.
+
+    """
+  expect run_on(source) == CommandResult { stdout: report }
+}
