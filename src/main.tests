@@ -1402,3 +1402,28 @@ test "two options that turn the same real run on are both left out of the previe
     """
   expect run_on(source) == CommandResult { stdout: report }
 }
+
+test "a script that can change a file without any name of --apply is never clean" with scenarios {
+  source = """
+    import argparse, os, sys
+    parser = argparse.ArgumentParser()
+    def add(*names, to=parser): to.add_argument(*names, dest='go', action='store_true')
+    def store(name, value): parser.add_argument(name, dest='go', action='store_const', const=value)
+    def commands(*names):
+      all = parser.add_subparsers()
+      add('-y', '--apply', to=all.add_parser('tidy')); add(*names, to=all.add_parser('purge'))
+    def is_on(words=None): return parser.parse_args(words).go
+    print('delete a.jpg')
+
+    """
+  guard = each(
+    "add('-y', '--apply'); sys.argv.append('-y'); '-y' in sys.argv",
+    "add('--apply'); add('--go'); sys.argv += ['--go']; is_on()",
+    "add('--apply'); add('--go'); is_on(['--go'])",
+    "add('--apply'); add('--go'); parser.set_defaults(go=True); is_on()",
+    "commands('-y', '--yearly'); is_on()",
+    "commands('-y'); is_on(['purge', '-y'])",
+    "store('--apply', not input()); store('--list', not input()); is_on()",
+  )
+  expect run_on("{source}{guard} and os.remove('a.jpg')").stdout.contains("\nNOT CLEAN. ")
+}
