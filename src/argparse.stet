@@ -17,6 +17,10 @@ fn Option.stores_same_as(self, other: Option) -> Bool {
     and not @given.atoms.has(:ordinary)
 }
 
+fn Option.stores_known_value(self) -> Bool {
+  @given.only() is some(atom) and atom is not :ordinary | :unknown | :member(_, _)
+}
+
 data Parser {
   options: Map<Spot, Option> = Map(),
   defaults: Map<Text, Value> = Map(),
@@ -243,8 +247,8 @@ fn Walker.may_lose_switch(self, id: ObjectId, is_strict: Bool) -> Bool {
 }
 
 // What one parser sets, if the switch is or isn't among its own arguments. Any other option may or
-// may not be given, except that none is taken to undo a switch that is.
-fn Walker.parsed_fields(self, id: ObjectId, given: Option?) -> Map<Text, Value> {
+// may not be given, unless all its names are `absent`. But none is taken to undo a switch that is.
+fn Walker.parsed_fields(self, id: ObjectId, given: Option?, absent: [Text]) -> Map<Text, Value> {
   parser = @notes.parsers[id]
   var fields = copy parser.defaults
   for _, option in parser.options {
@@ -252,7 +256,9 @@ fn Walker.parsed_fields(self, id: ObjectId, given: Option?) -> Map<Text, Value> 
 
     // A default that's a text is converted as if it had been given.
     has_text = fields[option.destination].atoms.any(atom => atom is :text(_))
-    if not @is_switch(option) or (option.is_converted and has_text) {
+    may_be_given = not @is_switch(option)
+      and (option.flags.is_empty() or not option.flags.all(flag => absent.has(flag)))
+    if may_be_given or (option.is_converted and has_text) {
       include_field(edit fields, option.destination, option.given)
     }
   }
@@ -303,11 +309,16 @@ fn Walker.placements(self, chain: [ObjectId]) -> List<Placement> {
 
 // A subcommand's values replace its parent's. So if both declare the switch and it's given to the
 // parent, the subcommand's default turns it off again.
-fn Walker.chain_fields(self, chain: [ObjectId], placement: Placement?) -> Map<Text, Value> {
+fn Walker.chain_fields(
+  self,
+  chain: [ObjectId],
+  placement: Placement?,
+  absent: [Text],
+) -> Map<Text, Value> {
   var fields = Map<Text, Value>()
   for index, id in chain {
     given = if placement is some(place) and place.parser == id { some(place.option) } else { none }
-    for name, value in @parsed_fields(id, given) {
+    for name, value in @parsed_fields(id, given, absent) {
       if value.atoms.has(:unset) and edit fields.get(name) is some(earlier) {
         earlier.include(value.filter(is_set))
       } else {
@@ -334,6 +345,7 @@ fn Walker.parse(edit self, root: ObjectId, call: Invocation, is_strict: Bool) ->
   words = call.arguments.find(0, "args", Value.of(:nothing))
   is_command_line = words.atoms.all(atom => atom is :nothing | :command_line(_))
   is_given = if is_command_line { @read(switch_slot()) } else { Value.undecided() }
+  absent: List<Text> = if is_given.may_be(true) { [] } else { @switch.absent_names }
 
   chains = @parser_chains(root)
   if @is_deferring {
@@ -344,9 +356,12 @@ fn Walker.parse(edit self, root: ObjectId, call: Invocation, is_strict: Bool) ->
   var outcomes = List<Map<Text, Value>>()
   for chain in chains {
     ignores_switch = is_undeclared or chain.any(id => @may_lose_switch(id, is_strict))
-    if is_given.may_be(false) or ignores_switch { outcomes.push(@chain_fields(chain, none)) }
+    if is_given.may_be(false) or ignores_switch {
+      outcomes.push(@chain_fields(chain, none, absent))
+    }
+
     if not is_given.may_be(true) { continue }
-    for placement in @placements(chain) { outcomes.push(@chain_fields(chain, placement)) }
+    for placement in @placements(chain) { outcomes.push(@chain_fields(chain, placement, absent)) }
   }
 
   @make_namespace(outcomes, call.site)

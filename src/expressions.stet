@@ -120,7 +120,8 @@ fn switch_slot() -> Slot { Slot { owner: top_frame, name: ".switch" } }
 fn Walker.compare(edit self, comparison: Comparison, left: Value, right: Value) -> Value {
   asks_for_switch = comparison is :inside
     and @switch.control is :flag
-    and left.exact_text() == @switch.name
+    and left.exact_text() is some(flag)
+    and (flag == @switch.name or (not @is_switch_set and @switch.absent_names.has(flag)))
     and right.only() is some(:command_line(_))
   if asks_for_switch { @read(switch_slot()) } else { values.compare(comparison, left, right) }
 }

@@ -61,9 +61,18 @@ fn explain(refusal: Refusal, name: Str) -> Text {
 data Outcome { switch: Switch, findings: Findings }
 
 // The chosen name comes first. Once a preview can change a file, no other name can be worse.
-fn examine_each_name(script: Script, chosen: Switch) -> List<Outcome> {
-  var all: List<Outcome> = [Outcome { switch: chosen, findings: walk.examine(script, chosen) }]
-  for name in copy all[0].findings.other_names {
+fn examine_each_name(script: Script, take chosen: Switch) -> List<Outcome> {
+  var found = walk.examine(script, chosen)
+  other_names = found.other_names
+
+  // The preview has none of the names of an option such as --apply, and only now are they known.
+  if chosen.is_inverted and not other_names.is_empty() {
+    chosen.absent_names = [copy chosen.name] + copy other_names
+    found = walk.examine(script, chosen)
+  }
+
+  var all: List<Outcome> = [Outcome { switch: chosen, findings: found }]
+  for name in other_names {
     if all.any(each => not each.findings.preview.changes.is_empty()) { break }
     other = Switch { ..chosen, name }
     all.push(Outcome { switch: other, findings: walk.examine(script, other) })

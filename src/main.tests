@@ -1427,3 +1427,15 @@ test "a script that can change a file without any name of --apply is never clean
   )
   expect run_on("{source}{guard} and os.remove('a.jpg')").stdout.contains("\nNOT CLEAN. ")
 }
+
+test "any name of --apply may be taken off the command line" with scenarios {
+  source = """
+    import argparse, os, sys
+    argparse.ArgumentParser().add_argument('-y', '--apply', action='store_true')
+    go = '-y' in sys.argv or '--apply' in sys.argv
+    if '-y' in sys.argv: sys.argv.remove('-y')
+    if '--apply' in sys.argv: sys.argv.remove('--apply')
+    for photo in sys.argv[1:]: print('delete', photo); go and os.remove(photo)
+    """
+  expect run_on(source).stdout.contains("\nCLEAN. ")
+}

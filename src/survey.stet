@@ -13,8 +13,11 @@ fn Survey.new(take walker: Walker) -> Survey {
 }
 
 pub fn Survey.run(self) -> Run { @walker.notes.run() }
-pub fn Survey.switch_name(self) -> Str { @walker.switch.name }
 pub fn Survey.script(self) -> read Script { @walker.script }
+
+pub fn Survey.is_switch(self, flag: Str) -> Bool {
+  flag == @walker.switch.name or @walker.switch.absent_names.has(flag)
+}
 
 // The positions of a change and a message in the run's lists.
 pub fn Survey.change_at(self, spot: Spot, call: Str) -> Int? {
@@ -96,13 +99,14 @@ pub fn Survey.options(self, leaves_out_quiet: Bool) -> Map<Text, List<Atom>> {
 }
 
 // Every name that's declared for the switch, in order. Options that just store the same value in
-// the same place are one option.
+// the same place are one option. That has to be sure if the preview is to go without them all.
 fn Survey.switch_names(self) -> List<Text> {
   var names = List<Text>()
   for _, parser in @walker.notes.parsers {
     switches = parser.options.values().filter(option => @walker.is_switch(option))
     for _, option in parser.options {
-      if switches.any(own => own == option or own.stores_same_as(option)) {
+      may_count = not @walker.switch.is_inverted or option.stores_known_value()
+      if switches.any(own => own == option or (may_count and own.stores_same_as(option))) {
         names.extend(option.flags)
       }
     }

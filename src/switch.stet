@@ -6,7 +6,12 @@ pub type Control =
   | constant(ExpressionId)  // the True or False in a line such as `DRY_RUN = True`
 
 // With `is_inverted`, the script previews unless the option is given, as with --apply.
-pub data Switch { name: Text, control: Control, is_inverted: Bool }
+pub data Switch {
+  name: Text,
+  control: Control,
+  is_inverted: Bool,
+  absent_names: List<Text> = [],  // while it isn't set, none of these is on the command line
+}
 
 pub type Mode = preview | real
 

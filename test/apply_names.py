@@ -4,6 +4,8 @@
 Each is run with every set of its flags. The preview has to list just the removals that happen with none of the
 option's names, and the real run has to list all that happen with the name that the report is for.
 """
+import contextlib
+import io
 import itertools
 import random
 
@@ -11,24 +13,24 @@ from checker import check, for_each_seed, lines_of
 from parsers import removals
 
 NAMES = ["--apply", "-y", "--go"]
-# How each name is stored, how another option is stored in the same place, and how the script tells which was given.
+# How each name is stored, the default, what another option stores in the same place, and how the script tests for a name.
 STORAGE = [
-    ("action='store_true'", "action='store_const', const='other', default=False", "args.go is True"),
-    ("action='store_false'", "action='store_const', const='other', default=True", "args.go is False"),
-    ("action='store_const', const='go'", "action='store_const', const='other'", "args.go == 'go'"),
+    ("action='store_true'", False, 2, "args.go is True"),
+    ("action='store_false'", True, 2, "not args.go"),
+    ("action='store_const', const='go'", "show", "list", "args.go == 'go'"),
 ]
 
 
 def script(chance):
-    own, other, is_on = chance.choice(STORAGE)
+    own, default, other, is_on = chance.choice(STORAGE)
     names = chance.sample(NAMES, len(NAMES))
     cuts = [0, *sorted(chance.sample([1, 2], chance.randint(0, 2))), 3]
     options = [f"{str(names[start:end])[1:-1]}, dest='go', {own}" for start, end in itertools.pairwise(cuts)]
-    options += [f"'--other', dest='go', {other}", "'-f', action='store_true'"]
+    options += [f"'--other', dest='go', action='store_const', const={other!r}, default={default!r}", "'-f', action='store_true'"]
     chance.shuffle(options)
 
     tests = [is_on, *[f"{name!r} in sys.argv" for name in NAMES]]
-    others = ["args.f", "'-f' in sys.argv", "args.go == 'other'", *[f"not ({test})" for test in tests]]
+    others = ["args.f", "'-f' in sys.argv", f"args.go == {other!r}", *[f"not ({test})" for test in tests]]
     probes = chance.choices(tests * 5 + others, k=3)
     return "\n".join([
         "import argparse, os, sys", "parser = argparse.ArgumentParser()",
@@ -44,7 +46,8 @@ def compare(seed):
     previewed = set()
     for words in (words for size in range(len(flags) + 1) for words in itertools.combinations(flags, size)):
         # NOTES.md takes it that no later option undoes the checked one.
-        removed = removals(code, sorted(words, key=NAMES.count), chance)
+        with contextlib.redirect_stdout(io.StringIO()):
+            removed = removals(code, sorted(words, key=NAMES.count), chance)
         if not set(words) & set(NAMES):
             previewed |= removed
         if report.switch in words:
