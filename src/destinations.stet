@@ -58,6 +58,9 @@ pub fn Destination.when_shown(
   for (passage, is_there) in passages {
     if known.logic.but_not(is_there, any) == no { continue }
     is_in_step = @when_in_step(edit speller, edit known, passage, change)
+
+    // The name and the path have to be in step even where the search is skipped.
+    if known.logic.but_not(known.logic.both(is_there, any), is_in_step) != no { continue }
     any = known.logic.either(any, known.logic.both(is_there, is_in_step))
   }
 

@@ -335,7 +335,8 @@ test "one try's count, or one photo's search, doesn't pass for the next one's" {
 }
 
 test "a name that's out of step isn't excused by the photo keeping its own" {
-  search = "new = lib / f.name; name = FIRST\nwhile new.exists(): n += 1; TRY"
+  guard = each("", "if maybe:\n  ")
+  search = "new = lib / f.name; name = FIRST\n{guard}while new.exists(): n += 1; TRY"
   expect after_search(search.replace("FIRST", "f.name")) == :clean
   expect after_search(search.replace("FIRST", each("f.name + '.1'", "'trip.jpg'"))) == :unmatched
 }
@@ -380,4 +381,11 @@ test "a name beside its path mustn't depend on a set's order" {
   expect after_search(search.replace("TAKEN", "name in seen"), "seen = set()") == :clean
   expect after_search(search.replace("TAKEN", "name in seen"), "seen = set()", "set(photos)")
     == :unmatched
+}
+
+test "a name with spaces has to be the path's whole name" {
+  naming = "name = {each("'Another ' + name", "name + ' (1)'")}"
+  search = "TRY\nwhile new.exists(): "
+  expect after_search("{search}{naming}; new = lib / name") == :clean
+  expect after_search("{search}new = lib / name; {naming}") == :unmatched
 }

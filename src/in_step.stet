@@ -5,7 +5,11 @@
 part of destinations
 
 // A message, and a change's files, with the values of some turn in place of a loop's.
-data Case { text: Term, files: List<Term> }
+data Case {
+  text: Term,
+  files: List<Term>,
+  names: List<Term> = [],  // the parts of the text that came from a loop
+}
 
 fn Case.values(self) -> List<Term> { [@text] + @files }
 fn Case.destination(self) -> Term { @files.last() else panic("it has a destination") }
@@ -14,6 +18,7 @@ fn Case.replaced(self, edit known: Terms, others: Map<Term, Term>) -> Case {
   Case {
     text: known.replaced_within(@text, others, is_spelled_out),
     files: @files.map(file => known.replaced_within(file, others, is_spelled_out)),
+    names: @names.map(name => known.replaced_within(name, others, is_spelled_out)),
   }
 }
 
@@ -22,7 +27,7 @@ fn is_spelled_out(form: Form) -> Bool {
 }
 
 // How a case was come to. While a turn is checked, its case is assumed to hold on the turn before.
-data Trail { assumed: List<Case> = [], turns_back: Int = 0 }
+data Trail { assumed: List<List<Term>> = [], turns_back: Int = 0 }
 
 // Each `if` can double the cases, and a name that's out of step has no end of earlier turns.
 const max_cases = 200
@@ -37,7 +42,7 @@ fn Destination.when_in_step(
   text: Term,
   change: Event,
 ) -> Condition {
-  case = Case { text, files: change.values }.simplified(edit known, yes)
+  var case = Case { text, files: change.values }.simplified(edit known, yes)
   path = case.destination()
   if not case.groups(edit known).any(group => is_from_loop(edit known, case.text, group))
       or follows_set(edit known, path) {
@@ -50,6 +55,7 @@ fn Destination.when_in_step(
   needs_name = not names.all((name, _) => is_settled_by(edit known, name, own))
   destination = Destination { ..self, needs_name }
   var comparer = Comparer { destination, has_moved: change.working_folder is not none }
+  case.names = loop_values_in(edit known, [case.text]).keys()
   comparer.when_shown(edit speller, edit known, case, yes, Trail {})
 }
 
@@ -119,9 +125,12 @@ fn Case.groups(self, edit known: Terms) -> List<Group> {
 fn has_parts(known: Terms, value: Term) -> Bool {
   known.arms(value).any(arm => match known.loop_value(arm.value)?.origin {
     some(:left(earlier, _) | :carried(earlier, _)) => has_parts(known, earlier)
-    none =>
-      known.exact_items(arm.value) is not none or known.form(arm.value) is :made(_, "instance", _)
+    none => is_bundle(known, arm.value)
   })
+}
+
+fn is_bundle(known: Terms, value: Term) -> Bool {
+  known.exact_items(value) is not none or known.form(value) is :made(_, "instance", _)
 }
 
 fn Comparer.when_shown(
@@ -135,14 +144,8 @@ fn Comparer.when_shown(
   if @cases_left == 0 { return no }
   @cases_left -= 1
   case = whole.simplified(edit known, given)
-  if trail.assumed.has(case) or case.has_no_destination(known) { return yes }
-  (moves, readings) =
-    @destination.read(edit speller, edit known, [(case.text, yes)], case.files, @has_moved)
-  var any = no
-  for reading in readings.filter(each => moves[each.move].is_shown_by(edit known, each.text)) {
-    any = known.logic.either(any, reading.condition)
-  }
-
+  if trail.assumed.has(case.values()) or case.has_no_destination(known) { return yes }
+  var any = @when_spelled_alike(edit speller, edit known, case)
   doubt = known.logic.but_not(given, any)
   if doubt == no { return any }
   group = copy case.groups(edit known).first() else return any
@@ -159,6 +162,44 @@ fn Comparer.when_shown(
   }
 
   any
+}
+
+// A loop's name counts only as a whole, so "Another a.jpg" doesn't show a.jpg.
+fn Comparer.when_spelled_alike(
+  self,
+  edit speller: Speller,
+  edit known: Terms,
+  case: Case,
+) -> Condition {
+  (moves, readings) =
+    @destination.read(edit speller, edit known, [(case.text, yes)], case.files, @has_moved)
+  values = case.names.flat_map(value => items_in(known, value))
+  paths = values.flat_map(value => speller.spell_given(edit known, value, yes).keys())
+  phrases = paths.flat_map(path => names_of(path)).filter(name => is_phrase(name))
+  var any = no
+  for reading in readings {
+    move = moves[reading.move]
+    own = "{move.old.join("/")}/{move.new.join("/")}"
+    var text = copy reading.text
+    for phrase in phrases {
+      if not own.contains(phrase) { text = text.replace(phrase, " ") }
+    }
+
+    if move.is_shown_by(edit known, text) { any = known.logic.either(any, reading.condition) }
+  }
+
+  any
+}
+
+fn is_phrase(name: Str) -> Bool {
+  name.bytes.any(is_in_name) and not name.bytes.all(byte => is_in_name(byte) or byte is '.' | '-')
+}
+
+// What a tuple or an object holds, or else the value itself.
+fn items_in(known: Terms, value: Term) -> List<Term> {
+  form = known.form(value)
+  if not is_bundle(known, value) and form is not :choice(_) { return [value] }
+  form.inner().flat_map(item => items_in(known, item))
 }
 
 fn Case.choice_around(self, edit known: Terms, group: Group) -> Term? {
@@ -180,9 +221,7 @@ fn Comparer.when_shown_on_each_turn(
   if whole.has_edited(edit known, group) { return no }
   case = whole.held_still(edit known, group)
   var onward = Trail {
-    assumed: trail.assumed.filter(
-      each => not each.values().any(value => known.varies_with(value, turns))
-    ),
+    assumed: trail.assumed.filter(each => not each.any(value => known.varies_with(value, turns))),
     turns_back: trail.turns_back,
   }
 
@@ -195,7 +234,7 @@ fn Comparer.when_shown_on_each_turn(
     holds = @when_shown(edit speller, edit known, case.replaced(edit known, firsts), yes, onward)
     if holds == no or trail.turns_back == max_turns_back { return no }
     onward.turns_back += 1
-    onward.assumed.push(case)
+    onward.assumed.push(case.values())
   }
 
   others = worked_out(edit speller, edit known, group)
