@@ -1,12 +1,7 @@
 # Notes
 
 ## Open questions about the spec
-- **Is a preview "without -y" also without `--apply`, if they're one option?** Here each name gets the report
-  that naming it gives, so the other may be there. A harmless script that looks for `--apply` in `sys.argv` is
-  then NOT CLEAN. The alternative is to take all its names to be absent.
-- **Should rule 15 reach the reviews' other bugs?** Here they're left open, so it's still broken by a `~` that
-  only the message expands, a working folder that only one run changes, and numbers that follow a pool's
-  threads or a set that's written out or filled by `add`.
+None.
 
 ## Rules that must always hold
 1. If my script can change a file with the preview on, under any name that it declares for that option, I'm
@@ -34,6 +29,8 @@
 14. A move's message never covers a folder other than the one that the file goes into and those above it.
 15. A message announces a photo's move only if it shows the destination that the real run gives that photo,
     short of README.md's limits.
+16. If my script can change a file when I give none of the names that turn its real run on, I'm never told
+    that it's clean.
 
 ## Other rules
 - Renaming, moving, copying, deleting, linking, making a folder, opening a file to write, and setting
@@ -77,6 +74,8 @@
 - The script's other options may or may not be given, but none is taken to undo the checked option in
   the same parser. A subcommand that would refuse the checked option isn't followed with it.
 - Two options of one parser that store the same constant in the same place are two names for one option.
+- A preview that has none of an option's names lacks them in every subcommand. An option there that shares
+  one of them may still be given by a name of its own.
 - The checked option may be anywhere on the command line, before any `--`. If argparse could lose it
   there, the preview is followed with it off too. That goes for an argument with `nargs=REMAINDER`, for
   `parse_known_args` on a side of a subcommand that doesn't declare it, and for a parser that would take
