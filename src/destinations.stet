@@ -6,7 +6,7 @@ part in_step
 import ./catalog
 import ./findings { Change }
 import ./logic { Condition, no, yes }
-import ./spelling { Speller, Spellings }
+import ./spelling { Speller }
 import ./terms { Form, LoopValue, Term, Terms }
 import ./trace/trace { Event }
 

@@ -118,13 +118,16 @@ fn Case.groups(self, edit known: Terms) -> List<Group> {
 
   groups.values().filter(group => {
     group.any((term, _) => used.has(term))
-      and group.any((term, _) => shown.has(term) != used.has(term) or has_parts(known, term))
+      and group.any((term, _) => shown.has(term) != used.has(term) or has_parts(edit known, term))
   })
 }
 
-fn has_parts(known: Terms, value: Term) -> Bool {
+fn has_parts(edit known: Terms, value: Term) -> Bool {
+  max_depth 500
+
+  known.logic.spend(1)
   known.arms(value).any(arm => match known.loop_value(arm.value)?.origin {
-    some(:left(earlier, _) | :carried(earlier, _)) => has_parts(known, earlier)
+    some(:left(earlier, _) | :carried(earlier, _)) => has_parts(edit known, earlier)
     none => is_bundle(known, arm.value)
   })
 }
@@ -173,7 +176,7 @@ fn Comparer.when_spelled_alike(
 ) -> Condition {
   (moves, readings) =
     @destination.read(edit speller, edit known, [(case.text, yes)], case.files, @has_moved)
-  values = case.names.flat_map(value => items_in(known, value))
+  values = case.names.flat_map(value => items_in(edit known, value))
   paths = values.flat_map(value => speller.spell_given(edit known, value, yes).keys())
   phrases = paths.flat_map(path => names_of(path)).filter(name => is_phrase(name))
   var any = no
@@ -196,10 +199,13 @@ fn is_phrase(name: Str) -> Bool {
 }
 
 // What a tuple or an object holds, or else the value itself.
-fn items_in(known: Terms, value: Term) -> List<Term> {
-  form = known.form(value)
+fn items_in(edit known: Terms, value: Term) -> List<Term> {
+  max_depth 500
+
+  known.logic.spend(1)
+  form = copy known.form(value)
   if not is_bundle(known, value) and form is not :choice(_) { return [value] }
-  form.inner().flat_map(item => items_in(known, item))
+  form.inner().flat_map(item => items_in(edit known, item))
 }
 
 fn Case.choice_around(self, edit known: Terms, group: Group) -> Term? {
