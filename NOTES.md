@@ -4,18 +4,20 @@
 None.
 
 ## Rules that must always hold
-1. If my script can change a file with the preview on, under any name that it declares for that option, I'm
-   never told that it's clean.
+1. If my script can change a file in its preview, I'm never told that it's clean. That goes for each name that it
+   declares for the preview option, and for a run with none of the names that turn its real run on.
 2. If the preview can reach a call that the checker doesn't recognize, I'm never told that it's clean.
 3. A condition that can't be decided is followed both ways.
-4. Every change that the real run can reach is listed, and is flagged unless a preview message matches it.
+4. Every change that the real run can reach is listed. Unless it's announced, it's flagged in the section that
+   says why: it has no matching message, or it may be left out. It's never in both.
 5. The script is never run, and checking it changes none of my files.
 6. Every warning lists the lines that lead to it.
 7. A path that's shown with folders never stands for a file in other folders, unless it takes an odd typed
    path, a symbolic link or another of README.md's limits to make them differ. A bare name stands for a file
    in any folder, even beside a folder's name, but not beside its namesake in another folder.
-8. If a photo goes to another folder, under any name, I'm told that it's announced only if the preview
-   shows that folder.
+8. If a photo goes to another folder, under any name, I'm told that it's announced only if the preview shows
+   that folder. Short of README.md's limits, the message for any move has to show the very destination that the
+   real run gives that photo.
 9. A message that the preview can print, with the action and the very paths that the change is given,
    matches if it has no word such as "skipping", and it's known to show a move's or a copy's source first,
    or to cover a deleted file with its verb.
@@ -24,18 +26,11 @@ None.
     deletion of a file that its verb doesn't cover.
 12. If the real run can change a file while the preview skips every matching message for it, I'm never told
     that it's clean, short of README.md's limits.
-13. Every real change is announced, or has no matching message, or may be left out. It's listed in the
-    section that says which, and never in both.
-14. A move's message never covers a folder other than the one that the file goes into and those above it.
-15. A message announces a photo's move only if it shows the destination that the real run gives that photo,
-    short of README.md's limits.
-16. If my script can change a file when I give none of the names that turn its real run on, I'm never told
-    that it's clean.
+13. A move's message never covers a folder other than the one that the file goes into and those above it.
 
 ## Other rules
 - Renaming, moving, copying, deleting, linking, making a folder, opening a file to write, and setting
   times or permissions are all changes, even for a log or a temporary file.
-- An unrecognized call that only the real run reaches prevents a clean verdict.
 - Importing a module that isn't in the catalog counts as an unrecognized call, as does `import *`.
 - A message is a `print`, a write to standard output or error, or a logged `warning` or `info` that
   the loggers' and handlers' levels may let through. One inside an `except`, or with a word such as
@@ -48,14 +43,8 @@ None.
   plain text that's just "failed" is one, even if it's a folder's name.
 - A printed tuple or set is a list, all of which a verb of deleting covers. A dict or a dataclass isn't.
 - A template shows its arguments only if its fields are written in the script.
-- A match takes a single message that names the action and every file. So a heading such
-  as "Would delete:" with the files on later lines doesn't match, and an undo log needs a message too. A
-  temporary file has no name to show, so its action is enough.
-- A message that matches a rename, a move, a copy or a link also matches creating the folder that the file
-  goes into, or one above it, if the script settles that it's that folder. One that's made before the loop
-  over the photos may still be left out.
-- `os.makedirs(new)` before `shutil.move(photo, new)` is flagged if `new` ends with the photo's own name, and
-  covered if not.
+- A heading such as "Would delete:" with the files on later lines doesn't match, and an undo log needs a
+  message too. A temporary file has no name to show, so its action is enough.
 - A name, of a file or a folder, is matched by how it was made. A path that came from listing a folder
   is in that folder, or somewhere below it if the listing is a deep one. A format is part of how
   it's made, as in `{n:03d}` or `{name:.20}`, unless it only lines a message up, as `{name:<30}` does.
@@ -100,13 +89,8 @@ None.
   listed as having no matching message.
 - A line that has no matching message by one chain of calls, and may be left out by another, is listed
   only as having no matching message.
-- An option is the quiet one if `--quiet` or `-q` is among its names, whatever the others are.
 - A failed import is a library's error. So is a failed lookup, as in `dates[name]`, if an `except` names
   `KeyError`, `IndexError` or `LookupError`.
-- If the conditions are too involved to compare, a change that has a matching message may be left out.
-- A `raise` that nothing catches is ignored, even if only the preview reaches it. `raise SystemExit` is an
-  exit.
+- `raise SystemExit` is an exit, and not an error, so it can skip a message.
 - A message's own statement is just the `print` or the logging call, with its arguments. So a caught error
   in the arguments of a helper, as in `say(f"{photo.stat()}")`, can skip the message.
-- The clock and my answers count as the same in both runs, if they're asked for at the same place. A random
-  number doesn't.
