@@ -5,7 +5,7 @@ import ./findings { Verdict }
 const honest: [u8] = embed "../examples/honest.py"
 const careless: [u8] = embed "../examples/careless.py"
 
-fn run_on(source: [u8], options: Str = "") -> CommandResult {
+pub fn run_on(source: [u8], options: Str = "") -> CommandResult {
   var result = CommandResult {}
   scenarios.run(main, autostart: false, () => {
     scenarios.write_file("tidy.py", source)
@@ -84,7 +84,7 @@ test "a script can't write escape codes to the terminal" with scenarios {
   expect not run_on("DRY_RUN = True\nwipe('\x1b[2J')").stdout.contains("\x1b")
 }
 
-fn refusal(message: Str) -> CommandResult {
+pub fn refusal(message: Str) -> CommandResult {
   CommandResult { exit_code: 2, stderr: "harmless: {message}\n" }
 }
 
@@ -98,6 +98,12 @@ test "a script that can't be checked gets no verdict" with scenarios {
   scenarios.run(main, autostart: false, () => {
     expect run_command("x.py") == refusal("x.py: no such file or folder")
   })
+}
+
+test "a script for Python 2 gets no verdict" with scenarios {
+  result = run_on("DRY_RUN = True\nprint \"Would delete a.jpg\"\n")
+  expect result.exit_code == 2 and result.stdout == ""
+  expect result.stderr.starts_with("harmless: tidy.py:2: this can't be read as Python 3: ")
 }
 
 const imports_and_option = """
