@@ -241,7 +241,7 @@ fn Judge.words_in(edit self, value: Term) -> Map<u64, Condition> {
     spelling = match @terms.form(term) {
       :text(text) => Wording.literal(text)
       :whole(number) => Wording.of("{number}")
-      :made(_, operation, _) => Wording.of(operation)
+      :made(_, operation, _) => Wording.of(operation.word() else continue)
       else => continue
     }
 

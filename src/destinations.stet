@@ -116,8 +116,8 @@ fn is_counted_in_set(edit known: Terms, path: Str) -> Bool {
     form => form is not :turn(_, _) | :made(:sealed, _, _),
   )
   inner.any(term => {
-    :made(:particular, operation, [list, ..]) = copy known.form(term) else return false
-    (operation == "number" or operation.starts_with("carried")) and known.has_set_order(list)
+    :made(_, :number | :carried(_), [list, ..]) = copy known.form(term) else return false
+    known.has_set_order(list)
   })
 }
 
@@ -140,7 +140,7 @@ fn passages_in(edit known: Terms, text: Term, turns: [Term]) -> List<(Term, Cond
             and known.form(turn) is :turn(list, _)
             and known.form(list) is :gathered(_) => all.source
         :gathered(all) => all.added
-        :made(_, ".join", [_, list]) if known.exact_items(list) is none => list
+        :made(_, :python(".join"), [_, list]) if known.exact_items(list) is none => list
         :subset(list, _, _) if known.exact_items(list) is not none => list
         else => turns.first_where(turn => known.form(turn) is :turn(list, _) and list == part)
           else continue

@@ -38,7 +38,7 @@ fn Terms.impossible_alone(edit self, question: Term) -> Condition {
   (cause, effect) = match copy @form(question) {
     :search(search) if search.before is none => (search.condition, @logic.ask(question))
     :subset(_, _, _) => (@draw(question, []).condition, @logic.ask(question))
-    :made(_, "comes", [turn]) if @form(turn) is :turn(listing, _) =>
+    :made(_, :comes, [turn]) if @form(turn) is :turn(listing, _) =>
       (@logic.ask(question), @truth(listing))
     else => return no
   }
@@ -50,7 +50,7 @@ fn Terms.impossible_alone(edit self, question: Term) -> Condition {
 fn Terms.topic(self, question: Term) -> List<Term>? {
   match @form(question) {
     :search(search) => search.turns
-    :made(_, "equal", [value, constant]) if @is_constant(constant) => some([value])
+    :made(_, :test(:equal), [value, constant]) if @is_constant(constant) => some([value])
     else => none
   }
 }

@@ -198,7 +198,7 @@ fn Judge.when_inside(
 fn Judge.when_kept_inside(edit self, value: Term, holder: Holder) -> Condition {
   var possible = List<Term>()
   list = match copy @terms.form(value) {
-    :made(:particular, "last", [source, _, _, last]) => {
+    :made(:particular, :last, [source, _, _, last]) => {
       possible = [last]
       source
     }
@@ -222,6 +222,6 @@ fn Judge.when_kept_inside(edit self, value: Term, holder: Holder) -> Condition {
 
 // The path, with some file inside the folder in place of that part.
 fn Judge.put_inside(edit self, path: Term, part: Term, holder: Holder) -> Term {
-  rest = @terms.make(:sealed, "the rest of", [part])
-  @terms.replaced(path, part, @terms.make(:spelled, "/", [holder.folder, rest]))
+  rest = @terms.make(:sealed, :below_folder, [part])
+  @terms.replaced(path, part, @terms.make(:spelled, :python("/"), [holder.folder, rest]))
 }

@@ -51,7 +51,7 @@ fn Destination.when_in_step(
 
   // A name that the loop finds has to be shown, even on a turn when it's the file's own.
   own = known.within(case.files[..case.files.size - 1], _ => true)
-  names = speller.spell_given(edit known, known.make(:computed, ".name", [path]), yes)
+  names = speller.spell_given(edit known, known.make(:computed, :python(".name"), [path]), yes)
   needs_name = not names.all((name, _) => is_settled_by(edit known, name, own))
   destination = Destination { ..self, needs_name }
   var comparer = Comparer { destination, has_moved: change.working_folder is not none }
@@ -82,8 +82,7 @@ fn Case.simplified(self, edit known: Terms, given: Condition) -> Case {
   var others = Map<Term, Term>()
   for term in known.within(@values(), is_spelled_out) {
     simpler: Term? = match copy known.form(term) {
-      :made(:computed | :spelled, operation, inputs) =>
-        spelling.known_item(edit known, operation, inputs)
+      :made(:computed | :spelled, _, _) => spelling.known_item(edit known, term)
       :row(parts) => known.as_left_by_loop(parts)
       :choice(arms) if arms.filter(arm => known.logic.both(given, arm.condition) != no) is [only] =>
         only.value
@@ -133,7 +132,7 @@ fn has_parts(edit known: Terms, value: Term) -> Bool {
 }
 
 fn is_bundle(known: Terms, value: Term) -> Bool {
-  known.exact_items(value) is not none or known.form(value) is :made(_, "instance", _)
+  known.exact_items(value) is not none or known.form(value) is :made(_, :instance, _)
 }
 
 fn Comparer.when_shown(
@@ -272,12 +271,12 @@ fn handed_on(edit speller: Speller, edit known: Terms, value: Term) -> Term {
   var arms = known.arms(next)
   for edit arm in arms {
     folders = [value, arm.value].map(path => {
-      speller.spell_given(edit known, known.make(:computed, ".parent", [path]), yes)
+      speller.spell_given(edit known, known.make(:computed, :python(".parent"), [path]), yes)
     })
 
     if arm.value == value or folders[0] != folders[1] { continue }
-    name = known.make(:computed, ".name", [arm.value])
-    arm.value = known.make(:computed, ".with_name", [first, name])
+    name = known.make(:computed, :python(".name"), [arm.value])
+    arm.value = known.make(:computed, :python(".with_name"), [first, name])
   }
 
   known.one_of(arms)
@@ -286,7 +285,7 @@ fn handed_on(edit speller: Speller, edit known: Terms, value: Term) -> Term {
 // The real run then stops with an error, and changes nothing.
 fn Case.has_no_destination(self, known: Terms) -> Bool {
   match known.form(@destination()) {
-    :made(_, "[]", [pair, _]) => known.form(pair) is :nothing
+    :made(_, :python("[]"), [pair, _]) => known.form(pair) is :nothing
     form => form is :nothing | :named("unset")
   }
 }
@@ -295,9 +294,9 @@ fn Case.has_no_destination(self, known: Terms) -> Bool {
 fn Case.has_edited(self, edit known: Terms, group: Group) -> Bool {
   inner = known.within(@values(), is_spelled_out)
   inner.any(term => {
-    :made(_, "as of", [value, moment]) = known.form(term) else return false
-    held = known.form(moment).inner()
-    (group.get(value) else return false).origin.values().any(then => {
+    dated = known.as_dated(term) else return false
+    held = known.form(dated.moment).inner()
+    (group.get(dated.value) else return false).origin.values().any(then => {
       not held.all(part => part == then or known.form(then).inner().has(part))
     })
   })
@@ -315,7 +314,7 @@ fn Case.held_still(self, edit known: Terms, group: Group) -> Case {
     }
 
     if causes.any(cause => known.varies_with(cause, turns)) {
-      others[term] = known.make(:particular, "held still {known.count()}")
+      others[term] = known.make(:particular, :held_still(known.count()))
     }
   }
 

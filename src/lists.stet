@@ -98,7 +98,7 @@ pub fn Terms.draw(edit self, list: Term, busy: List<Term>) -> Draw {
     }
     :subset(inner, key, is_whole) => {
       from = @draw(inner, busy)
-      is_kept = if is_whole { yes } else { @ask("kept", [key] + from.turns) }
+      is_kept = if is_whole { yes } else { @ask(:kept, [key] + from.turns) }
       Draw { ..from, condition: @logic.both(from.condition, is_kept) }
     }
     :gathered(all) if not all.turns.any(turn => busy.has(turn)) => {
@@ -153,9 +153,9 @@ pub fn Terms.has_set_order(edit self, list: Term) -> Bool {
   @logic.spend(1)
   match copy @form(list) {
     :subset(inner, key, _) => {
-      if @form(key) is :made(_, "subset", [_, how]) and @form(how) is :made(_, operation, _) {
-        if operation is "builtins.sorted" | ".sort" { return false }
-        if operation is "builtins.set" | "builtins.frozenset" { return true }
+      if @subset_maker(key) is some(call) {
+        if call is "builtins.sorted" | ".sort" { return false }
+        if call is "builtins.set" | "builtins.frozenset" { return true }
       }
 
       @has_set_order(inner)
@@ -167,7 +167,7 @@ pub fn Terms.has_set_order(edit self, list: Term) -> Bool {
 }
 
 // Whether a listing has this turn at all.
-pub fn Terms.comes(edit self, turn: Term) -> Condition { @ask("comes", [turn]) }
+pub fn Terms.comes(edit self, turn: Term) -> Condition { @ask(:comes, [turn]) }
 
 pub fn Terms.unused(edit self, busy: [Term], at_depth: fn(Int) -> Form) -> Term {
   var depth = 0
@@ -235,7 +235,7 @@ pub fn Terms.is_sequence(self, term: Term) -> Bool {
     | :row(_)
     | :gathered(_)
     | :subset(_, _, _)
-    | :made(_, "f" | "builtins.str" | ".format", _)
+    | :made(_, :python("f" | "builtins.str" | ".format"), _)
 }
 
 // The same form, with others in place of its inner terms.

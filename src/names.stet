@@ -26,16 +26,9 @@ pub fn values_in(terms: Terms, text: Str) -> List<Term> {
     .filter(value => value < terms.count())  // A script's own text may look like one.
 }
 
-fn derived(edit terms: Terms, operation: Str, text: Str) -> Text {
-  name_for(terms.make(:computed, "{operation} of {text}", values_in(terms, text)))
-}
-
-pub table Piece {
-  name
-  stem
-  suffix
-  parent
-  without_suffix
+// A piece that the path's spelling doesn't show, since it's in a value that isn't known.
+fn unknown_piece(edit terms: Terms, piece: Piece, path: Str) -> Text {
+  name_for(terms.make(:computed, :piece(piece, path), values_in(terms, path)))
 }
 
 pub fn piece_of(edit terms: Terms, path: Str, piece: Piece) -> Text {
@@ -45,19 +38,17 @@ pub fn piece_of(edit terms: Terms, path: Str, piece: Piece) -> Text {
   is_named = name is not "" | "." | ".." | "~"
   lone = copy values_in(terms, name).first_where(value => name == name_for(value))
   match piece {
-    :name if not is_named => derived(edit terms, "name", path)
-    :name
-      if lone is some(value)
-        and terms.form(value) is :made(_, how, _)
-        and how.starts_with("parent of") => derived(edit terms, "name", name)
+    :name if not is_named => unknown_piece(edit terms, :name, path)
+    :name if lone is some(value) and terms.form(value) is :made(_, :piece(:parent, _), _) =>
+      unknown_piece(edit terms, :name, name)
     :name => name
-    :stem | :suffix => derived(edit terms, piece.name, name)
-    :without_suffix => folder + derived(edit terms, "stem", name)
+    :stem | :suffix => unknown_piece(edit terms, piece, name)
+    :without_suffix => folder + unknown_piece(edit terms, :stem, name)
     :parent if not is_named => "{path}/.."
     :parent if folder.is_empty() and values_in(terms, name).is_empty() => "."
     // What's left over from a loop may bring another photo's folders with it.
     :parent if folder.is_empty() or (lone is some(value) and is_particular(edit terms, value)) =>
-      folder + derived(edit terms, "parent", name)
+      folder + unknown_piece(edit terms, :parent, name)
     :parent => if folder == "/" { folder } else { folder.trim_suffix("/") }
   }
 }
@@ -67,8 +58,8 @@ pub fn with_names_tried(edit terms: Terms, name: Str) -> List<Text> {
   var tried = Set.of([Text(name)]), speller = Speller.of_names(), next = 0
   while next < tried.size {
     for value in values_in(terms, tried.key_at(next)) {
-      :made(:particular, "last", [_, _, first, last]) = copy terms.form(value) else continue
-      for path in [first, last].flat_map(each => speller.spell(edit terms, each).keys()) {
+      left = terms.as_leftover(value) else continue
+      for path in [left.first, left.last].flat_map(each => speller.spell(edit terms, each).keys()) {
         tried.add(piece_of(edit terms, path, :name))
       }
     }
@@ -107,9 +98,9 @@ fn Speller.work_out_name(edit self, edit terms: Terms, value: Term) -> Spellings
 // Returns none unless the file is from a listing of just one folder.
 fn Speller.listed(edit self, edit terms: Terms, file: Term, listing: Term) -> Spellings? {
   pattern: List<Term> = match copy terms.form(listing) {
-    :made(_, ".iterdir" | "os.scandir", [folder, ..]) => [folder, terms.add(:text("*"))]
-    :made(_, ".glob", [folder, names, ..]) => [folder, names]
-    :made(_, "glob.glob" | "glob.iglob", [paths, ..]) => [paths]
+    :made(_, :python(".iterdir" | "os.scandir"), [folder, ..]) => [folder, terms.add(:text("*"))]
+    :made(_, :python(".glob"), [folder, names, ..]) => [folder, names]
+    :made(_, :python("glob.glob" | "glob.iglob"), [paths, ..]) => [paths]
     else => return none
   }
 
@@ -128,34 +119,58 @@ fn Speller.operation(
   edit self,
   edit terms: Terms,
   value: Term,
-  operation: Str,
+  operation: Operation,
   inputs: [Term],
 ) -> Spellings? {
-  if known_item(edit terms, operation, inputs) is some(item) { return @spell(edit terms, item) }
-  match (operation, inputs) {
+  if known_item(edit terms, value) is some(item) { return @spell(edit terms, item) }
+  match operation {
+    :python(call) => @call(edit terms, value, call, inputs)
+    :without_suffix => @piece(edit terms, inputs[0], :without_suffix)
+    :instance => @spell(edit terms, terms.row(inputs))
+    else => if is_color(terms, inputs) { just("") } else { none }
+  }
+}
+
+fn is_color(terms: Terms, inputs: [Term]) -> Bool {
+  inputs is [owner]
+    and terms.form(owner) is :made(_, :python(module), [])
+    and module.starts_with("colorama.")
+}
+
+fn Speller.call(
+  edit self,
+  edit terms: Terms,
+  value: Term,
+  call: Str,
+  inputs: [Term],
+) -> Spellings? {
+  match (call, inputs) {
     (".name" | "os.path.basename", [path]) => @piece(edit terms, path, :name)
     (".parent" | "os.path.dirname", [path]) => @piece(edit terms, path, :parent)
     (".stem", [path]) => @piece(edit terms, path, :stem)
     (".suffix", [path]) => @piece(edit terms, path, :suffix)
-    ("without suffix", [path]) => @piece(edit terms, path, :without_suffix)
     ("[]", [list, index]) => match (copy terms.form(list), try terms.number(index)) {
-      (:made(_, "os.path.split", [path]), 0) => @piece(edit terms, path, :parent)
-      (:made(_, "os.path.split", [path]), 1 | -1) | (:made(_, ".parts", [path]), -1) =>
-        @piece(edit terms, path, :name)
-      (:made(_, ".split" | ".rsplit", [path, gap, ..]), -1) if @spell(edit terms, gap).has("/") =>
-        @piece(edit terms, path, :name)
-      (:made(_, "os.path.splitext", [path]), 0) => @piece(edit terms, path, :without_suffix)
-      (:made(_, "os.path.splitext", [path]), 1 | -1) => @piece(edit terms, path, :suffix)
+      (:made(_, :python("os.path.split"), [path]), 0) => @piece(edit terms, path, :parent)
+      (:made(_, :python("os.path.split"), [path]), 1 | -1)
+        | (:made(_, :python(".parts"), [path]), -1) => @piece(edit terms, path, :name)
+      (:made(_, :python(".split" | ".rsplit"), [path, gap, ..]), -1)
+        if @spell(edit terms, gap).has("/") => @piece(edit terms, path, :name)
+      (:made(_, :python("os.path.splitext"), [path]), 0) =>
+        @piece(edit terms, path, :without_suffix)
+      (:made(_, :python("os.path.splitext"), [path]), 1 | -1) => @piece(edit terms, path, :suffix)
       else => none
     }
     (".with_name", [path, name, ..]) =>
-      @joined(edit terms, [terms.make(:computed, ".parent", [path]), name], "/")
+      @joined(edit terms, [terms.make(:computed, :python(".parent"), [path]), name], "/")
     (".with_stem", [path, stem, ..]) => {
-      name = terms.make(:spelled, "+", [stem, terms.make(:computed, ".suffix", [path])])
-      @operation(edit terms, value, ".with_name", [path, name])
+      name = terms.make(:spelled, :python("+"), [
+        stem,
+        terms.make(:computed, :python(".suffix"), [path]),
+      ])
+      @call(edit terms, value, ".with_name", [path, name])
     }
     (".with_suffix", [path, suffix, ..]) =>
-      @joined(edit terms, [terms.make(:computed, "without suffix", [path]), suffix], "")
+      @joined(edit terms, [terms.make(:computed, :without_suffix, [path]), suffix], "")
     (".relative_to" | "os.path.relpath", [path, base, ..]) => @relative(edit terms, path, base)
     ("os.path.relpath" | ".path" | "repr" | "builtins.repr", [path]) => @spell(edit terms, path)
     (".ljust" | ".rjust" | ".center", [text, _, ..])
@@ -165,33 +180,29 @@ fn Speller.operation(
     ("%", [template, given]) =>
       @template(edit terms, template, :percent, terms.exact_items(given) else [given])
     (".format", [template, ..]) => @template(edit terms, template, :braces, inputs[1..])
-    ("instance", _) => @spell(edit terms, terms.row(inputs))
     (".linesep", _) => just("\n")
     (".curdir", _) => just(".")
     (".pardir", _) => just("..")
-    (_, [owner]) if terms.form(owner) is :made(_, module, []) and module.starts_with("colorama.") =>
-      just("")
+    _ if is_color(terms, inputs) => just("")
     else => @work_out(edit terms, value)
   }
 }
 
 // What's popped from a plan is compared as each of the plan's items, which may be a tuple, a
 // dict or an object.
-pub fn known_item(edit terms: Terms, operation: Str, inputs: [Term]) -> Term? {
-  key = match (operation.words().list(), inputs) {
-    (["as", "of"], [value, _]) if copy terms.form(value) is :made(_, own, parts) =>
-      return known_item(edit terms, own, parts)
-    (["[]"], [_, given]) => given
-    (["argument", position, ..], [_]) => terms.add(:whole(try position.to_int()))
-    ([name], [_]) if name.starts_with(".") => terms.add(:named(name))
+pub fn known_item(edit terms: Terms, value: Term) -> Term? {
+  if terms.as_dated(value) is some(dated) { return known_item(edit terms, dated.value) }
+  (holder, key) = match copy terms.form(value) {
+    :made(_, :python("[]"), [list, index]) => (list, index)
+    :made(_, :argument(position, _), [list]) => (list, terms.add(:whole(position)))
+    :made(_, :python(name), [owner]) => (owner, terms.field_key(try name.strip_prefix(".")))
     else => return none
   }
 
-  var arms =
-    terms.arms(if terms.form(inputs[0]) is :made(_, "as of", [own, _]) { own } else { inputs[0] })
+  var arms = terms.arms(terms.as_dated(holder)?.value else holder)
   for edit arm in arms {
-    if terms.form(arm.value) is :made(_, "instance", fields) {
-      arm.value = fields[(try fields.find(key)) - fields.size / 2]  // Their names come after them.
+    if terms.field_of(arm.value, key) is some(field) {
+      arm.value = field
       continue
     }
 
@@ -207,10 +218,11 @@ pub fn known_item(edit terms: Terms, operation: Str, inputs: [Term]) -> Term? {
   terms.one_of(arms)
 }
 
-fn Speller.result(edit self, edit terms: Terms, operation: Str, inputs: [Term]) -> Spellings {
+fn Speller.result(edit self, edit terms: Terms, operation: Operation, inputs: [Term]) -> Spellings {
   var all = Spellings()
   for text, condition in @joined(edit terms, inputs, "\x02") {
-    @include(edit all, edit terms, derived(edit terms, operation, text), condition)
+    result = terms.make(:computed, :applied(operation, text), values_in(terms, text))
+    @include(edit all, edit terms, name_for(result), condition)
   }
 
   all
@@ -248,7 +260,7 @@ fn Speller.formatted(edit self, edit terms: Terms, field: Term, pieces: [Term]) 
   style = templates.restyling(spec) else return @spell(edit terms, field)
   inputs =
     [field, terms.add(:text(style))] + pieces.filter(piece => terms.form(piece) is not :text(_))
-  @result(edit terms, if style.has('%') { ".strftime" } else { "format" }, inputs)
+  @result(edit terms, :python(if style.has('%') { ".strftime" } else { "format" }), inputs)
 }
 
 fn Speller.template(

@@ -6,7 +6,7 @@ part names
 import ./catalog
 import ./logic { Condition, no, yes }
 import ./templates { Style }
-import ./terms { Form, Term, Terms }
+import ./terms { Form, Operation, Piece, Term, Terms }
 import ./wording
 
 // When a path is spelled in each way. Just one of the conditions holds.
@@ -39,13 +39,15 @@ fn is_one_name(edit terms: Terms, value: Term) -> Bool {
   pieces = terms.within([value], is_restyling)
   pieces.all(piece => match terms.form(piece) {
     :text(text) => not text.has('/') and not text.has('\\')
-    :turn(listing, _) => terms.form(listing) is :made(_, "os.listdir", _)
-    :made(_, ".name" | ".stem" | ".suffix" | "os.path.basename", _) => true
+    :turn(listing, _) => terms.form(listing) is :made(_, :python("os.listdir"), _)
+    :made(_, :python(".name" | ".stem" | ".suffix" | "os.path.basename"), _) => true
     form => is_restyling(form)
   })
 }
 
-fn is_restyling(form: Form) -> Bool { form is :made(_, ".lower" | ".upper" | ".replace", _) }
+fn is_restyling(form: Form) -> Bool {
+  form is :made(_, :python(".lower" | ".upper" | ".replace"), _)
+}
 
 fn names_in(path: Str) -> List<Str> {
   var names = path.split('/').filter(name => name is not "" | ".")
@@ -154,21 +156,24 @@ fn Speller.work_out(edit self, edit terms: Terms, path: Term) -> Spellings? {
       all
     }
     :whole(number) => just("{number}")
-    :row(pieces) | :made(_, "f" | "+", pieces) => @joined(edit terms, pieces, "")
+    :row(pieces) | :made(_, :python("f" | "+"), pieces) => @joined(edit terms, pieces, "")
     :spread(inner) => @spell(edit terms, inner)
-    :made(_, "%", [template, given]) =>
+    :made(_, :python("%"), [template, given]) =>
       @filled(edit terms, template, :percent, terms.exact_items(given) else [given])
-    :made(_, ".format", inputs) => @filled(edit terms, try inputs.first(), :braces, inputs[1..])
-    :made(_, ".join", [gap, list]) => {
+    :made(_, :python(".format"), inputs) =>
+      @filled(edit terms, try inputs.first(), :braces, inputs[1..])
+    :made(_, :python(".join"), [gap, list]) => {
       pieces = (try terms.exact_items(list)).flat_map(item => [gap, item])
       @joined(edit terms, try pieces.strip_prefix([gap]), "")
     }
-    :made(_, "[]", [pair, index]) if terms.number(index) == 0 => match copy terms.form(pair) {
-      :made(_, "os.path.split", [whole]) => @beside(edit terms, whole, "")
-      :made(_, "os.path.splitext", [whole]) => @beside(edit terms, whole, name_for(path))
+    :made(_, :python("[]"), [pair, index]) if terms.number(index) == 0 => match copy terms.form(
+      pair
+    ) {
+      :made(_, :python("os.path.split"), [whole]) => @beside(edit terms, whole, "")
+      :made(_, :python("os.path.splitext"), [whole]) => @beside(edit terms, whole, name_for(path))
       else => none
     }
-    :made(_, operation, inputs) => match operation {
+    :made(_, :python(operation), inputs) => match operation {
       _ if catalog.joins_paths(operation) => @joined(edit terms, inputs, "/")
       _ if catalog.keeps_path(operation) => @spell(edit terms, try inputs.first())
       ".parent" | "os.path.dirname" => @beside(edit terms, try inputs.first(), "")
@@ -199,9 +204,11 @@ fn Speller.filled(
       :literal(written) => terms.add(:text(written))
       :position(at) => try given.get(at)
       :keyword(name) => try given.get((try given.find(terms.add(:named(name)))) - keywords)
-      :spec(format) => terms.make(:spelled, "spec", [try pieces.pop(), terms.add(:text(format))])
+      :spec(format) =>
+        terms.make(:spelled, :python("spec"), [try pieces.pop(), terms.add(:text(format))])
       :converted(how) if how is :str or @is_for_names => continue
-      :attribute(name) if @is_for_names => terms.make(:computed, ".{name}", [try pieces.pop()])
+      :attribute(name) if @is_for_names =>
+        terms.make(:computed, :python(".{name}"), [try pieces.pop()])
       else => return none
     }
 

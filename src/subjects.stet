@@ -157,7 +157,7 @@ fn Judge.whole_names(self, text: Form) -> List<Term> {
   var kept = List<Term>()
   for part in text.inner() {
     piece = if @terms.form(part) is :spread(inner) { inner } else { part }
-    is_joined = piece != part or text is :made(_, "f", _)
+    is_joined = piece != part or text is :made(_, :python("f"), _)
     if is_joined
         and @terms.form(piece) is :text(ending)
         and ending.starts_with(".")
@@ -215,7 +215,9 @@ fn Judge.names(edit self, edit naming: Naming, file: Term) -> Condition {
         @terms.logic.either(found, @terms.logic.both(is_possible, @names(edit naming, arm.value)))
     }
     :made(:spelled, operation, parts)
-        if naming.is_outdated or catalog.joins_paths(operation) or parts.size == 1 => {
+        if naming.is_outdated
+          or (operation is :python(call) and catalog.joins_paths(call))
+          or parts.size == 1 => {
       found = yes
       for part in parts.last_items(if naming.is_outdated { parts.size } else { 1 }) {
         found = @terms.logic.both(found, @names(edit naming, part))
@@ -236,7 +238,7 @@ fn Judge.for_whole_lists(edit self, change: Event) -> List<Event> {
     change.values.first_items(1),
     form => not is_subject(form) and leads_to_files(form),
   ) {
-    :made(_, "[]", [list, ..]) = copy @terms.form(term) else continue
+    :made(_, :python("[]"), [list, ..]) = copy @terms.form(term) else continue
     drawn = @terms.draw(list, change.turns)
     events.push(Event {
       ..change,

@@ -1,5 +1,6 @@
 // Values, each named by how it was worked out. Equal terms are the same value, wherever they're
 // written and in whichever run, so a test of one goes the same way as a test of the other.
+part operations
 part lists
 part facts
 part turns
@@ -25,7 +26,7 @@ pub type Form =
   | named(Text)  // a function, a module or the like, which differs from any other
   | truth(Condition)
   | choice(List<Arm>)  // just one of their conditions holds
-  | made(Kind, operation: Text, inputs: List<Term>)
+  | made(Kind, Operation, inputs: List<Term>)
   | object(Object)
   | shared(Term, holders: List<Object>)  // it may be one of these, or hold one, or be held by one
   | row(List<Term>)                      // a list, or texts that are added together
@@ -57,7 +58,7 @@ pub fn Terms.add(edit self, form: Form) -> Term {
   objects: List<Object> = match form {
     :object(object) => [object]
     :shared(_, holders) => holders
-    :turn(_, _) | :made(_, "as of", _) => []
+    :turn(_, _) | :made(_, :as_of, _) => []
     else => @objects_in(form.inner())
   }
 
@@ -70,7 +71,7 @@ pub fn Terms.add(edit self, form: Form) -> Term {
 pub fn Terms.count(self) -> Size { @forms.size }
 pub fn Terms.form(self, term: Term) -> read Form { @forms.key_at(term) }
 
-pub fn Terms.make(edit self, kind: Kind, operation: Str, inputs: [Term] = []) -> Term {
+pub fn Terms.make(edit self, kind: Kind, take operation: Operation, inputs: [Term] = []) -> Term {
   @add(:made(kind, operation, copy inputs))
 }
 
@@ -142,7 +143,12 @@ pub fn Terms.test(edit self, test: Test, left: Term, right: Term) -> Condition {
   }
 
   for (condition, own) in undecided {
-    outcome = if undecided.size > max_undecided_arms { @ask(test.name, [left, right]) } else { own }
+    outcome = if undecided.size > max_undecided_arms {
+      @ask(:test(test), [left, right])
+    } else {
+      own
+    }
+
     holds = @logic.choose(condition, outcome, holds)
   }
 
@@ -150,7 +156,7 @@ pub fn Terms.test(edit self, test: Test, left: Term, right: Term) -> Condition {
   holds
 }
 
-pub fn Terms.ask(edit self, question: Str, about: [Term]) -> Condition {
+pub fn Terms.ask(edit self, question: Operation, about: [Term]) -> Condition {
   asked = @make(:sealed, question, about)
   @logic.ask(asked)
 }
@@ -170,7 +176,7 @@ pub fn Terms.number(self, term: Term) -> Int? {
 
 // What it's the length of.
 fn Terms.measured(self, term: Term) -> Term? {
-  if @form(term) is :made(_, "builtins.len", [list]) { list } else { none }
+  if @form(term) is :made(_, :python("builtins.len"), [list]) { list } else { none }
 }
 
 fn Terms.test_one(edit self, test: Test, left: Term, right: Term) -> Condition {
@@ -180,7 +186,7 @@ fn Terms.test_one(edit self, test: Test, left: Term, right: Term) -> Condition {
     if numbers is (some(a), some(b)) { return logic.known(a < b) }
     if numbers.0 == 0 and @measured(right) is some(list) { return @truth(list) }
     if numbers.1 == 1 and @measured(left) is some(list) { return @is_false(list) }
-    return @ask(test.name, [left, right])
+    return @ask(:test(test), [left, right])
   }
 
   if numbers is (some(a), some(b)) and test is :equal { return logic.known(a == b) }
@@ -190,16 +196,16 @@ fn Terms.test_one(edit self, test: Test, left: Term, right: Term) -> Condition {
   match (copy @form(left), copy @form(right)) {
     (:truth(a), :truth(b)) => @logic.choose(a, b, @logic.negated(b))
     (:truth(_) | :made(:spelled, _, _) | :row(_) | :gathered(_), :nothing) => no
-    (:made(_, operation, _), :nothing) if catalog.returns_match(operation) => @is_false(left)
+    (:made(_, :python(call), _), :nothing) if catalog.returns_match(call) => @is_false(left)
     (:row([]), _) | (_, :row([])) => {
       has_items = @logic.either(@truth(left), @truth(right))
-      @logic.but_not(@ask(test.name, [left, right]), has_items)
+      @logic.but_not(@ask(:test(test), [left, right]), has_items)
     }
     (_, :nothing) => {
-      (is_true, is_none) = (@truth(left), @ask(Test.equal.name, [left, right]))
+      (is_true, is_none) = (@truth(left), @ask(:test(:equal), [left, right]))
       @logic.but_not(is_none, is_true)
     }
-    else => @ask(test.name, [left, right])
+    else => @ask(:test(test), [left, right])
   }
 }
 
@@ -215,8 +221,9 @@ fn Terms.truth_of_one(edit self, term: Term) -> Condition {
     :text(text) => logic.known(not text.is_empty())
     :named(_) => yes
     :truth(condition) => condition
-    :made(_, "builtins.len", [list]) => @truth(list)
-    :made(_, "f", parts) if parts.any(part => @form(part) is :text(text) and text != "") => yes
+    :made(_, :python("builtins.len"), [list]) => @truth(list)
+    :made(_, :python("f"), parts) if parts.any(part => @form(part) is :text(text) and text != "") =>
+      yes
     :spread(list) | :subset(list, _, true) => @truth(list)
     :row(parts) => {
       if parts.any(part => @form(part) is not :spread(_)) { return yes }

@@ -2,14 +2,14 @@ fn new_terms() -> Terms { Terms(100_000) }
 
 test "a comparison is the same either way round, unless it's an order" {
   var terms = new_terms()
-  (a, b) = (terms.make(:computed, "a"), terms.make(:computed, "b"))
+  (a, b) = (terms.make(:computed, :python("a")), terms.make(:computed, :python("b")))
   expect terms.test(:equal, a, b) == terms.test(:equal, b, a)
   expect terms.test(:less, a, b) != terms.test(:less, b, a)
 }
 
 test "a test of a choice among constants is a test of what picked it" {
   var terms = new_terms()
-  verbose = terms.ask("verbose", [])
+  verbose = terms.ask(:python("verbose"), [])
   (low, high) = (terms.add(:whole(20)), terms.add(:whole(30)))
   level = terms.choose(verbose, low, high)
   expect terms.test(:less, level, high) == verbose
@@ -18,7 +18,7 @@ test "a test of a choice among constants is a test of what picked it" {
 
 test "a merged value doesn't depend on what led up to its test" {
   var terms = new_terms()
-  (asked, test) = (terms.ask("go on", []), terms.ask("test", []))
+  (asked, test) = (terms.ask(:python("go on"), []), terms.ask(:python("test"), []))
   (a, b) = (terms.add(:text("a")), terms.add(:text("b")))
   first = Arm { condition: terms.logic.both(asked, test), value: a }
   second = Arm { condition: terms.logic.but_not(asked, test), value: b }
@@ -27,7 +27,7 @@ test "a merged value doesn't depend on what led up to its test" {
 
 fn Terms.filtered(edit self, list: Term, test: Str) -> Term {
   drawn = @draw(list, [])
-  passes = @ask(test, [drawn.item])
+  passes = @ask(:python(test), [drawn.item])
   condition = @logic.both(drawn.condition, passes)
   added = @row([drawn.item])
   @add(:gathered(Gathering { source: list, turns: drawn.turns, condition, added }))
@@ -35,7 +35,7 @@ fn Terms.filtered(edit self, list: Term, test: Str) -> Term {
 
 test "an item of a filtered or sliced list is in the listing, and not the other way round" {
   var terms = new_terms()
-  listing = terms.make(:computed, "listing")
+  listing = terms.make(:computed, :python("listing"))
   part = each(terms.filtered(listing, "big"), terms.add(:subset(listing, listing, false)))
   (any, kept) = (terms.draw(listing, []), terms.draw(part, []))
   expect any.item == kept.item
@@ -48,7 +48,7 @@ test "an item of a filtered or sliced list is in the listing, and not the other 
 
 test "a loop inside another over the same list has its own item" {
   var terms = new_terms()
-  (listing, other) = (terms.make(:computed, "listing"), terms.add(:nothing))
+  (listing, other) = (terms.make(:computed, :python("listing")), terms.add(:nothing))
   list = each(listing, terms.filtered(listing, "big"), terms.row([listing, other]))
   outer = terms.draw(list, [])
   expect terms.draw(list, outer.turns).item != outer.item
@@ -59,7 +59,7 @@ test "thirty conditional additions don't double a list thirty times" {
   var list = terms.row([])
   for number in 0..30 {
     item = terms.add(:whole(number))
-    (test, more) = (terms.ask("test", [item]), terms.row([item]))
+    (test, more) = (terms.ask(:python("test"), [item]), terms.row([item]))
     longer = Arm { condition: test, value: terms.joined(list, more) }
     list = terms.merge(longer, Arm { condition: terms.logic.negated(test), value: list })
   }

@@ -42,9 +42,8 @@ pub fn Terms.as_left_by_loop(edit self, parts: [Term]) -> Term? {
 pub fn Terms.varies_with(edit self, term: Term, turns: [Term]) -> Bool {
   causes = @behind(term, turns)
   causes.any(cause => match @form(cause) {
-    :made(:sealed, operation, _) => operation.starts_with("unknown")
-    :made(:particular, operation, _) =>
-      operation.starts_with("carried") and @loop_value(cause) is none
+    :made(_, :unknown(_), _) => true
+    :made(_, :carried(_), _) => @loop_value(cause) is none
     else => turns.has(cause)
   })
 }

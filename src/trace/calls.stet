@@ -30,7 +30,7 @@ fn Tracer.argument(edit self, call: Call, position: Size?, name: Str) -> Term? {
   var sources = copy call.more_keywords
   if position is not none and spread is not none { sources.push(@terms.row(call.positional)) }
   if sources.is_empty() { return none }
-  @taken_from(:computed, "argument {position else 0} {name}", sources)
+  @taken_from(:computed, :argument(position else 0, name), sources)
 }
 
 fn Tracer.argument_or_none(edit self, call: Call, position: Size?, name: Str = "") -> Term {
@@ -86,14 +86,14 @@ fn Tracer.spread_keywords(edit self, edit call: Call, mapping: Term) {
 }
 
 fn Tracer.method(edit self, receiver: Term, function: Term) -> Term {
-  @terms.make(:sealed, "method", [receiver, function])
+  @terms.make(:sealed, :method, [receiver, function])
 }
 
 // Returns the callee's receiver and its function.
 fn Tracer.take_apart(edit self, callee: Term) -> (Term, Term) {
   var receivers = @terms.arms(callee), functions = @terms.arms(callee)
   for index, arm in @terms.arms(callee) {
-    if @terms.form(arm.value) is :made(_, "method", [receiver, function]) {
+    if @terms.form(arm.value) is :made(_, :method, [receiver, function]) {
       receivers[index].value = receiver
       functions[index].value = function
     }

@@ -91,11 +91,14 @@ fn Tracer.plain_attribute(edit self, owner: Term, name: Str, site: ExpressionId)
   held =
     objects.flat_map(object => [Text(name), edits_of(name)].filter_map(slot => @read(object, slot)))
   moment = @as_of(@terms.unshared(owner), held.map(value => @snapshot(value)))
-  value =
-    @terms.make(if catalog.spells(operation) { :spelled } else { :computed }, operation, [moment])
+  value = @terms.make(
+    if catalog.spells(operation) { :spelled } else { :computed },
+    :python(operation),
+    [moment],
+  )
   is_inert = atoms.all(atom => atom.is_plain()) and not held.any(own => @terms.changeable.has(own))
   var holders = if is_inert { List<Object>() } else { objects }
-  if @memory.changed_results.has(operation) { holders.push_unique(libraries) }
+  if @memory.changed_results.has(:python(operation)) { holders.push_unique(libraries) }
   @terms.shared(value, holders)
 }
 
@@ -144,7 +147,7 @@ fn Tracer.fill_fields(edit self, instance: Term, class: ObjectId, call: Call) {
   var items = List<Term>()
   for position, name in @survey.fields_of(class) {
     var value = @argument(call, position, name) else @class_attribute(class, name) else @unset()
-    if copy @terms.form(value) is :made(_, "factory", [factory]) {
+    if copy @terms.form(value) is :made(_, :factory, [factory]) {
       value = match copy @terms.form(factory) {
         :named(maker) if maker.starts_with("builtins.") =>
           @call_library(maker, Call { site: call.site })
@@ -197,14 +200,14 @@ fn Tracer.reflect(edit self, reflection: Reflection, call: Call) -> Term {
     (:field, _) => {
       factory =
         call.keywords.get("default_factory") else return @argument_or_none(call, none, "default")
-      @terms.make(:computed, "factory", [factory])
+      @terms.make(:computed, :factory, [factory])
     }
     (:super, _) => {
       own = @script.scopes[@survey.frame(@frame).scope].parameters.first() else return second
       @read(@calls[@frame], own.name) else second
     }
     (:vars, _) => {
-      object = @object_of(first) else return @taken_from(:computed, "vars", [first])
+      object = @object_of(first) else return @taken_from(:computed, :vars, [first])
       names = @fields[object].keys().filter(name => name != contents_slot and not is_edits(name))
       keywords = Map.of(names, name => (copy name, @field(object, name)))
       @create(call.site, :mapping, @keyword_pairs(Call { site: call.site, keywords }))

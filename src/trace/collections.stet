@@ -26,7 +26,7 @@ fn Tracer.collect(edit self, collector: Collector, name: Str, call: Call) -> Ter
     :default_dict | :counter => {
       made = @create_from(call.site, how)
       for source in call.all().filter(value => @terms.changeable.has(value)) {
-        @extend(made, @taken_from(:computed, name, [@contents(source)]))
+        @extend(made, @taken_from(:computed, :python(name), [@contents(source)]))
       }
 
       return made
@@ -37,12 +37,12 @@ fn Tracer.collect(edit self, collector: Collector, name: Str, call: Call) -> Ter
         return @result(
           name,
           call.site,
-          @taken_from(:computed, name, [how] + call.all().map(value => @contents(value))),
+          @taken_from(:computed, :python(name), [how] + call.all().map(value => @contents(value))),
         )
       }
 
       list = @items_of(first)
-      item = @taken_from(:particular, "[]", [list, how] + call.after_first().all())
+      item = @taken_from(:particular, :python("[]"), [list, how] + call.after_first().all())
       if collector is :next and call.all().size == 1 {
         drawn = @draw(list)
         @note_one_turn(item, [@snapshot(list)], drawn.turns, drawn.item)
@@ -90,11 +90,12 @@ fn Tracer.side_by_side(
   drawn = @draw(source)
   if collector is :enumerate {
     start = @argument(call, 1, "start") else @terms.add(:whole(0))
-    number = @terms.make(:particular, "number", [@snapshot(source), @snapshot(start)] + drawn.turns)
+    numbering = Numbering { source: @snapshot(source), start: @snapshot(start), turns: drawn.turns }
+    number = @terms.numbering(numbering)
     return @gathered(source, drawn, @terms.row([number, drawn.item]))
   }
 
-  position = @terms.make(:particular, "position", [how] + drawn.turns)
+  position = @terms.make(:particular, :position, [how] + drawn.turns)
   var row = call.positional.map(list => {
     items = @items_of(list)
     @terms.item_beside(items, whole, drawn.turns) else @some_item(items, position)
@@ -107,9 +108,10 @@ fn Tracer.side_by_side(
 // The item that's looked up by its number from `enumerate`, of this list or one in step with it.
 fn Tracer.numbered_item(edit self, list: Term, key: Term) -> Term? {
   var number = key, start = @terms.add(:whole(0))
-  if @terms.form(key) is :made(_, "Sub", [left, right]) { (number, start) = (left, right) }
-  :made(:particular, "number", inputs) = copy @terms.form(number) else return none
-  if inputs[1] == start { @terms.item_beside(list, inputs[0], inputs[2..]) } else { none }
+  if @terms.form(key) is :made(_, :python("Sub"), [left, right]) { (number, start) = (left, right) }
+  numbering = try @terms.as_numbering(number)
+  if numbering.start != start { return none }
+  @terms.item_beside(list, numbering.source, numbering.turns)
 }
 
 fn Tracer.test_items(edit self, list: Term, is_all: Bool) -> Condition {

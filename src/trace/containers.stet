@@ -13,8 +13,8 @@ fn Tracer.items_of(edit self, value: Term) -> Term {
 }
 
 fn Tracer.subset(edit self, list: Term, how: Term, is_whole: Bool) -> Term {
-  inputs = [@snapshot(list), @snapshot(how)]
-  key = @terms.make(:sealed, "subset", inputs)
+  (whole, maker) = (@snapshot(list), @snapshot(how))
+  key = @terms.subset_key(whole, maker)
   @terms.add(:subset(list, key, is_whole))
 }
 
@@ -39,12 +39,12 @@ fn Tracer.entries(edit self, pairs: Term) -> Term {
 // Whether each turn surely has another key. Names are only sure to differ within one folder.
 fn Tracer.tells_apart(self, key: Term, turn: Term) -> Bool {
   if key == turn { return true }
-  (:made(_, operation, [file]), :turn(listing, _)) =
+  (:made(_, :python(operation), [file]), :turn(listing, _)) =
     (@terms.form(key), @terms.form(turn)) else return false
   is_one_folder = match @terms.form(listing) {
-    :made(_, ".glob", [_, pattern]) =>
+    :made(_, :python(".glob"), [_, pattern]) =>
       @terms.form(pattern) is :text(text) and not text.has('/') and not text.contains("**")
-    form => form is :made(_, ".iterdir" | "os.scandir", _)
+    form => form is :made(_, :python(".iterdir" | "os.scandir"), _)
   }
 
   file == turn and (operation == "builtins.str" or (operation == ".name" and is_one_folder))
@@ -98,7 +98,7 @@ fn Tracer.look_up(edit self, source: Term, key: Term) -> Term {
 fn Tracer.some_item(edit self, list: Term, key: Term) -> Term {
   is_piece =
     @terms.form(@terms.unshared(list)) is :made(_, _, _) | :turn(_, _) and @terms.is_constant(key)
-  @taken_from(if is_piece { :computed } else { :particular }, "[]", [list, @snapshot(key)])
+  @taken_from(if is_piece { :computed } else { :particular }, :python("[]"), [list, @snapshot(key)])
 }
 
 // Returns none unless it's known which pair has the key.
@@ -167,7 +167,7 @@ fn Tracer.unpack(edit self, targets: [ExpressionId], source: Term) {
   star = targets.find_where(target => @script.expression(target).form is :starred(_))
   for position, target in targets {
     if @script.expression(target).form is :starred(inner) {
-      how = @terms.make(:computed, "{position} of {targets.size}")
+      how = @terms.make(:computed, :starred(position, targets.size))
       @assign(inner, @create(target, :sequence, @subset(items, how, is_whole: false)))
     } else {
       is_from_end = position > (star else targets.size)
@@ -272,7 +272,7 @@ fn Tracer.is_inside(edit self, item: Term, container: Term) -> Condition {
     items = @terms.exact_items(pairs).map(all => all.map(pair => @snapshot(@position_in(pair, 0))))
   }
 
-  for other in items else return @terms.ask("in", [sought, list]) {
+  for other in items else return @terms.ask(:inside, [sought, list]) {
     is_this = @terms.test(:equal, sought, other)
     found = @terms.logic.either(found, is_this)
   }
@@ -283,7 +283,7 @@ fn Tracer.is_inside(edit self, item: Term, container: Term) -> Condition {
 // Whether it's surely not a text or a path.
 fn Tracer.is_list(self, value: Term) -> Bool {
   @terms.arms(value).any(arm => match @terms.form(arm.value) {
-    :made(_, operation, _) => catalog.returns_list(operation)
+    :made(_, :python(operation), _) => catalog.returns_list(operation)
     else => @shape_of(arm.value) is some(:sequence | :mapping)
   })
 }
@@ -308,8 +308,9 @@ fn Tracer.operate(edit self, symbol: Str, operands: [Term], site: ExpressionId) 
       value = @terms.joined(value, more)
     }
     "Sub" | "BitAnd" | ".difference" | ".intersection" =>
-      value = @subset(value, @terms.make(:computed, operator, rest), is_whole: false)
-    else => value = @taken_from(:computed, operator, operands.map(operand => @contents(operand)))
+      value = @subset(value, @terms.make(:computed, :python(operator), rest), is_whole: false)
+    else =>
+      value = @taken_from(:computed, :python(operator), operands.map(operand => @contents(operand)))
   }
 
   if symbol != operator and is_list {

@@ -71,7 +71,7 @@ fn Tracer.end_deferring(
 fn Tracer.blur(edit self, slots: [SlotId], progress: Term) {
   for slot in slots {
     value = @way.slots.get(slot) else continue
-    @way.slots[slot] = @taken_from(:particular, "so far", [value, progress])
+    @way.slots[slot] = @taken_from(:particular, :so_far, [value, progress])
   }
 }
 
@@ -112,7 +112,7 @@ fn Tracer.use_up(edit self, value: Term, is_finished: Condition, how: Term) {
 fn Tracer.resume(edit self, object: Object, lazy: Lazy, is_finished: Condition) {
   if not @changed_inputs(object).is_empty() {
     for event in lazy.events.filter(event => event.deed is :change(_)) {
-      @note(event.deed, event.values.map(_ => @terms.make(:particular, "any file", [@unknown()])))
+      @note(event.deed, event.values.map(_ => @terms.make(:particular, :any_file, [@unknown()])))
     }
 
     return
@@ -151,7 +151,7 @@ fn Tracer.call_generator(edit self, id: ObjectId, parameters: [Term], site: Expr
   @yielded[id] = list
   _ = @run_frame(id, parameters)
   if built == "set" {
-    @change(list, contents_slot, :keep(@terms.make(:computed, "builtins.set"), true))
+    @change(list, contents_slot, :keep(@terms.make(:computed, :python("builtins.set")), true))
   }
 
   if deferral is some(begun) { @end_deferring(begun, list) }
@@ -219,14 +219,14 @@ fn Tracer.call_back(
     results = @create(call.site, :sequence, @terms.row([]))
     turn = @begin_turn(
       call.site,
-      @taken_from(:computed, "calls", call.all().filter(value => not @is_function(value))),
+      @taken_from(:computed, :calls, call.all().filter(value => not @is_function(value))),
     )
     given = receiver + [@terms.add(:spread(turn.drawn.item))]
     result = @call_frame(id, Call { site: call.site, positional: given })
     @extend(results, @terms.row([result]))
     _ = @end_turn(turn)
     @catchers = catchers
-    @terms.make(:sealed, "results", [@snapshot(results)])
+    @terms.make(:sealed, :results, [@snapshot(results)])
   })
 }
 
@@ -238,7 +238,7 @@ const result_slot = "result"
 fn Tracer.run_frame(edit self, id: ObjectId, parameters: [Term]) -> Term {
   if not @survey.is_recursive(id) { return @enter(id, parameters) }
   site = @survey.frame(id).caller.site
-  calls = @create(site, :sequence, @terms.make(:sealed, "calls"))
+  calls = @create(site, :sequence, @terms.make(:sealed, :calls))
   own = @object_of(calls) else panic("it was just made")
   @write(own, result_slot, @unset())
   for index, value in parameters { @write(own, "{index}", value) }
@@ -254,7 +254,7 @@ fn Tracer.recur(edit self, id: ObjectId, parameters: [Term], site: ExpressionId)
   for index, value in parameters { @write(own, "{index}", value) }
   @note(:recursion(own), @learn_carried(turn).values())
   for slot, symbol in turn.symbols {
-    after = @terms.make(:particular, "after the call at {site}", [symbol] + copy @busy)
+    after = @terms.make(:particular, :after_call(site), [symbol] + copy @busy)
     @way.slots[slot] = @terms.shared(after, @terms.objects_in([turn.start.slots[slot]]))
   }
 
@@ -270,7 +270,7 @@ fn Tracer.end_recursion(edit self, id: ObjectId, result: Term) -> Term {
   var position = 0
   for slot, last in @learn_carried(turn) {
     @define(turn, slot, calls.map(event => event.values[position]) + copy conditions + [last])
-    @way.slots[slot] = @taken_from(:sealed, "at the end", [turn.start.slots[slot]])
+    @way.slots[slot] = @taken_from(:sealed, :at_the_end, [turn.start.slots[slot]])
     position += 1
   }
 
@@ -283,9 +283,7 @@ fn Tracer.end_recursion(edit self, id: ObjectId, result: Term) -> Term {
 fn Tracer.note_result(edit self, own: Object, turn: Turn, result: Term) {
   symbol = turn.symbols.get(@slot(own, result_slot)) else return
   ends = @terms.arms(result).filter(arm => {
-    not (@terms.form(arm.value) is :made(:particular, how, [inner, ..])
-      and how.starts_with("after the call")
-      and inner == symbol)
+    not (@terms.form(arm.value) is :made(_, :after_call(_), [before, ..]) and before == symbol)
   })
 
   if ends is [only] {

@@ -13,14 +13,14 @@ fn Tracer.is_caught(edit self, error: Error, type_name: Str) -> Condition {
   is_own = @script.scopes.any(scope => scope.kind is :class_body and scope.name == type_name)
   match error {
     :of_library(call) if not is_for_exits and not is_own =>
-      @terms.ask("fails with {type_name}", [call])
+      @terms.ask(:fails_with(type_name), [call])
     :of_lookup(item) if type_name is "KeyError" | "IndexError" | "LookupError" =>
-      @terms.ask("fails with {type_name}", [item])
+      @terms.ask(:fails_with(type_name), [item])
     :raised(name) if name == type_name or type_name == "BaseException" => yes
     :raised(name) if name != exit_name and not is_for_exits => if type_name == "Exception" {
       yes
     } else {
-      @terms.ask("{name} is a {type_name}", [])
+      @terms.ask(:is_subclass(name, type_name), [])
     }
     else => no
   }
@@ -66,7 +66,7 @@ fn Tracer.execute_raise(edit self, site: ExpressionId) {
 fn Tracer.error_name(self, error: Term) -> Text? {
   if @shape_of(error) is some(:instance(class)) { return @survey.class_name(class) }
   if @classes.get(error) is some(class) { return @survey.class_name(class) }
-  (:named(name) | :made(_, name, _)) = @terms.form(error) else return none
+  (:named(name) | :made(_, :python(name), _)) = @terms.form(error) else return none
   try name.strip_prefix("builtins.")
 }
 
@@ -124,7 +124,7 @@ fn Tracer.protect(edit self, body: [StatementId], cleanup: Cleanup) {
   for target, way in inner {
     after = replace(edit @way, way)
     if target == failed {
-      is_swallowed = @clean_up(cleanup, @terms.make(:computed, "an error"))
+      is_swallowed = @clean_up(cleanup, @terms.make(:computed, :error))
       swallowed = @split(@terms.logic.negated(is_swallowed))
       @raise("an error")
       @way = swallowed
@@ -169,7 +169,7 @@ fn Tracer.manage(edit self, site: ExpressionId, target: ExpressionId?, body: [St
 }
 
 fn Tracer.suppressed_by(self, manager: Term, site: ExpressionId) -> List<Text> {
-  if @terms.form(manager) is :made(_, "contextlib.suppress", types) {
+  if @terms.form(manager) is :made(_, :python("contextlib.suppress"), types) {
     return types.map(each => @error_name(each) else "Exception")
   }
 

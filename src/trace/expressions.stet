@@ -19,7 +19,7 @@ fn Tracer.constant(edit self, atom: Atom) -> Term? {
     :bool(truth) => :truth(logic.known(truth))
     :whole(number) => :whole(number)
     :text(text) => :text(text)
-    :library(name) if catalog.library_behavior(name) is none => :made(:computed, name, [])
+    :library(name) if catalog.library_behavior(name) is none => :made(:computed, :python(name), [])
     :library(name) => :named(name)
     :function(closure) => :named("function {closure.scope} {@call_of(closure.outer)}")
     :log_part(id) => :named(@survey.log_name(id))
@@ -35,13 +35,13 @@ fn Tracer.work_out(edit self, site: ExpressionId) -> Term {
   match @script.expression(site).form {
     :nothing | :bool(_) | :whole(_) | :text(_) => @nothing()  // The walk knows these.
     :imported(name) => {
-      module = @terms.make(:computed, name)
+      module = @terms.make(:computed, :python(name))
       @offer(:of_library(module))
       module
     }
-    :plain(written) => @terms.make(:computed, written)
+    :plain(written) => @terms.make(:computed, :python(written))
     :opaque | :unsupported(_) => @unknown()
-    :variable(name) => @read(@owner_of(name), name) else @terms.make(:computed, name)
+    :variable(name) => @read(@owner_of(name), name) else @terms.make(:computed, :python(name))
     :named(name, inner) => {
       value = @evaluate(inner)
       @write(@owner_of(name), name, value)
@@ -146,7 +146,7 @@ fn Tracer.compare(
 
       // Of two sets, neither need be below the other.
       atoms = @survey.atoms(@spot(first)) + @survey.atoms(@spot(second))
-      if not atoms.all(atom => atom.is_plain()) { return @terms.ask("at most", [low, high]) }
+      if not atoms.all(atom => atom.is_plain()) { return @terms.ask(:at_most, [low, high]) }
       is_above = @terms.test(:less, high, low)
       @terms.logic.negated(is_above)
     }

@@ -15,7 +15,7 @@ fn Tracer.call_library(edit self, name: Str, call: Call) -> Term {
   var result = @perform(behavior, name, call)
   if catalog.goes_through_arguments(name) is some(is_to_end) {
     for argument in call.all().filter(value => @terms.changeable.has(value)) {
-      @use_up(argument, logic.known(is_to_end), @terms.make(:sealed, name, call.all()))
+      @use_up(argument, logic.known(is_to_end), @terms.make(:sealed, :python(name), call.all()))
     }
   }
 
@@ -63,7 +63,7 @@ fn Tracer.perform(edit self, behavior: Behavior, name: Str, call: Call) -> Term 
       if catalog.is_random(name) { more.push(@unknown()) }
       if catalog.is_of_the_moment(name)
           and not call.all().any(value => @object_of(value) is not none) {
-        more.push(@terms.make(:sealed, "moment {@new_place(call.site)}", copy @busy))
+        more.push(@terms.make(:sealed, :asked_at(@new_place(call.site)), copy @busy))
       }
 
       // A relative path is another file once the working folder has changed.
@@ -76,7 +76,7 @@ fn Tracer.perform(edit self, behavior: Behavior, name: Str, call: Call) -> Term 
       given = call.positional.filter(each => more.is_empty() or not @is_function(each))
       value = @result_of(name, Call { ..call, positional: given + more })
       if behavior is :locates(:change_folder) {
-        @write(settings, "working folder", @terms.make(:sealed, name, [value]))
+        @write(settings, "working folder", @terms.make(:sealed, :python(name), [value]))
       }
 
       return @result(name, call.site, value)
@@ -89,7 +89,11 @@ fn Tracer.perform(edit self, behavior: Behavior, name: Str, call: Call) -> Term 
 fn Tracer.result_of(edit self, name: Str, call: Call) -> Term {
   keywords = call.keywords.keys().map(keyword => @terms.add(:named(keyword)))
   inputs = call.all().map(value => @converted(value, call.site))
-  @terms.make(if catalog.spells(name) { :spelled } else { :computed }, name, inputs + keywords)
+  @terms.make(
+    if catalog.spells(name) { :spelled } else { :computed },
+    :python(name),
+    inputs + keywords,
+  )
 }
 
 fn Tracer.print(edit self, call: Call, is_printed: Condition, is_logged: Bool = false) {
@@ -104,13 +108,13 @@ fn Tracer.print(edit self, call: Call, is_printed: Condition, is_logged: Bool = 
 fn Tracer.printed_text(edit self, call: Call, shown: [Term], is_logged: Bool) -> Term {
   given = shown[..call.positional.size]
   if is_logged and given.size > 1 {
-    return @terms.make(:spelled, "%", [given[0], @terms.row(given[1..])])
+    return @terms.make(:spelled, :python("%"), [given[0], @terms.row(given[1..])])
   }
 
   (gap, end) = (@printed_gap(call, "sep"), @printed_gap(call, "end"))
   @terms.make(
     :spelled,
-    "f",
+    :python("f"),
     given.flat_map(value => [gap, value]).last_items(max(2 * given.size - 1, 0)) + [end],
   )
 }
@@ -118,8 +122,8 @@ fn Tracer.printed_text(edit self, call: Call, shown: [Term], is_logged: Bool) ->
 // One that isn't known is taken for a space.
 fn Tracer.printed_gap(edit self, call: Call, keyword: Str) -> Term {
   gap = @argument_or_none(call, none, keyword)
-  is_known =
-    @terms.arms(gap).all(arm => @terms.form(arm.value) is :text(_) | :made(_, ".sep" | "f", _))
+  is_known = @terms.arms(gap)
+    .all(arm => @terms.form(arm.value) is :text(_) | :made(_, :python(".sep" | "f"), _))
   if is_known { gap } else { @terms.add(:text(" ")) }
 }
 

@@ -84,8 +84,14 @@ fn Tracer.begin_turn(edit self, site: ExpressionId, iterable: Term) -> Turn {
   var start = Way { slots: @way.slots }
   for slot, carried in copy @memory.loops.get(id) else Map() {
     first = @way.slots.get(slot) else @unset()
-    name = [source, @snapshot(first)] + copy drawn.turns
-    symbol = @terms.make(:particular, "carried {carried.version}", name)
+    value = CarriedIn {
+      version: carried.version,
+      source,
+      first: @snapshot(first),
+      turns: copy drawn.turns,
+    }
+
+    symbol = @terms.carried_in(value)
     turn.symbols[slot] = symbol
     start.slots[slot] = if carried.may_grow {
       @terms.shared(symbol, carried.holders.keys())
@@ -172,8 +178,7 @@ fn Tracer.note_carried(edit self, turn: Turn, id: SlotId, next: Term) {
   owner = @memory.slots.key_at(id).owner
   is_attribute = @objects.has(owner) or @classes.any((_, class) => @calls.get(class) == owner)
   if @is_gone_through(turn, owner) or (is_attribute and not turn.entry.slots.has(id)) { return }
-  :made(_, _, [_, first, ..]) =
-    copy @terms.form(turn.symbols[id]) else panic("it's named after that")
+  first = @terms.as_carried_in(turn.symbols[id])?.first else panic("it's a symbol")
   found = LoopValue { turn: [turn.source], turns: turn.drawn.turns, origin: :carried(first, next) }
   @terms.note_loop_value(turn.symbols[id], found)
 }
@@ -307,8 +312,8 @@ fn Tracer.has_first_turn(edit self, turn: Turn, run_out: Way) -> Bool {
         @terms.logic.both(run_out.condition, at_first) == no
       })
     }
-    :made(_, "itertools.count", _) => true
-    :made(_, "builtins.range", bounds) => match bounds.map(bound => @terms.number(bound)) {
+    :made(_, :python("itertools.count"), _) => true
+    :made(_, :python("builtins.range"), bounds) => match bounds.map(bound => @terms.number(bound)) {
       [some(stop)] => stop > 0
       [some(start), some(stop)] => start < stop
       else => false
@@ -364,12 +369,18 @@ fn Tracer.left_by(
     and not @is_gone_through(turn, object)
   if not is_one_of_many and (@terms.is_constant(last) or is_older) { return last }
 
-  inputs = [turn.source, @as_bool(ending.is_last), @snapshot(first), @snapshot(last)]
-  left = @terms.make(:particular, "last", inputs)
+  leftover = Leftover {
+    source: turn.source,
+    is_last: @as_bool(ending.is_last),
+    first: @snapshot(first),
+    last: @snapshot(last),
+  }
+
+  left = @terms.leftover(leftover)
   found = LoopValue {
-    turn: copy inputs[..2],
+    turn: [leftover.source, leftover.is_last],
     turns: turn.drawn.turns,
-    origin: :left(inputs[3], ending.has_had_turn),
+    origin: :left(leftover.last, ending.has_had_turn),
   }
 
   is_plain = not is_one_of_many and slot.name != contents_slot

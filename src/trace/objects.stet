@@ -68,7 +68,8 @@ fn Tracer.snapshot_with(edit self, value: Term, edit done: Map<Term, Term>) -> T
     :object(object) if @shape_of(value) is some(:instance(_)) => {
       fields = @held_by(object).map(field => @snapshot_with(field, edit done))
       names = @fields[object].keys().sorted().filter(name => @read(object, name) is not none)
-      @terms.make(:spelled, "instance", fields + names.map(name => @terms.add(:named(".{name}"))))
+      keys = names.map(name => @terms.field_key(name))
+      @terms.instance(fields, keys)
     }
     :object(_) => {
       contents = @snapshot_with(@contents(value), edit done)
@@ -86,20 +87,20 @@ fn Tracer.snapshot_with(edit self, value: Term, edit done: Map<Term, Term>) -> T
 // The value, at a time when the objects that it shares hold this.
 fn Tracer.as_of(edit self, value: Term, held: [Term]) -> Term {
   if held.is_empty() { return value }
-  moment = @terms.make(:sealed, "moment", held.map(each => @terms.unshared(each)))
-  if @terms.form(value) is :made(_, "as of", [_, then]) and then == moment { return value }
-  @terms.make(:spelled, "as of", [value, moment])
+  moment = @terms.make(:sealed, :moment, held.map(each => @terms.unshared(each)))
+  if @terms.as_dated(value)?.moment == moment { return value }
+  @terms.dated(Dated { value, moment })
 }
 
 // A value that's worked out from the inputs, and may be or hold any object that they do.
-fn Tracer.taken_from(edit self, kind: Kind, operation: Str, inputs: [Term]) -> Term {
+fn Tracer.taken_from(edit self, kind: Kind, operation: Operation, inputs: [Term]) -> Term {
   snapshots = inputs.map(input => @snapshot(input))
   (value, objects) = (@terms.make(kind, operation, snapshots), @terms.objects_in(inputs))
   @terms.shared(value, objects)
 }
 
 // The same, but it goes by what those objects hold when it's used, and not now.
-fn Tracer.mixed(edit self, kind: Kind, operation: Str, inputs: [Term]) -> Term {
+fn Tracer.mixed(edit self, kind: Kind, operation: Operation, inputs: [Term]) -> Term {
   value = @terms.make(kind, operation, inputs.map(input => @terms.unshared(input)))
   @terms.shared(value, @terms.objects_in(inputs))
 }
@@ -107,7 +108,7 @@ fn Tracer.mixed(edit self, kind: Kind, operation: Str, inputs: [Term]) -> Term {
 fn Tracer.field(edit self, object: Object, name: Str) -> Term {
   own = @read(object, name) else @unset()
   edits = @read(object, edits_of(name)) else return own
-  @mixed(:particular, "edited", [own, edits])
+  @mixed(:particular, :edited, [own, edits])
 }
 
 // A list's items, or every pair that was put in a dict. Any other value is its own contents.
@@ -119,9 +120,9 @@ fn Tracer.contents(edit self, value: Term) -> Term {
       var own = @field(object, contents_slot)
       @looked_at.get_or_insert(object, Set()).extend([own, @terms.unshared(own)])
       changed = @changed_inputs(object)
-      if not changed.is_empty() { own = @mixed(:sealed, "by now", [own] + changed) }
+      if not changed.is_empty() { own = @mixed(:sealed, :by_now, [own] + changed) }
       is_hidden = @shape_of(arm.value) is some(:instance(_)) and @terms.form(own) is not :row(_)
-      arm.value = if is_hidden { @mixed(:computed, "items", [arm.value]) } else { own }
+      arm.value = if is_hidden { @mixed(:computed, :items, [arm.value]) } else { own }
     }
   }
 
@@ -177,10 +178,10 @@ fn Tracer.change(edit self, owner: Term, name: Str, how: Edit) {
 }
 
 fn Tracer.may_change(edit self, shared: Term, name: Str, details: [Term]) {
-  detail = @taken_from(:sealed, "change", details)
+  detail = @taken_from(:sealed, :change, details)
   for object in @reach([shared]) {
     before = @read(object, edits_of(name)) else @unset()
-    @write(object, edits_of(name), @mixed(:sealed, "changes", [before, detail]))
+    @write(object, edits_of(name), @mixed(:sealed, :changes, [before, detail]))
   }
 }
 
@@ -190,23 +191,23 @@ fn Tracer.learn_changed(edit self, value: Term) {
   var part = value
   loop {
     match copy @terms.form(part) {
-      :turn(inner, _) | :made(_, "[]" | "as of", [inner, ..]) => part = inner
+      :turn(inner, _) | :made(_, :python("[]") | :as_of, [inner, ..]) => part = inner
       :made(_, operation, _) => return @learn_operation(operation)
-      :subset(_, _, _) => return @learn_operation("slice")
-      :row(_) => return @learn_operation("+")
+      :subset(_, _, _) => return @learn_operation(:python("slice"))
+      :row(_) => return @learn_operation(:python("+"))
       else => return
     }
   }
 }
 
-fn Tracer.learn_operation(edit self, operation: Str) {
+fn Tracer.learn_operation(edit self, operation: Operation) {
   if @memory.changed_results.add(operation) { @memory.learned += 1 }
 }
 
 // The result of an operation, as an object if the script may change it.
 fn Tracer.result(edit self, operation: Str, site: ExpressionId, value: Term) -> Term {
   is_container = @survey.atoms(@spot(site)).any(atom => atom is :container(_))
-  if not is_container and not @memory.changed_results.has(operation) { return value }
+  if not is_container and not @memory.changed_results.has(:python(operation)) { return value }
   if @terms.form(value) is :made(_, _, _) {
     @create_from(site, value)
   } else {

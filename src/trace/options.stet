@@ -11,10 +11,10 @@ fn Tracer.use_parser(edit self, method: Str, parser: Term, call: Call) -> Term {
 
   if not method.starts_with("parse_") { return parser }
   class = @survey.namespace_at(@spot(call.site)) else return @unknown()
-  parsed = @terms.make(:sealed, method, [@result_of(method, call.after(parser))])
+  parsed = @terms.make(:sealed, :python(method), [@result_of(method, call.after(parser))])
   namespace = @create(call.site, :instance(class), parsed)
   for name, atoms in @survey.options(leaves_out_quiet: @run is :without_quiet) {
-    @change(namespace, name, :set(@option("option {name}", atoms, parsed, call.site)))
+    @change(namespace, name, :set(@option(name, atoms, parsed, call.site)))
   }
 
   if method != "parse_known_args" { return namespace }
@@ -22,8 +22,8 @@ fn Tracer.use_parser(edit self, method: Str, parser: Term, call: Call) -> Term {
 }
 
 fn Tracer.option(edit self, name: Str, atoms: [Atom], parsed: Term, site: ExpressionId) -> Term {
-  given = @terms.make(:computed, name, [parsed])
-  if @memory.changed_results.has(name) { return @create_from(site, given) }
+  given = @terms.make(:computed, :option(name), [parsed])
+  if @memory.changed_results.has(:option(name)) { return @create_from(site, given) }
   var value: Term? = none
   for atom in reverse atoms {
     constant = @constant(atom) else return given
@@ -84,7 +84,7 @@ fn Tracer.lets_through(edit self, owner: Str, level: Int, if_unset: Condition) -
     outcome = match lowest {
       _ if lowest == 0 or arm.value == @unset() => if_unset
       some(number) => logic.known(number <= level)
-      none => @terms.ask("lets {level} through", [arm.value])
+      none => @terms.ask(:lets_through(level), [arm.value])
     }
 
     passes = @terms.logic.choose(arm.condition, outcome, passes)

@@ -21,7 +21,10 @@ import ../logic { Condition, TooTangled, no, yes }
 import ../syntax {
   Argument, Comparison, Entry, ExpressionId, Handler, ScopeId, Script, StatementId,
 }
-import ../terms { Arm, Draw, Gathering, Kind, LoopValue, Object, Search, Term, Terms }
+import ../terms {
+  Arm, CarriedIn, Dated, Draw, Gathering, Kind, Leftover, LoopValue, Numbering, Object, Operation,
+  Search, Term, Terms,
+}
 import ../values { Atom, Closure, ObjectId }
 import ../walk { Spot, Survey, top_frame }
 
@@ -65,7 +68,7 @@ data Memory {
     Set.of([top, libraries, settings].map(id => Place { call: id, site: 0, count: 0 })),
   slots: Set<Slot> = Set(),
   loops: Map<LoopId, Map<SlotId, Carried>> = Map(),
-  changed_results: Set<Text> = Set(),  // the operations whose results the script may change
+  changed_results: Set<Operation> = Set(),  // the operations whose results the script may change
   learned: Int = 0,  // goes up whenever a pass finds something that it should have begun with
 }
 
@@ -186,4 +189,4 @@ fn Tracer.unset(edit self) -> Term { @terms.add(:named("unset")) }
 fn Tracer.as_bool(edit self, condition: Condition) -> Term { @terms.add(:truth(condition)) }
 
 // A value that's the same as no other, even in the other run.
-fn Tracer.unknown(edit self) -> Term { @terms.make(:sealed, "unknown {@terms.count()}") }
+fn Tracer.unknown(edit self) -> Term { @terms.make(:sealed, :unknown(@terms.count())) }
