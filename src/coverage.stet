@@ -18,7 +18,6 @@ type Judge {
   preview: Map<Deed, List<Event>>,
   real: Map<Deed, List<Event>>,
   outgrown: Set<Term>,
-  successors: Map<Term, Term>,
   speller: Speller = Speller(),
   namer: Speller = Speller.of_names(),
   effort_left: Int = effort_for_all,  // apart from what the current change has
@@ -39,7 +38,6 @@ pub fn check(edit findings: Findings, preview: Survey, real: Survey) {
     preview: traces.preview.group_by(event => event.deed),
     real: traces.real.group_by(event => event.deed),
     outgrown: take traces.outgrown,
-    successors: take traces.successors,
     terms: take traces.terms,
   }
 

@@ -91,7 +91,7 @@ fn Destination.read(
   // One move at a time, or the message's other choices could give it too many spellings.
   olds = speller.spell_given(edit known, source, yes)
   for new, is_new in speller.spell_given(edit known, destination, yes) {
-    if is_counted_in_set(edit known, new) { continue }
+    if known.is_counted_in_set(spelling.values_in(known, new)) { continue }
     for old, is_old in olds {
       given = known.logic.both(is_new, is_old)
       if given == no { continue }
@@ -107,18 +107,6 @@ fn Destination.read(
   }
 
   (moves, readings)
-}
-
-// Python orders a set anew in each run, so a number that's counted along one may differ.
-fn is_counted_in_set(edit known: Terms, path: Str) -> Bool {
-  inner = known.within(
-    spelling.values_in(known, path),
-    form => form is not :turn(_, _) | :made(:sealed, _, _),
-  )
-  inner.any(term => {
-    :made(_, :number | :carried(_), [list, ..]) = copy known.form(term) else return false
-    known.has_set_order(list)
-  })
 }
 
 // One way that a message may read, beside one of the moves that the change may be.

@@ -196,17 +196,11 @@ fn Judge.when_inside(
 
 // When the value comes from a loop, and is inside the folder on every turn.
 fn Judge.when_kept_inside(edit self, value: Term, holder: Holder) -> Condition {
-  var possible = List<Term>()
-  list = match copy @terms.form(value) {
-    :made(:particular, :last, [source, _, _, last]) => {
-      possible = [last]
-      source
-    }
-    :made(:particular, _, [source, first, ..]) if @successors.get(value) is some(next) => {
-      possible = [first, @put_inside(next, value, holder)]
-      source
-    }
-    else => return no
+  found = @terms.loop_value(value) else return no
+  list = found.source else return no
+  possible: List<Term> = match found.origin {
+    :carried(first, next) => [first, @put_inside(next, value, holder)]
+    :left(last, _) => [last]
   }
 
   // Every loop over a list names its turn alike, so another photo's folder would pass for this

@@ -45,7 +45,7 @@ fn Destination.when_in_step(
   var case = Case { text, files: change.values }.simplified(edit known, yes)
   path = case.destination()
   if not case.groups(edit known).any(group => is_from_loop(edit known, case.text, group))
-      or follows_set(edit known, path) {
+      or known.depends_on_set_order(path) {
     return no
   }
 
@@ -64,15 +64,6 @@ fn is_from_loop(edit known: Terms, text: Term, group: Group) -> Bool {
   parts.any(
     part => group.has(part) or (known.form(part) is :gathered(all) and all.turns == turns_of(group))
   )
-}
-
-// Python orders a set anew in each run, so a search that depends on one may end otherwise.
-fn follows_set(edit known: Terms, path: Term) -> Bool {
-  causes = known.behind(path)
-  causes.any(term => {
-    :made(:particular, _, [list, ..]) = copy known.form(term) else return false
-    known.has_set_order(list)
-  })
 }
 
 // Brings the loop's values out of tuples, texts that it added to, and choices that are settled.
@@ -102,7 +93,7 @@ fn turns_of(group: Group) -> List<Term> { group[group.key_at(0)].turns }
 
 fn loop_values_in(edit known: Terms, values: [Term]) -> Group {
   inner = known.within(values, is_spelled_out).into_list().sorted().reversed()
-  Map.of_pairs(inner.filter_map(term => some((term, try known.loop_value(term)))))
+  Map.of_pairs(inner.filter_map(term => some((term, try known.tied_to_turn(term)))))
 }
 
 // The values of each turn that may hide how the destination is related to the message, newest
@@ -125,7 +116,7 @@ fn has_parts(edit known: Terms, value: Term) -> Bool {
   max_depth 500
 
   known.logic.spend(1)
-  known.arms(value).any(arm => match known.loop_value(arm.value)?.origin {
+  known.arms(value).any(arm => match known.tied_to_turn(arm.value)?.origin {
     some(:left(earlier, _) | :carried(earlier, _)) => has_parts(edit known, earlier)
     none => is_bundle(known, arm.value)
   })
@@ -258,7 +249,7 @@ fn worked_out(edit speller: Speller, edit known: Terms, group: Group) -> Map<Ter
     group.map((term, found) => (term, if found.origin is :left(value, _) { value } else { term }))
   )
   if group.any((_, found) => found.origin is not :left(_, false))
-      and values.all((_, value) => known.loop_value(value)?.turns == turns_of(group)) {
+      and values.all((_, value) => known.tied_to_turn(value)?.turns == turns_of(group)) {
     for _, edit value in values { value = handed_on(edit speller, edit known, value) }
   }
 
@@ -267,7 +258,7 @@ fn worked_out(edit speller: Speller, edit known: Terms, group: Group) -> Map<Ter
 
 // What the turn before made it. A path that only ever gets a new name stays in its first folder.
 fn handed_on(edit speller: Speller, edit known: Terms, value: Term) -> Term {
-  some(:carried(first, next)) = known.loop_value(value)?.origin else return value
+  some(:carried(first, next)) = known.tied_to_turn(value)?.origin else return value
   var arms = known.arms(next)
   for edit arm in arms {
     folders = [value, arm.value].map(path => {

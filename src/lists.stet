@@ -147,7 +147,7 @@ fn Terms.outline(edit self, list: Term) -> Term {
 }
 
 // Whether its order comes from set(), frozenset() or a set comprehension.
-pub fn Terms.has_set_order(edit self, list: Term) -> Bool {
+fn Terms.has_set_order(edit self, list: Term) -> Bool {
   max_depth 500
 
   @logic.spend(1)

@@ -5,8 +5,15 @@ pub type Origin =
   | carried(first: Term, next: Term)  // into a turn, from before the loop or from the turn before
   | left(Term, has_had_turn: Bool)    // by the turn that stops the loop, which may be the first
 
-// Two with the same `turn` and `turns` are from the very same turn.
-pub data LoopValue { turn: List<Term>, turns: List<Term>, origin: Origin }
+pub data LoopValue {
+  origin: Origin,
+  source: Term?,  // what the loop goes through, or none if `next` or a recursion returned the value
+
+  // Two with the same `turn` and `turns` are from the very same turn. One with no `turns` can't be
+  // tied to a turn, though it's still one of its origin's values.
+  turn: List<Term> = [],
+  turns: List<Term> = [],
+}
 
 pub fn Origin.values(self) -> List<Term> {
   match self {
@@ -17,11 +24,25 @@ pub fn Origin.values(self) -> List<Term> {
 
 // Several ways out of a loop may leave the same term, which keeps what holds for them all.
 pub fn Terms.note_loop_value(edit self, term: Term, take found: LoopValue) {
-  if found.turns.is_empty() or @loop_value(term)?.origin is some(:left(_, false)) { return }
+  if @tied_to_turn(term) is some(known)
+      and (found.turns.is_empty() or known.origin is :left(_, false)) {
+    return
+  }
+
   @loop_values[term] = found
 }
 
-pub fn Terms.loop_value(self, term: Term) -> LoopValue? { copy @loop_values.get(term) }
+// A leftover needs a note only to tie it to a turn.
+pub fn Terms.loop_value(self, term: Term) -> LoopValue? {
+  if @loop_values.get(term) is some(noted) { return noted }
+  left = try @as_leftover(term)
+  LoopValue { origin: :left(left.last, false), source: left.source }
+}
+
+pub fn Terms.tied_to_turn(self, term: Term) -> LoopValue? {
+  noted = try @loop_values.get(term)
+  if noted.turns.is_empty() { none } else { noted }
+}
 
 // Where two notes' conditions overlap, the later one counts.
 pub fn Terms.note_grown(edit self, text: Term, left: Term, when: Condition) {
@@ -43,9 +64,33 @@ pub fn Terms.varies_with(edit self, term: Term, turns: [Term]) -> Bool {
   causes = @behind(term, turns)
   causes.any(cause => match @form(cause) {
     :made(_, :unknown(_), _) => true
-    :made(_, :carried(_), _) => @loop_value(cause) is none
+    :made(_, :carried(_), _) => @tied_to_turn(cause) is none
     else => turns.has(cause)
   })
+}
+
+// Python orders a set anew in each run, so what a loop over one hands on may differ. These two ask
+// about that, the first of every destination and the second only of a search that's compared turn
+// by turn.
+//
+// This one looks for a count, or another carried value, that the values are made from. It leaves
+// out what only decides a test, so a free name that's shown and used as one value still passes.
+pub fn Terms.is_counted_in_set(edit self, values: [Term]) -> Bool {
+  inner = @within(values, form => form is not :turn(_, _) | :made(:sealed, _, _))
+  inner.any(term => @form(term) is :made(_, :number | :carried(_), _) and @is_taken_from_set(term))
+}
+
+// This one is stricter, since the comparison takes a search to stop on the same turn in both runs.
+// So it looks behind the tests too, and at anything that's taken from a set, such as its last item.
+pub fn Terms.depends_on_set_order(edit self, value: Term) -> Bool {
+  causes = @behind(value)
+  causes.any(term => @is_taken_from_set(term))
+}
+
+// Every particular value has what it's taken from as its first input.
+fn Terms.is_taken_from_set(edit self, term: Term) -> Bool {
+  :made(:particular, _, [source, ..]) = copy @form(term) else return false
+  @has_set_order(source)
 }
 
 // All that the term depends on, even through a condition or an earlier turn. Every loop over a list
@@ -64,7 +109,7 @@ pub fn Terms.behind(edit self, term: Term, closed: [Term] = []) -> Set<Term> {
 
 // Returns what it's worked out from, and the turns of the loop that it sums up, if it does.
 fn Terms.causes(edit self, term: Term) -> (List<Term>, List<Term>) {
-  if @loop_value(term) is some(found) {
+  if @tied_to_turn(term) is some(found) {
     causes = found.turn + found.turns + found.origin.values()
     return (causes, if found.origin is :left(_, _) { found.turns } else { [] })
   }

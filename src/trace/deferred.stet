@@ -270,6 +270,7 @@ fn Tracer.end_recursion(edit self, id: ObjectId, result: Term) -> Term {
   var position = 0
   for slot, last in @learn_carried(turn) {
     @define(turn, slot, calls.map(event => event.values[position]) + copy conditions + [last])
+    if calls.is_empty() { @note_carried(turn, slot, last, is_tied: false) }
     @way.slots[slot] = @taken_from(:sealed, :at_the_end, [turn.start.slots[slot]])
     position += 1
   }

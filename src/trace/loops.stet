@@ -141,15 +141,6 @@ fn Tracer.define(edit self, turn: Turn, slot: SlotId, parts: [Term]) {
   @definitions.get_or_insert(turn.symbols[slot], []).push(Definition { id: turn.id, slot, next })
 }
 
-fn successors_in(all: Map<Term, List<Definition>>, known: Terms) -> Map<Term, Term> {
-  var found = Map<Term, Term>()
-  for symbol, definitions in all {
-    if known.form(definitions[0].next) is :row([_, next]) { found[symbol] = next }
-  }
-
-  found
-}
-
 // Gives new versions to the slots that had one term, if they turn out to differ.
 fn Memory.tell_apart(edit self, definitions: [Definition]) {
   groups = definitions.group_by(definition => definition.next)
@@ -166,30 +157,38 @@ fn Tracer.end_turn(edit self, turn: Turn) -> Way {
   if @way.condition == no { @way.slots = turn.start.slots }
   for slot, next in @learn_carried(turn) {
     @define(turn, slot, [next])
-    @note_carried(turn, slot, next)
+    @note_carried(turn, slot, next, is_tied: @is_handed_on(turn, slot))
   }
 
   @leave_loop(turn)
 }
 
-// Leaves out an attribute of the objects that the loop goes through, which no turn hands on, and
-// one that isn't set yet, which may be inherited.
-fn Tracer.note_carried(edit self, turn: Turn, id: SlotId, next: Term) {
+// An attribute of the objects that the loop goes through isn't, and nor is one that isn't set yet,
+// which may be inherited.
+fn Tracer.is_handed_on(self, turn: Turn, id: SlotId) -> Bool {
   owner = @memory.slots.key_at(id).owner
   is_attribute = @objects.has(owner) or @classes.any((_, class) => @calls.get(class) == owner)
-  if @is_gone_through(turn, owner) or (is_attribute and not turn.entry.slots.has(id)) { return }
-  first = @terms.as_carried_in(turn.symbols[id])?.first else panic("it's a symbol")
-  found = LoopValue { turn: [turn.source], turns: turn.drawn.turns, origin: :carried(first, next) }
-  @terms.note_loop_value(turn.symbols[id], found)
+  not @is_gone_through(turn, owner) and (not is_attribute or turn.entry.slots.has(id))
+}
+
+fn Tracer.note_carried(edit self, turn: Turn, id: SlotId, next: Term, is_tied: Bool) {
+  value = @terms.as_carried_in(turn.symbols[id]) else panic("it's a symbol")
+  @terms.note_loop_value(turn.symbols[id], LoopValue {
+    origin: :carried(value.first, next),
+    source: value.source,
+    turn: [turn.source],
+    turns: if is_tied { turn.drawn.turns } else { [] },
+  })
 }
 
 // Notes that the term is the value on one of the turns, which the causes pick.
 fn Tracer.note_one_turn(edit self, term: Term, causes: [Term], turns: [Term], value: Term) {
   own = @terms.unshared(term)
   found = LoopValue {
+    origin: :left(@snapshot(value), false),
+    source: none,
     turn: [own] + causes,
     turns: copy turns,
-    origin: :left(@snapshot(value), false),
   }
 
   @terms.note_loop_value(own, found)
@@ -378,9 +377,10 @@ fn Tracer.left_by(
 
   left = @terms.leftover(leftover)
   found = LoopValue {
+    origin: :left(leftover.last, ending.has_had_turn),
+    source: leftover.source,
     turn: [leftover.source, leftover.is_last],
     turns: turn.drawn.turns,
-    origin: :left(leftover.last, ending.has_had_turn),
   }
 
   is_plain = not is_one_of_many and slot.name != contents_slot

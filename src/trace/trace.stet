@@ -46,8 +46,7 @@ pub data Traces {
   terms: Terms,
   preview: List<Event> = [],
   real: List<Event> = [],
-  outgrown: Set<Term> = Set(),          // what the preview found in lists that it then added to
-  successors: Map<Term, Term> = Map(),  // for a value that a loop carries, the next turn's
+  outgrown: Set<Term> = Set(),  // what the preview found in lists that it then added to
 }
 
 // The `count`th thing that an expression makes during one call.
@@ -131,8 +130,7 @@ pub fn follow(preview: Survey, real: Survey) -> Traces {
     }
 
     if memory.learned == learned {
-      successors = successors_in(tracer.definitions, tracer.terms)
-      return Traces { terms: take tracer.terms, preview: shown, real: made, outgrown, successors }
+      return Traces { terms: take tracer.terms, preview: shown, real: made, outgrown }
     }
 
     effort_left = tracer.terms.logic.effort_left
