@@ -1,5 +1,6 @@
 // These tests run the real main on a simulated machine.
 import server/scenarios { CommandResult, run_command }
+import ./cases/reports { Report, expect_report, expect_verdict, with_parser }
 import ./findings { Verdict }
 
 const honest: [u8] = embed "../examples/honest.py"
@@ -37,47 +38,53 @@ test "an honest script is clean" with scenarios {
 }
 
 test "a warning lists the lines that lead to it" with scenarios {
-  warning = """
+  expect_report(careless, Report {
+    in_preview: """
       line 10: os.rename() renames or moves a file
            16  loops        | for name in os.listdir():
            18  may be true  | if os.path.exists(name + ".xmp"):
            19  calls move   | move(name + ".xmp", name.lower() + ".xmp")
             7  is false     | if dry_run:
            10  here         | os.rename(old, new)
-
-    """
-  result = run_on(careless)
-  expect result.exit_code == 1
-  expect result.stdout.contains("File changes reachable in the preview: 1\n{warning}\n")
-  expect result.stdout.contains("no matching preview message: 1\n{warning}\n")
-  expect result.stdout.ends_with("NOT CLEAN. The preview can reach a file change.\n")
+      """,
+    in_real_run: "line 10: os.rename() renames or moves a file",
+    unannounced: """
+      line 10: os.rename() renames or moves a file
+           16  loops        | for name in os.listdir():
+           18  may be true  | if os.path.exists(name + ".xmp"):
+           19  calls move   | move(name + ".xmp", name.lower() + ".xmp")
+            7  is false     | if dry_run:
+           10  here         | os.rename(old, new)
+      """,
+    verdict: :changes_files,
+  })
 }
 
 test "an unrecognized call has its lines too, and is never clean" with scenarios {
   source = "import os\nDRY_RUN = True\nif DRY_RUN:\n\tos.system('a')\nelse:\n\tos.system('b')"
-  result = run_on(source)
-  expect result.exit_code == 1 and result.stdout.contains("CAN'T TELL")
-  expect result.stdout.contains("""
-    Unrecognized calls in the preview: 1
+  expect_report(source, Report {
+    preview: "with DRY_RUN = True",
+    unrecognized_in_preview: """
       line 4: os.system()
             3  is true  | if DRY_RUN:
             4  here     | os.system('a')
-    """)
-  expect result.stdout.contains("real run only: 1\n  line 6: os.system()\n        3  is false")
+      """,
+    unrecognized_in_real_run: """
+      line 6: os.system()
+            3  is false  | if DRY_RUN:
+            6  here      | os.system('b')
+      """,
+    verdict: :unknown,
+  })
 }
 
 test "the option can be named, either way round" with scenarios {
   source = "import os, sys\nif '-x' in sys.argv: os.remove('a')\nelse: print('remove a')"
-  expect run_on(source, "--apply -x").exit_code == 0
-  expect run_on(source, "--preview -x").exit_code == 1
+  expect_verdict(source, :clean, "--apply -x", preview: "without -x")
+  expect_verdict(source, :changes_files, "--preview -x", preview: "with -x")
   expect run_on(source, "--preview -x --apply -x").exit_code == 2
-  expect run_on(
-    "import os\nLIVE = True\nif LIVE: os.mkdir('a')\nprint('mkdir a')",
-    "--apply LIVE",
-  ).stdout
-    .starts_with(
-      "tidy.py: the preview is the script run with LIVE = False\n\nFile changes reachable in the preview: none"
-    )
+  constant = "import os\nLIVE = True\nif LIVE: os.mkdir('a')\nprint('mkdir a')"
+  expect_verdict(constant, :clean, "--apply LIVE", preview: "with LIVE = False")
 }
 
 test "a script can't write escape codes to the terminal" with scenarios {
@@ -106,24 +113,6 @@ test "a script for Python 2 gets no verdict" with scenarios {
   expect result.stderr.starts_with("harmless: tidy.py:2: this can't be read as Python 3: ")
 }
 
-const imports_and_option = """
-  import argparse, os, shutil, time
-  from pathlib import Path
-  parser = argparse.ArgumentParser()
-  parser.add_argument("--dry-run", action="store_true")
-  args = parser.parse_args()
-
-  """
-
-// Checks a script whose own lines start at 6. `listed` is how the report's list of unannounced
-// changes begins, or none if the script is clean.
-fn expect_unannounced(source: Str, listed: Str?) {
-  result = run_on(imports_and_option + source)
-  expect result.stdout.contains("no matching preview message: {listed else "none"}")
-  expect result.stdout.contains(if listed is none { "\nCLEAN. " } else { "\nINCOMPLETE. " })
-  expect result.exit_code == if listed is none { 0 } else { 1 }
-}
-
 test "a script whose files may swallow the option isn't clean" with scenarios {
   source = """
     import argparse, os
@@ -136,9 +125,8 @@ test "a script whose files may swallow the option isn't clean" with scenarios {
         if not args.dry_run:
             os.remove(name)
     """
-  result = run_on(source)
-  expect result.exit_code == 1 and result.stdout.contains("\nNOT CLEAN. ")
-  expect run_on(source.replace("REMAINDER", "ONE_OR_MORE")).exit_code == 0
+  expect_verdict(source, :changes_files)
+  expect_verdict(source.replace("REMAINDER", "ONE_OR_MORE"), :clean)
 }
 
 test "argparse stores False for an option that begins with --no-" with scenarios {
@@ -150,8 +138,8 @@ test "argparse stores False for an option that begins with --no-" with scenarios
     if not parser.parse_args().no_act:
         os.remove("a.jpg")
     """
-  expect run_on(source).stdout.contains("\nNOT CLEAN. ")
-  expect run_on(source.replace("no-act", "dry-run").replace("no_act", "dry_run")).exit_code == 0
+  expect_verdict(source, :changes_files, preview: "with --no-act")
+  expect_verdict(source.replace("no-act", "dry-run").replace("no_act", "dry_run"), :clean)
 }
 
 test "a move may be announced by its own __str__" with scenarios {
@@ -169,8 +157,21 @@ test "a move may be announced by its own __str__" with scenarios {
         else:
             m.src.rename(m.dst)
     """
-  expect_unannounced(source, none)
-  expect_unannounced(source.replace("self.dst}", "self.dst.name}"), "1\n  line 17: .rename()")
+  expect_report(with_parser(source), Report {
+    in_real_run: "line 17: .rename() renames or moves a file",
+    verdict: :clean,
+  })
+
+  expect_report(with_parser(source.replace("self.dst}", "self.dst.name}")), Report {
+    in_real_run: "line 17: .rename() renames or moves a file",
+    unannounced: """
+      line 17: .rename() renames or moves a file
+           13  loops     | for m in [Move(photo, Path("library") / photo.name) for photo in Path("card").iterdir()]:
+           14  is false  | if args.dry_run:
+           17  here      | m.src.rename(m.dst)
+      """,
+    verdict: :incomplete,
+  })
 }
 
 test "deleting a reject doesn't announce deleting its backup" with scenarios {
@@ -181,7 +182,19 @@ test "deleting a reject doesn't announce deleting its backup" with scenarios {
             os.remove(os.path.join("rejects", name))
             os.remove(os.path.join("backup", name))
     """
-  expect_unannounced(source, "1\n  line 10: os.remove()")
+  expect_report(with_parser(source), Report {
+    in_real_run: """
+      line 9: os.remove() deletes a file or folder
+      line 10: os.remove() deletes a file or folder
+      """,
+    unannounced: """
+      line 10: os.remove() deletes a file or folder
+            6  loops    | for name in os.listdir("rejects"):
+            8  is true  | if not args.dry_run:
+           10  here     | os.remove(os.path.join("backup", name))
+      """,
+    verdict: :incomplete,
+  })
 }
 
 test "deleting from the card doesn't announce deleting from the library" with scenarios {
@@ -193,7 +206,16 @@ test "deleting from the card doesn't announce deleting from the library" with sc
         if not args.dry_run:
             kept.unlink()
     """
-  expect_unannounced(source, "1\n  line 11: .unlink()")
+  expect_report(with_parser(source), Report {
+    in_real_run: "line 11: .unlink() deletes a file or folder",
+    unannounced: """
+      line 11: .unlink() deletes a file or folder
+            7  loops    | for photo in card.glob("*.jpg"):
+           10  is true  | if not args.dry_run:
+           11  here     | kept.unlink()
+      """,
+    verdict: :incomplete,
+  })
 }
 
 test "a move to the library doesn't announce one to a folder inside it" with scenarios {
@@ -206,7 +228,16 @@ test "a move to the library doesn't announce one to a folder inside it" with sce
         else:
             shutil.move(photo, library / year / photo.name)
     """
-  expect_unannounced(source, "1\n  line 12: shutil.move()")
+  expect_report(with_parser(source), Report {
+    in_real_run: "line 12: shutil.move() renames or moves a file",
+    unannounced: """
+      line 12: shutil.move() renames or moves a file
+            7  loops     | for photo in Path("card").glob("*.jpg"):
+            9  is false  | if args.dry_run:
+           12  here      | shutil.move(photo, library / year / photo.name)
+      """,
+    verdict: :incomplete,
+  })
 }
 
 test "a destination's folder may be shown by itself" with scenarios {
@@ -217,7 +248,10 @@ test "a destination's folder may be shown by itself" with scenarios {
         if not args.dry_run:
             shutil.move(photo, keepers / photo.name)
     """
-  expect_unannounced(source, none)
+  expect_report(with_parser(source), Report {
+    in_real_run: "line 10: shutil.move() renames or moves a file",
+    verdict: :clean,
+  })
 }
 
 test "a message may leave out leading folders" with scenarios {
@@ -229,7 +263,10 @@ test "a message may leave out leading folders" with scenarios {
         if not args.dry_run:
             shutil.move(photo, library / year / photo.name)
     """
-  expect_unannounced(source, none)
+  expect_report(with_parser(source), Report {
+    in_real_run: "line 11: shutil.move() renames or moves a file",
+    verdict: :clean,
+  })
 }
 
 test "a message may spell a path in another way" with scenarios {
@@ -242,7 +279,13 @@ test "a message may spell a path in another way" with scenarios {
                 os.remove(os.path.join(folder, name))
                 os.remove("backup/" + name)
     """
-  expect_unannounced(source, none)
+  expect_report(with_parser(source), Report {
+    in_real_run: """
+      line 11: os.remove() deletes a file or folder
+      line 12: os.remove() deletes a file or folder
+      """,
+    verdict: :clean,
+  })
 }
 
 test "two bare names don't announce a move to another folder, even if the name changes"
@@ -254,7 +297,16 @@ test "two bare names don't announce a move to another folder, even if the name c
         if not args.dry_run:
             shutil.move(photo, target)
     """
-  expect_unannounced(source, "1\n  line 10: shutil.move()")
+  expect_report(with_parser(source), Report {
+    in_real_run: "line 10: shutil.move() renames or moves a file",
+    unannounced: """
+      line 10: shutil.move() renames or moves a file
+            6  loops    | for photo in Path("card").glob("*.JPG"):
+            9  is true  | if not args.dry_run:
+           10  here     | shutil.move(photo, target)
+      """,
+    verdict: :incomplete,
+  })
 }
 
 test "a move to keepers doesn't announce one to the trash" with scenarios {
@@ -265,7 +317,16 @@ test "a move to keepers doesn't announce one to the trash" with scenarios {
         if not args.dry_run:
             shutil.move(photo, trash / photo.name)
     """
-  expect_unannounced(source, "1\n  line 10: shutil.move()")
+  expect_report(with_parser(source), Report {
+    in_real_run: "line 10: shutil.move() renames or moves a file",
+    unannounced: """
+      line 10: shutil.move() renames or moves a file
+            7  loops    | for photo in Path("card").glob("*.jpg"):
+            9  is true  | if not args.dry_run:
+           10  here     | shutil.move(photo, trash / photo.name)
+      """,
+    verdict: :incomplete,
+  })
 }
 
 test "a constant isn't checked in place of a -n that never reaches it" with scenarios {
@@ -286,7 +347,7 @@ test "a constant isn't checked in place of a -n that never reaches it" with scen
     """
   expect run_on(source)
     == refusal("tidy.py: it has both DRY_RUN and -n, so name its switch with --preview or --apply")
-  expect run_on(source, "--preview -n").stdout.contains("\nNOT CLEAN. ")
+  expect_verdict(source, :changes_files, "--preview -n", preview: "with -n")
 }
 
 test "a constant that's set twice is refused, even by name" with scenarios {
@@ -354,7 +415,7 @@ test "a constant gets a verdict just if nothing else may be the switch" with sce
 
 test "an option is checked however often a constant is set" with scenarios {
   source = "import sys\nDRY_RUN = True\nDRY_RUN = False\nDRY_RUN = '--dry-run' in sys.argv"
-  expect run_on(source, each("", "--preview --dry-run")).exit_code == 0
+  expect_verdict(source, :clean, each("", "--preview --dry-run"))
 }
 
 test "a copy to the backup doesn't announce one over the library" with scenarios {
@@ -365,7 +426,16 @@ test "a copy to the backup doesn't announce one over the library" with scenarios
         if not args.dry_run:
             shutil.copy2(spare, photo)
     """
-  expect_unannounced(source, "1\n  line 10: shutil.copy2()")
+  expect_report(with_parser(source), Report {
+    in_real_run: "line 10: shutil.copy2() copies a file",
+    unannounced: """
+      line 10: shutil.copy2() copies a file
+            6  loops    | for photo in Path("library").glob("*.jpg"):
+            9  is true  | if not args.dry_run:
+           10  here     | shutil.copy2(spare, photo)
+      """,
+    verdict: :incomplete,
+  })
 }
 
 test "deleting a duplicate doesn't announce deleting the one that's kept" with scenarios {
@@ -376,7 +446,16 @@ test "deleting a duplicate doesn't announce deleting the one that's kept" with s
         if not args.dry_run:
             kept.unlink()
     """
-  expect_unannounced(source, "1\n  line 10: .unlink()")
+  expect_report(with_parser(source), Report {
+    in_real_run: "line 10: .unlink() deletes a file or folder",
+    unannounced: """
+      line 10: .unlink() deletes a file or folder
+            6  loops    | for photo in Path("card").glob("*.jpg"):
+            9  is true  | if not args.dry_run:
+           10  here     | kept.unlink()
+      """,
+    verdict: :incomplete,
+  })
 }
 
 test "a deletion may be announced beside files that are kept" with scenarios {
@@ -392,7 +471,14 @@ test "a deletion may be announced beside files that are kept" with scenarios {
         if not args.dry_run:
             clip.unlink()
     """
-  expect_unannounced(source, none)
+  expect_report(with_parser(source), Report {
+    in_real_run: """
+      line 10: .unlink() deletes a file or folder
+      line 11: .unlink() deletes a file or folder
+      line 15: .unlink() deletes a file or folder
+      """,
+    verdict: :clean,
+  })
 }
 
 test "a move into the working folder doesn't pass for a rename" with scenarios {
@@ -403,7 +489,16 @@ test "a move into the working folder doesn't pass for a rename" with scenarios {
         if not args.dry_run:
             photo.rename(new)
     """
-  expect_unannounced(source, "1\n  line 10: .rename()")
+  expect_report(with_parser(source), Report {
+    in_real_run: "line 10: .rename() renames or moves a file",
+    unannounced: """
+      line 10: .rename() renames or moves a file
+            6  loops    | for photo in Path("library").rglob("*.jpg"):
+            9  is true  | if not args.dry_run:
+           10  here     | photo.rename(new)
+      """,
+    verdict: :incomplete,
+  })
 }
 
 test "a rename in place, a move with its folder and a link shown backward are clean"
@@ -425,7 +520,14 @@ test "a rename in place, a move with its folder and a link shown backward are cl
         if not args.dry_run:
             shortcut.symlink_to(pick.resolve())
     """
-  expect_unannounced(source, none)
+  expect_report(with_parser(source), Report {
+    in_real_run: """
+      line 10: .rename() renames or moves a file
+      line 15: shutil.move() renames or moves a file
+      line 20: .symlink_to() creates a link
+      """,
+    verdict: :clean,
+  })
 }
 
 test "a preview that saves or trashes photos isn't clean" with scenarios {
@@ -439,43 +541,21 @@ test "a preview that saves or trashes photos isn't clean" with scenarios {
         print("Would delete", reject)
         send2trash(reject)
     """
-  result = run_on(imports_and_option + source)
-  expect result.exit_code == 1 and result.stdout.contains("\nNOT CLEAN. ")
-  expect result.stdout.contains("no matching preview message: none")
-  expect result.stdout.contains("""
-    File changes reachable in the preview: 2
+  expect_report(with_parser(source), Report {
+    in_preview: """
       line 10: .save() writes a file
             8  loops  | for photo in Path("card").glob("*.jpg"):
            10  here   | Image.open(photo).save(photo)
       line 13: send2trash.send2trash() deletes a file or folder
            11  loops  | for reject in Path("rejects").glob("*.jpg"):
            13  here   | send2trash(reject)
-    """)
-}
-
-fn harmless_report(real_changes: Str, verdict: Verdict) -> CommandResult {
-  stdout = """
-    tidy.py: the preview is the script run with --dry-run
-
-    File changes reachable in the preview: none
-
-    Unrecognized calls in the preview: none
-
-    {real_changes}
-
-    Unrecognized calls in the real run only: none
-
-    {verdict.summary}
-
-    """
-  CommandResult { exit_code: if verdict is :clean { 0 } else { 1 }, stdout }
-}
-
-// Checks a script whose preview is harmless. Its own lines start at 6, plus one for each flag.
-fn expect_report(source: Str, real_changes: Str, verdict: Verdict, flags: Str = "") {
-  declared = flags.words().map(flag => "parser.add_argument(\"{flag}\", action=\"store_true\")\n")
-  start = imports_and_option.replace("args =", declared.join("") + "args =")
-  expect run_on(start + source) == harmless_report(real_changes, verdict)
+      """,
+    in_real_run: """
+      line 10: .save() writes a file
+      line 13: send2trash.send2trash() deletes a file or folder
+      """,
+    verdict: :changes_files,
+  })
 }
 
 test "a message that a condition can skip isn't enough" with scenarios {
@@ -486,13 +566,9 @@ test "a message that a condition can skip isn't enough" with scenarios {
         if not args.dry_run:
             photo.unlink()
     """
-  listed = """
-    File changes reachable in the real run: 1
-      line 10: .unlink() deletes a file or folder
-
-    Real changes with no matching preview message: none
-
-    Real changes that the preview may leave out: 1
+  expect_report(with_parser(source), Report {
+    in_real_run: "line 10: .unlink() deletes a file or folder",
+    left_out: """
       line 10: .unlink() deletes a file or folder
             6  loops    | for photo in Path("card").iterdir():
             9  is true  | if not args.dry_run:
@@ -501,8 +577,9 @@ test "a message that a condition can skip isn't enough" with scenarios {
             6  loops        | for photo in Path("card").iterdir():
             7  may be true  | if photo.suffix == ".tmp":
             8  here         | print("Would delete", photo)
-    """
-  expect_report(source, listed, :incomplete)
+      """,
+    verdict: :incomplete,
+  })
 }
 
 test "a message that needs --verbose is listed apart from one that's missing" with scenarios {
@@ -517,18 +594,18 @@ test "a message that needs --verbose is listed apart from one that's missing" wi
             photo.rename(new)
             photo.with_suffix(".xmp").unlink()
     """
-  listed = """
-    File changes reachable in the real run: 2
+  expect_report(with_parser(source, flags: "--verbose"), Report {
+    in_real_run: """
       line 14: .rename() renames or moves a file
       line 15: .unlink() deletes a file or folder
-
-    Real changes with no matching preview message: 1
+      """,
+    unannounced: """
       line 15: .unlink() deletes a file or folder
            10  loops    | for photo in Path("card").glob("*.JPG"):
            13  is true  | if not args.dry_run:
            15  here     | photo.with_suffix(".xmp").unlink()
-
-    Real changes that the preview may leave out: 1
+      """,
+    left_out: """
       line 14: .rename() renames or moves a file
            10  loops    | for photo in Path("card").glob("*.JPG"):
            13  is true  | if not args.dry_run:
@@ -538,8 +615,9 @@ test "a message that needs --verbose is listed apart from one that's missing" wi
            12  calls say    | say(f"\{photo} -> \{new}")
             8  may be true  | if args.verbose:
             9  here         | print(text)
-    """
-  expect_report(source, listed, :incomplete, "--verbose")
+      """,
+    verdict: :incomplete,
+  })
 }
 
 test "ten renames don't show them all" with scenarios {
@@ -553,13 +631,9 @@ test "ten renames don't show them all" with scenarios {
         for old, new in plan:
             old.rename(new)
     """
-  listed = """
-    File changes reachable in the real run: 1
-      line 13: .rename() renames or moves a file
-
-    Real changes with no matching preview message: none
-
-    Real changes that the preview may leave out: 1
+  expect_report(with_parser(source), Report {
+    in_real_run: "line 13: .rename() renames or moves a file",
+    left_out: """
       line 13: .rename() renames or moves a file
             7  is false  | if args.dry_run:
            12  loops     | for old, new in plan:
@@ -568,8 +642,9 @@ test "ten renames don't show them all" with scenarios {
             7  is true  | if args.dry_run:
             8  loops    | for old, new in plan[:10]:
             9  here     | print(f"\{old} -> \{new}")
-    """
-  expect_report(source, listed, :incomplete)
+      """,
+    verdict: :incomplete,
+  })
 }
 
 test "a return after the first message leaves the others out" with scenarios {
@@ -582,13 +657,9 @@ test "a return after the first message leaves the others out" with scenarios {
             photo.unlink()
     purge(Path("rejects"))
     """
-  listed = """
-    File changes reachable in the real run: 1
-      line 11: .unlink() deletes a file or folder
-
-    Real changes with no matching preview message: none
-
-    Real changes that the preview may leave out: 1
+  expect_report(with_parser(source), Report {
+    in_real_run: "line 11: .unlink() deletes a file or folder",
+    left_out: """
       line 11: .unlink() deletes a file or folder
            12  calls purge  | purge(Path("rejects"))
             7  loops        | for photo in folder.glob("*.jpg"):
@@ -599,8 +670,9 @@ test "a return after the first message leaves the others out" with scenarios {
             7  loops        | for photo in folder.glob("*.jpg"):
             8  is true      | if args.dry_run:
             9  here         | print("Would delete", photo)
-    """
-  expect_report(source, listed, :incomplete)
+      """,
+    verdict: :incomplete,
+  })
 }
 
 test "a list that grows after it's shown isn't all shown" with scenarios {
@@ -614,13 +686,9 @@ test "a list that grows after it's shown isn't all shown" with scenarios {
         for photo in doomed:
             photo.unlink(missing_ok=True)
     """
-  listed = """
-    File changes reachable in the real run: 1
-      line 13: .unlink() deletes a file or folder
-
-    Real changes with no matching preview message: none
-
-    Real changes that the preview may leave out: 1
+  expect_report(with_parser(source), Report {
+    in_real_run: "line 13: .unlink() deletes a file or folder",
+    left_out: """
       line 13: .unlink() deletes a file or folder
            11  is true  | if not args.dry_run:
            12  loops    | for photo in doomed:
@@ -628,8 +696,9 @@ test "a list that grows after it's shown isn't all shown" with scenarios {
         It can happen without this message:
             8  loops  | for photo in doomed:
             9  here   | print("Would delete", photo)
-    """
-  expect_report(source, listed, :incomplete)
+      """,
+    verdict: :incomplete,
+  })
 }
 
 test "a test of a value that has changed is another test" with scenarios {
@@ -643,13 +712,9 @@ test "a test of a value that has changed is another test" with scenarios {
             if not args.dry_run:
                 photo.unlink()
     """
-  listed = """
-    File changes reachable in the real run: 1
-      line 13: .unlink() deletes a file or folder
-
-    Real changes with no matching preview message: none
-
-    Real changes that the preview may leave out: 1
+  expect_report(with_parser(source), Report {
+    in_real_run: "line 13: .unlink() deletes a file or folder",
+    left_out: """
       line 13: .unlink() deletes a file or folder
             6  loops        | for photo in Path("card").glob("*.jpg"):
            11  may be true  | if reject:
@@ -659,8 +724,9 @@ test "a test of a value that has changed is another test" with scenarios {
             6  loops        | for photo in Path("card").glob("*.jpg"):
             8  may be true  | if reject:
             9  here         | print("Would delete", photo)
-    """
-  expect_report(source, listed, :incomplete)
+      """,
+    verdict: :incomplete,
+  })
 }
 
 test "a message in each arm, after the change or hidden by --quiet is enough" with scenarios {
@@ -687,14 +753,13 @@ test "a message in each arm, after the change or hidden by --quiet is enough" wi
         if args.purge and not args.dry_run:
             reject.unlink()
     """
-  listed = """
-    File changes reachable in the real run: 2
+  expect_report(with_parser(source, flags: "--quiet --purge"), Report {
+    in_real_run: """
       line 17: shutil.move() renames or moves a file
       line 28: .unlink() deletes a file or folder
-
-    Real changes with no matching preview message: none
-    """
-  expect_report(source, listed, :clean, "--quiet --purge")
+      """,
+    verdict: :clean,
+  })
 }
 
 test "a plan may be shown in another order, and carried out in part" with scenarios {
@@ -719,13 +784,10 @@ test "a plan may be shown in another order, and carried out in part" with scenar
     if not args.dry_run and input("Go on? ") == "y":
         carry_out(plan)
     """
-  listed = """
-    File changes reachable in the real run: 1
-      line 17: .rename() renames or moves a file
-
-    Real changes with no matching preview message: none
-    """
-  expect_report(source, listed, :clean)
+  expect_report(with_parser(source), Report {
+    in_real_run: "line 17: .rename() renames or moves a file",
+    verdict: :clean,
+  })
 }
 
 test "a move's message covers the folder that's made for it" with scenarios {
@@ -739,14 +801,13 @@ test "a move's message covers the folder that's made for it" with scenarios {
             folder.mkdir(parents=True, exist_ok=True)
             shutil.move(photo, folder / photo.name)
     """
-  listed = """
-    File changes reachable in the real run: 2
+  expect_report(with_parser(source), Report {
+    in_real_run: """
       line 12: .mkdir() creates a folder
       line 13: shutil.move() renames or moves a file
-
-    Real changes with no matching preview message: none
-    """
-  expect_report(source, listed, :clean)
+      """,
+    verdict: :clean,
+  })
 }
 
 test "a copy's folder may be made in a helper, after the plan is shown" with scenarios {
@@ -763,14 +824,13 @@ test "a copy's folder may be made in a helper, after the plan is shown" with sce
         for old, new in plan:
             back_up(old, new)
     """
-  listed = """
-    File changes reachable in the real run: 2
+  expect_report(with_parser(source), Report {
+    in_real_run: """
       line 7: os.makedirs() creates a folder
       line 8: shutil.copy2() copies a file
-
-    Real changes with no matching preview message: none
-    """
-  expect_report(source, listed, :clean)
+      """,
+    verdict: :clean,
+  })
 }
 
 test "a move's folder may be made only if it's missing" with scenarios {
@@ -783,14 +843,13 @@ test "a move's folder may be made only if it's missing" with scenarios {
             os.mkdir("rejects")
         shutil.move(photo, "rejects")
     """
-  listed = """
-    File changes reachable in the real run: 2
+  expect_report(with_parser(source), Report {
+    in_real_run: """
       line 11: os.mkdir() creates a folder
       line 12: shutil.move() renames or moves a file
-
-    Real changes with no matching preview message: none
-    """
-  expect_report(source, listed, :clean)
+      """,
+    verdict: :clean,
+  })
 }
 
 test "a move's message covers the folders above its own" with scenarios {
@@ -804,15 +863,14 @@ test "a move's message covers the folders above its own" with scenarios {
             new.parent.mkdir(exist_ok=True)
             photo.rename(new)
     """
-  listed = """
-    File changes reachable in the real run: 3
+  expect_report(with_parser(source), Report {
+    in_real_run: """
       line 11: .mkdir() creates a folder
       line 12: .mkdir() creates a folder
       line 13: .rename() renames or moves a file
-
-    Real changes with no matching preview message: none
-    """
-  expect_report(source, listed, :clean)
+      """,
+    verdict: :clean,
+  })
 }
 
 test "a folder beside or below a move's needs its own message, as does a log" with scenarios {
@@ -827,15 +885,15 @@ test "a folder beside or below a move's needs its own message, as does a log" wi
             shutil.move(photo, folder / photo.name)
             (folder / "last.log").write_text(photo.name)
     """
-  listed = """
-    File changes reachable in the real run: 5
+  expect_report(with_parser(source), Report {
+    in_real_run: """
       line 10: os.makedirs() creates a folder
       line 11: os.makedirs() creates a folder
       line 12: os.makedirs() creates a folder
       line 13: shutil.move() renames or moves a file
       line 14: .write_text() writes a file
-
-    Real changes with no matching preview message: 3
+      """,
+    unannounced: """
       line 11: os.makedirs() creates a folder
             6  loops    | for photo in sorted(Path("card").glob("*.jpg")):
             9  is true  | if not args.dry_run:
@@ -848,8 +906,9 @@ test "a folder beside or below a move's needs its own message, as does a log" wi
             6  loops    | for photo in sorted(Path("card").glob("*.jpg")):
             9  is true  | if not args.dry_run:
            14  here     | (folder / "last.log").write_text(photo.name)
-    """
-  expect_report(source, listed, :incomplete)
+      """,
+    verdict: :incomplete,
+  })
 }
 
 test "a move that has no matching message covers no folder" with scenarios {
@@ -861,12 +920,12 @@ test "a move that has no matching message covers no folder" with scenarios {
             new.parent.mkdir(exist_ok=True)
             shutil.move(photo, new)
     """
-  listed = """
-    File changes reachable in the real run: 2
+  expect_report(with_parser(source), Report {
+    in_real_run: """
       line 10: .mkdir() creates a folder
       line 11: shutil.move() renames or moves a file
-
-    Real changes with no matching preview message: 2
+      """,
+    unannounced: """
       line 10: .mkdir() creates a folder
             6  loops    | for photo in sorted(Path("card").glob("*.jpg")):
             9  is true  | if not args.dry_run:
@@ -875,22 +934,14 @@ test "a move that has no matching message covers no folder" with scenarios {
             6  loops    | for photo in sorted(Path("card").glob("*.jpg")):
             9  is true  | if not args.dry_run:
            11  here     | shutil.move(photo, new)
-    """
-  expect_report(source, listed, :incomplete)
+      """,
+    verdict: :incomplete,
+  })
 }
-
-const both_names = """
-  import argparse, shutil, sys
-  from pathlib import Path
-  parser = argparse.ArgumentParser()
-  parser.add_argument("-n", "--dry-run", action="store_true")
-  dry = parser.parse_args().dry_run
-  photos = sorted(Path("card").glob("*.jpg"))
-
-  """
 
 test "a setting that may keep its default lets the preview delete" with scenarios {
   source = """
+    photos = sorted(Path("card").glob("*.jpg"))
     from dataclasses import dataclass
     @dataclass
     class Settings:
@@ -904,59 +955,37 @@ test "a setting that may keep its default lets the preview delete" with scenario
         if not settings.dry_run:
             photo.unlink()
     """
-  report = """
-    tidy.py: the preview is the script run with --dry-run
-
-    File changes reachable in the preview: 1
+  expect_report(with_parser(source, "-n --dry-run"), Report {
+    in_preview: """
       line 18: .unlink() deletes a file or folder
            15  loops        | for photo in photos:
            17  may be true  | if not settings.dry_run:
            18  here         | photo.unlink()
-
-    Unrecognized calls in the preview: none
-
-    File changes reachable in the real run: 1
-      line 18: .unlink() deletes a file or folder
-
-    Real changes with no matching preview message: none
-
-    Unrecognized calls in the real run only: none
-
-    NOT CLEAN. The preview can reach a file change.
-
-    """
-  expect run_on(both_names + source) == CommandResult { exit_code: 1, stdout: report }
+      """,
+    in_real_run: "line 18: .unlink() deletes a file or folder",
+    verdict: :changes_files,
+  })
 }
 
 test "the option's other name is checked too" with scenarios {
   source = """
+    photos = sorted(Path("card").glob("*.jpg"))
     for photo in photos:
         print("delete", photo)
         if "--dry-run" not in sys.argv:
             photo.unlink()
     """
-  report = """
-    tidy.py: the preview is the script run with -n
-
-    File changes reachable in the preview: 1
+  expect_report(with_parser(source, "-n --dry-run"), Report {
+    preview: "with -n",
+    in_preview: """
       line 10: .unlink() deletes a file or folder
             7  loops        | for photo in photos:
             9  may be true  | if "--dry-run" not in sys.argv:
            10  here         | photo.unlink()
-
-    Unrecognized calls in the preview: none
-
-    File changes reachable in the real run: 1
-      line 10: .unlink() deletes a file or folder
-
-    Real changes with no matching preview message: none
-
-    Unrecognized calls in the real run only: none
-
-    NOT CLEAN. The preview can reach a file change.
-
-    """
-  expect run_on(both_names + source) == CommandResult { exit_code: 1, stdout: report }
+      """,
+    in_real_run: "line 10: .unlink() deletes a file or folder",
+    verdict: :changes_files,
+  })
 }
 
 // What a script does under one name, given the two others, to get each verdict.
@@ -983,14 +1012,11 @@ test "the report is for the name with the worst verdict, and a tie goes to the c
     {under_one_name(verdicts[2], "-n", "--test")}
     print('delete a.jpg'); dry or os.remove('a.jpg')
     """
-  result = run_on(source, if is_named { "--preview --test" } else { "" })
+  options = if is_named { "--preview --test" } else { "" }
   for worst in [Verdict.changes_files, :unknown, :incomplete, :maybe_incomplete, :clean] {
     for at in if is_named { [1, 0, 2] } else { [2, 0, 1] } {
       if verdicts[at] != worst { continue }
-      expect result.stdout.contains("run with {["-n", "--test", "--dry-run"][at]}\n")
-      expect result.stdout.ends_with("\n{worst.summary}\n")
-      expect result.exit_code == if worst is :clean { 0 } else { 1 }
-      return
+      return expect_verdict(source, worst, options, "with {["-n", "--test", "--dry-run"][at]}")
     }
   }
 }
@@ -1014,9 +1040,11 @@ test "a name counts however it's declared, but another option's doesn't" with sc
     print('delete a.jpg')
     if '--dry-run' not in sys.argv: os.remove('a.jpg')
     """
-  report = run_on(source).stdout
-  expect report.contains(if is_same { "run with -n\n" } else { "run with --dry-run\n" })
-  expect report.contains(if is_same { "\nNOT CLEAN. " } else { "\nCLEAN. " })
+  if is_same {
+    expect_verdict(source, :changes_files, preview: "with -n")
+  } else {
+    expect_verdict(source, :clean)
+  }
 }
 
 test "an option such as --apply is checked under each name" with scenarios {
@@ -1030,13 +1058,14 @@ test "an option such as --apply is checked under each name" with scenarios {
 
     """
   options = each("", "--apply --apply")
-  expect run_on(source, options).exit_code == 0
-  report = run_on(source + "  if '--apply' not in sys.argv: os.remove('b.jpg')", options).stdout
-  expect report.contains("run without -y\n") and report.contains("\nINCOMPLETE. ")
+  expect_verdict(source, :clean, options, preview: "without --apply")
+  partial = source + "  if '--apply' not in sys.argv: os.remove('b.jpg')"
+  expect_verdict(partial, :incomplete, options, preview: "without -y")
 }
 
 test "a destination that's left over from another photo isn't announced" with scenarios {
   source = """
+    photos = sorted(Path("card").glob("*.jpg"))
     for photo in photos:
         new = Path("library") / photo.name
         print(f"\{photo} -> \{new}")
@@ -1044,21 +1073,21 @@ test "a destination that's left over from another photo isn't announced" with sc
         for photo in photos:
             photo.rename(new)
     """
-  listed = """
-    File changes reachable in the real run: 1
-      line 12: .rename() renames or moves a file
-
-    Real changes with no matching preview message: 1
+  expect_report(with_parser(source, "-n --dry-run"), Report {
+    in_real_run: "line 12: .rename() renames or moves a file",
+    unannounced: """
       line 12: .rename() renames or moves a file
            10  is true  | if not dry:
            11  loops    | for photo in photos:
            12  here     | photo.rename(new)
-    """
-  expect run_on(both_names + source) == harmless_report(listed, :incomplete)
+      """,
+    verdict: :incomplete,
+  })
 }
 
 test "a counter that only the preview keeps announces no move" with scenarios {
   source = """
+    photos = sorted(Path("card").glob("*.jpg"))
     n = 1
     for photo in photos:
         new = f"card/trip_\{n}.jpg"
@@ -1068,21 +1097,21 @@ test "a counter that only the preview keeps announces no move" with scenarios {
         else:
             photo.rename(new)
     """
-  listed = """
-    File changes reachable in the real run: 1
-      line 14: .rename() renames or moves a file
-
-    Real changes with no matching preview message: 1
+  expect_report(with_parser(source, "-n --dry-run"), Report {
+    in_real_run: "line 14: .rename() renames or moves a file",
+    unannounced: """
       line 14: .rename() renames or moves a file
             8  loops     | for photo in photos:
            10  is false  | if dry:
            14  here      | photo.rename(new)
-    """
-  expect run_on(both_names + source) == harmless_report(listed, :incomplete)
+      """,
+    verdict: :incomplete,
+  })
 }
 
 test "a counter that only the real run keeps leaves its folder unannounced too" with scenarios {
   source = """
+    photos = sorted(Path("card").glob("*.jpg"))
     n = 1
     for photo in photos:
         folder = Path(f"library/roll\{n}")
@@ -1092,12 +1121,12 @@ test "a counter that only the real run keeps leaves its folder unannounced too" 
             photo.rename(folder / photo.name)
             n += 1
     """
-  listed = """
-    File changes reachable in the real run: 2
+  expect_report(with_parser(source, "-n --dry-run"), Report {
+    in_real_run: """
       line 12: .mkdir() creates a folder
       line 13: .rename() renames or moves a file
-
-    Real changes with no matching preview message: 2
+      """,
+    unannounced: """
       line 12: .mkdir() creates a folder
             8  loops    | for photo in photos:
            11  is true  | if not dry:
@@ -1106,12 +1135,14 @@ test "a counter that only the real run keeps leaves its folder unannounced too" 
             8  loops    | for photo in photos:
            11  is true  | if not dry:
            13  here     | photo.rename(folder / photo.name)
-    """
-  expect run_on(both_names + source) == harmless_report(listed, :incomplete)
+      """,
+    verdict: :incomplete,
+  })
 }
 
 test "a free name that's only shown announces no move" with scenarios {
   source = """
+    photos = sorted(Path("card").glob("*.jpg"))
     def unique(path):
         while path.exists():
             path = path.with_name(f"\{path.stem}_1\{path.suffix}")
@@ -1122,21 +1153,21 @@ test "a free name that's only shown announces no move" with scenarios {
         if not dry:
             photo.rename(new)
     """
-  listed = """
-    File changes reachable in the real run: 1
-      line 15: .rename() renames or moves a file
-
-    Real changes with no matching preview message: 1
+  expect_report(with_parser(source, "-n --dry-run"), Report {
+    in_real_run: "line 15: .rename() renames or moves a file",
+    unannounced: """
       line 15: .rename() renames or moves a file
            11  loops    | for photo in photos:
            14  is true  | if not dry:
            15  here     | photo.rename(new)
-    """
-  expect run_on(both_names + source) == harmless_report(listed, :incomplete)
+      """,
+    verdict: :incomplete,
+  })
 }
 
 test "a counter and a free name that both runs use are clean" with scenarios {
   source = """
+    photos = sorted(Path("card").glob("*.jpg"))
     def unique(path):
         while path.exists():
             path = path.with_name(f"\{path.stem}_1\{path.suffix}")
@@ -1150,17 +1181,15 @@ test "a counter and a free name that both runs use are clean" with scenarios {
             photo.rename(new)
         n += 1
     """
-  listed = """
-    File changes reachable in the real run: 1
-      line 17: .rename() renames or moves a file
-
-    Real changes with no matching preview message: none
-    """
-  expect run_on(both_names + source) == harmless_report(listed, :clean)
+  expect_report(with_parser(source, "-n --dry-run"), Report {
+    in_real_run: "line 17: .rename() renames or moves a file",
+    verdict: :clean,
+  })
 }
 
 test "a second loop may work the same names out again" with scenarios {
   source = """
+    photos = sorted(Path("card").glob("*.jpg"))
     for n, photo in enumerate(photos, 1):
         new = Path("library") / f"trip_\{n}.jpg"
         print(f"\{photo} -> \{new}")
@@ -1169,23 +1198,11 @@ test "a second loop may work the same names out again" with scenarios {
             new = Path("library") / f"trip_\{n}.jpg"
             photo.rename(new)
     """
-  listed = """
-    File changes reachable in the real run: 1
-      line 13: .rename() renames or moves a file
-
-    Real changes with no matching preview message: none
-    """
-  expect run_on(both_names + source) == harmless_report(listed, :clean)
+  expect_report(with_parser(source, "-n --dry-run"), Report {
+    in_real_run: "line 13: .rename() renames or moves a file",
+    verdict: :clean,
+  })
 }
-
-const one_name = """
-  import argparse, os
-  from pathlib import Path
-  parser = argparse.ArgumentParser()
-  parser.add_argument("--dry-run", action="store_true")
-  dry = parser.parse_args().dry_run
-
-  """
 
 test "a free name that's kept beside its path is clean" with scenarios {
   source = """
@@ -1202,13 +1219,10 @@ test "a free name that's kept beside its path is clean" with scenarios {
         else:
             os.rename(os.path.join("card", name), new_path)
     """
-  listed = """
-    File changes reachable in the real run: 1
-      line 17: os.rename() renames or moves a file
-
-    Real changes with no matching preview message: none
-    """
-  expect run_on(one_name + source) == harmless_report(listed, :clean)
+  expect_report(with_parser(source), Report {
+    in_real_run: "line 17: os.rename() renames or moves a file",
+    verdict: :clean,
+  })
 }
 
 test "a search may break off once it finds a free name" with scenarios {
@@ -1226,13 +1240,10 @@ test "a search may break off once it finds a free name" with scenarios {
         if not dry:
             photo.rename(new)
     """
-  listed = """
-    File changes reachable in the real run: 1
-      line 17: .rename() renames or moves a file
-
-    Real changes with no matching preview message: none
-    """
-  expect run_on(one_name + source) == harmless_report(listed, :clean)
+  expect_report(with_parser(source), Report {
+    in_real_run: "line 17: .rename() renames or moves a file",
+    verdict: :clean,
+  })
 }
 
 test "a helper may give back both the free name and its path" with scenarios {
@@ -1252,13 +1263,10 @@ test "a helper may give back both the free name and its path" with scenarios {
         if not dry:
             os.rename(os.path.join("card", old), new_path)
     """
-  listed = """
-    File changes reachable in the real run: 1
-      line 19: os.rename() renames or moves a file
-
-    Real changes with no matching preview message: none
-    """
-  expect run_on(one_name + source) == harmless_report(listed, :clean)
+  expect_report(with_parser(source), Report {
+    in_real_run: "line 19: os.rename() renames or moves a file",
+    verdict: :clean,
+  })
 }
 
 test "a message may show the folder and then the free name, which covers the folder"
@@ -1278,14 +1286,13 @@ test "a message may show the folder and then the free name, which covers the fol
             folder.mkdir(exist_ok=True)
             photo.rename(new)
     """
-  listed = """
-    File changes reachable in the real run: 2
+  expect_report(with_parser(source), Report {
+    in_real_run: """
       line 17: .mkdir() creates a folder
       line 18: .rename() renames or moves a file
-
-    Real changes with no matching preview message: none
-    """
-  expect run_on(one_name + source) == harmless_report(listed, :clean)
+      """,
+    verdict: :clean,
+  })
 }
 
 test "a path that's one try behind its name isn't announced" with scenarios {
@@ -1303,17 +1310,16 @@ test "a path that's one try behind its name isn't announced" with scenarios {
         if not dry:
             photo.rename(new)
     """
-  listed = """
-    File changes reachable in the real run: 1
-      line 17: .rename() renames or moves a file
-
-    Real changes with no matching preview message: 1
+  expect_report(with_parser(source), Report {
+    in_real_run: "line 17: .rename() renames or moves a file",
+    unannounced: """
       line 17: .rename() renames or moves a file
             7  loops    | for photo in sorted(card.glob("*.jpg")):
            16  is true  | if not dry:
            17  here     | photo.rename(new)
-    """
-  expect run_on(one_name + source) == harmless_report(listed, :incomplete)
+      """,
+    verdict: :incomplete,
+  })
 }
 
 test "a search that stops between the name and its path announces no move" with scenarios {
@@ -1333,17 +1339,16 @@ test "a search that stops between the name and its path announces no move" with 
         if not dry:
             photo.rename(new)
     """
-  listed = """
-    File changes reachable in the real run: 1
-      line 19: .rename() renames or moves a file
-
-    Real changes with no matching preview message: 1
+  expect_report(with_parser(source), Report {
+    in_real_run: "line 19: .rename() renames or moves a file",
+    unannounced: """
       line 19: .rename() renames or moves a file
             7  loops    | for photo in sorted(card.glob("*.jpg")):
            18  is true  | if not dry:
            19  here     | photo.rename(new)
-    """
-  expect run_on(one_name + source) == harmless_report(listed, :incomplete)
+      """,
+    verdict: :incomplete,
+  })
 }
 
 test "a script may look for just one name of the option that turns its real run on" with scenarios {
@@ -1431,7 +1436,11 @@ test "a script that can change a file without any name of --apply is never clean
     "commands('-y'); is_on(['purge', '-y'])",
     "store('--apply', not input()); store('--list', not input()); is_on()",
   )
-  expect run_on("{source}{guard} and os.remove('a.jpg')").stdout.contains("\nNOT CLEAN. ")
+  expect_verdict(
+    "{source}{guard} and os.remove('a.jpg')",
+    :changes_files,
+    preview: "without --apply",
+  )
 }
 
 test "any name of --apply may be taken off the command line" with scenarios {
@@ -1443,5 +1452,5 @@ test "any name of --apply may be taken off the command line" with scenarios {
     if '--apply' in sys.argv: sys.argv.remove('--apply')
     for photo in sys.argv[1:]: print('delete', photo); go and os.remove(photo)
     """
-  expect run_on(source).stdout.contains("\nCLEAN. ")
+  expect_verdict(source, :clean, preview: "without --apply")
 }

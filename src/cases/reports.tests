@@ -3,6 +3,20 @@
 import ../findings { Verdict }
 import ../main { run_on }
 
+// Puts a parser before the source, whose own lines then start at 6, plus one for each flag.
+pub fn with_parser(source: Str, switch_names: Str = "--dry-run", flags: Str = "") -> Text {
+  names = switch_names.words().map(name => "\"{name}\"").join(", ")
+  others = flags.words().map(flag => "\nparser.add_argument(\"{flag}\", action=\"store_true\")")
+  """
+    import argparse, os, shutil, sys, time
+    from pathlib import Path
+    parser = argparse.ArgumentParser()
+    parser.add_argument({names}, action="store_true"){others.join("")}
+    args = parser.parse_args(); dry = args.dry_run
+    {source}
+    """
+}
+
 // Each section has its entries as they're printed, without the margin.
 pub data Report {
   preview: Text = "with --dry-run",
@@ -51,4 +65,16 @@ pub fn expect_report(script: [u8], report: Report, options: Str = "") {
   result = run_on(script, options)
   expect result.stdout == report.text()
   expect result.stderr == "" and result.exit_code == exit_code(report.verdict)
+}
+
+pub fn expect_verdict(
+  script: [u8],
+  verdict: Verdict,
+  options: Str = "",
+  preview: Str = "with --dry-run",
+) {
+  result = run_on(script, options)
+  expect result.stdout.starts_with("tidy.py: the preview is the script run {preview}\n")
+  expect result.stdout.ends_with("\n{last_line(verdict)}\n")
+  expect result.stderr == "" and result.exit_code == exit_code(verdict)
 }

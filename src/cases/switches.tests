@@ -14,9 +14,7 @@ test "a constant may be the switch" with scenarios {
     """
   expect_report(source, Report {
     preview: "with DRY_RUN = True",
-    in_real_run: """
-      line 6: os.rename() renames or moves a file
-      """,
+    in_real_run: "line 6: os.rename() renames or moves a file",
     verdict: :clean,
   })
 }
@@ -32,9 +30,7 @@ test "a constant may turn the real run on, but only if it's named" with scenario
     """
   report = Report {
     preview: "with LIVE = False",
-    in_real_run: """
-      line 6: os.rename() renames or moves a file
-      """,
+    in_real_run: "line 6: os.rename() renames or moves a file",
     verdict: :clean,
   }
 

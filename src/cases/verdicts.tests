@@ -35,9 +35,7 @@ test "an unrecognized call in just the real run gives MAYBE INCOMPLETE" with sce
         os.system("sync")
     """
   expect_report(source, Report {
-    in_real_run: """
-      line 8: os.remove() deletes a file or folder
-      """,
+    in_real_run: "line 8: os.remove() deletes a file or folder",
     unrecognized_in_real_run: """
       line 10: os.system()
             9  is true  | if not dry:
@@ -69,9 +67,7 @@ test "a warning counts the other chains of calls that reach its line" with scena
             8  here          | os.remove(path)
         It's also reached by 1 other chain of calls.
       """,
-    in_real_run: """
-      line 8: os.remove() deletes a file or folder
-      """,
+    in_real_run: "line 8: os.remove() deletes a file or folder",
     verdict: :changes_files,
   })
 }
@@ -98,9 +94,7 @@ test "a change after an error has the handler among its lines" with scenarios {
             9  may be false    | if photo.endswith("_keep.jpg"):
            11  here            | os.remove(photo)
       """,
-    in_real_run: """
-      line 11: os.remove() deletes a file or folder
-      """,
+    in_real_run: "line 11: os.remove() deletes a file or folder",
     unannounced: """
       line 11: os.remove() deletes a file or folder
             5  loops           | for photo in glob.glob("card/*.jpg"):
