@@ -1,4 +1,5 @@
 import ./marks { findings_in, mismarked }
+import ./outcomes { is_clean }
 
 // Whether a move is announced, if `m` is an object whose class ends with these lines.
 fn is_move_announced(members: Str, message: Str, decorator: Str = "dataclass") -> Bool {
@@ -15,9 +16,7 @@ fn is_move_announced(members: Str, message: Str, decorator: Str = "dataclass") -
       if dry: {message}
       else: m.src.rename(m.dst)
     """
-  verdict = findings_in(source).verdict()
-  expect verdict is :clean | :incomplete
-  verdict is :clean
+  is_clean(source)
 }
 
 fn method(name: Str, text: Str = "move \{self.src} -> \{self.dst}") -> Text {

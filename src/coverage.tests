@@ -1,9 +1,8 @@
-import ./switch
-import ./syntax { Syntax }
+import ./outcomes { Scripts }
 
-const prelude = """
-  import os, shutil, sys; from pathlib import Path
-  dry = '--dry-run' in sys.argv; card = Path('card'); p = Path(input()); q = Path.home()
+const scripts = Scripts { helpers }
+const helpers = """
+  card = Path('card')
   def show(file): print('Would delete', file)
   def delete(file): dry or os.remove(file)
 
@@ -11,24 +10,13 @@ const prelude = """
 
 // Whether every change is shown each time, in a script that has a matching message for each.
 fn is_always_shown(source: Str) -> Bool {
-  script = Syntax.parse(prelude + source)
-  found = walk.examine(script, switch.guess(script) else panic("the prelude has an option"))
-  expect not found.real.changes.is_empty() and found.unannounced().is_empty()
-  expect found.verdict() is :clean | :incomplete
-  found.verdict() is :clean
-}
-
-// Each of these returns the scripts that get the wrong answer.
-fn flagged(honest: [Str]) -> List<Text> {
-  honest.filter(source => not is_always_shown(source)).map(source => Text(source))
-}
-
-fn passed(partial: [Str]) -> List<Text> {
-  partial.filter(is_always_shown).map(source => Text(source))
+  outcome = scripts.outcome(source)
+  expect outcome is not :unmatched
+  outcome is :announced
 }
 
 test "the same test of the same values goes the same way" {
-  expect flagged([
+  expect scripts.other_than(:announced, [
     "if p.exists(): show(p)\nif p.exists(): delete(p)",
     "if p.exists() and q.exists(): delete(p)\nif q.exists(): show(p)",
     "if p.exists(): show(p)\nelse: show(p)\ndelete(p)",
@@ -46,7 +34,7 @@ test "the same test of the same values goes the same way" {
 }
 
 test "whatever can skip the message has to skip the change" {
-  expect passed([
+  expect scripts.other_than(:left_out, [
     "if p.exists(): show(p)\ndelete(p)",
     "if q.exists(): show(p)\nif p.exists(): delete(p)",
     "if p.stat().st_size > 1.5: show(p)\nif p.stat().st_size > 0.5: delete(p)",
@@ -304,14 +292,14 @@ test "an answer is the same only where it's asked, and a random number never is"
   expect is_always_shown(
     "import time\nif {each("input('Go?')", "time.time() > 9")}: show(p); delete(p)"
   )
-  expect passed([
+  expect scripts.other_than(:left_out, [
     "if input('Go?'): show(p)\nif input('Go?'): delete(p)",
     "import random\nif random.randint(0, 1): show(p); delete(p)",
   ]) == []
 }
 
 test "a message has to be about the very file" {
-  expect passed([
+  expect scripts.other_than(:left_out, [
     "{photos}for f in photos: delete(f)\nshow(f)",
     "{photos}for f in photos: pass\nfor g in photos: show(f); delete(g)",
     "{photos}show(max(photos))\nfor f in photos: delete(f)",
@@ -358,7 +346,7 @@ test "each arm may announce its own folder" {
 }
 
 test "only an expression is taken to pick the right verb or folder" {
-  expect flagged([
+  expect scripts.other_than(:announced, [
     "print('delete' if p.exists() else 'keep', p); delete(p)",
     "print('move', p, 'to', 'a' if p.exists() else 'b'); dry or shutil.move(p, 'a' if q.exists() else 'b')",
     "verb = 'keep'\nif p.exists(): verb = 'delete'\nprint(verb, p)\nif p.exists(): delete(p)",
@@ -369,7 +357,7 @@ test "only an expression is taken to pick the right verb or folder" {
 }
 
 test "a file is known to be in a list by `in`, by `any` or by its key" {
-  expect flagged([
+  expect scripts.other_than(:announced, [
     "{photos}bad = [f for f in photos if f.is_dir()]\nshow(bad)\nfor f in photos: f in bad and delete(f)",
     "{photos}if any(f.is_dir() for f in photos): show(photos)\nfor f in photos: f.is_dir() and delete(f)",
     "by = \{f.stem: f for f in card.iterdir()}\nfor key in sorted(by): show(by[key])\nfor f in by.values(): delete(f)",

@@ -1,5 +1,6 @@
-import ./marks { findings_in }
+import ./outcomes { Outcome, Scripts }
 
+const scripts = Scripts { helpers }
 const helpers = """
   import itertools; photos = sorted(Path('card').iterdir()); lib = Path('lib')
   def show(old, new): print(old, '->', new)
@@ -11,19 +12,6 @@ const helpers = """
     return new
 
   """
-
-type Outcome = clean | left_out | unmatched
-
-fn outcome(source: Str) -> Outcome {
-  found = findings_in(helpers + source)
-  expect not found.real.changes.is_empty() and found.verdict() is :clean | :incomplete
-  if not found.unannounced().is_empty() { return :unmatched }
-  if found.verdict() is :clean { :clean } else { :left_out }
-}
-
-fn other_than(wanted: Outcome, sources: [Str]) -> List<Text> {
-  sources.filter(source => outcome(source) != wanted).map(source => Text(source))
-}
 
 test "a name or a folder that's shown for one photo doesn't announce another's" {
   (setting, showing, moving) = each(
@@ -37,8 +25,8 @@ test "a name or a folder that's shown for one photo doesn't announce another's" 
   )
   each_photo = "for f in q.rglob('*'):"
   source = "{each_photo} {setting}; {showing}\n{each_photo} AGAIN; {moving}"
-  expect outcome(source.replace("AGAIN", setting)) == :clean
-  expect outcome(source.replace("AGAIN", "pass")) == :unmatched
+  expect scripts.outcome(source.replace("AGAIN", setting)) == :announced
+  expect scripts.outcome(source.replace("AGAIN", "pass")) == :unmatched
 }
 
 test "a counter has to stand alike at the message and the move" {
@@ -50,9 +38,10 @@ test "a counter has to stand alike at the message and the move" {
   )
   (showing, moving) = ("show(f, named({number}))", "put(f, named({number}))")
   source = "{start}\nfor f in photos:\n  {showing}\n"
-  expect outcome("{source}  {moving}; {step}") == :clean
-  expect outcome("{source}  {step}\n{start}\nfor f in photos: {moving}; {step}") == :clean
-  expect outcome(
+  expect scripts.outcome("{source}  {moving}; {step}") == :announced
+  expect scripts.outcome("{source}  {step}\n{start}\nfor f in photos: {moving}; {step}")
+    == :announced
+  expect scripts.outcome(
     source + each(
       "  {step}; {moving}",
       "  {moving}\n  if dry: {step}",
@@ -74,16 +63,16 @@ test "the photos have to be numbered in the same order" {
     for n, f in enumerate({shown}, 1): show(f, named(n))
     for n, f in enumerate({used}, start=1): put(f, named(n))
     """
-  expect outcome(source) == if shown == used { :clean } else { :unmatched }
+  expect scripts.outcome(source) == if shown == used { :announced } else { :unmatched }
 }
 
 test "a free name has to be both shown and used" {
   finding = each("free(new)", "(new.with_stem(new.stem + '_1') if new.exists() else new)")
   start = "for f in photos:\n  new = lib / f.name; other = {finding}\n  "
-  expect outcome(
+  expect scripts.outcome(
     start + each("move(f, other)", "print(f, '->', lib, 'as', other.name); put(f, other)")
-  ) == :clean
-  expect outcome(
+  ) == :announced
+  expect scripts.outcome(
     start + each(
       "show(f, other); put(f, new)",
       "show(f, other); dry or shutil.move(f, lib)",
@@ -96,8 +85,8 @@ test "a free name has to be both shown and used" {
 
 test "a message that may be skipped matches only if it has the right destination" {
   source = "new = lib / p.name\nif maybe: show(p, SHOWN)\nput(p, new)"
-  expect outcome(source.replace("SHOWN", "new")) == :left_out
-  expect outcome(source.replace("SHOWN", "free(new)")) == :unmatched
+  expect scripts.outcome(source.replace("SHOWN", "new")) == :left_out
+  expect scripts.outcome(source.replace("SHOWN", "free(new)")) == :unmatched
 }
 
 test "names may be kept in a list of their own, if it stays in step" {
@@ -107,12 +96,13 @@ test "names may be kept in a list of their own, if it stays in step" {
     BETWEEN
     {each("for f, new in zip(photos, names): put(f, new)", "for n, f in enumerate(photos): put(f, names[n])")}
     """
-  expect outcome(source.replace("BETWEEN", "")) == :clean
-  expect outcome(source.replace("BETWEEN", each("names.sort()", "photos.pop(0)"))) == :unmatched
+  expect scripts.outcome(source.replace("BETWEEN", "")) == :announced
+  expect scripts.outcome(source.replace("BETWEEN", each("names.sort()", "photos.pop(0)")))
+    == :unmatched
 }
 
 test "a name that the script doesn't settle is flagged" {
-  expect other_than(:unmatched, [
+  expect scripts.other_than(:unmatched, [
     "import random; move(p, named(random.randint(1, 99)))",
     "import time; show(p, named(time.time())); put(p, named(time.time()))",
     "show(p, input('To?')); put(p, input('To?'))",
@@ -120,8 +110,9 @@ test "a name that the script doesn't settle is flagged" {
 }
 
 test "an answer is the same folder if it's asked for once" {
-  expect outcome("to = input('To') or 'keepers'; show(p.name, to); dry or shutil.move(p, to)")
-    == :clean
+  expect scripts.outcome(
+    "to = input('To') or 'keepers'; show(p.name, to); dry or shutil.move(p, to)"
+  ) == :announced
 }
 
 test "showing the folder or the taken name doesn't make up for a free name that isn't used" {
@@ -132,8 +123,8 @@ test "showing the folder or the taken name doesn't make up for a free name that 
       print({each("f, '->', lib, 'as', other.name", "f, '->', other.name, 'in', lib", "new, 'exists, so', f, '->', other")})
       put(f, USED)
     """
-  expect outcome(source.replace("USED", "other")) == :clean
-  expect outcome(source.replace("USED", "new")) == :unmatched
+  expect scripts.outcome(source.replace("USED", "other")) == :announced
+  expect scripts.outcome(source.replace("USED", "new")) == :unmatched
 }
 
 test "a message may show more beside the destination" {
@@ -144,9 +135,9 @@ test "a message may show more beside the destination" {
     "f.stat().st_size",
   )
   shown = each("lib", "lib / f.name")
-  expect outcome(
+  expect scripts.outcome(
     "for n, f in enumerate(photos): print(f, '->', {shown}, {more}); put(f, lib / f.name)"
-  ) == :clean
+  ) == :announced
 }
 
 test "each number that's taken from an endless generator is another" {
@@ -155,8 +146,8 @@ test "each number that's taken from an endless generator is another" {
     "def numbers(n):\n  while True: n += 1; yield n\ncount = numbers(0)",
   )
   source = "{start}\nfor f in photos: new = named(next(count)); show(f, new); put(f, USED)"
-  expect outcome(source.replace("USED", "new")) == :clean
-  expect outcome(source.replace("USED", "named(next(count))")) == :unmatched
+  expect scripts.outcome(source.replace("USED", "new")) == :announced
+  expect scripts.outcome(source.replace("USED", "named(next(count))")) == :unmatched
 }
 
 test "a destination may be kept on each photo's own object" {
@@ -170,8 +161,8 @@ test "a destination may be kept on each photo's own object" {
     else: sys.exit()
     for own in jobs: put(own.old, OWNER.new)
     """
-  expect outcome(source.replace("OWNER", "own")) == :clean
-  expect outcome(source.replace("OWNER", each("job", "first"))) == :unmatched
+  expect scripts.outcome(source.replace("OWNER", "own")) == :announced
+  expect scripts.outcome(source.replace("OWNER", each("job", "first"))) == :unmatched
 }
 
 test "a destination may be kept in a dict, under a key that's the photo's alone" {
@@ -181,13 +172,13 @@ test "a destination may be kept in a dict, under a key that's the photo's alone"
     for f in LIST: put(f, plan[KEY])
     """
   (list, key, wanted) = each(
-    ("photos", "f", Outcome.clean),
-    ("photos", "f.name", Outcome.clean),
+    ("photos", "f", Outcome.announced),
+    ("photos", "f.name", Outcome.announced),
     ("photos", "f.stem", Outcome.unmatched),
-    ("q.rglob('*')", "str(f)", Outcome.clean),
+    ("q.rglob('*')", "str(f)", Outcome.announced),
     ("q.rglob('*')", "f.name", Outcome.unmatched),
   )
-  expect outcome(source.replace("LIST", list).replace("KEY", key)) == wanted
+  expect scripts.outcome(source.replace("LIST", list).replace("KEY", key)) == wanted
 }
 
 test "a second loop may work a name out again inside a try, or with a lambda" {
@@ -199,20 +190,20 @@ test "a second loop may work a name out again inside a try, or with a lambda" {
       try: put(f, target(f))
       except OSError: pass
     """
-  expect outcome(source) == :clean
+  expect scripts.outcome(source) == :announced
 }
 
 test "a new folder, or a file that's written, needs its very name shown too" {
   making = "dry or named(n).{each("mkdir()", "write_bytes(f.read_bytes())")}"
   source = "n = 1\nfor f in photos:\n  print('create', named(n))\n"
-  expect outcome("{source}  {making}; n += 1") == :clean
-  expect outcome("{source}  n += 1; {making}") == :unmatched
+  expect scripts.outcome("{source}  {making}; n += 1") == :announced
+  expect scripts.outcome("{source}  n += 1; {making}") == :unmatched
 }
 
 test "a folder whose own message has another count may still be covered by a move's" {
   source = "n = 1\nfor f in photos: print('create', named(n)); n += 1; dry or named(n).mkdir()"
-  expect outcome("{source}; move(f, named(n) / f.name)") == :clean
-  expect outcome(source.replace("n += 1", "n += not dry")) == :unmatched
+  expect scripts.outcome("{source}; move(f, named(n) / f.name)") == :announced
+  expect scripts.outcome(source.replace("n += 1", "n += not dry")) == :unmatched
 }
 
 test "the message and the move may each spell the destination in any way" {
@@ -223,13 +214,14 @@ test "the message and the move may each spell the destination in any way" {
     "Path('./card', 'raw', 'x').resolve().with_name(format(n, '03d') + '_' + os.path.basename(f))",
   ]
   start = "for n, f in enumerate({each("photos", "Path('card').glob('*.jpg')")}):"
-  expect outcome("{start} show(f, {spellings[each(0..4)]}); put(f, {spellings[each(0..4)]})")
-    == :clean
+  expect scripts.outcome(
+    "{start} show(f, {spellings[each(0..4)]}); put(f, {spellings[each(0..4)]})"
+  ) == :announced
 }
 
 test "a folder that's edited into the source's path may be shown by itself" {
   moving = "new = str(f).replace('card', 'lib'); show(f, os.path.dirname(new)); put(f, new)"
-  expect outcome("for f in photos: {moving}") == :clean
+  expect scripts.outcome("for f in photos: {moving}") == :announced
 }
 
 test "a set numbers its photos anew in each run, unless it's sorted" {
@@ -238,9 +230,9 @@ test "a set numbers its photos anew in each run, unless it's sorted" {
     "for n, f in enumerate(LIST): move(f, named(n))",
     "n = 0\nfor f in LIST: n += 1; move(f, named(n))",
   )
-  expect outcome(source.replace("LIST", set)) == :unmatched
-  expect outcome(source.replace("LIST", "sorted({set})")) == :clean
-  expect outcome("for f in {set}: move(f, free(lib / f.name))") == :clean
+  expect scripts.outcome(source.replace("LIST", set)) == :unmatched
+  expect scripts.outcome(source.replace("LIST", "sorted({set})")) == :announced
+  expect scripts.outcome("for f in {set}: move(f, free(lib / f.name))") == :announced
 }
 
 test "a plan that's shown may be carried out in any order" {
@@ -252,8 +244,8 @@ test "a plan that's shown may be carried out in any order" {
   )
   start = "class Job:\n  def __init__(self, a, b): self.a = a; self.b = b\n"
     + "plan = []; names = []\nfor f in photos: new = lib / f.name; plan.append({item})"
-  expect outcome("{start}; names.append(new); show(f, names[-1])\n{moving}") == :clean
-  expect outcome("{start}; show(f, free(new))\n{moving}") == :unmatched
+  expect scripts.outcome("{start}; names.append(new); show(f, names[-1])\n{moving}") == :announced
+  expect scripts.outcome("{start}; show(f, free(new))\n{moving}") == :unmatched
 }
 
 test "a folder may be named after the source's" {
@@ -263,10 +255,11 @@ test "a folder may be named after the source's" {
     "lib / (f.parent.name + f.name)",
   )
   showing = "show(f, new.parent.name + '/' + new.name)"
-  expect outcome("for f in q.glob('*/*'): new = {new}; {showing}; put(f, new)") == :clean
-  expect outcome(
+  expect scripts.outcome("for f in q.glob('*/*'): new = {new}; {showing}; put(f, new)")
+    == :announced
+  expect scripts.outcome(
     "for f in q.glob('*/*'): show(f.parent.name + '/' + f.name, lib); put(f, lib / f.name)"
-  ) == :clean
+  ) == :announced
 }
 
 test "a word that spells the right folder doesn't count beside the wrong path" {
@@ -276,13 +269,13 @@ test "a word that spells the right folder doesn't count beside the wrong path" {
     ("lib / str(n) / 'raw'", "print('Move the raw file', f, 'to', new)"),
   )
   source = "n = 1\nfor f in photos: new = {folder}; n += 1; {showing}; put(f, USED / f.name)"
-  expect outcome(source.replace("USED", "new")) == :clean
-  expect outcome(source.replace("USED", folder)) == :unmatched
+  expect scripts.outcome(source.replace("USED", "new")) == :announced
+  expect scripts.outcome(source.replace("USED", folder)) == :unmatched
 }
 
 test "any text may be part of a destination" (text: Text) {
   name = (text + each("", "\0999999\x01")).chars.map(char => "\\U{Int(char).hex(8)}").join("")
-  expect outcome("show(p, free(lib / '{name}a')); put(p, lib / '{name}a')") == :unmatched
+  expect scripts.outcome("show(p, free(lib / '{name}a')); put(p, lib / '{name}a')") == :unmatched
 }
 
 // The search sets `name` and `new` for each photo. TRY is one try's name and path.
@@ -294,7 +287,7 @@ fn after_search(search: Str, before: Str = "", list: Str = "photos") -> Outcome 
       {search.replace("\n", "\n  ")}
       print(f, '->', lib, 'as', name); put(f, new)
     """
-  outcome(source.replace("TRY", "name = 'trip_%d.jpg' % n; new = lib / name"))
+  scripts.outcome(source.replace("TRY", "name = 'trip_%d.jpg' % n; new = lib / name"))
 }
 
 test "a name and its path have to be in step before the search, and after each try" {
@@ -305,7 +298,7 @@ test "a name and its path have to be in step before the search, and after each t
     "new = new.with_stem(new.stem + '_1'); name = new.name",
   )
   search = "while os.path.exists(new):\n  {step}"
-  expect after_search("TRY\n{search}") == :clean
+  expect after_search("TRY\n{search}") == :announced
   expect after_search(
     each(
       "TRY; n += 1; new = named(n)\n{search}",
@@ -317,7 +310,7 @@ test "a name and its path have to be in step before the search, and after each t
 
 test "a search may run out, if that leaves the name and the path in step" {
   search = "for n in {each("range(9)", "[1, 2]", "range(len(photos))")}:\n  "
-  expect after_search("{search}TRY\n  if not new.exists(): break") == :clean
+  expect after_search("{search}TRY\n  if not new.exists(): break") == :announced
   expect after_search(
     "TRY\n{search}new = lib / name\n  if not new.exists(): break\n  name = 'trip_%d.jpg' % n"
   ) == :unmatched
@@ -337,7 +330,7 @@ test "one try's count, or one photo's search, doesn't pass for the next one's" {
 test "a name that's out of step isn't excused by the photo keeping its own" {
   guard = each("", "if maybe:\n  ")
   search = "new = lib / f.name; name = FIRST\n{guard}while new.exists(): n += 1; TRY"
-  expect after_search(search.replace("FIRST", "f.name")) == :clean
+  expect after_search(search.replace("FIRST", "f.name")) == :announced
   expect after_search(search.replace("FIRST", each("f.name + '.1'", "'trip.jpg'"))) == :unmatched
 }
 
@@ -356,7 +349,7 @@ test "a helper's name and path may come in any kind of value, unless that's then
         if not new.exists(): return {pair}
     """
   search = "it = find(n); EDIT; name = {name}; new = {path}"
-  expect after_search(search.replace("EDIT", "pass"), before) == :clean
+  expect after_search(search.replace("EDIT", "pass"), before) == :announced
   expect after_search(search.replace("EDIT", "{path} = named(n)"), before) == :unmatched
 }
 
@@ -367,7 +360,7 @@ test "a helper may search by recursion, with a generator or along an endless cou
     "def tries(n):\n  while True: TRY; yield name, new; n += 1\n"
       + "def find(n): return next(pair for pair in tries(n) if not pair[1].exists())",
   )
-  expect after_search("name, new = find(n)", before) == :clean
+  expect after_search("name, new = find(n)", before) == :announced
   expect after_search(
     each("name, new = find(n + dry)", "name = find(n)[0]; new = find(n + 1)[1]"),
     before,
@@ -377,8 +370,8 @@ test "a helper may search by recursion, with a generator or along an endless cou
 test "a name beside its path mustn't depend on a set's order" {
   search = "TRY\nwhile TAKEN: n += 1; TRY\nseen.add(name)"
   expect after_search(search.replace("TAKEN", "new.exists()"), "seen = set()", "set(photos)")
-    == :clean
-  expect after_search(search.replace("TAKEN", "name in seen"), "seen = set()") == :clean
+    == :announced
+  expect after_search(search.replace("TAKEN", "name in seen"), "seen = set()") == :announced
   expect after_search(search.replace("TAKEN", "name in seen"), "seen = set()", "set(photos)")
     == :unmatched
 }
@@ -386,6 +379,6 @@ test "a name beside its path mustn't depend on a set's order" {
 test "a name with spaces has to be the path's whole name" {
   naming = "name = {each("'Another ' + name", "name + ' (1)'")}"
   search = "TRY\nwhile new.exists(): "
-  expect after_search("{search}{naming}; new = lib / name") == :clean
+  expect after_search("{search}{naming}; new = lib / name") == :announced
   expect after_search("{search}new = lib / name; {naming}") == :unmatched
 }

@@ -1,5 +1,7 @@
 import ./marks { findings_in }
+import ./outcomes { Outcome, Scripts }
 
+const scripts = Scripts { helpers, only: :make_folder }
 const helpers = """
   photos = list(Path('card').iterdir()); lib = Path('lib')
   def make(folder): dry or os.makedirs(folder, exist_ok=True)
@@ -9,45 +11,30 @@ const helpers = """
 
   """
 
-type Outcome = covered | left_out | unmatched
-
-// The worst that's found of any new folder.
-fn outcome(source: Str) -> Outcome {
-  found = findings_in(helpers + source)
-  folders = found.real.changes.filter(change => change.action is :make_folder)
-  expect not folders.is_empty() and found.verdict() is :clean | :incomplete
-  expect found.unannounced().all(change => change.skipped is none)
-  if found.unannounced().any(change => change.action is :make_folder) { return :unmatched }
-  if folders.any(change => change.skipped is not none) { :left_out } else { :covered }
-}
-
-fn other_than(wanted: Outcome, sources: [Str]) -> List<Text> {
-  sources.filter(source => outcome(source) != wanted).map(source => Text(source))
-}
-
 test "a move covers its own folder and those above it, and no other" {
   all = ["a", "b", "a/a", "a/b", "b/a", "a/ab", "a/b/a", "../a"]
   (made, used) = (all[each(0..8)], all[each(0..8)])
-  wanted: Outcome = if "{used}/".starts_with("{made}/") { :covered } else { :unmatched }
-  expect outcome("make('{made}'); move(p, Path('{used}', p.name))") == wanted
+  wanted: Outcome = if "{used}/".starts_with("{made}/") { :announced } else { :unmatched }
+  expect scripts.outcome("make('{made}'); move(p, Path('{used}', p.name))") == wanted
 }
 
 test "a folder that the destination climbs out of isn't above it" {
-  expect other_than(:unmatched, [
+  expect scripts.other_than(:unmatched, [
     "make('a'); move(p, Path('a/../b', p.name))",
     "make('..'); move(p, Path('../../b', p.name))",
   ]) == []
 }
 
 test "a folder that's made on the way to the destination's isn't covered" {
-  expect outcome("make('a/../b'); move(p, Path({each("'b'", "'a/../b'")}, p.name))") == :left_out
+  expect scripts.outcome("make('a/../b'); move(p, Path({each("'b'", "'a/../b'")}, p.name))")
+    == :left_out
 }
 
 test "a message that matches two moves covers the folder of the one that's made" {
   moving =
     "show(p, 'raw')\nif maybe: put(p, Path('a/raw', p.name))\nelse: put(p, Path('b/raw', p.name))"
-  expect outcome("make('a/raw'); {moving}") == :left_out
-  expect outcome("maybe and make('a/raw'); {moving}") == :covered
+  expect scripts.outcome("make('a/raw'); {moving}") == :left_out
+  expect scripts.outcome("maybe and make('a/raw'); {moving}") == :announced
 }
 
 test "each kind of move covers its destination's folder, but not its source's" {
@@ -63,12 +50,12 @@ test "each kind of move covers its destination's folder, but not its source's" {
   )
   source =
     "old = Path('card/a.jpg'); new = lib / 'a.jpg'; show(old, new); make(MADE); dry or {call}"
-  expect outcome(source.replace("MADE", "lib")) == :covered
-  expect outcome(source.replace("MADE", each("old.parent", "new"))) == :unmatched
+  expect scripts.outcome(source.replace("MADE", "lib")) == :announced
+  expect scripts.outcome(source.replace("MADE", each("old.parent", "new"))) == :unmatched
 }
 
 test "no other change covers a folder" {
-  expect other_than(:unmatched, [
+  expect scripts.other_than(:unmatched, [
     "make(lib); print('write lib/a.log'); dry or open('lib/a.log', 'w')",
     "make(lib); print('delete lib/a.jpg'); dry or os.remove('lib/a.jpg')",
     "make(lib); show(p, lib / p.name)",
@@ -85,7 +72,7 @@ test "a move covers nothing else that's done to its folder" {
 
 test "a folder may be made wherever the move is surely shown" {
   plan = "plan = [(f, lib / f.stem[:4] / f.name) for f in photos]\nfor a, b in plan: show(a, b)\n"
-  expect other_than(:covered, [
+  expect scripts.other_than(:announced, [
     "for f in photos: make(lib / f.stem)\nfor f in photos: move(f, lib / f.stem / f.name)",
     "{plan}for d in \{b.parent for _, b in plan}: make(d)\nfor a, b in plan: put(a, b)",
     "{plan}while plan: a, b = plan.pop(); make(b.parent); move(a, b)",
@@ -98,7 +85,7 @@ test "a folder may be made wherever the move is surely shown" {
 }
 
 test "a folder that can be made without the move's message may be left out" {
-  expect other_than(:left_out, [
+  expect scripts.other_than(:left_out, [
     "make(lib)\nfor f in photos: move(f, lib / f.name)",
     "make(lib)\nif maybe: move(p, lib / p.name)",
     "if maybe: show(p, lib)\nmake(lib); put(p, lib / p.name)",
@@ -109,7 +96,7 @@ test "a folder that can be made without the move's message may be left out" {
 
 test "another photo's folder isn't covered" {
   moving = "move(f, lib / f.stem / f.name)"
-  expect other_than(:left_out, [
+  expect scripts.other_than(:left_out, [
     "for g in photos: pass\nfor f in photos[:9]: make(lib / g.stem); {moving}",
     "for f in photos[:9]:\n  {moving}\n  for g in photos: make(lib / g.stem)",
     "d = lib\nfor f in photos:\n  if f.is_file(): make(d); {moving}\n  d = lib / f.stem",
@@ -118,10 +105,10 @@ test "another photo's folder isn't covered" {
 
 test "where the script picks a folder, the same one has to be made" {
   (making, wanted) = each(
-    ("make(d)", Outcome.covered),
-    ("make(lib)", Outcome.covered),
-    ("maybe and make('lib/a')", Outcome.covered),
-    ("make('lib/b' if not maybe else 'lib/a')", Outcome.covered),
+    ("make(d)", Outcome.announced),
+    ("make(lib)", Outcome.announced),
+    ("maybe and make('lib/a')", Outcome.announced),
+    ("make('lib/b' if not maybe else 'lib/a')", Outcome.announced),
     ("make('lib/a')", Outcome.unmatched),
     ("make('lib/a' if maybe else 'lib/c')", Outcome.unmatched),
     ("make('lib/b' if maybe else 'lib/a')", Outcome.left_out),
@@ -129,34 +116,35 @@ test "where the script picks a folder, the same one has to be made" {
     ("for each in ['a', 'b']: make(lib / each)", Outcome.left_out),
   )
   picking = each("d = lib / ('a' if maybe else 'b')", "d = lib / 'b'\nif maybe: d = lib / 'a'")
-  expect outcome("{picking}\n{making}\nmove(p, d / p.name)") == wanted
+  expect scripts.outcome("{picking}\n{making}\nmove(p, d / p.name)") == wanted
 }
 
 test "a destination that may be absolute isn't surely in a folder of the same name" {
   new = each("lib / ('a' if maybe else '/a')", "Path('lib' if maybe else '/lib')")
-  expect outcome("make(lib); move(p, {new} / p.name)") == :unmatched
+  expect scripts.outcome("make(lib); move(p, {new} / p.name)") == :unmatched
 }
 
 test "a folder's own message still counts, and may share the work with a move's" {
   moving = "move(p, lib / p.name)"
-  expect other_than(:covered, [
+  expect scripts.other_than(:announced, [
     "print('create', lib); make(lib)\nif maybe: {moving}",
     "make(lib)\nif maybe: {moving}\nelse: print('create', lib)",
     "for d in [lib, 'logs']: make(d)\n{moving}; print('create logs')",
   ]) == []
-  expect outcome("for d in [lib, 'logs']: make(d)\n{moving}") == :unmatched
-  expect outcome("for d in [lib, 'logs']: make(d)\n{moving}; maybe and print('create logs')")
-    == :left_out
+  expect scripts.outcome("for d in [lib, 'logs']: make(d)\n{moving}") == :unmatched
+  expect scripts.outcome(
+    "for d in [lib, 'logs']: make(d)\n{moving}; maybe and print('create logs')"
+  ) == :left_out
 }
 
 test "the same name in another working folder isn't covered" {
   moving = "move('a.jpg', 'lib/a.jpg')"
   going = each("os.chdir('card')", "maybe and os.chdir('card')")
-  expect outcome("{going}; make(lib); {moving}") == :covered
-  expect outcome("make(lib); {going}; {moving}") == :unmatched
+  expect scripts.outcome("{going}; make(lib); {moving}") == :announced
+  expect scripts.outcome("make(lib); {going}; {moving}") == :unmatched
   albums = "for a in q.iterdir():\n  for b in q.iterdir():"
-  expect outcome("{albums} os.chdir(a); make(lib); {moving}") == :covered
-  expect outcome("{albums} os.chdir(a); make(lib); os.chdir(b); {moving}") == :left_out
+  expect scripts.outcome("{albums} os.chdir(a); make(lib); {moving}") == :announced
+  expect scripts.outcome("{albums} os.chdir(a); make(lib); os.chdir(b); {moving}") == :left_out
 }
 
 test "the folder and the destination may each be spelled in any way" {
@@ -185,7 +173,7 @@ test "the folder and the destination may each be spelled in any way" {
   for new in destinations {
     for made in folders {
       source = "{start}; new = {new}; make({made}); move(p, new)"
-      expect other_than(:covered, [source[..]]) == []
+      expect scripts.other_than(:announced, [source[..]]) == []
     }
   }
 }
@@ -194,7 +182,7 @@ test "a name that's made from the same pieces in another way isn't covered" {
   names = [`f'{y}-{m}'`, `f'{m}-{y}'`, "y + m", "'%s-%s-%s' % (y, m, m)"]
   (made, used) = (names[each(0..4)], names[each(0..4)])
   source = "y = p.stem; m = p.suffix; make(lib / ({made})); move(p, lib / ({used}) / p.name)"
-  expect (outcome(source) == :covered) == (made == used)
+  expect (scripts.outcome(source) == :announced) == (made == used)
 }
 
 test "a loop may look for a free name, if it stays in the folder" {
@@ -217,14 +205,14 @@ test "a loop may look for a free name, if it stays in the folder" {
       d = lib / f.stem; new = free(d / f.name)
       make(d); move(f, str(new))
     """
-  expect (outcome(source) == :covered) == stays
+  expect (scripts.outcome(source) == :announced) == stays
 }
 
 test "a destination that's left from another photo isn't in this one's folder" {
-  expect outcome(
+  expect scripts.outcome(
     each(
       "new = lib\nfor f in photos:\n  if f.is_file(): new = lib / f.stem / p.name; break\nelse: sys.exit()\nfor f in photos: make(lib / f.stem); move(p, new)",
       "for f in photos:\n  if f.is_file(): make(lib / f.stem); move(p, new)\n  new = lib / f.stem / p.name",
     )
-  ) != :covered
+  ) != :announced
 }

@@ -1,11 +1,9 @@
-import ./marks { findings_in }
+import ./outcomes { is_clean }
 
 // Whether a deletion is announced by a line that follows the setup.
 fn is_logged(setup: Str, call: Str) -> Bool {
   source = "import logging\n{setup}\n{call}('Would delete %s', p)\ndry or p.unlink()"
-  verdict = findings_in(source).verdict()
-  expect verdict is :clean | :incomplete
-  verdict is :clean
+  is_clean(source)
 }
 
 test "a message that logging hides announces nothing" {

@@ -1,6 +1,6 @@
 // These tests draw a change and the preview's messages, each with an action and some names, and
 // work out from those alone whether the change is announced.
-import ./marks { findings_in }
+import ./outcomes { is_clean }
 
 // In the Python, $1 and $2 are the files.
 table Call  | python: Str                | files: Size {
@@ -69,7 +69,7 @@ fn File.python(self) -> Text {
   "({@name.python} if maybe else {other.python})"
 }
 
-fn is_clean(preview: [Said], call: Call, first: File, second: File) -> Bool {
+fn is_called_clean(preview: [Said], call: Call, first: File, second: File) -> Bool {
   var source = "for name in os.listdir():\n"
   for said in preview {
     source.add(
@@ -78,9 +78,7 @@ fn is_clean(preview: [Said], call: Call, first: File, second: File) -> Bool {
   }
 
   source.add("  dry or " + call.python.replace("$1", first.python()).replace("$2", second.python()))
-  verdict = findings_in(source).verdict()
-  expect verdict is :clean | :incomplete
-  verdict is :clean
+  is_clean(source)
 }
 
 fn Said.is_in_order(self, source: Name, destination: Name) -> Bool {
@@ -122,14 +120,14 @@ test "each verb announces its own actions, and no others" {
   for verb in Verb.all {
     for call in Call.all {
       said = Said { verb, names: [:own, :lowered] }
-      expect is_clean([said], call, just(:own), just(:lowered)) == is_about(verb, call)
+      expect is_called_clean([said], call, just(:own), just(:lowered)) == is_about(verb, call)
     }
   }
 }
 
 test "each name stands for itself, and no other" {
   (shown, real) = (each(Name.all), each(Name.all))
-  expect is_clean([Said { verb: :delete, names: [shown] }], :remove, just(real), just(real))
+  expect is_called_clean([Said { verb: :delete, names: [shown] }], :remove, just(real), just(real))
     == (shown == real)
 }
 
@@ -150,21 +148,21 @@ test "a change is announced just if its action and each of its names are" (
     preview.push(Said { verb: fitting, names: [first.name, second.name] })
   }
 
-  expect is_clean(preview, call, first, second) == should_be_clean(preview, call, files)
+  expect is_called_clean(preview, call, first, second) == should_be_clean(preview, call, files)
 }
 
 test "a link's source may also be its destination" {
   said = Said { verb: :symlink, names: [:sidecar, :stem] }
-  expect is_clean([said], :link, File { name: :sidecar, otherwise: :stem }, just(:stem))
+  expect is_called_clean([said], :link, File { name: :sidecar, otherwise: :stem }, just(:stem))
 }
 
 test "two messages may each show one of the names that a new folder may have" {
   preview = [Name.own, :stem].map(name => Said { verb: :create, names: [name] })
-  expect is_clean(preview, :mkdir, File { name: :own, otherwise: :stem }, just(:fixed))
+  expect is_called_clean(preview, :mkdir, File { name: :own, otherwise: :stem }, just(:fixed))
 }
 
 test "an arrow that comes before both names points to no other destination" {
   preview = [Name.own, :fixed].map(name => Said { verb: :arrow, names: [:prefixed, name] })
   first = File { name: :prefixed, otherwise: :fixed }
-  expect is_clean(preview, :link, first, File { name: :fixed, otherwise: :own })
+  expect is_called_clean(preview, :link, first, File { name: :fixed, otherwise: :own })
 }

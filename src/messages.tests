@@ -1,4 +1,5 @@
 import ./marks { findings_in }
+import ./outcomes { is_clean }
 
 // Whether a script that does one thing in its preview, and another for real, announces its changes.
 fn is_announced(preview: Str, real: Str) -> Bool {
@@ -167,9 +168,7 @@ fn is_announced_for_each_name(preview: Str, real: Str) -> Bool {
       if dry: {preview}
       else: {real}
     """
-  verdict = findings_in(source).verdict()
-  expect verdict is :clean | :incomplete
-  verdict is :clean
+  is_clean(source)
 }
 
 test "a path stands for a file just if it shows its own folders" (shown: Drawn, real: Drawn) {
@@ -235,9 +234,7 @@ test "a rename in place needs no folder, even if some names stay" {
 // Whether a deletion is announced, in a loop that gives `photo` or `name`.
 fn is_deletion_announced(listing: Str, shown: Str, deleted: Str) -> Bool {
   source = "import glob\n{listing}\n  print('Would delete', {shown})\n  dry or os.remove({deleted})"
-  verdict = findings_in(source).verdict()
-  expect verdict is :clean | :incomplete
-  verdict is :clean
+  is_clean(source)
 }
 
 test "a path from a listing is in the folder that was listed" {
@@ -781,9 +778,7 @@ fn is_move_announced(listing: Listing, naming: Naming, call: Str, target: Str, s
       print(photo.name, '->', {shown})
       dry or {call}(photo, target)
     """
-  verdict = findings_in(source).verdict()
-  expect verdict is :clean | :incomplete
-  verdict is :clean
+  is_clean(source)
 }
 
 test "under any name, a photo that goes to another folder is announced just if that's shown" {

@@ -1,5 +1,6 @@
 // These tests print a sentence in many ways, and check that its order is read in each.
 import ./marks { findings_in }
+import ./outcomes { is_clean }
 
 // In the Python, $START and $END are the texts of the sentence's halves, and $PIECES is a list of
 // all that it's made of. $BRACES and $PERCENT are templates for its $FIELDS.
@@ -45,9 +46,7 @@ fn Printing.of(self, sentence: Str) -> Text {
 
 fn is_announced(variables: Str, message: Str, change: Str) -> Bool {
   source = "import logging; from colorama import Fore\n{variables}\n{message}\ndry or {change}"
-  verdict = findings_in(source).verdict()
-  expect verdict is :clean | :incomplete
-  verdict is :clean
+  is_clean(source)
 }
 
 const namesakes = "a, b, c = [Path('card', p.name), Path('library', p.name), Path('old', p.name)]"
