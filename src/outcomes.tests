@@ -9,6 +9,13 @@ pub fn is_clean(source: Str) -> Bool {
   verdict is :clean
 }
 
+// Whether a script that does one thing in its preview, and another for real, announces its changes.
+pub fn is_announced(preview: Str, real: Str) -> Bool {
+  findings = findings_in("import logging\nif dry: {preview}\nelse: {real}")
+  expect not findings.real.changes.is_empty()
+  findings.unannounced().is_empty()
+}
+
 pub type Outcome = announced | left_out | unmatched
 
 // Scripts that begin with the same helpers. With `only`, changes of any other kind don't count.
