@@ -1,5 +1,4 @@
 """Runs the built program on a script and reads its report, for the tests that compare it with Python."""
-import builtins
 import concurrent.futures
 import itertools
 import os
@@ -7,9 +6,9 @@ import re
 import subprocess
 import sys
 import tempfile
-import types
 from typing import NamedTuple
-from unittest import mock
+
+from stand_in import run_script
 
 
 class Finding(NamedTuple):
@@ -58,18 +57,15 @@ def lines_of(found):
 
 
 def run(code, words, chance, on_removal):
-    """Runs a script with a stand-in for the os module, so it can't touch a real file.
+    """Runs a script on a disk that answers at random.
 
     os.remove passes its caller's frame to on_removal. os.path.exists answers at random, and
     os.path.isdir is true once it's been asked often.
     """
     calls = itertools.count()
-    path = types.SimpleNamespace(exists=lambda _: chance.random() < 0.5, isdir=lambda _: next(calls) > 40)
-    fake = types.SimpleNamespace(path=path, environ={}, getenv=lambda _, default: default,
-                                 remove=lambda _: on_removal(sys._getframe(1)))
-    names = {**vars(builtins), "__import__": lambda name, *rest: fake if name == "os" else __import__(name, *rest)}
-    with mock.patch("sys.argv", ["script", *words]):
-        exec(code, {"__name__": "__main__", "__builtins__": names})
+    path = dict(exists=lambda _: chance.random() < 0.5, isdir=lambda _: next(calls) > 40)
+    run_script(code, words, path=path, environ={}, getenv=lambda _, default: default,
+               remove=lambda _: on_removal(sys._getframe(1)))
 
 
 def for_each_seed(test, usual_count):

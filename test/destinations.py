@@ -4,14 +4,12 @@
 Each script is run in both modes, on several made-up disks. If the real run gives a photo another
 destination than the preview showed for it, the move has to be listed as having no matching message.
 """
-import builtins
-import posixpath
 import random
 import re
-import types
 import zlib
 
 from checker import check, for_each_seed
+from stand_in import run_script
 
 PRELUDE = """\
 import itertools, os, sys
@@ -70,11 +68,8 @@ def run(code, words, seed):
         shown.add((old, new.replace(" as ", "/")))
 
     names = chance.sample(["a1.jpg", "a2.jpg", "b1.jpg", "c3.jpg"], chance.randint(1, 4))
-    path = types.SimpleNamespace(**{**vars(posixpath), "exists": lambda name: zlib.crc32(name.encode(), seed) % 3 == 0})
-    fakes = {"os": types.SimpleNamespace(path=path, listdir=lambda: names, rename=lambda old, new: made.add((old, new))),
-             "sys": types.SimpleNamespace(argv=words)}
-    own = {"print": show, "__import__": lambda name, *_: fakes.get(name) or __import__(name)}
-    exec(code, {"__builtins__": {**vars(builtins), **own}})
+    path = dict(exists=lambda name: zlib.crc32(name.encode(), seed) % 3 == 0)
+    run_script(code, words, path=path, on_print=show, listdir=lambda: names, rename=lambda old, new: made.add((old, new)))
     return shown, made
 
 

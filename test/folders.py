@@ -4,14 +4,13 @@
 Each script is run in both modes, on several made-up disks. If the real run makes a folder that holds
 none of the destinations that the preview showed, its line has to be flagged.
 """
-import builtins
 import posixpath
 import random
 import re
 import sys
-import types
 
 from checker import check, for_each_seed, lines_of
+from stand_in import run_script
 
 PRELUDE = """\
 import os, sys
@@ -60,13 +59,9 @@ def run(code, words, seed):
     names = chance.sample(["a1", "a2", "b1", "c3"], chance.randint(1, 3))
     disk = {name: (chance.random() < 0.5, chance.random() < 0.5) for name in names}
     shown, made = [], []
-    path = types.SimpleNamespace(isfile=lambda name: disk[name][0], isdir=lambda name: disk[name][1],
-                                 join=posixpath.join, dirname=posixpath.dirname)
-    fakes = {"os": types.SimpleNamespace(path=path, listdir=lambda: names, rename=lambda old, new: None,
-                                         makedirs=lambda folder: made.append((sys._getframe(1).f_lineno, folder))),
-             "sys": types.SimpleNamespace(argv=words)}
-    own = {"print": lambda old, arrow, new: shown.append(new), "__import__": lambda name, *_: fakes.get(name) or __import__(name)}
-    exec(code, {"__builtins__": {**vars(builtins), **own}})
+    path = dict(isfile=lambda name: disk[name][0], isdir=lambda name: disk[name][1])
+    run_script(code, words, path=path, on_print=lambda old, arrow, new: shown.append(new), listdir=lambda: names,
+               rename=lambda old, new: None, makedirs=lambda folder: made.append((sys._getframe(1).f_lineno, folder)))
     return shown, made
 
 

@@ -4,13 +4,12 @@
 Each script is run in both modes, on several made-up disks. If the real run removes a file that the
 preview didn't show, the removal's line has to be flagged.
 """
-import builtins
 import random
 import re
 import sys
-import types
 
 from checker import check, for_each_seed, lines_of
+from stand_in import run_script
 
 PRELUDE = """\
 import os, sys, itertools, contextlib
@@ -111,14 +110,11 @@ def run(code, words, seed):
             raise Endless  # A loop may add to the list that it goes through.
         return count_step
 
-    path = types.SimpleNamespace(isfile=lambda name: disk[name][0], isdir=lambda name: disk[name][1], getsize=getsize)
-    fakes = {"os": types.SimpleNamespace(path=path, listdir=lambda: list(names),
-                                         remove=lambda name: removed.add((sys._getframe(1).f_lineno, name))),
-             "sys": types.SimpleNamespace(argv=words, exit=sys.exit)}
-    own = {"print": lambda *shown: printed.update(shown), "__import__": lambda name, *_: fakes.get(name) or __import__(name)}
+    path = dict(isfile=lambda name: disk[name][0], isdir=lambda name: disk[name][1], getsize=getsize)
     sys.settrace(count_step)
     try:
-        exec(code, {"__name__": "__main__", "__builtins__": {**vars(builtins), **own}})
+        run_script(code, words, path=path, on_print=lambda *shown: printed.update(shown), listdir=lambda: list(names),
+                   remove=lambda name: removed.add((sys._getframe(1).f_lineno, name)))
     except SystemExit:
         pass
     except (OSError, Endless):
