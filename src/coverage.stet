@@ -7,6 +7,7 @@ import ./destinations { Destination }
 import ./file_path { FilePath }
 import ./findings { Change, Cover, Findings, Match, Printing }
 import ./logic { Condition, Question, no, yes }
+import ./mentions { Message }
 import ./spelling { Speller }
 import ./terms { Form, Term, Terms }
 import ./trace/trace { Deed, Event, Traces }

@@ -52,41 +52,74 @@ fn Judge.cover_folders(edit self, edit found: Findings, matches: [List<Match>], 
   all = arrivals_of(found.real.changes, matches)
   by_message = all.group_by(arrival => arrival.message)
   for index in lacking {
-    var folder = copy found.real.changes[index]
-    files = folder.affected()
-    [paths] = files.each else continue
-
-    // Paths that are spelled alike may differ, once the working folder has changed.
-    var arrivals = all.filter(arrival => {
-      arrival.may_be_in(paths)
-        and (found.real.changes[arrival.move].working_folder == folder.working_folder
-          or arrival.is_in(paths))
-    })
-
-    folder.covers = held_by(paths, arrivals)
-    was_astray = replace(edit folder.is_astray, false)
-    if arrivals.is_empty() or not findings.is_announced(folder, found.preview.messages) { continue }
-    own = findings.fitting_messages(:make_folder, files, found.preview.messages)
-    moves = Set.of(arrivals.map(arrival => arrival.move))
-      .map(at => Move { position: at, change: found.real.changes[at], matches: matches[at] })
-    folder.skipped = none
-    @renew_effort()
-    if not (@is_always_covered(index, Demand.of(folder), paths, own, moves, by_message) catch _ {
-      false
-    }) {
-      if was_astray { continue }
-
-      // A message that may show another folder instead matches only if the trace has settled it.
-      arrivals.retain(arrival => not arrival.is_choice or arrival.is_in(paths))
-      folder.covers = held_by(paths, arrivals)
-      if findings.is_announced(folder, found.preview.messages) {
-        messages = own.map(each => each.message) + arrivals.map(arrival => arrival.message)
-        folder.skipped = first_printing(preview, messages)
-      }
+    covering = @covering(index, found, matches, all, by_message)
+    edit folder = found.real.changes[index]
+    (folder.covers, folder.skipped) = match covering {
+      :not_at_all => continue
+      :always(covers) => (covers, none)
+      :sometimes(covers, messages) => (covers, first_printing(preview, messages))
     }
 
-    found.real.changes[index] = folder
+    folder.is_astray = false
   }
+}
+
+// What the moves' messages do for a new folder, together with its own.
+type Covering =
+  | not_at_all  // so it stays as its own messages left it
+  | always(List<Cover>)
+  | sometimes(List<Cover>, messages: List<Int>)  // it can be made without any of these
+
+fn Judge.covering(
+  edit self,
+  index: Int,
+  found: Findings,
+  matches: [List<Match>],
+  all: [Arrival],
+  by_message: Map<Int, List<Arrival>>,
+) -> Covering {
+  folder = found.real.changes[index]
+  messages = found.preview.messages
+  files = folder.affected()
+  [paths] = files.each else return :not_at_all
+
+  // Paths that are spelled alike may differ, once the working folder has changed.
+  arrivals = all.filter(arrival => {
+    arrival.may_be_in(paths)
+      and (found.real.changes[arrival.move].working_folder == folder.working_folder
+        or arrival.is_in(paths))
+  })
+
+  if arrivals.is_empty() { return :not_at_all }
+  covers = announcing_covers(folder, paths, arrivals, messages) else return :not_at_all
+  own = findings.fitting_messages(:make_folder, files, messages)
+  moves = Set.of(arrivals.map(arrival => arrival.move))
+    .map(at => Move { position: at, change: found.real.changes[at], matches: matches[at] })
+  @renew_effort()
+  is_always = @is_always_covered(index, Demand.of(folder), paths, own, moves, by_message) catch _ {
+    false
+  }
+
+  if is_always { return :always(covers) }
+
+  // Nothing less makes up for messages of its own that show another folder.
+  if folder.is_astray { return :not_at_all }
+
+  // A message that may show another folder instead matches only if the trace has settled it.
+  sure = arrivals.filter(arrival => not arrival.is_choice or arrival.is_in(paths))
+  sure_covers = announcing_covers(folder, paths, sure, messages) else return :not_at_all
+  :sometimes(sure_covers, own.map(each => each.message) + sure.map(arrival => arrival.message))
+}
+
+// Returns none unless each of the folder's paths then has a matching message.
+fn announcing_covers(
+  folder: Change,
+  paths: [FilePath],
+  arrivals: [Arrival],
+  messages: [Message],
+) -> List<Cover>? {
+  covered = Change { ..folder, covers: held_by(paths, arrivals), is_astray: false }
+  if findings.is_announced(covered, messages) { covered.covers } else { none }
 }
 
 data Move { position: Int, change: read Change, matches: [Match] }
