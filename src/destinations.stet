@@ -27,7 +27,7 @@ pub fn Destination.of(change: Change) -> Destination? {
   Destination {
     is_renamed: files.has_new_name(),
     may_be_bare: files.may_leave_out_folder(),
-    may_be_folder: catalog.takes_folder(change.call.trim_suffix("()")),
+    may_be_folder: catalog.takes_folder(change.call),
     is_folder: change.is_into_folder,
   }
 }

@@ -42,10 +42,13 @@ pub data Printing { line: Size, route: Route }
 // A message that matches a move, by its position, and the folder that the file goes into.
 pub data Cover { message: Int, folder: FilePath }
 
+// A call's name, as the report writes it.
+pub fn title_of(call: Str) -> Text { "{call.trim_prefix("builtins.")}()" }
+
 // There's one of these for each chain of calls that reaches the line.
 pub data Change {
   line: Size,
-  call: Text,
+  call: Text,  // its name in the catalog
   action: Action,
   files: List<PathSet>,          // a source comes before its destination
   is_into_folder: Bool = false,  // whether the destination is a folder, and not the file's new path
@@ -60,7 +63,7 @@ pub data Change {
 fn Change.is_same_entry(self, other: Change) -> Bool { @line == other.line and @call == other.call }
 
 pub fn Change.affected(self) -> Files {
-  Files(@files, @working_folder, @action, @call.trim_suffix("()"), @is_into_folder)
+  Files(@files, @working_folder, @action, @call, @is_into_folder)
 }
 
 // A call, or something else that may run code, whose effect on files isn't known.

@@ -169,7 +169,7 @@ fn Judge.when_any_is_made(
 // When the preview shows the move, and its file goes into the folder that's made. The real run
 // needn't then get as far as moving it, but mustn't make another move in its place.
 fn Judge.when_covered(edit self, making: Event, move: Move, is_any_made: Condition) -> Condition {
-  may_be_folder = catalog.takes_folder(move.change.call.trim_suffix("()"))
+  may_be_folder = catalog.takes_folder(move.change.call)
   var any = no
   for moving in copy @real.get(:change(move.position)) else [] {
     if moving.working_folder != making.working_folder { continue }

@@ -5,8 +5,7 @@ part of walk
 // first argument.
 data Invocation { name: Text, arguments: Arguments, site: ExpressionId }
 
-fn title_of(call: Str) -> Text { "{call.trim_prefix("builtins.")}()" }
-fn Invocation.title(self) -> Text { title_of(@name) }
+fn Invocation.title(self) -> Text { findings.title_of(@name) }
 
 fn Walker.call_library(edit self, name: Str, arguments: Arguments, site: ExpressionId) -> Value {
   invocation = Invocation { name, arguments, site }
@@ -171,7 +170,7 @@ fn Walker.change(edit self, call: Invocation, action: Action, file_parameters: S
   if catalog.has_destination_first(call.name) { files.reverse() }
   is_into_folder =
     catalog.needs_folder(call.name) or (catalog.takes_folder(call.name) and @is_folder(files[1]))
-  @note_change(call.site, call.title(), action, files.map(file => file.paths), is_into_folder)
+  @note_change(call.site, call.name, action, files.map(file => file.paths), is_into_folder)
   @hand_over(call.arguments.keywords.values(), call)
   Value.ordinary(files.last() else Wording.of(call.name))
 }

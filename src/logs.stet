@@ -56,7 +56,7 @@ fn Walker.configure_logs(edit self, call: Invocation) {
   @set_up_root(call.arguments)
   file = call.arguments.keyword("filename")
   if file.atoms.any(atom => atom is not :nothing) {
-    @note_change(call.site, call.title(), :write, [@wording_of(file).paths])
+    @note_change(call.site, call.name, :write, [@wording_of(file).paths])
   }
 }
 

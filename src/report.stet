@@ -6,7 +6,7 @@ import ./switch { Switch }
 data Item { line: Size, title: Text, route: Route, skipped: Printing? = none }
 
 fn change_item(change: Change) -> Item {
-  title = "{change.call} {change.action.title}"
+  title = "{findings.title_of(change.call)} {change.action.title}"
   Item { line: change.line, title, route: change.route, skipped: change.skipped }
 }
 

@@ -21,7 +21,7 @@ pub fn Survey.is_switch(self, flag: Str) -> Bool {
 
 // The positions of a change and a message in the run's lists.
 pub fn Survey.change_at(self, spot: Spot, call: Str) -> Int? {
-  @walker.notes.changes.position((spot, title_of(call)))
+  @walker.notes.changes.position((spot, call))
 }
 
 pub fn Survey.message_at(self, spot: Spot) -> Int? { @walker.notes.printed.position(spot) }
