@@ -3,7 +3,6 @@ import builtins
 import posixpath
 import sys
 import types
-from unittest import mock
 
 SPELLING = "join dirname basename splitext".split()  # These never look at the disk.
 
@@ -13,5 +12,8 @@ def run_script(code, words, *, path, on_print=print, **functions):
     spelling = {name: getattr(posixpath, name) for name in SPELLING}
     fake = types.SimpleNamespace(path=types.SimpleNamespace(**spelling, **path), **functions)
     own = {"print": on_print, "__import__": lambda name, *rest: fake if name == "os" else __import__(name, *rest)}
-    with mock.patch.object(sys, "argv", ["script", *words]):
+    own_words, sys.argv = sys.argv, ["script", *words]
+    try:
         exec(code, {"__name__": "__main__", "__builtins__": {**vars(builtins), **own}})
+    finally:
+        sys.argv = own_words
