@@ -8,7 +8,7 @@ import ./file_path { FilePath }
 import ./findings { Change, Cover, Findings, Match, Printing }
 import ./logic { Condition, Question, no, yes }
 import ./mentions { Message }
-import ./spelling { Speller }
+import ./spelling { FolderSpeller, Namer }
 import ./terms { Form, Term, Terms }
 import ./trace/trace { Deed, Event, Traces }
 import ./walk { Survey }
@@ -19,8 +19,8 @@ type Judge {
   preview: Map<Deed, List<Event>>,
   real: Map<Deed, List<Event>>,
   outgrown: Set<Term>,
-  speller: Speller = Speller(),
-  namer: Speller = Speller.of_names(),
+  speller: FolderSpeller = FolderSpeller(),
+  namer: Namer = Namer(),
   effort_left: Int = effort_for_all,  // apart from what the current change has
 }
 

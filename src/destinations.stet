@@ -7,7 +7,7 @@ part in_step
 import ./catalog
 import ./findings { Change }
 import ./logic { Condition, no, yes }
-import ./spelling { Speller }
+import ./spelling { Namer }
 import ./terms { Form, LoopValue, Term, Terms }
 import ./trace/trace { Event }
 
@@ -35,14 +35,14 @@ pub fn Destination.of(change: Change) -> Destination? {
 // When the message would show it, if it were printed.
 pub fn Destination.when_shown(
   self,
-  edit speller: Speller,
+  edit namer: Namer,
   edit known: Terms,
   message: Event,
   change: Event,
 ) -> Condition {
   passages = passages_in(edit known, message.text else panic("it's a message"), change.turns)
   has_moved = change.working_folder is not none
-  (moves, readings) = @read(edit speller, edit known, passages, change.values, has_moved)
+  (moves, readings) = @read(edit namer, edit known, passages, change.values, has_moved)
   var shown = readings.filter(each => moves[each.move].is_shown_by(edit known, each.text))
 
   // If both pick among the same folders, they're taken to pick alike.
@@ -58,7 +58,7 @@ pub fn Destination.when_shown(
   for reading in shown { any = known.logic.either(any, reading.condition) }
   for (passage, is_there) in passages {
     if known.logic.but_not(is_there, any) == no { continue }
-    is_in_step = @when_in_step(edit speller, edit known, passage, change)
+    is_in_step = @when_in_step(edit namer, edit known, passage, change)
 
     // The name and the path have to be in step even where the search is skipped.
     if known.logic.but_not(known.logic.both(is_there, any), is_in_step) != no { continue }
@@ -78,7 +78,7 @@ pub fn Destination.when_shown(
 // Returns each move that the change may be, and each way that the message may then read.
 fn Destination.read(
   self,
-  edit speller: Speller,
+  edit namer: Namer,
   edit known: Terms,
   passages: [(Term, Condition)],
   files: [Term],
@@ -90,8 +90,8 @@ fn Destination.read(
   var moves = List<Move>(), readings = List<Reading>()
 
   // One move at a time, or the message's other choices could give it too many spellings.
-  olds = speller.spell_given(edit known, source, yes)
-  for new, is_new in speller.spell_given(edit known, destination, yes) {
+  olds = namer.spell(edit known, source)
+  for new, is_new in namer.spell(edit known, destination) {
     if known.is_counted_in_set(spelling.values_in(known, new)) { continue }
     for old, is_old in olds {
       given = known.logic.both(is_new, is_old)
@@ -99,7 +99,7 @@ fn Destination.read(
       moves.push(@move(edit known, old, new, own, has_moved))
       for (passage, is_there) in passages {
         when = known.logic.both(is_there, given)
-        for text, is_text in speller.spell_given(edit known, passage, given) {
+        for text, is_text in namer.spell(edit known, passage, given) {
           condition = known.logic.both(when, is_text)
           readings.push(Reading { text, move: moves.size - 1, condition })
         }

@@ -37,7 +37,7 @@ type Comparer { destination: Destination, has_moved: Bool, cases_left: Int = max
 
 fn Destination.when_in_step(
   self,
-  edit speller: Speller,
+  edit namer: Namer,
   edit known: Terms,
   text: Term,
   change: Event,
@@ -51,12 +51,12 @@ fn Destination.when_in_step(
 
   // A name that the loop finds has to be shown, even on a turn when it's the file's own.
   own = known.within(case.files[..case.files.size - 1], _ => true)
-  names = speller.spell_given(edit known, known.make(:computed, :python(".name"), [path]), yes)
+  names = namer.spell(edit known, known.make(:computed, :python(".name"), [path]))
   needs_name = not names.all((name, _) => is_settled_by(edit known, name, own))
   destination = Destination { ..self, needs_name }
   var comparer = Comparer { destination, has_moved: change.working_folder is not none }
   case.names = loop_values_in(edit known, [case.text]).keys()
-  comparer.when_shown(edit speller, edit known, case, yes, Trail {})
+  comparer.when_shown(edit namer, edit known, case, yes, Trail {})
 }
 
 fn is_from_loop(edit known: Terms, text: Term, group: Group) -> Bool {
@@ -128,7 +128,7 @@ fn is_bundle(known: Terms, value: Term) -> Bool {
 
 fn Comparer.when_shown(
   edit self,
-  edit speller: Speller,
+  edit namer: Namer,
   edit known: Terms,
   whole: Case,
   given: Condition,
@@ -138,19 +138,19 @@ fn Comparer.when_shown(
   @cases_left -= 1
   case = whole.simplified(edit known, given)
   if trail.assumed.has(case.values()) or case.has_no_destination(known) { return yes }
-  var any = @when_spelled_alike(edit speller, edit known, case)
+  var any = @when_spelled_alike(edit namer, edit known, case)
   doubt = known.logic.but_not(given, any)
   if doubt == no { return any }
   group = copy case.groups(edit known).first() else return any
   choice = case.choice_around(edit known, group) else {
-    on_each = @when_shown_on_each_turn(edit speller, edit known, case, group, trail)
+    on_each = @when_shown_on_each_turn(edit namer, edit known, case, group, trail)
     return known.logic.either(any, on_each)
   }
 
   for arm in known.arms(choice) {
     is_this = known.logic.both(doubt, arm.condition)
     if is_this == no { continue }
-    is_shown = @when_shown(edit speller, edit known, case, is_this, trail)
+    is_shown = @when_shown(edit namer, edit known, case, is_this, trail)
     any = known.logic.either(any, known.logic.both(is_this, is_shown))
   }
 
@@ -160,14 +160,14 @@ fn Comparer.when_shown(
 // A loop's name counts only as a whole, so "Another a.jpg" doesn't show a.jpg.
 fn Comparer.when_spelled_alike(
   self,
-  edit speller: Speller,
+  edit namer: Namer,
   edit known: Terms,
   case: Case,
 ) -> Condition {
   (moves, readings) =
-    @destination.read(edit speller, edit known, [(case.text, yes)], case.files, @has_moved)
+    @destination.read(edit namer, edit known, [(case.text, yes)], case.files, @has_moved)
   values = case.names.flat_map(value => items_in(edit known, value))
-  paths = values.flat_map(value => speller.spell_given(edit known, value, yes).keys())
+  paths = values.flat_map(value => namer.spell(edit known, value).keys())
   phrases = paths.flat_map(path => names_of(path)).filter(name => is_phrase(name))
   var any = no
   for reading in readings {
@@ -207,7 +207,7 @@ fn Case.choice_around(self, edit known: Terms, group: Group) -> Term? {
 
 fn Comparer.when_shown_on_each_turn(
   edit self,
-  edit speller: Speller,
+  edit namer: Namer,
   edit known: Terms,
   whole: Case,
   group: Group,
@@ -227,15 +227,15 @@ fn Comparer.when_shown_on_each_turn(
   }
 
   if not firsts.is_empty() {
-    holds = @when_shown(edit speller, edit known, case.replaced(edit known, firsts), yes, onward)
+    holds = @when_shown(edit namer, edit known, case.replaced(edit known, firsts), yes, onward)
     if holds == no or trail.turns_back == max_turns_back { return no }
     onward.turns_back += 1
     onward.assumed.push(case.values())
   }
 
-  others = worked_out(edit speller, edit known, group)
+  others = worked_out(edit namer, edit known, group)
   later = case.replaced(edit known, others)
-  holds = known.logic.both(holds, @when_shown(edit speller, edit known, later, yes, onward))
+  holds = known.logic.both(holds, @when_shown(edit namer, edit known, later, yes, onward))
 
   // It has to hold whichever way that turn's tests went.
   varying = known.logic.questions_in(holds).filter(asked => known.varies_with(asked, turns))
@@ -244,25 +244,25 @@ fn Comparer.when_shown_on_each_turn(
 
 // What the group's turn makes each value from. If a loop ran out after a whole turn, its values
 // from before the loop don't matter.
-fn worked_out(edit speller: Speller, edit known: Terms, group: Group) -> Map<Term, Term> {
+fn worked_out(edit namer: Namer, edit known: Terms, group: Group) -> Map<Term, Term> {
   var values = Map.of_pairs(
     group.map((term, found) => (term, if found.origin is :left(value, _) { value } else { term }))
   )
   if group.any((_, found) => found.origin is not :left(_, false))
       and values.all((_, value) => known.tied_to_turn(value)?.turns == turns_of(group)) {
-    for _, edit value in values { value = handed_on(edit speller, edit known, value) }
+    for _, edit value in values { value = handed_on(edit namer, edit known, value) }
   }
 
   values
 }
 
 // What the turn before made it. A path that only ever gets a new name stays in its first folder.
-fn handed_on(edit speller: Speller, edit known: Terms, value: Term) -> Term {
+fn handed_on(edit namer: Namer, edit known: Terms, value: Term) -> Term {
   some(:carried(first, next)) = known.tied_to_turn(value)?.origin else return value
   var arms = known.arms(next)
   for edit arm in arms {
     folders = [value, arm.value].map(path => {
-      speller.spell_given(edit known, known.make(:computed, :python(".parent"), [path]), yes)
+      namer.spell(edit known, known.make(:computed, :python(".parent"), [path]))
     })
 
     if arm.value == value or folders[0] != folders[1] { continue }

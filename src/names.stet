@@ -3,17 +3,49 @@
 // have is left to matching.
 part of spelling
 
-pub fn Speller.of_names() -> Speller { Speller { is_for_names: true } }
+// Keeps the names that have been spelled, each with the condition that was given.
+pub type Namer { known: Map<(Term, Condition), Spellings> = Map() }
+
+pub fn Namer.new() -> Namer { Namer {} }
 
 // Leaves out the spellings that the condition rules out.
-pub fn Speller.spell_given(
-  edit self,
-  edit terms: Terms,
-  value: Term,
-  given: Condition,
-) -> Spellings {
-  @given = given
-  @spell(edit terms, value)
+pub fn Namer.spell(edit self, edit terms: Terms, value: Term, given: Condition = yes) -> Spellings {
+  var speller = NameSpeller { condition: given, known: replace(edit @known, Map()) }
+  found = speller.spell(edit terms, value) catch e {
+    @known = take speller.known  // The next change gets more effort, and mustn't spend it on these.
+    fail e
+  }
+
+  @known = take speller.known
+  found
+}
+
+// One of these lasts for just one value, so its condition can't apply to the next.
+type NameSpeller { condition: Condition, known: Map<(Term, Condition), Spellings> }
+
+NameSpeller is Speller {
+  fn given(self) -> Condition { @condition }
+
+  fn spell(edit self, edit terms: Terms, value: Term) -> Spellings {
+    max_depth 500
+
+    if @known.get((value, @condition)) is some(found) { return found }
+    if @known.get((value, yes)) is some(all) {
+      return all.filter((_, own) => terms.logic.both(own, @condition) != no)
+    }
+
+    spelled = @work_out_name(edit terms, value)
+    found = @or_unknown(edit terms, value, spelled)
+    @known[(value, @condition)] = found
+    found
+  }
+
+  fn unknown(self, edit _terms: Terms, value: Term) -> Spellings { just(name_for(value)) }
+
+  fn qualified(self, edit terms: Terms, field: Term, part: Part) -> Term? {
+    :attribute(name) = part else return field
+    terms.make(:computed, :python(".{name}"), [field])
+  }
 }
 
 // The values that aren't known in a spelling.
@@ -55,11 +87,11 @@ pub fn piece_of(edit terms: Terms, path: Str, piece: Piece) -> Text {
 
 // The name, and those that a loop may have tried on its way to it.
 pub fn with_names_tried(edit terms: Terms, name: Str) -> List<Text> {
-  var tried = Set.of([Text(name)]), speller = Speller.of_names(), next = 0
+  var tried = Set.of([Text(name)]), namer = Namer(), next = 0
   while next < tried.size {
     for value in values_in(terms, tried.key_at(next)) {
       left = terms.as_leftover(value) else continue
-      for path in [left.first, left.last].flat_map(each => speller.spell(edit terms, each).keys()) {
+      for path in [left.first, left.last].flat_map(each => namer.spell(edit terms, each).keys()) {
         tried.add(piece_of(edit terms, path, :name))
       }
     }
@@ -75,7 +107,7 @@ fn is_particular(edit terms: Terms, value: Term) -> Bool {
   inner.any(term => terms.form(term) is :made(:particular, _, _))
 }
 
-fn Speller.work_out_name(edit self, edit terms: Terms, value: Term) -> Spellings? {
+fn NameSpeller.work_out_name(edit self, edit terms: Terms, value: Term) -> Spellings? {
   match copy terms.form(value) {
     :text(text) => just(wording.without_colors(text).replace("\\", "/"))
     :row(parts) => {
@@ -96,7 +128,7 @@ fn Speller.work_out_name(edit self, edit terms: Terms, value: Term) -> Spellings
 }
 
 // Returns none unless the file is from a listing of just one folder.
-fn Speller.listed(edit self, edit terms: Terms, file: Term, listing: Term) -> Spellings? {
+fn NameSpeller.listed(edit self, edit terms: Terms, file: Term, listing: Term) -> Spellings? {
   pattern: List<Term> = match copy terms.form(listing) {
     :made(_, :python(".iterdir" | "os.scandir"), [folder, ..]) => [folder, terms.add(:text("*"))]
     :made(_, :python(".glob"), [folder, names, ..]) => [folder, names]
@@ -115,7 +147,7 @@ fn Speller.listed(edit self, edit terms: Terms, file: Term, listing: Term) -> Sp
 }
 
 // Returns none unless there are other ways to get the same text.
-fn Speller.operation(
+fn NameSpeller.operation(
   edit self,
   edit terms: Terms,
   value: Term,
@@ -137,7 +169,7 @@ fn is_color(terms: Terms, inputs: [Term]) -> Bool {
     and module.starts_with("colorama.")
 }
 
-fn Speller.call(
+fn NameSpeller.call(
   edit self,
   edit terms: Terms,
   value: Term,
@@ -218,7 +250,12 @@ pub fn known_item(edit terms: Terms, value: Term) -> Term? {
   terms.one_of(arms)
 }
 
-fn Speller.result(edit self, edit terms: Terms, operation: Operation, inputs: [Term]) -> Spellings {
+fn NameSpeller.result(
+  edit self,
+  edit terms: Terms,
+  operation: Operation,
+  inputs: [Term],
+) -> Spellings {
   var all = Spellings()
   for text, condition in @joined(edit terms, inputs, "\x02") {
     result = terms.make(:computed, :applied(operation, text), values_in(terms, text))
@@ -228,7 +265,7 @@ fn Speller.result(edit self, edit terms: Terms, operation: Operation, inputs: [T
   all
 }
 
-fn Speller.piece(edit self, edit terms: Terms, path: Term, piece: Piece) -> Spellings {
+fn NameSpeller.piece(edit self, edit terms: Terms, path: Term, piece: Piece) -> Spellings {
   var all = Spellings()
   for text, condition in @spell(edit terms, path) {
     @include(edit all, edit terms, piece_of(edit terms, text, piece), condition)
@@ -238,7 +275,7 @@ fn Speller.piece(edit self, edit terms: Terms, path: Term, piece: Piece) -> Spel
 }
 
 // If it isn't known where the base is, no folders are left out.
-fn Speller.relative(edit self, edit terms: Terms, path: Term, base: Term) -> Spellings? {
+fn NameSpeller.relative(edit self, edit terms: Terms, path: Term, base: Term) -> Spellings? {
   var all = Spellings()
   for whole, is_whole in @spell(edit terms, path) {
     for start, is_start in @spell(edit terms, base) {
@@ -253,7 +290,7 @@ fn Speller.relative(edit self, edit terms: Terms, path: Term, base: Term) -> Spe
 }
 
 // As in matching, a piece of the spec that isn't known is taken for a width.
-fn Speller.formatted(edit self, edit terms: Terms, field: Term, pieces: [Term]) -> Spellings {
+fn NameSpeller.formatted(edit self, edit terms: Terms, field: Term, pieces: [Term]) -> Spellings {
   spec = pieces
     .map(piece => if terms.form(piece) is :text(text) { Text(text) } else { Text("9") })
     .join("")
@@ -263,7 +300,7 @@ fn Speller.formatted(edit self, edit terms: Terms, field: Term, pieces: [Term]) 
   @result(edit terms, :python(if style.has('%') { ".strftime" } else { "format" }), inputs)
 }
 
-fn Speller.template(
+fn NameSpeller.template(
   edit self,
   edit terms: Terms,
   template: Term,
