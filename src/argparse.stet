@@ -11,16 +11,6 @@ data Option {
   takes_rest: Bool,  // whether it may take all that follows as its values, even other options
 }
 
-fn Option.stores_same_as(self, other: Option) -> Bool {
-  @destination == other.destination
-    and @given.atoms == other.given.atoms
-    and not @given.atoms.has(:ordinary)
-}
-
-fn Option.stores_known_value(self) -> Bool {
-  @given.only() is some(atom) and atom is not :ordinary | :unknown | :member(_, _)
-}
-
 data Parser {
   options: Map<Spot, Option> = Map(),
   defaults: Map<Text, Value> = Map(),
@@ -228,7 +218,7 @@ fn Walker.add_option(edit self, id: ObjectId, call: Invocation) -> ()? {
 // With any other `nargs`, such as argparse.REMAINDER, an argument goes on past an option.
 fn stops_at_options(nargs: Atom) -> Bool { nargs is :nothing | :whole(_) | :text("?" | "*" | "+") }
 
-fn Walker.is_switch(self, option: Option) -> Bool { option.flags.has(@switch.name) }
+fn Walker.has_checked_name(self, option: Option) -> Bool { option.flags.has(@switch.name) }
 
 // Whether argparse may read the word as this flag: as its abbreviation, or as in -ofile for -o.
 fn may_be_read_as(word: Str, flag: Str) -> Bool {
@@ -241,7 +231,7 @@ fn Walker.may_lose_switch(self, id: ObjectId, is_strict: Bool) -> Bool {
   options = @notes.parsers[id].options.values()
   if options.any(option => option.takes_rest) { return true }
   if @is_established(id, :has_switch) { return false }
-  others = options.filter(option => not @is_switch(option))
+  others = options.filter(option => not @has_checked_name(option))
   not is_strict
     or others.any(option => option.flags.any(flag => may_be_read_as(@switch.name, flag)))
 }
@@ -256,7 +246,7 @@ fn Walker.parsed_fields(self, id: ObjectId, given: Option?, absent: [Text]) -> M
 
     // A default that's a text is converted as if it had been given.
     has_text = fields[option.destination].atoms.any(atom => atom is :text(_))
-    may_be_given = not @is_switch(option)
+    may_be_given = not @has_checked_name(option)
       and (option.flags.is_empty() or not option.flags.all(flag => absent.has(flag)))
     if may_be_given or (option.is_converted and has_text) {
       include_field(edit fields, option.destination, option.given)
@@ -302,7 +292,7 @@ data Placement { parser: ObjectId, option: Option }
 
 fn Walker.placements(self, chain: [ObjectId]) -> List<Placement> {
   chain.flat_map(parser => {
-    switches = @notes.parsers[parser].options.values().filter(option => @is_switch(option))
+    switches = @notes.parsers[parser].options.values().filter(option => @has_checked_name(option))
     switches.map(option => Placement { parser, option })
   })
 }
@@ -345,7 +335,7 @@ fn Walker.parse(edit self, root: ObjectId, call: Invocation, is_strict: Bool) ->
   words = call.arguments.find(0, "args", Value.of(:nothing))
   is_command_line = words.atoms.all(atom => atom is :nothing | :command_line(_))
   is_given = if is_command_line { @read(switch_slot()) } else { Value.undecided() }
-  absent: List<Text> = if is_given.may_be(true) { [] } else { @switch.absent_names }
+  absent: List<Text> = if is_given.may_be(true) { [] } else { @switch.absent_names() }
 
   chains = @parser_chains(root)
   if @is_deferring {

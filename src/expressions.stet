@@ -121,7 +121,7 @@ fn Walker.compare(edit self, comparison: Comparison, left: Value, right: Value) 
   asks_for_switch = comparison is :inside
     and @switch.control is :flag
     and left.exact_text() is some(flag)
-    and (flag == @switch.name or (not @is_switch_set and @switch.absent_names.has(flag)))
+    and (flag == @switch.name or (not @is_switch_set and @switch.absent_names().has(flag)))
     and right.only() is some(:command_line(_))
   if asks_for_switch { @read(switch_slot()) } else { values.compare(comparison, left, right) }
 }

@@ -194,11 +194,7 @@ pub table Verdict  | summary: Str {
   clean            | "CLEAN. The preview is harmless, and announces every real change."
 }
 
-pub data Findings {
-  preview: Run,
-  real: Run,
-  other_names: List<Text> = [],  // those that the script declares for the switch, in order
-}
+pub data Findings { preview: Run, real: Run }
 
 pub fn Findings.unannounced(self) -> List<Change> {
   // **No change is lost.** Each has a matching message or is on the list, and none has both.

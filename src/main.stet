@@ -57,30 +57,6 @@ fn explain(refusal: Refusal, name: Str) -> Text {
   "{problem} switch with --preview or --apply"
 }
 
-// What's found under one of the switch's names.
-data Outcome { switch: Switch, findings: Findings }
-
-// The chosen name comes first. Once a preview can change a file, no other name can be worse.
-fn examine_each_name(script: Script, take chosen: Switch) -> List<Outcome> {
-  var found = walk.examine(script, chosen)
-  other_names = found.other_names
-
-  // The preview has none of the names of an option such as --apply, and only now are they known.
-  if chosen.is_inverted and not other_names.is_empty() {
-    chosen.absent_names = [copy chosen.name] + copy other_names
-    found = walk.examine(script, chosen)
-  }
-
-  var all: List<Outcome> = [Outcome { switch: chosen, findings: found }]
-  for name in other_names {
-    if all.any(each => not each.findings.preview.changes.is_empty()) { break }
-    other = Switch { ..chosen, name }
-    all.push(Outcome { switch: other, findings: walk.examine(script, other) })
-  }
-
-  all
-}
-
 // Returns whether the script is clean.
 fn check(options: Options) -> Bool {
   claim if succeeds and result { findings.worst returned (_, :clean) }
@@ -96,7 +72,7 @@ fn check(options: Options) -> Bool {
     fail Failure { message: "{options.script}: {explain(refusal, chosen.name)}" }
   }
 
-  all = examine_each_name(script, chosen) catch _ {
+  all = walk.examine_each_name(script, chosen) catch _ {
     fail Failure { message: "{options.script}: it has too many chains of calls to follow them all" }
   }
 

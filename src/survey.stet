@@ -15,9 +15,8 @@ fn Survey.new(take walker: Walker) -> Survey {
 pub fn Survey.run(self) -> Run { @walker.notes.run() }
 pub fn Survey.script(self) -> read Script { @walker.script }
 
-pub fn Survey.is_switch(self, flag: Str) -> Bool {
-  flag == @walker.switch.name or @walker.switch.absent_names.has(flag)
-}
+// Whether the run without the switch is known to lack this flag.
+pub fn Survey.is_absent_name(self, flag: Str) -> Bool { @walker.switch.absent_names().has(flag) }
 
 // The positions of a change and a message in the run's lists.
 pub fn Survey.change_at(self, spot: Spot, call: Str) -> Int? {
@@ -96,27 +95,6 @@ pub fn Survey.options(self, leaves_out_quiet: Bool) -> Map<Text, List<Atom>> {
   }
 
   found
-}
-
-// Every name that's declared for the switch, in order. Options that just store the same value in
-// the same place are one option. That has to be sure if the preview is to go without them all.
-fn Survey.switch_names(self) -> List<Text> {
-  var names = List<Text>()
-  for _, parser in @walker.notes.parsers {
-    switches = parser.options.values().filter(option => @walker.is_switch(option))
-    for _, option in parser.options {
-      may_count = not @walker.switch.is_inverted or option.stores_known_value()
-      if switches.any(own => own == option or (may_count and own.stores_same_as(option))) {
-        names.extend(option.flags)
-      }
-    }
-  }
-
-  for (spot, _), _ in @walker.notes.unrecognized {
-    names.append(@walker.switch.declared_by(@script(), spot.site))
-  }
-
-  if @walker.switch.control is :flag { names.filter(name => name.starts_with("-")) } else { [] }
 }
 
 pub fn Survey.log_name(self, id: ObjectId) -> Text {

@@ -7,10 +7,24 @@ pub type Control =
 
 // With `is_inverted`, the script previews unless the option is given, as with --apply.
 pub data Switch {
-  name: Text,
+  name: Text,  // the one that's checked
   control: Control,
   is_inverted: Bool,
-  absent_names: List<Text> = [],  // while it isn't set, none of these is on the command line
+  other_names: List<Text> = [],  // in the order that they're declared
+}
+
+pub fn Switch.with_names(self, names: [Text]) -> Switch {
+  Switch { ..self, other_names: Set.of(names).into_list().filter(name => name != @name) }
+}
+
+pub fn Switch.under_name(self, name: Str) -> Switch {
+  Switch { ..self, name }.with_names([@name] + @other_names)
+}
+
+// While the switch isn't set, none of these is on the command line. A preview has none of the names
+// of an option such as --apply, but a real run without --dry-run may still have its -n.
+pub fn Switch.absent_names(self) -> List<Text> {
+  if @is_inverted { [@name] + @other_names } else { [@name] }
 }
 
 pub type Mode = preview | real
@@ -55,22 +69,6 @@ pub fn guess(script: Script) -> Switch? {
   }
 
   none
-}
-
-// The texts of a call that declares the switch on a parser that isn't followed, such as optparse's.
-pub fn Switch.declared_by(self, script: Script, call: ExpressionId) -> List<Text> {
-  :call(callee, passed) = script.expression(call).form else return []
-  if script.expression(callee).form
-      is not :attribute(_, "add_argument" | "add_option" | "option" | "Option") {
-    return []
-  }
-
-  texts = passed.filter(argument => argument.passing is :by_position).filter_map(argument => {
-    :text(text) = script.expression(argument.value).form else return none
-    some(Text(text))
-  })
-
-  if texts.has(@name) { texts } else { [] }
 }
 
 // Why a constant can't be checked.

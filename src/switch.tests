@@ -22,3 +22,12 @@ test "an inverted option is set for the real run" {
   apply = Switch { name: "--apply", control: :flag, is_inverted: true }
   expect apply.is_set(:real) and not apply.is_set(:preview)
 }
+
+test "only an option that turns the real run on goes without its other names too" {
+  apply = Switch { name: "--apply", control: :flag, is_inverted: true }.with_names([
+    "-y", "--apply", "-y",
+  ])
+  expect apply.absent_names() == ["--apply", "-y"]
+  expect apply.under_name("-y").absent_names() == ["-y", "--apply"]
+  expect Switch { ..apply, is_inverted: false }.absent_names() == ["--apply"]
+}

@@ -19,6 +19,7 @@ part messages
 part logs
 part argparse
 part survey
+part switch_names
 
 import ./arguments { Arguments }
 import ./catalog { Behavior, Collector, Locator, Method, Reflection }
@@ -99,17 +100,22 @@ pub data TooInvolved {}
 
 // Fails rather than give findings that leave out some of the ways through the script.
 pub fn examine(script: Script, switch: Switch, effort: Int = usual_effort) -> Findings {
-  {
-    preview = survey(script, switch, :preview, effort)
-    real = survey(script, switch, :real, effort)
-    names = Set.of(preview.switch_names() + real.switch_names()).into_list()
-    other_names = names.filter(name => name != switch.name)
-    var found = Findings { preview: preview.run(), real: real.run(), other_names }
-    coverage.check(edit found, preview, real)
-    found
-  } catch TooDeep(_) {
-    fail TooInvolved {}
+  Surveys(script, switch, effort).findings() catch TooDeep(_) { fail TooInvolved {} }
+}
+
+type Surveys { preview: Survey, real: Survey }
+
+fn Surveys.new(script: Script, switch: Switch, effort: Int = usual_effort) -> Surveys {
+  Surveys {
+    preview: survey(script, switch, :preview, effort),
+    real: survey(script, switch, :real, effort),
   }
+}
+
+fn Surveys.findings(self) -> Findings {
+  var found = Findings { preview: @preview.run(), real: @real.run() }
+  coverage.check(edit found, @preview, @real)
+  found
 }
 
 fn survey(script: Script, switch: Switch, mode: Mode, effort: Int = usual_effort) -> Survey {

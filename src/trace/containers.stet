@@ -210,7 +210,7 @@ fn Tracer.use_method(edit self, method: Method, name: Str, call: Call) -> Term? 
     }
     :remove if name == ".clear" => @change(receiver, contents_slot, :set(@terms.row([])))
     // Taking the switch off the command line leaves what the other run has.
-    :remove if @terms.form(first) is :text(flag) and @survey.is_switch(flag) => {}
+    :remove if @terms.form(first) is :text(flag) and @survey.is_absent_name(flag) => {}
     :remove => @drop_items(receiver, [first])
     :reorder => {}
     :get => return @get(receiver, first, @argument_or_none(call, 2, "default"))
