@@ -122,7 +122,7 @@ fn Judge.is_shown_only_elsewhere(
 
   not messages.is_empty()
     and messages.all(
-      message => destination.when_shown(edit @namer, edit @terms, message, change) == no
+      message => destination.when_shown_by(edit @namer, edit @terms, message, change) == no
     )
 }
 
@@ -139,13 +139,13 @@ fn Judge.showings(edit self, change: Event, demand: Demand, matches: [Match]) ->
     for message in copy @preview.get(:message(found.message)) else [] {
       var is_about = @is_about(message, change, demand.action)
       if is_about == no { continue }
-      any.condition = @terms.logic.either(any.condition, @when_shown(message, change, is_about))
+      any.condition = @terms.logic.either(any.condition, @when_printed(message, change, is_about))
       if demand.destination is some(destination) {
-        is_same = destination.when_shown(edit @namer, edit @terms, message, change)
+        is_same = destination.when_shown_by(edit @namer, edit @terms, message, change)
         is_about = @terms.logic.both(is_about, is_same)
       }
 
-      any.is_exact = @terms.logic.either(any.is_exact, @when_shown(message, change, is_about))
+      any.is_exact = @terms.logic.either(any.is_exact, @when_printed(message, change, is_about))
     }
 
     any
@@ -170,7 +170,7 @@ fn Judge.is_settled(edit self, is_needed: Condition, is_met: Condition) -> Bool 
 }
 
 // When the message is printed for the very files that the change is given.
-fn Judge.when_shown(edit self, message: Event, change: Event, is_about: Condition) -> Condition {
+fn Judge.when_printed(edit self, message: Event, change: Event, is_about: Condition) -> Condition {
   // The message may go through a list that the change doesn't. Some part of that list has to be
   // about these files, and each that may be has to be printed.
   questions = @terms.logic.questions_in(is_about).union(Set.of(message.turns))

@@ -33,7 +33,7 @@ pub fn Destination.of(change: Change) -> Destination? {
 }
 
 // When the message would show it, if it were printed.
-pub fn Destination.when_shown(
+pub fn Destination.when_shown_by(
   self,
   edit namer: Namer,
   edit known: Terms,
@@ -42,20 +42,20 @@ pub fn Destination.when_shown(
 ) -> Condition {
   passages = passages_in(edit known, message.text else panic("it's a message"), change.turns)
   has_moved = change.working_folder is not none
-  (moves, readings) = @read(edit namer, edit known, passages, change.values, has_moved)
-  var shown = readings.filter(each => moves[each.move].is_shown_by(edit known, each.text))
+  (moves, spelled) = @read(edit namer, edit known, passages, change.values, has_moved)
+  var shown = spelled.filter(each => moves[each.move].is_shown_by(edit known, each.text))
 
   // If both pick among the same folders, they're taken to pick alike.
-  if shown.size < readings.size
-      and moves.all(move => readings.any(each => move.is_shown_by(edit known, each.text))) {
-    shown = readings.filter(each => moves.any(move => {
+  if shown.size < spelled.size
+      and moves.all(move => spelled.any(each => move.is_shown_by(edit known, each.text))) {
+    shown = spelled.filter(each => moves.any(move => {
       (@is_folder or move.new.last() == moves[each.move].new.last())
         and move.is_shown_by(edit known, each.text)
     }))
   }
 
   var any = no
-  for reading in shown { any = known.logic.either(any, reading.condition) }
+  for each in shown { any = known.logic.either(any, each.condition) }
   for (passage, is_there) in passages {
     if known.logic.but_not(is_there, any) == no { continue }
     is_in_step = @when_in_step(edit namer, edit known, passage, change)
@@ -83,11 +83,11 @@ fn Destination.read(
   passages: [(Term, Condition)],
   files: [Term],
   has_moved: Bool,
-) -> (List<Move>, List<Reading>) {
+) -> (List<SpelledMove>, List<SpelledMessage>) {
   destination = files.last() else panic("it has a destination")
   source = if files is [first, _] { first } else { known.add(:text("")) }
   own = known.within([source], _ => true)
-  var moves = List<Move>(), readings = List<Reading>()
+  var moves = List<SpelledMove>(), spelled = List<SpelledMessage>()
 
   // One move at a time, or the message's other choices could give it too many spellings.
   olds = namer.spell(edit known, source)
@@ -101,17 +101,17 @@ fn Destination.read(
         when = known.logic.both(is_there, given)
         for text, is_text in namer.spell(edit known, passage, given) {
           condition = known.logic.both(when, is_text)
-          readings.push(Reading { text, move: moves.size - 1, condition })
+          spelled.push(SpelledMessage { text, move: moves.size - 1, condition })
         }
       }
     }
   }
 
-  (moves, readings)
+  (moves, spelled)
 }
 
 // One way that a message may read, beside one of the moves that the change may be.
-data Reading { text: Text, move: Int, condition: Condition }
+data SpelledMessage { text: Text, move: Int, condition: Condition }
 
 // The message, and an item for each list in it whose items aren't all known, with when each is
 // there.

@@ -94,7 +94,7 @@ fn Judge.covering(
   covers = announcing_covers(folder, paths, arrivals, messages) else return :not_at_all
   own = findings.fitting_messages(:make_folder, files, messages)
   moves = Set.of(arrivals.map(arrival => arrival.move))
-    .map(at => Move { position: at, change: found.real.changes[at], matches: matches[at] })
+    .map(at => MatchedMove { position: at, change: found.real.changes[at], matches: matches[at] })
   @renew_effort()
   is_always = @is_always_covered(index, Demand.of(folder), paths, own, moves, by_message) catch _ {
     false
@@ -122,7 +122,7 @@ fn announcing_covers(
   if findings.is_announced(covered, messages) { covered.covers } else { none }
 }
 
-data Move { position: Int, change: read Change, matches: [Match] }
+data MatchedMove { position: Int, change: read Change, matches: [Match] }
 
 fn Judge.is_always_covered(
   edit self,
@@ -130,7 +130,7 @@ fn Judge.is_always_covered(
   demand: Demand,
   paths: [FilePath],
   own: [Match],
-  moves: [Move],
+  moves: [MatchedMove],
   by_message: Map<Int, List<Arrival>>,
 ) -> Bool {
   events = copy @real.get(:change(folder)) else return false
@@ -168,7 +168,12 @@ fn Judge.when_any_is_made(
 
 // When the preview shows the move, and its file goes into the folder that's made. The real run
 // needn't then get as far as moving it, but mustn't make another move in its place.
-fn Judge.when_covered(edit self, making: Event, move: Move, is_any_made: Condition) -> Condition {
+fn Judge.when_covered(
+  edit self,
+  making: Event,
+  move: MatchedMove,
+  is_any_made: Condition,
+) -> Condition {
   may_be_folder = catalog.takes_folder(move.change.call)
   var any = no
   for moving in copy @real.get(:change(move.position)) else [] {
@@ -187,7 +192,7 @@ fn Judge.when_covered(edit self, making: Event, move: Move, is_any_made: Conditi
   any
 }
 
-fn Judge.when_announced(edit self, moving: Event, move: Move) -> Condition {
+fn Judge.when_announced(edit self, moving: Event, move: MatchedMove) -> Condition {
   var is_shown = yes
   for need in @needs(moving, @showings(moving, Demand.of(move.change), move.matches)) {
     is_shown = @terms.logic.both(is_shown, @terms.logic.choose(need.is_needed, need.is_met, yes))

@@ -56,7 +56,7 @@ fn Destination.when_in_step(
   destination = Destination { ..self, needs_name }
   var comparer = Comparer { destination, has_moved: change.working_folder is not none }
   case.names = loop_values_in(edit known, [case.text]).keys()
-  comparer.when_shown(edit namer, edit known, case, yes, Trail {})
+  comparer.when_case_holds(edit namer, edit known, case, yes, Trail {})
 }
 
 fn is_from_loop(edit known: Terms, text: Term, group: Group) -> Bool {
@@ -126,7 +126,7 @@ fn is_bundle(known: Terms, value: Term) -> Bool {
   known.exact_items(value) is not none or known.form(value) is :made(_, :instance, _)
 }
 
-fn Comparer.when_shown(
+fn Comparer.when_case_holds(
   edit self,
   edit namer: Namer,
   edit known: Terms,
@@ -143,14 +143,14 @@ fn Comparer.when_shown(
   if doubt == no { return any }
   group = copy case.groups(edit known).first() else return any
   choice = case.choice_around(edit known, group) else {
-    on_each = @when_shown_on_each_turn(edit namer, edit known, case, group, trail)
+    on_each = @when_each_turn_holds(edit namer, edit known, case, group, trail)
     return known.logic.either(any, on_each)
   }
 
   for arm in known.arms(choice) {
     is_this = known.logic.both(doubt, arm.condition)
     if is_this == no { continue }
-    is_shown = @when_shown(edit namer, edit known, case, is_this, trail)
+    is_shown = @when_case_holds(edit namer, edit known, case, is_this, trail)
     any = known.logic.either(any, known.logic.both(is_this, is_shown))
   }
 
@@ -164,21 +164,21 @@ fn Comparer.when_spelled_alike(
   edit known: Terms,
   case: Case,
 ) -> Condition {
-  (moves, readings) =
+  (moves, spelled) =
     @destination.read(edit namer, edit known, [(case.text, yes)], case.files, @has_moved)
   values = case.names.flat_map(value => items_in(edit known, value))
   paths = values.flat_map(value => namer.spell(edit known, value).keys())
   phrases = paths.flat_map(path => names_of(path)).filter(name => is_phrase(name))
   var any = no
-  for reading in readings {
-    move = moves[reading.move]
+  for each in spelled {
+    move = moves[each.move]
     own = "{move.old.join("/")}/{move.new.join("/")}"
-    var text = copy reading.text
+    var text = copy each.text
     for phrase in phrases {
       if not own.contains(phrase) { text = text.replace(phrase, " ") }
     }
 
-    if move.is_shown_by(edit known, text) { any = known.logic.either(any, reading.condition) }
+    if move.is_shown_by(edit known, text) { any = known.logic.either(any, each.condition) }
   }
 
   any
@@ -205,7 +205,7 @@ fn Case.choice_around(self, edit known: Terms, group: Group) -> Term? {
   })
 }
 
-fn Comparer.when_shown_on_each_turn(
+fn Comparer.when_each_turn_holds(
   edit self,
   edit namer: Namer,
   edit known: Terms,
@@ -227,7 +227,7 @@ fn Comparer.when_shown_on_each_turn(
   }
 
   if not firsts.is_empty() {
-    holds = @when_shown(edit namer, edit known, case.replaced(edit known, firsts), yes, onward)
+    holds = @when_case_holds(edit namer, edit known, case.replaced(edit known, firsts), yes, onward)
     if holds == no or trail.turns_back == max_turns_back { return no }
     onward.turns_back += 1
     onward.assumed.push(case.values())
@@ -235,7 +235,7 @@ fn Comparer.when_shown_on_each_turn(
 
   others = worked_out(edit namer, edit known, group)
   later = case.replaced(edit known, others)
-  holds = known.logic.both(holds, @when_shown(edit namer, edit known, later, yes, onward))
+  holds = known.logic.both(holds, @when_case_holds(edit namer, edit known, later, yes, onward))
 
   // It has to hold whichever way that turn's tests went.
   varying = known.logic.questions_in(holds).filter(asked => known.varies_with(asked, turns))

@@ -2,7 +2,7 @@
 import ./catalog
 import ./file_path { FilePath, Part }
 import ./path_set { PathSet }
-import ./sentences { Deletion, Move, Sentences, Span }
+import ./sentences { DeletionReadings, MoveReadings, Sentences, Span }
 import ./wording { Action, Word, Wording }
 
 // The files that a change is given. Each may have several paths, such as one from each arm of an
@@ -164,7 +164,7 @@ pub fn Message.new(take wording: Wording) -> Message {
   var message = Message { wording, sentences: Sentences { forms } }
   for key, run in runs {
     spans = message.add_words(run.value) + message.spliced_texts(run.value, runs)
-    message.sentences.runs[key] = sentences.Run(run.value, spans)
+    message.sentences.runs[key] = sentences.SpannedWords(run.value, spans)
   }
 
   message
@@ -186,7 +186,7 @@ fn Message.add_words(edit self, words: [Word]) -> List<Span> {
 }
 
 // A name that was put into the message whole may have more words than are read together.
-fn Message.spliced_texts(edit self, words: [Word], runs: Map<u64, wording.Run>) -> List<Span> {
+fn Message.spliced_texts(edit self, words: [Word], runs: Map<u64, wording.Words>) -> List<Span> {
   var spans = List<Span>()
   for last, word in words {
     for text in word.ends {
@@ -298,7 +298,7 @@ fn Comparison.shows(self, file: FilePath) -> Bool {
   longest = readings_in(found.filter(mention => mention.path.parts.size == most))
   deleted = longest.union(@in_full(Sighting { path: file, mentions: found }))
   names = readings_in(found).difference(deleted)
-  @message.sentences.cover(Deletion { deleted, names, holders })
+  @message.sentences.cover(DeletionReadings { deleted, names, holders })
 }
 
 fn Comparison.mentions_of_folder(self, folder: FilePath) -> List<Mention> {
@@ -353,7 +353,7 @@ fn Comparison.new_folders(self, destination: FilePath) -> List<Mention> {
 fn Comparison.shows_new_name(self, destination: FilePath, old_paths: Set<Size>) -> Bool {
   found = @mentions_of(destination)
   if found.is_empty() or @files.action is :link { return not found.is_empty() }
-  @message.sentences.have_source_first(Move {
+  @message.sentences.have_source_first(MoveReadings {
     sources: old_paths,
     destinations: readings_in(found),
   })
@@ -423,7 +423,7 @@ fn Comparison.in_order(
     readings_in(old.mentions).difference(new_paths.difference(@in_full(old))).into_list()
   })
 
-  var move = Move { names, source_folders }
+  var move = MoveReadings { names, source_folders }
   for new, at_new in destinations.group_by(new => readings_in(new.mentions).into_list()) {
     move.destinations = Set.of(new)
     for old, at_old in olds {

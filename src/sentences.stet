@@ -7,20 +7,20 @@ import ./wording { Sense, Word }
 // Some words in a row, which may be a path. The message gives each such reading a number.
 pub data Span { reading: Size, first: Size, last: Size }
 
-pub type Run { words: List<Word>, spans: List<Span>, has_file: Bool }
+pub type SpannedWords { words: List<Word>, spans: List<Span>, has_file: Bool }
 
 // No path is taken to start in a gap, or to have an arrow in it.
-pub fn Run.new(take words: List<Word>, spans: [Span]) -> Run {
+pub fn SpannedWords.new(take words: List<Word>, spans: [Span]) -> SpannedWords {
   kept = spans.filter(span => {
     words[span.first].sense is not :nothing
       and words[span.first + 1..=span.last].all(word => word.mark is not :pointer)
   })
 
-  Run { has_file: words.any(word => word.sense.is_path()), words, spans: kept }
+  SpannedWords { has_file: words.any(word => word.sense.is_path()), words, spans: kept }
 }
 
 // The whole message is one of its `forms`. Those, and each word's, are keys of `runs`.
-pub data Sentences { runs: Map<u64, Run> = Map(), forms: Set<u64> = Set() }
+pub data Sentences { runs: Map<u64, SpannedWords> = Map(), forms: Set<u64> = Set() }
 
 // What a word is to a change.
 type Role =
@@ -34,7 +34,7 @@ type Role =
   | holder  // a folder that the deleted file is in
 
 // The readings that have each of those roles.
-pub data Move {
+pub data MoveReadings {
   sources: Set<Size> = Set(),
   names: Set<Size> = Set(),
   source_folders: Set<Size> = Set(),
@@ -42,7 +42,7 @@ pub data Move {
 }
 
 // A source counts where it ends, and a destination where it starts, since one may be in the other.
-fn Move.roles(self, run: Run) -> List<Role> {
+fn MoveReadings.roles(self, run: SpannedWords) -> List<Role> {
   var roles = List.filled(run.words.size, Role.other)
   for span in run.spans_of(@source_folders) { roles[span.last] = :source_folder }
   destinations = run.spans_of(@destinations)
@@ -58,7 +58,7 @@ fn Move.roles(self, run: Run) -> List<Role> {
   roles
 }
 
-fn Run.spans_of(self, readings: Set<Size>) -> List<Span> {
+fn SpannedWords.spans_of(self, readings: Set<Size>) -> List<Span> {
   @spans.filter(span => readings.has(span.reading))
 }
 
@@ -97,15 +97,15 @@ table next_pointing(seen: Pointing, role: Role, sense: Sense) -> Pointing {
 
 // A message may show the two in both orders, as "b is missing, so a -> b" does. Then a pointer
 // decides, or else the one that comes first.
-pub fn Sentences.have_source_first(self, move: Move) -> Bool {
+pub fn Sentences.have_source_first(self, move: MoveReadings) -> Bool {
   roles = Map.of_pairs(@runs.map((key, run) => (key, move.roles(run))))
   @outcomes(roles, Order.open, next_order).any(order => order is :likely | :forward | :turning)
     or @outcomes(roles, Pointing.nothing, next_pointing).has(:all)
 }
 
-pub data Deletion { deleted: Set<Size>, names: Set<Size>, holders: Set<Size> }
+pub data DeletionReadings { deleted: Set<Size>, names: Set<Size>, holders: Set<Size> }
 
-fn Deletion.roles(self, run: Run) -> List<Role> {
+fn DeletionReadings.roles(self, run: SpannedWords) -> List<Role> {
   var roles = List.filled(run.words.size, Role.other)
   for span in run.spans_of(@holders) {
     for position in span.first..=span.last { roles[position] = :holder }
@@ -175,7 +175,7 @@ fn next_coverage(coverage: Coverage, given: Role, sense: Sense) -> Coverage {
 }
 
 // Whether a verb of deleting covers the file.
-pub fn Sentences.cover(self, deletion: Deletion) -> Bool {
+pub fn Sentences.cover(self, deletion: DeletionReadings) -> Bool {
   roles = Map.of_pairs(@runs.map((key, run) => (key, deletion.roles(run))))
   [false, true].any(
     counts_names => @outcomes(roles, Coverage { counts_names }, next_coverage).any(end => {

@@ -2,7 +2,7 @@
 part of destinations
 
 // A source and a destination as they're spelled, name by name. A relative path starts with a dot.
-type Move {
+type SpelledMove {
   old: List<Text>,
   new: List<Text>,
   respellings: List<Respelling>,
@@ -23,7 +23,7 @@ fn Destination.move(
   new: Str,
   own: Set<Term>,
   has_moved: Bool,
-) -> Move {
+) -> SpelledMove {
   var respellings = rejoinings(edit known, [old, new])
 
   // An edit to the source's whole path may change just its folders.
@@ -35,7 +35,7 @@ fn Destination.move(
   // A folder that's left out mustn't be another photo's.
   names = names_of(tidied(new, respellings))
   is_own = is_settled_by(edit known, names[..names.size - 1].join("/"), own)
-  Move {
+  SpelledMove {
     old: names_of(tidied(old, respellings)),
     new: names,
     respellings,
@@ -144,14 +144,14 @@ fn has_ending(text: Str, path: [Text], at_least: Int) -> Bool {
 }
 
 // What comes before the source in a message, and what follows it.
-fn Move.around_source(self, text: Str) -> (Str, Str) {
+fn SpelledMove.around_source(self, text: Str) -> (Str, Str) {
   found =
     List.filled_by(@old.size, start => find_path(text, @old[start..])).filter_map(span => span)
   (start, end) = found.min_by(span => span.0) else return ("", text)
   (text[..start], text[end..])
 }
 
-fn Move.is_shown_by(self, edit known: Terms, message: Str) -> Bool {
+fn SpelledMove.is_shown_by(self, edit known: Terms, message: Str) -> Bool {
   known.logic.spend((1 + message.size / 64) * @new.size)
   whole = tidied(message, @respellings)
   (before, after) = @around_source(whole)
@@ -168,25 +168,25 @@ fn Move.is_shown_by(self, edit known: Terms, message: Str) -> Bool {
 }
 
 // "a.jpg -> a_1.jpg" doesn't announce a move to lib/a.jpg, whatever else the message has.
-fn Move.points_to_altered_name(self, edit known: Terms, after_source: Str) -> Bool {
+fn SpelledMove.points_to_altered_name(self, edit known: Terms, after_source: Str) -> Bool {
   after_source.replace("->", " to ").words().filter(word => word.bytes.any(is_in_name))
       is ["to" | "into" | "as", next, ..]
     and @is_altered_in(edit known, next)
 }
 
 // Leading folders may be left out, but the last has to be there if the file changes folder.
-fn Move.has_new_path(self, text: Str) -> Bool {
+fn SpelledMove.has_new_path(self, text: Str) -> Bool {
   has_ending(text, @new, at_least: if @may_be_bare or @new.size <= 2 { 1 } else { 2 })
 }
 
 // "lib/a.jpg" shows where `shutil.move("a.jpg", "lib")` puts the file.
-fn Move.has_path_in_destination(self, text: Str) -> Bool {
+fn SpelledMove.has_path_in_destination(self, text: Str) -> Bool {
   @may_be_folder and has_ending(text, @new + @old.last_items(1), at_least: 2)
 }
 
 // A folder may be shown by itself, if the rest is shown too or is the source's own. If the script
 // has gone into it, matching has already seen that it's shown.
-fn Move.has_folder_by_itself(self, edit known: Terms, text: Str, after_source: Str) -> Bool {
+fn SpelledMove.has_folder_by_itself(self, edit known: Terms, text: Str, after_source: Str) -> Bool {
   for end in 1..@new.size {
     (folder, rest) = (@new[..end], @new[end..])
     is_kept = not @needs_name
@@ -202,7 +202,7 @@ fn Move.has_folder_by_itself(self, edit known: Terms, text: Str, after_source: S
 }
 
 // Whether the new name comes in some folder, after the last mention of the source.
-fn Move.is_elsewhere_in(self, text: Str) -> Bool {
+fn SpelledMove.is_elsewhere_in(self, text: Str) -> Bool {
   var rest = text
   while @around_source(rest).1.size < rest.size { rest = @around_source(rest).1 }
   not @has_moved and is_in_folder(rest, @new[@new.size - 1])
@@ -210,7 +210,7 @@ fn Move.is_elsewhere_in(self, text: Str) -> Bool {
 
 // Whether the word ends with a name that's made from the new one, as a_1.jpg is from a.jpg. A
 // sidecar such as a.jpg.xmp doesn't count.
-fn Move.is_altered_in(self, edit known: Terms, word: Str) -> Bool {
+fn SpelledMove.is_altered_in(self, edit known: Terms, word: Str) -> Bool {
   (name, other) = (@new[@new.size - 1], word.cut_last('/').1 else word)
   if find_path(other, [copy name]) is not none or other.contains("{name}.") { return false }
   stem = spelling.piece_of(edit known, name, :stem)

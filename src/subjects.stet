@@ -79,35 +79,35 @@ fn Judge.is_implied(
 
 // A text shows all of a list that's in it. What's worked out from a list, such as its length,
 // doesn't.
-type Reading =
+type Context =
   | text
   | worked_out
   | exact  // a text, without anything that's worked out in it
 
-data Sought { term: Term, action: Action, done: Map<(Term, Reading), Condition> = Map() }
+data Sought { term: Term, action: Action, done: Map<(Term, Context), Condition> = Map() }
 
 fn Judge.shows(
   edit self,
   message: Event,
   term: Term,
   action: Action,
-  reading: Reading,
+  context: Context,
 ) -> Condition {
   var sought = Sought { term, action }
-  @find_in_any(edit sought, message.values, reading)
+  @find_in_any(edit sought, message.values, context)
 }
 
-fn Judge.find(edit self, edit sought: Sought, term: Term, reading: Reading) -> Condition {
+fn Judge.find(edit self, edit sought: Sought, term: Term, context: Context) -> Condition {
   max_depth 500
 
   if term == sought.term { return yes }
-  if reading is not :worked_out
+  if context is not :worked_out
       and @terms.form(sought.term) is :turn(listing, _)
       and listing == term {
     return yes
   }
 
-  if sought.done.get((term, reading)) is some(known) { return known }
+  if sought.done.get((term, context)) is some(known) { return known }
   @terms.logic.spend(1)
   form = copy @terms.form(term)
   var found = no
@@ -115,15 +115,15 @@ fn Judge.find(edit self, edit sought: Sought, term: Term, reading: Reading) -> C
     :text(text) =>
       found = logic.known(@terms.form(sought.term) is :text(name) and text.contains(name))
     :choice(arms) => for arm in arms {
-      found = @terms.logic.choose(arm.condition, @find(edit sought, arm.value, reading), found)
+      found = @terms.logic.choose(arm.condition, @find(edit sought, arm.value, context), found)
     }
     :row(_) | :spread(_) | :shared(_, _) | :made(:spelled, _, _) => found = @find_in_any(
       edit sought,
-      if reading is :exact { @whole_names(form) } else { form.inner() },
-      reading,
+      if context is :exact { @whole_names(form) } else { form.inner() },
+      context,
     )
-    :gathered(all) if reading is not :worked_out => {
-      found = @terms.logic.both(all.condition, @find(edit sought, all.added, reading))
+    :gathered(all) if context is not :worked_out => {
+      found = @terms.logic.both(all.condition, @find(edit sought, all.added, context))
 
       // Inside a loop over the same list, it has other turns, and may still show all of that list.
       if found == no
@@ -131,24 +131,24 @@ fn Judge.find(edit self, edit sought: Sought, term: Term, reading: Reading) -> C
           and all.condition == @terms.comes(turn)
           and @terms.form(turn) is :turn(_, _) {
         var each_item = Sought { term: turn, action: sought.action }
-        if @find(edit each_item, all.added, reading) == yes {
-          found = @find(edit sought, all.source, reading)
+        if @find(edit each_item, all.added, context) == yes {
+          found = @find(edit sought, all.source, context)
         }
       }
     }
-    :subset(_, _, _) if reading is not :worked_out => {
+    :subset(_, _, _) if context is not :worked_out => {
       drawn = @terms.draw(term, [])
-      found = @terms.logic.both(drawn.condition, @find(edit sought, drawn.item, reading))
+      found = @terms.logic.both(drawn.condition, @find(edit sought, drawn.item, context))
     }
     else => {}
   }
 
   // A slice may be of a name, and not of a list.
-  if reading is not :exact and form is :made(:computed, _, _) | :turn(_, _) | :subset(_, _, _) {
+  if context is not :exact and form is :made(:computed, _, _) | :turn(_, _) | :subset(_, _, _) {
     found = @terms.logic.either(found, @find_in_any(edit sought, form.inner(), :worked_out))
   }
 
-  sought.done[(term, reading)] = found
+  sought.done[(term, context)] = found
   found
 }
 
@@ -172,9 +172,9 @@ fn Judge.whole_names(self, text: Form) -> List<Term> {
 }
 
 // If a text has several lines about the file, those that name the action are the ones that count.
-fn Judge.find_in_any(edit self, edit sought: Sought, parts: [Term], reading: Reading) -> Condition {
+fn Judge.find_in_any(edit self, edit sought: Sought, parts: [Term], context: Context) -> Condition {
   var found =
-    parts.map(part => (part, @find(edit sought, part, reading))).filter(((_, when)) => when != no)
+    parts.map(part => (part, @find(edit sought, part, context))).filter(((_, when)) => when != no)
   if found.any(((_, when)) => when != found[0].1) {
     announcing = found.filter(((part, _)) => @has_verb(part, sought.action))
     if not announcing.is_empty() { found = announcing }

@@ -78,7 +78,7 @@ pub data Word {
 pub data Spliced { size: Size, hash: u64 }
 
 // Words that come one after another.
-pub type Run = Frozen<List<Word>>
+pub type Words = Frozen<List<Word>>
 
 // A text that's longer isn't taken apart again when it's put into another, so doubling it is cheap.
 const max_words = 64
@@ -86,7 +86,7 @@ const max_words = 64
 pub type Wording {
   pub readonly paths: PathSet = PathSet.blank(),  // the whole text, read as a path
   words: List<Word> = [],  // if it has several, and they're the same every way
-  quoted: Map<u64, Run> = Map(),  // other runs that it may have, by their hashes
+  quoted: Map<u64, Words> = Map(),  // other runs that it may have, by their hashes
   forms: Set<u64> = Set(),  // those of them that may be the whole text
   pub readonly sense: Sense = :nothing,  // that of the whole text, read as a word
   pub readonly cues: Set<Cue> = Set(),
@@ -178,7 +178,7 @@ pub fn Wording.quote(edit self, other: Wording) {
 }
 
 // Every run of words that the text may show, by its hash, and those that may be all of it.
-pub fn Wording.runs(self) -> (Map<u64, Run>, Set<u64>) {
+pub fn Wording.runs(self) -> (Map<u64, Words>, Set<u64>) {
   var all = Wording {}
   all.quote(self)
   (all.quoted, all.forms)

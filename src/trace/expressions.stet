@@ -137,7 +137,7 @@ fn Tracer.compare(
   match comparison {
     :equal => @terms.test(:equal, left, right)
     :same => @terms.test(:same, left, right)
-    :inside if @run is :without_quiet and @asks_for_quiet(left, second) => no
+    :inside if @mode is :without_quiet and @asks_for_quiet(left, second) => no
     :inside => @is_inside(left, given[1])
     :ordered("Lt") => @terms.test(:less, left, right)
     :ordered("Gt") => @terms.test(:less, right, left)

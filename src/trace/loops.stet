@@ -12,7 +12,7 @@ data Carried {
   version: Int = 0,
 }
 
-data LoopId { run: Run, place: Object }
+data LoopId { mode: TraceMode, place: Object }
 
 data Definition { id: LoopId, slot: SlotId, next: Term }
 
@@ -67,7 +67,7 @@ fn Tracer.draw(edit self, source: Term) -> Draw {
 
 // Until `end_turn`, conditions leave out how the script came to this turn.
 fn Tracer.begin_turn(edit self, site: ExpressionId, iterable: Term) -> Turn {
-  id = LoopId { run: @run, place: @new_place(site) }
+  id = LoopId { mode: @mode, place: @new_place(site) }
   source = @items_of(iterable)
   drawn = @draw(source)
   var turn = Turn {

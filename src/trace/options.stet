@@ -13,7 +13,7 @@ fn Tracer.use_parser(edit self, method: Str, parser: Term, call: Call) -> Term {
   class = @survey.namespace_at(@spot(call.site)) else return @unknown()
   parsed = @terms.make(:sealed, :python(method), [@result_of(method, call.after(parser))])
   namespace = @create(call.site, :instance(class), parsed)
-  for name, atoms in @survey.options(leaves_out_quiet: @run is :without_quiet) {
+  for name, atoms in @survey.options(leaves_out_quiet: @mode is :without_quiet) {
     @change(namespace, name, :set(@option(name, atoms, parsed, call.site)))
   }
 

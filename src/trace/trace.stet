@@ -72,12 +72,12 @@ data Memory {
 }
 
 // A message still counts if only --quiet hides it, so the preview is also followed without that.
-type Run = preview | without_quiet | real
+type TraceMode = preview | without_quiet | real
 
 type Tracer {
   survey: read Survey,
   script: read Script,
-  run: Run,
+  mode: TraceMode,
   terms: Terms,
   memory: Memory,
   way: Way = Way {},
@@ -139,16 +139,16 @@ pub fn follow(preview: Survey, real: Survey) -> Traces {
 
 fn Tracer.new(
   survey: Survey,
-  run: Run,
+  mode: TraceMode,
   take terms: Terms,
   take memory: Memory,
   take definitions: Map<Term, List<Definition>>,
 ) -> Tracer {
-  Tracer { survey, script: survey.script(), run, terms, memory, definitions }
+  Tracer { survey, script: survey.script(), mode, terms, memory, definitions }
 }
 
-fn Tracer.go_on_to(take self, survey: Survey, run: Run) -> Tracer {
-  Tracer(survey, run, take @terms, take @memory, take @definitions)
+fn Tracer.go_on_to(take self, survey: Survey, mode: TraceMode) -> Tracer {
+  Tracer(survey, mode, take @terms, take @memory, take @definitions)
 }
 
 fn Tracer.make_pass(edit self) -> List<Event> {
