@@ -1,4 +1,4 @@
-// Expressions, and the operators on their values.
+// Expressions, and the conditions in them.
 part of walk
 
 fn Walker.evaluate(edit self, site: ExpressionId) -> Value {

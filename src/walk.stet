@@ -6,6 +6,8 @@ part statements
 part jumps
 part expressions
 part operators
+part formats
+part methods
 part variables
 part containers
 part collections

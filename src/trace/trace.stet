@@ -15,6 +15,7 @@ part deferred
 part classes
 part library
 part options
+part logs
 
 import ../catalog { Behavior, Collector, Method, Reflection }
 import ../logic { Condition, TooTangled, no, yes }
