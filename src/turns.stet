@@ -87,7 +87,7 @@ pub fn Terms.depends_on_set_order(edit self, value: Term) -> Bool {
   causes.any(term => @is_taken_from_set(term))
 }
 
-// Every particular value has what it's taken from as its first input.
+// A particular value that's taken from a list has that list as its first input.
 fn Terms.is_taken_from_set(edit self, term: Term) -> Bool {
   :made(:particular, _, [source, ..]) = copy @form(term) else return false
   @has_set_order(source)
